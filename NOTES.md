@@ -1,0 +1,35 @@
+# Notes
+
+## Open questions
+The brief doesn't settle these. Each says what the app does today.
+
+- **Do repairs that are under way count as costs?** Yes, at their estimates. Otherwise one large job could be split into small ones that each start without the owner.
+- **What if the real cost comes out above the estimate?** It's recorded, since the money is already spent, and the desk lists it as an overrun. A mechanic who sees it coming revises the estimate, which stops the repair until it's cleared again.
+- **Does an approval lapse if the machine's other costs rise afterward?** No. It lasts until that estimate changes. The owner is shown the machine's other open requests when deciding.
+- **Which machine is a worker's own?** Any that they have reported. Machines aren't assigned to people.
+- **Can a retired machine return?** No. The owner can add it again as a new machine.
+
+## Rules that always hold
+### Who may see and do what
+- **A worker** reports trouble with any machine in service, and may withdraw their own report until the mechanic takes it up. They see their own reports, and whether each of those machines is coming back. They never see a price, a value, an estimate, a bill, the owner's decision on an estimate, or anyone else's report.
+- **A mechanic** also sees every machine, request and figure. They enter estimates, start repairs, enter real costs, close requests that need no repair, and invite or disable workers.
+- **The owner** can do all of that. Only the owner approves an estimate or sends it back, adds, edits or retires a machine, records or corrects a bill by hand, and gives out roles.
+- **Anyone else** sees only the sign-in form. People join by invitation.
+
+### Repairs
+1. A repair that takes the past year's costs above the machine's remaining value can't start without the owner's approval. That's judged on the day it starts.
+2. Splitting a job into several requests doesn't get it past the owner.
+3. An approval covers only the estimate that the owner was shown. Any new estimate, even a lower one, begins with no approval.
+4. An estimate that the owner sent back can't start.
+5. An estimate can't change while its repair is under way, or afterward.
+6. A repair is finished only after it has started, and always with a bill. A request that has ended never reopens, and none is ever deleted or reworded.
+7. Retiring a machine closes all its open requests together. A retired machine never has an open request, and stays retired.
+8. Nobody but the owner can change a price, an expected life or a saved bill, since those decide what needs approval.
+9. Nobody reports trouble in someone else's name.
+10. A machine's history is only ever added to.
+
+## Other rules that you'd notice
+- Value falls by the same amount each day, from the price on the day of purchase to nothing at the end of the expected life. It's rounded down to the cent.
+- The past year is the 365 days that end today. A repair's bill is dated the day that it's finished.
+- Costs that exactly equal the value don't need the owner.
+- Amounts are US dollars, up to $1,000,000. An expected life is 1 to 30 whole years.
