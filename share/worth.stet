@@ -1,0 +1,71 @@
+// What a machine is still worth, and whether its repairs outweigh that. The server decides by these
+// sums, and the page draws its charts from the same ones.
+import time { Date }
+import ./money { Amount, Usd }
+
+pub type LifeYears = Int where 1 <= it <= 30, "Enter a whole number of years, from 1 to 30."
+pub type Day = Date where 1970 <= it.year <= 9000, "Check the year."
+
+pub data Purchase { price: Amount, bought_on: Day, life_years: LifeYears }
+
+pub fn Purchase.end_of_life(self) -> Date {
+  claim result.year == @bought_on.year + @life_years and result.month == @bought_on.month
+
+  @bought_on.plus_months(12 * @life_years) else panic("a Day leaves room for the longest life")
+}
+
+// The value falls by the same amount each day. Costs are whole cents, so rounding it down never
+// changes whether they're above it.
+pub fn Purchase.value_on(self, day: Date) -> Usd {
+  claim 0 <= result <= @price
+
+  life = time.days_between(@bought_on, @end_of_life())
+  days_left = time.days_between(day, @end_of_life())
+  Usd.units(share_of(@price.units, days_left, life))
+}
+
+fn share_of(cents: Int, days_left: Int, life: Int) -> Int {
+  require cents >= 0 and life > 0
+  claim 0 <= result <= cents
+  claim if days_left <= 0 { result == 0 }
+  claim if days_left >= life { result == cents }
+  claim if 0 <= days_left <= life { result * life <= cents * days_left < (result + 1) * life }
+
+  cents * days_left.clamp(0, life) / life
+}
+
+// Nobody gets a repair under the limit by waiting for the machine to be worth more.
+pub proof fn value_never_rises(purchase: Purchase, day: Date, later: Date) {
+  require day.day_number() <= later.day_number()
+  claim purchase.value_on(later) <= purchase.value_on(day)
+}
+
+pub const days_in_year = 365
+
+pub data Cost { amount: Amount, paid_on: Date }
+
+// A cost that's dated after today counts too, so that setting the clock back can't hide one.
+pub fn Cost.is_recent(self, today: Date) -> Bool {
+  claim result == (today.day_number() - @paid_on.day_number() <= 364)
+
+  time.days_between(@paid_on, today) < days_in_year
+}
+
+pub fn past_year_total(costs: [Cost], today: Date) -> Usd {
+  costs.filter(cost => cost.is_recent(today)).sum(cost => Usd(cost.amount))
+}
+
+// Where a machine stands on one day. `billed` is the past year's bills, and `under_way` is the
+// estimates of the repairs that have started and have no bill yet.
+pub data Balance { value: Usd, billed: Usd, under_way: Usd }
+
+pub fn Balance.costs(self) -> Usd { @billed + @under_way }
+
+// The most that a new repair can cost without the owner. It's negative once the costs are over.
+pub fn Balance.headroom(self) -> Usd { @value - @costs() }
+
+pub fn Balance.is_tipped_by(self, estimate: Usd) -> Bool {
+  claim result == (@billed + @under_way + estimate > @value)
+
+  estimate > @headroom()
+}
