@@ -1,9 +1,12 @@
+import calls { Edit }
 import server/access_test { Customer }
 import server/scenarios { anonymous }
 import server/two_worlds
 import ./account { joined, signed_in }
+import ./firm { mower_details }
 import ./main { play }
 import ./people { invited }
+import ./machines
 
 // This fails if a user can see or change what's another's, or use what's only for staff. It finds
 // each export by itself. What's meant for everyone is listed here.
@@ -28,12 +31,20 @@ test "only staff can tell what a worker's email address is" with scenarios {
       () => owner.post_call(Server.people.invite("Ann", "ann@example.com", :worker)),
       () => owner.post_call(Server.people.invite("Ann", "amy@example.com", :worker)),
     )
+
+    _ = bo.post_call(Server.machines.update("any", Edit.of(mower_details(), mower_details())))
   })
 }
 
 // List what a lower role may use after `except`, so that a route that's added later is refused too.
+const only_for_staff = """
+  /_calls/* except /_calls/account/* /_calls/reset/* /_calls/session /_calls/sign_out /_calls/changes
+  /_calls/machines/in_service
+  """
+
 const only_for_owners = """
-  /_calls/people/* except /_calls/people/list /_calls/people/invite /_calls/people/withdraw
+  /_calls/people/* /_calls/machines/* except /_calls/machines/in_service
+  /_calls/people/list /_calls/people/invite /_calls/people/withdraw
   /_calls/people/set_disabled
   """
 
@@ -44,10 +55,13 @@ fn set_up_users(name: Str) -> Customer {
   expect signed_out.post("/_calls/sign_out", "").status() == 204
   ((mechanic, _), (leaver, leaver_id)) =
     (invited("mechanic-{name}", :mechanic), invited("left-{name}", :mechanic))
+  details = mower_details("Mower of {name}")
+  mower = owner.send(Server.machines.add(details))
+  _ = owner.send(Server.machines.update(mower, Edit.of(details, details)))
   Customer {
     people: [user],
     staff: [copy owner, copy mechanic],  // They may see every user's data.
-    staff_only: ["/_calls/people/*"],
+    staff_only: [only_for_staff],
     refused: [(signed_out, "/_calls/account/me"), (mechanic, only_for_owners)],
     leavers: [(leaver, owner.new_call(Server.people.set_disabled(leaver_id, true)))],
   }

@@ -1,7 +1,14 @@
 // The firm's machines.
-import server/backend { User }
-import ./records { Kind, Machine }
-import ./state { State }
+import calls { Edit }
+import time { Date }
+import unicode
+import extra/text_order
+import server/backend { Tx, User }
+import ../share/money { Amount }
+import ../share/worth { Day, LifeYears, Purchase }
+import ./access
+import ./records { Kind, Machine, MachineName, Model }
+import ./state { in_books, State }
 
 // Says which machine is meant, and nothing of what it's worth.
 pub data MachineTag { key id: Text, name: Text, kind: Kind, model: Text }
@@ -11,5 +18,53 @@ pub fn MachineTag.new(id: Str, machine: Machine) -> MachineTag {
 }
 
 export query in_service(_user: User, db: State) -> List<MachineTag> {
-  db.machines.all().map(row => MachineTag(row.key(), row.value()))
+  var tags = db.machines.all().map(row => MachineTag(row.key(), row.value()))
+  text_order.sort_by(edit tags, tag => tag.name)
+  tags
+}
+
+// What the owner enters about a machine.
+pub data Details {
+  name: MachineName,
+  kind: Kind = :mower,
+  model: Model,
+  price: Amount,
+  bought_on: Day,
+  life_years: LifeYears,
+}
+
+pub fn Details.new(machine: Machine, purchase: Purchase) -> Details {
+  Machine { name, kind, model } = machine
+  Purchase { price, bought_on, life_years } = purchase
+  Details { name, kind, model, price, bought_on, life_years }
+}
+
+export mutation add(edit db: State, edit tx: Tx, details: Details) -> Text {
+  access.check_owner(tx.role, "add a machine")
+  id = tx.new_id()
+  save(edit db, id, details, db.date_at(tx.now))
+  id
+}
+
+export mutation update(edit db: State, edit tx: Tx, id: Text, change: Edit<Details>) -> Details {
+  access.check_owner(tx.role, "edit a machine")
+  machine = access.machine(db, id)
+  details = change.over(Details(machine, db.purchase(access.books(tx.role), id)))
+  save(edit db, id, details, db.date_at(tx.now))
+  details
+}
+
+fn save(edit db: State, id: Str, details: Details, today: Date) {
+  Details { name, kind, model, price, bought_on, life_years } = details
+  if bought_on > today {
+    fail calls.invalid("The day it was bought can't be in the future.", field: "bought_on")
+  }
+
+  namesake = db.machines.find(it => it.name, unicode.name_key(name))
+  if namesake is some((other_id, _)) and other_id != id {
+    fail calls.invalid("Another machine already has that name.", field: "name")
+  }
+
+  db.machines.put(id, Machine { name, kind, model })
+  db.purchases.put(id, in_books(Purchase { price, bought_on, life_years }))
 }

@@ -1,6 +1,8 @@
 import test_tabs { open_tab }
-import server/scenarios
+import server/scenarios { wait }
+import ../share/worth { day }
 import ./account { join_by_form }
+import ./firm { Firm, mower_details }
 import ./main { play }
 
 test "a new desk has no machines, and a sign-out clears every tab" with scenarios, test_tabs {
@@ -10,5 +12,42 @@ test "a new desk has no machines, and a sign-out clears every tab" with scenario
     expect tab.is_visible("There are no machines yet.")
     open_tab("/").click("Sign out")
     expect tab.is_visible("Sign in") and not tab.is_visible("There are no machines yet.")
+  })
+}
+
+test "only the owner adds or edits a machine" with scenarios {
+  play(() => {
+    firm = Firm()
+    change = Edit.of(mower_details(), mower_details("Mower 2"))
+    for person in [copy firm.mechanic, copy firm.worker] {
+      expect person.send(Server.machines.add(mower_details("Mower 2"))) fails e
+        and e.message == "Only the owner can add a machine."
+      expect person.send(Server.machines.update(firm.mower, change)) fails e
+        and e.message == "Only the owner can edit a machine."
+    }
+
+    expect firm.owner.send(Server.machines.update(firm.mower, change)).name == "Mower 2"
+  })
+}
+
+test "machines have different names, and are listed as a person would sort them" with scenarios {
+  play(() => {
+    firm = Firm()
+    expect firm.add_mower("mower 1") fails e and e.message.contains("already has that name")
+    _ = (firm.add_mower("Mower 10"), firm.add_mower("Mower 2"))
+    names = firm.worker.send(Server.machines.in_service()).map(tag => tag.name)
+    expect names == ["Mower 1", "Mower 2", "Mower 10"]
+  })
+}
+
+test "a machine can't be bought tomorrow, by the firm's own calendar" with scenarios {
+  play(() => {
+    firm = Firm()
+    var details = mower_details("Mower 2")
+    details.bought_on = day("2027-03-02")
+    wait(18h)  // It's March 2 in UTC, but still the evening before in Chicago.
+    expect firm.owner.send(Server.machines.add(details)) fails e and e.message.contains("future")
+    wait(4h)
+    _ = firm.owner.send(Server.machines.add(details))
   })
 }

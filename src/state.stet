@@ -1,15 +1,41 @@
-// What the server saves, and the rules that it follows. Rows are held in memory, and each change is
-// synced to a log on disk before the reply is sent.
+// What the server saves. Rows are held in memory, and each change is synced to a log on disk before
+// the reply is sent. books.stet reads the private tables, and rules.stet limits every change.
+part books
+part rules
+
+import time { Date }
+import tzdata
+import unicode
 import server/members
-import server/saved_state
-import server/store
+import server/private_rows { Private, Reader }
+import server/saved_state { Tx }
+import server/store { Index, InMemory, Table }
+import ../share/worth { Purchase }
 import ./records { Machine, UserName }
 import ./roles { Role }
 
 pub type State {
-  // By user id. Show these to others, and not email addresses.
-  pub names: store.Table<Text, UserName> = store.Table(),
-  pub machines: store.Table<Text, Machine> = store.Table(),  // by id
+  // Days begin and end in this zone. It's saved here because the rules depend on the date.
+  pub time_zone: Text = "UTC",
+
+  pub names: Table<Text, UserName> = Table(),  // by user id
+  pub machines: Table<Text, Machine, InMemory, MachineIndexes> = Table(),
+
+  // These are the shop's books, which workers may not read.
+  pub purchases: Table<Text, Private<Purchase>> = Table(),  // by machine id
+}
+
+pub fn State.date_at(self, now: Moment) -> Date {
+  zone = tzdata.load(@time_zone) else panic("the zone was checked when it was saved")
+  zone.to_local(now).date
+}
+
+pub data MachineIndexes { name: Index<Text> }
+
+pub MachineIndexes is store.Indexes<Text, Machine> {
+  fn add_keys(edit self, _id: Text, machine: Machine) {
+    @name.add_unique(unicode.name_key(machine.name))
+  }
 }
 
 pub State is store.Tables
@@ -24,26 +50,4 @@ pub const store_options: saved_state.Options = saved_state.Options {
     // So that an owner who leaves can be removed by another.
     top_role: Role.owner.rank(),
   },
-}
-
-pub State is saved_state.Stored {
-  keeps_members = true
-  keeps_jobs = true
-  staff_role = Role.mechanic.rank()  // The lowest rank for an export that takes `Staff`.
-
-  // This runs after every change, whichever mutation, job or sign-up made it. If a rule is broken,
-  // nothing is saved. To add a rule, copy one of these, and test it in state.tests.
-  fn rules(before: State, after: State, edit tx: saved_state.Tx) {
-    // A new table won't compile until it's listed here. Give it a rule, or write `name: _`.
-    State { names, machines } = after
-
-    only_own_name = names.all_changes(before.names, (member_id, _, _) => member_id == tx.user_id)
-    tx.guard_rule(
-      "only staff can set someone else's name",
-      only_own_name or tx.role >= Role.mechanic.rank(),
-    )
-
-    is_unchanged = machines.all_changes(before.machines, (_, _, _) => false)
-    tx.guard_rule("only the owner changes a machine", is_unchanged or tx.role >= Role.owner.rank())
-  }
 }

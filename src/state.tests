@@ -16,7 +16,7 @@ test "only staff can set someone else's name" {
   expect broken_rule(:worker, db => db.names.put("bo", "Bo")) is not none
 }
 
-test "only the owner changes a machine" {
+test "only the owner changes a machine or its price" {
   mower = Machine { name: "Mower 1", kind: :mower, model: "" }
   expect broken_rule(:owner, db => db.machines.put("mower", mower)) is none
   expect broken_rule(:mechanic, db => db.machines.put("mower", mower)) is not none

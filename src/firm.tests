@@ -1,0 +1,25 @@
+// The small firm that most scenes begin with, and short ways to make its calls.
+import server/scenarios { TestClient }
+import ../share/worth { day }
+import ./account { signed_in }
+import ./machines { Details }
+import ./people { invited }
+
+// Mo is the mechanic, and Wes is a worker. `mower` is the id of Mower 1.
+pub data Firm { owner: TestClient, mechanic: TestClient, worker: TestClient, mower: Text }
+
+pub fn Firm.new() -> Firm {
+  owner = signed_in("owner")
+  mower = owner.send(Server.machines.add(mower_details()))
+  Firm { owner, mechanic: invited("mo", :mechanic).0, worker: invited("wes").0, mower }
+}
+
+// This mower loses exactly $1 a day, and is worth $500 on the day that a scene begins.
+pub fn mower_details(name: Str = "Mower 1") -> Details {
+  bought_on = day("2024-07-13")
+  Details { name, kind: :mower, model: "Toro 30", price: 1461, bought_on, life_years: 4 }
+}
+
+pub fn Firm.add_mower(self, name: Str) -> Text {
+  @owner.send(Server.machines.add(mower_details(name)))
+}
