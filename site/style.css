@@ -12,3 +12,11 @@
 .sign-in-again > .row { order: -1 }
 .sign-in-again::backdrop { background: var(--background) }
 fieldset[name=code] { display: contents }
+
+/* Forms */
+.form-card { width: 100%; max-width: 36rem; margin-inline: auto }
+.pair { display: grid; grid-template-columns: repeat(auto-fit, minmax(11rem, 1fr)); gap: 1rem; align-items: start }
+
+/* A name with a smaller line under it */
+.two-lines { display: grid; color: inherit; text-decoration: none }
+.two-lines small { color: var(--muted-foreground); font-weight: 400 }

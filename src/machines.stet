@@ -4,10 +4,11 @@ import time { Date }
 import unicode
 import extra/text_order
 import server/backend { Tx, User }
+import ../share/kinds { Kind }
 import ../share/money { Amount }
 import ../share/worth { Day, LifeYears, Purchase }
 import ./access
-import ./records { Kind, Machine, MachineName, Model }
+import ./records { Machine, MachineName, Model }
 import ./state { in_books, State }
 
 // Says which machine is meant, and nothing of what it's worth.

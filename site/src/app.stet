@@ -4,6 +4,9 @@ import calls { CallError }
 import site
 import ./layout { Doorway }
 import ./account_screen
+import ./home_screen
+import ./machine_forms
+import ./machine_screen
 import ./machines_screen
 import ./people_screen
 import ./reset_screens

@@ -1,0 +1,77 @@
+// The owner's forms for adding a machine and editing one.
+import editing { Draft }
+import router
+import ../../share/kinds { Kind }
+import ../../src/fleet
+import ../../src/machines { Details }
+import ./layout { Field, Shell }
+import ./parts { MoneyField }
+
+view AddMachine() at "/add-machine" in Shell {
+  var draft = Draft<Details>.blank()
+
+  <title>"Add a machine"</title>
+  <form
+    class="card form-card"
+    edits={edit @draft}
+    key={1}
+    on.submit={
+      id = await Server.machines.add(form)
+      router.push("/machines/{id}")
+    }
+  >
+    <h1>"Add a machine"</h1>
+    <MachineFields machine={edit @draft}/>
+    <footer>
+      <button type="button" on.click={router.push("/machines")}>"Cancel"</button>
+      <button class="primary">"Add machine"</button>
+    </footer>
+  </form>
+}
+
+view EditMachine(id: Text) at "/machines/{id}/edit" in Shell {
+  live file = await Server.fleet.file(id)
+  var draft = Draft.of(@file.details)
+
+  <title>"Edit {@file.tag.name}"</title>
+  <form
+    class="card form-card"
+    edits={edit @draft}
+    key={id}
+    on.submit={
+      await Server.machines.update(id, form)
+      router.push("/machines/{id}")
+    }
+  >
+    <h1>"Edit {@file.tag.name}"</h1>
+    <MachineFields machine={edit @draft}/>
+    <footer>
+      <button type="button" on.click={router.push("/machines/{id}")}>"Cancel"</button>
+      <button class="primary">"Save"</button>
+    </footer>
+  </form>
+}
+
+view MachineFields(edit machine: Draft<Details>) {
+  <div class="pair">
+    <Field label="Name" value={edit @machine.name} placeholder="Mower 4" required autofocus/>
+    <label>
+      "Kind"
+      <select value={edit @machine.kind}>
+        for kind in Kind.all { <option value={kind.name}>{kind.label}</option> }
+      </select>
+    </label>
+  </div>
+  <Field label="Make and model" value={edit @machine.model} placeholder="Toro TurfMaster 30"/>
+  <div class="pair">
+    <MoneyField label="Purchase price" value={edit @machine.price}/>
+    <Field label="Bought on" type="date" value={edit @machine.bought_on} required/>
+  </div>
+  <Field
+    label="Expected life in years"
+    inputmode="numeric"
+    value={edit @machine.life_years}
+    required
+  />
+  <p class="muted">"Its value falls evenly from the price to nothing over that time."</p>
+}
