@@ -20,3 +20,20 @@ fieldset[name=code] { display: contents }
 /* A name with a smaller line under it */
 .two-lines { display: grid; color: inherit; text-decoration: none }
 .two-lines small { color: var(--muted-foreground); font-weight: 400 }
+.titled { flex-wrap: nowrap }
+.titled h2, .titled h3 { margin: 0; overflow-wrap: anywhere }
+.kind-icon { display: grid; place-items: center; flex: none; width: 2.5rem; height: 2.5rem; border-radius: var(--radius); background: var(--muted); color: var(--primary-text) }
+.kind-icon svg { width: 1.35rem; height: 1.35rem }
+
+/* What someone has typed, which may have line breaks or very long words */
+.typed { white-space: pre-line; overflow-wrap: anywhere }
+
+/* A tone colors a panel by how things stand. */
+.tone-waiting { --tone-color: light-dark(#8a5a00, #f0c060) }
+.tone-working { --tone-color: light-dark(#1d5c96, #8fc1f0) }
+.tone-good { --tone-color: light-dark(#27692e, #8fd096) }
+.tone-bad { --tone-color: light-dark(#ad2e1c, #f5a093) }
+
+.tiles { display: grid; grid-template-columns: repeat(auto-fill, minmax(min(20rem, 100%), 1fr)); gap: 1rem; align-items: start }
+.outlook { display: grid; padding: .75rem 1rem; border-radius: var(--radius); background: color-mix(in srgb, var(--tone-color) 11%, transparent) }
+.outlook strong { color: var(--tone-color); font-size: 1.25rem }

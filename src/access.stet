@@ -1,7 +1,7 @@
 // Who may see and do what. Queries and mutations ask here, and don't test the caller themselves.
 import calls
 import server/private_rows { Reader }
-import ./records { Machine }
+import ./records { Machine, Request }
 import ./roles { Role }
 import ./state { State }
 
@@ -26,4 +26,15 @@ pub fn books(rank: Int) -> Reader {
 
 pub fn machine(db: State, id: Str) -> Machine {
   db.machines.get(id) else fail calls.not_found("There's no such machine.")
+}
+
+// Gives the requests that this person made, with their ids, starting with the oldest.
+pub fn own_requests(db: State, user_id: Str) -> List<(Text, Request)> {
+  db.requests.all_with_key(it => it.reporter, user_id).to_list()
+}
+
+// Someone else's request gets the same answer as one that doesn't exist.
+pub fn own_request(db: State, user_id: Str, id: Str) -> Request {
+  if db.requests.get(id) is some(request) and request.reporter_id == user_id { return request }
+  fail calls.not_found("You have no such report.")
 }

@@ -16,6 +16,7 @@ test "each route keeps users apart" with scenarios {
     :shared("/_calls/account/join"),
     :shared("/_calls/reset/*"),
     :shared("/_calls/machines/in_service"),
+    :shared_input("/_calls/reports/add", "machine_id"),
   ])
 }
 
@@ -39,7 +40,7 @@ test "only staff can tell what a worker's email address is" with scenarios {
 // List what a lower role may use after `except`, so that a route that's added later is refused too.
 const only_for_staff = """
   /_calls/* except /_calls/account/* /_calls/reset/* /_calls/session /_calls/sign_out /_calls/changes
-  /_calls/machines/in_service
+  /_calls/machines/in_service /_calls/reports/*
   """
 
 const only_for_owners = """

@@ -4,6 +4,7 @@ import ../share/worth { day }
 import ./account { signed_in }
 import ./machines { Details }
 import ./people { invited }
+import ./reports
 
 // Mo is the mechanic, and Wes is a worker. `mower` is the id of Mower 1.
 pub data Firm { owner: TestClient, mechanic: TestClient, worker: TestClient, mower: Text }
@@ -22,4 +23,9 @@ pub fn mower_details(name: Str = "Mower 1") -> Details {
 
 pub fn Firm.add_mower(self, name: Str) -> Text {
   @owner.send(Server.machines.add(mower_details(name)))
+}
+
+// Has Wes report trouble, with Mower 1 unless another is named, and returns the request's id.
+pub fn Firm.report(self, trouble: Str = "It stalls", machine: Text? = none) -> Text {
+  @worker.send(Server.reports.add(machine else @mower, trouble, false))
 }

@@ -1,19 +1,7 @@
-import test_tabs { open_tab }
 import server/scenarios { wait }
 import ../share/worth { day }
-import ./account { join_by_form }
 import ./firm { Firm, mower_details }
 import ./main { play }
-
-test "a new desk has no machines, and a sign-out clears every tab" with scenarios, test_tabs {
-  play(() => {
-    tab = open_tab("/")
-    join_by_form(tab, "ann")
-    expect tab.is_visible("There are no machines yet.")
-    open_tab("/").click("Sign out")
-    expect tab.is_visible("Sign in") and not tab.is_visible("There are no machines yet.")
-  })
-}
 
 test "only the owner adds or edits a machine" with scenarios {
   play(() => {

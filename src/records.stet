@@ -13,3 +13,28 @@ pub type Model = Text where it.char_count() <= 60, "Keep the make and model to 6
 
 // What everyone at the firm may know about a machine.
 pub data Machine { name: MachineName, kind: Kind, model: Model }
+
+// ## Requests
+
+pub type Trouble = Text
+  where not it.is_blank() and it.char_count() <= 500, "Say what's wrong, in up to 500 characters."
+
+pub table Stage | is_open: Bool {
+  reported      | true
+  estimated     | true
+  under_way     | true
+  finished      | false
+  withdrawn     | false  // by whoever reported it
+  dismissed     | false  // by the staff, with no repair
+  retired       | false  // along with its machine
+}
+
+// A worker's screen is made from these rows, so they hold nothing about money.
+pub data Request {
+  machine_id: Text,
+  reporter_id: Text,
+  reported_at: Moment,
+  trouble: Trouble,
+  is_down: Bool,  // The machine can't be used at all.
+  stage: Stage = :reported,
+}

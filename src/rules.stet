@@ -9,7 +9,7 @@ pub State is saved_state.Stored {
 
   fn rules(before: State, after: State, edit tx: Tx) {
     // A new table won't compile until it's listed here.
-    State { time_zone: _, names, machines, purchases } = after
+    State { time_zone: _, names, machines, requests, purchases } = after
     is_staff = tx.role >= Role.mechanic.rank()
     is_owner = tx.role >= Role.owner.rank()
 
@@ -20,5 +20,36 @@ pub State is saved_state.Stored {
       and purchases.all_changes(before.purchases, (_, _, _) => is_owner)
     kept_fleet = tx.keeps_rule("only the owner changes a machine or its price", by_owner)
     proved require kept_fleet
+
+    in_order = requests.all_changes(before.requests, (_, was, now) => is_next_step(was, now))
+    kept_order = tx.keeps_rule("a request only moves through its stages in order", in_order)
+    proved require kept_order
+
+    is_own_report = requests.all_changes(before.requests, (_, was, now) => {
+      is_reporter = now?.reporter_id == tx.user_id
+      if was is none or now?.stage == :withdrawn { is_reporter } else { is_staff }
+    })
+
+    kept_reporters = tx.keeps_rule(
+      "people report in their own name, and a worker can only withdraw",
+      is_own_report,
+    )
+    proved require kept_reporters
   }
+}
+
+// A request is never removed, and its stage is all that changes.
+fn is_next_step(was: Request?, now: Request?) -> Bool {
+  request = now else return false
+  earlier = was else return request.stage is :reported
+  may_follow(earlier.stage, request.stage)
+    and request == Request { ..earlier, stage: request.stage }
+}
+
+table may_follow(from: Stage, to: Stage) -> Bool {
+  :reported                             | :estimated or :withdrawn or :dismissed => true
+  :estimated                            | :under_way or :dismissed               => true
+  :under_way                            | :estimated or :finished                => true
+  :reported or :estimated or :under_way | :retired                               => true
+  _                                     | _                                      => false
 }

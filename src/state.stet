@@ -11,7 +11,7 @@ import server/private_rows { Private, Reader }
 import server/saved_state { Tx }
 import server/store { Index, InMemory, Table }
 import ../share/worth { Purchase }
-import ./records { Machine, UserName }
+import ./records { Machine, Request, Stage, UserName }
 import ./roles { Role }
 
 pub type State {
@@ -20,6 +20,7 @@ pub type State {
 
   pub names: Table<Text, UserName> = Table(),  // by user id
   pub machines: Table<Text, Machine, InMemory, MachineIndexes> = Table(),
+  pub requests: Table<Text, Request, InMemory, RequestIndexes> = Table(),
 
   // These are the shop's books, which workers may not read.
   pub purchases: Table<Text, Private<Purchase>> = Table(),  // by machine id
@@ -30,11 +31,26 @@ pub fn State.date_at(self, now: Moment) -> Date {
   zone.to_local(now).date
 }
 
+// Gives a machine's open requests with their ids, starting with the oldest.
+pub fn State.open_requests(self, machine_id: Str) -> List<(Text, Request)> {
+  @requests.all_with_key(it => it.open, machine_id).to_list()
+}
+
 pub data MachineIndexes { name: Index<Text> }
 
 pub MachineIndexes is store.Indexes<Text, Machine> {
   fn add_keys(edit self, _id: Text, machine: Machine) {
     @name.add_unique(unicode.name_key(machine.name))
+  }
+}
+
+// `open` has only the open requests, by their machine's id.
+pub data RequestIndexes { reporter: Index<Text>, open: Index<Text> }
+
+pub RequestIndexes is store.Indexes<Text, Request> {
+  fn add_keys(edit self, _id: Text, request: Request) {
+    @reporter.add(request.reporter_id)
+    if request.stage.is_open { @open.add(request.machine_id) }
   }
 }
 

@@ -1,23 +1,76 @@
-// These tests break each rule on purpose. The mutations never do, so nothing else would notice if a
-// rule were weakened or removed.
+// These tests break each rule in rules.stet on purpose. The mutations never do, so nothing else
+// would notice if a rule were weakened or removed.
+import ../share/worth { day }
 
-// Returns the rule that Ann would break by making this edit in that role, if any.
-fn broken_rule(role: Role, make_edit: fn(edit State)) -> Text? {
-  before = State {}
-  var after = copy before, tx = saved_state.fake_tx("ann", Moment.epoch(), role.rank())
+const today = day("2027-03-01")
+
+// A mower that's worth $500 today, and Ann's request for it, which is "job".
+fn shop_with(stage: Stage = :reported) -> State {
+  var db = State {}
+  db.machines.insert("mower", Machine { name: "Mower 1", kind: :mower, model: "" })
+  purchase = Purchase { price: 1461, bought_on: day("2024-07-13"), life_years: 4 }
+  db.purchases.insert("mower", in_books(purchase))
+  db.requests.insert("job", request_by("ann", stage))
+  db
+}
+
+fn request_by(reporter_id: Str, stage: Stage = :reported) -> Request {
+  reported_at = today.start_of_day()
+  Request {
+    machine_id: "mower",
+    reporter_id,
+    reported_at,
+    trouble: "Stalls",
+    is_down: false,
+    stage,
+  }
+}
+
+fn State.set_stage(edit self, stage: Stage, id: Str = "job") {
+  _ = @requests.update(id, request => { request.stage = stage })
+}
+
+// Returns the name of the rule that this edit would break, or "" if it's allowed.
+fn State.broken_rule(self, role: Role, user_id: Str = "ann", make_edit: fn(edit State)) -> Text {
+  var after = copy self, tx = saved_state.fake_tx(user_id, today.start_of_day(), role.rank())
   make_edit(edit after)
-  saved_state.run_rules(before, after, edit tx)
-  tx.broken_rule.map(rule => "{rule.text()}")
+  saved_state.run_rules(self, after, edit tx)
+  if tx.broken_rule is some(rule) { "{rule.text()}" } else { "" }
 }
 
 test "only staff can set someone else's name" {
-  expect broken_rule(:worker, db => db.names.put("ann", "Ann")) is none
-  expect broken_rule(:mechanic, db => db.names.put("bo", "Bo")) is none
-  expect broken_rule(:worker, db => db.names.put("bo", "Bo")) is not none
+  expect shop_with().broken_rule(:worker, db => db.names.put("ann", "Ann")) == ""
+  expect shop_with().broken_rule(:mechanic, db => db.names.put("bo", "Bo")) == ""
+  expect shop_with().broken_rule(:worker, db => db.names.put("bo", "Bo")).contains("name")
 }
 
 test "only the owner changes a machine or its price" {
-  mower = Machine { name: "Mower 1", kind: :mower, model: "" }
-  expect broken_rule(:owner, db => db.machines.put("mower", mower)) is none
-  expect broken_rule(:mechanic, db => db.machines.put("mower", mower)) is not none
+  renamed = Machine { name: "Mower 2", kind: :mower, model: "" }
+  dearer = in_books(Purchase { price: 9000, bought_on: today, life_years: 4 })
+  role = each(Role.mechanic, Role.owner)
+  rule = if role is :owner { "" } else { "only the owner changes a machine or its price" }
+  expect shop_with().broken_rule(role, db => db.machines.put("mower", renamed)) == rule
+  expect shop_with().broken_rule(role, db => db.purchases.put("mower", dearer)) == rule
+}
+
+test "people report in their own name, and a worker can only withdraw" {
+  rule = "people report in their own name, and a worker can only withdraw"
+  expect shop_with().broken_rule(:worker, db => db.requests.put("new", request_by("ann"))) == ""
+  expect shop_with().broken_rule(:owner, db => db.requests.put("new", request_by("bo"))) == rule
+  expect shop_with().broken_rule(:worker, db => db.set_stage(:withdrawn)) == ""
+  expect shop_with().broken_rule(:worker, "bo", db => db.set_stage(:withdrawn)) == rule
+  expect shop_with().broken_rule(:worker, db => db.set_stage(:dismissed)) == rule
+}
+
+test "a request only moves through its stages in order" {
+  rule = "a request only moves through its stages in order"
+  reworded = Request { ..request_by("ann"), trouble: "Smokes" }
+  expect shop_with().broken_rule(:owner, db => db.set_stage(:finished)) == rule
+  expect shop_with().broken_rule(:owner, db => db.requests.put("job", reworded)) == rule
+  expect shop_with().broken_rule(:owner, db => db.requests.remove("job")) == rule
+  expect shop_with().broken_rule(:owner, db => db.requests.put("new", request_by("ann", :finished)))
+    == rule
+
+  ended = shop_with(each(Stage.finished, Stage.withdrawn, Stage.dismissed, Stage.retired))
+  expect ended.broken_rule(:owner, db => db.set_stage(:reported)) == rule
 }

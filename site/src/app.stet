@@ -9,6 +9,7 @@ import ./machine_forms
 import ./machine_screen
 import ./machines_screen
 import ./people_screen
+import ./report_screen
 import ./reset_screens
 import ./sign_in { SignInForm }
 

@@ -1,13 +1,79 @@
-// The first screen.
-import ../../src/machines
+// A worker's screen, which says whether each machine that they've reported is coming back.
+import widgets/dialog
+import widgets/relative_time { RelativeTime }
+import ../../src/reports { Outlook, OwnMachine, OwnReport }
 import ./layout { Shell }
+import ./parts { KindIcon, ReportButton }
 
 view Home() at "/" in Shell {
-  live tags = await Server.machines.in_service()
+  live own = await Server.reports.mine()
 
-  <h1>"Machines"</h1>
-  if @tags.is_empty() { <p class="empty">"There are no machines yet."</p> }
-  <ul class="list">
-    for tag in @tags { <li>{tag.name}</li> }
-  </ul>
+  <title>"Your machines"</title>
+  <header>
+    <h1>"Your machines"</h1>
+    <ReportButton/>
+  </header>
+  if @own.is_empty() {
+    <p class="empty">
+      "Report trouble with a machine, and you'll see here whether it's coming back."
+    </p>
+  }
+  <div class="tiles">
+    for machine in @own key machine.tag.id { <OwnMachineCard machine={machine}/> }
+  </div>
+}
+
+data Wording { headline: Str, detail: Str, tone: Literal }
+
+table wording(outlook: Outlook) -> Wording {
+  :undecided   => Wording { headline: "Not known yet", detail: "The shop has your report.", tone: "waiting" }
+  :coming_back => Wording { headline: "Coming back", detail: "It's being repaired.", tone: "working" }
+  :back        => Wording { headline: "Back in service", detail: "It's ready to use.", tone: "good" }
+}
+
+view OwnMachineCard(machine: OwnMachine) {
+  words = wording(machine.outlook)
+
+  <article class="card stack">
+    <div class="row titled">
+      <KindIcon kind={machine.tag.kind}/>
+      <div class="two-lines">
+        <h2>{machine.tag.name}</h2>
+        <small>{machine.tag.model}</small>
+      </div>
+    </div>
+    <p class="outlook tone-{words.tone}">
+      <strong>{words.headline}</strong>
+      <span>{words.detail}</span>
+    </p>
+    <ul class="list">
+      for report in machine.reports { <ReportRow report={report}/> }
+    </ul>
+  </article>
+}
+
+view ReportRow(report: OwnReport) {
+  <li>
+    <div>
+      <p class="typed">{report.trouble}</p>
+      <small>"You reported this " <RelativeTime at={report.reported_at} is_past={true}/></small>
+    </div>
+    if report.may_withdraw {
+      <button
+        class="ghost small"
+        aria-label="Withdraw {report.trouble}"
+        on.click={
+          if await dialog.confirm(
+            "Withdraw this report?",
+            detail: report.trouble,
+            accept: "Withdraw it",
+          ) {
+            await Server.reports.withdraw(report.id)
+          }
+        }
+      >
+        "Withdraw"
+      </button>
+    }
+  </li>
 }

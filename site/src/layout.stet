@@ -41,6 +41,9 @@ pub view Shell(children: view()) in Layout {
         if @me.is_staff {
           <NavLink section="machines" icon={icons.tractor}>"Machines"</NavLink>
           <NavLink section="people" icon={icons.users}>"People"</NavLink>
+        } else {
+          <NavLink section="" icon={icons.tractor}>"Your machines"</NavLink>
+          <NavLink section="report" icon={icons.megaphone}>"Report trouble"</NavLink>
         }
       </nav>
       <div class="row">

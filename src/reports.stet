@@ -1,0 +1,68 @@
+// The workers' side: reporting trouble, and seeing whether a machine is coming back. Nothing here
+// reads the shop's books.
+import calls
+import server/backend { Tx, User }
+import ./access
+import ./machines { MachineTag }
+import ./records { Request, Stage, Trouble }
+import ./state { State }
+
+pub type Outlook = undecided | coming_back | back
+
+fn outlook(open_stages: [Stage]) -> Outlook {
+  // Nobody is told that a machine is coming back while a decision on it is still to be made.
+  claim if result is :coming_back {
+    every stage in open_stages { stage is :under_way }
+  }
+
+  claim (result is :back) == open_stages.is_empty()
+
+  if open_stages.is_empty() { return :back }
+  if open_stages.all(stage => stage is :under_way) { :coming_back } else { :undecided }
+}
+
+pub data OwnReport { key id: Text, trouble: Text, reported_at: Moment, may_withdraw: Bool }
+pub data OwnMachine { tag: MachineTag, outlook: Outlook, reports: List<OwnReport> = [] }
+
+// Gives the machines that the caller has reported, starting with the latest.
+export query mine(user: User, db: State) -> List<OwnMachine> {
+  var own = Map<Text, OwnMachine>()
+  for (id, request) in reverse access.own_requests(db, user.id) {
+    Request { machine_id, trouble, reported_at, stage, .. } = request
+    if stage is :withdrawn { continue }
+    report = OwnReport { id, trouble, reported_at, may_withdraw: stage is :reported }
+    own.get_or_insert(machine_id, own_machine(db, machine_id)).reports.push(report)
+  }
+
+  own.values()
+}
+
+fn own_machine(db: State, id: Str) -> OwnMachine {
+  machine = access.machine(db, id)
+  open_stages = db.open_requests(id).map(((_, request)) => request.stage)
+  OwnMachine { tag: MachineTag(id, machine), outlook: outlook(open_stages) }
+}
+
+export mutation add(
+  edit db: State,
+  edit tx: Tx,
+  machine_id: Text,
+  trouble: Trouble,
+  is_down: Bool,
+) -> Text {
+  _ = access.machine(db, machine_id)
+  id = tx.new_id()
+  request = Request { machine_id, reporter_id: tx.user_id, reported_at: tx.now, trouble, is_down }
+  db.requests.insert(id, request)
+  id
+}
+
+export mutation withdraw(edit db: State, edit tx: Tx, id: Text) {
+  request = access.own_request(db, tx.user_id, id)
+  if request.stage is :withdrawn { return }
+  if request.stage is not :reported {
+    fail calls.invalid("The shop has already taken this up, so it can't be withdrawn.")
+  }
+
+  db.requests.put(id, Request { ..request, stage: :withdrawn })
+}

@@ -1,0 +1,77 @@
+import test_tabs { css, open_tab }
+import server/scenarios { anonymous, kill, start, wait }
+import ./account { join_by_form, joined }
+import ./firm { Firm }
+import ./main { play }
+
+test "a new worker has no machines, and a sign-out clears every tab" with scenarios, test_tabs {
+  play(() => {
+    tab = open_tab("/")
+    join_by_form(tab, "ann")
+    expect tab.has_text(css(".empty"), "Report trouble with a machine")
+    open_tab("/").click("Sign out")
+    expect tab.is_visible("Sign in") and not tab.is_visible("Your machines")
+  })
+}
+
+test "a worker reports trouble, after two mistakes, and withdraws it" with scenarios, test_tabs {
+  play(() => {
+    tab = Firm().worker.open_tab("/")
+    tab.click(css("main a", text: "Report trouble"))
+    tab.type("Which machine?", "Tractor")
+    tab.type("What's wrong?", " ")
+    tab.click("Send report")
+    expect tab.is_visible("Choose a machine from the list.")
+    expect tab.is_visible("Say what's wrong, in up to 500 characters.")
+
+    tab.type("Which machine?", "toro")
+    tab.click("Mower 1 · Toro 30")
+    tab.type("What's wrong?", "It stalls")
+    tab.click("Send report")
+    expect tab.texts(css("article h2, .outlook strong, .typed"))
+      == ["Mower 1", "Not known yet", "It stalls"]
+
+    tab.click("Withdraw It stalls")
+    tab.click("Withdraw it")
+    expect tab.count(css("article")) == 0
+  })
+}
+
+test "a report is saved once, whatever the network does" with scenarios, test_tabs {
+  play(() => {
+    firm = Firm()
+    tab = firm.worker.open_tab("/report?machine={firm.mower}")
+    tab.type("What's wrong?", "It stalls")
+    tab.set_network(each(:lost_request(1), :lost_reply(1), :repeat(5s)))
+    tab.click("Send report")
+    wait(45s)
+    kill()
+    start([])
+    expect firm.worker.send(Server.reports.mine())[0].reports.size == 1
+  })
+}
+
+test "reports are grouped by machine, with the latest first" with scenarios {
+  play(() => {
+    firm = Firm()
+    other = firm.add_mower("Mower 2")
+    _ = (firm.report("Stalls"), firm.report("Smokes", machine: other), firm.report("Leaks"))
+    own = firm.worker.send(Server.reports.mine())
+    expect own.map(machine => machine.tag.name) == ["Mower 1", "Mower 2"]
+    expect own[0].reports.map(report => report.trouble) == ["Leaks", "Stalls"]
+  })
+}
+
+test "nobody else sees a worker's report as theirs, or withdraws it" with scenarios {
+  play(() => {
+    firm = Firm()
+    id = firm.report()
+    for other in [joined("bo"), copy firm.mechanic] {
+      expect other.send(Server.reports.mine()).is_empty()
+      expect other.send(Server.reports.withdraw(id)) fails e and e.kind is :not_found
+    }
+
+    expect anonymous().send(Server.reports.add(firm.mower, "Stalls", false)) fails e
+      and e.kind is :signed_out
+  })
+}
