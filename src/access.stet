@@ -4,6 +4,7 @@ import server/private_rows { Reader }
 import ./records { Machine, Request }
 import ./roles { Role }
 import ./state { State }
+import ../share/status { Action, Status }
 
 pub fn is_staff(rank: Int) -> Bool { rank >= Role.mechanic.rank() }
 pub fn is_owner(rank: Int) -> Bool { rank >= Role.owner.rank() }
@@ -37,4 +38,29 @@ pub fn own_requests(db: State, user_id: Str) -> List<(Text, Request)> {
 pub fn own_request(db: State, user_id: Str, id: Str) -> Request {
   if db.requests.get(id) is some(request) and request.reporter_id == user_id { return request }
   fail calls.not_found("You have no such report.")
+}
+
+// Whoever may read the books may see every request.
+pub fn request(db: State, _books: Reader, id: Str) -> Request {
+  db.requests.get(id) else fail calls.not_found("There's no such request.")
+}
+
+// Returns why one of the staff may not do this to a request, or none if they may. A page is sent
+// these answers too, so it offers just what the server would allow.
+pub fn refusal(_rank: Int, action: Action, status: Status) -> Str? {
+  status_refusal(action, status)
+}
+
+pub fn permit(rank: Int, action: Action, status: Status) {
+  if refusal(rank, action, status) is some(reason) { fail calls.forbidden(reason) }
+}
+
+// The first row that matches wins.
+table status_refusal(action: Action, status: Status) -> Str? {
+  _        | :finished  => "This repair is already finished."
+  _        | :withdrawn => "This report has been withdrawn."
+  _        | :dismissed => "This request has been closed."
+  _        | :retired   => "This machine has been retired, which closed the request."
+  :dismiss | :under_way => "This repair has started, so finish it with what it cost."
+  _        | _          => none
 }

@@ -1,10 +1,14 @@
 // The small firm that most scenes begin with, and short ways to make its calls.
+import calls { Seen }
 import server/scenarios { TestClient }
+import ../share/money { Amount }
 import ../share/worth { day }
 import ./account { signed_in }
+import ./jobs { Job, Version }
 import ./machines { Details }
 import ./people { invited }
 import ./reports
+import ./repairs
 
 // Mo is the mechanic, and Wes is a worker. `mower` is the id of Mower 1.
 pub data Firm { owner: TestClient, mechanic: TestClient, worker: TestClient, mower: Text }
@@ -28,4 +32,18 @@ pub fn Firm.add_mower(self, name: Str) -> Text {
 // Has Wes report trouble, with Mower 1 unless another is named, and returns the request's id.
 pub fn Firm.report(self, trouble: Str = "It stalls", machine: Text? = none) -> Text {
   @worker.send(Server.reports.add(machine else @mower, trouble, false))
+}
+
+pub fn Firm.job(self, id: Str) -> Job { @owner.send(Server.jobs.file(id)).job }
+pub fn Firm.seen(self, id: Str) -> Seen<Version> { Seen.of(@job(id).version) }
+
+pub fn Firm.estimate(self, id: Str, amount: Amount) {
+  @mechanic.send(Server.repairs.estimate(@seen(id), amount, "New carburetor"))
+}
+
+// Returns the id of a new request for Mower 1 that has this estimate.
+pub fn Firm.estimated(self, amount: Amount, trouble: Str = "It stalls") -> Text {
+  id = @report(trouble)
+  @estimate(id, amount)
+  id
 }

@@ -1,5 +1,7 @@
 // The rows that the server saves. A form shows the message that follows each `where`.
+import time { Date }
 import ../share/kinds { Kind }
+import ../share/money { Amount }
 
 pub type UserName = Text
   where not it.is_blank() and it.char_count() <= 100, "Enter a name of up to 100 characters."
@@ -38,3 +40,19 @@ pub data Request {
   is_down: Bool,  // The machine can't be used at all.
   stage: Stage = :reported,
 }
+
+// ## Estimates and bills
+
+pub type Work = Text
+  where not it.is_blank() and it.char_count() <= 200, "Describe the work in up to 200 characters."
+
+pub type Reason = Text
+  where not it.is_blank() and it.char_count() <= 200, "Give a reason of up to 200 characters."
+
+// What the owner has said of an estimate.
+pub type Verdict = not_given | approved | sent_back(reason: Reason)
+
+// A request's latest estimate. `revision` counts them, so that one is never taken for another.
+pub data Estimate { revision: Int, amount: Amount, work: Work, verdict: Verdict = :not_given }
+
+pub data Bill { amount: Amount, paid_on: Date, work: Work }

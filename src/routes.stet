@@ -4,8 +4,10 @@ import server/http
 import ./account
 import ./account_mail
 import ./fleet
+import ./jobs
 import ./machines
 import ./people
+import ./repairs
 import ./reports
 import ./reset
 import ./state { database }
@@ -21,8 +23,10 @@ pub fn config() -> http.Config {
 pub fn add(edit router: backend.Router) {
   account.add_routes(edit router)
   fleet.add_routes(edit router)
+  jobs.add_routes(edit router)
   machines.add_routes(edit router)
   people.add_routes(edit router)
+  repairs.add_routes(edit router)
   reports.add_routes(edit router)
   reset.add_routes(edit router)
   backend.add_sign_out(edit router, database)

@@ -9,7 +9,7 @@ pub State is saved_state.Stored {
 
   fn rules(before: State, after: State, edit tx: Tx) {
     // A new table won't compile until it's listed here.
-    State { time_zone: _, names, machines, requests, purchases } = after
+    State { time_zone: _, names, machines, requests, purchases, estimates, bills: _ } = after
     is_staff = tx.role >= Role.mechanic.rank()
     is_owner = tx.role >= Role.owner.rank()
 
@@ -35,6 +35,14 @@ pub State is saved_state.Stored {
       is_own_report,
     )
     proved require kept_reporters
+
+    before_start = estimates.all_changes(before.estimates, (id, _, now) => {
+      is_staff and now is not none and requests.get(id)?.stage == :estimated
+    })
+
+    kept_estimates =
+      tx.keeps_rule("only staff change an estimate, and never under a started repair", before_start)
+    proved require kept_estimates
   }
 }
 

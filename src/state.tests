@@ -1,6 +1,8 @@
 // These tests break each rule in rules.stet on purpose. The mutations never do, so nothing else
 // would notice if a rule were weakened or removed.
+import ../share/money { Amount }
 import ../share/worth { day }
+import ./records { Verdict }
 
 const today = day("2027-03-01")
 
@@ -24,10 +26,6 @@ fn request_by(reporter_id: Str, stage: Stage = :reported) -> Request {
     is_down: false,
     stage,
   }
-}
-
-fn State.set_stage(edit self, stage: Stage, id: Str = "job") {
-  _ = @requests.update(id, request => { request.stage = stage })
 }
 
 // Returns the name of the rule that this edit would break, or "" if it's allowed.
@@ -57,20 +55,32 @@ test "people report in their own name, and a worker can only withdraw" {
   rule = "people report in their own name, and a worker can only withdraw"
   expect shop_with().broken_rule(:worker, db => db.requests.put("new", request_by("ann"))) == ""
   expect shop_with().broken_rule(:owner, db => db.requests.put("new", request_by("bo"))) == rule
-  expect shop_with().broken_rule(:worker, db => db.set_stage(:withdrawn)) == ""
-  expect shop_with().broken_rule(:worker, "bo", db => db.set_stage(:withdrawn)) == rule
-  expect shop_with().broken_rule(:worker, db => db.set_stage(:dismissed)) == rule
+  expect shop_with().broken_rule(:worker, db => db.set_stage("job", :withdrawn)) == ""
+  expect shop_with().broken_rule(:worker, "bo", db => db.set_stage("job", :withdrawn)) == rule
+  expect shop_with().broken_rule(:worker, db => db.set_stage("job", :dismissed)) == rule
 }
 
 test "a request only moves through its stages in order" {
   rule = "a request only moves through its stages in order"
   reworded = Request { ..request_by("ann"), trouble: "Smokes" }
-  expect shop_with().broken_rule(:owner, db => db.set_stage(:finished)) == rule
+  expect shop_with().broken_rule(:owner, db => db.set_stage("job", :finished)) == rule
   expect shop_with().broken_rule(:owner, db => db.requests.put("job", reworded)) == rule
   expect shop_with().broken_rule(:owner, db => db.requests.remove("job")) == rule
   expect shop_with().broken_rule(:owner, db => db.requests.put("new", request_by("ann", :finished)))
     == rule
 
   ended = shop_with(each(Stage.finished, Stage.withdrawn, Stage.dismissed, Stage.retired))
-  expect ended.broken_rule(:owner, db => db.set_stage(:reported)) == rule
+  expect ended.broken_rule(:owner, db => db.set_stage("job", :reported)) == rule
+}
+
+fn State.set_estimate(edit self, amount: Amount, verdict: Verdict = :not_given, id: Str = "job") {
+  @estimates.put(id, in_books(Estimate { revision: 1, amount, work: "New belt", verdict }))
+}
+
+test "only staff change an estimate, and never under a started repair" {
+  rule = "only staff change an estimate, and never under a started repair"
+  expect shop_with(:estimated).broken_rule(:mechanic, db => db.set_estimate(80)) == ""
+  expect shop_with(:estimated).broken_rule(:worker, db => db.set_estimate(80)) == rule
+  started = shop_with(each(Stage.under_way, Stage.finished))
+  expect started.broken_rule(:owner, db => db.set_estimate(80)) == rule
 }

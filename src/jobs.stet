@@ -1,0 +1,97 @@
+// A job is a request as the staff see it, with its estimate weighed against the machine.
+import time { Date }
+import server/backend { Now, User }
+import ../share/money { Usd }
+import ../share/status { Action, Status }
+import ../share/worth { Balance }
+import ./access
+import ./account
+import ./machines { MachineTag }
+import ./records { Estimate, Stage }
+import ./state { State }
+
+// The page sends this back with each action, so that one from a screen that's behind is refused.
+pub data Version { id: Text, stage: Stage, revision: Int }
+
+pub data Quote { amount: Usd, work: Text, sent_back_for: Text? }
+
+pub data Job {
+  key id: Text,
+  version: Version,
+  machine: MachineTag,
+  trouble: Text,
+  is_down: Bool,
+  reporter: Text,
+  reported_at: Moment,
+  status: Status,
+  quote: Quote?,
+  real_cost: Usd?,
+  balance: Balance,
+  actions: List<Action>,  // what the caller may do to it now
+}
+
+pub fn Job.new(db: State, rank: Int, id: Str, today: Date) -> Job {
+  books = access.books(rank)
+  request = access.request(db, books, id)
+  estimate = db.estimate(books, id)
+  balance = db.balance(books, request.machine_id, today)
+  status = status_of(request.stage, estimate, balance)
+  Job {
+    id,
+    version: Version { id, stage: request.stage, revision: estimate?.revision else 0 },
+    machine: MachineTag(request.machine_id, access.machine(db, request.machine_id)),
+    trouble: request.trouble,
+    is_down: request.is_down,
+    reporter: account.name_of(db, request.reporter_id),
+    reported_at: request.reported_at,
+    status,
+    quote: estimate.map(saved => Quote(saved)),
+    real_cost: db.bill(books, request.machine_id, id).map(bill => Usd(bill.amount)),
+    balance,
+    actions: Action.all.filter(action => access.refusal(rank, action, status) is none),
+  }
+}
+
+fn Quote.new(estimate: Estimate) -> Quote {
+  sent_back_for: Text? = if estimate.verdict is :sent_back(reason) { reason } else { none }
+  Quote { amount: estimate.amount, work: estimate.work, sent_back_for }
+}
+
+fn status_of(stage: Stage, estimate: Estimate?, balance: Balance) -> Status {
+  match stage {
+    :reported => :needs_estimate
+    :estimated => weigh(estimate else panic("an estimated request has an estimate"), balance)
+    :under_way => :under_way
+    :finished => :finished
+    :withdrawn => :withdrawn
+    :dismissed => :dismissed
+    :retired => :retired
+  }
+}
+
+fn weigh(estimate: Estimate, balance: Balance) -> Status {
+  // An estimate goes to the owner when repairs come out higher than the value, and only then.
+  spec is_higher = balance.billed + balance.under_way + estimate.amount > balance.value
+  claim (result is :with_owner) == (estimate.verdict is :not_given and is_higher)
+  claim (result is :within_value) == (estimate.verdict is :not_given and not is_higher)
+
+  match estimate.verdict {
+    :approved => :approved
+    :sent_back(_) => :sent_back
+    :not_given => if balance.is_tipped_by(estimate.amount) { :with_owner } else { :within_value }
+  }
+}
+
+// `others` is the machine's other open jobs.
+pub data JobFile { job: Job, others: List<Job> }
+
+export query file(user: User, db: State, now: Now, id: Text) -> JobFile {
+  today = db.date_at(now)
+  job = Job(db, user.role, id, today)
+  others = open_for(db, user.role, job.machine.id, today).filter(other => other.id != id)
+  JobFile { job, others }
+}
+
+pub fn open_for(db: State, rank: Int, machine_id: Str, today: Date) -> List<Job> {
+  db.open_requests(machine_id).map(((id, _)) => Job(db, rank, id, today))
+}
