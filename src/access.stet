@@ -47,7 +47,11 @@ pub fn request(db: State, _books: Reader, id: Str) -> Request {
 
 // Returns why one of the staff may not do this to a request, or none if they may. A page is sent
 // these answers too, so it offers just what the server would allow.
-pub fn refusal(_rank: Int, action: Action, status: Status) -> Str? {
+pub fn refusal(rank: Int, action: Action, status: Status) -> Str? {
+  if action is :approve | :send_back and not is_owner(rank) {
+    return "Only the owner can decide on an estimate."
+  }
+
   status_refusal(action, status)
 }
 
@@ -57,10 +61,18 @@ pub fn permit(rank: Int, action: Action, status: Status) {
 
 // The first row that matches wins.
 table status_refusal(action: Action, status: Status) -> Str? {
-  _        | :finished  => "This repair is already finished."
-  _        | :withdrawn => "This report has been withdrawn."
-  _        | :dismissed => "This request has been closed."
-  _        | :retired   => "This machine has been retired, which closed the request."
-  :dismiss | :under_way => "This repair has started, so finish it with what it cost."
-  _        | _          => none
+  _          | :finished       => "This repair is already finished."
+  _          | :withdrawn      => "This report has been withdrawn."
+  _          | :dismissed      => "This request has been closed."
+  _          | :retired        => "This machine has been retired, which closed the request."
+  :estimate  | _               => none
+  :dismiss   | :under_way      => "This repair has started, so finish it with what it cost."
+  :dismiss   | _               => none
+  _          | :needs_estimate => "There's no estimate yet."
+  _          | :under_way      => "This repair has already started."
+  :approve   | :approved       => "This estimate is already approved."
+  :approve   | :within_value   => "This estimate doesn't need approval now."
+  :approve   | _               => none
+  :send_back | :sent_back      => "This estimate has already been sent back."
+  :send_back | _               => none
 }

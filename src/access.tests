@@ -3,7 +3,7 @@ import server/access_test { Customer }
 import server/scenarios { anonymous }
 import server/two_worlds
 import ./account { joined, signed_in }
-import ./firm { mower_details }
+import ./firm { Firm, mower_details }
 import ./main { play }
 import ./people { invited }
 import ./machines
@@ -44,7 +44,7 @@ const only_for_staff = """
   """
 
 const only_for_owners = """
-  /_calls/people/* /_calls/machines/* except /_calls/machines/in_service
+  /_calls/people/* /_calls/machines/* /_calls/decisions/* except /_calls/machines/in_service
   /_calls/people/list /_calls/people/invite /_calls/people/withdraw
   /_calls/people/set_disabled
   """
@@ -56,9 +56,8 @@ fn set_up_users(name: Str) -> Customer {
   expect signed_out.post("/_calls/sign_out", "").status() == 204
   ((mechanic, _), (leaver, leaver_id)) =
     (invited("mechanic-{name}", :mechanic), invited("left-{name}", :mechanic))
-  details = mower_details("Mower of {name}")
-  mower = owner.send(Server.machines.add(details))
-  _ = owner.send(Server.machines.update(mower, Edit.of(details, details)))
+  mower = owner.send(Server.machines.add(mower_details("Mower of {name}")))
+  make_each_call(Firm { owner, mechanic, worker: user, mower }, name)
   Customer {
     people: [user],
     staff: [copy owner, copy mechanic],  // They may see every user's data.
@@ -66,4 +65,13 @@ fn set_up_users(name: Str) -> Customer {
     refused: [(signed_out, "/_calls/account/me"), (mechanic, only_for_owners)],
     leavers: [(leaver, owner.new_call(Server.people.set_disabled(leaver_id, true)))],
   }
+}
+
+// The test learns from these how to make the calls whose arguments have to agree with saved rows.
+fn make_each_call(firm: Firm, name: Str) {
+  details = mower_details("Mower of {name}")
+  _ = firm.owner.send(Server.machines.update(firm.mower, Edit.of(details, details)))
+  id = firm.estimated(600, trouble: "Trouble of {name}")
+  firm.send_back(id)
+  firm.approve(id)
 }

@@ -4,11 +4,12 @@ import server/scenarios { TestClient }
 import ../share/money { Amount }
 import ../share/worth { day }
 import ./account { signed_in }
-import ./jobs { Job, Version }
+import ./jobs { Case, Version }
 import ./machines { Details }
 import ./people { invited }
 import ./reports
 import ./repairs
+import ./decisions
 
 // Mo is the mechanic, and Wes is a worker. `mower` is the id of Mower 1.
 pub data Firm { owner: TestClient, mechanic: TestClient, worker: TestClient, mower: Text }
@@ -34,8 +35,8 @@ pub fn Firm.report(self, trouble: Str = "It stalls", machine: Text? = none) -> T
   @worker.send(Server.reports.add(machine else @mower, trouble, false))
 }
 
-pub fn Firm.job(self, id: Str) -> Job { @owner.send(Server.jobs.file(id)).job }
-pub fn Firm.seen(self, id: Str) -> Seen<Version> { Seen.of(@job(id).version) }
+pub fn Firm.case(self, id: Str) -> Case { @owner.send(Server.jobs.file(id)).job.case }
+pub fn Firm.seen(self, id: Str) -> Seen<Version> { Seen.of(@case(id).version) }
 
 pub fn Firm.estimate(self, id: Str, amount: Amount) {
   @mechanic.send(Server.repairs.estimate(@seen(id), amount, "New carburetor"))
@@ -46,4 +47,11 @@ pub fn Firm.estimated(self, amount: Amount, trouble: Str = "It stalls") -> Text 
   id = @report(trouble)
   @estimate(id, amount)
   id
+}
+
+pub fn Firm.shown(self, id: Str) -> Seen<Case> { Seen.of(@case(id)) }
+pub fn Firm.approve(self, id: Str) { @owner.send(Server.decisions.approve(@shown(id))) }
+
+pub fn Firm.send_back(self, id: Str) {
+  @owner.send(Server.decisions.send_back(@shown(id), "Try a used part"))
 }

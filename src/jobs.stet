@@ -15,18 +15,18 @@ pub data Version { id: Text, stage: Stage, revision: Int }
 
 pub data Quote { amount: Usd, work: Text, sent_back_for: Text? }
 
+// All that the owner's decision rests on. It's refused if any of this differs from what they saw.
+pub data Case { version: Version, status: Status, quote: Quote?, balance: Balance }
+
 pub data Job {
   key id: Text,
-  version: Version,
   machine: MachineTag,
   trouble: Text,
   is_down: Bool,
   reporter: Text,
   reported_at: Moment,
-  status: Status,
-  quote: Quote?,
+  case: Case,
   real_cost: Usd?,
-  balance: Balance,
   actions: List<Action>,  // what the caller may do to it now
 }
 
@@ -36,18 +36,16 @@ pub fn Job.new(db: State, rank: Int, id: Str, today: Date) -> Job {
   estimate = db.estimate(books, id)
   balance = db.balance(books, request.machine_id, today)
   status = status_of(request.stage, estimate, balance)
+  version = Version { id, stage: request.stage, revision: estimate?.revision else 0 }
   Job {
     id,
-    version: Version { id, stage: request.stage, revision: estimate?.revision else 0 },
     machine: MachineTag(request.machine_id, access.machine(db, request.machine_id)),
     trouble: request.trouble,
     is_down: request.is_down,
     reporter: account.name_of(db, request.reporter_id),
     reported_at: request.reported_at,
-    status,
-    quote: estimate.map(saved => Quote(saved)),
+    case: Case { version, status, quote: estimate.map(saved => Quote(saved)), balance },
     real_cost: db.bill(books, request.machine_id, id).map(bill => Usd(bill.amount)),
-    balance,
     actions: Action.all.filter(action => access.refusal(rank, action, status) is none),
   }
 }

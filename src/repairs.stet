@@ -11,8 +11,8 @@ import ./state { in_books, State }
 // Returns the job if the caller may do this to it, and it's still as they saw it.
 fn job_for(db: State, tx: Tx, seen: Seen<Version>, action: Action) -> Job {
   job = Job(db, tx.role, seen.value.id, db.date_at(tx.now))
-  access.permit(tx.role, action, job.status)
-  seen.check_unchanged(job.version)
+  access.permit(tx.role, action, job.case.status)
+  seen.check_unchanged(job.case.version)
   job
 }
 
@@ -26,7 +26,8 @@ export mutation estimate(
   work: Work,
 ) {
   job = job_for(db, tx, seen, :estimate)
-  db.estimates.put(job.id, in_books(Estimate { revision: job.version.revision + 1, amount, work }))
+  revision = job.case.version.revision + 1
+  db.estimates.put(job.id, in_books(Estimate { revision, amount, work }))
   db.set_stage(job.id, :estimated)
 }
 

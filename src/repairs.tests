@@ -10,11 +10,11 @@ test "an estimate goes to the owner once it's a cent above the value" {
   play(() => {
     firm = Firm()
     id = firm.report()
-    expect firm.job(id).status is :needs_estimate
+    expect firm.case(id).status is :needs_estimate
     firm.estimate(id, 500)
-    expect firm.job(id).status is :within_value
+    expect firm.case(id).status is :within_value
     firm.estimate(id, 500.01)
-    expect firm.job(id).status is :with_owner
+    expect firm.case(id).status is :with_owner
   })
 }
 
@@ -27,7 +27,7 @@ test "an estimate from a screen that's behind doesn't replace a newer one" {
     expect firm.owner.send(Server.repairs.estimate(seen, 20, "Clean it")) fails e
       and e.code == "changed_elsewhere"
     expect firm.owner.send(Server.repairs.dismiss(seen)) fails e and e.code == "changed_elsewhere"
-    expect firm.job(id).quote?.amount == 80
+    expect firm.case(id).quote?.amount == 80
   })
 }
 

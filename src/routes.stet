@@ -3,6 +3,7 @@ import server/backend
 import server/http
 import ./account
 import ./account_mail
+import ./decisions
 import ./fleet
 import ./jobs
 import ./machines
@@ -22,6 +23,7 @@ pub fn config() -> http.Config {
 // A file's add_routes serves its queries and mutations.
 pub fn add(edit router: backend.Router) {
   account.add_routes(edit router)
+  decisions.add_routes(edit router)
   fleet.add_routes(edit router)
   jobs.add_routes(edit router)
   machines.add_routes(edit router)

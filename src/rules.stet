@@ -10,6 +10,7 @@ pub State is saved_state.Stored {
   fn rules(before: State, after: State, edit tx: Tx) {
     // A new table won't compile until it's listed here.
     State { time_zone: _, names, machines, requests, purchases, estimates, bills: _ } = after
+    books = private_rows.read_as(shop)
     is_staff = tx.role >= Role.mechanic.rank()
     is_owner = tx.role >= Role.owner.rank()
 
@@ -43,6 +44,16 @@ pub State is saved_state.Stored {
     kept_estimates =
       tx.keeps_rule("only staff change an estimate, and never under a started repair", before_start)
     proved require kept_estimates
+
+    as_shown = estimates.all_changes(before.estimates, (id, _, _) => {
+      estimate = after.estimate(books, id) else return true
+      estimate.verdict is :not_given
+        or (is_owner and has_same_terms(before.estimate(books, id), estimate))
+    })
+
+    kept_verdicts =
+      tx.keeps_rule("only the owner approves, and only the estimate as it stands", as_shown)
+    proved require kept_verdicts
   }
 }
 
@@ -60,4 +71,8 @@ table may_follow(from: Stage, to: Stage) -> Bool {
   :under_way                            | :estimated or :finished                => true
   :reported or :estimated or :under_way | :retired                               => true
   _                                     | _                                      => false
+}
+
+fn has_same_terms(was: Estimate?, now: Estimate) -> Bool {
+  was is some(earlier) and now == Estimate { ..earlier, verdict: now.verdict }
 }

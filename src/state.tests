@@ -84,3 +84,19 @@ test "only staff change an estimate, and never under a started repair" {
   started = shop_with(each(Stage.under_way, Stage.finished))
   expect started.broken_rule(:owner, db => db.set_estimate(80)) == rule
 }
+
+fn shop_with_estimate(amount: Amount, verdict: Verdict = :not_given) -> State {
+  var db = shop_with(:estimated)
+  db.set_estimate(amount, verdict)
+  db
+}
+
+test "only the owner approves, and only the estimate as it stands" {
+  rule = "only the owner approves, and only the estimate as it stands"
+  (waiting, approved) = (shop_with_estimate(600), shop_with_estimate(600, :approved))
+  expect waiting.broken_rule(:owner, db => db.set_estimate(600, :approved)) == ""
+  expect waiting.broken_rule(:mechanic, db => db.set_estimate(600, :approved)) == rule
+  expect waiting.broken_rule(:owner, db => db.set_estimate(700, :approved)) == rule
+  expect approved.broken_rule(:owner, db => db.set_estimate(700, :approved)) == rule
+  expect approved.broken_rule(:mechanic, db => db.set_estimate(700)) == ""
+}
