@@ -14,4 +14,4 @@ pub table Status | label: Str {
   retired        | "Machine retired"
 }
 
-pub type Action = estimate | dismiss | approve | send_back
+pub type Action = estimate | start | finish | dismiss | approve | send_back

@@ -59,20 +59,27 @@ pub fn permit(rank: Int, action: Action, status: Status) {
   if refusal(rank, action, status) is some(reason) { fail calls.forbidden(reason) }
 }
 
+const needs_approval = "This would take the past year's repairs above the machine's value, so it needs the owner's approval."
+
 // The first row that matches wins.
 table status_refusal(action: Action, status: Status) -> Str? {
-  _          | :finished       => "This repair is already finished."
-  _          | :withdrawn      => "This report has been withdrawn."
-  _          | :dismissed      => "This request has been closed."
-  _          | :retired        => "This machine has been retired, which closed the request."
-  :estimate  | _               => none
-  :dismiss   | :under_way      => "This repair has started, so finish it with what it cost."
-  :dismiss   | _               => none
-  _          | :needs_estimate => "There's no estimate yet."
-  _          | :under_way      => "This repair has already started."
-  :approve   | :approved       => "This estimate is already approved."
-  :approve   | :within_value   => "This estimate doesn't need approval now."
-  :approve   | _               => none
-  :send_back | :sent_back      => "This estimate has already been sent back."
-  :send_back | _               => none
+  _          | :finished                  => "This repair is already finished."
+  _          | :withdrawn                 => "This report has been withdrawn."
+  _          | :dismissed                 => "This request has been closed."
+  _          | :retired                   => "This machine has been retired, which closed the request."
+  :estimate  | _                          => none
+  :dismiss   | :under_way                 => "This repair has started, so finish it with what it cost."
+  :dismiss   | _                          => none
+  _          | :needs_estimate            => "There's no estimate yet."
+  :finish    | :under_way                 => none
+  :finish    | _                          => "This repair hasn't started."
+  _          | :under_way                 => "This repair has already started."
+  :start     | :within_value or :approved => none
+  :start     | :sent_back                 => "The owner sent this estimate back, so it needs a new one."
+  :start     | :with_owner                => needs_approval
+  :approve   | :approved                  => "This estimate is already approved."
+  :approve   | :within_value              => "This estimate doesn't need approval now."
+  :approve   | _                          => none
+  :send_back | :sent_back                 => "This estimate has already been sent back."
+  :send_back | _                          => none
 }

@@ -1,4 +1,4 @@
-// Reading the shop's books. Each function takes a Reader, which a call gets from `access.books`.
+// The shop's books. Each function takes a Reader, which a call gets from `access.books`.
 part of state
 
 // The owner of every private row.
@@ -10,31 +10,25 @@ fn opened<T: Copy + Owned>(books: Reader, row: Private<T>) -> T {
   row.read(books) else panic("every private row is the shop's")
 }
 
-pub fn State.purchase(self, books: Reader, machine_id: Str) -> Purchase {
-  opened(books, @purchases.get(machine_id) else panic("every machine has a purchase"))
+pub fn State.ledger(self, books: Reader, machine_id: Str) -> Ledger {
+  opened(books, @ledgers.get(machine_id) else panic("every machine has a ledger"))
 }
 
 pub fn State.estimate(self, books: Reader, request_id: Str) -> Estimate? {
   opened(books, try @estimates.get(request_id))
 }
 
-pub fn State.bill(self, books: Reader, machine_id: Str, id: Str) -> Bill? {
-  opened(books, try @bills.get((machine_id, id)))
-}
-
-// Gives all of a machine's bills, with their ids.
-pub fn State.bills_of(self, books: Reader, machine_id: Str) -> List<(Text, Bill)> {
-  @bills.all().under(machine_id).map(row => (copy row.key().1, opened(books, row.value())))
-}
-
-pub fn State.balance(self, books: Reader, machine_id: Str, today: Date) -> Balance {
-  costs = @bills_of(books, machine_id)
-    .map(((_, bill)) => Cost { amount: bill.amount, paid_on: bill.paid_on })
-  started = @open_requests(machine_id).filter(((_, request)) => request.stage is :under_way)
-  estimates = started.filter_map(((id, _)) => @estimate(books, id))
-  Balance {
-    value: @purchase(books, machine_id).value_on(today),
-    billed: worth.past_year_total(costs, today),
-    under_way: estimates.sum(estimate => Usd(estimate.amount)),
-  }
+// Moves a request to a stage, and makes the edit to its machine's ledger that goes with that.
+pub fn State.move_request(
+  edit self,
+  books: Reader,
+  id: Str,
+  stage: Stage,
+  record: fn(edit Ledger),
+) {
+  request = @requests.get(id) else panic("the caller has found this request")
+  var ledger = @ledger(books, request.machine_id)
+  record(edit ledger)
+  @ledgers.put(request.machine_id, in_books(ledger))
+  @requests.put(id, Request { ..request, stage })
 }

@@ -3,7 +3,7 @@ import calls { Seen }
 import server/backend { Tx }
 import ../share/status { Action }
 import ./access
-import ./jobs { Case, Job }
+import ./jobs { Case }
 import ./records { Estimate, Reason, Verdict }
 import ./state { in_books, State }
 
@@ -17,12 +17,13 @@ export mutation send_back(edit db: State, edit tx: Tx, seen: Seen<Case>, reason:
 }
 
 fn decide(edit db: State, tx: Tx, seen: Seen<Case>, action: Action, verdict: Verdict) {
-  job = Job(db, tx.role, seen.value.version.id, db.date_at(tx.now))
-  access.permit(tx.role, action, job.case.status)
+  (books, id) = (access.books(tx.role), seen.value.version.id)
+  case = Case(db, books, id, db.date_at(tx.now))
+  access.permit(tx.role, action, case.status)
   seen.check_unchanged(
-    job.case,
+    case,
     message: "The figures have changed since you saw them. Please look again.",
   )
-  estimate = db.estimate(access.books(tx.role), job.id) else panic("only an estimate is decided on")
-  db.estimates.put(job.id, in_books(Estimate { ..estimate, verdict }))
+  estimate = db.estimate(books, id) else panic("only an estimate is decided on")
+  db.estimates.put(id, in_books(Estimate { ..estimate, verdict }))
 }

@@ -56,3 +56,25 @@ test "the owner can change their mind, but not from a screen that's behind" {
     expect firm.case(id).status is :sent_back
   })
 }
+
+test "an approval is refused if another repair has added to the costs that the owner saw" {
+  play(() => {
+    firm = Firm()
+    shown = firm.shown(firm.estimated(600))
+    firm.start(firm.estimated(400))
+    expect firm.owner.send(Server.decisions.approve(shown)) fails e
+      and e.message.contains("The figures have changed")
+  })
+}
+
+test "an approval lasts through a restart, and doesn't cover another request" {
+  play(() => {
+    firm = Firm()
+    (first, second) = (firm.estimated(600), firm.estimated(600))
+    firm.approve(first)
+    scenarios.kill()
+    scenarios.start([])
+    expect firm.start(second) fails e and e.message.contains("needs the owner's approval")
+    firm.start(first)
+  })
+}

@@ -7,7 +7,7 @@ import ./account { signed_in }
 import ./jobs { Case, Version }
 import ./machines { Details }
 import ./people { invited }
-import ./reports
+import ./reports { Outlook }
 import ./repairs
 import ./decisions
 
@@ -55,3 +55,20 @@ pub fn Firm.approve(self, id: Str) { @owner.send(Server.decisions.approve(@shown
 pub fn Firm.send_back(self, id: Str) {
   @owner.send(Server.decisions.send_back(@shown(id), "Try a used part"))
 }
+
+pub fn Firm.start(self, id: Str) { @mechanic.send(Server.repairs.start(@seen(id))) }
+
+pub fn Firm.finish(self, id: Str, cost: Amount) {
+  @mechanic.send(Server.repairs.finish(@seen(id), cost))
+}
+
+// Takes a repair of Mower 1 from its report to its bill, and returns its id.
+pub fn Firm.repaired(self, estimate: Amount, cost: Amount) -> Text {
+  id = @estimated(estimate)
+  @start(id)
+  @finish(id, cost)
+  id
+}
+
+// What Wes is told of the machine that he reported last.
+pub fn Firm.outlook(self) -> Outlook { @worker.send(Server.reports.mine())[0].outlook }

@@ -11,7 +11,7 @@ pub data Listing { tag: MachineTag, price: Usd, value: Usd }
 export query list(user: User, db: State, now: Now) -> List<Listing> {
   (books, today) = (access.books(user.role), db.date_at(now))
   db.machines.all().map(row => {
-    purchase = db.purchase(books, row.key())
+    purchase = db.ledger(books, row.key()).purchase
     Listing {
       tag: MachineTag(row.key(), row.value()),
       price: purchase.price,
@@ -25,7 +25,7 @@ pub data MachineFile { tag: MachineTag, details: Details, today: Date, value: Us
 
 export query file(user: User, db: State, now: Now, id: Text) -> MachineFile {
   (books, today) = (access.books(user.role), db.date_at(now))
-  (machine, purchase) = (access.machine(db, id), db.purchase(books, id))
+  (machine, purchase) = (access.machine(db, id), db.ledger(books, id).purchase)
   MachineFile {
     tag: MachineTag(id, machine),
     details: Details(machine, purchase),

@@ -1,6 +1,7 @@
 // A job is a request as the staff see it, with its estimate weighed against the machine.
 import time { Date }
 import server/backend { Now, User }
+import server/private_rows { Reader }
 import ../share/money { Usd }
 import ../share/status { Action, Status }
 import ../share/worth { Balance }
@@ -33,10 +34,8 @@ pub data Job {
 pub fn Job.new(db: State, rank: Int, id: Str, today: Date) -> Job {
   books = access.books(rank)
   request = access.request(db, books, id)
-  estimate = db.estimate(books, id)
-  balance = db.balance(books, request.machine_id, today)
-  status = status_of(request.stage, estimate, balance)
-  version = Version { id, stage: request.stage, revision: estimate?.revision else 0 }
+  case = Case(db, books, id, today)
+  bill = db.ledger(books, request.machine_id).bills.get(id)
   Job {
     id,
     machine: MachineTag(request.machine_id, access.machine(db, request.machine_id)),
@@ -44,9 +43,21 @@ pub fn Job.new(db: State, rank: Int, id: Str, today: Date) -> Job {
     is_down: request.is_down,
     reporter: account.name_of(db, request.reporter_id),
     reported_at: request.reported_at,
-    case: Case { version, status, quote: estimate.map(saved => Quote(saved)), balance },
-    real_cost: db.bill(books, request.machine_id, id).map(bill => Usd(bill.amount)),
-    actions: Action.all.filter(action => access.refusal(rank, action, status) is none),
+    case,
+    real_cost: bill.map(saved => Usd(saved.amount)),
+    actions: Action.all.filter(action => access.refusal(rank, action, case.status) is none),
+  }
+}
+
+pub fn Case.new(db: State, books: Reader, id: Str, today: Date) -> Case {
+  request = access.request(db, books, id)
+  estimate = db.estimate(books, id)
+  balance = db.ledger(books, request.machine_id).balance(today)
+  Case {
+    version: Version { id, stage: request.stage, revision: estimate?.revision else 0 },
+    status: status_of(request.stage, estimate, balance),
+    quote: estimate.map(saved => Quote(saved)),
+    balance,
   }
 }
 

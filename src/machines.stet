@@ -8,6 +8,7 @@ import ../share/kinds { Kind }
 import ../share/money { Amount }
 import ../share/worth { Day, LifeYears, Purchase }
 import ./access
+import ./ledger { Ledger }
 import ./records { Machine, MachineName, Model }
 import ./state { in_books, State }
 
@@ -40,32 +41,39 @@ pub fn Details.new(machine: Machine, purchase: Purchase) -> Details {
   Details { name, kind, model, price, bought_on, life_years }
 }
 
+fn Details.machine(self) -> Machine { Machine { name: @name, kind: @kind, model: @model } }
+
+fn Details.purchase(self) -> Purchase {
+  Purchase { price: @price, bought_on: @bought_on, life_years: @life_years }
+}
+
 export mutation add(edit db: State, edit tx: Tx, details: Details) -> Text {
   access.check_owner(tx.role, "add a machine")
   id = tx.new_id()
-  save(edit db, id, details, db.date_at(tx.now))
+  check_details(db, id, details, db.date_at(tx.now))
+  db.machines.insert(id, details.machine())
+  db.ledgers.insert(id, in_books(Ledger { purchase: details.purchase() }))
   id
 }
 
 export mutation update(edit db: State, edit tx: Tx, id: Text, change: Edit<Details>) -> Details {
   access.check_owner(tx.role, "edit a machine")
   machine = access.machine(db, id)
-  details = change.over(Details(machine, db.purchase(access.books(tx.role), id)))
-  save(edit db, id, details, db.date_at(tx.now))
+  ledger = db.ledger(access.books(tx.role), id)
+  details = change.over(Details(machine, ledger.purchase))
+  check_details(db, id, details, db.date_at(tx.now))
+  db.machines.put(id, details.machine())
+  db.ledgers.put(id, in_books(Ledger { ..ledger, purchase: details.purchase() }))
   details
 }
 
-fn save(edit db: State, id: Str, details: Details, today: Date) {
-  Details { name, kind, model, price, bought_on, life_years } = details
-  if bought_on > today {
+fn check_details(db: State, id: Str, details: Details, today: Date) {
+  if details.bought_on > today {
     fail calls.invalid("The day it was bought can't be in the future.", field: "bought_on")
   }
 
-  namesake = db.machines.find(it => it.name, unicode.name_key(name))
+  namesake = db.machines.find(it => it.name, unicode.name_key(details.name))
   if namesake is some((other_id, _)) and other_id != id {
     fail calls.invalid("Another machine already has that name.", field: "name")
   }
-
-  db.machines.put(id, Machine { name, kind, model })
-  db.purchases.put(id, in_books(Purchase { price, bought_on, life_years }))
 }

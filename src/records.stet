@@ -1,5 +1,4 @@
 // The rows that the server saves. A form shows the message that follows each `where`.
-import time { Date }
 import ../share/kinds { Kind }
 import ../share/money { Amount }
 
@@ -41,7 +40,7 @@ pub data Request {
   stage: Stage = :reported,
 }
 
-// ## Estimates and bills
+// ## Estimates
 
 pub type Work = Text
   where not it.is_blank() and it.char_count() <= 200, "Describe the work in up to 200 characters."
@@ -54,5 +53,3 @@ pub type Verdict = not_given | approved | sent_back(reason: Reason)
 
 // A request's latest estimate. `revision` counts them, so that one is never taken for another.
 pub data Estimate { revision: Int, amount: Amount, work: Work, verdict: Verdict = :not_given }
-
-pub data Bill { amount: Amount, paid_on: Date, work: Work }

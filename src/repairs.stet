@@ -4,16 +4,17 @@ import server/backend { Tx }
 import ../share/money { Amount }
 import ../share/status { Action }
 import ./access
-import ./jobs { Job, Version }
-import ./records { Estimate, Work }
+import ./jobs { Case, Version }
+import ./ledger { Bill }
+import ./records { Estimate, Request, Work }
 import ./state { in_books, State }
 
-// Returns the job if the caller may do this to it, and it's still as they saw it.
-fn job_for(db: State, tx: Tx, seen: Seen<Version>, action: Action) -> Job {
-  job = Job(db, tx.role, seen.value.id, db.date_at(tx.now))
-  access.permit(tx.role, action, job.case.status)
-  seen.check_unchanged(job.case.version)
-  job
+// Returns the request's id if the caller may do this to it, and it's still as they saw it.
+fn permitted(db: State, tx: Tx, seen: Seen<Version>, action: Action) -> Text {
+  case = Case(db, access.books(tx.role), seen.value.id, db.date_at(tx.now))
+  access.permit(tx.role, action, case.status)
+  seen.check_unchanged(case.version)
+  seen.value.id
 }
 
 // Replaces any earlier estimate, along with what the owner said of it. If the repair had started,
@@ -25,13 +26,28 @@ export mutation estimate(
   amount: Amount,
   work: Work,
 ) {
-  job = job_for(db, tx, seen, :estimate)
-  revision = job.case.version.revision + 1
-  db.estimates.put(job.id, in_books(Estimate { revision, amount, work }))
-  db.set_stage(job.id, :estimated)
+  (books, id) = (access.books(tx.role), permitted(db, tx, seen, :estimate))
+  db.estimates.put(id, in_books(Estimate { revision: seen.value.revision + 1, amount, work }))
+  db.move_request(books, id, :estimated, ledger => ledger.stop_repair(id))
+}
+
+// The estimate is weighed again now, since the value and the costs may have moved since it was
+// made.
+export mutation start(edit db: State, edit tx: Tx, seen: Seen<Version>) {
+  (books, id) = (access.books(tx.role), permitted(db, tx, seen, :start))
+  cleared = db.estimate(books, id) else panic("only an estimate is cleared to start")
+  db.move_request(books, id, :under_way, ledger => ledger.start_repair(id, cleared.amount))
+}
+
+// The real cost is saved even if it's above the estimate, since it has already been spent.
+export mutation finish(edit db: State, edit tx: Tx, seen: Seen<Version>, cost: Amount) {
+  (books, id) = (access.books(tx.role), permitted(db, tx, seen, :finish))
+  started = db.estimate(books, id) else panic("a started repair has an estimate")
+  bill = Bill { amount: cost, paid_on: db.date_at(tx.now), work: started.work }
+  db.move_request(books, id, :finished, ledger => ledger.finish_repair(id, bill))
 }
 
 export mutation dismiss(edit db: State, edit tx: Tx, seen: Seen<Version>) {
-  job = job_for(db, tx, seen, :dismiss)
-  db.set_stage(job.id, :dismissed)
+  (books, id) = (access.books(tx.role), permitted(db, tx, seen, :dismiss))
+  db.requests.put(id, Request { ..access.request(db, books, id), stage: :dismissed })
 }

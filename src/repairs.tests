@@ -1,8 +1,11 @@
 // Mower 1 is worth $500 when a scene begins, and loses $1 a day.
+import tasks
 import server/scenarios { wait }
+import ../share/worth { Balance }
 import ./firm { Firm }
 import ./main { play }
 import ./reports
+import ./decisions
 
 with scenarios
 
@@ -48,8 +51,111 @@ test "closing a duplicate doesn't tell its reporter that the machine is back" {
     firm = Firm()
     first = firm.owner.send(Server.reports.add(firm.mower, "It stalls", true))
     firm.mechanic.send(Server.repairs.dismiss(firm.seen(firm.report())))
-    expect firm.worker.send(Server.reports.mine())[0].outlook is :undecided
+    expect firm.outlook() is :undecided
     firm.mechanic.send(Server.repairs.dismiss(firm.seen(first)))
-    expect firm.worker.send(Server.reports.mine())[0].outlook is :back
+    expect firm.outlook() is :back
+  })
+}
+
+const needs_owner = "This would take the past year's repairs above the machine's value, so it needs the owner's approval."
+
+test "a repair that takes the past year's bills above the value waits for the owner" {
+  play(() => {
+    firm = Firm()
+    _ = firm.repaired(100, 300)
+    id = firm.estimated(201)
+    expect firm.start(id) fails e and e.message == needs_owner
+    expect firm.owner.send(Server.repairs.start(firm.seen(id))) fails e and e.message == needs_owner
+    expect firm.finish(id, 201) fails e and e.message == "This repair hasn't started."
+
+    firm.approve(id)
+    expect firm.outlook() is :undecided
+    firm.start(id)
+    expect firm.outlook() is :coming_back
+    firm.finish(id, 190)
+    expect firm.outlook() is :back
+    expect firm.case(id).balance == Balance { value: 500, billed: 490, under_way: 0 }
+  })
+}
+
+test "one machine's costs don't count against another" {
+  play(() => {
+    firm = Firm()
+    _ = firm.repaired(100, 300)
+    firm.start(firm.estimated(50))
+    id = firm.report(machine: firm.add_mower("Mower 2"))
+    expect firm.case(id).balance == Balance { value: 500, billed: 0, under_way: 0 }
+  })
+}
+
+test "an estimate that was within the value yesterday needs the owner today" {
+  play(() => {
+    firm = Firm()
+    seen = firm.seen(firm.estimated(500))
+    wait(24h)
+    expect firm.mechanic.send(Server.repairs.start(seen)) fails e and e.message == needs_owner
+  })
+}
+
+test "of four $200 repairs that are started at once, only two fit under $500" {
+  play(() => {
+    firm = Firm()
+    seen = List.filled_by(4, _ => firm.seen(firm.estimated(200)))
+    simulate(only: [], () => {
+      replies = tasks.map_index(4, i => firm.mechanic.post_call(Server.repairs.start(seen[i])))
+      expect replies.count(reply => reply.status() == 200) == 2
+    })
+  })
+}
+
+test "if an approval races a higher estimate, the higher one is never approved" {
+  play(() => {
+    firm = Firm()
+    id = firm.estimated(600)
+    (shown, seen) = (firm.shown(id), firm.seen(id))
+    simulate(only: [], () => {
+      _ = tasks.map_index(2, i => match i {
+        0 => firm.owner.post_call(Server.decisions.approve(shown))
+        else => firm.mechanic.post_call(Server.repairs.estimate(seen, 6000, "New engine"))
+      })
+    })
+
+    expect firm.case(id).quote?.amount == 6000 and firm.case(id).status is :with_owner
+  })
+}
+
+test "revising the estimate stops a repair until it's cleared again" {
+  play(() => {
+    firm = Firm()
+    id = firm.estimated(600)
+    firm.approve(id)
+    firm.start(id)
+    firm.estimate(id, 800)
+    expect firm.outlook() is :undecided and firm.case(id).balance.under_way == 0
+    expect firm.finish(id, 800) fails e and e.message == "This repair hasn't started."
+    expect firm.start(id) fails e and e.message == needs_owner
+  })
+}
+
+test "an estimate that was sent back can't start, even if it's within the value" {
+  play(() => {
+    firm = Firm()
+    id = firm.estimated(50)
+    firm.send_back(id)
+    expect firm.start(id) fails e and e.message.contains("sent this estimate back")
+  })
+}
+
+test "a repair is billed once, even if the server crashes or its disk fails" {
+  play(() => {
+    firm = Firm()
+    id = firm.estimated(100)
+    firm.start(id)
+    finishing = Server.repairs.finish(firm.seen(id), 120)
+    same_call = firm.mechanic.with_header("idempotency-key", "finish")
+    _ = simulate(() => same_call.post_call(finishing))
+    same_call.send(finishing)
+    expect firm.mechanic.send(finishing) fails e and e.message == "This repair is already finished."
+    expect firm.case(id).balance.billed == 120 and firm.case(id).balance.under_way == 0
   })
 }

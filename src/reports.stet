@@ -64,5 +64,5 @@ export mutation withdraw(edit db: State, edit tx: Tx, id: Text) {
     fail calls.invalid("The shop has already taken this up, so it can't be withdrawn.")
   }
 
-  db.set_stage(id, :withdrawn)
+  db.requests.put(id, Request { ..request, stage: :withdrawn })
 }

@@ -9,7 +9,7 @@ pub State is saved_state.Stored {
 
   fn rules(before: State, after: State, edit tx: Tx) {
     // A new table won't compile until it's listed here.
-    State { time_zone: _, names, machines, requests, purchases, estimates, bills: _ } = after
+    State { time_zone: _, names, machines, requests, ledgers, estimates } = after
     books = private_rows.read_as(shop)
     is_staff = tx.role >= Role.mechanic.rank()
     is_owner = tx.role >= Role.owner.rank()
@@ -18,7 +18,13 @@ pub State is saved_state.Stored {
     tx.guard_rule("only staff can set someone else's name", only_own_name or is_staff)
 
     by_owner = machines.all_changes(before.machines, (_, _, _) => is_owner)
-      and purchases.all_changes(before.purchases, (_, _, _) => is_owner)
+      and ledgers.all_changes(before.ledgers, (id, was, now) => {
+        is_owner
+          or (was is not none
+            and now is not none
+            and before.ledger(books, id).purchase == after.ledger(books, id).purchase)
+      })
+
     kept_fleet = tx.keeps_rule("only the owner changes a machine or its price", by_owner)
     proved require kept_fleet
 
@@ -54,6 +60,48 @@ pub State is saved_state.Stored {
     kept_verdicts =
       tx.keeps_rule("only the owner approves, and only the estimate as it stands", as_shown)
     proved require kept_verdicts
+
+    was_cleared = requests.all_changes(before.requests, (id, _, now) => {
+      request = now else return true
+      request.stage is not :under_way or before.is_cleared(books, id, request.machine_id, tx.now)
+    })
+
+    kept_limit =
+      tx.keeps_rule("a repair that outweighs the value starts only with approval", was_cleared)
+    proved require kept_limit
+
+    // The rule above weighs each repair by itself. This one looks at where they leave the machine.
+    fits_afterward = requests.all_changes(before.requests, (id, _, now) => {
+      request = now else return true
+      request.stage is not :under_way
+        or after.estimate(books, id)?.verdict == :approved
+        or after.ledger(books, request.machine_id).balance(after.date_at(tx.now)).headroom() >= 0
+    })
+
+    tx.guard_rule("repairs that start together are weighed together", fits_afterward)
+
+    is_counted = requests.all_changes(before.requests, (_, _, now) => {
+      now is none or (now is some(request) and after.counts_under_way(books, request.machine_id))
+    }) and ledgers.all_changes(before.ledgers, (id, _, _) => after.counts_under_way(books, id))
+
+    tx.guard_rule("a ledger counts just the repairs that are under way", is_counted)
+
+    is_billed = requests.all_changes(before.requests, (id, _, now) => {
+      request = now else return true
+      request.stage is not :finished or after.ledger(books, request.machine_id).bills.has(id)
+    })
+
+    kept_billing = tx.keeps_rule("a repair is finished with a bill", is_billed)
+    proved require kept_billing
+
+    from_repair = ledgers.all_changes(before.ledgers, (machine_id, _, _) => {
+      if is_owner { return true }
+      (was, now) = (before.ledger(books, machine_id), after.ledger(books, machine_id))
+      was.bills.all((id, bill) => now.bills.get(id) == bill)
+        and now.bills.all((id, _) => was.bills.has(id) or requests.get(id)?.stage == :finished)
+    })
+
+    tx.guard_rule("only the owner changes a bill, or adds one by hand", from_repair)
   }
 }
 
@@ -75,4 +123,22 @@ table may_follow(from: Stage, to: Stage) -> Bool {
 
 fn has_same_terms(was: Estimate?, now: Estimate) -> Bool {
   was is some(earlier) and now == Estimate { ..earlier, verdict: now.verdict }
+}
+
+// This restates the brief, and on purpose doesn't use the statuses that the mutations go by.
+fn State.is_cleared(self, books: Reader, request_id: Str, machine_id: Str, now: Moment) -> Bool {
+  estimate = @estimate(books, request_id) else return false
+  Balance { value, billed, under_way } = @ledger(books, machine_id).balance(@date_at(now))
+  match estimate.verdict {
+    :approved => true
+    :sent_back(_) => false
+    :not_given => billed + under_way + estimate.amount <= value
+  }
+}
+
+fn State.counts_under_way(self, books: Reader, machine_id: Str) -> Bool {
+  counted = @ledger(books, machine_id).under_way
+  started = @open_requests(machine_id).filter(((_, request)) => request.stage is :under_way)
+  counted.size == started.size
+    and started.all(((id, _)) => counted.get(id) == @estimate(books, id)?.amount)
 }

@@ -10,9 +10,9 @@ import server/members
 import server/private_rows { Private, Reader }
 import server/saved_state { Tx }
 import server/store { Index, InMemory, Table }
-import ../share/money { Usd }
-import ../share/worth { Balance, Cost, Purchase }
-import ./records { Bill, Estimate, Machine, Request, Stage, UserName }
+import ../share/worth { Balance }
+import ./ledger { Ledger }
+import ./records { Estimate, Machine, Request, Stage, UserName }
 import ./roles { Role }
 
 pub type State {
@@ -24,26 +24,20 @@ pub type State {
   pub requests: Table<Text, Request, InMemory, RequestIndexes> = Table(),
 
   // These are the shop's books, which workers may not read.
-  pub purchases: Table<Text, Private<Purchase>> = Table(),  // by machine id
+  pub ledgers: Table<Text, Private<Ledger>> = Table(),      // by machine id
   pub estimates: Table<Text, Private<Estimate>> = Table(),  // by request id
-
-  // By the machine's id and the bill's. A repair's bill has the id of its request.
-  pub bills: Table<(Text, Text), Private<Bill>> = Table(),
 }
 
-pub fn State.date_at(self, now: Moment) -> Date {
-  zone = tzdata.load(@time_zone) else panic("the zone was checked when it was saved")
+pub fn State.date_at(self, now: Moment) -> Date { date_in(@time_zone, now) }
+
+fn date_in(zone_name: Str, now: Moment) -> Date {
+  zone = tzdata.load(zone_name) else panic("the zone was checked when it was saved")
   zone.to_local(now).date
 }
 
 // Gives a machine's open requests with their ids, starting with the oldest.
 pub fn State.open_requests(self, machine_id: Str) -> List<(Text, Request)> {
   @requests.all_with_key(it => it.open, machine_id).to_list()
-}
-
-pub fn State.set_stage(edit self, request_id: Str, stage: Stage) {
-  request = @requests.get(request_id) else panic("the caller has found this request")
-  @requests.put(request_id, Request { ..request, stage })
 }
 
 pub data MachineIndexes { name: Index<Text> }

@@ -1,7 +1,8 @@
 // These tests break each rule in rules.stet on purpose. The mutations never do, so nothing else
 // would notice if a rule were weakened or removed.
 import ../share/money { Amount }
-import ../share/worth { day }
+import ../share/worth { day, Purchase }
+import ./ledger { Bill }
 import ./records { Verdict }
 
 const today = day("2027-03-01")
@@ -11,7 +12,7 @@ fn shop_with(stage: Stage = :reported) -> State {
   var db = State {}
   db.machines.insert("mower", Machine { name: "Mower 1", kind: :mower, model: "" })
   purchase = Purchase { price: 1461, bought_on: day("2024-07-13"), life_years: 4 }
-  db.purchases.insert("mower", in_books(purchase))
+  db.ledgers.insert("mower", in_books(Ledger { purchase }))
   db.requests.insert("job", request_by("ann", stage))
   db
 }
@@ -26,6 +27,10 @@ fn request_by(reporter_id: Str, stage: Stage = :reported) -> Request {
     is_down: false,
     stage,
   }
+}
+
+fn State.set_stage(edit self, id: Str, stage: Stage) {
+  _ = @requests.update(id, request => { request.stage = stage })
 }
 
 // Returns the name of the rule that this edit would break, or "" if it's allowed.
@@ -44,11 +49,11 @@ test "only staff can set someone else's name" {
 
 test "only the owner changes a machine or its price" {
   renamed = Machine { name: "Mower 2", kind: :mower, model: "" }
-  dearer = in_books(Purchase { price: 9000, bought_on: today, life_years: 4 })
+  dearer = in_books(Ledger { purchase: Purchase { price: 9000, bought_on: today, life_years: 4 } })
   role = each(Role.mechanic, Role.owner)
   rule = if role is :owner { "" } else { "only the owner changes a machine or its price" }
   expect shop_with().broken_rule(role, db => db.machines.put("mower", renamed)) == rule
-  expect shop_with().broken_rule(role, db => db.purchases.put("mower", dearer)) == rule
+  expect shop_with().broken_rule(role, db => db.ledgers.put("mower", dearer)) == rule
 }
 
 test "people report in their own name, and a worker can only withdraw" {
@@ -99,4 +104,88 @@ test "only the owner approves, and only the estimate as it stands" {
   expect waiting.broken_rule(:owner, db => db.set_estimate(700, :approved)) == rule
   expect approved.broken_rule(:owner, db => db.set_estimate(700, :approved)) == rule
   expect approved.broken_rule(:mechanic, db => db.set_estimate(700)) == ""
+}
+
+fn books() -> Reader { private_rows.read_as(shop) }
+
+fn State.edit_ledger(edit self, make_edit: fn(edit Ledger)) {
+  var ledger = @ledger(books(), "mower")
+  make_edit(edit ledger)
+  @ledgers.put("mower", in_books(ledger))
+}
+
+fn State.add_bill(edit self, id: Str, amount: Amount, paid_on: Date = today) {
+  @edit_ledger(ledger => {
+    ledger.bills[id] = Bill { amount, paid_on, work: "New belt" }
+  })
+}
+
+// Starts a repair with none of the mutation's checks.
+fn State.start(edit self, id: Str) {
+  estimate = @estimate(books(), id) else panic("it has no estimate")
+  @move_request(books(), id, :under_way, ledger => ledger.start_repair(id, estimate.amount))
+}
+
+fn State.rule_against_start(self) -> Text { @broken_rule(:owner, db => db.start("job")) }
+
+test "a repair that outweighs the value starts only with approval" {
+  rule = "a repair that outweighs the value starts only with approval"
+  expect shop_with_estimate(500).rule_against_start() == ""
+  expect shop_with_estimate(500.01).rule_against_start() == rule
+  expect shop_with_estimate(500.01, :approved).rule_against_start() == ""
+  expect shop_with_estimate(1, :sent_back("No")).rule_against_start() == rule
+  expect shop_with(:estimated).broken_rule(:owner, db => db.set_stage("job", :under_way)) == rule
+
+  var billed = shop_with_estimate(300)
+  billed.add_bill("a year ago", 201, day("2026-03-01"))
+  expect billed.rule_against_start() == ""
+  billed.add_bill("a day less", 201, day("2026-03-02"))
+  expect billed.rule_against_start() == rule
+}
+
+test "repairs that start together are weighed together" {
+  var two_jobs = shop_with_estimate(300)
+  two_jobs.requests.insert("other", request_by("ann", :estimated))
+  two_jobs.set_estimate(300, id: "other")
+  broken = two_jobs.broken_rule(:mechanic, db => {
+    db.start("job")
+    db.start("other")
+  })
+
+  expect broken == "repairs that start together are weighed together"
+}
+
+fn shop_with_repair_started() -> State {
+  var db = shop_with_estimate(80)
+  db.add_bill("earlier", 200)
+  db.start("job")
+  db
+}
+
+test "a ledger counts just the repairs that are under way" {
+  (rule, started) =
+    ("a ledger counts just the repairs that are under way", shop_with_repair_started())
+  expect started.broken_rule(:owner, db => db.edit_ledger(ledger => ledger.under_way.clear()))
+    == rule
+  expect started.broken_rule(:owner, db => db.set_stage("job", :estimated)) == rule
+  expect shop_with_estimate(1).broken_rule(:owner, db => db.set_stage("job", :under_way)) == rule
+}
+
+test "a repair is finished with a bill" {
+  has_bill = each(true, false)
+  broken = shop_with_repair_started().broken_rule(:mechanic, db => {
+    db.move_request(books(), "job", :finished, ledger => ledger.stop_repair("job"))
+    if has_bill { db.add_bill("job", 80) }
+  })
+
+  expect broken == (if has_bill { "" } else { "a repair is finished with a bill" })
+}
+
+test "only the owner changes a bill, or adds one by hand" {
+  (rule, started) =
+    ("only the owner changes a bill, or adds one by hand", shop_with_repair_started())
+  expect started.broken_rule(:mechanic, db => db.add_bill(each("job", "earlier"), 1)) == rule
+  expect started.broken_rule(:mechanic, db => db.edit_ledger(ledger => ledger.bills.clear()))
+    == rule
+  expect started.broken_rule(:owner, db => db.add_bill("earlier", 1)) == ""
 }

@@ -1,0 +1,67 @@
+// All the money that an estimate is weighed against, for one machine. It's kept in a single row, so
+// that the approval rule can be proved about one plain value.
+import time { Date }
+import ../share/money { Amount, Usd }
+import ../share/worth { Balance, Cost, Purchase }
+import ./records { Work }
+
+pub data Bill { amount: Amount, paid_on: Date, work: Work }
+
+pub data Ledger {
+  purchase: Purchase,
+  bills: Map<Text, Bill> = Map(),        // A repair's bill has the id of its request.
+  under_way: Map<Text, Amount> = Map(),  // the estimates of started repairs, by request id
+}
+
+pub fn Bill.cost(self) -> Cost { Cost { amount: @amount, paid_on: @paid_on } }
+
+pub fn Ledger.balance(self, today: Date) -> Balance {
+  Balance {
+    value: @purchase.value_on(today),
+    billed: billed(@bills, today),
+    under_way: total(@under_way),
+  }
+}
+
+fn billed(bills: Map<Text, Bill>, today: Date) -> Usd {
+  worth.past_year_total(bills.values().map(bill => bill.cost()), today)
+}
+
+fn total(amounts: Map<Text, Amount>) -> Usd { amounts.values().sum(amount => Usd(amount)) }
+
+pub fn Ledger.start_repair(edit self, id: Str, estimate: Amount) {
+  claim identical(self, Ledger { ..old self, under_way: @under_way })
+
+  @under_way[id] = estimate
+}
+
+// This does nothing if the repair wasn't under way.
+pub fn Ledger.stop_repair(edit self, id: Str) {
+  claim identical(self, Ledger { ..old self, under_way: @under_way }) and not @under_way.has(id)
+
+  _ = @under_way.swap_remove(id)
+}
+
+pub fn Ledger.finish_repair(edit self, id: Str, take bill: Bill) {
+  claim identical(@purchase, old @purchase) and @bills.has(id)
+
+  @bills[id] = bill
+  @stop_repair(id)
+}
+
+// Once one part of a job has started, the rest needs the owner just when the whole job would have.
+// Nothing calls this, which is only here to be proved.
+pub fn splitting_gains_nothing(
+  edit ledger: Ledger,
+  id: Str,
+  part: Amount,
+  rest: Amount,
+  today: Date,
+) -> Bool {
+  require not ledger.under_way.has(id)
+  claim result
+
+  whole_needs_owner = ledger.balance(today).is_tipped_by(Usd(part) + rest)
+  ledger.start_repair(id, part)
+  ledger.balance(today).is_tipped_by(rest) == whole_needs_owner
+}
