@@ -9,108 +9,122 @@ pub State is saved_state.Stored {
 
   fn rules(before: State, after: State, edit tx: Tx) {
     // A new table won't compile until it's listed here.
-    State { time_zone: _, names, machines, requests, ledgers, estimates } = after
+    State { time_zone: _, names, machines: _, requests: _, ledgers: _, estimates: _ } = after
     books = private_rows.read_as(shop)
     is_staff = tx.role >= Role.mechanic.rank()
     is_owner = tx.role >= Role.owner.rank()
 
-    only_own_name = names.all_changes(before.names, (id, _, _) => id == tx.user_id)
-    tx.guard_rule("only staff can set someone else's name", only_own_name or is_staff)
+    kept_limit = tx.keeps_rule(
+      "a repair that outweighs the value starts only with approval",
+      starts_were_cleared(before, after, books, tx.now),
+    )
+    proved require kept_limit
 
-    by_owner = machines.all_changes(before.machines, (_, _, _) => is_owner)
-      and ledgers.all_changes(before.ledgers, (id, was, now) => {
-        is_owner
-          or (was is not none
-            and now is not none
-            and before.ledger(books, id).purchase == after.ledger(books, id).purchase)
-      })
+    kept_verdicts = tx.keeps_rule(
+      "only the owner approves, and only the estimate as it stands",
+      verdicts_fit_estimates(before, after, books, is_owner),
+    )
+    proved require kept_verdicts
 
-    kept_fleet = tx.keeps_rule("only the owner changes a machine or its price", by_owner)
-    proved require kept_fleet
+    kept_estimates = tx.keeps_rule(
+      "only staff change an estimate, and never under a started repair",
+      estimates_come_first(before, after, is_staff),
+    )
+    proved require kept_estimates
 
-    in_order = requests.all_changes(before.requests, (_, was, now) => is_next_step(was, now))
-    kept_order = tx.keeps_rule("a request only moves through its stages in order", in_order)
+    kept_order = tx.keeps_rule(
+      "a request only moves through its stages in order",
+      stages_are_in_order(before, after),
+    )
     proved require kept_order
-
-    is_own_report = requests.all_changes(before.requests, (_, was, now) => {
-      is_reporter = now?.reporter_id == tx.user_id
-      if was is none or now?.stage == :withdrawn { is_reporter } else { is_staff }
-    })
 
     kept_reporters = tx.keeps_rule(
       "people report in their own name, and a worker can only withdraw",
-      is_own_report,
+      reports_are_own(before, after, tx.user_id, is_staff),
     )
     proved require kept_reporters
 
-    before_start = estimates.all_changes(before.estimates, (id, _, now) => {
-      is_staff and now is not none and requests.get(id)?.stage == :estimated
-    })
-
-    kept_estimates =
-      tx.keeps_rule("only staff change an estimate, and never under a started repair", before_start)
-    proved require kept_estimates
-
-    as_shown = estimates.all_changes(before.estimates, (id, _, _) => {
-      estimate = after.estimate(books, id) else return true
-      estimate.verdict is :not_given
-        or (is_owner and has_same_terms(before.estimate(books, id), estimate))
-    })
-
-    kept_verdicts =
-      tx.keeps_rule("only the owner approves, and only the estimate as it stands", as_shown)
-    proved require kept_verdicts
-
-    was_cleared = requests.all_changes(before.requests, (id, _, now) => {
-      request = now else return true
-      request.stage is not :under_way or before.is_cleared(books, id, request.machine_id, tx.now)
-    })
-
-    kept_limit =
-      tx.keeps_rule("a repair that outweighs the value starts only with approval", was_cleared)
-    proved require kept_limit
-
-    // The rule above weighs each repair by itself. This one looks at where they leave the machine.
-    fits_afterward = requests.all_changes(before.requests, (id, _, now) => {
-      request = now else return true
-      request.stage is not :under_way
-        or after.estimate(books, id)?.verdict == :approved
-        or after.ledger(books, request.machine_id).balance(after.date_at(tx.now)).headroom() >= 0
-    })
-
-    tx.guard_rule("repairs that start together are weighed together", fits_afterward)
-
-    is_counted = requests.all_changes(before.requests, (_, _, now) => {
-      now is none or (now is some(request) and after.counts_under_way(books, request.machine_id))
-    }) and ledgers.all_changes(before.ledgers, (id, _, _) => after.counts_under_way(books, id))
-
-    tx.guard_rule("a ledger counts just the repairs that are under way", is_counted)
-
-    is_billed = requests.all_changes(before.requests, (id, _, now) => {
-      request = now else return true
-      request.stage is not :finished or after.ledger(books, request.machine_id).bills.has(id)
-    })
-
-    kept_billing = tx.keeps_rule("a repair is finished with a bill", is_billed)
+    kept_billing =
+      tx.keeps_rule("a repair is finished with a bill", finishes_are_billed(before, after, books))
     proved require kept_billing
 
-    from_repair = ledgers.all_changes(before.ledgers, (machine_id, _, _) => {
-      if is_owner { return true }
-      (was, now) = (before.ledger(books, machine_id), after.ledger(books, machine_id))
-      was.bills.all((id, bill) => now.bills.get(id) == bill)
-        and now.bills.all((id, _) => was.bills.has(id) or requests.get(id)?.stage == :finished)
-    })
+    kept_fleet = tx.keeps_rule(
+      "only the owner changes a machine or its price",
+      is_owner or fleet_is_unchanged(before, after, books),
+    )
+    proved require kept_fleet
 
-    tx.guard_rule("only the owner changes a bill, or adds one by hand", from_repair)
+    tx.guard_rule(
+      "repairs that start together are weighed together",
+      starts_fit_together(before, after, books, tx.now),
+    )
+    tx.guard_rule(
+      "a ledger counts just the repairs that are under way",
+      ledgers_match_requests(before, after, books),
+    )
+    tx.guard_rule(
+      "only the owner changes a bill, or adds one by hand",
+      is_owner or bills_come_from_repairs(before, after, books),
+    )
+    tx.guard_rule(
+      "only staff can set someone else's name",
+      is_staff or names.all_changes(before.names, (id, _, _) => id == tx.user_id),
+    )
   }
 }
 
+// ## Approvals
+
+// This restates the brief, and on purpose doesn't use the statuses that the mutations go by.
+fn starts_were_cleared(before: State, after: State, books: Reader, now: Moment) -> Bool {
+  after.requests.all_changes(before.requests, (id, _, changed) => {
+    request = changed else return true
+    if request.stage is not :under_way { return true }
+    estimate = before.estimate(books, id) else return false
+    balance = before.ledger(books, request.machine_id).balance(before.date_at(now))
+    match estimate.verdict {
+      :approved => true
+      :sent_back(_) => false
+      :not_given => balance.billed + balance.under_way + estimate.amount <= balance.value
+    }
+  })
+}
+
+// The rule above weighs each repair by itself. This one looks at where they leave the machine.
+fn starts_fit_together(before: State, after: State, books: Reader, now: Moment) -> Bool {
+  after.requests.all_changes(before.requests, (id, _, changed) => {
+    request = changed else return true
+    request.stage is not :under_way
+      or after.estimate(books, id)?.verdict == :approved
+      or after.ledger(books, request.machine_id).balance(after.date_at(now)).headroom() >= 0
+  })
+}
+
+fn verdicts_fit_estimates(before: State, after: State, books: Reader, is_owner: Bool) -> Bool {
+  after.estimates.all_changes(before.estimates, (id, _, _) => {
+    estimate = after.estimate(books, id) else return true
+    if estimate.verdict is :not_given { return true }
+    shown = before.estimate(books, id) else return false
+    is_owner and estimate == Estimate { ..shown, verdict: estimate.verdict }
+  })
+}
+
+fn estimates_come_first(before: State, after: State, is_staff: Bool) -> Bool {
+  after.estimates.all_changes(before.estimates, (id, _, changed) => {
+    is_staff and changed is not none and after.requests.get(id)?.stage == :estimated
+  })
+}
+
+// ## Requests
+
 // A request is never removed, and its stage is all that changes.
-fn is_next_step(was: Request?, now: Request?) -> Bool {
-  request = now else return false
-  earlier = was else return request.stage is :reported
-  may_follow(earlier.stage, request.stage)
-    and request == Request { ..earlier, stage: request.stage }
+fn stages_are_in_order(before: State, after: State) -> Bool {
+  after.requests.all_changes(before.requests, (_, was, changed) => {
+    request = changed else return false
+    earlier = was else return request.stage is :reported
+    may_follow(earlier.stage, request.stage)
+      and request == Request { ..earlier, stage: request.stage }
+  })
 }
 
 table may_follow(from: Stage, to: Stage) -> Bool {
@@ -121,19 +135,48 @@ table may_follow(from: Stage, to: Stage) -> Bool {
   _                                     | _                                      => false
 }
 
-fn has_same_terms(was: Estimate?, now: Estimate) -> Bool {
-  was is some(earlier) and now == Estimate { ..earlier, verdict: now.verdict }
+fn reports_are_own(before: State, after: State, user_id: Str, is_staff: Bool) -> Bool {
+  after.requests.all_changes(before.requests, (_, was, changed) => {
+    is_reporter = changed?.reporter_id == user_id
+    if was is none or changed?.stage == :withdrawn { is_reporter } else { is_staff }
+  })
 }
 
-// This restates the brief, and on purpose doesn't use the statuses that the mutations go by.
-fn State.is_cleared(self, books: Reader, request_id: Str, machine_id: Str, now: Moment) -> Bool {
-  estimate = @estimate(books, request_id) else return false
-  Balance { value, billed, under_way } = @ledger(books, machine_id).balance(@date_at(now))
-  match estimate.verdict {
-    :approved => true
-    :sent_back(_) => false
-    :not_given => billed + under_way + estimate.amount <= value
-  }
+// ## Ledgers
+
+fn fleet_is_unchanged(before: State, after: State, books: Reader) -> Bool {
+  after.machines.all_changes(before.machines, (_, _, _) => false)
+    and after.ledgers.all_changes(before.ledgers, (id, was, changed) => {
+      if was is none or changed is none { return false }
+      before.ledger(books, id).purchase == after.ledger(books, id).purchase
+    })
+}
+
+fn finishes_are_billed(before: State, after: State, books: Reader) -> Bool {
+  after.requests.all_changes(before.requests, (id, _, changed) => {
+    request = changed else return true
+    request.stage is not :finished or after.ledger(books, request.machine_id).bills.has(id)
+  })
+}
+
+fn bills_come_from_repairs(before: State, after: State, books: Reader) -> Bool {
+  after.ledgers.all_changes(before.ledgers, (machine_id, _, _) => {
+    (was, now) = (before.ledger(books, machine_id).bills, after.ledger(books, machine_id).bills)
+    was.all((id, bill) => now.get(id) == bill)
+      and now.all((id, _) => was.has(id) or is_finishing(before, after, id))
+  })
+}
+
+fn is_finishing(before: State, after: State, id: Str) -> Bool {
+  before.requests.get(id)?.stage == :under_way and after.requests.get(id)?.stage == :finished
+}
+
+fn ledgers_match_requests(before: State, after: State, books: Reader) -> Bool {
+  after.ledgers.all_changes(before.ledgers, (id, _, _) => after.counts_under_way(books, id))
+    and after.requests.all_changes(before.requests, (_, _, changed) => {
+      request = changed else return true
+      after.counts_under_way(books, request.machine_id)
+    })
 }
 
 fn State.counts_under_way(self, books: Reader, machine_id: Str) -> Bool {
