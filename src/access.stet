@@ -29,6 +29,12 @@ pub fn machine(db: State, id: Str) -> Machine {
   db.machines.get(id) else fail calls.not_found("There's no such machine.")
 }
 
+pub fn machine_in_service(db: State, id: Str) -> Machine {
+  found = machine(db, id)
+  if found.retired_at is not none { fail calls.invalid("{found.name} has been retired.") }
+  found
+}
+
 // Gives the requests that this person made, with their ids, starting with the oldest.
 pub fn own_requests(db: State, user_id: Str) -> List<(Text, Request)> {
   db.requests.all_with_key(it => it.reporter, user_id).to_list()

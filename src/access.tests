@@ -74,4 +74,5 @@ fn make_each_call(firm: Firm, name: Str) {
   id = firm.estimated(600, trouble: "Trouble of {name}")
   firm.send_back(id)
   firm.approve(id)
+  Firm { ..firm, mower: firm.add_mower("Wreck of {name}") }.retire()
 }

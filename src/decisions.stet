@@ -1,11 +1,13 @@
 // What only the owner decides.
 import calls { Seen }
 import server/backend { Tx }
+import server/private_rows { Reader }
 import ../share/status { Action }
 import ./access
-import ./jobs { Case }
-import ./records { Estimate, Reason, Verdict }
-import ./state { in_books, State }
+import ./jobs { Case, Version }
+import ./ledger { Ledger }
+import ./records { Estimate, Machine, Reason, Request, Verdict }
+import ./state { in_books, Requests, State }
 
 export mutation approve(edit db: State, edit tx: Tx, seen: Seen<Case>) {
   decide(edit db, tx, seen, :approve, :approved)
@@ -26,4 +28,53 @@ fn decide(edit db: State, tx: Tx, seen: Seen<Case>, action: Action, verdict: Ver
   )
   estimate = db.estimate(books, id) else panic("only an estimate is decided on")
   db.estimates.put(id, in_books(Estimate { ..estimate, verdict }))
+}
+
+// What retiring a machine would close. If that changes, as when one of the repairs starts, the
+// owner has to look again.
+pub data Retirement { machine_id: Text, closes: List<Version> }
+
+pub fn Retirement.new(db: State, books: Reader, machine_id: Str) -> Retirement {
+  closes = db.open_requests(machine_id)
+    .map(((id, request)) => Version(id, request, db.estimate(books, id)))
+  Retirement { machine_id, closes }
+}
+
+// A mutation is one transaction, so the machine and all its requests are closed together.
+export mutation retire(edit db: State, edit tx: Tx, seen: Seen<Retirement>) {
+  access.check_owner(tx.role, "retire a machine")
+  (books, id) = (access.books(tx.role), seen.value.machine_id)
+  machine = access.machine_in_service(db, id)
+  seen.check_unchanged(
+    Retirement(db, books, id),
+    message: "This machine's requests have changed since you saw them. Please look again.",
+  )
+
+  close_requests(edit db.requests, id)
+  db.ledgers.put(id, in_books(Ledger { ..db.ledger(books, id), under_way: Map() }))
+  db.machines.put(id, Machine { ..machine, retired_at: tx.now })
+}
+
+fn close_requests(edit requests: Requests, machine_id: Str) {
+  claim requests.count_by(it => it.open, machine_id) == 0
+  claim only_retires(old requests, requests)
+
+  ids = requests.all_with_key(it => it.open, machine_id).keys()
+  for done, id in ids {
+    invariant only_retires(old requests, requests)
+    invariant requests.rows_with(it => it.open, machine_id).size() == ids.size - done
+    invariant every i in done..ids.size {
+      requests.rows_with(it => it.open, machine_id).has(ids[i])
+    }
+
+    _ = requests.update(id, request => { request.stage = :retired })
+  }
+}
+
+spec fn only_retires(before: Requests, after: Requests) -> Bool {
+  every id: Text {
+    identical(after.row(id), before.row(id))
+      or (before.row(id) is some(request)
+        and identical(after.row(id), some(Request { ..request, stage: :retired })))
+  }
 }

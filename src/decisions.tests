@@ -1,7 +1,11 @@
 // Mower 1 is worth $500 when a scene begins, and loses $1 a day.
+import calls { Edit }
+import tasks
 import server/scenarios
-import ./firm { Firm }
+import ./firm { Firm, mower_details }
 import ./main { play }
+import ./machines
+import ./reports
 
 with scenarios
 
@@ -76,5 +80,79 @@ test "an approval lasts through a restart, and doesn't cover another request" {
     scenarios.start([])
     expect firm.start(second) fails e and e.message.contains("needs the owner's approval")
     firm.start(first)
+  })
+}
+
+// ## Retiring
+
+test "retiring a machine closes each of its open requests, and no others" {
+  play(() => {
+    firm = Firm()
+    done = firm.repaired(50, 60)
+    elsewhere = firm.report(machine: firm.add_mower("Mower 2"))
+    ids = [firm.report(), firm.estimated(900), firm.estimated(800), firm.estimated(100)]
+    firm.approve(ids[2])
+    firm.start(ids[3])
+    firm.retire()
+
+    for id in ids { expect firm.case(id).status is :retired }
+    expect firm.case(done).status is :finished and firm.case(elsewhere).status is :needs_estimate
+    expect firm.case(done).balance.costs() == 60
+    expect firm.outlook() is :not_coming_back
+    expect firm.start(ids[2]) fails e and e.message.contains("has been retired")
+  })
+}
+
+test "a retired machine can't be reported or changed, and its name is free again" {
+  play(() => {
+    firm = Firm()
+    firm.retire()
+    expect firm.worker.send(Server.machines.in_service()).is_empty()
+    expect firm.report() fails e and e.message == "Mower 1 has been retired."
+    expect firm.retire() fails e and e.message == "Mower 1 has been retired."
+    change = Edit.of(mower_details(), mower_details("Mower 2"))
+    expect firm.owner.send(Server.machines.update(firm.mower, change)) fails e
+      and e.message == "Mower 1 has been retired."
+    _ = firm.add_mower("Mower 1")
+  })
+}
+
+test "only the owner retires a machine, and only with the requests that they saw" {
+  play(() => {
+    firm = Firm()
+    id = firm.estimated(100)
+    retiring = Server.decisions.retire(firm.retirement())
+    for person in [copy firm.mechanic, copy firm.worker] {
+      expect person.send(retiring) fails e and e.message == "Only the owner can retire a machine."
+    }
+
+    firm.start(id)
+    expect firm.owner.send(retiring) fails e and e.message.contains("requests have changed")
+  })
+}
+
+test "a crash never leaves a machine half retired" {
+  play(() => {
+    firm = Firm()
+    ids = [firm.report(), firm.estimated(100), firm.estimated(900)]
+    retiring = Server.decisions.retire(firm.retirement())
+    _ = simulate(() => firm.owner.post_call(retiring))
+    closed = ids.count(id => firm.case(id).status is :retired)
+    expect closed == (if firm.outlook() is :not_coming_back { 3 } else { 0 })
+  })
+}
+
+test "of a report and a retirement that race, just one is saved" {
+  play(() => {
+    firm = Firm()
+    retiring = Server.decisions.retire(firm.retirement())
+    simulate(only: [], () => {
+      replies = tasks.map_index(2, i => match i {
+        0 => firm.owner.post_call(retiring)
+        else => firm.worker.post_call(Server.reports.add(firm.mower, "It stalls", false))
+      })
+
+      expect replies.count(reply => reply.status() == 200) == 1
+    })
   })
 }

@@ -9,7 +9,8 @@ import ./machines { Details }
 import ./people { invited }
 import ./reports { Outlook }
 import ./repairs
-import ./decisions
+import ./decisions { Retirement }
+import ./fleet
 
 // Mo is the mechanic, and Wes is a worker. `mower` is the id of Mower 1.
 pub data Firm { owner: TestClient, mechanic: TestClient, worker: TestClient, mower: Text }
@@ -72,3 +73,9 @@ pub fn Firm.repaired(self, estimate: Amount, cost: Amount) -> Text {
 
 // What Wes is told of the machine that he reported last.
 pub fn Firm.outlook(self) -> Outlook { @worker.send(Server.reports.mine())[0].outlook }
+
+pub fn Firm.retirement(self) -> Seen<Retirement> {
+  Seen.of(@owner.send(Server.fleet.file(@mower)).retirement)
+}
+
+pub fn Firm.retire(self) { @owner.send(Server.decisions.retire(@retirement())) }

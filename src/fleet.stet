@@ -3,6 +3,7 @@ import time { Date }
 import server/backend { Now, User }
 import ../share/money { Usd }
 import ./access
+import ./decisions { Retirement }
 import ./machines { Details, MachineTag }
 import ./state { State }
 
@@ -21,7 +22,13 @@ export query list(user: User, db: State, now: Now) -> List<Listing> {
 }
 
 // All that's known about one machine.
-pub data MachineFile { tag: MachineTag, details: Details, today: Date, value: Usd }
+pub data MachineFile {
+  tag: MachineTag,
+  details: Details,
+  today: Date,
+  value: Usd,
+  retirement: Retirement,
+}
 
 export query file(user: User, db: State, now: Now, id: Text) -> MachineFile {
   (books, today) = (access.books(user.role), db.date_at(now))
@@ -30,6 +37,7 @@ export query file(user: User, db: State, now: Now, id: Text) -> MachineFile {
     tag: MachineTag(id, machine),
     details: Details(machine, purchase),
     today,
+    retirement: Retirement(db, books, id),
     value: purchase.value_on(today),
   }
 }

@@ -8,11 +8,15 @@ import ../share/worth { Balance }
 import ./access
 import ./account
 import ./machines { MachineTag }
-import ./records { Estimate, Stage }
+import ./records { Estimate, Request, Stage }
 import ./state { State }
 
 // The page sends this back with each action, so that one from a screen that's behind is refused.
 pub data Version { id: Text, stage: Stage, revision: Int }
+
+pub fn Version.new(id: Str, request: Request, estimate: Estimate?) -> Version {
+  Version { id, stage: request.stage, revision: estimate?.revision else 0 }
+}
 
 pub data Quote { amount: Usd, work: Text, sent_back_for: Text? }
 
@@ -54,7 +58,7 @@ pub fn Case.new(db: State, books: Reader, id: Str, today: Date) -> Case {
   estimate = db.estimate(books, id)
   balance = db.ledger(books, request.machine_id).balance(today)
   Case {
-    version: Version { id, stage: request.stage, revision: estimate?.revision else 0 },
+    version: Version(id, request, estimate),
     status: status_of(request.stage, estimate, balance),
     quote: estimate.map(saved => Quote(saved)),
     balance,

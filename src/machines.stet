@@ -19,8 +19,9 @@ pub fn MachineTag.new(id: Str, machine: Machine) -> MachineTag {
   MachineTag { id, name: machine.name, kind: machine.kind, model: machine.model }
 }
 
+// The index of names leaves out the retired machines.
 export query in_service(_user: User, db: State) -> List<MachineTag> {
-  var tags = db.machines.all().map(row => MachineTag(row.key(), row.value()))
+  var tags = db.machines.all_by(it => it.name).map(row => MachineTag(row.key(), row.value()))
   text_order.sort_by(edit tags, tag => tag.name)
   tags
 }
@@ -36,7 +37,7 @@ pub data Details {
 }
 
 pub fn Details.new(machine: Machine, purchase: Purchase) -> Details {
-  Machine { name, kind, model } = machine
+  Machine { name, kind, model, .. } = machine
   Purchase { price, bought_on, life_years } = purchase
   Details { name, kind, model, price, bought_on, life_years }
 }
@@ -58,7 +59,7 @@ export mutation add(edit db: State, edit tx: Tx, details: Details) -> Text {
 
 export mutation update(edit db: State, edit tx: Tx, id: Text, change: Edit<Details>) -> Details {
   access.check_owner(tx.role, "edit a machine")
-  machine = access.machine(db, id)
+  machine = access.machine_in_service(db, id)
   ledger = db.ledger(access.books(tx.role), id)
   details = change.over(Details(machine, ledger.purchase))
   check_details(db, id, details, db.date_at(tx.now))

@@ -13,7 +13,7 @@ pub type MachineName = Text
 pub type Model = Text where it.char_count() <= 60, "Keep the make and model to 60 characters."
 
 // What everyone at the firm may know about a machine.
-pub data Machine { name: MachineName, kind: Kind, model: Model }
+pub data Machine { name: MachineName, kind: Kind, model: Model, retired_at: Moment? = none }
 
 // ## Requests
 

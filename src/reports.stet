@@ -7,16 +7,18 @@ import ./machines { MachineTag }
 import ./records { Request, Stage, Trouble }
 import ./state { State }
 
-pub type Outlook = undecided | coming_back | back
+pub type Outlook = undecided | coming_back | back | not_coming_back
 
-fn outlook(open_stages: [Stage]) -> Outlook {
+fn outlook(is_retired: Bool, open_stages: [Stage]) -> Outlook {
   // Nobody is told that a machine is coming back while a decision on it is still to be made.
   claim if result is :coming_back {
     every stage in open_stages { stage is :under_way }
   }
 
-  claim (result is :back) == open_stages.is_empty()
+  claim (result is :back) == (open_stages.is_empty() and not is_retired)
+  claim (result is :not_coming_back) == is_retired
 
+  if is_retired { return :not_coming_back }
   if open_stages.is_empty() { return :back }
   if open_stages.all(stage => stage is :under_way) { :coming_back } else { :undecided }
 }
@@ -40,7 +42,10 @@ export query mine(user: User, db: State) -> List<OwnMachine> {
 fn own_machine(db: State, id: Str) -> OwnMachine {
   machine = access.machine(db, id)
   open_stages = db.open_requests(id).map(((_, request)) => request.stage)
-  OwnMachine { tag: MachineTag(id, machine), outlook: outlook(open_stages) }
+  OwnMachine {
+    tag: MachineTag(id, machine),
+    outlook: outlook(machine.retired_at is not none, open_stages),
+  }
 }
 
 export mutation add(
@@ -50,7 +55,7 @@ export mutation add(
   trouble: Trouble,
   is_down: Bool,
 ) -> Text {
-  _ = access.machine(db, machine_id)
+  _ = access.machine_in_service(db, machine_id)
   id = tx.new_id()
   request = Request { machine_id, reporter_id: tx.user_id, reported_at: tx.now, trouble, is_down }
   db.requests.insert(id, request)

@@ -54,6 +54,12 @@ pub State is saved_state.Stored {
     )
     proved require kept_fleet
 
+    kept_retirements = tx.keeps_rule(
+      "a machine is never removed, or changed once it's retired",
+      retirements_are_final(before, after),
+    )
+    proved require kept_retirements
+
     tx.guard_rule(
       "repairs that start together are weighed together",
       starts_fit_together(before, after, books, tx.now),
@@ -70,6 +76,15 @@ pub State is saved_state.Stored {
       "only staff can set someone else's name",
       is_staff or names.all_changes(before.names, (id, _, _) => id == tx.user_id),
     )
+  }
+
+  // A new release also tests this on the rows that it starts with.
+  fn invariants(before: State, after: State, edit checks: saved_state.Checks) {
+    kept_closed = checks.keeps_rule(
+      "a retired machine has no open requests",
+      retired_machines_are_closed(before, after),
+    )
+    proved require kept_closed
   }
 }
 
@@ -139,6 +154,31 @@ fn reports_are_own(before: State, after: State, user_id: Str, is_staff: Bool) ->
   after.requests.all_changes(before.requests, (_, was, changed) => {
     is_reporter = changed?.reporter_id == user_id
     if was is none or changed?.stage == :withdrawn { is_reporter } else { is_staff }
+  })
+}
+
+// ## Retiring
+
+// This could be broken from either side: by retiring a machine, or by opening a request.
+fn retired_machines_are_closed(before: State, after: State) -> Bool {
+  State { machines, requests, .. } = after
+  none_left_open = machines.all_changes(before.machines, (id, _, changed) => {
+    changed?.retired_at is none or requests.count_by(it => it.open, id) == 0
+  })
+
+  none_opened = requests.all_new_values(
+    before.requests,
+    request => (request.machine_id, request.stage.is_open),
+    ((id, is_open)) => not is_open
+      or (machines.get(id) is some(machine) and machine.retired_at is none),
+  )
+
+  none_left_open and none_opened
+}
+
+fn retirements_are_final(before: State, after: State) -> Bool {
+  after.machines.all_changes(before.machines, (_, was, changed) => {
+    changed is not none and was?.retired_at is none
   })
 }
 

@@ -21,7 +21,7 @@ pub type State {
 
   pub names: Table<Text, UserName> = Table(),  // by user id
   pub machines: Table<Text, Machine, InMemory, MachineIndexes> = Table(),
-  pub requests: Table<Text, Request, InMemory, RequestIndexes> = Table(),
+  pub requests: Requests = Table(),
 
   // These are the shop's books, which workers may not read.
   pub ledgers: Table<Text, Private<Ledger>> = Table(),      // by machine id
@@ -40,13 +40,16 @@ pub fn State.open_requests(self, machine_id: Str) -> List<(Text, Request)> {
   @requests.all_with_key(it => it.open, machine_id).to_list()
 }
 
+// A retired machine's name can go to its replacement.
 pub data MachineIndexes { name: Index<Text> }
 
 pub MachineIndexes is store.Indexes<Text, Machine> {
   fn add_keys(edit self, _id: Text, machine: Machine) {
-    @name.add_unique(unicode.name_key(machine.name))
+    if machine.retired_at is none { @name.add_unique(unicode.name_key(machine.name)) }
   }
 }
+
+pub type Requests = Table<Text, Request, InMemory, RequestIndexes>
 
 // `open` has only the open requests, by their machine's id.
 pub data RequestIndexes { reporter: Index<Text>, open: Index<Text> }

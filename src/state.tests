@@ -189,3 +189,19 @@ test "only the owner changes a bill, or adds one by hand" {
     == rule
   expect started.broken_rule(:owner, db => db.add_bill("earlier", 1)) == ""
 }
+
+fn State.set_retired(edit self, retired_at: Moment?) {
+  _ = @machines.update("mower", machine => { machine.retired_at = retired_at })
+}
+
+test "a retired machine has no open requests, and stays retired" {
+  rule = "a retired machine has no open requests"
+  expect shop_with().broken_rule(:owner, db => db.set_retired(Moment.epoch())) == rule
+  expect shop_with(:finished).broken_rule(:owner, db => db.set_retired(Moment.epoch())) == ""
+
+  var retired = shop_with(:retired)
+  retired.set_retired(Moment.epoch())
+  expect retired.broken_rule(:worker, db => db.requests.put("new", request_by("ann"))) == rule
+  expect retired.broken_rule(:owner, db => db.set_retired(none))
+    == "a machine is never removed, or changed once it's retired"
+}

@@ -26,9 +26,10 @@ view Home() at "/" in Shell {
 data Wording { headline: Str, detail: Str, tone: Literal }
 
 table wording(outlook: Outlook) -> Wording {
-  :undecided   => Wording { headline: "Not known yet", detail: "The shop has your report.", tone: "waiting" }
-  :coming_back => Wording { headline: "Coming back", detail: "It's being repaired.", tone: "working" }
-  :back        => Wording { headline: "Back in service", detail: "It's ready to use.", tone: "good" }
+  :undecided       => Wording { headline: "Not known yet", detail: "The shop has your report.", tone: "waiting" }
+  :coming_back     => Wording { headline: "Coming back", detail: "It's being repaired.", tone: "working" }
+  :back            => Wording { headline: "Back in service", detail: "It's ready to use.", tone: "good" }
+  :not_coming_back => Wording { headline: "Not coming back", detail: "It has been retired.", tone: "bad" }
 }
 
 view OwnMachineCard(machine: OwnMachine) {
