@@ -1,6 +1,7 @@
 // Who may see and do what. Queries and mutations ask here, and don't test the caller themselves.
 import calls
 import server/private_rows { Reader }
+import ./ledger { Bill }
 import ./records { Machine, Request }
 import ./roles { Role }
 import ./state { State }
@@ -49,6 +50,11 @@ pub fn own_request(db: State, user_id: Str, id: Str) -> Request {
 // Whoever may read the books may see every request.
 pub fn request(db: State, _books: Reader, id: Str) -> Request {
   db.requests.get(id) else fail calls.not_found("There's no such request.")
+}
+
+pub fn bill(db: State, books: Reader, machine_id: Str, id: Str) -> Bill {
+  _ = machine(db, machine_id)
+  db.ledger(books, machine_id).bills.get(id) else fail calls.not_found("There's no such bill.")
 }
 
 // Returns why one of the staff may not do this to a request, or none if they may. A page is sent

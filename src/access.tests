@@ -44,7 +44,7 @@ const only_for_staff = """
   """
 
 const only_for_owners = """
-  /_calls/people/* /_calls/machines/* /_calls/decisions/* except /_calls/machines/in_service
+  /_calls/people/* /_calls/machines/* /_calls/decisions/* /_calls/bills/* except /_calls/machines/in_service
   /_calls/people/list /_calls/people/invite /_calls/people/withdraw
   /_calls/people/set_disabled
   """
@@ -74,5 +74,7 @@ fn make_each_call(firm: Firm, name: Str) {
   id = firm.estimated(600, trouble: "Trouble of {name}")
   firm.send_back(id)
   firm.approve(id)
+  firm.add_bill(50, "2027-01-01", work: "Bill of {name}")
+  _ = firm.owner.send(firm.correction(60))
   Firm { ..firm, mower: firm.add_mower("Wreck of {name}") }.retire()
 }

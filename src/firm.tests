@@ -1,5 +1,5 @@
 // The small firm that most scenes begin with, and short ways to make its calls.
-import calls { Seen }
+import calls { Edit, ExportCall, Seen }
 import server/scenarios { TestClient }
 import ../share/money { Amount }
 import ../share/worth { day }
@@ -9,6 +9,7 @@ import ./machines { Details }
 import ./people { invited }
 import ./reports { Outlook }
 import ./repairs
+import ./bills { BillDetails }
 import ./decisions { Retirement }
 import ./fleet
 
@@ -79,3 +80,16 @@ pub fn Firm.retirement(self) -> Seen<Retirement> {
 }
 
 pub fn Firm.retire(self) { @owner.send(Server.decisions.retire(@retirement())) }
+
+pub fn Firm.add_bill(self, amount: Amount, paid_on: Str, work: Str = "New blades") {
+  @owner.send(Server.bills.add(@mower, BillDetails { amount, paid_on: day(paid_on), work }))
+}
+
+// Gives the call that would change the amount of Mower 1's latest bill.
+pub fn Firm.correction(self, amount: Amount) -> ExportCall<BillDetails> {
+  bill = copy @owner.send(Server.fleet.file(@mower)).bills[0]
+  Server.bills.correct(@mower, bill.id, Edit.of(bill.details, BillDetails {
+    ..bill.details,
+    amount,
+  }))
+}

@@ -3,7 +3,9 @@ import time { Date }
 import server/backend { Now, User }
 import ../share/money { Usd }
 import ./access
+import ./bills { BillDetails }
 import ./decisions { Retirement }
+import ./ledger { Ledger }
 import ./machines { Details, MachineTag }
 import ./state { State }
 
@@ -21,22 +23,29 @@ export query list(user: User, db: State, now: Now) -> List<Listing> {
   })
 }
 
+pub data ListedBill { key id: Text, details: BillDetails }
+
 // All that's known about one machine.
 pub data MachineFile {
   tag: MachineTag,
   details: Details,
   today: Date,
   value: Usd,
+  bills: List<ListedBill>,  // starting with the latest
   retirement: Retirement,
 }
 
 export query file(user: User, db: State, now: Now, id: Text) -> MachineFile {
   (books, today) = (access.books(user.role), db.date_at(now))
-  (machine, purchase) = (access.machine(db, id), db.ledger(books, id).purchase)
+  machine = access.machine(db, id)
+  Ledger { purchase, bills, .. } = db.ledger(books, id)
+  listed =
+    bills.keys().map(bill_id => ListedBill { id: bill_id, details: BillDetails(bills[bill_id]) })
   MachineFile {
     tag: MachineTag(id, machine),
     details: Details(machine, purchase),
     today,
+    bills: listed.sorted_by(bill => bill.details.paid_on).reversed(),
     retirement: Retirement(db, books, id),
     value: purchase.value_on(today),
   }

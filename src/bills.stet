@@ -1,0 +1,54 @@
+// The owner's changes to a machine's bills: one from before the firm used the desk, one from an
+// outside shop, or a real cost that was mistyped.
+import calls { Edit }
+import time { Date }
+import server/backend { Tx }
+import ../share/money { Amount }
+import ../share/worth { Day }
+import ./access
+import ./ledger { Bill }
+import ./records { Work }
+import ./state { in_books, State }
+
+pub data BillDetails { amount: Amount, paid_on: Date, work: Work }
+
+pub fn BillDetails.new(bill: Bill) -> BillDetails {
+  BillDetails { amount: bill.amount, paid_on: bill.paid_on, work: bill.work }
+}
+
+export mutation add(edit db: State, edit tx: Tx, machine_id: Text, details: BillDetails) {
+  access.check_owner(tx.role, "record a bill")
+  _ = access.machine(db, machine_id)
+  id = tx.new_id()
+  save(edit db, tx, machine_id, id, details)
+}
+
+// A bill is never removed. One that shouldn't be there is corrected to nothing.
+export mutation correct(
+  edit db: State,
+  edit tx: Tx,
+  machine_id: Text,
+  id: Text,
+  change: Edit<BillDetails>,
+) -> BillDetails {
+  access.check_owner(tx.role, "correct a bill")
+  saved = BillDetails(access.bill(db, access.books(tx.role), machine_id, id))
+  details = change.over(saved)
+  save(edit db, tx, machine_id, id, details)
+  details
+}
+
+fn save(edit db: State, tx: Tx, machine_id: Str, id: Str, details: BillDetails) {
+  BillDetails { amount, paid_on, work } = details
+  var ledger = db.ledger(access.books(tx.role), machine_id)
+  if paid_on > db.date_at(tx.now) {
+    fail calls.invalid("A bill can't be dated in the future.", field: "paid_on")
+  }
+
+  if paid_on < ledger.purchase.bought_on {
+    fail calls.invalid("That's before the machine was bought.", field: "paid_on")
+  }
+
+  ledger.bills[id] = Bill { amount, paid_on, work }
+  db.ledgers.put(machine_id, in_books(ledger))
+}
