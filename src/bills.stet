@@ -3,9 +3,10 @@
 import calls { Edit }
 import time { Date }
 import server/backend { Tx }
-import ../share/money { Amount }
+import ../share/money { Amount, dollars }
 import ../share/worth { Day }
 import ./access
+import ./history
 import ./ledger { Bill }
 import ./records { Work }
 import ./state { in_books, State }
@@ -16,11 +17,19 @@ pub fn BillDetails.new(bill: Bill) -> BillDetails {
   BillDetails { amount: bill.amount, paid_on: bill.paid_on, work: bill.work }
 }
 
+fn BillDetails.terms(self) -> Text { "{dollars(@amount)} on {@paid_on}" }
+
 export mutation add(edit db: State, edit tx: Tx, machine_id: Text, details: BillDetails) {
   access.check_owner(tx.role, "record a bill")
   _ = access.machine(db, machine_id)
   id = tx.new_id()
   save(edit db, tx, machine_id, id, details)
+  history.record(
+    edit db,
+    tx,
+    machine_id,
+    "recorded a bill of {details.terms()} for “{details.work}”",
+  )
 }
 
 // A bill is never removed. One that shouldn't be there is corrected to nothing.
@@ -34,7 +43,10 @@ export mutation correct(
   access.check_owner(tx.role, "correct a bill")
   saved = BillDetails(access.bill(db, access.books(tx.role), machine_id, id))
   details = change.over(saved)
+  if details == saved { return saved }
   save(edit db, tx, machine_id, id, details)
+  deed: Text = "corrected a bill of {saved.terms()} to {details.terms()} for “{details.work}”"
+  history.record(edit db, tx, machine_id, deed)
   details
 }
 

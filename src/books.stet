@@ -18,6 +18,10 @@ pub fn State.estimate(self, books: Reader, request_id: Str) -> Estimate? {
   opened(books, try @estimates.get(request_id))
 }
 
+pub fn State.events(self, books: Reader, machine_id: Str) -> List<Event> {
+  @history.all().under(machine_id).map(row => opened(books, row.value()))
+}
+
 // Moves a request to a stage, and makes the edit to its machine's ledger that goes with that.
 pub fn State.move_request(
   edit self,

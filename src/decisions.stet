@@ -2,8 +2,10 @@
 import calls { Seen }
 import server/backend { Tx }
 import server/private_rows { Reader }
+import ../share/money { dollars }
 import ../share/status { Action }
 import ./access
+import ./history
 import ./jobs { Case, Version }
 import ./ledger { Ledger }
 import ./records { Estimate, Machine, Reason, Request, Verdict }
@@ -28,6 +30,12 @@ fn decide(edit db: State, tx: Tx, seen: Seen<Case>, action: Action, verdict: Ver
   )
   estimate = db.estimate(books, id) else panic("only an estimate is decided on")
   db.estimates.put(id, in_books(Estimate { ..estimate, verdict }))
+  deed: Text = match verdict {
+    :sent_back(reason) => "sent back the estimate of {dollars(estimate.amount)}: “{reason}”"
+    else => "approved the estimate of {dollars(estimate.amount)}"
+  }
+
+  history.record_for_request(edit db, tx, id, deed)
 }
 
 // What retiring a machine would close. If that changes, as when one of the repairs starts, the
@@ -53,6 +61,7 @@ export mutation retire(edit db: State, edit tx: Tx, seen: Seen<Retirement>) {
   close_requests(edit db.requests, id)
   db.ledgers.put(id, in_books(Ledger { ..db.ledger(books, id), under_way: Map() }))
   db.machines.put(id, Machine { ..machine, retired_at: tx.now })
+  history.record(edit db, tx, id, "retired the machine")
 }
 
 fn close_requests(edit requests: Requests, machine_id: Str) {

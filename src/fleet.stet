@@ -5,6 +5,7 @@ import ../share/money { Usd }
 import ./access
 import ./bills { BillDetails }
 import ./decisions { Retirement }
+import ./history { Entry }
 import ./ledger { Ledger }
 import ./machines { Details, MachineTag }
 import ./state { State }
@@ -32,6 +33,7 @@ pub data MachineFile {
   today: Date,
   value: Usd,
   bills: List<ListedBill>,  // starting with the latest
+  history: List<Entry>,
   retirement: Retirement,
 }
 
@@ -46,6 +48,7 @@ export query file(user: User, db: State, now: Now, id: Text) -> MachineFile {
     details: Details(machine, purchase),
     today,
     bills: listed.sorted_by(bill => bill.details.paid_on).reversed(),
+    history: history.of_machine(db, books, id),
     retirement: Retirement(db, books, id),
     value: purchase.value_on(today),
   }

@@ -5,9 +5,10 @@ import unicode
 import extra/text_order
 import server/backend { Tx, User }
 import ../share/kinds { Kind }
-import ../share/money { Amount }
+import ../share/money { Amount, dollars }
 import ../share/worth { Day, LifeYears, Purchase }
 import ./access
+import ./history
 import ./ledger { Ledger }
 import ./records { Machine, MachineName, Model }
 import ./state { in_books, State }
@@ -48,12 +49,17 @@ fn Details.purchase(self) -> Purchase {
   Purchase { price: @price, bought_on: @bought_on, life_years: @life_years }
 }
 
+fn Details.terms(self) -> Text {
+  "{dollars(@price)} on {@bought_on}, to last {@life_years.with_noun("year", "years")}"
+}
+
 export mutation add(edit db: State, edit tx: Tx, details: Details) -> Text {
   access.check_owner(tx.role, "add a machine")
   id = tx.new_id()
   check_details(db, id, details, db.date_at(tx.now))
   db.machines.insert(id, details.machine())
   db.ledgers.insert(id, in_books(Ledger { purchase: details.purchase() }))
+  history.record(edit db, tx, id, "added the machine: {details.terms()}")
   id
 }
 
@@ -65,6 +71,10 @@ export mutation update(edit db: State, edit tx: Tx, id: Text, change: Edit<Detai
   check_details(db, id, details, db.date_at(tx.now))
   db.machines.put(id, details.machine())
   db.ledgers.put(id, in_books(Ledger { ..ledger, purchase: details.purchase() }))
+  if details.purchase() != ledger.purchase {
+    history.record(edit db, tx, id, "changed its purchase to {details.terms()}")
+  }
+
   details
 }
 

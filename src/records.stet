@@ -53,3 +53,8 @@ pub type Verdict = not_given | approved | sent_back(reason: Reason)
 
 // A request's latest estimate. `revision` counts them, so that one is never taken for another.
 pub data Estimate { revision: Int, amount: Amount, work: Work, verdict: Verdict = :not_given }
+
+// ## History
+
+// One line of a machine's history. `deed` follows the person's name, as in "started the repair".
+pub data Event { at: Moment, user_id: Text, request_id: Text?, deed: Text }

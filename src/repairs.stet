@@ -1,12 +1,13 @@
 // The mechanic's work on a request.
 import calls { Seen }
 import server/backend { Tx }
-import ../share/money { Amount }
+import ../share/money { Amount, dollars }
 import ../share/status { Action }
 import ./access
+import ./history
 import ./jobs { Case, Version }
 import ./ledger { Bill }
-import ./records { Estimate, Request, Work }
+import ./records { Estimate, Reason, Request, Work }
 import ./state { in_books, State }
 
 // Returns the request's id if the caller may do this to it, and it's still as they saw it.
@@ -29,6 +30,7 @@ export mutation estimate(
   (books, id) = (access.books(tx.role), permitted(db, tx, seen, :estimate))
   db.estimates.put(id, in_books(Estimate { revision: seen.value.revision + 1, amount, work }))
   db.move_request(books, id, :estimated, ledger => ledger.stop_repair(id))
+  history.record_for_request(edit db, tx, id, "estimated {dollars(amount)} for “{work}”")
 }
 
 // The estimate is weighed again now, since the value and the costs may have moved since it was
@@ -37,6 +39,7 @@ export mutation start(edit db: State, edit tx: Tx, seen: Seen<Version>) {
   (books, id) = (access.books(tx.role), permitted(db, tx, seen, :start))
   cleared = db.estimate(books, id) else panic("only an estimate is cleared to start")
   db.move_request(books, id, :under_way, ledger => ledger.start_repair(id, cleared.amount))
+  history.record_for_request(edit db, tx, id, "started the repair")
 }
 
 // The real cost is saved even if it's above the estimate, since it has already been spent.
@@ -45,9 +48,12 @@ export mutation finish(edit db: State, edit tx: Tx, seen: Seen<Version>, cost: A
   started = db.estimate(books, id) else panic("a started repair has an estimate")
   bill = Bill { amount: cost, paid_on: db.date_at(tx.now), work: started.work }
   db.move_request(books, id, :finished, ledger => ledger.finish_repair(id, bill))
+  history.record_for_request(edit db, tx, id, "finished the repair for {dollars(cost)}")
 }
 
-export mutation dismiss(edit db: State, edit tx: Tx, seen: Seen<Version>) {
+// This is for a duplicate, or a machine that turns out to be fine.
+export mutation dismiss(edit db: State, edit tx: Tx, seen: Seen<Version>, reason: Reason) {
   (books, id) = (access.books(tx.role), permitted(db, tx, seen, :dismiss))
   db.requests.put(id, Request { ..access.request(db, books, id), stage: :dismissed })
+  history.record_for_request(edit db, tx, id, "closed the request with no repair: “{reason}”")
 }

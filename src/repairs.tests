@@ -29,7 +29,8 @@ test "an estimate from a screen that's behind doesn't replace a newer one" {
     firm.estimate(id, 80)
     expect firm.owner.send(Server.repairs.estimate(seen, 20, "Clean it")) fails e
       and e.code == "changed_elsewhere"
-    expect firm.owner.send(Server.repairs.dismiss(seen)) fails e and e.code == "changed_elsewhere"
+    expect firm.owner.send(Server.repairs.dismiss(seen, "Fine")) fails e
+      and e.code == "changed_elsewhere"
     expect firm.case(id).quote?.amount == 80
   })
 }
@@ -50,9 +51,9 @@ test "closing a duplicate doesn't tell its reporter that the machine is back" {
   play(() => {
     firm = Firm()
     first = firm.owner.send(Server.reports.add(firm.mower, "It stalls", true))
-    firm.mechanic.send(Server.repairs.dismiss(firm.seen(firm.report())))
+    firm.mechanic.send(Server.repairs.dismiss(firm.seen(firm.report()), "Duplicate"))
     expect firm.outlook() is :undecided
-    firm.mechanic.send(Server.repairs.dismiss(firm.seen(first)))
+    firm.mechanic.send(Server.repairs.dismiss(firm.seen(first), "It was out of fuel"))
     expect firm.outlook() is :back
   })
 }

@@ -3,6 +3,7 @@
 import calls
 import server/backend { Tx, User }
 import ./access
+import ./history
 import ./machines { MachineTag }
 import ./records { Request, Stage, Trouble }
 import ./state { State }
@@ -59,6 +60,7 @@ export mutation add(
   id = tx.new_id()
   request = Request { machine_id, reporter_id: tx.user_id, reported_at: tx.now, trouble, is_down }
   db.requests.insert(id, request)
+  history.record_for_request(edit db, tx, id, "reported “{trouble}”")
   id
 }
 
@@ -70,4 +72,5 @@ export mutation withdraw(edit db: State, edit tx: Tx, id: Text) {
   }
 
   db.requests.put(id, Request { ..request, stage: :withdrawn })
+  history.record_for_request(edit db, tx, id, "withdrew the report")
 }

@@ -9,7 +9,8 @@ pub State is saved_state.Stored {
 
   fn rules(before: State, after: State, edit tx: Tx) {
     // A new table won't compile until it's listed here.
-    State { time_zone: _, names, machines: _, requests: _, ledgers: _, estimates: _ } = after
+    State { time_zone: _, names, machines: _, requests: _, ledgers: _, estimates: _, history } =
+      after
     books = private_rows.read_as(shop)
     is_staff = tx.role >= Role.mechanic.rank()
     is_owner = tx.role >= Role.owner.rank()
@@ -59,6 +60,10 @@ pub State is saved_state.Stored {
       retirements_are_final(before, after),
     )
     proved require kept_retirements
+
+    kept_history =
+      tx.keeps_rule("history is only added to", history.all_old_rows(before.history, _ => false))
+    proved require kept_history
 
     tx.guard_rule(
       "repairs that start together are weighed together",

@@ -12,7 +12,7 @@ import server/saved_state { Tx }
 import server/store { Index, InMemory, Table }
 import ../share/worth { Balance }
 import ./ledger { Ledger }
-import ./records { Estimate, Machine, Request, Stage, UserName }
+import ./records { Estimate, Event, Machine, Request, Stage, UserName }
 import ./roles { Role }
 
 pub type State {
@@ -24,8 +24,9 @@ pub type State {
   pub requests: Requests = Table(),
 
   // These are the shop's books, which workers may not read.
-  pub ledgers: Table<Text, Private<Ledger>> = Table(),      // by machine id
-  pub estimates: Table<Text, Private<Estimate>> = Table(),  // by request id
+  pub ledgers: Table<Text, Private<Ledger>> = Table(),        // by machine id
+  pub estimates: Table<Text, Private<Estimate>> = Table(),    // by request id
+  pub history: Table<(Text, Int), Private<Event>> = Table(),  // by machine id and position
 }
 
 pub fn State.date_at(self, now: Moment) -> Date { date_in(@time_zone, now) }

@@ -205,3 +205,12 @@ test "a retired machine has no open requests, and stays retired" {
   expect retired.broken_rule(:owner, db => db.set_retired(none))
     == "a machine is never removed, or changed once it's retired"
 }
+
+test "history is only added to" {
+  event = Event { at: Moment.epoch(), user_id: "ann", request_id: none, deed: "added the machine" }
+  var with_event = shop_with()
+  with_event.history.insert(("mower", 0), in_books(event))
+  expect with_event.broken_rule(:owner, db => db.history.put(("mower", 1), in_books(event))) == ""
+  expect with_event.broken_rule(:owner, db => db.history.remove(("mower", 0)))
+    == "history is only added to"
+}
