@@ -40,6 +40,15 @@ pub proof fn value_never_rises(purchase: Purchase, day: Date, later: Date) {
   claim purchase.value_on(later) <= purchase.value_on(day)
 }
 
+// The first day on which the machine is worth less than this amount.
+pub fn Purchase.first_day_below(self, amount: Usd) -> Date {
+  require 0 < amount <= @price
+
+  life = time.days_between(@bought_on, @end_of_life())
+  days_left = (amount.units * life).ceil_div(@price.units) - 1
+  @end_of_life().plus_days(-days_left) else panic("that day is within the machine's life")
+}
+
 pub const days_in_year = 365
 
 pub data Cost { amount: Amount, paid_on: Date }

@@ -44,3 +44,11 @@ test "costs that equal the value don't tip the balance, and one cent more does" 
   expect not balance.is_tipped_by(150) and balance.is_tipped_by(150.01)
   expect Balance { value: 0, billed: 10, under_way: 0 }.is_tipped_by(0)
 }
+
+test "the first day below an amount is the first" (purchase: Purchase, amount: Amount) {
+  if not (0 < amount <= purchase.price) { return }
+  crossing = purchase.first_day_below(amount)
+  expect purchase.value_on(crossing)
+    < amount
+    <= purchase.value_on(crossing.plus_days(-1) else never)
+}

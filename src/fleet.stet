@@ -9,6 +9,7 @@ import ./history { Entry }
 import ./ledger { Ledger }
 import ./machines { Details, MachineTag }
 import ./state { State }
+import ../share/worth { Balance }
 
 pub data Listing { tag: MachineTag, price: Usd, value: Usd }
 
@@ -31,7 +32,8 @@ pub data MachineFile {
   tag: MachineTag,
   details: Details,
   today: Date,
-  value: Usd,
+  retired_at: Moment?,
+  balance: Balance,
   bills: List<ListedBill>,  // starting with the latest
   history: List<Entry>,
   retirement: Retirement,
@@ -40,16 +42,18 @@ pub data MachineFile {
 export query file(user: User, db: State, now: Now, id: Text) -> MachineFile {
   (books, today) = (access.books(user.role), db.date_at(now))
   machine = access.machine(db, id)
-  Ledger { purchase, bills, .. } = db.ledger(books, id)
+  ledger = db.ledger(books, id)
+  Ledger { purchase, bills, .. } = ledger
   listed =
     bills.keys().map(bill_id => ListedBill { id: bill_id, details: BillDetails(bills[bill_id]) })
   MachineFile {
     tag: MachineTag(id, machine),
     details: Details(machine, purchase),
     today,
+    retired_at: machine.retired_at,
+    balance: ledger.balance(today),
     bills: listed.sorted_by(bill => bill.details.paid_on).reversed(),
     history: history.of_machine(db, books, id),
     retirement: Retirement(db, books, id),
-    value: purchase.value_on(today),
   }
 }

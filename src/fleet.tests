@@ -50,3 +50,31 @@ test "a worker who opens the machines is told that they're for the staff"
     expect tab.is_visible("That's only for the mechanic and the owner.")
   })
 }
+
+test "a machine's chart and figures show its value against its bills" with scenarios, test_tabs {
+  play(() => {
+    firm = Firm()
+    firm.add_bill(150, "2025-07-13")
+    firm.add_bill(300, "2026-10-25")
+    firm.start(firm.estimated(75))
+    tab = firm.mechanic.open_tab("/machines/{firm.mower}")
+    expect tab.texts(css(".stats dd:first-of-type")) == ["$1,461", "$500", "$375", "$125"]
+
+    // The plot is 1,461 days wide and $1,500 high. The bills are on days 365 and 834, the first is
+    // a year old on day 730, and today is day 961.
+    expect tab.texts(css("text.amount")) == ["$0", "$500", "$1,000", "$1,500"]
+    expect tab.texts(css("text.year")) == ["2025", "2026", "2027", "2028"]
+    expect tab.attribute(css(".value-line"), "points") == "0,2.6 100,100 100,100"
+    expect tab.attribute(css(".bills-area"), "points")
+      == "0,100 0,100 24.98,100 24.98,90 49.97,90 49.97,100 57.08,100 57.08,80 65.78,80 65.78,100"
+    expect ["cx", "cy"].map(name => tab.attribute(css(".value-dot"), name) else "")
+      == ["65.78%", "66.67%"]
+    expect ["y1", "y2"].map(name => tab.attribute(css(".unbilled"), name) else "") == ["80%", "75%"]
+
+    // It's worth $374 in 126 days, on July 5.
+    expect tab.has_text(
+      css(".forecast"),
+      "At $375 a year, repairs will pass its value in July 2027.",
+    )
+  })
+}
