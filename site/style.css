@@ -51,3 +51,17 @@ fieldset[name=code] { display: contents }
 .estimate { --series-color: var(--estimate-color) }
 .legend { display: flex; flex-wrap: wrap; gap: .25rem 1.25rem; font-size: .875rem; color: var(--muted-foreground) }
 .key::before { content: ""; display: inline-block; width: .7rem; height: .7rem; margin-inline-end: .4rem; border-radius: 3px; background: var(--series-color) }
+
+/* A request's or a machine's screen. On a phone, the cards marked "later" go last. */
+.two-columns { display: grid; grid-template-columns: minmax(0, 5fr) minmax(0, 3fr); gap: 1rem; align-items: start }
+@media (max-width: 52rem) {
+  .two-columns { grid-template-columns: minmax(0, 1fr) }
+  .two-columns > .stack { display: contents }
+  .two-columns .later { order: 1 }
+}
+.trouble { --gap: .5rem }
+.trouble .typed { font-size: 1.125rem }
+.quote strong { font-size: 2rem; line-height: 1.2 }
+.lesser { --gap: .5rem 1.25rem; padding-top: .75rem; border-top: 1px solid var(--border) }
+.history { display: grid; gap: .75rem; margin: 0; padding: 0; list-style: none }
+.history li { padding-inline-start: .75rem; border-inline-start: 2px solid var(--border) }

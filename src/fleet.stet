@@ -6,6 +6,7 @@ import ./access
 import ./bills { BillDetails }
 import ./decisions { Retirement }
 import ./history { Entry }
+import ./jobs { Job }
 import ./ledger { Ledger }
 import ./machines { Details, MachineTag }
 import ./state { State }
@@ -34,13 +35,18 @@ pub data MachineFile {
   today: Date,
   retired_at: Moment?,
   balance: Balance,
+  jobs: List<Job>,          // the open ones
   bills: List<ListedBill>,  // starting with the latest
   history: List<Entry>,
   retirement: Retirement,
 }
 
 export query file(user: User, db: State, now: Now, id: Text) -> MachineFile {
-  (books, today) = (access.books(user.role), db.date_at(now))
+  MachineFile(db, user.role, id, db.date_at(now))
+}
+
+pub fn MachineFile.new(db: State, rank: Int, id: Str, today: Date) -> MachineFile {
+  books = access.books(rank)
   machine = access.machine(db, id)
   ledger = db.ledger(books, id)
   Ledger { purchase, bills, .. } = ledger
@@ -52,6 +58,7 @@ export query file(user: User, db: State, now: Now, id: Text) -> MachineFile {
     today,
     retired_at: machine.retired_at,
     balance: ledger.balance(today),
+    jobs: jobs.open_for(db, rank, id, today),
     bills: listed.sorted_by(bill => bill.details.paid_on).reversed(),
     history: history.of_machine(db, books, id),
     retirement: Retirement(db, books, id),

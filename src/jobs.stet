@@ -7,6 +7,7 @@ import ../share/status { Action, Status }
 import ../share/worth { Balance }
 import ./access
 import ./account
+import ./fleet { MachineFile }
 import ./history { Entry }
 import ./machines { MachineTag }
 import ./records { Estimate, Request, Stage }
@@ -96,15 +97,13 @@ fn weigh(estimate: Estimate, balance: Balance) -> Status {
   }
 }
 
-// `others` is the machine's other open jobs.
-pub data JobFile { job: Job, others: List<Job>, history: List<Entry> }
+pub data JobFile { job: Job, history: List<Entry>, machine: MachineFile }
 
 export query file(user: User, db: State, now: Now, id: Text) -> JobFile {
   today = db.date_at(now)
   job = Job(db, user.role, id, today)
-  others = open_for(db, user.role, job.machine.id, today).filter(other => other.id != id)
-  entries = history.of_machine(db, access.books(user.role), job.machine.id)
-  JobFile { job, others, history: entries.filter(entry => entry.request_id == id) }
+  machine = MachineFile(db, user.role, job.machine.id, today)
+  JobFile { job, history: machine.history.filter(entry => entry.request_id == id), machine }
 }
 
 pub fn open_for(db: State, rank: Int, machine_id: Str, today: Date) -> List<Job> {

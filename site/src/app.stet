@@ -5,6 +5,7 @@ import site
 import ./layout { Doorway }
 import ./account_screen
 import ./home_screen
+import ./job_screen
 import ./machine_forms
 import ./machine_screen
 import ./machines_screen

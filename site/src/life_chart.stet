@@ -10,13 +10,13 @@ fn purchase_of(file: MachineFile) -> Purchase {
   Purchase { price: details.price, bought_on: details.bought_on, life_years: details.life_years }
 }
 
-// `estimate` is for a repair that hasn't started, which goes on top of today's costs.
-pub view LifeChart(file: MachineFile, estimate: Usd = 0) {
+// `unbilled` is the estimates that go on top of today's bills.
+pub view LifeChart(file: MachineFile, unbilled: Usd) {
   purchase = purchase_of(file)
   costs =
     file.bills.map(bill => Cost { amount: bill.details.amount, paid_on: bill.details.paid_on })
   steps = life_plot.steps(costs, purchase.bought_on, file.today)
-  total = file.balance.costs() + estimate
+  total = file.balance.billed + unbilled
   plot = Plot(purchase, file.today, max(total, steps.map(step => step.total).max() else 0))
   x = plot.x(file.today)
 
@@ -33,7 +33,7 @@ pub view LifeChart(file: MachineFile, estimate: Usd = 0) {
       </svg>
       <line class="today" x1="{x}%" x2="{x}%" y1="0" y2="100%"/>
       <text class="today-label" x="{x}%" y="-10" text-anchor="middle">"Today"</text>
-      if total > file.balance.billed {
+      if unbilled > 0 {
         <line
           class="unbilled"
           x1="{x}%"
@@ -47,7 +47,7 @@ pub view LifeChart(file: MachineFile, estimate: Usd = 0) {
     <figcaption class="legend">
       <span class="key value">"Value"</span>
       <span class="key billed">"Bills in the year before"</span>
-      if total > file.balance.billed { <span class="key estimate">"Not billed yet"</span> }
+      if unbilled > 0 { <span class="key estimate">"Not billed yet"</span> }
     </figcaption>
   </figure>
   <p class="muted forecast">{forecast(file, total)}</p>

@@ -21,7 +21,7 @@ view MachineScreen(id: Text) at "/machines/{id}" in Shell {
   <Figures file={@file}/>
   <div class="card stack">
     <h2>"Value and repairs over its life"</h2>
-    <LifeChart file={@file}/>
+    <LifeChart file={@file} unbilled={@file.balance.under_way}/>
   </div>
 }
 

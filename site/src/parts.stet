@@ -1,6 +1,14 @@
 // Small views that several screens draw.
 import icons { Icon }
+import locale
+import widgets/dialog
 import ../../share/kinds { Kind }
+import ../../share/money { dollars }
+import ../../share/status { Status }
+import ../../src/history { Entry }
+import ../../src/jobs { Job }
+import ../../src/records { Reason }
+import ./layout { Field }
 
 pub view KindIcon(kind: Kind) {
   drawing = match kind {
@@ -27,4 +35,72 @@ pub view MoneyField(label: Str, ...input) {
       </span>
     </label>
   </div>
+}
+
+table tone(status: Status) -> Literal {
+  :with_owner                   => "danger"
+  :needs_estimate or :sent_back => "warning"
+  :within_value or :approved    => "success"
+  :under_way                    => "hue-1"
+  _                             => ""
+}
+
+pub view StatusBadge(status: Status) { <span class="badge {tone(status)}">{status.label}</span> }
+
+// Some of one machine's jobs.
+pub view JobList(listed: [Job]) {
+  <ul class="list jobs">
+    for job in listed {
+      <li>
+        <div>
+          <a class="typed" href="/requests/{job.id}">{job.trouble}</a>
+          if job.case.quote is some(quote) { <small>"Estimated at {dollars(quote.amount)}"</small> }
+        </div>
+        <StatusBadge status={job.case.status}/>
+      </li>
+    }
+  </ul>
+}
+
+const entries_at_first = 8
+
+pub view History(entries: [Entry]) {
+  var shows_all = false
+  live count = if @shows_all { entries.size } else { min(entries.size, entries_at_first) }
+
+  <div class="card stack later">
+    <h2>"History"</h2>
+    <ol class="history">
+      for i, entry in entries[..@count] key i {
+        <li>
+          <p class="typed"><strong>{entry.who}</strong>" {entry.deed}"</p>
+          <small class="muted">{locale.date_time(entry.at)}</small>
+        </li>
+      }
+    </ol>
+    if @count < entries.size {
+      <button class="ghost" on.click={@shows_all = true}>"Show all {entries.size}"</button>
+    }
+  </div>
+}
+
+// Asks why, and closes once `on.give` has saved the answer.
+pub view ReasonDialog(title: Str, example: Str, accept: Str, on.give: Reason, on.close) {
+  fn give(reason: Reason) { await on.give(reason) }
+
+  <dialog.Dialog aria-label={title} on.close={on.close()}>
+    <form
+      on.submit={
+        await give(form)
+        await on.close()
+      }
+    >
+      <h2>{title}</h2>
+      <Field label="Why?" name="reason" placeholder={example} required autocomplete="off"/>
+      <footer>
+        <button type="button" on.click={on.close()}>"Cancel"</button>
+        <button class="primary">{accept}</button>
+      </footer>
+    </form>
+  </dialog.Dialog>
 }

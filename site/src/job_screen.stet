@@ -1,0 +1,85 @@
+// One request, as the staff see it: the trouble, the estimate weighed against the machine, and the
+// next step.
+import widgets/relative_time { RelativeTime }
+import ../../share/money { Usd }
+import ../../share/worth { Balance }
+import ../../src/jobs { Case, Job }
+import ./layout { Shell }
+import ./life_chart { LifeChart }
+import ./next_step { NextStep }
+import ./parts { History, JobList, KindIcon, StatusBadge }
+import ./weighing { Weighing }
+
+view JobScreen(id: Text) at "/requests/{id}" in Shell {
+  live file = await Server.jobs.file(id)
+  live job = @file.job
+  live stage = @job.case.version.stage
+  live others = @file.machine.jobs.filter(other => other.id != id)
+
+  // The charts follow an estimate as it's typed.
+  var typed: Usd? = none
+  live estimate = if @typed is none { @job.case.quote?.amount } else { @typed }
+  live balance = without_own_estimate(@job.case)
+
+  <title>"Request for {@job.machine.name}"</title>
+  <Heading job={@job}/>
+  <div class="two-columns">
+    <div class="stack">
+      <Trouble job={@job}/>
+      if @stage.is_open {
+        <div class="card stack"><Weighing balance={@balance} estimate={@estimate}/></div>
+      }
+      <div class="card stack later">
+        <h2>"Value and repairs over its life"</h2>
+        <LifeChart
+          file={@file.machine}
+          unbilled={@balance.under_way + (if @stage.is_open { @estimate else 0 } else { 0 })}
+        />
+      </div>
+    </div>
+    <div class="stack">
+      <NextStep key={id} job={@job} typed={edit @typed}/>
+      if not @others.is_empty() {
+        <div class="card stack">
+          <h2>"Also open for this machine"</h2>
+          <JobList listed={@others}/>
+        </div>
+      }
+      <History entries={@file.history}/>
+    </div>
+  </div>
+}
+
+// A repair that has started is already in its machine's balance, and mustn't be drawn twice.
+fn without_own_estimate(case: Case) -> Balance {
+  own: Usd = if case.status is :under_way { case.quote?.amount else 0 } else { 0 }
+  Balance { ..case.balance, under_way: case.balance.under_way - own }
+}
+
+view Heading(job: Job) {
+  <header>
+    <div class="row titled">
+      <KindIcon kind={job.machine.kind}/>
+      <hgroup>
+        <h1>{job.machine.name}</h1>
+        <p>{job.machine.model}</p>
+      </hgroup>
+    </div>
+    <a class="button end" href="/machines/{job.machine.id}">"See the machine"</a>
+  </header>
+}
+
+view Trouble(job: Job) {
+  <div class="card stack trouble">
+    <div class="row">
+      <StatusBadge status={job.case.status}/>
+      if job.is_down and job.case.version.stage.is_open {
+        <span class="status danger">"Can't be used"</span>
+      }
+    </div>
+    <p class="typed">{job.trouble}</p>
+    <small class="muted">
+      "Reported by {job.reporter}, " <RelativeTime at={job.reported_at} is_past={true}/>
+    </small>
+  </div>
+}

@@ -1,0 +1,134 @@
+// A request's estimate, and the buttons and forms for whatever the server says may be done next.
+import calls { Seen }
+import widgets/toasts
+import ../../share/money { Amount, dollars, Usd }
+import ../../share/status { Status }
+import ../../src/jobs { Job, Quote, Version }
+import ../../src/repairs
+import ./layout { Field }
+import ./parts { MoneyField, ReasonDialog }
+
+table guidance(status: Status) -> Str {
+  :needs_estimate => "The chart follows the amount as you type it."
+  :with_owner     => "This can't start until the owner approves it."
+  :sent_back      => "The owner wants a new estimate."
+  :within_value   => "This can start without the owner."
+  :approved       => "The owner approved this estimate. A new one is weighed afresh."
+  :under_way      => "The repair is under way."
+  :finished       => "The repair is finished."
+  :withdrawn      => "The report was withdrawn."
+  :dismissed      => "This was closed with no repair."
+  :retired        => "This was closed when the owner retired the machine."
+}
+
+// `typed` is the amount that's in the estimate's form, while that's open.
+pub view NextStep(job: Job, edit typed: Usd?) {
+  live decision = calls.deciding_on(job.case.version)
+  var is_revising = false
+  var is_dismissing = false
+  live is_estimating = job.actions.has(:estimate) and (job.case.quote is none or @is_revising)
+
+  task forget_typing {
+    run while not @is_estimating
+
+    @typed = none
+  }
+
+  <div class="card stack next-step" tabindex="-1">
+    <h2>"Estimate"</h2>
+    if job.case.quote is some(quote) { <QuoteSummary quote={quote} real_cost={job.real_cost}/> }
+    <p class="muted">{guidance(job.case.status)}</p>
+    if @is_estimating {
+      <EstimateForm
+        job={job}
+        seen={@decision.seen}
+        typed={edit @typed}
+        on.close={@is_revising = false}
+      />
+    } else {
+      if job.actions.has(:start) {
+        <button class="primary" on.click={await Server.repairs.start(@decision.seen)}>
+          "Start the repair"
+        </button>
+      }
+      if job.actions.has(:finish) { <FinishForm seen={@decision.seen}/> }
+    }
+    if job.actions.has(:estimate) {
+      <div class="row lesser">
+        if not @is_estimating {
+          <button class="link" on.click={@is_revising = true}>"Revise the estimate"</button>
+        }
+        if job.actions.has(:dismiss) {
+          <button class="link" on.click={@is_dismissing = true}>"Close with no repair"</button>
+        }
+      </div>
+    }
+  </div>
+  if @is_dismissing {
+    <ReasonDialog
+      title="Close with no repair"
+      example="A duplicate, or it was out of fuel"
+      accept="Close the request"
+      on.give={await Server.repairs.dismiss(@decision.seen, value)}
+      on.close={@is_dismissing = false}
+    />
+  }
+}
+
+view QuoteSummary(quote: Quote, real_cost: Usd?) {
+  <div class="quote">
+    <strong>{dollars(quote.amount)}</strong>
+    <p class="typed">{quote.work}</p>
+  </div>
+  if quote.sent_back_for is some(reason) { <p class="alert warning typed">"“{reason}”"</p> }
+  if real_cost is some(cost) {
+    <p class="alert" class.warning={cost > quote.amount}>
+      "The real cost was {dollars(cost)}"
+      if cost > quote.amount { ", which is {dollars(cost - quote.amount)} more." } else { "." }
+    </p>
+  }
+}
+
+view EstimateForm(job: Job, seen: Seen<Version>, edit typed: Usd?, on.close) {
+  // allow(unchecked-edit): `seen` refuses this if the estimate has changed since it was shown.
+  <form
+    data-never-store=""
+    on.submit={
+      await Server.repairs.estimate(seen, form)
+      toasts.show("The estimate is saved.", kind: :success)
+      await on.close()
+    }
+  >
+    if job.case.status is :under_way {
+      <p class="alert warning">"A new estimate stops the repair until it's started again."</p>
+    }
+    <MoneyField label="Parts and labor" name="amount" on.input={@typed = read_amount(value)}/>
+    <Field
+      label="Work to be done"
+      name="work"
+      value={job.case.quote?.work else ""}
+      required
+      autocomplete="off"
+    />
+    <footer>
+      if job.case.quote is not none {
+        <button type="button" on.click={on.close()}>"Cancel"</button>
+      }
+      <button class="primary">"Save the estimate"</button>
+    </footer>
+  </form>
+}
+
+fn read_amount(text: Str) -> Usd? { Usd(try Amount.of(try Usd.read(text.trim()))) }
+
+view FinishForm(seen: Seen<Version>) {
+  <form
+    on.submit={
+      await Server.repairs.finish(seen, form)
+      toasts.show("The real cost is saved.", kind: :success)
+    }
+  >
+    <MoneyField label="Real cost" name="cost"/>
+    <button class="primary">"Finish the repair"</button>
+  </form>
+}

@@ -1,0 +1,70 @@
+// Sets a machine's remaining value beside the past year's repairs and an estimate, as two bars on
+// one scale, and says which is higher.
+import ../../share/money { dollars, Usd }
+import ../../share/worth { Balance }
+import ./life_plot { percent }
+
+// `balance` mustn't already include the estimate.
+pub view Weighing(balance: Balance, estimate: Usd?) {
+  amount = estimate else 0
+  total = balance.costs() + amount
+  scale = max(total, balance.value)
+
+  <Finding balance={balance} estimate={estimate}/>
+  <figure class="weighing">
+    <p class="bar-label">
+      <span>"Value left today"</span><strong>{dollars(balance.value)}</strong>
+    </p>
+    <div class="bar"><Segment series="value" amount={balance.value} scale={scale}/></div>
+    <p class="bar-label">
+      <span>
+        if estimate is none { "Past year's repairs" } else { "Past year's repairs, with this one" }
+      </span>
+      <strong>{dollars(total)}</strong>
+    </p>
+    <div class="bar">
+      <Segment series="billed" amount={balance.billed} scale={scale}/>
+      <Segment series="under-way" amount={balance.under_way} scale={scale}/>
+      <Segment series="estimate" amount={amount} scale={scale}/>
+      if total > balance.value {
+        <span
+          class="excess"
+          style.width="{percent((total - balance.value).units, scale.units)}%"
+        ></span>
+      }
+    </div>
+    <figcaption class="legend">
+      <span class="key billed">"Billed {dollars(balance.billed)}"</span>
+      if balance.under_way > 0 {
+        <span class="key under-way">"Under way {dollars(balance.under_way)}"</span>
+      }
+      if estimate is not none {
+        <span class="key estimate">"This estimate {dollars(amount)}"</span>
+      }
+    </figcaption>
+  </figure>
+}
+
+view Segment(series: Literal, amount: Usd, scale: Usd) {
+  <span class="segment {series}" style.width="{percent(amount.units, scale.units)}%"></span>
+}
+
+view Finding(balance: Balance, estimate: Usd?) {
+  spare = balance.headroom() - (estimate else 0)
+
+  <p class="outlook" class.tone-good={spare >= 0} class.tone-bad={spare < 0} role="status">
+    if spare < 0 and estimate is none {
+      <strong>"Already {dollars(-spare)} over its value"</strong>
+      <span>"Any repair needs the owner's approval."</span>
+    } else if spare < 0 {
+      <strong>"Fixing it has stopped making sense"</strong>
+      <span>"Repairs come out {dollars(-spare)} higher than the machine is worth."</span>
+    } else if estimate is none {
+      <strong>"Worth fixing for up to {dollars(spare)}"</strong>
+      <span>"A higher estimate goes to the owner."</span>
+    } else {
+      <strong>"Still worth fixing"</strong>
+      <span>"Repairs stay within the machine's value, with {dollars(spare)} to spare."</span>
+    }
+  </p>
+}

@@ -1,0 +1,114 @@
+// A request's screen. Mower 1 is worth $500 when a scene begins, and loses $1 a day.
+import test_tabs { BrowserTab, css }
+import server/scenarios { becomes_true, wait }
+import ./firm { Firm }
+import ./main { play }
+
+with scenarios, test_tabs
+
+// What the bars are labeled with, from the finding at the top to the legend.
+fn figures(tab: BrowserTab) -> List<Text> {
+  tab.texts(css(".outlook strong, .bar-label strong, .weighing .key"))
+}
+
+// The widths of the value, the bills, the repairs under way and the estimate.
+fn widths(tab: BrowserTab) -> List<Text> {
+  ["value", "billed", "under-way", "estimate"].map(series => width(tab, ".segment.{series}"))
+}
+
+fn width(tab: BrowserTab, selector: Str) -> Text {
+  (tab.attribute(css(selector), "style") else "").replace("width:", "").replace(";", "").trim()
+}
+
+test "the mechanic estimates a repair, starts it and enters the real cost" {
+  play(() => {
+    firm = Firm()
+    firm.add_bill(200, "2026-11-05")
+    firm.start(firm.estimated(50, "Flat tire"))
+    tab = firm.mechanic.open_tab("/requests/{firm.report()}")
+    expect figures(tab)
+      == ["Worth fixing for up to $250", "$500", "$250", "Billed $200", "Under way $50"]
+    expect tab.texts(css(".jobs a, .jobs small, .jobs .badge"))
+      == ["Flat tire", "Estimated at $50", "Under way"]
+
+    tab.type("Parts and labor", "125")
+    tab.type("Work to be done", "New belt")
+    tab.click("Save the estimate")
+    weighed: List<Text> = [
+      "Still worth fixing", "$500", "$375", "Billed $200", "Under way $50", "This estimate $125",
+    ]
+    expect figures(tab) == weighed and tab.has_text(css(".outlook"), "with $125 to spare")
+
+    tab.click("Start the repair")
+    expect figures(tab) == weighed and widths(tab) == ["100%", "40%", "10%", "25%"]
+    expect tab.attribute(css(".unbilled"), "y2") == "75%"  // $375 of $1,500
+
+    tab.type("Real cost", "140.50")
+    tab.click("Finish the repair")
+    expect tab.is_visible("The real cost was $140.50, which is $15.50 more.")
+    expect tab.count(css(".next-step button")) == 0
+    expect tab.attribute(css(".unbilled"), "y2") == "73.97%"  // $390.50, with the flat tire
+    expect tab.texts(css(".history p"))[0] == "mo finished the repair for $140.50"
+  })
+}
+
+test "the bars follow an estimate as it's typed, and go back if it's canceled" {
+  play(() => {
+    firm = Firm()
+    firm.add_bill(200, "2026-11-05")
+    tab = firm.mechanic.open_tab("/requests/{firm.estimated(100)}")
+    tab.click("Revise the estimate")
+    tab.type("Parts and labor", "300")
+    expect figures(tab)[0] == "Still worth fixing" and tab.count(css(".excess")) == 0
+
+    tab.type("Parts and labor", "600")
+    expect tab.is_visible("Repairs come out $300 higher than the machine is worth.")
+    expect widths(tab) == ["62.5%", "25%", "0%", "75%"] and width(tab, ".excess") == "37.5%"
+
+    tab.type("Parts and labor", "-5")
+    tab.click("Save the estimate")
+    expect tab.is_visible("Enter an amount from $0 to $1,000,000.")
+    tab.type("Parts and labor", "600")
+    tab.click("Cancel")
+    expect figures(tab)
+      == ["Still worth fixing", "$500", "$300", "Billed $200", "This estimate $100"]
+  })
+}
+
+test "the mechanic gets a Start button once the owner approves" {
+  play(() => {
+    firm = Firm()
+    id = firm.estimated(600)
+    tab = firm.mechanic.open_tab("/requests/{id}")
+    expect tab.texts(css(".next-step button")) == ["Revise the estimate", "Close with no repair"]
+    firm.approve(id)
+    expect becomes_true(15s, () => tab.is_visible("Start the repair"))
+    tab.set_network(:lost_reply(1))
+    tab.click("Start the repair")
+    expect becomes_true(45s, () => tab.is_visible("The repair is under way."))
+  })
+}
+
+test "a Start button that was left overnight says why it no longer works" {
+  play(() => {
+    firm = Firm()
+    wait(20h)  // It's now about 11 p.m.
+    tab = firm.mechanic.open_tab("/requests/{firm.estimated(500)}")
+    wait(1h)
+    tab.click("Start the repair")
+    expect tab.has_text(css("body"), "so it needs the owner's approval")
+    expect tab.texts(css(".trouble .badge")) == ["With the owner"]
+  })
+}
+
+test "the mechanic closes a request, with a reason" {
+  play(() => {
+    firm = Firm()
+    tab = firm.mechanic.open_tab("/requests/{firm.report()}")
+    tab.click("Close with no repair")
+    tab.type("Why?", "No fuel")
+    tab.click("Close the request")
+    expect tab.texts(css(".history p"))[0] == "mo closed the request with no repair: “No fuel”"
+    expect tab.count(css("dialog")) == 0
+  })
+}
