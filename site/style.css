@@ -65,3 +65,7 @@ fieldset[name=code] { display: contents }
 .lesser { --gap: .5rem 1.25rem; padding-top: .75rem; border-top: 1px solid var(--border) }
 .history { display: grid; gap: .75rem; margin: 0; padding: 0; list-style: none }
 .history li { padding-inline-start: .75rem; border-inline-start: 2px solid var(--border) }
+.verdicts { display: flex; flex-wrap: wrap; gap: .5rem }
+.verdicts:not(:has(*)) { display: none }
+.verdicts > button { flex: 1 }
+.verdicts > .primary { flex-basis: 100% }

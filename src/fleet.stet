@@ -39,6 +39,7 @@ pub data MachineFile {
   bills: List<ListedBill>,  // starting with the latest
   history: List<Entry>,
   retirement: Retirement,
+  may_change: Bool,
 }
 
 export query file(user: User, db: State, now: Now, id: Text) -> MachineFile {
@@ -61,6 +62,7 @@ pub fn MachineFile.new(db: State, rank: Int, id: Str, today: Date) -> MachineFil
     jobs: jobs.open_for(db, rank, id, today),
     bills: listed.sorted_by(bill => bill.details.paid_on).reversed(),
     history: history.of_machine(db, books, id),
+    may_change: access.is_owner(rank) and machine.retired_at is none,
     retirement: Retirement(db, books, id),
   }
 }

@@ -112,3 +112,63 @@ test "the mechanic closes a request, with a reason" {
     expect tab.count(css("dialog")) == 0
   })
 }
+
+// ## The owner's decisions
+
+test "Approve is stopped once if the estimate changes while the owner has it open" {
+  play(() => {
+    firm = Firm()
+    id = firm.estimated(600)
+    tab = firm.owner.open_tab("/requests/{id}")
+    expect tab.is_visible("Fix it: approve $600")
+    firm.estimate(id, 6000)
+    expect becomes_true(15s, () => tab.is_visible("Fix it: approve $6,000"))
+    tab.click("Fix it: approve $6,000")
+    expect tab.has_text(css("body"), "has changed since") and firm.case(id).status is :with_owner
+    tab.click("Fix it: approve $6,000")
+    expect firm.case(id).status is :approved
+  })
+}
+
+test "an approval that's overtaken on the way by a higher estimate is refused" {
+  play(() => {
+    firm = Firm()
+    id = firm.estimated(600)
+    tab = firm.owner.open_tab("/requests/{id}")
+    tab.set_network(:late_request(2s))
+    tab.click("Fix it: approve $600")
+    firm.estimate(id, 6000)
+    expect becomes_true(10s, () => tab.has_text(css("body"), "The figures have changed"))
+    expect firm.case(id).status is :with_owner
+  })
+}
+
+test "the owner sends an estimate back, and the mechanic reads why" {
+  play(() => {
+    firm = Firm()
+    address: Text = "/requests/{firm.estimated(600)}"
+    office = firm.owner.open_tab(address)
+    office.click("Send it back")
+    office.type("Why?", "Try a used engine")
+    office.click("Send it back to the shop")
+    expect firm.mechanic.open_tab(address).is_visible("“Try a used engine”")
+  })
+}
+
+test "the owner is told what retiring will close, and the worker sees the result" {
+  play(() => {
+    firm = Firm()
+    firm.start(firm.estimated(50))
+    office = firm.owner.open_tab("/requests/{firm.estimated(600)}")
+    phone = firm.worker.open_tab("/")
+    office.click("Retire it")
+    expect office.has_text(css("dialog"), "This closes its 2 open requests, including 1 under way.")
+    office.click("Cancel")
+    expect firm.outlook() is :undecided
+
+    office.click("Retire it")
+    office.click("Retire Mower 1")
+    expect office.texts(css(".badge")) == ["Machine retired"]
+    expect becomes_true(15s, () => phone.is_visible("Not coming back"))
+  })
+}

@@ -38,7 +38,7 @@ view JobScreen(id: Text) at "/requests/{id}" in Shell {
       </div>
     </div>
     <div class="stack">
-      <NextStep key={id} job={@job} typed={edit @typed}/>
+      <NextStep key={id} job={@job} machine={@file.machine} typed={edit @typed}/>
       if not @others.is_empty() {
         <div class="card stack">
           <h2>"Also open for this machine"</h2>

@@ -3,8 +3,10 @@ import calls { Seen }
 import widgets/toasts
 import ../../share/money { Amount, dollars, Usd }
 import ../../share/status { Status }
+import ../../src/fleet { MachineFile }
 import ../../src/jobs { Job, Quote, Version }
 import ../../src/repairs
+import ./decision_buttons { RetireButton, VerdictButtons }
 import ./layout { Field }
 import ./parts { MoneyField, ReasonDialog }
 
@@ -22,7 +24,7 @@ table guidance(status: Status) -> Str {
 }
 
 // `typed` is the amount that's in the estimate's form, while that's open.
-pub view NextStep(job: Job, edit typed: Usd?) {
+pub view NextStep(job: Job, machine: MachineFile, edit typed: Usd?) {
   live decision = calls.deciding_on(job.case.version)
   var is_revising = false
   var is_dismissing = false
@@ -52,6 +54,10 @@ pub view NextStep(job: Job, edit typed: Usd?) {
         </button>
       }
       if job.actions.has(:finish) { <FinishForm seen={@decision.seen}/> }
+      <div class="verdicts">
+        <VerdictButtons job={job}/>
+        if job.actions.has(:approve) { <RetireButton file={machine}/> }
+      </div>
     }
     if job.actions.has(:estimate) {
       <div class="row lesser">
