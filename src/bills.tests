@@ -1,4 +1,5 @@
 // Mower 1 is worth $500 when a scene begins, on 2027-03-01, and loses $1 a day.
+import test_tabs { css }
 import server/scenarios { wait }
 import ./firm { Firm }
 import ./main { play }
@@ -38,5 +39,31 @@ test "the owner corrects a mistyped cost, which the mechanic can't" {
     _ = firm.owner.send(correction)
     expect firm.owner.send(late_correction) fails e and e.code == "changed_elsewhere"
     expect firm.case(id).balance.billed == 45
+  })
+}
+
+test "the owner records a bill and corrects it, and the figures follow" with test_tabs {
+  play(() => {
+    firm = Firm()
+    firm.add_bill(90, "2026-03-01", work: "Old belt")
+    tab = firm.owner.open_tab("/machines/{firm.mower}")
+    tab.click("Record a bill")
+    tab.type("Work that was done", "New deck")
+    tab.type("What it cost", "620")
+    tab.type("Paid on", "2026-08-15")
+    tab.click("Save the bill")
+    expect tab.texts(css(".bills td:nth-child(2), .bills td:nth-child(3), .bills td small"))
+      == ["Aug 15, 2026", "$620", "Over a year old, so not counted", "Mar 1, 2026", "$90"]
+    expect tab.texts(css(".stats div:last-child > *"))[..2] == ["Over its value by", "$120"]
+
+    tab.click("Correct New deck")
+    tab.type("What it cost", "62")
+    tab.click("Save the bill")
+    expect tab.texts(css(".stats div:last-child > *"))[..2] == ["Room for repairs", "$438"]
+
+    shop = firm.mechanic.open_tab("/machines/{firm.mower}")
+    for button in ["Record a bill", "Correct New deck", "Retire it"] {
+      expect tab.is_visible(button) and not shop.is_visible(button)
+    }
   })
 }

@@ -7,7 +7,7 @@ import ../../src/jobs { Case, Job }
 import ./layout { Shell }
 import ./life_chart { LifeChart }
 import ./next_step { NextStep }
-import ./parts { History, JobList, KindIcon, StatusBadge }
+import ./parts { History, JobList, MachineTitle, StatusBadge }
 import ./weighing { Weighing }
 
 view JobScreen(id: Text) at "/requests/{id}" in Shell {
@@ -19,32 +19,25 @@ view JobScreen(id: Text) at "/requests/{id}" in Shell {
   // The charts follow an estimate as it's typed.
   var typed: Usd? = none
   live estimate = if @typed is none { @job.case.quote?.amount } else { @typed }
+  live unbilled: Usd = if @stage.is_open { @estimate else 0 } else { 0 }
   live balance = without_own_estimate(@job.case)
 
   <title>"Request for {@job.machine.name}"</title>
-  <Heading job={@job}/>
+  <header>
+    <MachineTitle tag={@job.machine}/>
+    <a class="button end" href="/machines/{@job.machine.id}">"See the machine"</a>
+  </header>
   <div class="two-columns">
     <div class="stack">
       <Trouble job={@job}/>
       if @stage.is_open {
         <div class="card stack"><Weighing balance={@balance} estimate={@estimate}/></div>
       }
-      <div class="card stack later">
-        <h2>"Value and repairs over its life"</h2>
-        <LifeChart
-          file={@file.machine}
-          unbilled={@balance.under_way + (if @stage.is_open { @estimate else 0 } else { 0 })}
-        />
-      </div>
+      <LifeChart file={@file.machine} unbilled={@balance.under_way + @unbilled}/>
     </div>
     <div class="stack">
       <NextStep key={id} job={@job} machine={@file.machine} typed={edit @typed}/>
-      if not @others.is_empty() {
-        <div class="card stack">
-          <h2>"Also open for this machine"</h2>
-          <JobList listed={@others}/>
-        </div>
-      }
+      <JobList title="Also open for this machine" listed={@others}/>
       <History entries={@file.history}/>
     </div>
   </div>
@@ -54,19 +47,6 @@ view JobScreen(id: Text) at "/requests/{id}" in Shell {
 fn without_own_estimate(case: Case) -> Balance {
   own: Usd = if case.status is :under_way { case.quote?.amount else 0 } else { 0 }
   Balance { ..case.balance, under_way: case.balance.under_way - own }
-}
-
-view Heading(job: Job) {
-  <header>
-    <div class="row titled">
-      <KindIcon kind={job.machine.kind}/>
-      <hgroup>
-        <h1>{job.machine.name}</h1>
-        <p>{job.machine.model}</p>
-      </hgroup>
-    </div>
-    <a class="button end" href="/machines/{job.machine.id}">"See the machine"</a>
-  </header>
 }
 
 view Trouble(job: Job) {

@@ -20,37 +20,40 @@ pub view LifeChart(file: MachineFile, unbilled: Usd) {
   plot = Plot(purchase, file.today, max(total, steps.map(step => step.total).max() else 0))
   x = plot.x(file.today)
 
-  <figure class="life-chart">
-    <svg
-      role="img"
-      aria-label="The value has fallen from {dollars(purchase.price)} to {dollars(file.balance.value)}, against {dollars(total)} in repairs."
-    >
-      <Axes plot={plot}/>
-      <svg viewBox="0 0 100 100" preserveAspectRatio="none">
-        <polygon class="value-area" points="0,100 {plot.value_line(purchase)}"/>
-        <polyline class="bills-area" points={plot.bills_outline(steps, file.today)}/>
-        <polyline class="value-line" points={plot.value_line(purchase)}/>
+  <div class="card stack later">
+    <h2>"Value and repairs over its life"</h2>
+    <figure class="life-chart">
+      <svg
+        role="img"
+        aria-label="The value has fallen from {dollars(purchase.price)} to {dollars(file.balance.value)}, against {dollars(total)} in repairs."
+      >
+        <Axes plot={plot}/>
+        <svg viewBox="0 0 100 100" preserveAspectRatio="none">
+          <polygon class="value-area" points="0,100 {plot.value_line(purchase)}"/>
+          <polyline class="bills-area" points={plot.bills_outline(steps, file.today)}/>
+          <polyline class="value-line" points={plot.value_line(purchase)}/>
+        </svg>
+        <line class="today" x1="{x}%" x2="{x}%" y1="0" y2="100%"/>
+        <text class="today-label" x="{x}%" y="-10" text-anchor="middle">"Today"</text>
+        if unbilled > 0 {
+          <line
+            class="unbilled"
+            x1="{x}%"
+            x2="{x}%"
+            y1="{plot.y(file.balance.billed)}%"
+            y2="{plot.y(total)}%"
+          />
+        }
+        <circle class="value-dot" cx="{x}%" cy="{plot.y(file.balance.value)}%" r="5"/>
       </svg>
-      <line class="today" x1="{x}%" x2="{x}%" y1="0" y2="100%"/>
-      <text class="today-label" x="{x}%" y="-10" text-anchor="middle">"Today"</text>
-      if unbilled > 0 {
-        <line
-          class="unbilled"
-          x1="{x}%"
-          x2="{x}%"
-          y1="{plot.y(file.balance.billed)}%"
-          y2="{plot.y(total)}%"
-        />
-      }
-      <circle class="value-dot" cx="{x}%" cy="{plot.y(file.balance.value)}%" r="5"/>
-    </svg>
-    <figcaption class="legend">
-      <span class="key value">"Value"</span>
-      <span class="key billed">"Bills in the year before"</span>
-      if unbilled > 0 { <span class="key estimate">"Not billed yet"</span> }
-    </figcaption>
-  </figure>
-  <p class="muted forecast">{forecast(file, total)}</p>
+      <figcaption class="legend">
+        <span class="key value">"Value"</span>
+        <span class="key billed">"Bills in the year before"</span>
+        if unbilled > 0 { <span class="key estimate">"Not billed yet"</span> }
+      </figcaption>
+    </figure>
+    <p class="muted forecast">{forecast(file, total)}</p>
+  </div>
 }
 
 view Axes(plot: Plot) {

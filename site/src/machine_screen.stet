@@ -1,10 +1,13 @@
 // One machine, as the staff see it.
 import locale
-import ../../share/money { dollars }
+import ../../share/money { dollars, Usd }
 import ../../src/account
 import ../../src/fleet { MachineFile }
+import ./bills_card { BillsCard }
+import ./decision_buttons { RetireButton }
 import ./layout { Shell }
 import ./life_chart { LifeChart }
+import ./parts { History, JobList, MachineTitle }
 
 view MachineScreen(id: Text) at "/machines/{id}" in Shell {
   live me = await Server.account.me()
@@ -12,16 +15,28 @@ view MachineScreen(id: Text) at "/machines/{id}" in Shell {
 
   <title>{@file.tag.name}</title>
   <header>
-    <hgroup>
-      <h1>{@file.tag.name}</h1>
-      <p>{@file.tag.model}</p>
-    </hgroup>
-    if @me.is_owner { <a class="button" href="/machines/{id}/edit">"Edit"</a> }
+    <MachineTitle tag={@file.tag}/>
+    <div class="row end">
+      if @file.retired_at is none {
+        <a class="button" href="/report?machine={id}">"Report trouble"</a>
+      }
+      if @file.may_change { <a class="button" href="/machines/{id}/edit">"Edit"</a> }
+      <RetireButton file={@file}/>
+    </div>
   </header>
+  if @file.retired_at is some(moment) {
+    <p class="alert warning">"This machine was retired on {locale.moment_date(moment)}."</p>
+  }
   <Figures file={@file}/>
-  <div class="card stack">
-    <h2>"Value and repairs over its life"</h2>
-    <LifeChart file={@file} unbilled={@file.balance.under_way}/>
+  <div class="two-columns">
+    <div class="stack">
+      <LifeChart file={@file} unbilled={@file.balance.under_way}/>
+      <BillsCard file={@file} may_edit={@me.is_owner}/>
+    </div>
+    <div class="stack">
+      <JobList title="Open requests" listed={@file.jobs}/>
+      <History entries={@file.history}/>
+    </div>
   </div>
 }
 
@@ -45,7 +60,10 @@ view Figures(file: MachineFile) {
       }
     </div>
     <div>
-      if file.balance.headroom() >= 0 {
+      if file.retired_at is not none {
+        <dt>"Repairs over its life"</dt>
+        <dd>{dollars(file.bills.sum(bill => Usd(bill.details.amount)))}</dd>
+      } else if file.balance.headroom() >= 0 {
         <dt>"Room for repairs"</dt>
         <dd>{dollars(file.balance.headroom())}</dd>
         <dd>"More than that needs the owner"</dd>

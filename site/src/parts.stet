@@ -7,6 +7,7 @@ import ../../share/money { dollars }
 import ../../share/status { Status }
 import ../../src/history { Entry }
 import ../../src/jobs { Job }
+import ../../src/machines { MachineTag }
 import ../../src/records { Reason }
 import ./layout { Field }
 
@@ -19,6 +20,16 @@ pub view KindIcon(kind: Kind) {
   }
 
   <span class="kind-icon" title={kind.label}><Icon name={drawing}/></span>
+}
+
+pub view MachineTitle(tag: MachineTag) {
+  <div class="row titled">
+    <KindIcon kind={tag.kind}/>
+    <div class="two-lines">
+      <h1>{tag.name}</h1>
+      <small>{tag.model}</small>
+    </div>
+  </div>
 }
 
 pub view ReportButton() {
@@ -48,18 +59,24 @@ table tone(status: Status) -> Literal {
 pub view StatusBadge(status: Status) { <span class="badge {tone(status)}">{status.label}</span> }
 
 // Some of one machine's jobs.
-pub view JobList(listed: [Job]) {
-  <ul class="list jobs">
-    for job in listed {
-      <li>
-        <div>
-          <a class="typed" href="/requests/{job.id}">{job.trouble}</a>
-          if job.case.quote is some(quote) { <small>"Estimated at {dollars(quote.amount)}"</small> }
-        </div>
-        <StatusBadge status={job.case.status}/>
-      </li>
-    }
-  </ul>
+pub view JobList(title: Str, listed: [Job]) {
+  if listed.is_empty() { return }
+  <div class="card stack">
+    <h2>{title}</h2>
+    <ul class="list jobs">
+      for job in listed {
+        <li>
+          <div>
+            <a class="typed" href="/requests/{job.id}">{job.trouble}</a>
+            if job.case.quote is some(quote) {
+              <small>"Estimated at {dollars(quote.amount)}"</small>
+            }
+          </div>
+          <StatusBadge status={job.case.status}/>
+        </li>
+      }
+    </ul>
+  </div>
 }
 
 const entries_at_first = 8
