@@ -5,6 +5,7 @@ import ./account
 import ./account_mail
 import ./bills
 import ./decisions
+import ./desk
 import ./fleet
 import ./jobs
 import ./machines
@@ -26,6 +27,7 @@ pub fn add(edit router: backend.Router) {
   account.add_routes(edit router)
   bills.add_routes(edit router)
   decisions.add_routes(edit router)
+  desk.add_routes(edit router)
   fleet.add_routes(edit router)
   jobs.add_routes(edit router)
   machines.add_routes(edit router)

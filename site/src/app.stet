@@ -4,6 +4,7 @@ import calls { CallError }
 import site
 import ./layout { Doorway }
 import ./account_screen
+import ./desk_screen
 import ./home_screen
 import ./job_screen
 import ./machine_forms

@@ -1,25 +1,38 @@
 // A worker's screen, which says whether each machine that they've reported is coming back.
+import router
 import widgets/dialog
 import widgets/relative_time { RelativeTime }
+import ../../src/account
 import ../../src/reports { Outlook, OwnMachine, OwnReport }
 import ./layout { Shell }
 import ./parts { KindIcon, ReportButton }
 
 view Home() at "/" in Shell {
+  live me = await Server.account.me()
   live own = await Server.reports.mine()
 
+  task send_staff_to_desk {
+    run while @me.is_staff
+
+    router.replace("/desk")
+  }
+
+  if not @me.is_staff { <OwnMachines own={@own}/> }
+}
+
+view OwnMachines(own: [OwnMachine]) {
   <title>"Your machines"</title>
   <header>
     <h1>"Your machines"</h1>
     <ReportButton/>
   </header>
-  if @own.is_empty() {
+  if own.is_empty() {
     <p class="empty">
       "Report trouble with a machine, and you'll see here whether it's coming back."
     </p>
   }
   <div class="tiles">
-    for machine in @own key machine.tag.id { <OwnMachineCard machine={machine}/> }
+    for machine in own key machine.tag.id { <OwnMachineCard machine={machine}/> }
   </div>
 }
 

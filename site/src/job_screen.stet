@@ -8,7 +8,7 @@ import ./layout { Shell }
 import ./life_chart { LifeChart }
 import ./next_step { NextStep }
 import ./parts { History, JobList, MachineTitle, StatusBadge }
-import ./weighing { Weighing }
+import ./weighing { Bars, Finding }
 
 view JobScreen(id: Text) at "/requests/{id}" in Shell {
   live file = await Server.jobs.file(id)
@@ -31,7 +31,10 @@ view JobScreen(id: Text) at "/requests/{id}" in Shell {
     <div class="stack">
       <Trouble job={@job}/>
       if @stage.is_open {
-        <div class="card stack"><Weighing balance={@balance} estimate={@estimate}/></div>
+        <div class="card stack">
+          <Finding balance={@balance} estimate={@estimate}/>
+          <Bars balance={@balance} estimate={@estimate}/>
+        </div>
       }
       <LifeChart file={@file.machine} unbilled={@balance.under_way + @unbilled}/>
     </div>

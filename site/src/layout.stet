@@ -39,6 +39,7 @@ pub view Shell(children: view()) in Layout {
       <Brand/>
       <nav>
         if @me.is_staff {
+          <NavLink section="desk" icon={icons.wrench}>"Desk"</NavLink>
           <NavLink section="machines" icon={icons.tractor}>"Machines"</NavLink>
           <NavLink section="people" icon={icons.users}>"People"</NavLink>
         } else {

@@ -3,6 +3,9 @@
 .bar-label strong { font-size: 1.375rem; font-variant-numeric: tabular-nums }
 .bar { position: relative; display: flex; height: 2.25rem; margin-bottom: .625rem; overflow: hidden; border-radius: 6px; background: var(--muted); print-color-adjust: exact }
 .segment { flex: none; background: var(--series-color) }
+.compact { gap: .125rem; font-size: .875rem }
+.compact .bar { height: 1rem; margin-bottom: .25rem; border-radius: 4px }
+.compact .bar-label strong { font-size: 1rem }
 
 /* The part of the repairs that's above the value is hatched. */
 .excess {

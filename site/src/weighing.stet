@@ -5,13 +5,12 @@ import ../../share/worth { Balance }
 import ./life_plot { percent }
 
 // `balance` mustn't already include the estimate.
-pub view Weighing(balance: Balance, estimate: Usd?) {
+pub view Bars(balance: Balance, estimate: Usd?, is_small: Bool = false) {
   amount = estimate else 0
   total = balance.costs() + amount
   scale = max(total, balance.value)
 
-  <Finding balance={balance} estimate={estimate}/>
-  <figure class="weighing">
+  <figure class="weighing" class.compact={is_small}>
     <p class="bar-label">
       <span>"Value left today"</span><strong>{dollars(balance.value)}</strong>
     </p>
@@ -49,7 +48,7 @@ view Segment(series: Literal, amount: Usd, scale: Usd) {
   <span class="segment {series}" style.width="{percent(amount.units, scale.units)}%"></span>
 }
 
-view Finding(balance: Balance, estimate: Usd?) {
+pub view Finding(balance: Balance, estimate: Usd?) {
   spare = balance.headroom() - (estimate else 0)
 
   <p class="outlook" class.tone-good={spare >= 0} class.tone-bad={spare < 0} role="status">

@@ -1,0 +1,11 @@
+.waiting, .lane { padding: .875rem; border-radius: calc(var(--radius) + .5rem) }
+.waiting { --gap: .75rem; background: color-mix(in srgb, var(--estimate-color) 14%, transparent) }
+.lanes { display: grid; grid-template-columns: repeat(auto-fit, minmax(min(17rem, 100%), 1fr)); gap: 1rem }
+.lane { display: grid; grid-template-columns: minmax(0, 1fr); align-content: start; gap: .75rem; background: var(--muted) }
+.lane h2 { display: flex; align-items: center; justify-content: space-between; font-size: 1rem }
+
+.job-card { display: grid; grid-template-columns: minmax(0, 1fr); gap: .625rem; padding: 1rem; color: inherit; text-decoration: none }
+.job-card:hover { border-color: var(--primary) }
+.job-card .row { --gap: .25rem .625rem }
+.job-card .typed { display: -webkit-box; -webkit-box-orient: vertical; -webkit-line-clamp: 3; overflow: hidden }
+.amount { font-size: 1.125rem }

@@ -1,0 +1,56 @@
+// The staff's first screen.
+import time { Date }
+import server/backend { Now, User }
+import server/private_rows { Reader }
+import ../share/money { Usd }
+import ./access
+import ./jobs { Job }
+import ./state { State }
+
+// A repair that cost more than its estimate. The approval rule can't stop a low estimate, so the
+// owner is shown these.
+pub data Overrun {
+  key request_id: Text,
+  machine_name: Text,
+  work: Text,
+  paid_on: Date,
+  estimate: Usd,
+  cost: Usd,
+}
+
+// `jobs` is every open one, starting with the oldest, and `overruns` starts with the latest.
+pub data Desk { jobs: List<Job>, overruns: List<Overrun>, has_machines: Bool }
+
+const overrun_days = 30
+
+export query overview(user: User, db: State, now: Now) -> Desk {
+  (books, today) = (access.books(user.role), db.date_at(now))
+  overruns = db.machines.all().keys().flat_map(id => recent_overruns(db, books, id, today))
+  Desk {
+    jobs: open_ids(db).map(id => Job(db, user.role, id, today)),
+    overruns: overruns.sorted_by(overrun => overrun.paid_on).reversed(),
+    has_machines: db.machines.size() > 0,
+  }
+}
+
+fn open_ids(db: State) -> List<Text> { db.requests.all_by(it => it.open).keys().sorted() }
+
+fn recent_overruns(db: State, books: Reader, machine_id: Str, today: Date) -> List<Overrun> {
+  machine_name = access.machine(db, machine_id).name
+  var overruns = List<Overrun>()
+  for request_id, bill in db.ledger(books, machine_id).bills {
+    if time.days_between(bill.paid_on, today) >= overrun_days { continue }
+    estimate = db.estimate(books, request_id)?.amount else continue
+    if bill.amount <= estimate { continue }
+    overruns.push(Overrun {
+      request_id,
+      machine_name,
+      work: bill.work,
+      paid_on: bill.paid_on,
+      estimate,
+      cost: bill.amount,
+    })
+  }
+
+  overruns
+}
