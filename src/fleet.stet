@@ -1,7 +1,6 @@
 // What the staff see of the machines.
 import time { Date }
 import server/backend { Now, User }
-import ../share/money { Usd }
 import ./access
 import ./bills { BillDetails }
 import ./decisions { Retirement }
@@ -12,17 +11,15 @@ import ./machines { Details, MachineTag }
 import ./state { State }
 import ../share/worth { Balance }
 
-pub data Listing { tag: MachineTag, price: Usd, value: Usd }
+pub data Listing { tag: MachineTag, balance: Balance, is_in_shop: Bool, is_retired: Bool }
 
 export query list(user: User, db: State, now: Now) -> List<Listing> {
   (books, today) = (access.books(user.role), db.date_at(now))
-  db.machines.all().map(row => {
-    purchase = db.ledger(books, row.key()).purchase
-    Listing {
-      tag: MachineTag(row.key(), row.value()),
-      price: purchase.price,
-      value: purchase.value_on(today),
-    }
+  db.machines.all().to_list().map(((id, machine)) => Listing {
+    tag: MachineTag(id, machine),
+    balance: db.ledger(books, id).balance(today),
+    is_in_shop: db.requests.count_by(it => it.open, id) > 0,
+    is_retired: machine.retired_at is not none,
   })
 }
 

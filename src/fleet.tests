@@ -7,7 +7,7 @@ import ./main { play }
 test "the owner adds a machine, mends a mistake, and sees its value" with scenarios, test_tabs {
   play(() => {
     tab = signed_in("owner").open_tab("/machines")
-    expect tab.is_visible("There are no machines yet.")
+    expect tab.is_visible("There are no machines here.")
     tab.click("Add a machine")
     tab.type("Name", "Blower 1")
     tab.type("Kind", "Blower")
@@ -35,7 +35,7 @@ test "the table shows each day's value, and offers a mechanic no changes"
     firm = Firm()
     wait(48h)
     tab = firm.mechanic.open_tab("/machines")
-    expect tab.texts(css("tbody td"))[1..4] == ["Mower", "$1,461", "$498"]
+    expect tab.texts(css("tbody td"))[1..4] == ["Mower", "No requests", "$498"]
     expect not tab.is_visible("Add a machine")
     tab.click("Mower 1")
     expect tab.is_visible("$498") and not tab.is_visible("Edit")
@@ -76,5 +76,30 @@ test "a machine's chart and figures show its value against its bills" with scena
       css(".forecast"),
       "At $375 a year, repairs will pass its value in July 2027.",
     )
+  })
+}
+
+test "the table ranks machines by repairs against value, with the retired apart"
+    with scenarios, test_tabs {
+  play(() => {
+    firm = Firm()
+    (second, third) = (
+      Firm { ..firm, mower: firm.add_mower("Mower 2") },
+      Firm { ..firm, mower: firm.add_mower("Mower 3") },
+    )
+    firm.add_bill(50, "2027-01-01")
+    second.start(second.estimated(200))
+    second.add_bill(400, "2027-01-01")
+    third.add_bill(7, "2027-01-01")
+    third.retire()
+
+    tab = firm.mechanic.open_tab("/machines")
+    expect tab.texts(css(".stats dd")) == ["2", "1", "$1,000", "$650"]
+    expect tab.texts(css("tbody strong, tbody td:nth-child(n+3)")) == [
+      "Mower 2", "Open request", "$500", "$600", "120%", "Mower 1", "No requests", "$500", "$50",
+      "10%",
+    ]
+    tab.click("Retired")
+    expect tab.texts(css("tbody strong")) == ["Mower 3"]
   })
 }
