@@ -3,7 +3,7 @@ import calls
 import server/private_rows { Reader }
 import ./ledger { Bill }
 import ./records { Machine, Request }
-import ./roles { Role }
+import ../share/roles { Role }
 import ./state { State }
 import ../share/status { Action, Status }
 

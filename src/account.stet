@@ -1,6 +1,6 @@
 // Joining, signing in, and a user's own account.
-import calls
-import server/backend { Password, Session, User }
+import calls { Edit }
+import server/backend { Password, Session, Tx, User }
 import ../share/joining { anyone_may_join }
 import ./access
 import ./account_mail
@@ -11,14 +11,24 @@ pub type UserName = records.UserName
 
 pub fn name_of(db: State, user_id: Str) -> Text { db.names.get(user_id) else "" }
 
-pub data Me { name: Text, is_staff: Bool, is_owner: Bool }
+pub data Me { name: UserName, is_staff: Bool, is_owner: Bool }
 
 export query me(user: User, db: State) -> Me {
   Me {
-    name: name_of(db, user.id),
+    name: own_name(db, user.id),
     is_staff: access.is_staff(user.role),
     is_owner: access.is_owner(user.role),
   }
+}
+
+export mutation rename(edit db: State, edit tx: Tx, change: Edit<UserName>) -> UserName {
+  name = change.over(own_name(db, tx.user_id))
+  db.names.put(tx.user_id, name)
+  name
+}
+
+fn own_name(db: State, user_id: Str) -> UserName {
+  db.names.get(user_id) else panic("every account is given a name")
 }
 
 // The page calls this twice: the first call mails a code, and the second brings it. Without that, a

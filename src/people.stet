@@ -11,8 +11,8 @@ import ./access
 import ./account
 import ./account { UserName }
 import ./account_mail
-import ./roles
-import ./roles { Role }
+import ../share/roles
+import ../share/roles { Role }
 import ./state { database, State }
 
 // If the role went to whoever joined first, a stranger could take over a new server. If no owner

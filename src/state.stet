@@ -13,7 +13,7 @@ import server/store { Index, InMemory, Table }
 import ../share/worth { Balance }
 import ./ledger { Ledger }
 import ./records { Estimate, Event, Machine, Request, Stage, UserName }
-import ./roles { Role }
+import ../share/roles { Role }
 
 pub type State {
   // Days begin and end in this zone. It's saved here because the rules depend on the date.

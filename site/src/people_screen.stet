@@ -1,7 +1,11 @@
 // The staff's list of accounts. For anyone else the query is refused, and they get the error page.
+import avatar { Avatar }
+import icons { Icon }
+import widgets/menus { Menu, MenuItem }
+import widgets/toasts
+import ../../share/roles { Role }
 import ../../src/account
 import ../../src/people { Person }
-import ../../src/roles { Role }
 import ./layout { Field, Shell }
 
 view PeopleScreen() at "/people" in Shell {
@@ -10,67 +14,72 @@ view PeopleScreen() at "/people" in Shell {
 
   <title>"People"</title>
   <h1>"People"</h1>
-  <ul class="list">
-    for person in @everyone { <PersonRow person={person} is_owner={@me.is_owner}/> }
-  </ul>
-  <h2>"Invite someone"</h2>
+  <div class="two-columns">
+    <div class="card">
+      <ul class="list">
+        for person in @everyone {
+          <PersonRow person={person} may_give_roles={@me.is_owner}/>
+        }
+      </ul>
+    </div>
+    <InvitationForm may_give_roles={@me.is_owner}/>
+  </div>
+}
+
+view InvitationForm(may_give_roles: Bool) {
   <form
     class="card"
     on.submit={
       await Server.people.invite(form)
       form.reset()
+      toasts.show("Their invitation is on its way.", kind: :success)
     }
   >
+    <h2>"Invite someone"</h2>
     <Field label="Their name" name="name" required autocomplete="off"/>
     <Field label="Their email" name="email" type="email" required autocomplete="off"/>
     <label>
       "Their role"
       <select name="role">
-        for role in Role.all.filter(it => @me.is_owner or it is :worker) key role {
-          <option value={role}>{role.name}</option>
+        for role in Role.all.filter(it => may_give_roles or it is :worker) key role {
+          <option value={role}>{role.label}</option>
         }
       </select>
     </label>
-    if @me.is_owner {
-      <p class="muted">"An owner can demote or disable any other owner, including you."</p>
+    if may_give_roles {
+      <p class="muted">
+        "A worker sees no figures, and a mechanic sees them all. An owner can demote or disable any other owner, including you."
+      </p>
     }
     <button class="primary">"Invite"</button>
   </form>
 }
 
-view PersonRow(person: Person, is_owner: Bool) {
+view PersonRow(person: Person, may_give_roles: Bool) {
   <li tabindex="-1">
-    <div>
-      "{person.name} ({person.email})"
-      <small>
-        {person.role.name}
-        if person.is_invited { ", invited" }
-      </small>
+    <Avatar name={person.name}/>
+    <div class="typed">
+      {person.name}
+      <small>{person.email}</small>
     </div>
-    if person.may_change {
-      for role in Role.all.filter(it => is_owner and it != person.role) key role {
-        <button
-          aria-label="Make {person.email} {role.name}"
-          on.click={await Server.people.set_role(person.id, role)}
-        >
+    if person.is_invited { <span class="badge warning">"Invited"</span> }
+    if person.is_disabled { <span class="badge danger">"Disabled"</span> }
+    <span class="badge">{person.role.label}</span>
+    <Menu class="ghost icon" aria-label="Change {person.email}" disabled={not person.may_change}>
+      view label() { <Icon name={icons.ellipsis}/> }
+      for role in Role.all.filter(it => may_give_roles and it != person.role) key role {
+        <MenuItem on.click={await Server.people.set_role(person.id, role)}>
           "Make {role.name}"
-        </button>
+        </MenuItem>
       }
-      verb = if person.is_disabled { "Enable" } else { "Disable" }
-      <button
-        aria-label="{verb} {person.email}"
-        on.click={await Server.people.set_disabled(person.id, not person.is_disabled)}
-      >
-        {verb}
-      </button>
+      <MenuItem on.click={await Server.people.set_disabled(person.id, not person.is_disabled)}>
+        if person.is_disabled { "Enable" } else { "Disable" }
+      </MenuItem>
       if person.is_invited {
-        <button
-          aria-label="Delete {person.email}"
-          on.click={await Server.people.withdraw(person.id)}
-        >
-          "Delete"
-        </button>
+        <MenuItem on.click={await Server.people.withdraw(person.id)}>
+          "Withdraw the invitation"
+        </MenuItem>
       }
-    }
+    </Menu>
   </li>
 }
