@@ -27,13 +27,15 @@ export query overview(user: User, db: State, now: Now) -> Desk {
   (books, today) = (access.books(user.role), db.date_at(now))
   overruns = db.machines.all().keys().flat_map(id => recent_overruns(db, books, id, today))
   Desk {
-    jobs: open_ids(db).map(id => Job(db, user.role, id, today)),
+    jobs: open_jobs(db, user.role, today),
     overruns: overruns.sorted_by(overrun => overrun.paid_on).reversed(),
     has_machines: db.machines.size() > 0,
   }
 }
 
-fn open_ids(db: State) -> List<Text> { db.requests.all_by(it => it.open).keys().sorted() }
+pub fn open_jobs(db: State, rank: Int, today: Date) -> List<Job> {
+  db.requests.all_by(it => it.open).keys().sorted().map(id => Job(db, rank, id, today))
+}
 
 fn recent_overruns(db: State, books: Reader, machine_id: Str, today: Date) -> List<Overrun> {
   machine_name = access.machine(db, machine_id).name

@@ -4,7 +4,6 @@
 import cores
 import settings
 import system
-import tzdata
 import server/backend
 import server/built_page
 import server/compression
@@ -12,9 +11,9 @@ import server/config
 import server/earlier_pages
 import server/http
 import server/private_rows
-import server/rules
 import server/saved_state
 import ./access
+import ./calendar
 import ./people
 import ./routes
 import ./state { database }
@@ -27,13 +26,13 @@ fn main() {
   host = settings.host("HOST") else "127.0.0.1"
   port = settings.port("PORT") else 8080
   routes.config().validate(host)  // so that a bad setting stops it before it upgrades the data
-  time_zone = time_zone_setting()
+  time_zone = calendar.firm_zone()
   var page = built_page.load()
   with saved_state.Store = database.open(state.store_options) {
     // After a deploy, a returning visitor then downloads only what has changed in the scripts.
     earlier_pages.remember(edit page, database.upload_folder().path)
     people.add_first_owner()
-    database.change(rules.no_caller(), (db, _) => db.time_zone = time_zone)
+    calendar.save_offset(time_zone)
 
     // Up to four cores serve requests. They share what's provided above, and each has its own
     // copy of anything that's created inside this call (stet doc SERVICE.cores).
@@ -46,7 +45,7 @@ fn main() {
         backend.error_response,
         store: database.upkeep(),
         router => {
-          routes.add(edit router)
+          routes.add(edit router, time_zone)
 
           router.public_page("GET /*", page)
           router.health("/healthz", () => true)
@@ -55,13 +54,4 @@ fn main() {
       )
     })
   }
-}
-
-fn time_zone_setting() -> Text {
-  name: Text = "{settings.text("TIME_ZONE") else "UTC"}"
-  if tzdata.load(name) is none {
-    fail config.invalid("TIME_ZONE", "set it to a name such as America/Chicago")
-  }
-
-  name
 }

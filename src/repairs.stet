@@ -7,6 +7,7 @@ import ./access
 import ./history
 import ./jobs { Case, Version }
 import ./ledger { Bill }
+import ./owner_mail
 import ./records { Estimate, Reason, Request, Work }
 import ./state { in_books, State }
 
@@ -29,8 +30,15 @@ export mutation estimate(
 ) {
   (books, id) = (access.books(tx.role), permitted(db, tx, seen, :estimate))
   db.estimates.put(id, in_books(Estimate { revision: seen.value.revision + 1, amount, work }))
-  db.move_request(books, id, :estimated, ledger => ledger.stop_repair(id))
+  today = db.date_at(tx.now)
+  var needs_owner = false
+  db.move_request(books, id, :estimated, ledger => {
+    ledger.stop_repair(id)
+    needs_owner = ledger.balance(today).is_tipped_by(amount)
+  })
+
   history.record_for_request(edit db, tx, id, "estimated {dollars(amount)} for “{work}”")
+  if needs_owner { owner_mail.remind_owners(edit tx) }
 }
 
 // The estimate is weighed again now, since the value and the costs may have moved since it was

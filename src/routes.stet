@@ -1,14 +1,17 @@
 // The server's routes.
+import zone { Zone }
 import server/backend
 import server/http
 import ./account
 import ./account_mail
 import ./bills
+import ./calendar
 import ./decisions
 import ./desk
 import ./fleet
 import ./jobs
 import ./machines
+import ./owner_mail
 import ./people
 import ./repairs
 import ./reports
@@ -23,7 +26,7 @@ pub fn config() -> http.Config {
 }
 
 // A file's add_routes serves its queries and mutations.
-pub fn add(edit router: backend.Router) {
+pub fn add(edit router: backend.Router, time_zone: Zone) {
   account.add_routes(edit router)
   bills.add_routes(edit router)
   decisions.add_routes(edit router)
@@ -38,6 +41,9 @@ pub fn add(edit router: backend.Router) {
   backend.add_sign_out(edit router, database)
   router.background(() => account_mail.send_codes(database))
   router.background(() => account_mail.send_links(database))
+  router.background(() => owner_mail.send_reminders())
+  router.background(() => owner_mail.remind_each_morning(time_zone))
+  router.background(() => calendar.follow_clock_changes(time_zone))
 }
 
 // Says who sent each request.

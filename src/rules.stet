@@ -9,7 +9,7 @@ pub State is saved_state.Stored {
 
   fn rules(before: State, after: State, edit tx: Tx) {
     // A new table won't compile until it's listed here.
-    State { time_zone: _, names, machines: _, requests: _, ledgers: _, estimates: _, history } =
+    State { utc_offset: _, names, machines: _, requests: _, ledgers: _, estimates: _, history } =
       after
     books = private_rows.read_as(shop)
     is_staff = tx.role >= Role.mechanic.rank()
@@ -191,9 +191,9 @@ fn retirements_are_final(before: State, after: State) -> Bool {
 
 fn fleet_is_unchanged(before: State, after: State, books: Reader) -> Bool {
   after.machines.all_changes(before.machines, (_, _, _) => false)
-    and after.ledgers.all_changes(before.ledgers, (id, was, changed) => {
-      if was is none or changed is none { return false }
-      before.ledger(books, id).purchase == after.ledger(books, id).purchase
+    and after.ledgers.all_changes(before.ledgers, (_, was, changed) => {
+      (some(earlier), some(ledger)) = (was, changed) else return false
+      opened(books, earlier).purchase == opened(books, ledger).purchase
     })
 }
 

@@ -4,7 +4,6 @@ part books
 part rules
 
 import time { Date }
-import tzdata
 import unicode
 import server/members
 import server/private_rows { Private, Reader }
@@ -16,9 +15,7 @@ import ./records { Estimate, Event, Machine, Request, Stage, UserName }
 import ../share/roles { Role }
 
 pub type State {
-  // Days begin and end in this zone. It's saved here because the rules depend on the date.
-  pub time_zone: Text = "UTC",
-
+  pub utc_offset: Duration = 0s,               // the firm's, which calendar.stet keeps up to date
   pub names: Table<Text, UserName> = Table(),  // by user id
   pub machines: Table<Text, Machine, InMemory, MachineIndexes> = Table(),
   pub requests: Requests = Table(),
@@ -29,12 +26,7 @@ pub type State {
   pub history: Table<(Text, Int), Private<Event>> = Table(),  // by machine id and position
 }
 
-pub fn State.date_at(self, now: Moment) -> Date { date_in(@time_zone, now) }
-
-fn date_in(zone_name: Str, now: Moment) -> Date {
-  zone = tzdata.load(zone_name) else panic("the zone was checked when it was saved")
-  zone.to_local(now).date
-}
+pub fn State.date_at(self, now: Moment) -> Date { time.date(now + @utc_offset) }
 
 // Gives a machine's open requests with their ids, starting with the oldest.
 pub fn State.open_requests(self, machine_id: Str) -> List<(Text, Request)> {

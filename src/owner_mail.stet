@@ -1,0 +1,69 @@
+// Emails the owners the list of estimates that are waiting for them. That happens when one is
+// entered, and again each morning, since an estimate can also come to need them as the value falls.
+import error
+import smtp
+import zone { Zone }
+import server/backend { Tx }
+import server/jobs as queues
+import server/mail
+import server/members { Member }
+import ../share/money { dollars }
+import ./access
+import ./desk
+import ./jobs { Job }
+import ./mail_settings
+import ./state { database }
+
+// A reminder holds nothing. The list is made when the mail is sent, so it's never stale.
+data Reminders {}
+
+Reminders is queues.Queue { name = "reminders" }
+
+const morning_hour = 7
+
+pub fn remind_owners(edit tx: Tx) { Reminders {}.add(edit tx, "owners", "") }
+
+fn is_active_owner(member: Member) -> Bool {
+  access.is_owner(member.role) and not member.disabled and not member.invited
+}
+
+// These two run until the server stops.
+pub fn send_reminders() { Reminders {}.run_calls(database, :one_peer, _ => send()) }
+
+pub fn remind_each_morning(local: Zone) {
+  queues.daily(database, "morning", local, (_, tx) => remind_owners(edit tx), hour: morning_hour)
+}
+
+fn send() {
+  owners = database.members().list().items.filter(is_active_owner)
+  rank = owners.first()?.role else return
+  waiting = waiting_jobs(rank) catch refusal { fail error.other("{refusal.kind.name}") }
+  if waiting.is_empty() { return }
+
+  mailer = mail_settings.mailer()
+  addresses = owners.filter_map(owner => smtp.Address.parse_international(owner.name))
+  message = smtp.Mail {
+    sender: smtp.Mailbox { name: "Fix It or Retire It", address: mailer.sender },
+    to: addresses.map(address => smtp.Mailbox { name: "", address }),
+    subject: "{waiting.size.with_noun("repair needs", "repairs need")} your decision",
+    text: waiting.map(job => describe(job)).join("\n\n"),
+  }
+
+  with mail.Transport = mailer.relay { queues.require_sent(mail.try_send("", message)) }
+}
+
+fn waiting_jobs(rank: Int) -> List<Job> {
+  db = database.state()
+  desk.open_jobs(db, rank, db.date_at(Clock.now())).filter(job => job.case.status is :with_owner)
+}
+
+fn describe(job: Job) -> Text {
+  estimate = job.case.quote?.amount else panic("only an estimate waits for the owner")
+  balance = job.case.balance
+  link: Href = "{mail_settings.site_url()}/requests/{job.id}"
+  """
+    {job.machine.name} is worth {dollars(balance.value)}.
+    An estimate of {dollars(estimate)} takes its past year's repairs to {dollars(balance.costs() + estimate)}.
+    {link}
+    """
+}
