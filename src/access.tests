@@ -1,12 +1,16 @@
-import calls { Edit }
+import calls { Edit, ExportCall, Seen }
 import server/access_test { Customer }
-import server/scenarios { anonymous }
+import server/scenarios { TestClient, anonymous }
 import server/two_worlds
 import ./account { joined, signed_in }
 import ./firm { Firm, mower_details }
 import ./main { play }
 import ./people { invited }
+import ./jobs { Case }
 import ./machines
+import ./repairs
+import ./decisions
+import ./reports
 
 // This fails if a user can see or change what's another's, or use what's only for staff. It finds
 // each export by itself. What's meant for everyone is listed here.
@@ -20,8 +24,8 @@ test "each route keeps users apart" with scenarios {
   ])
 }
 
-// The test above lets a `:shared` route send anything. This one plays a scene twice, changing only
-// a secret, and fails if any route then sends an outsider something different.
+// The test above lets a `:shared` route send anything. The next two play a scene twice, changing
+// only a secret, and fail if any route then sends an outsider something different.
 test "only staff can tell what a worker's email address is" with scenarios {
   set_time_limit(5m)
   two_worlds.run(play, worlds => {
@@ -33,8 +37,88 @@ test "only staff can tell what a worker's email address is" with scenarios {
       () => owner.post_call(Server.people.invite("Ann", "amy@example.com", :worker)),
     )
 
-    _ = bo.post_call(Server.machines.update("any", Edit.of(mower_details(), mower_details())))
+    try_to_edit(bo, "any")
   })
+}
+
+test "a worker can't tell a small estimate from one that has gone to the owner" with scenarios {
+  set_time_limit(5m)
+  two_worlds.run(play, worlds => {
+    firm = Firm()
+    seen = firm.seen(firm.report())
+    _ = worlds.secretly_either(
+      owner: firm.mechanic,
+      outsiders: [copy firm.worker, anonymous()],
+      () => firm.mechanic.post_call(Server.repairs.estimate(seen, 20, "New plug")),
+      () => firm.mechanic.post_call(Server.repairs.estimate(seen, 900, "New engine")),
+    )
+
+    try_to_edit(firm.worker, firm.mower)
+  })
+}
+
+// two_worlds can't make up this call's arguments.
+fn try_to_edit(outsider: TestClient, machine_id: Str) {
+  change = Edit.of(mower_details(), mower_details())
+  _ = outsider.post_call(Server.machines.update(machine_id, change))
+}
+
+test "each person is offered just what the server lets them do, at each status" with scenarios {
+  set_time_limit(5m)
+  play(() => {
+    firm = Firm()
+    (status, action) = (each(Status.all), each(Action.all))
+    id = request_with(firm, status)
+    case = firm.case(id)
+    expect case.status == status
+    expect firm.worker.send(call_for(action, case)) fails e and e.kind is :forbidden
+
+    (role, person) = each((Role.mechanic, copy firm.mechanic), (Role.owner, copy firm.owner))
+    is_allowed = allowed(role, status).has(action)
+    expect person.send(Server.jobs.file(id)).job.actions.has(action) == is_allowed
+    expect person.post_call(call_for(action, case)).status() == (if is_allowed { 200 } else { 403 })
+  })
+}
+
+table allowed(role: Role, status: Status) -> List<Action> {
+  _         | :needs_estimate            => [:estimate, :dismiss]
+  :mechanic | :with_owner or :sent_back  => [:estimate, :dismiss]
+  :mechanic | :within_value or :approved => [:estimate, :dismiss, :start]
+  :owner    | :with_owner                => [:estimate, :dismiss, :approve, :send_back]
+  :owner    | :sent_back                 => [:estimate, :dismiss, :approve]
+  :owner    | :within_value or :approved => [:estimate, :dismiss, :start, :send_back]
+  _         | :under_way                 => [:estimate, :finish]
+  _         | _                          => []
+}
+
+fn call_for(action: Action, case: Case) -> ExportCall<()> {
+  seen = Seen.of(case.version)
+  match action {
+    :estimate => Server.repairs.estimate(seen, 10, "New plug")
+    :start => Server.repairs.start(seen)
+    :finish => Server.repairs.finish(seen, 10)
+    :dismiss => Server.repairs.dismiss(seen, "It's fine")
+    :approve => Server.decisions.approve(Seen.of(case))
+    :send_back => Server.decisions.send_back(Seen.of(case), "Too much")
+  }
+}
+
+fn request_with(firm: Firm, status: Status) -> Text {
+  id = firm.report()
+  if status is :within_value | :under_way | :finished { firm.estimate(id, 100) }
+  if status is :with_owner | :sent_back | :approved { firm.estimate(id, 600) }
+  if status is :under_way | :finished { firm.start(id) }
+  match status {
+    :sent_back => firm.send_back(id)
+    :approved => firm.approve(id)
+    :finished => firm.finish(id, 100)
+    :withdrawn => firm.worker.send(Server.reports.withdraw(id))
+    :dismissed => firm.mechanic.send(call_for(:dismiss, firm.case(id)))
+    :retired => firm.retire()
+    else => {}
+  }
+
+  id
 }
 
 // List what a lower role may use after `except`, so that a route that's added later is refused too.
