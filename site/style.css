@@ -2,7 +2,7 @@
 
 @palette { color: #2f6b34; gray: warm }
 
-.doorway > .brand { display: flex; justify-content: center; align-items: center; gap: .5rem; margin-top: 8vh; font-size: 1.5rem; font-weight: 700; text-decoration: none }
+.doorway > .brand { display: flex; justify-content: center; align-items: center; gap: .5rem; margin-top: 8vh; font-size: 1.5rem; font-weight: 700; text-decoration: none; color: var(--foreground) }
 .account { --gap: .5rem; color: inherit; text-decoration: none }
 
 .sign-in { width: 100%; max-width: 24rem; margin-inline: auto }
@@ -13,15 +13,22 @@
 .sign-in-again::backdrop { background: var(--background) }
 fieldset[name=code] { display: contents }
 
+/* A card spaces its own parts, so they drop the margins that they'd have in prose. */
+.card :is(p, .list) { max-width: none; margin-block: 0 }
+.card .list > li:first-child { padding-top: 0 }
+.card .list > li:last-child { padding-bottom: 0 }
+
 /* Forms */
 .form-card { width: 100%; max-width: 36rem; margin-inline: auto }
+.form-card h1, .sign-in h1 { margin: 0 }
+.form-card [role=combobox] { width: 100% }
 .pair { display: grid; grid-template-columns: repeat(auto-fit, minmax(11rem, 1fr)); gap: 1rem; align-items: start }
 
 /* A name with a smaller line under it */
 .two-lines { display: grid; color: inherit; text-decoration: none }
 .two-lines small { color: var(--muted-foreground); font-weight: 400 }
-.titled { flex-wrap: nowrap }
-.titled h2, .titled h3 { margin: 0; overflow-wrap: anywhere }
+.titled { --gap: .75rem; flex-wrap: nowrap }
+.titled :is(h1, h2, h3) { margin: 0; overflow-wrap: anywhere }
 .kind-icon { display: grid; place-items: center; flex: none; width: 2.5rem; height: 2.5rem; border-radius: var(--radius); background: var(--muted); color: var(--primary-text) }
 .kind-icon svg { width: 1.35rem; height: 1.35rem }
 
@@ -59,6 +66,8 @@ fieldset[name=code] { display: contents }
   .two-columns > .stack { display: contents }
   .two-columns .later { order: 1 }
 }
+.two-columns > .stack { gap: 1rem }
+.stats { margin-bottom: .75rem }
 .trouble { --gap: .5rem }
 .trouble .typed { font-size: 1.125rem }
 .quote strong { font-size: 2rem; line-height: 1.2 }

@@ -17,7 +17,7 @@ pub fn BillDetails.new(bill: Bill) -> BillDetails {
   BillDetails { amount: bill.amount, paid_on: bill.paid_on, work: bill.work }
 }
 
-fn BillDetails.terms(self) -> Text { "{dollars(@amount)} on {@paid_on}" }
+fn BillDetails.terms(self) -> Text { "{dollars(@amount)} on {history.spell(@paid_on)}" }
 
 export mutation add(edit db: State, edit tx: Tx, machine_id: Text, details: BillDetails) {
   access.check_owner(tx.role, "record a bill")

@@ -1,4 +1,5 @@
 // Each machine's history: who did what to it, and when.
+import time { Date }
 import server/backend { Tx }
 import server/private_rows { Reader }
 import ./account
@@ -14,6 +15,11 @@ pub fn record(edit db: State, tx: Tx, machine_id: Str, deed: Str, request_id: Te
 pub fn record_for_request(edit db: State, tx: Tx, id: Str, deed: Str) {
   request = db.requests.get(id) else panic("the caller has found this request")
   record(edit db, tx, request.machine_id, deed, request_id: id)
+}
+
+// Writes a date for a deed, as in "Jul 13, 2024".
+pub fn spell(day: Date) -> Text {
+  "{time.month_names[day.month - 1].first_bytes(3)} {day.day}, {day.year}"
 }
 
 pub data Entry { at: Moment, who: Text, deed: Text, request_id: Text? }

@@ -40,10 +40,10 @@ test "a machine's history has each change to the figures that it's weighed by" {
     _ = firm.owner.send(firm.correction(60))
     firm.retire()
     expect lines(firm.mechanic.send(Server.fleet.file(firm.mower)).history) == [
-      "Owner added the machine: $1,461 on 2024-07-13, to last 4 years",
-      "Owner changed its purchase to $2,000 on 2024-07-13, to last 4 years",
-      "Owner recorded a bill of $50 on 2027-01-01 for “New blades”",
-      "Owner corrected a bill of $50 on 2027-01-01 to $60 on 2027-01-01 for “New blades”",
+      "Owner added the machine: $1,461 on Jul 13, 2024, to last 4 years",
+      "Owner changed its purchase to $2,000 on Jul 13, 2024, to last 4 years",
+      "Owner recorded a bill of $50 on Jan 1, 2027 for “New blades”",
+      "Owner corrected a bill of $50 on Jan 1, 2027 to $60 on Jan 1, 2027 for “New blades”",
       "Owner retired the machine",
     ]
   })

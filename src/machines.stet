@@ -50,7 +50,8 @@ fn Details.purchase(self) -> Purchase {
 }
 
 fn Details.terms(self) -> Text {
-  "{dollars(@price)} on {@bought_on}, to last {@life_years.with_noun("year", "years")}"
+  life = @life_years.with_noun("year", "years")
+  "{dollars(@price)} on {history.spell(@bought_on)}, to last {life}"
 }
 
 export mutation add(edit db: State, edit tx: Tx, details: Details) -> Text {

@@ -25,25 +25,15 @@ view DeskScreen() at "/desk" in Shell {
     if @overview.has_machines { <ReportButton/> }
   </header>
   if not @overview.has_machines and @me.is_owner { <FirstSteps/> }
-  if not @waiting.is_empty() {
-    <div class="stack waiting">
-      <h2>
-        if @me.is_owner {
-          "Fix it or retire it? These need your decision"
-        } else {
-          "Waiting for the owner"
-        }
-      </h2>
-      <div class="tiles">
-        for job in @waiting { <JobCard job={job}/> }
-      </div>
-    </div>
+  if @me.is_owner {
+    <Waiting title="Fix it or retire it? These need your decision" listed={@waiting}/>
   }
   <div class="lanes">
     <Lane title="To estimate" listed={having(@overview.jobs, [:needs_estimate, :sent_back])}/>
     <Lane title="Ready to start" listed={having(@overview.jobs, [:within_value, :approved])}/>
     <Lane title="Under way" listed={having(@overview.jobs, [:under_way])}/>
   </div>
+  if not @me.is_owner { <Waiting title="Waiting for the owner" listed={@waiting}/> }
   if not @overview.overruns.is_empty() { <Overruns overruns={@overview.overruns}/> }
 }
 
@@ -65,6 +55,16 @@ view FirstSteps() {
     <div class="row">
       <a class="button primary" href="/add-machine"><Icon name={icons.plus}/>"Add a machine"</a>
       <a class="button" href="/people">"Invite people"</a>
+    </div>
+  </div>
+}
+
+view Waiting(title: Str, listed: [Job]) {
+  if listed.is_empty() { return }
+  <div class="stack waiting">
+    <h2>{title}</h2>
+    <div class="tiles">
+      for job in listed { <JobCard job={job}/> }
     </div>
   </div>
 }

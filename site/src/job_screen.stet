@@ -4,10 +4,11 @@ import widgets/relative_time { RelativeTime }
 import ../../share/money { Usd }
 import ../../share/worth { Balance }
 import ../../src/jobs { Case, Job }
+import ./history_card { History }
 import ./layout { Shell }
 import ./life_chart { LifeChart }
 import ./next_step { NextStep }
-import ./parts { History, JobList, MachineTitle, StatusBadge }
+import ./parts { JobList, MachineTitle, StatusBadge }
 import ./weighing { Bars, Finding }
 
 view JobScreen(id: Text) at "/requests/{id}" in Shell {

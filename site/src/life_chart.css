@@ -2,7 +2,7 @@
 
 /* The labels are drawn outside the plot, in its margins. */
 svg { overflow: visible }
-.life-chart > svg { width: calc(100% - 4.75rem); height: 14rem; margin: 1.75rem 1rem 0 3.75rem }
+.life-chart > svg { width: calc(100% - 4.75rem); height: 15rem; margin: 1.75rem 1rem 0 3.75rem }
 text { fill: var(--muted-foreground); font-size: .75rem; font-variant-numeric: tabular-nums }
 polyline { vector-effect: non-scaling-stroke; stroke-linejoin: round }
 

@@ -29,13 +29,13 @@ pub fn Plot.new(purchase: Purchase, today: Date, highest_costs: Usd) -> Plot {
   }
 }
 
-// Gives round amounts from nothing to at least `highest`, in no more than five steps.
+// Gives round amounts from nothing to at least `highest`, in no more than six steps.
 fn gridlines(highest: Usd) -> List<Usd> {
   var magnitude = 100
   loop {
     for cents in [magnitude, 2 * magnitude, 5 * magnitude] {
       count = max(1, highest.units.ceil_div(cents))
-      if count <= 5 { return List.filled_by(count + 1, i => Usd.units(i * cents)) }
+      if count <= 6 { return List.filled_by(count + 1, i => Usd.units(i * cents)) }
     }
 
     magnitude *= 10

@@ -5,9 +5,10 @@ import ../../src/account
 import ../../src/fleet { MachineFile }
 import ./bills_card { BillsCard }
 import ./decision_buttons { RetireButton }
+import ./history_card { History }
 import ./layout { Shell }
 import ./life_chart { LifeChart }
-import ./parts { History, JobList, MachineTitle }
+import ./parts { JobList, MachineTitle }
 
 view MachineScreen(id: Text) at "/machines/{id}" in Shell {
   live me = await Server.account.me()
@@ -35,7 +36,7 @@ view MachineScreen(id: Text) at "/machines/{id}" in Shell {
     </div>
     <div class="stack">
       <JobList title="Open requests" listed={@file.jobs}/>
-      <History entries={@file.history}/>
+      <History entries={@file.history} links_requests={true}/>
     </div>
   </div>
 }

@@ -1,11 +1,9 @@
 // Small views that several screens draw.
 import icons { Icon }
-import locale
 import widgets/dialog
 import ../../share/kinds { Kind }
 import ../../share/money { dollars }
 import ../../share/status { Status }
-import ../../src/history { Entry }
 import ../../src/jobs { Job }
 import ../../src/machines { MachineTag }
 import ../../src/records { Reason }
@@ -76,28 +74,6 @@ pub view JobList(title: Str, listed: [Job]) {
         </li>
       }
     </ul>
-  </div>
-}
-
-const entries_at_first = 8
-
-pub view History(entries: [Entry]) {
-  var shows_all = false
-  live count = if @shows_all { entries.size } else { min(entries.size, entries_at_first) }
-
-  <div class="card stack later">
-    <h2>"History"</h2>
-    <ol class="history">
-      for i, entry in entries[..@count] key i {
-        <li>
-          <p class="typed"><strong>{entry.who}</strong>" {entry.deed}"</p>
-          <small class="muted">{locale.date_time(entry.at)}</small>
-        </li>
-      }
-    </ol>
-    if @count < entries.size {
-      <button class="ghost" on.click={@shows_all = true}>"Show all {entries.size}"</button>
-    }
   </div>
 }
 
