@@ -75,6 +75,19 @@ test "the bars follow an estimate as it's typed, and go back if it's canceled" {
   })
 }
 
+test "an amount with a comma is drawn just as it's saved" {
+  play(() => {
+    firm = Firm()
+    id = firm.report()
+    tab = firm.mechanic.open_tab("/requests/{id}")
+    tab.type("Parts and labor", "1,450")
+    expect tab.is_visible("Repairs come out $950 higher than the machine is worth.")
+    tab.type("Work to be done", "New pump")
+    tab.click("Save the estimate")
+    expect firm.case(id).quote?.amount == 1450
+  })
+}
+
 test "the mechanic gets a Start button once the owner approves" {
   play(() => {
     firm = Firm()

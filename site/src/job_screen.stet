@@ -1,7 +1,7 @@
 // One request, as the staff see it: the trouble, the estimate weighed against the machine, and the
 // next step.
 import widgets/relative_time { RelativeTime }
-import ../../share/money { Usd }
+import ../../share/money { Amount, Usd }
 import ../../share/worth { Balance }
 import ../../src/jobs { Case, Job }
 import ./history_card { History }
@@ -18,8 +18,8 @@ view JobScreen(id: Text) at "/requests/{id}" in Shell {
   live others = @file.machine.jobs.filter(other => other.id != id)
 
   // The charts follow an estimate as it's typed.
-  var typed: Usd? = none
-  live estimate = if @typed is none { @job.case.quote?.amount } else { @typed }
+  var typed: Amount? = none
+  live estimate: Usd? = if @typed is some(amount) { Usd(amount) } else { @job.case.quote?.amount }
   live unbilled: Usd = if @stage.is_open { @estimate else 0 } else { 0 }
   live balance = without_own_estimate(@job.case)
 

@@ -24,7 +24,7 @@ table guidance(status: Status) -> Str {
 }
 
 // `typed` is the amount that's in the estimate's form, while that's open.
-pub view NextStep(job: Job, machine: MachineFile, edit typed: Usd?) {
+pub view NextStep(job: Job, machine: MachineFile, edit typed: Amount?) {
   live decision = calls.deciding_on(job.case.version)
   var is_revising = false
   var is_dismissing = false
@@ -95,10 +95,9 @@ view QuoteSummary(quote: Quote, real_cost: Usd?) {
   }
 }
 
-view EstimateForm(job: Job, seen: Seen<Version>, edit typed: Usd?, on.close) {
+view EstimateForm(job: Job, seen: Seen<Version>, edit typed: Amount?, on.close) {
   // allow(unchecked-edit): `seen` refuses this if the estimate has changed since it was shown.
   <form
-    data-never-store=""
     on.submit={
       await Server.repairs.estimate(seen, form)
       toasts.show("The estimate is saved.", kind: :success)
@@ -108,7 +107,7 @@ view EstimateForm(job: Job, seen: Seen<Version>, edit typed: Usd?, on.close) {
     if job.case.status is :under_way {
       <p class="alert warning">"A new estimate stops the repair until it's started again."</p>
     }
-    <MoneyField label="Parts and labor" name="amount" on.input={@typed = read_amount(value)}/>
+    <MoneyField label="Parts and labor" name="amount" value={edit @typed}/>
     <Field
       label="Work to be done"
       name="work"
@@ -124,8 +123,6 @@ view EstimateForm(job: Job, seen: Seen<Version>, edit typed: Usd?, on.close) {
     </footer>
   </form>
 }
-
-fn read_amount(text: Str) -> Usd? { Usd(try Amount.of(try Usd.read(text.trim()))) }
 
 view FinishForm(seen: Seen<Version>) {
   <form
