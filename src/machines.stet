@@ -22,6 +22,8 @@ pub fn MachineTag.new(id: Str, machine: Machine) -> MachineTag {
 
 // The index of names leaves out the retired machines.
 export query in_service(_user: User, db: State) -> List<MachineTag> {
+  claim never uses access.books
+
   var tags = db.machines.all_by(it => it.name).map(row => MachineTag(row.key(), row.value()))
   text_order.sort_by(edit tags, tag => tag.name)
   tags

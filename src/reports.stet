@@ -27,12 +27,15 @@ fn outlook(is_retired: Bool, open_stages: [Stage]) -> Outlook {
 pub data OwnReport { key id: Text, trouble: Text, reported_at: Moment, may_withdraw: Bool }
 pub data OwnMachine { tag: MachineTag, outlook: Outlook, reports: List<OwnReport> = [] }
 
-// Gives the machines that the caller has reported, starting with the latest.
+// Gives the machines that the caller has reported, starting with the latest. Each has their last
+// report of it, and any earlier one that's still open.
 export query mine(user: User, db: State) -> List<OwnMachine> {
+  claim never uses access.books
+
   var own = Map<Text, OwnMachine>()
   for (id, request) in reverse access.own_requests(db, user.id) {
     Request { machine_id, trouble, reported_at, stage, .. } = request
-    if stage is :withdrawn { continue }
+    if stage is :withdrawn or (own.has(machine_id) and not stage.is_open) { continue }
     report = OwnReport { id, trouble, reported_at, may_withdraw: stage is :reported }
     own.get_or_insert(machine_id, own_machine(db, machine_id)).reports.push(report)
   }

@@ -1,5 +1,5 @@
 import test_tabs { css, open_tab }
-import server/scenarios { anonymous, kill, start, wait }
+import server/scenarios { anonymous, becomes_true, kill, start, wait }
 import ./account { join_by_form, joined }
 import ./firm { Firm }
 import ./main { play }
@@ -73,5 +73,24 @@ test "nobody else sees a worker's report as theirs, or withdraws it" with scenar
 
     expect anonymous().send(Server.reports.add(firm.mower, "Stalls", false)) fails e
       and e.kind is :signed_out
+  })
+}
+
+test "a worker's open page follows their machine, and is never sent a figure"
+    with scenarios, test_tabs {
+  play(() => {
+    firm = Firm()
+    _ = firm.repaired(10, 10)
+    id = firm.estimated(777.25, "It smokes")
+    tab = firm.worker.open_tab("/")
+    expect tab.texts(css(".outlook strong, .typed")) == ["Not known yet", "It smokes"]
+    expect not tab.is_visible("Withdraw It smokes")
+
+    firm.approve(id)
+    firm.start(id)
+    expect becomes_true(15s, () => tab.is_visible("Coming back"))
+    firm.finish(id, 777.25)
+    expect becomes_true(15s, () => tab.is_visible("Back in service"))
+    expect tab.received_text().contains("It smokes") and not tab.received_text().contains("777.25")
   })
 }
