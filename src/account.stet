@@ -21,6 +21,9 @@ export query me(user: User, db: State) -> Me {
   }
 }
 
+// Until the server is given its first owner, nobody can sign in or be invited.
+export query has_owner(_user: User?, db: State) -> Bool by anyone { db.names.size() > 0 }
+
 export mutation rename(edit db: State, edit tx: Tx, change: Edit<UserName>) -> UserName {
   name = change.over(own_name(db, tx.user_id))
   db.names.put(tx.user_id, name)

@@ -39,6 +39,8 @@ test "the table shows each day's value, and offers a mechanic no changes"
     expect not tab.is_visible("Add a machine")
     tab.click("Mower 1")
     expect tab.is_visible("$498") and not tab.is_visible("Edit")
+    tab.visit("/add-machine")
+    expect tab.is_visible("Only the owner can add or edit a machine.")
   })
 }
 

@@ -1,4 +1,5 @@
 // Scenes run the real main on a simulated network, disk and clock.
+import test_tabs { css, open_tab }
 import server/scenarios
 import ./account { joined }  // so that stet eval has it
 
@@ -14,4 +15,10 @@ pub fn play(scene: fn()) {
   ]
 
   scenarios.run(main, settings: settings, scene)
+}
+
+test "a server with no settings starts, and says how to add its owner" with scenarios, test_tabs {
+  scenarios.run(main, () => {
+    expect open_tab("/").has_text(css("body"), "This desk has no owner yet.")
+  })
 }

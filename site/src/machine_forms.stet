@@ -2,12 +2,20 @@
 import editing { Draft }
 import router
 import ../../share/kinds { Kind }
+import ../../src/account
 import ../../src/fleet
 import ../../src/machines { Details }
 import ./layout { Field, Shell }
 import ./parts { MoneyField }
 
-view AddMachine() at "/add-machine" in Shell {
+// Spares anyone else from filling in a form that the server would refuse.
+view OwnerOnly(children: view()) in Shell {
+  live me = await Server.account.me()
+
+  if @me.is_owner { children() } else { <h1>"Only the owner can add or edit a machine."</h1> }
+}
+
+view AddMachine() at "/add-machine" in OwnerOnly {
   var draft = Draft<Details>.blank()
 
   <title>"Add a machine"</title>
@@ -29,7 +37,7 @@ view AddMachine() at "/add-machine" in Shell {
   </form>
 }
 
-view EditMachine(id: Text) at "/machines/{id}/edit" in Shell {
+view EditMachine(id: Text) at "/machines/{id}/edit" in OwnerOnly {
   live file = await Server.fleet.file(id)
   var draft = Draft.of(@file.details)
 

@@ -6,9 +6,15 @@ import ./layout { Field }
 
 pub view SignInForm() {
   var is_joining = false
+  live has_owner = Server.account.has_owner()
 
   <div class="card stack sign-in">
     <h1>"Welcome"</h1>
+    if @has_owner == false {
+      <p class="alert warning">
+        "This desk has no owner yet. Start its server with ADMIN_EMAIL and ADMIN_PASSWORD set, and sign in with those."
+      </p>
+    }
     if @is_joining {
       <JoinForm/>
     } else {
