@@ -17,21 +17,17 @@ pub fn Purchase.end_of_life(self) -> Date {
 // The value falls by the same amount each day. Costs are whole cents, so rounding it down never
 // changes whether they're above it.
 pub fn Purchase.value_on(self, day: Date) -> Usd {
+  spec life = @end_of_life().day_number() - @bought_on.day_number()
+  spec age = day.day_number() - @bought_on.day_number()
   claim 0 <= result <= @price
+  claim if age >= life { result == 0 }
+  claim if 0 <= age <= life {
+    result.units * life <= @price.units * (life - age) < (result.units + 1) * life
+  }
 
-  life = time.days_between(@bought_on, @end_of_life())
-  days_left = time.days_between(day, @end_of_life())
-  Usd.units(share_of(@price.units, days_left, life))
-}
-
-fn share_of(cents: Int, days_left: Int, life: Int) -> Int {
-  require cents >= 0 and life > 0
-  claim 0 <= result <= cents
-  claim if days_left <= 0 { result == 0 }
-  claim if days_left >= life { result == cents }
-  claim if 0 <= days_left <= life { result * life <= cents * days_left < (result + 1) * life }
-
-  cents * days_left.clamp(0, life) / life
+  days = time.days_between(@bought_on, @end_of_life())
+  days_left = time.days_between(day, @end_of_life()).clamp(0, days)
+  Usd.units(@price.units * days_left / days)
 }
 
 // Nobody gets a repair under the limit by waiting for the machine to be worth more.
