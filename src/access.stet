@@ -1,11 +1,11 @@
 // Who may see and do what. Queries and mutations ask here, and don't test the caller themselves.
 import calls
 import server/private_rows { Reader }
+import ../share/roles { Role }
+import ../share/status { Action, Status }
 import ./ledger { Bill }
 import ./records { Machine, Request }
-import ../share/roles { Role }
 import ./state { State }
-import ../share/status { Action, Status }
 
 pub fn is_staff(rank: Int) -> Bool { rank >= Role.mechanic.rank() }
 pub fn is_owner(rank: Int) -> Bool { rank >= Role.owner.rank() }

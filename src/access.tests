@@ -3,13 +3,13 @@ import server/access_test { Customer }
 import server/scenarios { TestClient, anonymous }
 import server/two_worlds
 import ./account { joined, signed_in }
+import ./decisions
 import ./firm { Firm, mower_details }
-import ./main { play }
-import ./people { invited }
 import ./jobs { Case }
 import ./machines
+import ./main { play }
+import ./people { invited }
 import ./repairs
-import ./decisions
 import ./reports
 
 // This fails if a user can see or change what's another's, or use what's only for staff. It finds

@@ -71,6 +71,8 @@ fn close_requests(edit requests: Requests, machine_id: Str) {
   ids = requests.all_with_key(it => it.open, machine_id).keys()
   for done, id in ids {
     invariant only_retires(old requests, requests)
+
+    // The open requests are just those that the loop has yet to reach.
     invariant requests.rows_with(it => it.open, machine_id).size() == ids.size - done
     invariant every i in done..ids.size {
       requests.rows_with(it => it.open, machine_id).has(ids[i])
@@ -80,6 +82,7 @@ fn close_requests(edit requests: Requests, machine_id: Str) {
   }
 }
 
+// Each request is either as it was, or retired with nothing else changed.
 spec fn only_retires(before: Requests, after: Requests) -> Bool {
   every id: Text {
     identical(after.row(id), before.row(id))

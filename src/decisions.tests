@@ -3,8 +3,8 @@ import calls { Edit }
 import tasks
 import server/scenarios
 import ./firm { Firm, mower_details }
-import ./main { play }
 import ./machines
+import ./main { play }
 import ./reports
 
 with scenarios

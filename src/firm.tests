@@ -4,14 +4,14 @@ import server/scenarios { TestClient }
 import ../share/money { Amount }
 import ../share/worth { day }
 import ./account { signed_in }
-import ./jobs { Case, Version }
-import ./machines { Details }
-import ./people { invited }
-import ./reports { Outlook }
-import ./repairs
 import ./bills { BillDetails }
 import ./decisions { Retirement }
 import ./fleet
+import ./jobs { Case, Version }
+import ./machines { Details }
+import ./people { invited }
+import ./repairs
+import ./reports { Outlook }
 
 // Mo is the mechanic, and Wes is a worker. `mower` is the id of Mower 1.
 pub data Firm { owner: TestClient, mechanic: TestClient, worker: TestClient, mower: Text }

@@ -1,6 +1,7 @@
 // What the staff see of the machines.
 import time { Date }
 import server/backend { Now, User }
+import ../share/worth { Balance }
 import ./access
 import ./bills { BillDetails }
 import ./decisions { Retirement }
@@ -9,7 +10,6 @@ import ./jobs { Job }
 import ./ledger { Ledger }
 import ./machines { Details, MachineTag }
 import ./state { State }
-import ../share/worth { Balance }
 
 pub data Listing { tag: MachineTag, balance: Balance, is_in_shop: Bool, is_retired: Bool }
 

@@ -1,10 +1,10 @@
 import calls { Edit }
 import server/scenarios
 import ./firm { Firm, mower_details }
+import ./fleet
+import ./jobs
 import ./machines { Details }
 import ./main { play }
-import ./jobs
-import ./fleet
 
 with scenarios
 

@@ -2,10 +2,10 @@
 import tasks
 import server/scenarios { wait }
 import ../share/worth { Balance }
+import ./decisions
 import ./firm { Firm }
 import ./main { play }
 import ./reports
-import ./decisions
 
 with scenarios
 

@@ -9,10 +9,9 @@ import server/members
 import server/private_rows { Private, Reader }
 import server/saved_state { Tx }
 import server/store { Index, InMemory, Table }
-import ../share/worth { Balance }
+import ../share/roles { Role }
 import ./ledger { Ledger }
 import ./records { Estimate, Event, Machine, Request, Stage, UserName }
-import ../share/roles { Role }
 
 pub type State {
   pub utc_offset: Duration = 0s,               // the firm's, which calendar.stet keeps up to date

@@ -2,11 +2,11 @@
 // import that file here.
 import calls { CallError }
 import site
-import ./layout { Entrance, Layout }
 import ./account_screen
 import ./desk_screen
 import ./home_screen
 import ./job_screen
+import ./layout { Entrance, Layout }
 import ./machine_forms
 import ./machine_screen
 import ./machines_screen

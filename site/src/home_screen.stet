@@ -39,7 +39,7 @@ view OwnMachines(own: [OwnMachine]) {
 data Wording { headline: Str, detail: Str, tone: Literal }
 
 table wording(outlook: Outlook) -> Wording {
-  :undecided       => Wording { headline: "Not known yet", detail: "The shop has your report.", tone: "waiting" }
+  :undecided       => Wording { headline: "Not known yet", detail: "The shop is looking into it.", tone: "waiting" }
   :coming_back     => Wording { headline: "Coming back", detail: "It's being repaired.", tone: "working" }
   :back            => Wording { headline: "Back in service", detail: "It's ready to use.", tone: "good" }
   :not_coming_back => Wording { headline: "Not coming back", detail: "It has been retired.", tone: "bad" }
