@@ -66,9 +66,11 @@ test "a repair that cost more than its estimate is listed for 30 days" {
 
     tab.close()
     wait(24h * 29)
-    expect firm.owner.send(Server.desk.overview()).overruns.size == 1
+    other = Firm { ..firm, mower: firm.add_mower("Mower 2") }
+    _ = other.repaired(10, 15)
+    expect firm.owner.send(Server.desk.overview()).overruns.map(it => it.cost) == [15, 650]
     wait(24h)
     owner = signed_in("owner")  // A session lasts 30 days too.
-    expect owner.send(Server.desk.overview()).overruns.is_empty()
+    expect owner.send(Server.desk.overview()).overruns.map(it => it.cost) == [15]
   })
 }

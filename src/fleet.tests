@@ -1,7 +1,8 @@
 import test_tabs { css }
 import server/scenarios { wait }
 import ./account { signed_in }
-import ./firm { Firm }
+import ./firm { Firm, mower_details }
+import ./machines { Details }
 import ./main { play }
 
 test "the owner adds a machine, mends a mistake, and sees its value" with scenarios, test_tabs {
@@ -61,6 +62,7 @@ test "a machine's chart and figures show its value against its bills" with scena
     firm.start(firm.estimated(75))
     tab = firm.mechanic.open_tab("/machines/{firm.mower}")
     expect tab.texts(css(".stats dd:first-of-type")) == ["$1,461", "$500", "$375", "$125"]
+    expect tab.is_visible("$75 of that is under way")
 
     // The plot is 1,461 days wide and $1,500 high. The bills are on days 365 and 834, the first is
     // a year old on day 730, and today is day 961.
@@ -93,6 +95,7 @@ test "the table ranks machines by repairs against value, with the retired apart"
     second.start(second.estimated(200))
     second.add_bill(400, "2027-01-01")
     third.add_bill(7, "2027-01-01")
+    third.add_bill(20, "2025-01-01")
     third.retire()
 
     tab = firm.mechanic.open_tab("/machines")
@@ -101,7 +104,28 @@ test "the table ranks machines by repairs against value, with the retired apart"
       "Mower 2", "Open request", "$500", "$600", "120%", "Mower 1", "No requests", "$500", "$50",
       "10%",
     ]
+    expect (tab.attribute(css(".tone-bad .track span"), "style") else "").contains("100%")
+    expect (tab.attribute(css(".tone-good .track span"), "style") else "").contains("10%")
+
     tab.click("Retired")
     expect tab.texts(css("tbody strong")) == ["Mower 3"]
+    tab.click("Mower 3")
+    expect tab.is_visible("This machine was retired on Mar 1, 2027.")
+      and not tab.is_visible("Report trouble")
+    expect tab.texts(css(".stats div:last-child > *")) == ["Repairs over its life", "$27"]
+  })
+}
+
+test "a machine that has outlived its expected life has no value left" with scenarios, test_tabs {
+  play(() => {
+    owner = signed_in("owner")
+    _ = owner.send(Server.machines.add(Details { ..mower_details(), life_years: 1 }))
+    tab = owner.open_tab("/machines")
+    expect tab.texts(css(".tone-bad")) == ["No value left"]
+    tab.click("Mower 1")
+    expect tab.is_visible("Its expected life ended in July 2025.")
+
+    // Its life was 365 days, and the plot goes on to 30 days after day 961.
+    expect tab.attribute(css(".value-line"), "points") == "0,2.6 36.83,100 100,100"
   })
 }

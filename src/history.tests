@@ -1,4 +1,5 @@
 import calls { Edit }
+import test_tabs { css }
 import server/scenarios
 import ./firm { Firm, mower_details }
 import ./fleet
@@ -46,5 +47,17 @@ test "a machine's history has each change to the figures that it's weighed by" {
       "Owner corrected a bill of $50 on Jan 1, 2027 to $60 on Jan 1, 2027 for “New blades”",
       "Owner retired the machine",
     ]
+  })
+}
+
+test "a long history shows its latest lines until the rest are asked for" with test_tabs {
+  play(() => {
+    firm = Firm()
+    _ = (firm.repaired(10, 11), firm.repaired(20, 22))
+    tab = firm.mechanic.open_tab("/machines/{firm.mower}")
+    expect tab.texts(css(".history p"))[0] == "mo finished the repair for $22"
+    expect tab.count(css(".history p")) == 8
+    tab.click("Show all 9")
+    expect tab.texts(css(".history p"))[8].starts_with("Owner added the machine")
   })
 }

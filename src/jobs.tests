@@ -75,6 +75,16 @@ test "the bars follow an estimate as it's typed, and go back if it's canceled" {
   })
 }
 
+test "a machine that's already over its value says so before there's an estimate" {
+  play(() => {
+    firm = Firm()
+    firm.add_bill(530, "2026-11-05")
+    tab = firm.mechanic.open_tab("/requests/{firm.report()}")
+    expect tab.texts(css(".tone-bad strong")) == ["Already $30 over its value"]
+    expect tab.count(css(".tone-good")) == 0
+  })
+}
+
 test "an amount with a comma is drawn just as it's saved" {
   play(() => {
     firm = Firm()
