@@ -5,13 +5,14 @@ The brief doesn't settle these. Each says what the app does today.
 
 - **Do repairs that are under way count as costs?** Yes, at their estimates. Otherwise one large job could be split into small ones that each start without the owner.
 - **What if the real cost comes out above the estimate?** It's recorded, since the money is already spent, and the desk lists it as an overrun. A mechanic who sees it coming revises the estimate, which stops the repair until it's cleared again.
+- **What about money spent on a repair that's stopped, or closed by a retirement?** It has no bill, so it isn't counted unless the owner records one by hand.
 - **Does an approval lapse if the machine's other costs rise afterward?** No. It lasts until that estimate changes. The owner is shown the machine's other open requests when deciding.
 - **Which machine is a worker's own?** Any that they have reported. Machines aren't assigned to people.
 - **Can a retired machine return?** No. The owner can add it again as a new machine.
 
 ## Rules that always hold
 ### Who may see and do what
-- **A worker** reports trouble with any machine in service, and may withdraw their own report until the mechanic takes it up. They see their own reports, and whether each of those machines is coming back. They never see a price, a value, an estimate, a bill, the owner's decision on an estimate, or anyone else's report.
+- **A worker** reports trouble with any machine in service, and may withdraw their own report until the mechanic estimates or closes it. They see their own reports, and whether each of those machines is coming back. They never see a price, a value, an estimate, a bill, the owner's decision on an estimate, or anyone else's report.
 - **A mechanic** also sees every machine, request and figure. They enter estimates, start repairs, enter real costs, close requests that need no repair, and invite or disable workers.
 - **The owner** can do all of that. Only the owner approves an estimate or sends it back, adds, edits or retires a machine, records or corrects a bill by hand, and gives out roles.
 - **Anyone else** sees only the sign-in form. People join by invitation.
@@ -33,3 +34,10 @@ The brief doesn't settle these. Each says what the app does today.
 - The past year is the 365 days that end today. A repair's bill is dated the day that it's finished.
 - Costs that exactly equal the value don't need the owner.
 - Amounts are US dollars, up to $1,000,000. An expected life is 1 to 30 whole years.
+- An estimate is weighed afresh each time that it's shown, so it can move to the owner, or away from them, as days pass and other costs change.
+- The owners are emailed when an estimate that needs them is entered, and at 7 each morning while any is waiting.
+- The owner can send back any estimate that hasn't started, even one that they had approved, and can approve one that they sent back.
+- A worker sees "Not known yet" until every open request for the machine has started, then "Coming back", and "Back in service" once none is open. A retired machine is "Not coming back". Under each are their latest report of it and any others of theirs that are still open.
+- Machines in service have different names, ignoring case. A retired machine's name can be used again.
+- A purchase or a bill can't be dated in the future, and a bill that's entered by hand can't be dated before the purchase. A bill is never removed, but can be corrected to $0.
+- In each lane of the desk, machines that can't be used come first, and then the oldest requests. An overrun is listed for 30 days.
