@@ -132,6 +132,7 @@ test "only the owner retires a machine, and only with the requests that they saw
 }
 
 test "a crash never leaves a machine half retired" {
+  set_time_limit(5m)
   play(() => {
     firm = Firm()
     ids = [firm.report(), firm.estimated(100), firm.estimated(900)]

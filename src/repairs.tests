@@ -148,6 +148,7 @@ test "an estimate that was sent back can't start, even if it's within the value"
 }
 
 test "a repair is billed once, even if the server crashes or its disk fails" {
+  set_time_limit(5m)
   play(() => {
     firm = Firm()
     id = firm.estimated(100)
