@@ -4,6 +4,7 @@ import time { Date }
 import ../share/money { Amount, Usd }
 import ../share/worth { Balance, Cost, Purchase }
 import ./records { Work }
+import ./recount
 
 pub data Bill { amount: Amount, paid_on: Date, work: Work }
 
@@ -16,6 +17,10 @@ pub data Ledger {
 pub fn Bill.cost(self) -> Cost { Cost { amount: @amount, paid_on: @paid_on } }
 
 pub fn Ledger.balance(self, today: Date) -> Balance {
+  claim result.value == @purchase.value_on(today)
+  claim result.billed.units == recount.billed_cents(@bills, today)
+  claim result.under_way.units == recount.under_way_cents(@under_way)
+
   Balance {
     value: @purchase.value_on(today),
     billed: billed(@bills, today),

@@ -95,17 +95,17 @@ pub State is saved_state.Stored {
 
 // ## Approvals
 
-// This restates the brief, and on purpose doesn't use the statuses that the mutations go by.
+// This restates the brief, and on purpose doesn't use the mutations' statuses or sums.
 fn starts_were_cleared(before: State, after: State, books: Reader, now: Moment) -> Bool {
   after.requests.all_changes(before.requests, (id, _, changed) => {
     request = changed else return true
     if request.stage is not :under_way { return true }
     estimate = before.estimate(books, id) else return false
-    balance = before.ledger(books, request.machine_id).balance(before.date_at(now))
+    ledger = before.ledger(books, request.machine_id)
     match estimate.verdict {
       :approved => true
       :sent_back(_) => false
-      :not_given => balance.billed + balance.under_way + estimate.amount <= balance.value
+      :not_given => recount.has_room_for(ledger, estimate.amount, before.date_at(now))
     }
   })
 }
@@ -116,7 +116,7 @@ fn starts_fit_together(before: State, after: State, books: Reader, now: Moment) 
     request = changed else return true
     request.stage is not :under_way
       or after.estimate(books, id)?.verdict == :approved
-      or after.ledger(books, request.machine_id).balance(after.date_at(now)).headroom() >= 0
+      or recount.has_room_for(after.ledger(books, request.machine_id), 0, after.date_at(now))
   })
 }
 

@@ -12,6 +12,7 @@ import server/store { Index, InMemory, Table }
 import ../share/roles { Role }
 import ./ledger { Ledger }
 import ./records { Estimate, Event, Machine, Request, Stage, UserName }
+import ./recount
 
 pub type State {
   pub utc_offset: Duration = 0s,               // the firm's, which calendar.stet keeps up to date

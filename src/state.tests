@@ -153,6 +153,9 @@ test "repairs that start together are weighed together" {
   })
 
   expect broken == "repairs that start together are weighed together"
+
+  two_jobs.start("other")
+  expect two_jobs.rule_against_start().contains("starts only with approval")
 }
 
 fn shop_with_repair_started() -> State {
