@@ -66,11 +66,11 @@ export mutation retire(edit db: State, edit tx: Tx, seen: Seen<Retirement>) {
 
 fn close_requests(edit requests: Requests, machine_id: Str) {
   claim requests.count_by(it => it.open, machine_id) == 0
-  claim only_retires(old requests, requests)
+  claim only_retires(machine_id, old requests, requests)
 
   ids = requests.all_with_key(it => it.open, machine_id).keys()
   for done, id in ids {
-    invariant only_retires(old requests, requests)
+    invariant only_retires(machine_id, old requests, requests)
 
     // The open requests are just those that the loop has yet to reach.
     invariant requests.rows_with(it => it.open, machine_id).size() == ids.size - done
@@ -82,11 +82,12 @@ fn close_requests(edit requests: Requests, machine_id: Str) {
   }
 }
 
-// Each request is either as it was, or retired with nothing else changed.
-spec fn only_retires(before: Requests, after: Requests) -> Bool {
+// Each request is either as it was, or is this machine's and retired with nothing else changed.
+spec fn only_retires(machine_id: Str, before: Requests, after: Requests) -> Bool {
   every id: Text {
     identical(after.row(id), before.row(id))
       or (before.row(id) is some(request)
+        and request.machine_id == machine_id
         and identical(after.row(id), some(Request { ..request, stage: :retired })))
   }
 }

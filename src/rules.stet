@@ -61,6 +61,12 @@ pub State is saved_state.Stored {
     )
     proved require kept_retirements
 
+    kept_closures = tx.keeps_rule(
+      "a request is retired only along with its own machine",
+      closures_match_retirements(before, after),
+    )
+    proved require kept_closures
+
     kept_history =
       tx.keeps_rule("history is only added to", history.all_old_rows(before.history, _ => false))
     proved require kept_history
@@ -185,6 +191,21 @@ fn retirements_are_final(before: State, after: State) -> Bool {
   after.machines.all_changes(before.machines, (_, was, changed) => {
     changed is not none and was?.retired_at is none
   })
+}
+
+// A change that retires a machine can't close another's requests under some other stage either.
+fn closures_match_retirements(before: State, after: State) -> Bool {
+  retires_nothing =
+    after.machines.all_changes(before.machines, (_, _, changed) => changed?.retired_at is none)
+  after.requests.all_changes(before.requests, (_, _, changed) => {
+    request = changed else return true
+    if request.stage is not :retired { return retires_nothing }
+    after.is_retired(request.machine_id) and not before.is_retired(request.machine_id)
+  })
+}
+
+fn State.is_retired(self, machine_id: Str) -> Bool {
+  @machines.get(machine_id)?.retired_at is not none
 }
 
 // ## Ledgers

@@ -17,6 +17,12 @@ fn shop_with(stage: Stage = :reported) -> State {
   db
 }
 
+fn State.add_blower(edit self) {
+  @machines.insert("blower", Machine { name: "Blower 1", kind: :blower, model: "" })
+  purchase = Purchase { price: 300, bought_on: today, life_years: 3 }
+  @ledgers.insert("blower", in_books(Ledger { purchase }))
+}
+
 fn request_by(reporter_id: Str, stage: Stage = :reported) -> Request {
   reported_at = today.start_of_day()
   Request {
@@ -207,6 +213,25 @@ test "a retired machine has no open requests, and stays retired" {
   expect retired.broken_rule(:worker, db => db.requests.put("new", request_by("ann"))) == rule
   expect retired.broken_rule(:owner, db => db.set_retired(none))
     == "a machine is never removed, or changed once it's retired"
+}
+
+test "a request is retired only along with its own machine" {
+  rule = "a request is retired only along with its own machine"
+  for role in [Role.mechanic, :owner] {
+    expect shop_with().broken_rule(role, db => db.set_stage("job", :retired)) == rule
+  }
+
+  var two_machines = shop_with()
+  two_machines.add_blower()
+  two_machines.requests.insert("other", Request { ..request_by("ann"), machine_id: "blower" })
+  others_stage = each(Stage.reported, Stage.retired, Stage.dismissed)
+  broken = two_machines.broken_rule(:owner, db => {
+    db.set_retired(Moment.epoch())
+    db.set_stage("job", :retired)
+    db.set_stage("other", others_stage)
+  })
+
+  expect broken == (if others_stage is :reported { "" } else { rule })
 }
 
 test "history is only added to" {
