@@ -36,3 +36,9 @@ pub fn State.move_request(
   @ledgers.put(request.machine_id, in_books(ledger))
   @requests.put(id, Request { ..request, stage })
 }
+
+// A request's bill, for claims to speak of.
+pub spec fn State.bill_for(self, request_id: Str) -> Bill? {
+  request = try @requests.row(request_id)
+  @ledger(private_rows.read_as(shop), request.machine_id).bills.get(request_id)
+}

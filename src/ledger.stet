@@ -48,7 +48,11 @@ pub fn Ledger.stop_repair(edit self, id: Str) {
 }
 
 pub fn Ledger.finish_repair(edit self, id: Str, take bill: Bill) {
-  claim identical(@purchase, old @purchase) and @bills.has(id)
+  require not @bills.has(id)
+  claim identical(@purchase, old @purchase) and identical(@bills.get(id), some(bill))
+  claim every other: Text {
+    other == id or identical(@bills.get(other), (old @bills).get(other))
+  }
 
   @bills[id] = bill
   @stop_repair(id)

@@ -52,6 +52,9 @@ export mutation start(edit db: State, edit tx: Tx, seen: Seen<Version>) {
 
 // The real cost is saved even if it's above the estimate, since it has already been spent.
 export mutation finish(edit db: State, edit tx: Tx, seen: Seen<Version>, cost: Amount) {
+  // The bill is for just the amount that was entered.
+  claim if succeeds { db.bill_for(seen.value.id)?.amount == cost }
+
   (books, id) = (access.books(tx.role), permitted(db, tx, seen, :finish))
   started = db.estimate(books, id) else panic("a started repair has an estimate")
   bill = Bill { amount: cost, paid_on: db.date_at(tx.now), work: started.work }

@@ -45,9 +45,17 @@ pub State is saved_state.Stored {
     )
     proved require kept_reporters
 
-    kept_billing =
-      tx.keeps_rule("a repair is finished with a bill", finishes_are_billed(before, after, books))
+    kept_billing = tx.keeps_rule(
+      "a repair is finished with that day's bill for its work",
+      finishes_are_billed(before, after, books, tx.now),
+    )
     proved require kept_billing
+
+    kept_bills = tx.keeps_rule(
+      "only the owner changes a bill, or adds one by hand",
+      is_owner or bills_come_from_repairs(before, after, books),
+    )
+    proved require kept_bills
 
     kept_fleet = tx.keeps_rule(
       "only the owner changes a machine or its price",
@@ -78,10 +86,6 @@ pub State is saved_state.Stored {
     tx.guard_rule(
       "a ledger counts just the repairs that are under way",
       ledgers_match_requests(before, after, books),
-    )
-    tx.guard_rule(
-      "only the owner changes a bill, or adds one by hand",
-      is_owner or bills_come_from_repairs(before, after, books),
     )
     tx.guard_rule(
       "only staff can set someone else's name",
@@ -218,23 +222,30 @@ fn fleet_is_unchanged(before: State, after: State, books: Reader) -> Bool {
     })
 }
 
-fn finishes_are_billed(before: State, after: State, books: Reader) -> Bool {
+// A rule can't see what was typed, so it's `repairs.finish` that claims the bill's amount.
+fn finishes_are_billed(before: State, after: State, books: Reader, now: Moment) -> Bool {
   after.requests.all_changes(before.requests, (id, _, changed) => {
     request = changed else return true
-    request.stage is not :finished or after.ledger(books, request.machine_id).bills.has(id)
+    if request.stage is not :finished { return true }
+    bill = after.ledger(books, request.machine_id).bills.get(id) else return false
+    bill.paid_on == before.date_at(now) and before.estimate(books, id)?.work == bill.work
   })
 }
 
 fn bills_come_from_repairs(before: State, after: State, books: Reader) -> Bool {
-  after.ledgers.all_changes(before.ledgers, (machine_id, _, _) => {
-    (was, now) = (before.ledger(books, machine_id).bills, after.ledger(books, machine_id).bills)
-    was.all((id, bill) => now.get(id) == bill)
-      and now.all((id, _) => was.has(id) or is_finishing(before, after, id))
+  after.ledgers.all_changes(before.ledgers, (machine_id, was, changed) => {
+    (some(earlier), some(ledger)) = (was, changed) else return false
+    (saved, bills) = (opened(books, earlier).bills, opened(books, ledger).bills)
+    saved.all((id, bill) => bills.get(id) == bill)
+      and bills.all((id, _) => saved.has(id) or is_finishing(before, after, machine_id, id))
   })
 }
 
-fn is_finishing(before: State, after: State, id: Str) -> Bool {
-  before.requests.get(id)?.stage == :under_way and after.requests.get(id)?.stage == :finished
+fn is_finishing(before: State, after: State, machine_id: Str, id: Str) -> Bool {
+  request = before.requests.get(id) else return false
+  request.machine_id == machine_id
+    and request.stage is :under_way
+    and after.requests.get(id)?.stage == :finished
 }
 
 fn ledgers_match_requests(before: State, after: State, books: Reader) -> Bool {

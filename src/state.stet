@@ -10,7 +10,7 @@ import server/private_rows { Private, Reader }
 import server/saved_state { Tx }
 import server/store { Index, InMemory, Table }
 import ../share/roles { Role }
-import ./ledger { Ledger }
+import ./ledger { Bill, Ledger }
 import ./records { Estimate, Event, Machine, Request, Stage, UserName }
 import ./recount
 

@@ -2,7 +2,6 @@
 // would notice if a rule were weakened or removed.
 import ../share/money { Amount }
 import ../share/worth { day, Purchase }
-import ./ledger { Bill }
 import ./records { Verdict }
 
 const today = day("2027-03-01")
@@ -114,10 +113,10 @@ test "only the owner approves, and only the estimate as it stands" {
 
 fn books() -> Reader { private_rows.read_as(shop) }
 
-fn State.edit_ledger(edit self, make_edit: fn(edit Ledger)) {
-  var ledger = @ledger(books(), "mower")
+fn State.edit_ledger(edit self, machine_id: Str = "mower", make_edit: fn(edit Ledger)) {
+  var ledger = @ledger(books(), machine_id)
   make_edit(edit ledger)
-  @ledgers.put("mower", in_books(ledger))
+  @ledgers.put(machine_id, in_books(ledger))
 }
 
 fn State.add_bill(edit self, id: Str, amount: Amount, paid_on: Date = today) {
@@ -180,14 +179,30 @@ test "a ledger counts just the repairs that are under way" {
   expect shop_with_estimate(1).broken_rule(:owner, db => db.set_stage("job", :under_way)) == rule
 }
 
-test "a repair is finished with a bill" {
-  has_bill = each(true, false)
-  broken = shop_with_repair_started().broken_rule(:mechanic, db => {
-    db.move_request(books(), "job", :finished, ledger => ledger.stop_repair("job"))
-    if has_bill { db.add_bill("job", 80) }
+fn State.finish(edit self, bill: Bill?) {
+  @move_request(books(), "job", :finished, ledger => {
+    ledger.stop_repair("job")
+    if bill is some(given) { ledger.bills["job"] = given }
   })
+}
 
-  expect broken == (if has_bill { "" } else { "a repair is finished with a bill" })
+const fair_bill = Bill { amount: 95, paid_on: today, work: "New belt" }
+
+test "a repair is finished with that day's bill for its work" {
+  (started, role) = (shop_with_repair_started(), each(Role.mechanic, Role.owner))
+  expect started.broken_rule(role, db => db.finish(fair_bill)) == ""
+
+  wrong_bills: List<Bill?> = [
+    none,
+    Bill { ..fair_bill, paid_on: day("2027-02-28") },
+    Bill { ..fair_bill, paid_on: day("2027-03-02") },
+    Bill { ..fair_bill, work: "New deck" },
+  ]
+
+  for bill in wrong_bills {
+    expect started.broken_rule(role, db => db.finish(bill))
+      == "a repair is finished with that day's bill for its work"
+  }
 }
 
 test "only the owner changes a bill, or adds one by hand" {
@@ -196,7 +211,23 @@ test "only the owner changes a bill, or adds one by hand" {
   expect started.broken_rule(:mechanic, db => db.add_bill(each("job", "earlier"), 1)) == rule
   expect started.broken_rule(:mechanic, db => db.edit_ledger(ledger => ledger.bills.clear()))
     == rule
+  expect started.broken_rule(:mechanic, db => db.add_bill("earlier", 200, day("2025-01-01")))
+    == rule
   expect started.broken_rule(:owner, db => db.add_bill("earlier", 1)) == ""
+}
+
+test "finishing a repair doesn't let a mechanic replace a bill, or bill another machine" {
+  rule = "only the owner changes a bill, or adds one by hand"
+  var started = shop_with_repair_started()
+  started.add_blower()
+  billed_twice = started.broken_rule(:mechanic, db => {
+    db.finish(fair_bill)
+    db.edit_ledger("blower", ledger => { ledger.bills["job"] = fair_bill })
+  })
+
+  expect billed_twice == rule
+  started.add_bill("job", 400)
+  expect started.broken_rule(:mechanic, db => db.finish(fair_bill)) == rule
 }
 
 fn State.set_retired(edit self, retired_at: Moment?) {
