@@ -25,5 +25,5 @@ pub fn follow_clock_changes(local: Zone) {
 }
 
 fn set_offset(edit db: State, tx: Tx, local: Zone) {
-  db.utc_offset = 1s * local.offset_at(tx.now).seconds
+  db.set_offset(1s * local.offset_at(tx.now).seconds)
 }

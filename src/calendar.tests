@@ -1,3 +1,4 @@
+import server/saved_state
 import server/scenarios { wait }
 import ../share/worth { day }
 import ./firm { Firm }
@@ -12,4 +13,17 @@ test "the day still turns at the firm's midnight once summer time has begun" wit
     wait(1h)
     expect firm.owner.send(Server.fleet.file(firm.mower)).today == day("2027-03-16")
   })
+}
+
+test "each time zone's offset can be saved, in winter and in summer" {
+  for name in tzdata.names() {
+    local = tzdata.load(name) else panic("it's listed")
+    for date in ["2027-01-15", "2027-07-15"] {
+      var db = state.shop_with(), tx = saved_state.fake_tx("", day(date).start_of_day())
+      before = copy db
+      set_offset(edit db, tx, local)
+      saved_state.run_rules(before, db, edit tx)
+      expect tx.broken_rule is none and db.date_at(tx.now) == local.to_local(tx.now).date
+    }
+  }
 }

@@ -21,6 +21,9 @@ import ./state { database }
 // Nothing reads the shop's books without passing the test of who is asking, except the rules.
 claim never uses private_rows.read_as except [access.books, state.State.rules]
 
+// The offset decides which day it is, so only the start and the daily job may set it.
+claim never uses state.State.set_offset except [calendar.save_offset, calendar.follow_clock_changes]
+
 fn main() {
   system.private_file_modes()  // so that this machine's other users can't read what it saves
   host = settings.host("HOST") else "127.0.0.1"

@@ -27,6 +27,8 @@ pub fn config() -> http.Config {
 
 // A file's add_routes serves its queries and mutations.
 pub fn add(edit router: backend.Router, time_zone: Zone) {
+  claim never uses calendar.save_offset
+
   account.add_routes(edit router)
   bills.add_routes(edit router)
   decisions.add_routes(edit router)

@@ -9,8 +9,7 @@ pub State is saved_state.Stored {
 
   fn rules(before: State, after: State, edit tx: Tx) {
     // A new table won't compile until it's listed here.
-    State { utc_offset: _, names, machines: _, requests: _, ledgers: _, estimates: _, history } =
-      after
+    State { utc_offset, names, machines: _, requests: _, ledgers: _, estimates: _, history } = after
     books = private_rows.read_as(shop)
     is_staff = tx.role >= Role.mechanic.rank()
     is_owner = tx.role >= Role.owner.rank()
@@ -78,6 +77,12 @@ pub State is saved_state.Stored {
     kept_history =
       tx.keeps_rule("history is only added to", history.all_old_rows(before.history, _ => false))
     proved require kept_history
+
+    kept_calendar = tx.keeps_rule(
+      "only the server sets the offset from UTC, within the range of time zones",
+      utc_offset == before.utc_offset or (tx.user_id == "" and -12h <= utc_offset <= 14h),
+    )
+    proved require kept_calendar
 
     tx.guard_rule(
       "repairs that start together are weighed together",

@@ -15,7 +15,7 @@ import ./records { Estimate, Event, Machine, Request, Stage, UserName }
 import ./recount
 
 pub type State {
-  pub utc_offset: Duration = 0s,               // the firm's, which calendar.stet keeps up to date
+  pub readonly utc_offset: Duration = 0s,      // the firm's, which calendar.stet keeps up to date
   pub names: Table<Text, UserName> = Table(),  // by user id
   pub machines: Table<Text, Machine, InMemory, MachineIndexes> = Table(),
   pub requests: Requests = Table(),
@@ -26,7 +26,19 @@ pub type State {
   pub history: Table<(Text, Int), Private<Event>> = Table(),  // by machine id and position
 }
 
-pub fn State.date_at(self, now: Moment) -> Date { time.date(now + @utc_offset) }
+pub fn State.date_at(self, now: Moment) -> Date {
+  // The day turns at the firm's midnight, in the years 1970 to 9999.
+  spec days = (now + @utc_offset).ms().floor_div(86_400_000)
+  claim if 0 <= days <= 2_932_896 { result.day_number() == days }
+
+  time.date(now + @utc_offset)
+}
+
+pub fn State.set_offset(edit self, offset: Duration) {
+  require -12h <= offset <= 14h
+
+  @utc_offset = offset
+}
 
 // Gives a machine's open requests with their ids, starting with the oldest.
 pub fn State.open_requests(self, machine_id: Str) -> List<(Text, Request)> {

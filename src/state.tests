@@ -7,7 +7,7 @@ import ./records { Verdict }
 const today = day("2027-03-01")
 
 // A mower that's worth $500 today, and Ann's request for it, which is "job".
-fn shop_with(stage: Stage = :reported) -> State {
+pub fn shop_with(stage: Stage = :reported) -> State {
   var db = State {}
   db.machines.insert("mower", Machine { name: "Mower 1", kind: :mower, model: "" })
   purchase = Purchase { price: 1461, bought_on: day("2024-07-13"), life_years: 4 }
@@ -272,4 +272,19 @@ test "history is only added to" {
   expect with_event.broken_rule(:owner, db => db.history.put(("mower", 1), in_books(event))) == ""
   expect with_event.broken_rule(:owner, db => db.history.remove(("mower", 0)))
     == "history is only added to"
+}
+
+test "only the server sets the offset from UTC, within the range of time zones" {
+  rule = "only the server sets the offset from UTC, within the range of time zones"
+  for role in Role.all {
+    expect shop_with().broken_rule(role, db => { db.utc_offset = -1h }) == rule
+  }
+
+  for offset in [-12h, 5h + 45m, 14h] {
+    expect shop_with().broken_rule(:worker, user_id: "", db => { db.utc_offset = offset }) == ""
+  }
+
+  for offset in [-12h - 1s, 14h + 1s, 24h * 365] {
+    expect shop_with().broken_rule(:worker, user_id: "", db => { db.utc_offset = offset }) == rule
+  }
 }
