@@ -18,6 +18,7 @@ pub fn check_owner(rank: Int, action: Str) {
 // Every price, estimate and bill is private, and this is the only way for a call to read one.
 pub fn books(rank: Int) -> Reader {
   claim succeeds == (rank >= Role.mechanic.rank())
+  claim if succeeds { result.owner == state.shop }
 
   if not is_staff(rank) {
     fail calls.forbidden("That's only for the mechanic and the owner.")

@@ -21,24 +21,3 @@ pub fn State.estimate(self, books: Reader, request_id: Str) -> Estimate? {
 pub fn State.events(self, books: Reader, machine_id: Str) -> List<Event> {
   @history.all().under(machine_id).map(row => opened(books, row.value()))
 }
-
-// Moves a request to a stage, and makes the edit to its machine's ledger that goes with that.
-pub fn State.move_request(
-  edit self,
-  books: Reader,
-  id: Str,
-  stage: Stage,
-  record: fn(edit Ledger),
-) {
-  request = @requests.get(id) else panic("the caller has found this request")
-  var ledger = @ledger(books, request.machine_id)
-  record(edit ledger)
-  @ledgers.put(request.machine_id, in_books(ledger))
-  @requests.put(id, Request { ..request, stage })
-}
-
-// A request's bill, for claims to speak of.
-pub spec fn State.bill_for(self, request_id: Str) -> Bill? {
-  request = try @requests.row(request_id)
-  @ledger(private_rows.read_as(shop), request.machine_id).bills.get(request_id)
-}

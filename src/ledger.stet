@@ -36,26 +36,37 @@ fn total(amounts: Map<Text, Amount>) -> Usd { amounts.values().sum(amount => Usd
 
 pub fn Ledger.start_repair(edit self, id: Str, estimate: Amount) {
   claim identical(self, Ledger { ..old self, under_way: @under_way })
+  claim @under_way.get(id) == estimate and others_are_kept(id, old @under_way, @under_way)
+  claim recount.under_way_cents(@under_way)
+    == recount.under_way_cents(old @under_way)
+      + estimate.units
+      - ((old @under_way).get(id)?.units else 0)
 
   @under_way[id] = estimate
 }
 
 // This does nothing if the repair wasn't under way.
 pub fn Ledger.stop_repair(edit self, id: Str) {
-  claim identical(self, Ledger { ..old self, under_way: @under_way }) and not @under_way.has(id)
+  claim identical(self, Ledger { ..old self, under_way: @under_way })
+  claim not @under_way.has(id) and others_are_kept(id, old @under_way, @under_way)
 
   _ = @under_way.swap_remove(id)
 }
 
 pub fn Ledger.finish_repair(edit self, id: Str, take bill: Bill) {
   require not @bills.has(id)
-  claim identical(@purchase, old @purchase) and identical(@bills.get(id), some(bill))
-  claim every other: Text {
-    other == id or identical(@bills.get(other), (old @bills).get(other))
-  }
+  claim identical(@purchase, old @purchase)
+  claim identical(@bills.get(id), some(bill)) and others_are_kept(id, old @bills, @bills)
+  claim not @under_way.has(id) and others_are_kept(id, old @under_way, @under_way)
 
   @bills[id] = bill
   @stop_repair(id)
+}
+
+pub spec fn others_are_kept<T>(id: Str, before: Map<Text, T>, after: Map<Text, T>) -> Bool {
+  every other: Text {
+    other == id or identical(after.get(other), before.get(other))
+  }
 }
 
 // Once one part of a job has started, the rest needs the owner just when the whole job would have.

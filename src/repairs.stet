@@ -6,13 +6,17 @@ import ../share/status { Action }
 import ./access
 import ./history
 import ./jobs { Case, Version }
-import ./ledger { Bill }
 import ./owner_mail
 import ./records { Estimate, Reason, Request, Work }
 import ./state { in_books, State }
 
 // Returns the request's id if the caller may do this to it, and it's still as they saw it.
 fn permitted(db: State, tx: Tx, seen: Seen<Version>, action: Action) -> Text {
+  claim if succeeds { identical(result, seen.value.id) }
+  claim if succeeds and action is :finish { db.requests.row(result)?.stage == :under_way }
+  claim if succeeds and action is :start { db.requests.row(result)?.stage == :estimated }
+  claim if succeeds and action is :start { db.repairs().is_cleared(result, db.date_at(tx.now)) }
+
   case = Case(db, access.books(tx.role), seen.value.id, db.date_at(tx.now))
   access.permit(tx.role, action, case.status)
   seen.check_unchanged(case.version)
@@ -29,36 +33,28 @@ export mutation estimate(
   work: Work,
 ) {
   (books, id) = (access.books(tx.role), permitted(db, tx, seen, :estimate))
-  db.estimates.put(id, in_books(Estimate { revision: seen.value.revision + 1, amount, work }))
-  today = db.date_at(tx.now)
-  var needs_owner = false
-  db.move_request(books, id, :estimated, ledger => {
-    ledger.stop_repair(id)
-    needs_owner = ledger.balance(today).is_tipped_by(amount)
-  })
-
+  db.replace_estimate(books, id, Estimate { revision: seen.value.revision + 1, amount, work })
   history.record_for_request(edit db, tx, id, "estimated {dollars(amount)} for “{work}”")
-  if needs_owner { owner_mail.remind_owners(edit tx) }
+  if Case(db, books, id, db.date_at(tx.now)).status is :with_owner {
+    owner_mail.remind_owners(edit tx)
+  }
 }
 
 // The estimate is weighed again now, since the value and the costs may have moved since it was
 // made.
 export mutation start(edit db: State, edit tx: Tx, seen: Seen<Version>) {
   (books, id) = (access.books(tx.role), permitted(db, tx, seen, :start))
-  cleared = db.estimate(books, id) else panic("only an estimate is cleared to start")
-  db.move_request(books, id, :under_way, ledger => ledger.start_repair(id, cleared.amount))
+  db.start_repair(books, id)
   history.record_for_request(edit db, tx, id, "started the repair")
 }
 
 // The real cost is saved even if it's above the estimate, since it has already been spent.
 export mutation finish(edit db: State, edit tx: Tx, seen: Seen<Version>, cost: Amount) {
   // The bill is for just the amount that was entered.
-  claim if succeeds { db.bill_for(seen.value.id)?.amount == cost }
+  claim if succeeds { db.repairs().bill(seen.value.id)?.amount == cost }
 
   (books, id) = (access.books(tx.role), permitted(db, tx, seen, :finish))
-  started = db.estimate(books, id) else panic("a started repair has an estimate")
-  bill = Bill { amount: cost, paid_on: db.date_at(tx.now), work: started.work }
-  db.move_request(books, id, :finished, ledger => ledger.finish_repair(id, bill))
+  db.finish_repair(books, id, cost, db.date_at(tx.now))
   history.record_for_request(edit db, tx, id, "finished the repair for {dollars(cost)}")
 }
 

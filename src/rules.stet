@@ -84,10 +84,18 @@ pub State is saved_state.Stored {
     )
     proved require kept_calendar
 
-    tx.guard_rule(
+    kept_total = tx.keeps_rule(
       "repairs that start together are weighed together",
       starts_fit_together(before, after, books, tx.now),
     )
+    proved require kept_total
+
+    kept_counted = tx.keeps_rule(
+      "a repair is counted at its estimate for as long as it's under way",
+      started_repairs_stay_counted(before, after, books),
+    )
+    proved require kept_counted
+
     tx.guard_rule(
       "a ledger counts just the repairs that are under way",
       ledgers_match_requests(before, after, books),
@@ -127,11 +135,18 @@ fn starts_were_cleared(before: State, after: State, books: Reader, now: Moment) 
 
 // The rule above weighs each repair by itself. This one looks at where they leave the machine.
 fn starts_fit_together(before: State, after: State, books: Reader, now: Moment) -> Bool {
+  claim every id: Text {
+    if is_move(before.repairs(), after.repairs(), id)
+        and after.repairs().is_affordable(id, before.date_at(now)) {
+      result
+    }
+  }
+
   after.requests.all_changes(before.requests, (id, _, changed) => {
     request = changed else return true
     request.stage is not :under_way
       or after.estimate(books, id)?.verdict == :approved
-      or recount.has_room_for(after.ledger(books, request.machine_id), 0, after.date_at(now))
+      or recount.has_room_for(after.ledger(books, request.machine_id), 0, before.date_at(now))
   })
 }
 
@@ -220,6 +235,13 @@ fn State.is_retired(self, machine_id: Str) -> Bool {
 // ## Ledgers
 
 fn fleet_is_unchanged(before: State, after: State, books: Reader) -> Bool {
+  claim every id: Text {
+    if is_move(before.repairs(), after.repairs(), id)
+        and identical(after.machines, before.machines) {
+      result
+    }
+  }
+
   after.machines.all_changes(before.machines, (_, _, _) => false)
     and after.ledgers.all_changes(before.ledgers, (_, was, changed) => {
       (some(earlier), some(ledger)) = (was, changed) else return false
@@ -229,6 +251,13 @@ fn fleet_is_unchanged(before: State, after: State, books: Reader) -> Bool {
 
 // A rule can't see what was typed, so it's `repairs.finish` that claims the bill's amount.
 fn finishes_are_billed(before: State, after: State, books: Reader, now: Moment) -> Bool {
+  claim every id: Text {
+    if is_move(before.repairs(), after.repairs(), id)
+        and is_billed(before.repairs(), after.repairs(), id, before.date_at(now)) {
+      result
+    }
+  }
+
   after.requests.all_changes(before.requests, (id, _, changed) => {
     request = changed else return true
     if request.stage is not :finished { return true }
@@ -238,6 +267,10 @@ fn finishes_are_billed(before: State, after: State, books: Reader, now: Moment) 
 }
 
 fn bills_come_from_repairs(before: State, after: State, books: Reader) -> Bool {
+  claim every id: Text {
+    if is_move(before.repairs(), after.repairs(), id) { result }
+  }
+
   after.ledgers.all_changes(before.ledgers, (machine_id, was, changed) => {
     (some(earlier), some(ledger)) = (was, changed) else return false
     (saved, bills) = (opened(books, earlier).bills, opened(books, ledger).bills)
@@ -247,10 +280,37 @@ fn bills_come_from_repairs(before: State, after: State, books: Reader) -> Bool {
 }
 
 fn is_finishing(before: State, after: State, machine_id: Str, id: Str) -> Bool {
-  request = before.requests.get(id) else return false
-  request.machine_id == machine_id
-    and request.stage is :under_way
-    and after.requests.get(id)?.stage == :finished
+  before.is_under_way(machine_id, id) and after.requests.get(id)?.stage == :finished
+}
+
+fn State.is_under_way(self, machine_id: Str, id: Str) -> Bool {
+  request = @requests.get(id) else return false
+  request.machine_id == machine_id and request.stage is :under_way
+}
+
+// A repair that has started is then weighed with each later one, until it's billed or stopped.
+fn started_repairs_stay_counted(before: State, after: State, books: Reader) -> Bool {
+  claim every id: Text {
+    if is_move(before.repairs(), after.repairs(), id) { result }
+  }
+
+  counted_at_start = after.requests.all_changes(before.requests, (id, _, changed) => {
+    request = changed else return true
+    if request.stage is not :under_way { return true }
+    estimate = after.estimate(books, id) else return false
+    after.ledger(books, request.machine_id).under_way.get(id) == estimate.amount
+  })
+
+  none_dropped = after.ledgers.all_changes(before.ledgers, (machine_id, was, changed) => {
+    earlier = was else return true
+    counted = opened(books, changed else return false).under_way
+    opened(books, earlier).under_way.all((id, amount) => {
+      counted.get(id) == amount
+        or not (before.is_under_way(machine_id, id) and after.is_under_way(machine_id, id))
+    })
+  })
+
+  counted_at_start and none_dropped
 }
 
 fn ledgers_match_requests(before: State, after: State, books: Reader) -> Bool {

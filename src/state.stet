@@ -1,6 +1,7 @@
 // What the server saves. Rows are held in memory, and each change is synced to a log on disk before
 // the reply is sent. books.stet reads the private tables, and rules.stet limits every change.
 part books
+part moves
 part rules
 
 import time { Date }
@@ -9,8 +10,9 @@ import server/members
 import server/private_rows { Private, Reader }
 import server/saved_state { Tx }
 import server/store { Index, InMemory, Table }
+import ../share/money { Amount }
 import ../share/roles { Role }
-import ./ledger { Bill, Ledger }
+import ./ledger { Bill, Ledger, others_are_kept }
 import ./records { Estimate, Event, Machine, Request, Stage, UserName }
 import ./recount
 
@@ -26,12 +28,13 @@ pub type State {
   pub history: Table<(Text, Int), Private<Event>> = Table(),  // by machine id and position
 }
 
-pub fn State.date_at(self, now: Moment) -> Date {
-  // The day turns at the firm's midnight, in the years 1970 to 9999.
-  spec days = (now + @utc_offset).ms().floor_div(86_400_000)
-  claim if 0 <= days <= 2_932_896 { result.day_number() == days }
+pub fn State.date_at(self, now: Moment) -> Date { time.date(now + @utc_offset) }
 
-  time.date(now + @utc_offset)
+// This covers the years 1970 to 9999. As a claim of date_at's, it would weigh down the rules'
+// proofs.
+pub proof fn days_turn_at_local_midnight(db: State, now: Moment) {
+  spec days = (now + db.utc_offset).ms().floor_div(86_400_000)
+  claim if 0 <= days <= 2_932_896 { db.date_at(now).day_number() == days }
 }
 
 pub fn State.set_offset(edit self, offset: Duration) {

@@ -1,6 +1,5 @@
 // These tests break each rule in rules.stet on purpose. The mutations never do, so nothing else
 // would notice if a rule were weakened or removed.
-import ../share/money { Amount }
 import ../share/worth { day, Purchase }
 import ./records { Verdict }
 
@@ -170,13 +169,22 @@ fn shop_with_repair_started() -> State {
   db
 }
 
+test "a repair is counted at its estimate for as long as it's under way" {
+  rule = "a repair is counted at its estimate for as long as it's under way"
+  started = shop_with_repair_started()
+  expect started.broken_rule(:owner, db => db.edit_ledger(ledger => ledger.under_way.clear()))
+    == rule
+  expect started.broken_rule(:owner, db => db.edit_ledger(ledger => ledger.start_repair("job", 79)))
+    == rule
+  expect shop_with_estimate(1).broken_rule(:owner, db => db.set_stage("job", :under_way)) == rule
+}
+
 test "a ledger counts just the repairs that are under way" {
   (rule, started) =
     ("a ledger counts just the repairs that are under way", shop_with_repair_started())
-  expect started.broken_rule(:owner, db => db.edit_ledger(ledger => ledger.under_way.clear()))
-    == rule
   expect started.broken_rule(:owner, db => db.set_stage("job", :estimated)) == rule
-  expect shop_with_estimate(1).broken_rule(:owner, db => db.set_stage("job", :under_way)) == rule
+  expect started.broken_rule(:owner, db => db.edit_ledger(ledger => ledger.start_repair("none", 1)))
+    == rule
 }
 
 fn State.finish(edit self, bill: Bill?) {

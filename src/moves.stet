@@ -1,0 +1,127 @@
+// The three moves of a repair, each of which changes a request and its machine's ledger together.
+// Each claims what it does, and the rules on ledgers claim that such a change keeps them. Proved in
+// one piece, from the mutation to the rule, that's more than the prover will search for.
+part of state
+
+pub fn State.replace_estimate(edit self, books: Reader, id: Text, take estimate: Estimate) {
+  proved require books.owner == shop
+  claim is_move((old self).repairs(), @repairs(), id)
+
+  @move_request(books, id, :estimated, ledger => ledger.stop_repair(id))
+  @estimates.put(id, in_books(estimate))
+}
+
+pub fn State.start_repair(edit self, books: Reader, id: Text) {
+  proved require books.owner == shop
+  claim if (old @requests).row(id)?.stage == :estimated {
+    is_move((old self).repairs(), @repairs(), id)
+  }
+
+  claim every day: Date {
+    if (old self).repairs().is_cleared(id, day) { @repairs().is_affordable(id, day) }
+  }
+
+  cleared = @estimate(books, id) else panic("only an estimate is cleared to start")
+  @move_request(books, id, :under_way, ledger => ledger.start_repair(id, cleared.amount))
+}
+
+pub fn State.finish_repair(edit self, books: Reader, id: Text, cost: Amount, today: Date) {
+  proved require books.owner == shop
+  claim if (old @requests).row(id)?.stage == :under_way {
+    is_move((old self).repairs(), @repairs(), id)
+  }
+
+  claim is_billed((old self).repairs(), @repairs(), id, today)
+  claim @repairs().bill(id)?.amount == cost
+
+  started = @estimate(books, id) else panic("a started repair has an estimate")
+  bill = Bill { amount: cost, paid_on: today, work: started.work }
+  @move_request(books, id, :finished, ledger => ledger.finish_repair(id, bill))
+}
+
+// Moves a request to a stage, and makes the edit to its machine's ledger that goes with that.
+fn State.move_request(edit self, books: Reader, id: Str, stage: Stage, record: fn(edit Ledger)) {
+  request = @requests.get(id) else panic("the caller has found this request")
+  var ledger = @ledger(books, request.machine_id)
+  record(edit ledger)
+  @ledgers.put(request.machine_id, in_books(ledger))
+  @requests.put(id, Request { ..request, stage })
+}
+
+// ## What the claims say
+
+// The tables that a move changes.
+pub spec data Repairs {
+  requests: Requests,
+  ledgers: Table<Text, Private<Ledger>>,
+  estimates: Table<Text, Private<Estimate>>,
+}
+
+pub spec fn State.repairs(self) -> Repairs {
+  Repairs { requests: @requests, ledgers: @ledgers, estimates: @estimates }
+}
+
+spec fn Repairs.ledger(self, machine_id: Text) -> Ledger? {
+  (try @ledgers.row(machine_id)).read(private_rows.read_as(shop))
+}
+
+spec fn Repairs.estimate(self, id: Text) -> Estimate? {
+  (try @estimates.row(id)).read(private_rows.read_as(shop))
+}
+
+pub spec fn Repairs.bill(self, id: Text) -> Bill? {
+  request = try @requests.row(id)
+  (try @ledger(request.machine_id)).bills.get(id)
+}
+
+// One request changes, and its machine's ledger changes only in that request's entries.
+spec fn is_move(before: Repairs, after: Repairs, id: Text) -> Bool {
+  opaque
+  request = before.requests.row(id) else return false
+  moved = after.requests.row(id) else return false
+  was = before.ledger(request.machine_id) else return false
+  ledger = after.ledger(request.machine_id) else return false
+  bills_fit = if moved.stage is :finished {
+    request.stage is :under_way
+      and not was.bills.has(id)
+      and others_are_kept(id, was.bills, ledger.bills)
+  } else {
+    identical(ledger.bills, was.bills)
+  }
+
+  is_counted = moved.stage is not :under_way
+    or (request.stage is :estimated
+      and after.estimate(id) is some(estimate)
+      and ledger.under_way.get(id) == estimate.amount)
+
+  after.requests.differs_only_at(before.requests, id)
+    and after.ledgers.differs_only_at(before.ledgers, request.machine_id)
+    and moved.machine_id == request.machine_id
+    and identical(ledger.purchase, was.purchase)
+    and others_are_kept(id, was.under_way, ledger.under_way)
+    and bills_fit
+    and is_counted
+}
+
+spec fn is_billed(before: Repairs, after: Repairs, id: Text, today: Date) -> Bool {
+  opaque
+  bill = after.bill(id) else return false
+  bill.paid_on == today and before.estimate(id)?.work == bill.work
+}
+
+// The repair is approved, or its machine has room for it.
+pub spec fn Repairs.is_cleared(self, id: Text, today: Date) -> Bool {
+  opaque
+  request = @requests.row(id) else return false
+  estimate = @estimate(id) else return false
+  ledger = @ledger(request.machine_id) else return false
+  estimate.verdict is :approved or recount.has_room_for(ledger, estimate.amount, today)
+}
+
+// The repair is approved, or its machine is worth all its costs.
+spec fn Repairs.is_affordable(self, id: Text, today: Date) -> Bool {
+  opaque
+  request = @requests.row(id) else return false
+  ledger = @ledger(request.machine_id) else return false
+  @estimate(id)?.verdict == :approved or recount.has_room_for(ledger, 0, today)
+}
