@@ -69,8 +69,9 @@ pub spec fn others_are_kept<T>(id: Str, before: Map<Text, T>, after: Map<Text, T
   }
 }
 
-// Once one part of a job has started, the rest needs the owner just when the whole job would have.
-// Nothing calls this, which is only here to be proved.
+// While one part of a job is under way, the rest needs the owner just when the whole job would
+// have. Nothing calls this, which is only about the sums. rules.stet has what the server's calls
+// keep.
 pub fn splitting_gains_nothing(
   edit ledger: Ledger,
   id: Str,

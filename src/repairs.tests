@@ -138,6 +138,20 @@ test "revising the estimate stops a repair until it's cleared again" {
   })
 }
 
+test "a stopped repair makes room for another, and then needs the owner itself" {
+  play(() => {
+    firm = Firm()
+    (first, second) = (firm.estimated(450), firm.estimated(450))
+    firm.start(first)
+    expect firm.start(second) fails e and e.message == needs_owner
+    firm.estimate(first, 450)
+    firm.start(second)
+    if each(true, false) { firm.finish(second, 450) }
+    expect firm.start(first) fails e and e.message == needs_owner
+    expect firm.finish(first, 450) fails e and e.message == "This repair hasn't started."
+  })
+}
+
 test "an estimate that was sent back can't start, even if it's within the value" {
   play(() => {
     firm = Firm()
