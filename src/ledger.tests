@@ -1,61 +1,219 @@
-// Plays generated weeks at the shop against the real server, beside a plain model of the brief that
+// Plays generated years at the shop against the real server, beside a plain model of the brief that
 // shares none of its code. Amounts are in fifties, so that costs often equal the value exactly.
+import calls { Edit }
 import server/scenarios { wait }
-import ./firm { Firm }
+import ../share/status { Status }
+import ./account { signed_in }
+import ./bills { BillDetails }
+import ./firm { Firm, mower_details }
+import ./fleet
+import ./machines { Details }
 import ./main { play }
+import ./repairs
+import ./reports { Outlook }
 
 type Fifties = Int where 0 <= it <= 8
 type Slot = Int where 0 <= it <= 2
-type Move = estimate(Fifties) | approve | start | finish(Fifties) | next_day
-type Moves = List<(Slot, Move)> where it.size <= 25
+type DollarsADay = Int where 0 <= it <= 2
 
-data ModelJob { id: Text, estimate: Int, is_approved: Bool = false, is_started: Bool = false }
-data Model { jobs: List<ModelJob>, value: Int = 500, billed: Int = 0 }
-
-fn Model.needs_owner(self, job: ModelJob) -> Bool {
-  started = @jobs.filter(other => other.is_started).sum(other => other.estimate)
-  not job.is_started and not job.is_approved and @billed + started + job.estimate > @value
+// These fall on both sides of the day that a bill stops counting.
+table Span      | days: Int {
+  no_time       | 0
+  one_day       | 1
+  fifty_days    | 50
+  nearly_a_year | 364
+  one_year      | 365
 }
+
+type Move =
+  | estimate(Slot, Fifties)
+  | approve(Slot)
+  | send_back(Slot)
+  | start(Slot)
+  | finish(Slot, Fifties)
+  | start_and_finish(Slot, Fifties)
+  | dismiss(Slot)
+  | add_bill(Fifties, age: Span)
+  | correct_bill(Slot, Fifties, age: Span)
+  | reprice(DollarsADay)
+  | retire
+  | pass(Span)
+
+type Moves = List<Move> where it.size <= 30
+
+// ## The model, which counts whole dollars, and days since the scene began
+
+type Progress = unanswered | approved | sent_back | started
+
+data ModelJob { id: Text, estimate: Int, progress: Progress = :unanswered }
+data ModelBill { id: Text, dollars: Int, day: Int }
+
+// The mower always has three open requests, since one that ends is replaced.
+data Model { jobs: List<ModelJob>, bills: List<ModelBill> = [], daily_loss: Int = 1, today: Int }
+
+fn Model.value(self) -> Int { @daily_loss * max(500 - @today, 0) }
+
+fn Model.billed(self) -> Int {
+  @bills.filter(bill => bill.day > @today - 365).sum(bill => bill.dollars)
+}
+
+fn Model.under_way(self) -> Int {
+  @jobs.filter(job => job.progress is :started).sum(job => job.estimate)
+}
+
+fn Model.status(self, slot: Slot) -> Status {
+  is_over = @billed() + @under_way() + @jobs[slot].estimate > @value()
+  match @jobs[slot].progress {
+    :unanswered => if is_over { :with_owner } else { :within_value }
+    :approved => :approved
+    :sent_back => :sent_back
+    :started => :under_way
+  }
+}
+
+// ## Making each move on both
 
 fn amount(dollars: Int) -> Amount { Usd.units(100 * dollars) }
 
-fn Model.play(edit self, firm: Firm, slot: Slot, move: Move) {
-  job = copy @jobs[slot]
-  match move {
-    :estimate(fifties) => {
-      firm.estimate(job.id, amount(50 * fifties))
-      @jobs[slot] = ModelJob { id: job.id, estimate: 50 * fifties }
-    }
-    :approve => {
-      expect (firm.approve(job.id) fails _) != @needs_owner(job)
-      if @needs_owner(job) { @jobs[slot].is_approved = true }
-    }
-    :start => {
-      expect (firm.start(job.id) fails _) == (job.is_started or @needs_owner(job))
-      if not @needs_owner(job) { @jobs[slot].is_started = true }
-    }
-    :finish(fifties) => {
-      expect (firm.finish(job.id, amount(50 * fifties)) fails _) != job.is_started
-      if not job.is_started { return }
-      @billed += 50 * fifties
-      @jobs[slot] = new_job(firm)
-    }
-    :next_day => {
-      wait(24h)
-      @value -= 1
-    }
-  }
+fn date(day: Int) -> Date {
+  worth.day("2027-03-01").plus_days(day) else panic("it's in range")
 }
 
 fn new_job(firm: Firm) -> ModelJob { ModelJob { id: firm.estimated(250), estimate: 250 } }
 
+fn Model.new(firm: Firm, today: Int) -> Model {
+  Model { jobs: List.filled_by(3, _ => new_job(firm)), today }
+}
+
+fn Model.play(edit self, edit firm: Firm, move: Move) {
+  match move {
+    :estimate(slot, fifties) => {
+      firm.estimate(@jobs[slot].id, amount(50 * fifties))
+      @jobs[slot] = ModelJob { id: @jobs[slot].id, estimate: 50 * fifties }
+    }
+    :approve(slot) => {
+      is_allowed = @status(slot) is :with_owner | :sent_back
+      expect (firm.approve(@jobs[slot].id) fails _) != is_allowed
+      if is_allowed { @jobs[slot].progress = :approved }
+    }
+    :send_back(slot) => {
+      is_allowed = @jobs[slot].progress is :unanswered | :approved
+      expect (firm.send_back(@jobs[slot].id) fails _) != is_allowed
+      if is_allowed { @jobs[slot].progress = :sent_back }
+    }
+    :start(slot) => @start(firm, slot)
+    :finish(slot, fifties) => @finish(firm, slot, 50 * fifties)
+    :start_and_finish(slot, fifties) => {
+      @start(firm, slot)
+      @finish(firm, slot, 50 * fifties)
+    }
+    :dismiss(slot) => {
+      dismissal = Server.repairs.dismiss(firm.seen(@jobs[slot].id), "It's fine")
+      is_allowed = @jobs[slot].progress is not :started
+      expect (firm.mechanic.send(dismissal) fails _) != is_allowed
+      if is_allowed { @jobs[slot] = new_job(firm) }
+    }
+    :add_bill(fifties, age) => @add_bill(firm, 50 * fifties, @today - age.days)
+    :correct_bill(slot, fifties, age) => if not @bills.is_empty() {
+      @correct_bill(firm, slot % @bills.size, 50 * fifties, @today - age.days)
+    }
+    :reprice(daily_loss) => {
+      saved = firm.owner.send(Server.fleet.file(firm.mower)).details
+      change = Edit.of(saved, Details { ..saved, price: amount(1461 * daily_loss) })
+      _ = firm.owner.send(Server.machines.update(firm.mower, change))
+      @daily_loss = daily_loss
+    }
+    :retire => {
+      firm.retire()
+      for job in @jobs { expect firm.case(job.id).status is :retired }
+      expect firm.outlook() is :not_coming_back
+      firm.mower = firm.add_mower("Mower 1")
+      self = Model(firm, @today)
+    }
+    :pass(span) => {
+      wait(24h * span.days, jumps: 4)
+      @today += span.days
+
+      // A session doesn't last for a year.
+      (firm.owner, firm.mechanic) = (signed_in("owner"), signed_in("mo"))
+      firm.worker = signed_in("wes")
+    }
+  }
+}
+
+fn Model.start(edit self, firm: Firm, slot: Slot) {
+  is_allowed = @status(slot) is :within_value | :approved
+  expect (firm.start(@jobs[slot].id) fails _) != is_allowed
+  if is_allowed { @jobs[slot].progress = :started }
+}
+
+fn Model.finish(edit self, firm: Firm, slot: Slot, dollars: Int) {
+  job = copy @jobs[slot]
+  expect (firm.finish(job.id, amount(dollars)) fails _) != (job.progress is :started)
+  if job.progress is not :started { return }
+  @bills.push(ModelBill { id: job.id, dollars, day: @today })
+  @jobs[slot] = new_job(firm)
+}
+
+fn Model.add_bill(edit self, firm: Firm, dollars: Int, day: Int) {
+  firm.add_bill(amount(dollars), "{date(day)}")
+  listed = firm.owner.send(Server.fleet.file(firm.mower)).bills
+  added = listed.first_where(bill => @bills.all(known => known.id != bill.id))
+    else panic("the new bill isn't listed")
+  @bills.push(ModelBill { id: added.id, dollars, day })
+}
+
+fn Model.correct_bill(edit self, firm: Firm, at: Int, dollars: Int, day: Int) {
+  listed = firm.owner.send(Server.fleet.file(firm.mower)).bills
+  saved = listed.first_where(bill => bill.id == @bills[at].id) else panic("a bill has gone")
+  details = BillDetails { ..saved.details, amount: amount(dollars), paid_on: date(day) }
+  _ = firm.owner.send(Server.bills.correct(firm.mower, saved.id, Edit.of(saved.details, details)))
+  @bills[at] = ModelBill { id: saved.id, dollars, day }
+}
+
+fn Model.compare(self, firm: Firm) {
+  file = firm.mechanic.send(Server.fleet.file(firm.mower))
+  expect file.today == date(@today)
+  expect file.balance == Balance {
+    value: amount(@value()),
+    billed: amount(@billed()),
+    under_way: amount(@under_way()),
+  }
+
+  expect file.bills.size == @bills.size and file.jobs.size == 3
+  for slot in 0..3 {
+    expect file.jobs.first_where(job => job.id == @jobs[slot].id)?.case.status == @status(slot)
+  }
+
+  have_all_started = @jobs.all(job => job.progress is :started)
+  expect firm.outlook() == (if have_all_started { Outlook.coming_back } else { Outlook.undecided })
+}
+
+fn play_beside_model(moves: [Move]) {
+  play(() => {
+    var firm = Firm()
+    var model = Model(firm, 0)
+    for move in moves + [:start(0), :start(1), :start(2)] {
+      model.play(edit firm, move)
+      model.compare(firm)
+    }
+  })
+}
+
 test "the server starts just the repairs that the brief allows" (moves: Moves) with scenarios {
   set_time_limit(5m)
-  play(() => {
-    firm = Firm()
-    var model = Model { jobs: List.filled_by(3, _ => new_job(firm)) }
-    for (slot, move) in moves { model.play(firm, slot, move) }
-    for slot in 0..3 { model.play(firm, slot, :start) }
-    expect firm.case(model.jobs[0].id).balance.billed == amount(model.billed)
-  })
+  play_beside_model(moves)
+}
+
+// Generated moves seldom line up like these, in which each change of the figures decides a start.
+test "the server agrees with the model as bills age, are corrected, and a price changes"
+    with scenarios {
+  set_time_limit(2m)
+  play_beside_model([
+    :start_and_finish(0, 8), :estimate(0, 2), :pass(:nearly_a_year), :start(0), :pass(:one_day),
+    :start(0),
+    :estimate(1, 2), :start(1), :reprice(2), :add_bill(2, :nearly_a_year), :start(1),
+    :correct_bill(1, 1, :no_time), :send_back(1), :start(1), :estimate(1, 2), :start(1),
+    :start(2), :approve(2), :pass(:one_year), :start(2), :retire,
+  ])
 }
