@@ -16,6 +16,11 @@ fn outlook(is_retired: Bool, open_stages: [Stage]) -> Outlook {
     every stage in open_stages { stage is :under_way }
   }
 
+  // Nor is anyone left wondering once all its repairs have started.
+  claim if result is :undecided {
+    any stage in open_stages { stage is not :under_way }
+  }
+
   claim (result is :back) == (open_stages.is_empty() and not is_retired)
   claim (result is :not_coming_back) == is_retired
 
@@ -31,6 +36,15 @@ pub data OwnMachine { tag: MachineTag, outlook: Outlook, reports: List<OwnReport
 // report of it, and any earlier one that's still open.
 export query mine(user: User, db: State) -> List<OwnMachine> {
   claim never uses access.books
+  claim if succeeds {
+    every shown in result { shown.outlook == true_outlook(db, shown.tag.id) }
+  }
+
+  claim if succeeds {
+    every shown in result {
+      every report in shown.reports { is_report_by(db, user.id, report) }
+    }
+  }
 
   var own = Map<Text, OwnMachine>()
   for (id, request) in reverse access.own_requests(db, user.id) {
@@ -44,11 +58,36 @@ export query mine(user: User, db: State) -> List<OwnMachine> {
 }
 
 fn own_machine(db: State, id: Str) -> OwnMachine {
+  claim if succeeds {
+    result.tag.id == id and result.outlook == true_outlook(db, id)
+  }
+
   machine = access.machine(db, id)
   open_stages = db.open_requests(id).map(((_, request)) => request.stage)
   OwnMachine {
     tag: MachineTag(id, machine),
     outlook: outlook(machine.retired_at is not none, open_stages),
+  }
+}
+
+// What the saved rows say of a machine, whoever made its requests.
+spec fn true_outlook(db: State, id: Str) -> Outlook {
+  opaque
+  if db.machines.row(id)?.retired_at is not none { return :not_coming_back }
+  if has_request(db, id, :reported) or has_request(db, id, :estimated) { return :undecided }
+  if has_request(db, id, :under_way) { :coming_back } else { :back }
+}
+
+spec fn is_report_by(db: State, user_id: Str, report: OwnReport) -> Bool {
+  request = db.requests.row(report.id) else return false
+  request.reporter_id == user_id and request.trouble == report.trouble
+}
+
+spec fn has_request(db: State, machine_id: Str, stage: Stage) -> Bool {
+  any id: Text {
+    db.requests.row(id) is some(request)
+      and request.machine_id == machine_id
+      and request.stage == stage
   }
 }
 
