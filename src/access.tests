@@ -2,11 +2,13 @@ import calls { Edit, ExportCall, Seen }
 import server/access_test { Customer }
 import server/scenarios { TestClient, anonymous }
 import server/two_worlds
+import ../share/worth { day }
 import ./account { joined, signed_in }
+import ./bills { BillDetails }
 import ./decisions
 import ./firm { Firm, mower_details }
 import ./jobs { Case }
-import ./machines
+import ./machines { Details }
 import ./main { play }
 import ./people { invited }
 import ./repairs
@@ -55,6 +57,77 @@ test "a worker can't tell a small estimate from one that has gone to the owner" 
 
     try_to_edit(firm.worker, firm.mower)
   })
+}
+
+type Secret =
+  | price
+  | real_cost
+  | bill_by_hand
+  | corrected_bill
+  | approval
+  | sending_back
+  | words_of_another
+
+test "a worker can't tell a price, a bill, the owner's decision or another's words" with scenarios {
+  set_time_limit(10m)
+  secret = each(Secret.all)
+  two_worlds.run(play, worlds => {
+    firm = Firm()
+    keep_from_worker(edit worlds, firm, secret)
+
+    // His next report's id could count what was saved in between.
+    _ = firm.report("It smokes")
+    try_to_edit(firm.worker, firm.mower)
+  })
+}
+
+// Each secret is about Mower 1, for which Wes has a request that's with the owner.
+fn keep_from_worker(edit worlds: two_worlds.Worlds, firm: Firm, secret: Secret) {
+  (id, outsiders) = (firm.estimated(600), [copy firm.worker, anonymous()])
+  Firm { owner, mechanic, mower, .. } = firm
+  _ = match secret {
+    :price => {
+      change = Edit.of(mower_details(), Details { ..mower_details(), price: 9000, life_years: 9 })
+      worlds.secretly(
+        owner,
+        outsiders,
+        () => owner.post_call(Server.machines.update(mower, change)),
+      )
+    }
+    :real_cost => {
+      firm.approve(id)
+      firm.start(id)
+      seen = firm.seen(id)
+      worlds.secretly_either(
+        owner,
+        outsiders,
+        () => mechanic.post_call(Server.repairs.finish(seen, 20)),
+        () => mechanic.post_call(Server.repairs.finish(seen, 900)),
+      )
+    }
+    :bill_by_hand => {
+      bill = BillDetails { amount: 900, paid_on: day("2027-01-01"), work: "New deck" }
+      worlds.secretly(owner, outsiders, () => owner.post_call(Server.bills.add(mower, bill)))
+    }
+    :corrected_bill => {
+      firm.add_bill(20, "2027-01-01")
+      correction = firm.correction(900)
+      worlds.secretly(owner, outsiders, () => owner.post_call(correction))
+    }
+    :approval | :sending_back => {
+      decision = call_for(if secret is :approval { :approve } else { :send_back }, firm.case(id))
+      worlds.secretly(owner, outsiders, () => owner.post_call(decision))
+    }
+    :words_of_another => {
+      bo = joined("bo")
+      worlds.secretly_either(
+        bo,
+        outsiders,
+        () => bo.post_call(Server.reports.add(mower, "It rattles", false)),
+        () => bo.post_call(Server.reports.add(mower, "Wes hit a rock", true)),
+      )
+    }
+  }
 }
 
 // two_worlds can't make up this call's arguments.

@@ -98,6 +98,8 @@ export mutation add(
   trouble: Trouble,
   is_down: Bool,
 ) -> Text {
+  claim never uses access.books
+
   _ = access.machine_in_service(db, machine_id)
   id = tx.new_id()
   request = Request { machine_id, reporter_id: tx.user_id, reported_at: tx.now, trouble, is_down }
@@ -107,6 +109,8 @@ export mutation add(
 }
 
 export mutation withdraw(edit db: State, edit tx: Tx, id: Text) {
+  claim never uses access.books
+
   request = access.own_request(db, tx.user_id, id)
   if request.stage is :withdrawn { return }
   if request.stage is not :reported {
