@@ -12,6 +12,17 @@ import ./records { Estimate, Machine, Reason, Request, Verdict }
 import ./state { in_books, Requests, State }
 
 export mutation approve(edit db: State, edit tx: Tx, seen: Seen<Case>) {
+  // What's approved is the estimate that the owner's page sent back.
+  spec shown = seen.value
+  claim if succeeds {
+    db.repairs().estimate(shown.version.id) is some(estimate)
+      and estimate.verdict is :approved
+      and estimate.revision == shown.version.revision
+      and shown.quote is some(quote)
+      and quote.amount == estimate.amount
+      and quote.work == estimate.work
+  }
+
   decide(edit db, tx, seen, :approve, :approved)
 }
 

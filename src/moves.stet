@@ -65,7 +65,7 @@ spec fn Repairs.ledger(self, machine_id: Text) -> Ledger? {
   (try @ledgers.row(machine_id)).read(private_rows.read_as(shop))
 }
 
-spec fn Repairs.estimate(self, id: Text) -> Estimate? {
+pub spec fn Repairs.estimate(self, id: Text) -> Estimate? {
   (try @estimates.row(id)).read(private_rows.read_as(shop))
 }
 
