@@ -13,28 +13,46 @@ Open http://127.0.0.1:8080 and sign in with those, as the owner. Add your machin
 ## What's proved, and what's only tested
 
 NOTES.md has the rules. These are **proved for every change that the server can make**, and checked again as each is saved:
-- A repair can't start without the owner's approval if its estimate takes the machine's costs above its value. One that the owner sent back can't start at all. Adding up those costs and finding today's date are only tested.
-- Only the owner can approve, and an approval never stays on an estimate that has changed. That the estimate is the one on the owner's screen is checked on every call, and tested.
-- An estimate can't change while its repair is under way, or afterward.
-- A retired machine has no open requests, and stays retired.
-- A request is made in its reporter's own name, goes through its stages in order, and is finished only with a bill. That the bill has the amount that was entered is only tested.
-- Only the owner changes a machine, its price or its expected life.
-- No line of history is changed or removed. That each action adds one is only tested.
+- A repair can't start without the owner's approval if its estimate, the past year's bills and the repairs under way come to more than the machine's value. One that the owner sent back can't start at all. The rule adds up the costs by a sum of its own.
+- A repair is counted at its estimate for as long as it's under way, and repairs that start together are weighed together.
+- Only the owner can approve, and an approval never stays on an estimate that has changed.
+- An estimate can't change while its repair is under way, or afterward. Revising one stops the repair.
+- A retired machine has no open requests, and stays retired. A request is retired only along with its own machine, and a retirement changes no other machine's requests.
+- A request is made in its reporter's own name, and goes through its stages in order. It's finished only with a bill that's dated that day, for the estimate's work.
+- Only the owner changes a machine, its price, its expected life or a saved bill, or adds a bill other than by finishing a repair.
+- No line of history is changed or removed.
+- No change that's made for a user alters the saved offset from UTC. The compiler checks that only the server's start and its daily job set it. That it's the offset of TIME_ZONE is only tested.
+
+These are **proved of one call**, so a call that's added later would need a claim of its own:
+- Finishing a repair bills just the amount that was sent. The rules above can't see what was sent, and don't limit the amount.
+- Approving covers the revision, the amount and the work that the owner's page sent back. That the page sends what it shows is only tested.
+- A worker's list says "Not coming back" exactly when the machine is retired. Otherwise it says "Not known yet" if any request is waiting, "Coming back" if all that are open have started, and "Back in service" if none is open. Each report in it is their own. That it leaves none out, and the page's words for each answer, are only tested.
+- No price, bill, estimate, approval, sending back or line of history makes a difference to the reply or the refusal when a worker lists the machines or their own, reports trouble or withdraws a report. That leaves out timing, the other calls, and a call that copies a figure out of the books.
 
 These are **proved of the functions that work them out**. That the screens are given their answers is only tested.
 - Value falls evenly from the price to nothing, and never rises from one day to the next.
-- A bill is recent until it's 365 days old.
+- A bill is recent until it's 365 days old, and the desk's totals of a machine's costs equal the rule's.
+- The day turns at midnight by the saved offset.
 - An estimate that the owner hasn't answered is with them exactly when the repairs come out higher than the value.
-- Once part of a job has started, the rest needs the owner that day just when the whole job would have.
-- A machine is "coming back" only if all its open repairs have started, and "not coming back" exactly when it's retired.
 
-These are **checked on every change, but not proved**: the repairs under way are just those that are counted, two that start together are weighed together, and only the owner changes a saved bill.
+These are **checked at run time, but not proved**: no repair is still counted as under way once it has stopped, a repair has no bill before it's finished, a new offset is between -12 and +14 hours, and only staff set someone else's name.
 
-Prices, estimates, bills and history are in private tables. The compiler checks that the two queries which list a worker's machines never open them. That no other call gives them away is **only tested**, as are the pages, the charts, the email, and what happens in races, crashes and lost replies. The proofs trust Stet's store and its sign-in.
+It's **only tested** that no other call gives a worker a price, a bill, an estimate, the owner's decision or the words of someone else's report. Those tests play a scene twice with one secret changed, and compare the replies from every route. A worker can tell that their report has been taken up, and that a machine of theirs has some other open request.
+
+Also only tested are that valid calls are accepted, that each action adds a line of history, the pages, the charts, the email, and what happens in races, crashes and lost replies. src/ledger.tests compares the server with a plain model, over generated years of repairs, bills, prices and retirements. The proofs trust Stet's store, its sign-in and the server's clock.
+
+### Where the rule against splitting a job stops
+After any sequence of calls, a repair starts without approval only if it fits under the value together with all the past year's bills and all the repairs then under way. That follows from the first two rules above. It doesn't cover:
+- **A repair that has been stopped.** On a $500 machine, start a $450 repair and revise its estimate, and a second $450 repair starts with no approval. The first can't then restart at $450 without the owner, or be billed until it restarts, but what was already spent on it isn't counted.
+- **An estimate that's too low.** Revise that first repair to $50, and it starts, and can be billed at $450. The owner only sees that afterward, as an overrun.
+- **Parts that are a year apart,** or a part that starts after the owner has approved another. That approval still stands.
+
+src/moves.tests tries every order of the mechanic's calls on three requests, at $50 and $450. It finds that the bills and the repairs under way never pass the value by more than the overruns.
 
 ## Reading the code
 - share/worth.stet has the sums, which the server and the page both use.
 - src/records.stet, ledger.stet and state.stet are the saved data. src/rules.stet limits every change to it, and src/access.stet says who may see and do what.
+- src/recount.stet has the rules' own sums, moves.stet has a repair's three moves with the claims that the rules' proofs rest on, and privacy.stet proves what's hidden from workers.
 - src/reports.stet has the worker's calls, repairs.stet the mechanic's, and decisions.stet the owner's.
 - site/src/ has the screens. Their tests are beside the server's, in src/.
 
