@@ -8,10 +8,11 @@ import ./history
 import ./jobs { Case, Version }
 import ./owner_mail
 import ./records { Estimate, Reason, Request, Work }
-import ./state { in_books, State }
+import ./state { State }
 
 // Returns the request's id if the caller may do this to it, and it's still as they saw it.
 fn permitted(db: State, tx: Tx, seen: Seen<Version>, action: Action) -> Text {
+  // These are what the moves in moves.stet rely on.
   claim if succeeds { identical(result, seen.value.id) }
   claim if succeeds and action is :finish { db.requests.row(result)?.stage == :under_way }
   claim if succeeds and action is :start { db.requests.row(result)?.stage == :estimated }

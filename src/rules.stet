@@ -1,5 +1,6 @@
 // The rules that every change has to follow, whichever mutation made it. A change that breaks one
-// saves nothing. Each `proved require` also has `stet prove` show that no mutation ever does.
+// saves nothing. Each `proved require` also has `stet prove` show that no mutation ever does. The
+// claims about `is_move` are steps in those proofs, and don't narrow the rules.
 part of state
 
 pub State is saved_state.Stored {
