@@ -138,17 +138,35 @@ test "revising the estimate stops a repair until it's cleared again" {
   })
 }
 
-test "a stopped repair makes room for another, and then needs the owner itself" {
+test "stopping a repair for a new estimate makes no room for another" {
   play(() => {
     firm = Firm()
     (first, second) = (firm.estimated(450), firm.estimated(450))
     firm.start(first)
     expect firm.start(second) fails e and e.message == needs_owner
     firm.estimate(first, 450)
-    firm.start(second)
-    if each(true, false) { firm.finish(second, 450) }
-    expect firm.start(first) fails e and e.message == needs_owner
+    expect firm.start(second) fails e and e.message == needs_owner
     expect firm.finish(first, 450) fails e and e.message == "This repair hasn't started."
+
+    // It isn't weighed against itself.
+    firm.start(first)
+  })
+}
+
+test "a repair that has started can't be closed with no bill, even once it's stopped" {
+  play(() => {
+    firm = Firm()
+    id = firm.estimated(450)
+    firm.start(id)
+    firm.estimate(id, each(450, 900))
+    expect firm.mechanic.send(Server.repairs.dismiss(firm.seen(id), "It's fine")) fails e
+      and e.kind is :forbidden
+
+    // Work that's given up is billed at what was spent on it.
+    firm.estimate(id, 120)
+    firm.start(id)
+    firm.finish(id, 120)
+    expect firm.case(id).balance == Balance { value: 500, billed: 120, under_way: 0 }
   })
 }
 
