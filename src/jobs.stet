@@ -75,7 +75,7 @@ fn Quote.new(estimate: Estimate) -> Quote {
 fn status_of(stage: Stage, estimate: Estimate?, balance: Balance) -> Status {
   match stage {
     :reported => :needs_estimate
-    :estimated => weigh(estimate else panic("an estimated request has an estimate"), balance)
+    :estimated | :stopped => weigh(estimate else panic("an estimated request has an estimate"), balance)
     :under_way => :under_way
     :finished => :finished
     :withdrawn => :withdrawn

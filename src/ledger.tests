@@ -45,7 +45,8 @@ type Moves = List<Move> where it.size <= 30
 
 type Progress = unanswered | approved | sent_back | started
 
-data ModelJob { id: Text, estimate: Int, progress: Progress = :unanswered }
+// `begun_at` is the estimate that it last started with.
+data ModelJob { id: Text, estimate: Int, progress: Progress = :unanswered, begun_at: Int? = none }
 data ModelBill { id: Text, dollars: Int, day: Int }
 
 // The mower always has three open requests, since one that ends is replaced.
@@ -58,11 +59,12 @@ fn Model.billed(self) -> Int {
 }
 
 fn Model.under_way(self) -> Int {
-  @jobs.filter(job => job.progress is :started).sum(job => job.estimate)
+  @jobs.sum(job => job.begun_at else 0)
 }
 
 fn Model.status(self, slot: Slot) -> Status {
-  is_over = @billed() + @under_way() + @jobs[slot].estimate > @value()
+  others = @under_way() - (@jobs[slot].begun_at else 0)
+  is_over = @billed() + others + @jobs[slot].estimate > @value()
   match @jobs[slot].progress {
     :unanswered => if is_over { :with_owner } else { :within_value }
     :approved => :approved
@@ -89,7 +91,7 @@ fn Model.play(edit self, edit firm: Firm, move: Move) {
   match move {
     :estimate(slot, fifties) => {
       firm.estimate(@jobs[slot].id, amount(50 * fifties))
-      @jobs[slot] = ModelJob { id: @jobs[slot].id, estimate: 50 * fifties }
+      @jobs[slot] = ModelJob { ..@jobs[slot], estimate: 50 * fifties, progress: :unanswered }
     }
     :approve(slot) => {
       is_allowed = @status(slot) is :with_owner | :sent_back
@@ -109,7 +111,7 @@ fn Model.play(edit self, edit firm: Firm, move: Move) {
     }
     :dismiss(slot) => {
       dismissal = Server.repairs.dismiss(firm.seen(@jobs[slot].id), "It's fine")
-      is_allowed = @jobs[slot].progress is not :started
+      is_allowed = @jobs[slot].begun_at is none
       expect (firm.mechanic.send(dismissal) fails _) != is_allowed
       if is_allowed { @jobs[slot] = new_job(firm) }
     }
@@ -144,7 +146,9 @@ fn Model.play(edit self, edit firm: Firm, move: Move) {
 fn Model.start(edit self, firm: Firm, slot: Slot) {
   is_allowed = @status(slot) is :within_value | :approved
   expect (firm.start(@jobs[slot].id) fails _) != is_allowed
-  if is_allowed { @jobs[slot].progress = :started }
+  if not is_allowed { return }
+  @jobs[slot].progress = :started
+  @jobs[slot].begun_at = @jobs[slot].estimate
 }
 
 fn Model.finish(edit self, firm: Firm, slot: Slot, dollars: Int) {

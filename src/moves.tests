@@ -12,13 +12,20 @@ const every_call: List<Call> = [
 ]
 
 // What one request has come to, going only by which calls were accepted.
-type Part = reported | estimated(Usd) | started(Usd) | billed(estimate: Usd, cost: Usd) | dismissed
+type Part =
+  | reported
+  | estimated(Usd)
+  | started(Usd)
+  | stopped(started_at: Usd, estimate: Usd)
+  | billed(estimate: Usd, cost: Usd)
+  | dismissed
 
 fn Part.after(self, call: Call) -> Part {
   match (self, call) {
-    (:reported | :estimated(_) | :started(_), :estimate(amount)) => :estimated(amount)
+    (:reported | :estimated(_), :estimate(amount)) => :estimated(amount)
+    (:started(earlier) | :stopped(earlier, _), :estimate(amount)) => :stopped(earlier, amount)
     (:reported | :estimated(_), :dismiss) => :dismissed
-    (:estimated(amount), :start) => :started(amount)
+    (:estimated(amount) | :stopped(_, amount), :start) => :started(amount)
     (:started(amount), :finish(cost)) => :billed(amount, cost)
     else => panic("a call was accepted out of turn")
   }
@@ -26,7 +33,7 @@ fn Part.after(self, call: Call) -> Part {
 
 fn Part.cost(self) -> Usd {
   match self {
-    :started(amount) | :billed(_, amount) => amount
+    :started(amount) | :stopped(amount, _) | :billed(_, amount) => amount
     else => 0
   }
 }
@@ -70,8 +77,8 @@ test "in no order of calls do a job's parts pass the value, except by their over
     for at, id in ids {
       for call in every_call {
         outcome = db.after(id, call)
-        if call is :start and parts[at] is :estimated(amount) {
-          expect (outcome is not none) == (costs + amount <= 500)
+        if call is :start and parts[at] is :estimated(amount) | :stopped(_, amount) {
+          expect (outcome is not none) == (costs - parts[at].cost() + amount <= 500)
         }
 
         changed = outcome else continue

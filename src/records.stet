@@ -20,14 +20,16 @@ pub data Machine { name: MachineName, kind: Kind, model: Model, retired_at: Mome
 pub type Trouble = Text
   where not it.is_blank() and it.char_count() <= 500, "Say what's wrong, in up to 500 characters."
 
-pub table Stage | is_open: Bool {
-  reported      | true
-  estimated     | true
-  under_way     | true
-  finished      | false
-  withdrawn     | false  // by whoever reported it
-  dismissed     | false  // by the staff, with no repair
-  retired       | false  // along with its machine
+// `is_begun` means that work has started, and has no bill yet.
+pub table Stage | is_open: Bool | is_begun: Bool {
+  reported      | true          | false
+  estimated     | true          | false
+  under_way     | true          | true
+  finished      | false         | false
+  withdrawn     | false         | false  // by whoever reported it
+  dismissed     | false         | false  // by the staff, with no repair
+  retired       | false         | false  // along with its machine
+  stopped       | true          | true   // by a new estimate, after it had started
 }
 
 // A worker's screen is made from these rows, so they hold nothing about money.

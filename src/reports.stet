@@ -75,6 +75,7 @@ spec fn true_outlook(db: State, id: Str) -> Outlook {
   opaque
   if db.machines.row(id)?.retired_at is not none { return :not_coming_back }
   if has_request(db, id, :reported) or has_request(db, id, :estimated) { return :undecided }
+  if has_request(db, id, :stopped) { return :undecided }
   if has_request(db, id, :under_way) { :coming_back } else { :back }
 }
 

@@ -92,13 +92,13 @@ pub State is saved_state.Stored {
     proved require kept_total
 
     kept_counted = tx.keeps_rule(
-      "a repair is counted at its estimate for as long as it's under way",
+      "a repair is counted from its start until it's billed or retired",
       started_repairs_stay_counted(before, after, books),
     )
     proved require kept_counted
 
     tx.guard_rule(
-      "a ledger counts just the repairs that are under way",
+      "a ledger counts just the repairs that have begun",
       ledgers_match_requests(before, after, books),
     )
     tx.guard_rule(
@@ -162,7 +162,8 @@ fn verdicts_fit_estimates(before: State, after: State, books: Reader, is_owner: 
 
 fn estimates_come_first(before: State, after: State, is_staff: Bool) -> Bool {
   after.estimates.all_changes(before.estimates, (id, _, changed) => {
-    is_staff and changed is not none and after.requests.get(id)?.stage == :estimated
+    request = after.requests.get(id) else return false
+    is_staff and changed is not none and request.stage is :estimated | :stopped
   })
 }
 
@@ -178,12 +179,14 @@ fn stages_are_in_order(before: State, after: State) -> Bool {
   })
 }
 
+// Once a repair has started, no path leads to an end without a bill, except retirement.
 table may_follow(from: Stage, to: Stage) -> Bool {
-  :reported                             | :estimated or :withdrawn or :dismissed => true
-  :estimated                            | :under_way or :dismissed               => true
-  :under_way                            | :estimated or :finished                => true
-  :reported or :estimated or :under_way | :retired                               => true
-  _                                     | _                                      => false
+  :reported  | :estimated or :withdrawn or :dismissed => true
+  :estimated | :under_way or :dismissed               => true
+  :under_way | :stopped or :finished                  => true
+  :stopped   | :under_way                             => true
+  :reported or :estimated or :under_way or :stopped | :retired => true
+  _          | _                                      => false
 }
 
 fn reports_are_own(before: State, after: State, user_id: Str, is_staff: Bool) -> Bool {
@@ -280,6 +283,10 @@ fn bills_come_from_repairs(before: State, after: State, books: Reader) -> Bool {
   })
 }
 
+fn is_starting(before: State, after: State, machine_id: Str, id: Str) -> Bool {
+  after.is_under_way(machine_id, id) and not before.is_under_way(machine_id, id)
+}
+
 fn is_finishing(before: State, after: State, machine_id: Str, id: Str) -> Bool {
   before.is_under_way(machine_id, id) and after.requests.get(id)?.stage == :finished
 }
@@ -289,7 +296,7 @@ fn State.is_under_way(self, machine_id: Str, id: Str) -> Bool {
   request.machine_id == machine_id and request.stage is :under_way
 }
 
-// A repair that has started is then weighed with each later one, until it's billed or stopped.
+// A repair that has started is then weighed with each later one, whatever happens to it afterward.
 fn started_repairs_stay_counted(before: State, after: State, books: Reader) -> Bool {
   claim every id: Text {
     if is_move(before.repairs(), after.repairs(), id) { result }
@@ -304,10 +311,12 @@ fn started_repairs_stay_counted(before: State, after: State, books: Reader) -> B
 
   none_dropped = after.ledgers.all_changes(before.ledgers, (machine_id, was, changed) => {
     earlier = was else return true
-    counted = opened(books, changed else return false).under_way
+    ledger = opened(books, changed else return false)
     opened(books, earlier).under_way.all((id, amount) => {
-      counted.get(id) == amount
-        or not (before.is_under_way(machine_id, id) and after.is_under_way(machine_id, id))
+      ledger.under_way.get(id) == amount
+        or ledger.bills.has(id)
+        or after.is_retired(machine_id)
+        or is_starting(before, after, machine_id, id)
     })
   })
 
@@ -324,7 +333,9 @@ fn ledgers_match_requests(before: State, after: State, books: Reader) -> Bool {
 
 fn State.counts_under_way(self, books: Reader, machine_id: Str) -> Bool {
   counted = @ledger(books, machine_id).under_way
-  started = @open_requests(machine_id).filter(((_, request)) => request.stage is :under_way)
-  counted.size == started.size
-    and started.all(((id, _)) => counted.get(id) == @estimate(books, id)?.amount)
+  begun = @open_requests(machine_id).filter(((_, request)) => request.stage.is_begun)
+  counted.size == begun.size and begun.all(((id, request)) => {
+    amount = counted.get(id) else return false
+    request.stage is :stopped or @estimate(books, id)?.amount == amount
+  })
 }

@@ -169,20 +169,34 @@ fn shop_with_repair_started() -> State {
   db
 }
 
-test "a repair is counted at its estimate for as long as it's under way" {
-  rule = "a repair is counted at its estimate for as long as it's under way"
-  started = shop_with_repair_started()
-  expect started.broken_rule(:owner, db => db.edit_ledger(ledger => ledger.under_way.clear()))
-    == rule
-  expect started.broken_rule(:owner, db => db.edit_ledger(ledger => ledger.start_repair("job", 79)))
+test "a repair is counted from its start until it's billed or retired" {
+  rule = "a repair is counted from its start until it's billed or retired"
+  var begun = shop_with_repair_started()
+  begun.set_stage("job", each(Stage.under_way, Stage.stopped))
+  expect begun.broken_rule(:owner, db => db.edit_ledger(ledger => ledger.under_way.clear())) == rule
+  expect begun.broken_rule(:owner, db => db.edit_ledger(ledger => ledger.start_repair("job", 79)))
     == rule
   expect shop_with_estimate(1).broken_rule(:owner, db => db.set_stage("job", :under_way)) == rule
 }
 
-test "a ledger counts just the repairs that are under way" {
-  (rule, started) =
-    ("a ledger counts just the repairs that are under way", shop_with_repair_started())
-  expect started.broken_rule(:owner, db => db.set_stage("job", :estimated)) == rule
+test "a repair that has started is never again taken for one that hasn't" {
+  var begun = shop_with_repair_started()
+  expect begun.broken_rule(:mechanic, db => db.set_stage("job", :stopped)) == ""
+  begun.set_stage("job", each(Stage.under_way, Stage.stopped))
+  for stage in [Stage.reported, :estimated, :withdrawn, :dismissed] {
+    expect begun.broken_rule(:owner, db => db.set_stage("job", stage))
+      == "a request only moves through its stages in order"
+  }
+}
+
+test "a ledger counts just the repairs that have begun" {
+  (rule, started) = ("a ledger counts just the repairs that have begun", shop_with_repair_started())
+  billed_and_counted = started.broken_rule(:owner, db => {
+    db.set_stage("job", :finished)
+    db.add_bill("job", 80)
+  })
+
+  expect billed_and_counted == rule
   expect started.broken_rule(:owner, db => db.edit_ledger(ledger => ledger.start_repair("none", 1)))
     == rule
 }
