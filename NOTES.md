@@ -5,8 +5,8 @@ The brief doesn't settle these. Each says what the app does today.
 
 - **Do repairs that are under way count as costs?** Yes, at their estimates. Otherwise one large job could be split into small ones that each start without the owner.
 - **What if the real cost comes out above the estimate?** It's recorded, since the money is already spent, and the desk lists it as an overrun. A mechanic who sees it coming revises the estimate, which stops the repair until it's cleared again.
-- **What about money spent on a repair that's stopped, or closed by a retirement?** It has no bill, so it isn't counted unless the owner records one by hand.
-- **Should a stopped repair keep its place in the costs?** Today it doesn't. On a $500 machine, a mechanic can start a $450 repair, revise its estimate, and start a second $450 repair with no approval. The first then needs the owner, unless it's revised to $50 or less. Counting it would close that, but would also count work that was never done.
+- **Should a repair that's stopped for a new estimate keep its place in the costs?** It does, at the estimate that it started with, and it can't be closed as needing no repair. That may count work that was never done. To give one up, the mechanic revises it to what was spent, and starts and finishes it.
+- **What about money spent on a repair that's closed by a retirement?** It has no bill, unless the owner records one by hand.
 - **Does an approval lapse if the machine's other costs rise afterward?** No. It lasts until that estimate changes. The owner is shown the machine's other open requests when deciding.
 - **Which machine is a worker's own?** Any that they have reported. Machines aren't assigned to people.
 - **Can a retired machine return?** No. The owner can add it again as a new machine.
@@ -20,11 +20,11 @@ The brief doesn't settle these. Each says what the app does today.
 
 ### Repairs
 1. A repair that takes the past year's costs above the machine's remaining value can't start without the owner's approval. That's judged on the day it starts.
-2. Splitting a job into several requests doesn't get it past the owner: each part is weighed with all those that are under way, or were billed in the past year. This stops at a part that was stopped for a new estimate, which isn't counted until it restarts, and at a real cost above its estimate, which isn't counted until it's billed.
+2. Each part of a job that's split into several requests is weighed with all the others that have started and aren't billed yet, even if they're stopped, and with the past year's bills. A real cost above its estimate isn't counted until it's billed.
 3. An approval covers only the estimate that the owner was shown. Any new estimate, even a lower one, begins with no approval.
 4. An estimate that the owner sent back can't start.
 5. An estimate can't change while its repair is under way, or afterward.
-6. A repair is finished only after it has started, and always with a bill for the amount entered, dated that day. A request that has ended never reopens, and none is ever deleted or reworded.
+6. A repair is finished only after it has started, and always with a bill for the amount entered, dated that day. Once it has started, only a retirement ends it without one. A request that has ended never reopens, and none is ever deleted or reworded.
 7. Retiring a machine closes all its open requests together, and no other machine's. Nothing else closes a request as retired. A retired machine never has an open request, and stays retired.
 8. Nobody but the owner can change a price, an expected life or a saved bill, since those decide what needs approval.
 9. Nobody reports trouble in someone else's name.

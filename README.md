@@ -13,8 +13,8 @@ Open http://127.0.0.1:8080 and sign in with those, as the owner. Add your machin
 ## What's proved, and what's only tested
 
 NOTES.md has the rules. These are **proved for every change that the server can make**, and checked again as each is saved:
-- A repair can't start without the owner's approval if its estimate, the past year's bills and the repairs under way come to more than the machine's value. One that the owner sent back can't start at all. The rule adds up the costs by a sum of its own.
-- A repair is counted at its estimate for as long as it's under way, and repairs that start together are weighed together.
+- A repair can't start without the owner's approval if its estimate, the past year's bills and the other repairs that are under way or stopped come to more than the machine's value. One that the owner sent back can't start at all. The rule adds up the costs by a sum of its own.
+- A repair is counted at the estimate that it last started with, until it's billed or its machine is retired, and it can't end in any other way. Repairs that start together are weighed together.
 - Only the owner can approve, and an approval never stays on an estimate that has changed.
 - An estimate can't change while its repair is under way, or afterward. Revising one stops the repair.
 - A retired machine has no open requests, and stays retired. A request is retired only along with its own machine, and a retirement changes no other machine's requests.
@@ -35,19 +35,18 @@ These are **proved of the functions that work them out**. That the screens are g
 - The day turns at midnight by the saved offset.
 - An estimate that the owner hasn't answered is with them exactly when the repairs come out higher than the value.
 
-These are **checked at run time, but not proved**: no repair is still counted as under way once it has stopped, a repair has no bill before it's finished, a new offset is between -12 and +14 hours, and only staff set someone else's name.
+These are **checked at run time, but not proved**: no repair is still counted at its estimate once it has ended, a repair has no bill before it's finished, a new offset is between -12 and +14 hours, and only staff set someone else's name.
 
 It's **only tested** that no other call gives a worker a price, a bill, an estimate, the owner's decision or the words of someone else's report. Those tests play a scene twice with one secret changed, and compare the replies from every route. A worker can tell that their report has been taken up, and that a machine of theirs has some other open request.
 
 Also only tested are that valid calls are accepted, that each action adds a line of history, the pages, the charts, the email, and what happens in races, crashes and lost replies. src/ledger.tests compares the server with a plain model, over generated years of repairs, bills, prices and retirements. The proofs trust Stet's store, its sign-in and the server's clock.
 
 ### Where the rule against splitting a job stops
-After any sequence of calls, a repair starts without approval only if it fits under the value together with all the past year's bills and all the repairs then under way. That follows from the first two rules above. It doesn't cover:
-- **A repair that has been stopped.** On a $500 machine, start a $450 repair and revise its estimate, and a second $450 repair starts with no approval. The first can't then restart at $450 without the owner, or be billed until it restarts, but what was already spent on it isn't counted.
-- **An estimate that's too low.** Revise that first repair to $50, and it starts, and can be billed at $450. The owner only sees that afterward, as an overrun.
+After any sequence of calls, a repair starts without approval only if it fits under the value together with all the past year's bills and all the other repairs that are under way or stopped. That follows from the first two rules above. It doesn't cover:
+- **An estimate that's too low.** On a $500 machine, a repair that starts or restarts at $50 can be billed at $450, or at any other amount. The owner only sees that afterward, as an overrun.
 - **Parts that are a year apart,** or a part that starts after the owner has approved another. That approval still stands.
 
-src/moves.tests tries every order of the mechanic's calls on three requests, at $50 and $450. It finds that the bills and the repairs under way never pass the value by more than the overruns.
+src/moves.tests tries every order of the mechanic's calls on three requests, at $50 and $450. It finds that the bills and the repairs that have started never pass the value by more than the overruns.
 
 ## Reading the code
 - share/worth.stet has the sums, which the server and the page both use.

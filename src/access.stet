@@ -4,7 +4,7 @@ import server/private_rows { Reader }
 import ../share/roles { Role }
 import ../share/status { Action, Status }
 import ./ledger { Bill }
-import ./records { Machine, Request }
+import ./records { Machine, Request, Stage }
 import ./state { State }
 
 pub fn is_staff(rank: Int) -> Bool { rank >= Role.mechanic.rank() }
@@ -60,16 +60,20 @@ pub fn bill(db: State, books: Reader, machine_id: Str, id: Str) -> Bill {
 
 // Returns why one of the staff may not do this to a request, or none if they may. A page is sent
 // these answers too, so it offers just what the server would allow.
-pub fn refusal(rank: Int, action: Action, status: Status) -> Str? {
+pub fn refusal(rank: Int, action: Action, status: Status, stage: Stage) -> Str? {
   if action is :approve | :send_back and not is_owner(rank) {
     return "Only the owner can decide on an estimate."
+  }
+
+  if action is :dismiss and stage.is_begun {
+    return "This repair has started, so finish it with what it cost."
   }
 
   status_refusal(action, status)
 }
 
-pub fn permit(rank: Int, action: Action, status: Status) {
-  if refusal(rank, action, status) is some(reason) { fail calls.forbidden(reason) }
+pub fn permit(rank: Int, action: Action, status: Status, stage: Stage) {
+  if refusal(rank, action, status, stage) is some(reason) { fail calls.forbidden(reason) }
 }
 
 const needs_approval = "This would take the past year's repairs above the machine's value, so it needs the owner's approval."
@@ -81,7 +85,6 @@ table status_refusal(action: Action, status: Status) -> Str? {
   _          | :dismissed                 => "This request has been closed."
   _          | :retired                   => "This machine has been retired, which closed the request."
   :estimate  | _                          => none
-  :dismiss   | :under_way                 => "This repair has started, so finish it with what it cost."
   :dismiss   | _                          => none
   _          | :needs_estimate            => "There's no estimate yet."
   :finish    | :under_way                 => none

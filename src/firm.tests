@@ -2,7 +2,7 @@
 import calls { Edit, ExportCall, Seen }
 import server/scenarios { TestClient }
 import ../share/money { Amount }
-import ../share/worth { day }
+import ../share/worth { Balance, day }
 import ./account { signed_in }
 import ./bills { BillDetails }
 import ./decisions { Retirement }
@@ -37,6 +37,7 @@ pub fn Firm.report(self, trouble: Str = "It stalls", machine: Text? = none) -> T
   @worker.send(Server.reports.add(machine else @mower, trouble, false))
 }
 
+pub fn Firm.balance(self) -> Balance { @owner.send(Server.fleet.file(@mower)).balance }
 pub fn Firm.case(self, id: Str) -> Case { @owner.send(Server.jobs.file(id)).job.case }
 pub fn Firm.seen(self, id: Str) -> Seen<Version> { Seen.of(@case(id).version) }
 

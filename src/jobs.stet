@@ -23,6 +23,7 @@ pub fn Version.new(id: Str, request: Request, estimate: Estimate?) -> Version {
 pub data Quote { amount: Usd, work: Text, sent_back_for: Text? }
 
 // All that the owner's decision rests on. It's refused if any of this differs from what they saw.
+// `balance` leaves out this request's own estimate.
 pub data Case { version: Version, status: Status, quote: Quote?, balance: Balance }
 
 pub data Job {
@@ -51,14 +52,16 @@ pub fn Job.new(db: State, rank: Int, id: Str, today: Date) -> Job {
     reported_at: request.reported_at,
     case,
     real_cost: bill.map(saved => Usd(saved.amount)),
-    actions: Action.all.filter(action => access.refusal(rank, action, case.status) is none),
+    actions: Action.all.filter(
+      action => access.refusal(rank, action, case.status, request.stage) is none
+    ),
   }
 }
 
 pub fn Case.new(db: State, books: Reader, id: Str, today: Date) -> Case {
   request = access.request(db, books, id)
   estimate = db.estimate(books, id)
-  balance = db.ledger(books, request.machine_id).balance(today)
+  balance = db.ledger(books, request.machine_id).balance_apart_from(id, today)
   Case {
     version: Version(id, request, estimate),
     status: status_of(request.stage, estimate, balance),
@@ -75,7 +78,8 @@ fn Quote.new(estimate: Estimate) -> Quote {
 fn status_of(stage: Stage, estimate: Estimate?, balance: Balance) -> Status {
   match stage {
     :reported => :needs_estimate
-    :estimated | :stopped => weigh(estimate else panic("an estimated request has an estimate"), balance)
+    :estimated | :stopped =>
+      weigh(estimate else panic("an estimated request has an estimate"), balance)
     :under_way => :under_way
     :finished => :finished
     :withdrawn => :withdrawn

@@ -75,6 +75,27 @@ test "the bars follow an estimate as it's typed, and go back if it's canceled" {
   })
 }
 
+test "a stopped repair is drawn once, on its own screen and on the others'" {
+  play(() => {
+    firm = Firm()
+    (stopped, other) = (firm.estimated(300), firm.estimated(250))
+    firm.start(stopped)
+    firm.estimate(stopped, 400)
+    tab = firm.mechanic.open_tab("/requests/{stopped}")
+    expect figures(tab) == ["Still worth fixing", "$500", "$400", "Billed $0", "This estimate $400"]
+    expect tab.has_text(css(".next-step"), "This repair was stopped partway.")
+    expect tab.texts(css(".next-step button")) == ["Start the repair", "Revise the estimate"]
+
+    office = firm.owner.open_tab("/requests/{other}")
+    expect figures(office)[1..]
+      == ["$500", "$550", "Billed $0", "Under way $300", "This estimate $250"]
+    office.click("Retire it")
+    expect office.has_text(css("dialog"), "This closes its 2 open requests, including 1 under way.")
+    office.click("Retire Mower 1")
+    expect firm.case(stopped).status is :retired and firm.balance().under_way == 0
+  })
+}
+
 test "a machine that's already over its value says so before there's an estimate" {
   play(() => {
     firm = Firm()

@@ -11,7 +11,7 @@ pub data Bill { amount: Amount, paid_on: Date, work: Work }
 pub data Ledger {
   purchase: Purchase,
   bills: Map<Text, Bill> = Map(),        // A repair's bill has the id of its request.
-  under_way: Map<Text, Amount> = Map(),  // the estimates of started repairs, by request id
+  under_way: Map<Text, Amount> = Map(),  // what each begun repair last started at, by request id
 }
 
 pub fn Bill.cost(self) -> Cost { Cost { amount: @amount, paid_on: @paid_on } }
@@ -26,6 +26,12 @@ pub fn Ledger.balance(self, today: Date) -> Balance {
     billed: billed(@bills, today),
     under_way: total(@under_way),
   }
+}
+
+// What a request's estimate is weighed against, so that a repair is never counted twice.
+pub fn Ledger.balance_apart_from(self, id: Str, today: Date) -> Balance {
+  whole = @balance(today)
+  Balance { ..whole, under_way: whole.under_way - (@under_way.get(id) else 0) }
 }
 
 fn billed(bills: Map<Text, Bill>, today: Date) -> Usd {
@@ -45,14 +51,6 @@ pub fn Ledger.start_repair(edit self, id: Str, estimate: Amount) {
   @under_way[id] = estimate
 }
 
-// This does nothing if the repair wasn't under way.
-pub fn Ledger.stop_repair(edit self, id: Str) {
-  claim identical(self, Ledger { ..old self, under_way: @under_way })
-  claim not @under_way.has(id) and others_are_kept(id, old @under_way, @under_way)
-
-  _ = @under_way.swap_remove(id)
-}
-
 pub fn Ledger.finish_repair(edit self, id: Str, take bill: Bill) {
   require not @bills.has(id)
   claim identical(@purchase, old @purchase)
@@ -60,7 +58,7 @@ pub fn Ledger.finish_repair(edit self, id: Str, take bill: Bill) {
   claim not @under_way.has(id) and others_are_kept(id, old @under_way, @under_way)
 
   @bills[id] = bill
-  @stop_repair(id)
+  _ = @under_way.swap_remove(id)
 }
 
 pub spec fn others_are_kept<T>(id: Str, before: Map<Text, T>, after: Map<Text, T>) -> Bool {

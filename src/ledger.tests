@@ -58,9 +58,7 @@ fn Model.billed(self) -> Int {
   @bills.filter(bill => bill.day > @today - 365).sum(bill => bill.dollars)
 }
 
-fn Model.under_way(self) -> Int {
-  @jobs.sum(job => job.begun_at else 0)
-}
+fn Model.under_way(self) -> Int { @jobs.sum(job => job.begun_at else 0) }
 
 fn Model.status(self, slot: Slot) -> Status {
   others = @under_way() - (@jobs[slot].begun_at else 0)

@@ -1,19 +1,11 @@
-// The three moves of a repair, each of which changes a request and its machine's ledger together.
+// Starting a repair and finishing it each change a request and its machine's ledger together.
 // Each claims what it does, and the rules on ledgers claim that such a change keeps them. Proved in
 // one piece, from the mutation to the rule, that's more than the prover will search for.
 part of state
 
-pub fn State.replace_estimate(edit self, books: Reader, id: Text, take estimate: Estimate) {
-  proved require books.owner == shop
-  claim is_move((old self).repairs(), @repairs(), id)
-
-  @move_request(books, id, :estimated, ledger => ledger.stop_repair(id))
-  @estimates.put(id, in_books(estimate))
-}
-
 pub fn State.start_repair(edit self, books: Reader, id: Text) {
   proved require books.owner == shop
-  claim if (old @requests).row(id)?.stage == :estimated {
+  claim if (old @requests).row(id)?.stage is some(:estimated | :stopped) {
     is_move((old self).repairs(), @repairs(), id)
   }
 
@@ -81,26 +73,24 @@ spec fn is_move(before: Repairs, after: Repairs, id: Text) -> Bool {
   moved = after.requests.row(id) else return false
   was = before.ledger(request.machine_id) else return false
   ledger = after.ledger(request.machine_id) else return false
-  bills_fit = if moved.stage is :finished {
-    request.stage is :under_way
-      and not was.bills.has(id)
-      and others_are_kept(id, was.bills, ledger.bills)
-  } else {
-    identical(ledger.bills, was.bills)
-  }
+  is_finish = request.stage is :under_way
+    and moved.stage is :finished
+    and not was.bills.has(id)
+    and ledger.bills.has(id)
+    and others_are_kept(id, was.bills, ledger.bills)
 
-  is_counted = moved.stage is not :under_way
-    or (request.stage is :estimated
-      and after.estimate(id) is some(estimate)
-      and ledger.under_way.get(id) == estimate.amount)
+  is_start = request.stage is :estimated | :stopped
+    and moved.stage is :under_way
+    and identical(ledger.bills, was.bills)
+    and after.estimate(id) is some(estimate)
+    and ledger.under_way.get(id) == estimate.amount
 
   after.requests.differs_only_at(before.requests, id)
     and after.ledgers.differs_only_at(before.ledgers, request.machine_id)
     and moved.machine_id == request.machine_id
     and identical(ledger.purchase, was.purchase)
     and others_are_kept(id, was.under_way, ledger.under_way)
-    and bills_fit
-    and is_counted
+    and (is_start or is_finish)
 }
 
 spec fn is_billed(before: Repairs, after: Repairs, id: Text, today: Date) -> Bool {
@@ -115,7 +105,7 @@ pub spec fn Repairs.is_cleared(self, id: Text, today: Date) -> Bool {
   request = @requests.row(id) else return false
   estimate = @estimate(id) else return false
   ledger = @ledger(request.machine_id) else return false
-  estimate.verdict is :approved or recount.has_room_for(ledger, estimate.amount, today)
+  estimate.verdict is :approved or recount.has_room_for(ledger, id, estimate.amount, today)
 }
 
 // The repair is approved, or its machine is worth all its costs.
@@ -123,5 +113,5 @@ spec fn Repairs.is_affordable(self, id: Text, today: Date) -> Bool {
   opaque
   request = @requests.row(id) else return false
   ledger = @ledger(request.machine_id) else return false
-  @estimate(id)?.verdict == :approved or recount.has_room_for(ledger, 0, today)
+  @estimate(id)?.verdict == :approved or recount.spare_cents(ledger, today) >= 0
 }

@@ -14,8 +14,13 @@ pub fn under_way_cents(estimates: Map<Text, Amount>) -> Int {
   estimates.values().sum(estimate => estimate.units)
 }
 
-// Whether the machine is worth its costs with this much added to them.
-pub fn has_room_for(ledger: Ledger, more: Amount, today: Date) -> Bool {
+// How much more the machine is worth than its costs.
+pub fn spare_cents(ledger: Ledger, today: Date) -> Int {
   costs = billed_cents(ledger.bills, today) + under_way_cents(ledger.under_way)
-  costs + more.units <= ledger.purchase.value_on(today).units
+  ledger.purchase.value_on(today).units - costs
+}
+
+// If this repair had started before, its new estimate takes the place of the one that's counted.
+pub fn has_room_for(ledger: Ledger, id: Str, estimate: Amount, today: Date) -> Bool {
+  estimate.units - (ledger.under_way.get(id)?.units else 0) <= spare_cents(ledger, today)
 }

@@ -7,25 +7,29 @@ import ./access
 import ./history
 import ./jobs { Case, Version }
 import ./owner_mail
-import ./records { Estimate, Reason, Request, Work }
-import ./state { State }
+import ./records { Estimate, Reason, Request, Stage, Work }
+import ./state { in_books, State }
 
 // Returns the request's id if the caller may do this to it, and it's still as they saw it.
 fn permitted(db: State, tx: Tx, seen: Seen<Version>, action: Action) -> Text {
   // These are what the moves in moves.stet rely on.
   claim if succeeds { identical(result, seen.value.id) }
   claim if succeeds and action is :finish { db.requests.row(result)?.stage == :under_way }
-  claim if succeeds and action is :start { db.requests.row(result)?.stage == :estimated }
+  claim if succeeds and action is :start {
+    db.requests.row(result)?.stage is some(:estimated | :stopped)
+  }
+
   claim if succeeds and action is :start { db.repairs().is_cleared(result, db.date_at(tx.now)) }
 
   case = Case(db, access.books(tx.role), seen.value.id, db.date_at(tx.now))
-  access.permit(tx.role, action, case.status)
+  access.permit(tx.role, action, case.status, case.version.stage)
   seen.check_unchanged(case.version)
   seen.value.id
 }
 
 // Replaces any earlier estimate, along with what the owner said of it. If the repair had started,
-// it stops until the new estimate has been cleared in its turn.
+// it stops until the new estimate has been cleared in its turn, and is counted at the old one
+// meanwhile.
 export mutation estimate(
   edit db: State,
   edit tx: Tx,
@@ -34,7 +38,10 @@ export mutation estimate(
   work: Work,
 ) {
   (books, id) = (access.books(tx.role), permitted(db, tx, seen, :estimate))
-  db.replace_estimate(books, id, Estimate { revision: seen.value.revision + 1, amount, work })
+  request = access.request(db, books, id)
+  stage: Stage = if request.stage.is_begun { :stopped } else { :estimated }
+  db.requests.put(id, Request { ..request, stage })
+  db.estimates.put(id, in_books(Estimate { revision: seen.value.revision + 1, amount, work }))
   history.record_for_request(edit db, tx, id, "estimated {dollars(amount)} for “{work}”")
   if Case(db, books, id, db.date_at(tx.now)).status is :with_owner {
     owner_mail.remind_owners(edit tx)

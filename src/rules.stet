@@ -129,7 +129,7 @@ fn starts_were_cleared(before: State, after: State, books: Reader, now: Moment) 
     match estimate.verdict {
       :approved => true
       :sent_back(_) => false
-      :not_given => recount.has_room_for(ledger, estimate.amount, before.date_at(now))
+      :not_given => recount.has_room_for(ledger, id, estimate.amount, before.date_at(now))
     }
   })
 }
@@ -147,7 +147,7 @@ fn starts_fit_together(before: State, after: State, books: Reader, now: Moment) 
     request = changed else return true
     request.stage is not :under_way
       or after.estimate(books, id)?.verdict == :approved
-      or recount.has_room_for(after.ledger(books, request.machine_id), 0, before.date_at(now))
+      or recount.spare_cents(after.ledger(books, request.machine_id), before.date_at(now)) >= 0
   })
 }
 

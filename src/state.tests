@@ -147,6 +147,16 @@ test "a repair that outweighs the value starts only with approval" {
   expect billed.rule_against_start() == rule
 }
 
+test "a stopped repair is weighed at its new estimate when it restarts" {
+  var stopped = shop_with_estimate(300)
+  stopped.start("job")
+  stopped.set_stage("job", :stopped)
+  stopped.set_estimate(500)
+  expect stopped.rule_against_start() == ""
+  stopped.set_estimate(500.01)
+  expect stopped.rule_against_start().contains("starts only with approval")
+}
+
 test "repairs that start together are weighed together" {
   var two_jobs = shop_with_estimate(300)
   two_jobs.requests.insert("other", request_by("ann", :estimated))
@@ -203,7 +213,7 @@ test "a ledger counts just the repairs that have begun" {
 
 fn State.finish(edit self, bill: Bill?) {
   @move_request(books(), "job", :finished, ledger => {
-    ledger.stop_repair("job")
+    _ = ledger.under_way.swap_remove("job")
     if bill is some(given) { ledger.bills["job"] = given }
   })
 }

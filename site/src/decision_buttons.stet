@@ -55,7 +55,7 @@ pub view RetireButton(file: MachineFile) {
 fn consequences(open: [Job]) -> Text {
   warning = "Workers will see that it isn't coming back. This can't be undone."
   if open.is_empty() { return warning }
-  started = open.count(job => job.case.status is :under_way)
+  started = open.count(job => job.case.version.stage.is_begun)
   including: Text = if started == 0 { "" } else { ", including {started} under way" }
   "This closes its {open.size.with_noun("open request", "open requests")}{including}. {warning}"
 }

@@ -2,8 +2,7 @@
 // next step.
 import widgets/relative_time { RelativeTime }
 import ../../share/money { Amount, Usd }
-import ../../share/worth { Balance }
-import ../../src/jobs { Case, Job }
+import ../../src/jobs { Job }
 import ./history_card { History }
 import ./layout { Shell }
 import ./life_chart { LifeChart }
@@ -21,7 +20,7 @@ view JobScreen(id: Text) at "/requests/{id}" in Shell {
   var typed: Amount? = none
   live estimate: Usd? = if @typed is some(amount) { Usd(amount) } else { @job.case.quote?.amount }
   live unbilled: Usd = if @stage.is_open { @estimate else 0 } else { 0 }
-  live balance = without_own_estimate(@job.case)
+  live balance = @job.case.balance
 
   <title>"Request for {@job.machine.name}"</title>
   <header>
@@ -45,12 +44,6 @@ view JobScreen(id: Text) at "/requests/{id}" in Shell {
       <History entries={@file.history}/>
     </div>
   </div>
-}
-
-// A repair that has started is already in its machine's balance, and mustn't be drawn twice.
-fn without_own_estimate(case: Case) -> Balance {
-  own: Usd = if case.status is :under_way { case.quote?.amount else 0 } else { 0 }
-  Balance { ..case.balance, under_way: case.balance.under_way - own }
 }
 
 view Trouble(job: Job) {

@@ -40,6 +40,11 @@ pub view NextStep(job: Job, machine: MachineFile, edit typed: Amount?) {
     <h2>"Estimate"</h2>
     if job.case.quote is some(quote) { <QuoteSummary quote={quote} real_cost={job.real_cost}/> }
     <p class="muted">{guidance(job.case.status)}</p>
+    if job.case.version.stage is :stopped {
+      <p class="alert">
+        "This repair was stopped partway. Its earlier estimate still counts against other repairs. To give it up, revise it to what was spent, and then start and finish it."
+      </p>
+    }
     if @is_estimating {
       <EstimateForm
         job={job}
