@@ -1,7 +1,9 @@
 // Mower 1 is worth $500 when a scene begins, on 2027-03-01, and loses $1 a day.
 import test_tabs { css }
 import server/scenarios { wait }
-import ./firm { Firm }
+import ../share/worth { day }
+import ./firm { Firm, mower_details }
+import ./machines { Details }
 import ./main { play }
 
 with scenarios
@@ -39,6 +41,21 @@ test "the owner corrects a mistyped cost, which the mechanic can't" {
     _ = firm.owner.send(correction)
     expect firm.owner.send(late_correction) fails e and e.code == "changed_elsewhere"
     expect firm.case(id).balance.billed == 45
+  })
+}
+
+fn redate_purchase(firm: Firm, bought_on: Day) {
+  change = Edit.of(mower_details(), Details { ..mower_details(), bought_on })
+  _ = firm.owner.send(Server.machines.update(firm.mower, change))
+}
+
+test "a bill that turns out to be from before the purchase can be corrected to nothing" {
+  play(() => {
+    firm = Firm()
+    firm.add_bill(900, "2026-06-01")
+    redate_purchase(firm, day("2026-07-13"))
+    _ = firm.owner.send(firm.correction(0))
+    expect firm.balance().billed == 0
   })
 }
 
