@@ -3,6 +3,7 @@ import test_tabs { css }
 import server/scenarios { wait }
 import ../share/worth { day }
 import ./firm { Firm, mower_details }
+import ./fleet
 import ./machines { Details }
 import ./main { play }
 
@@ -56,6 +57,30 @@ test "a bill that turns out to be from before the purchase can be corrected to n
     redate_purchase(firm, day("2026-07-13"))
     _ = firm.owner.send(firm.correction(0))
     expect firm.balance().billed == 0
+  })
+}
+
+fn ago(days: Int) -> Date {
+  day("2027-03-01").plus_days(-days) else panic("it's in range")
+}
+
+test "a correction is refused only if it moves a bill out of the machine's time at the firm" {
+  (paid, bought) = (each(0..3), each(0..3))
+  play(() => {
+    firm = Firm()
+    firm.add_bill(900, "{ago(paid)}")
+    redate_purchase(firm, ago(bought))
+    for age in [paid, 3, 2, 1, 0, -1] {
+      bill = copy firm.owner.send(Server.fleet.file(firm.mower)).bills[0]
+      wanted = BillDetails { amount: 90, paid_on: ago(age), work: "New deck" }
+      reply = firm.owner.post_call(
+        Server.bills.correct(firm.mower, bill.id, Edit.of(bill.details, wanted))
+      )
+      is_allowed = wanted.paid_on == bill.details.paid_on or 0 <= age <= bought
+      expect reply.status() == (if is_allowed { 200 } else { 400 })
+      expect firm.owner.send(Server.fleet.file(firm.mower)).bills[0].details
+        == (if is_allowed { wanted } else { bill.details })
+    }
   })
 }
 
