@@ -41,5 +41,5 @@ The brief doesn't settle these. Each says what the app does today.
 - The owner can send back any estimate that hasn't started, even one that they had approved, and can approve one that they sent back.
 - A worker sees "Not known yet" until every open request for the machine has started, then "Coming back", and "Back in service" once none is open. A retired machine is "Not coming back". Under each are their latest report of it and any others of theirs that are still open.
 - Machines in service have different names, ignoring case. A retired machine's name can be used again.
-- A purchase or a bill can't be dated in the future, and a bill that's entered by hand can't be dated before the purchase. A bill is never removed, but can be corrected to $0.
+- A purchase or a bill can't be dated in the future, and a bill that's entered by hand can't be dated before the purchase. A bill is never removed, but can be corrected to $0, even if the purchase's date has since been moved past it.
 - In each lane of the desk, machines that can't be used come first, and then the oldest requests. An overrun is listed for 30 days.

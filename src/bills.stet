@@ -53,14 +53,22 @@ export mutation correct(
 fn save(edit db: State, tx: Tx, machine_id: Str, id: Str, details: BillDetails) {
   BillDetails { amount, paid_on, work } = details
   var ledger = db.ledger(access.books(tx.role), machine_id)
-  if paid_on > db.date_at(tx.now) {
-    fail calls.invalid("A bill can't be dated in the future.", field: "paid_on")
-  }
 
-  if paid_on < ledger.purchase.bought_on {
-    fail calls.invalid("That's before the machine was bought.", field: "paid_on")
+  // A bill may keep its date, even if the purchase's has since been moved past it.
+  if ledger.bills.get(id)?.paid_on != paid_on {
+    check_date(paid_on, ledger.purchase.bought_on, db.date_at(tx.now))
   }
 
   ledger.bills[id] = Bill { amount, paid_on, work }
   db.ledgers.put(machine_id, in_books(ledger))
+}
+
+fn check_date(paid_on: Date, bought_on: Date, today: Date) {
+  if paid_on > today {
+    fail calls.invalid("A bill can't be dated in the future.", field: "paid_on")
+  }
+
+  if paid_on < bought_on {
+    fail calls.invalid("That's before the machine was bought.", field: "paid_on")
+  }
 }
