@@ -1,7 +1,8 @@
 // A scene begins at about 3 a.m., when Mower 1 is worth $500. It loses $1 a day.
-import server/scenarios { Checkpoint, checkpoint, last_as_reply, wait }
+import server/scenarios { Checkpoint, checkpoint, last_as_reply, set_peer, wait }
 import ./firm { Firm }
 import ./main { play }
+import ./people { invited }
 
 with scenarios
 
@@ -40,5 +41,22 @@ test "the morning's mail tells of an estimate that has come to need the owner, u
     firm.approve(id)
     wait(24h)
     expect mail_count(since, "owner") == 1
+  })
+}
+
+test "each owner who can sign in gets a mail of their own, though the relay defers it at first" {
+  play(() => {
+    firm = Firm()
+    (_, (_, bo), (_, cy)) = (invited("ann", :owner), invited("bo", :owner), invited("cy", :owner))
+    since = checkpoint()
+    set_peer("smtp", :status(451))
+    _ = firm.estimated(900)
+    wait(3s)
+    firm.owner.send(Server.people.set_role(bo, :worker))
+    firm.owner.send(Server.people.set_disabled(cy, true))
+    set_peer("smtp", :ok)
+    wait(5m)
+    expect since.outgoing_calls("MAIL").map(sent => sent.header("to")).sorted()
+      == ["ann@example.com", "owner@example.com"]
   })
 }
