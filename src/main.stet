@@ -10,6 +10,7 @@ import server/compression
 import server/config
 import server/earlier_pages
 import server/http
+import server/mail
 import server/private_rows
 import server/saved_state
 import ./access
@@ -24,6 +25,9 @@ claim never uses private_rows.read_as except [access.books, state.State.rules]
 
 // The offset decides which day it is, so only the start and the daily job may set it.
 claim never uses state.State.set_offset except [calendar.save_offset, calendar.follow_clock_changes]
+
+// A mail that the relay takes for only some of its recipients is never tried again.
+claim before mail.try_send(_, message) { message.to.size == 1 }
 
 fn main() {
   system.private_file_modes()  // so that this machine's other users can't read what it saves
