@@ -37,7 +37,7 @@ The brief doesn't settle these. Each says what the app does today.
 - Costs that exactly equal the value don't need the owner.
 - Amounts are US dollars, up to $1,000,000. An expected life is 1 to 30 whole years.
 - An estimate is weighed afresh each time that it's shown, so it can move to the owner, or away from them, as days pass and other costs change.
-- The owners are emailed when an estimate that needs them is entered, and at 7 each morning while any is waiting.
+- Each owner gets an email of their own when an estimate that needs them is entered, and at 7 each morning while any is waiting.
 - The owner can send back any estimate that hasn't started, even one that they had approved, and can approve one that they sent back.
 - A worker sees "Not known yet" until every open request for the machine has started, then "Coming back", and "Back in service" once none is open. A retired machine is "Not coming back". Under each are their latest report of it and any others of theirs that are still open.
 - Machines in service have different names, ignoring case. A retired machine's name can be used again.

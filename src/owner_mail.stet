@@ -14,37 +14,44 @@ import ./jobs { Job }
 import ./mail_settings
 import ./state { database }
 
-// A reminder holds nothing. The list is made when the mail is sent, so it's never stale.
+// A reminder holds one owner's id, so that each owner's mail is retried by itself. The list is made
+// when the mail is sent, so it's never stale.
 data Reminders {}
 
 Reminders is queues.Queue { name = "reminders" }
 
 const morning_hour = 7
 
-pub fn remind_owners(edit tx: Tx) { Reminders {}.add(edit tx, "owners", "") }
+pub fn remind_owners(edit tx: Tx) {
+  owners = tx.members.list().items.filter(is_active_owner)
+  for owner in owners { Reminders {}.add(edit tx, owner.id, owner.id) }
+}
 
 fn is_active_owner(member: Member) -> Bool {
   access.is_owner(member.role) and not member.disabled and not member.invited
 }
 
 // These two run until the server stops.
-pub fn send_reminders() { Reminders {}.run_calls(database, :one_peer, _ => send()) }
+pub fn send_reminders() {
+  Reminders {}.run_calls(database, :one_peer, job => send(job.value))
+}
 
 pub fn remind_each_morning(local: Zone) {
   queues.daily(database, "morning", local, (_, tx) => remind_owners(edit tx), hour: morning_hour)
 }
 
-fn send() {
-  owners = database.members().list().items.filter(is_active_owner)
-  rank = owners.first()?.role else return
-  waiting = waiting_jobs(rank) catch refusal { fail error.other("{refusal.kind.name}") }
+fn send(owner_id: Str) {
+  owner = database.members().get(owner_id) else return
+  if not is_active_owner(owner) { return }
+  waiting = waiting_jobs(owner.role) catch refusal { fail error.other("{refusal.kind.name}") }
   if waiting.is_empty() { return }
 
   mailer = mail_settings.mailer()
-  addresses = owners.filter_map(owner => smtp.Address.parse_international(owner.name))
+  address = smtp.Address.parse_international(owner.name)
+    else fail queues.give_up(error.other("an owner's address isn't valid"))
   message = smtp.Mail {
     sender: smtp.Mailbox { name: "Fix It or Retire It", address: mailer.sender },
-    to: addresses.map(address => smtp.Mailbox { name: "", address }),
+    to: [smtp.Mailbox { name: "", address }],
     subject: "{waiting.size.with_noun("repair needs", "repairs need")} your decision",
     text: waiting.map(job => describe(job)).join("\n\n"),
   }
