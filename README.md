@@ -25,7 +25,8 @@ NOTES.md has the rules. These are **proved for every change that the server can 
 
 These are **proved of one call**, so a call that's added later would need a claim of its own:
 - Finishing a repair bills just the amount that was sent. The rules above can't see what was sent, and don't limit the amount.
-- Approving covers the revision, the amount and the work that the owner's page sent back. That the page sends what it shows is only tested.
+- An estimate is saved with the amount and the work that were sent, under a higher revision than the last.
+- Approving covers the revision, the amount and the work that the owner's page sent, and no other request. Sending one back approves nothing. That the page sends what it shows is only tested.
 - A worker's list says "Not coming back" exactly when the machine is retired. Otherwise it says "Not known yet" if any request is waiting, "Coming back" if all that are open have started, and "Back in service" if none is open. Each report in it is their own. That it leaves none out, and the page's words for each answer, are only tested.
 - No price, bill, estimate, approval, sending back or line of history makes a difference to the reply or the refusal when a worker lists the machines or their own, reports trouble or withdraws a report. That leaves out timing, the other calls, and a call that copies a figure out of the books.
 

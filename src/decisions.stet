@@ -23,11 +23,19 @@ export mutation approve(edit db: State, edit tx: Tx, seen: Seen<Case>) {
       and quote.work == estimate.work
   }
 
+  // It's the only one.
+  claim db.estimates.differs_only_at(old db.estimates, shown.version.id)
+
   decide(edit db, tx, seen, :approve, :approved)
 }
 
 // The repair then waits for a new estimate. This also takes back an approval that hasn't been used.
 export mutation send_back(edit db: State, edit tx: Tx, seen: Seen<Case>, reason: Reason) {
+  // Sending an estimate back approves nothing.
+  spec id = seen.value.version.id
+  claim if succeeds { db.repairs().estimate(id)?.verdict is some(:sent_back(_)) }
+  claim db.estimates.differs_only_at(old db.estimates, id)
+
   decide(edit db, tx, seen, :send_back, :sent_back(reason))
 }
 

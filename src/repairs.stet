@@ -37,6 +37,15 @@ export mutation estimate(
   amount: Amount,
   work: Work,
 ) {
+  // What's weighed is what was entered, and it can't be taken for the estimate before it.
+  spec earlier = (old db).repairs().estimate(seen.value.id)
+  claim if succeeds {
+    db.repairs().estimate(seen.value.id) is some(saved)
+      and saved.amount == amount
+      and saved.work == work
+      and saved.revision > (earlier?.revision else 0)
+  }
+
   (books, id) = (access.books(tx.role), permitted(db, tx, seen, :estimate))
   request = access.request(db, books, id)
   stage: Stage = if request.stage.is_begun { :stopped } else { :estimated }
