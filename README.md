@@ -19,7 +19,7 @@ NOTES.md has the rules. These are **proved for every change that the server can 
 - An estimate can't change while its repair is under way, or afterward. Revising one stops the repair.
 - A retired machine has no open requests, and stays retired. A request is retired only along with its own machine, and a retirement changes no other machine's requests.
 - A request is made in its reporter's own name, and goes through its stages in order. It's finished only with a bill that's dated that day, for the estimate's work.
-- Only the owner changes a machine, its price, its expected life or a saved bill, or adds a bill other than by finishing a repair.
+- Only the owner changes a machine, its price, its expected life or a saved bill, or adds a bill other than by finishing a repair. Nobody removes a bill.
 - No line of history is changed or removed.
 - No change that's made for a user alters the saved offset from UTC. The compiler checks that only the server's start and its daily job set it. That it's the offset of TIME_ZONE is only tested.
 

@@ -57,6 +57,9 @@ pub State is saved_state.Stored {
     )
     proved require kept_bills
 
+    kept_all_bills = tx.keeps_rule("a bill is never removed", bills_stay(before, after, books))
+    proved require kept_all_bills
+
     kept_fleet = tx.keeps_rule(
       "only the owner changes a machine or its price",
       is_owner or fleet_is_unchanged(before, after, books),
@@ -280,6 +283,18 @@ fn bills_come_from_repairs(before: State, after: State, books: Reader) -> Bool {
     (saved, bills) = (opened(books, earlier).bills, opened(books, ledger).bills)
     saved.all((id, bill) => bills.get(id) == bill)
       and bills.all((id, _) => saved.has(id) or is_finishing(before, after, machine_id, id))
+  })
+}
+
+fn bills_stay(before: State, after: State, books: Reader) -> Bool {
+  claim every id: Text {
+    if is_move(before.repairs(), after.repairs(), id) { result }
+  }
+
+  after.ledgers.all_changes(before.ledgers, (_, was, changed) => {
+    earlier = was else return true
+    bills = opened(books, changed else return false).bills
+    opened(books, earlier).bills.all((id, _) => bills.has(id))
   })
 }
 

@@ -248,6 +248,13 @@ test "only the owner changes a bill, or adds one by hand" {
   expect started.broken_rule(:owner, db => db.add_bill("earlier", 1)) == ""
 }
 
+test "not even the owner removes a bill" {
+  broken = shop_with_repair_started()
+    .broken_rule(:owner, db => { db.edit_ledger(ledger => ledger.bills.clear()) })
+
+  expect broken == "a bill is never removed"
+}
+
 test "finishing a repair doesn't let a mechanic replace a bill, or bill another machine" {
   rule = "only the owner changes a bill, or adds one by hand"
   var started = shop_with_repair_started()
