@@ -1,9 +1,10 @@
 import server/saved_state
 import server/scenarios { wait }
 import ../share/worth { day }
+import ./account { signed_in }
 import ./firm { Firm }
 import ./fleet
-import ./main { play }
+import ./main { play, play_in }
 
 test "the day still turns at the firm's midnight once summer time has begun" with scenarios {
   play(() => {
@@ -12,6 +13,14 @@ test "the day still turns at the firm's midnight once summer time has begun" wit
     expect firm.owner.send(Server.fleet.file(firm.mower)).today == day("2027-03-15")
     wait(1h)
     expect firm.owner.send(Server.fleet.file(firm.mower)).today == day("2027-03-16")
+  })
+}
+
+test "the day doesn't turn early when the clocks go back at midnight" with scenarios {
+  play_in("America/Santiago", () => {
+    mower = Firm().mower
+    wait(24h * 33 + 18h + 30m)  // It's 11:30 p.m. on April 3 for the second time.
+    expect signed_in("owner").send(Server.fleet.file(mower)).today == day("2027-04-03")
   })
 }
 

@@ -4,12 +4,14 @@ import server/scenarios
 import ./account { joined }  // so that stet eval has it
 
 // Starts the server and runs a scene. It begins on 2027-03-01, at about 3 a.m. in Chicago.
-pub fn play(scene: fn()) {
+pub fn play(scene: fn()) { play_in("America/Chicago", scene) }
+
+pub fn play_in(time_zone: Str, scene: fn()) {
   settings: [Str] = [
     "ADMIN_EMAIL=owner@example.com",
     "ADMIN_PASSWORD=a-password",
     "SMTP={scenarios.mail_relay_address("smtp")}",
-    "TIME_ZONE=America/Chicago",
+    "TIME_ZONE={time_zone}",
     "MAIL_FROM=app@example.com",
     "SITE_URL=https://app.example",
   ]
