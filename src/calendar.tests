@@ -24,6 +24,36 @@ test "the day doesn't turn early when the clocks go back at midnight" with scena
   })
 }
 
+test "the date is the firm's own in the hours around each change of its clocks" with scenarios {
+  set_time_limit(2m)
+
+  // Between them, these change before midnight, at it and after it, and by half an hour.
+  name = each(
+    "America/Chicago",
+    "Atlantic/Azores",
+    "America/Nuuk",
+    "Africa/Cairo",
+    "Asia/Beirut",
+    "Australia/Lord_Howe",
+  )
+  local = tzdata.load(name) else panic("it's a zone")
+  first = day("2027-03-01").start_of_day() + 9h
+  moments = List
+    .filled_by(365 * 48, i => first + 15m + 30m * i)
+    .filter(at => local.offset_at(at - 3h).seconds != local.offset_at(at + 1h).seconds)
+  expect moments.size == 16
+  play_in(name, () => {
+    mower = Firm().mower
+    var now = first, owner = signed_in("owner")
+    for at in moments {
+      wait(at - now, jumps: 4)
+      if at - now > 24h { owner = signed_in("owner") }
+      now = at
+      expect owner.send(Server.fleet.file(mower)).today == local.to_local(at).date
+    }
+  })
+}
+
 test "each time zone's offset can be saved, in winter and in summer" {
   for name in tzdata.names() {
     local = tzdata.load(name) else panic("it's listed")
