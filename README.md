@@ -21,7 +21,7 @@ NOTES.md has the rules. These are **proved for every change that the server can 
 - A request is made in its reporter's own name, and goes through its stages in order. It's finished only with a bill that's dated that day, for the estimate's work.
 - Only the owner changes a machine, its price, its expected life or a saved bill, or adds a bill other than by finishing a repair. Nobody removes a bill.
 - No line of history is changed or removed.
-- No change that's made for a user alters the saved offset from UTC. The compiler checks that only the server's start and its daily job set it. That it's the offset of TIME_ZONE is only tested.
+- No change that's made for a user alters the saved offset from UTC. The compiler checks that only the server's start and its hourly job set it. That it's the offset of TIME_ZONE is only tested.
 
 These are **proved of one call**, so a call that's added later would need a claim of its own:
 - Finishing a repair bills just the amount that was sent. The rules above can't see what was sent, and don't limit the amount.

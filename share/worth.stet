@@ -10,7 +10,8 @@ pub data Purchase { price: Amount, bought_on: Day, life_years: LifeYears }
 
 pub fn Purchase.end_of_life(self) -> Date {
   claim result.year == @bought_on.year + @life_years and result.month == @bought_on.month
-  claim result.day == @bought_on.day or (result.month == 2 and result.day == 28 and @bought_on.day == 29)
+  claim result.day == @bought_on.day
+    or (result.month == 2 and result.day == 28 and @bought_on.day == 29)
 
   @bought_on.plus_months(12 * @life_years) else panic("a Day leaves room for the longest life")
 }

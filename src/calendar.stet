@@ -19,9 +19,9 @@ pub fn save_offset(local: Zone) {
   database.change(rules.no_caller(), (db, tx) => set_offset(edit db, tx, local))
 }
 
-// Clocks are changed for the summer in the small hours, so 4 a.m. is soon after.
+// Some zones change their clocks at midnight, where an old offset gives the wrong date at once.
 pub fn follow_clock_changes(local: Zone) {
-  jobs.daily(database, "offset", local, (db, tx) => set_offset(edit db, tx, local), hour: 4)
+  jobs.every(database, "offset", 1h, (db, tx) => set_offset(edit db, tx, local))
 }
 
 fn set_offset(edit db: State, tx: Tx, local: Zone) {

@@ -2,7 +2,7 @@
 import test_tabs { BrowserTab, css }
 import server/scenarios { becomes_true, wait }
 import ./firm { Firm }
-import ./main { play }
+import ./main { play, play_in }
 
 with scenarios, test_tabs
 
@@ -134,11 +134,12 @@ test "the mechanic gets a Start button once the owner approves" {
 }
 
 test "a Start button that was left overnight says why it no longer works" {
-  play(() => {
+  // The hourly job doesn't run at midnight here, so the page is still yesterday's just after it.
+  play_in("Asia/Kolkata", () => {
     firm = Firm()
-    wait(20h)  // It's now about 11 p.m.
+    wait(9h + 10m)  // It's now about 11:40 p.m.
     tab = firm.mechanic.open_tab("/requests/{firm.estimated(500)}")
-    wait(1h)
+    wait(20m)
     tab.click("Start the repair")
     expect tab.has_text(css("body"), "so it needs the owner's approval")
     expect tab.texts(css(".trouble .badge")) == ["With the owner"]

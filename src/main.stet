@@ -23,7 +23,7 @@ import ./state { database }
 // Nothing reads the shop's books without passing the test of who is asking, except the rules.
 claim never uses private_rows.read_as except [access.books, state.State.rules]
 
-// The offset decides which day it is, so only the start and the daily job may set it.
+// The offset decides which day it is, so only the start and the hourly job may set it.
 claim never uses state.State.set_offset except [calendar.save_offset, calendar.follow_clock_changes]
 
 // A mail that the relay takes for only some of its recipients is never tried again.
