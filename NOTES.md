@@ -3,11 +3,16 @@
 ## Open questions
 The brief doesn't settle these. Each says what the app does today.
 
-- **Do repairs that are under way count as costs?** Yes, at their estimates. Otherwise one large job could be split into small ones that each start without the owner.
-- **What if the real cost comes out above the estimate?** It's recorded, since the money is already spent, and the desk lists it as an overrun. A mechanic who sees it coming revises the estimate, which stops the repair until it's cleared again.
-- **Should a repair that's stopped for a new estimate keep its place in the costs?** It does, at the estimate that it started with, and it can't be closed as needing no repair. That may count work that was never done. To give one up, the mechanic revises it to what was spent, and starts and finishes it.
+- **Should a real cost above the estimate need the owner, or be mailed to them?** Today it's recorded, since the money is already spent, and the desk lists it as an overrun. So on a $500 machine, an estimate of $50, or an approved one of $600, can be billed at $6,000. A mechanic who sees it coming revises the estimate, which stops the repair until it's cleared again.
+- **Should an approval lapse if the machine's other costs rise?** Today it lasts until that estimate changes, and isn't counted until it starts. On a $500 machine, the owner can approve $600, and the mechanic can do another $500 repair first with no approval, which makes $1,100. Counting approved estimates would send that second repair to the owner.
+- **Should a request that was sent back always return to the owner?** Today any new estimate clears the owner's answer, even one with the same amount and words. If it's within the value, it can then start.
+- **May the mechanic close a request that's waiting for the owner?** Today they may, if its repair never started. The worker is then told "Back in service", though nothing was fixed. It could be left to the owner instead.
+- **Should people choose their own names?** Today anyone can take any name, even a colleague's or "Owner", and their earlier reports and history then show it. Names could be left to the staff instead.
+- **Should there be a limit on a worker's reports?** Today there's none. Ten thousand long ones make the desk a 24 MB download, and a machine with 30,000 open can't be retired until some are closed.
+- **Should a mechanic be able to enable a worker whom the owner disabled?** Today they can.
+- **Do repairs that have started count as costs?** Yes, at the estimates that they started with. Otherwise one large job could be split into small ones that each start without the owner.
+- **Does that include one that's stopped for a new estimate?** Yes, and it can't be closed as needing no repair. That may count work that was never done. To give one up, the mechanic revises it to what was spent, and starts and finishes it.
 - **What about money spent on a repair that's closed by a retirement?** It has no bill, unless the owner records one by hand.
-- **Does an approval lapse if the machine's other costs rise afterward?** No. It lasts until that estimate changes. The owner is shown the machine's other open requests when deciding.
 - **Which machine is a worker's own?** Any that they have reported. Machines aren't assigned to people.
 - **Can a retired machine return?** No. The owner can add it again as a new machine.
 
@@ -22,12 +27,12 @@ The brief doesn't settle these. Each says what the app does today.
 1. A repair that takes the past year's costs above the machine's remaining value can't start without the owner's approval. That's judged on the day it starts.
 2. Each part of a job that's split into several requests is weighed with all the others that have started and aren't billed yet, even if they're stopped, and with the past year's bills. A real cost above its estimate isn't counted until it's billed.
 3. An approval covers only the estimate that the owner was shown. Any new estimate, even a lower one, begins with no approval.
-4. An estimate that the owner sent back can't start.
+4. An estimate that the owner sent back can't start, until it's approved or entered again.
 5. An estimate can't change while its repair is under way, or afterward.
 6. A repair is finished only after it has started, and always with a bill for the amount entered, dated that day. Once it has started, only a retirement ends it without one. A request that has ended never reopens, and none is ever deleted or reworded.
 7. Retiring a machine closes all its open requests together, and no other machine's. Nothing else closes a request as retired. A retired machine never has an open request, and stays retired.
 8. Nobody but the owner can change a price, an expected life or a saved bill, since those decide what needs approval.
-9. Nobody reports trouble in someone else's name.
+9. A report is saved under the account of whoever made it.
 10. A machine's history is only ever added to.
 11. Nobody who signs in can change which day it is. Only the server sets the offset from UTC, from TIME_ZONE, to between -12 and +14 hours.
 
@@ -40,6 +45,7 @@ The brief doesn't settle these. Each says what the app does today.
 - Each owner gets an email of their own when an estimate that needs them is entered, and at 7 each morning while any is waiting.
 - The owner can send back any estimate that hasn't started, even one that they had approved, and can approve one that they sent back.
 - A worker sees "Not known yet" until every open request for the machine has started, then "Coming back", and "Back in service" once none is open. A retired machine is "Not coming back". Under each are their latest report of it and any others of theirs that are still open.
+- A change to a machine's name, kind or model adds no line to its history.
 - Machines in service have different names, ignoring case. A retired machine's name can be used again.
 - A purchase or a bill can't be dated in the future, and a bill that's entered by hand can't be dated before the purchase. A bill is never removed, but can be corrected to $0, even if the purchase's date has since been moved past it.
 - In each lane of the desk, machines that can't be used come first, and then the oldest requests. An overrun is listed for 30 days.

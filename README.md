@@ -13,12 +13,12 @@ Open http://127.0.0.1:8080 and sign in with those, as the owner. Add your machin
 ## What's proved, and what's only tested
 
 NOTES.md has the rules. These are **proved for every change that the server can make**, and checked again as each is saved:
-- A repair can't start without the owner's approval if its estimate, the past year's bills and the other repairs that are under way or stopped come to more than the machine's value. One that the owner sent back can't start at all. The rule adds up the costs by a sum of its own.
+- A repair can't start without the owner's approval if its estimate, the past year's bills and the other repairs that are under way or stopped come to more than the machine's value. One that the owner sent back can't start while that answer stands, though the mechanic can clear it by entering the estimate again. The rule adds up the costs by a sum of its own.
 - A repair is counted at the estimate that it last started with, until it's billed or its machine is retired, and it can't end in any other way. Repairs that start together are weighed together.
 - Only the owner can approve, and an approval never stays on an estimate that has changed.
 - An estimate can't change while its repair is under way, or afterward. Revising one stops the repair.
 - A retired machine has no open requests, and stays retired. A request is retired only along with its own machine, and a retirement changes no other machine's requests.
-- A request is made in its reporter's own name, and goes through its stages in order. It's finished only with a bill that's dated that day, for the estimate's work.
+- A request is saved under its reporter's own account, and goes through its stages in order. It's finished only with a bill that's dated that day, for the estimate's work.
 - Only the owner changes a machine, its price, its expected life or a saved bill, or adds a bill other than by finishing a repair. Nobody removes a bill.
 - No line of history is changed or removed.
 - No change that's made for a user alters the saved offset from UTC. The compiler checks that only the server's start and its hourly job set it. That it's the offset of TIME_ZONE is only tested.
@@ -36,11 +36,13 @@ These are **proved of the functions that work them out**. That the screens are g
 - The day turns at midnight by the saved offset.
 - An estimate that the owner hasn't answered is with them exactly when the repairs come out higher than the value.
 
+It's also proved that each email has just one recipient, so that the relay can't accept it for one owner and lose it for another.
+
 These are **checked at run time, but not proved**: no repair is still counted at its estimate once it has ended, a repair has no bill before it's finished, a new offset is between -12 and +14 hours, and only staff set someone else's name.
 
 It's **only tested** that no other call gives a worker a price, a bill, an estimate, the owner's decision or the words of someone else's report. Those tests play a scene twice with one secret changed, and compare the replies from every route. A worker can tell that their report has been taken up, and that a machine of theirs has some other open request.
 
-Also only tested are that valid calls are accepted, that each action adds a line of history, the pages, the charts, the email, and what happens in races, crashes and lost replies. src/ledger.tests compares the server with a plain model, over generated years of repairs, bills, prices and retirements. The proofs trust Stet's store, its sign-in and the server's clock.
+Also only tested are that valid calls are accepted, the lines that are added to a history, the pages, the charts, the email, and what happens in races, crashes and lost replies. src/ledger.tests compares the server with a plain model, over generated years of repairs, bills, prices and retirements. The proofs trust Stet's store, its sign-in and the server's clock.
 
 ### Where the rule against splitting a job stops
 After any sequence of calls, a repair starts without approval only if it fits under the value together with all the past year's bills and all the other repairs that are under way or stopped. That follows from the first two rules above. It doesn't cover:
@@ -52,7 +54,7 @@ src/moves.tests tries every order of the mechanic's calls on three requests, at 
 ## Reading the code
 - share/worth.stet has the sums, which the server and the page both use.
 - src/records.stet, ledger.stet and state.stet are the saved data. src/rules.stet limits every change to it, and src/access.stet says who may see and do what.
-- src/recount.stet has the rules' own sums, moves.stet has a repair's three moves with the claims that the rules' proofs rest on, and privacy.stet proves what's hidden from workers.
+- src/recount.stet has the rules' own sums, moves.stet starts and finishes a repair, with the claims that the rules' proofs rest on, and privacy.stet proves what's hidden from workers.
 - src/reports.stet has the worker's calls, repairs.stet the mechanic's, and decisions.stet the owner's.
 - site/src/ has the screens. Their tests are beside the server's, in src/.
 
