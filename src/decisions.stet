@@ -23,7 +23,7 @@ export mutation approve(edit db: State, edit tx: Tx, seen: Seen<Case>) {
       and quote.work == estimate.work
   }
 
-  // It's the only one.
+  // No other request's estimate is approved with it.
   claim db.estimates.differs_only_at(old db.estimates, shown.version.id)
 
   decide(edit db, tx, seen, :approve, :approved)

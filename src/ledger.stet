@@ -30,6 +30,11 @@ pub fn Ledger.balance(self, today: Date) -> Balance {
 
 // What a request's estimate is weighed against, so that a repair is never counted twice.
 pub fn Ledger.balance_apart_from(self, id: Str, today: Date) -> Balance {
+  spec own = @under_way.get(id)?.units else 0
+  claim result.value == @purchase.value_on(today)
+  claim result.billed.units == recount.billed_cents(@bills, today)
+  claim result.under_way.units + own == recount.under_way_cents(@under_way)
+
   whole = @balance(today)
   Balance { ..whole, under_way: whole.under_way - (@under_way.get(id) else 0) }
 }

@@ -184,12 +184,11 @@ fn stages_are_in_order(before: State, after: State) -> Bool {
 
 // Once a repair has started, no path leads to an end without a bill, except retirement.
 table may_follow(from: Stage, to: Stage) -> Bool {
-  :reported  | :estimated or :withdrawn or :dismissed => true
-  :estimated | :under_way or :dismissed               => true
-  :under_way | :stopped or :finished                  => true
-  :stopped   | :under_way                             => true
-  :reported or :estimated or :under_way or :stopped | :retired => true
-  _          | _                                      => false
+  :reported  | :estimated or :withdrawn or :dismissed or :retired => true
+  :estimated | :under_way or :dismissed or :retired => true
+  :under_way | :stopped or :finished or :retired    => true
+  :stopped   | :under_way or :retired               => true
+  _          | _                                    => false
 }
 
 fn reports_are_own(before: State, after: State, user_id: Str, is_staff: Bool) -> Bool {
