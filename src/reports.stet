@@ -64,6 +64,14 @@ fn own_machine(db: State, id: Str) -> OwnMachine {
 
   machine = access.machine(db, id)
   open_stages = db.open_requests(id).map(((_, request)) => request.stage)
+
+  // The index gives just the stages that the rows have. Without these, the proof needs a long
+  // search.
+  prove every stage in open_stages { stage.is_open and has_request(db, id, stage) }
+  prove every stage: Stage {
+    if stage.is_open and has_request(db, id, stage) { open_stages.has(stage) }
+  }
+
   OwnMachine {
     tag: MachineTag(id, machine),
     outlook: outlook(machine.retired_at is not none, open_stages),
