@@ -1,6 +1,7 @@
 // The small firm that most scenes begin with, and short ways to make its calls.
 import calls { Edit, ExportCall, Seen }
-import server/scenarios { TestClient }
+import test_tabs { css }
+import server/scenarios { Checkpoint, TestClient, wait }
 import ../share/money { Amount }
 import ../share/worth { Balance, day }
 import ./account { signed_in }
@@ -71,6 +72,18 @@ pub fn Firm.repaired(self, estimate: Amount, cost: Amount) -> Text {
   @start(id)
   @finish(id, cost)
   id
+}
+
+// The total of the repairs, as a request's page shows it.
+pub fn Firm.total_on_page(self, id: Str) -> Text {
+  copy @owner.open_tab("/requests/{id}").texts(css(".bar-label strong"))[1]
+}
+
+// Waits for the mail to go out, and gives the lines of each one that this person was sent.
+pub fn mails_to(name: Str, since: Checkpoint) -> List<List<Text>> {
+  wait(1m)
+  since.outgoing_calls("MAIL {name}@example.com")
+    .map(sent => sent.body.lines().map(line => Text(line)))
 }
 
 // What Wes is told of the machine that he reported last.

@@ -1,9 +1,10 @@
 // Mower 1 is worth $500 when a scene begins, and loses $1 a day.
 import tasks
-import server/scenarios { wait }
+import test_tabs
+import server/scenarios { checkpoint, wait }
 import ../share/worth { Balance }
 import ./decisions
-import ./firm { Firm }
+import ./firm { Firm, mails_to }
 import ./main { play }
 import ./reports
 
@@ -76,6 +77,39 @@ test "a repair that takes the past year's bills above the value waits for the ow
     firm.finish(id, 190)
     expect firm.outlook() is :back
     expect firm.balance() == Balance { value: 500, billed: 490, under_way: 0 }
+  })
+}
+
+test "an approved estimate counts against another request, until it's sent back" with test_tabs {
+  play(() => {
+    firm = Firm()
+    first = firm.estimated(600)
+    firm.approve(first)
+    wait(1m)
+    (since, second) = (checkpoint(), firm.estimated(500))
+    expect firm.case(second).status is :with_owner and firm.total_on_page(second) == "$1,100"
+    expect mails_to("owner", since).map(lines => copy lines[1])
+      == ["An estimate of $500 takes its past year's repairs to $1,100."]
+    expect firm.start(second) fails e and e.message == needs_owner
+
+    firm.send_back(first)
+    expect firm.case(second).status is :within_value
+    firm.start(second)
+  })
+}
+
+test "a stopped repair counts once, at its approved estimate if that's higher" with test_tabs {
+  play(() => {
+    firm = Firm()
+    first = firm.estimated(100)
+    firm.start(first)
+    firm.estimate(first, 600)
+    second = firm.estimated(400)
+    expect firm.case(second).status is :within_value
+
+    firm.approve(first)
+    expect firm.case(second).status is :with_owner and firm.total_on_page(second) == "$1,000"
+    expect firm.total_on_page(first) == "$600"
   })
 }
 
