@@ -18,6 +18,26 @@ pub fn State.estimate(self, books: Reader, request_id: Str) -> Estimate? {
   opened(books, try @estimates.get(request_id))
 }
 
+pub fn State.approvals(self, books: Reader, machine_id: Str) -> Approvals {
+  find_approvals(@requests, @estimates, books, machine_id)
+}
+
+fn find_approvals(
+  requests: Requests,
+  estimates: Table<Text, Private<Estimate>>,
+  books: Reader,
+  machine_id: Str,
+) -> Approvals {
+  var approvals = Approvals()
+  for (id, request) in requests.all_with_key(it => it.open, machine_id).to_list() {
+    if request.stage is not :estimated | :stopped { continue }
+    estimate = opened(books, estimates.get(id) else continue)
+    if estimate.verdict is :approved { approvals[id] = estimate.amount }
+  }
+
+  approvals
+}
+
 pub fn State.events(self, books: Reader, machine_id: Str) -> List<Event> {
   @history.all().under(machine_id).map(row => opened(books, row.value()))
 }

@@ -14,6 +14,10 @@ pub data Ledger {
   under_way: Map<Text, Amount> = Map(),  // what each begun repair last started at, by request id
 }
 
+// A machine's approved estimates that are waiting to start or restart, by request id. They aren't
+// saved apart from the estimates, so one that's revised, sent back or closed can't be left behind.
+pub type Approvals = Map<Text, Amount>
+
 pub fn Bill.cost(self) -> Cost { Cost { amount: @amount, paid_on: @paid_on } }
 
 pub fn Ledger.balance(self, today: Date) -> Balance {

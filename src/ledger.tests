@@ -60,8 +60,14 @@ fn Model.billed(self) -> Int {
 
 fn Model.under_way(self) -> Int { @jobs.sum(job => job.begun_at else 0) }
 
+fn ModelJob.counts_as(self) -> Int {
+  if @progress is :approved { max(@estimate, @begun_at else 0) } else { @begun_at else 0 }
+}
+
+fn Model.unbilled(self) -> Int { @jobs.sum(job => job.counts_as()) }
+
 fn Model.status(self, slot: Slot) -> Status {
-  others = @under_way() - (@jobs[slot].begun_at else 0)
+  others = @unbilled() - @jobs[slot].counts_as()
   is_over = @billed() + others + @jobs[slot].estimate > @value()
   match @jobs[slot].progress {
     :unanswered => if is_over { :with_owner } else { :within_value }
@@ -182,9 +188,12 @@ fn Model.compare(self, firm: Firm) {
     under_way: amount(@under_way()),
   }
 
+  expect file.balance.costs() == amount(@billed() + @unbilled())
   expect file.bills.size == @bills.size and file.jobs.size == 3
   for slot in 0..3 {
-    expect file.jobs.first_where(job => job.id == @jobs[slot].id)?.case.status == @status(slot)
+    case = file.jobs.first_where(job => job.id == @jobs[slot].id)?.case else panic("it has gone")
+    expect case.status == @status(slot)
+    expect case.balance.costs() == amount(@billed() + @unbilled() - @jobs[slot].counts_as())
   }
 
   have_all_started = @jobs.all(job => job.progress is :started)
@@ -217,5 +226,16 @@ test "the server agrees with the model as bills age, are corrected, and a price 
     :estimate(1, 2), :start(1), :reprice(2), :add_bill(2, :nearly_a_year), :start(1),
     :correct_bill(1, 1, :no_time), :send_back(1), :start(1), :estimate(1, 2), :start(1),
     :start(2), :approve(2), :pass(:one_year), :start(2), :retire,
+  ])
+}
+
+test "the server agrees with the model as approvals are given, used, revised and ended"
+    with scenarios {
+  set_time_limit(2m)
+  play_beside_model([
+    :start(0), :estimate(1, 8), :approve(1), :estimate(2, 1), :start(2), :estimate(1, 8),
+    :approve(1), :dismiss(1), :estimate(0, 2), :send_back(0), :approve(0), :estimate(0, 8),
+    :send_back(0), :approve(0), :estimate(2, 3), :start(2), :approve(2), :start(0), :finish(0, 1),
+    :pass(:one_year),
   ])
 }

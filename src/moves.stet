@@ -10,7 +10,9 @@ pub fn State.start_repair(edit self, books: Reader, id: Text) {
   }
 
   claim every day: Date {
-    if (old self).repairs().is_cleared(id, day) { @repairs().is_affordable(id, day) }
+    if (old self).repairs().is_cleared(id, day) {
+      is_affordable((old self).repairs(), @repairs(), id, day)
+    }
   }
 
   cleared = @estimate(books, id) else panic("only an estimate is cleared to start")
@@ -61,6 +63,10 @@ pub spec fn Repairs.estimate(self, id: Text) -> Estimate? {
   (try @estimates.row(id)).read(private_rows.read_as(shop))
 }
 
+spec fn Repairs.approvals(self, machine_id: Text) -> Approvals {
+  find_approvals(@requests, @estimates, private_rows.read_as(shop), machine_id)
+}
+
 pub spec fn Repairs.bill(self, id: Text) -> Bill? {
   request = try @requests.row(id)
   (try @ledger(request.machine_id)).bills.get(id)
@@ -105,13 +111,15 @@ pub spec fn Repairs.is_cleared(self, id: Text, today: Date) -> Bool {
   request = @requests.row(id) else return false
   estimate = @estimate(id) else return false
   ledger = @ledger(request.machine_id) else return false
-  estimate.verdict is :approved or recount.has_room_for(ledger, id, estimate.amount, today)
+  estimate.verdict is :approved
+    or recount.has_room_for(ledger, @approvals(request.machine_id), id, estimate.amount, today)
 }
 
 // The repair is approved, or its machine is worth all its costs.
-spec fn Repairs.is_affordable(self, id: Text, today: Date) -> Bool {
+spec fn is_affordable(before: Repairs, after: Repairs, id: Text, today: Date) -> Bool {
   opaque
-  request = @requests.row(id) else return false
-  ledger = @ledger(request.machine_id) else return false
-  @estimate(id)?.verdict == :approved or recount.spare_cents(ledger, today) >= 0
+  request = after.requests.row(id) else return false
+  ledger = after.ledger(request.machine_id) else return false
+  after.estimate(id)?.verdict == :approved
+    or recount.spare_cents(ledger, before.approvals(request.machine_id), today) >= 0
 }

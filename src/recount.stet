@@ -2,7 +2,7 @@
 // `Ledger.balance`, which the mutations and the screens go by, so keep the two apart.
 import time { Date }
 import ../share/money { Amount }
-import ./ledger { Bill, Ledger }
+import ./ledger { Approvals, Bill, Ledger }
 
 pub fn billed_cents(bills: Map<Text, Bill>, today: Date) -> Int {
   bills.values().sum(bill => {
@@ -14,13 +14,25 @@ pub fn under_way_cents(estimates: Map<Text, Amount>) -> Int {
   estimates.values().sum(estimate => estimate.units)
 }
 
-// How much more the machine is worth than its costs.
-pub fn spare_cents(ledger: Ledger, today: Date) -> Int {
-  costs = billed_cents(ledger.bills, today) + under_way_cents(ledger.under_way)
-  ledger.purchase.value_on(today).units - costs
+// What the approvals add to the repairs that have begun, each of which is counted only once.
+pub fn approved_cents(approvals: Approvals, begun: Map<Text, Amount>) -> Int {
+  approvals.keys().sum(id => max(0, approvals[id].units - (begun.get(id)?.units else 0)))
 }
 
-// If this repair had started before, its new estimate takes the place of the one that's counted.
-pub fn has_room_for(ledger: Ledger, id: Str, estimate: Amount, today: Date) -> Bool {
-  estimate.units - (ledger.under_way.get(id)?.units else 0) <= spare_cents(ledger, today)
+// How much more the machine is worth than its costs.
+pub fn spare_cents(ledger: Ledger, approvals: Approvals, today: Date) -> Int {
+  unbilled = under_way_cents(ledger.under_way) + approved_cents(approvals, ledger.under_way)
+  ledger.purchase.value_on(today).units - billed_cents(ledger.bills, today) - unbilled
+}
+
+// For an estimate that isn't approved. If its repair had started before, it takes the place of the
+// one that's counted.
+pub fn has_room_for(
+  ledger: Ledger,
+  approvals: Approvals,
+  id: Str,
+  estimate: Amount,
+  today: Date,
+) -> Bool {
+  estimate.units - (ledger.under_way.get(id)?.units else 0) <= spare_cents(ledger, approvals, today)
 }

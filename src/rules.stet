@@ -129,10 +129,12 @@ fn starts_were_cleared(before: State, after: State, books: Reader, now: Moment) 
     if request.stage is not :under_way { return true }
     estimate = before.estimate(books, id) else return false
     ledger = before.ledger(books, request.machine_id)
+    approvals = before.approvals(books, request.machine_id)
     match estimate.verdict {
       :approved => true
       :sent_back(_) => false
-      :not_given => recount.has_room_for(ledger, id, estimate.amount, before.date_at(now))
+      :not_given =>
+        recount.has_room_for(ledger, approvals, id, estimate.amount, before.date_at(now))
     }
   })
 }
@@ -141,16 +143,18 @@ fn starts_were_cleared(before: State, after: State, books: Reader, now: Moment) 
 fn starts_fit_together(before: State, after: State, books: Reader, now: Moment) -> Bool {
   claim every id: Text {
     if is_move(before.repairs(), after.repairs(), id)
-        and after.repairs().is_affordable(id, before.date_at(now)) {
+        and is_affordable(before.repairs(), after.repairs(), id, before.date_at(now)) {
       result
     }
   }
 
   after.requests.all_changes(before.requests, (id, _, changed) => {
     request = changed else return true
-    request.stage is not :under_way
-      or after.estimate(books, id)?.verdict == :approved
-      or recount.spare_cents(after.ledger(books, request.machine_id), before.date_at(now)) >= 0
+    if request.stage is not :under_way { return true }
+    ledger = after.ledger(books, request.machine_id)
+    approvals = before.approvals(books, request.machine_id)
+    after.estimate(books, id)?.verdict == :approved
+      or recount.spare_cents(ledger, approvals, before.date_at(now)) >= 0
   })
 }
 

@@ -1,5 +1,6 @@
 // These tests break each rule in rules.stet on purpose. The mutations never do, so nothing else
 // would notice if a rule were weakened or removed.
+import ../share/money { Usd }
 import ../share/worth { day, Purchase }
 import ./records { Verdict }
 
@@ -157,6 +158,25 @@ test "a stopped repair is weighed at its new estimate when it restarts" {
   expect stopped.rule_against_start().contains("starts only with approval")
 }
 
+test "a start is weighed with each other approved repair, and with a stopped one only once" {
+  rule = "a repair that outweighs the value starts only with approval"
+  var db = shop_with_estimate(200)
+  db.requests.insert("other", request_by("ann", :estimated))
+  started_at = each(0, 100, 300)
+  if started_at > 0 {
+    db.set_estimate(Usd.units(100 * started_at), id: "other")
+    db.start("other")
+    db.set_stage("other", :stopped)
+  }
+
+  db.set_estimate(300, :approved, id: "other")
+  expect db.rule_against_start() == ""
+  db.set_estimate(300.01, :approved, id: "other")
+  expect db.rule_against_start() == rule
+  db.set_estimate(900, each(Verdict.not_given, Verdict.sent_back("No")), id: "other")
+  expect db.rule_against_start() == ""
+}
+
 test "repairs that start together are weighed together" {
   var two_jobs = shop_with_estimate(300)
   two_jobs.requests.insert("other", request_by("ann", :estimated))
@@ -167,6 +187,18 @@ test "repairs that start together are weighed together" {
   })
 
   expect broken == "repairs that start together are weighed together"
+
+  // Each of these has room beside an approved $200, but both don't.
+  var three_jobs = copy two_jobs
+  three_jobs.set_estimate(200, id: "other")
+  three_jobs.requests.insert("third", request_by("ann", :estimated))
+  three_jobs.set_estimate(200, :approved, id: "third")
+  broken_beside_approval = three_jobs.broken_rule(:mechanic, db => {
+    db.start("job")
+    db.start("other")
+  })
+
+  expect broken_beside_approval == broken
 
   two_jobs.start("other")
   expect two_jobs.rule_against_start().contains("starts only with approval")
