@@ -4,7 +4,6 @@
 The brief doesn't settle these. Each says what the app does today.
 
 - **Should a real cost above the estimate need the owner, or be mailed to them?** Today it's recorded, since the money is already spent, and the desk lists it as an overrun. So on a $500 machine, an estimate of $50, or an approved one of $600, can be billed at $6,000. A mechanic who sees it coming revises the estimate, which stops the repair until it's cleared again.
-- **Should an approval lapse if the machine's other costs rise?** Today it lasts until that estimate changes, and isn't counted until it starts. On a $500 machine, the owner can approve $600, and the mechanic can do another $500 repair first with no approval, which makes $1,100. Counting approved estimates would send that second repair to the owner.
 - **Should a request that was sent back always return to the owner?** Today any new estimate clears the owner's answer, even one with the same amount and words. If it's within the value, it can then start.
 - **May the mechanic close a request that's waiting for the owner?** Today they may, if its repair never started. The worker is then told "Back in service", though nothing was fixed. It could be left to the owner instead.
 - **Should people choose their own names?** Today anyone can take any name, even a colleague's or "Owner", and their earlier reports and history then show it. Names could be left to the staff instead.
@@ -25,8 +24,8 @@ The brief doesn't settle these. Each says what the app does today.
 
 ### Repairs
 1. A repair that takes the past year's costs above the machine's remaining value can't start without the owner's approval. That's judged on the day it starts.
-2. Each part of a job that's split into several requests is weighed with all the others that have started and aren't billed yet, even if they're stopped, and with the past year's bills. A real cost above its estimate isn't counted until it's billed.
-3. An approval covers only the estimate that the owner was shown. Any new estimate, even a lower one, begins with no approval.
+2. A repair starts without approval only if it fits within the value together with the past year's bills and every other started, stopped or approved repair. An approved estimate counts until it's revised, sent back or closed. A repair that has started counts at what it last started with, until it's billed. A stopped one counts once, at the greater of that and its approved estimate. A real cost above its estimate isn't counted until it's billed.
+3. An approval covers only the estimate that the owner was shown. Any new estimate, even a lower one, begins with no approval. An approval doesn't lapse when other costs rise.
 4. An estimate that the owner sent back can't start, until it's approved or entered again.
 5. An estimate can't change while its repair is under way, or afterward.
 6. A repair is finished only after it has started, and always with a bill for the amount entered, dated that day. Once it has started, only a retirement ends it without one. A request that has ended never reopens, and none is ever deleted or reworded.
@@ -42,6 +41,7 @@ The brief doesn't settle these. Each says what the app does today.
 - Costs that exactly equal the value don't need the owner.
 - Amounts are US dollars, up to $1,000,000. An expected life is 1 to 30 whole years.
 - An estimate is weighed afresh each time that it's shown, so it can move to the owner, or away from them, as days pass and other costs change.
+- The screens show approved money apart from what's under way. A stopped repair is shown as approved if its approved estimate is the greater, and otherwise as under way.
 - Each owner gets an email of their own when an estimate that needs them is entered, and at 7 each morning while any is waiting.
 - The owner can send back any estimate that hasn't started, even one that they had approved, and can approve one that they sent back.
 - A worker sees "Not known yet" until every open request for the machine has started, then "Coming back", and "Back in service" once none is open. A retired machine is "Not coming back". Under each are their latest report of it and any others of theirs that are still open.

@@ -18,7 +18,11 @@ pub fn State.estimate(self, books: Reader, request_id: Str) -> Estimate? {
   opened(books, try @estimates.get(request_id))
 }
 
-pub fn State.approvals(self, books: Reader, machine_id: Str) -> Approvals {
+pub fn State.tally(self, books: Reader, machine_id: Str, today: Date) -> Tally {
+  Tally(@ledger(books, machine_id), @approvals(books, machine_id), today)
+}
+
+fn State.approvals(self, books: Reader, machine_id: Str) -> Approvals {
   find_approvals(@requests, @estimates, books, machine_id)
 }
 

@@ -6,6 +6,7 @@ import ./firm { Firm, mower_details }
 import ./machines
 import ./main { play }
 import ./reports
+import ./repairs
 
 with scenarios
 
@@ -83,6 +84,34 @@ test "an approval lasts through a restart, and doesn't cover another request" {
   })
 }
 
+test "an approval doesn't lapse when other costs rise" {
+  play(() => {
+    firm = Firm()
+    (first, second) = (firm.estimated(600), firm.estimated(700))
+    firm.approve(first)
+    firm.approve(second)
+    firm.add_bill(900, "2027-01-01")
+    firm.start(second)
+    firm.start(first)
+  })
+}
+
+test "of an approval and another repair's start that race, just one is saved" {
+  play(() => {
+    firm = Firm()
+    (first, second) = (firm.estimated(600), firm.estimated(500))
+    (shown, seen) = (firm.shown(first), firm.seen(second))
+    simulate(only: [], () => {
+      replies = tasks.map_index(2, i => match i {
+        0 => firm.owner.post_call(Server.decisions.approve(shown))
+        else => firm.mechanic.post_call(Server.repairs.start(seen))
+      })
+
+      expect replies.count(reply => reply.status() == 200) == 1
+    })
+  })
+}
+
 // ## Retiring
 
 test "retiring a machine closes each of its open requests, and no others" {
@@ -91,8 +120,8 @@ test "retiring a machine closes each of its open requests, and no others" {
     done = firm.repaired(50, 60)
     elsewhere = firm.report(machine: firm.add_mower("Mower 2"))
     ids = [firm.report(), firm.estimated(900), firm.estimated(800), firm.estimated(100)]
-    firm.approve(ids[2])
     firm.start(ids[3])
+    firm.approve(ids[2])
     firm.retire()
 
     for id in ids { expect firm.case(id).status is :retired }

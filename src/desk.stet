@@ -34,7 +34,8 @@ export query overview(user: User, db: State, now: Now) -> Desk {
 }
 
 pub fn open_jobs(db: State, rank: Int, today: Date) -> List<Job> {
-  db.requests.all_by(it => it.open).keys().sorted().map(id => Job(db, rank, id, today))
+  in_shop = db.machines.all().keys().filter(id => db.requests.count_by(it => it.open, id) > 0)
+  in_shop.flat_map(id => jobs.open_for(db, rank, id, today)).sorted_by(job => job.id[..])
 }
 
 fn recent_overruns(db: State, books: Reader, machine_id: Str, today: Date) -> List<Overrun> {

@@ -29,9 +29,10 @@ test "each open request is in the lane for its next step, with stopped machines 
     }
 
     firm.send_back(firm.estimated(700, "Leaks"))
-    _ = (firm.estimated(20, "Dull"), firm.estimated(900, "Smokes"))
-    firm.approve(firm.estimated(800, "Knocks"))
+    other = Firm { ..firm, mower: firm.add_mower("Mower 2") }
+    _ = (other.estimated(20, "Dull"), firm.estimated(900, "Smokes"))
     firm.start(firm.estimated(60, "Flat"))
+    firm.approve(firm.estimated(800, "Knocks"))
 
     tab = firm.owner.open_tab("/desk")
     expect tab.is_visible("8 open requests, 1 machine out of action")
@@ -40,7 +41,7 @@ test "each open request is in the lane for its next step, with stopped machines 
     expect lane(tab, "Under way") == ["1", "Flat"]
     expect tab.texts(css(".lane .amount")) == ["$700", "$20", "$800", "$60"]
     expect tab.texts(css(".waiting .typed, .waiting strong"))
-      == ["$900", "Smokes", "$500", "$1,000"]
+      == ["$900", "Smokes", "$500", "$1,800"]
   })
 }
 

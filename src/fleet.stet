@@ -17,7 +17,7 @@ export query list(user: User, db: State, now: Now) -> List<Listing> {
   (books, today) = (access.books(user.role), db.date_at(now))
   db.machines.all().to_list().map(((id, machine)) => Listing {
     tag: MachineTag(id, machine),
-    balance: db.ledger(books, id).balance(today),
+    balance: db.tally(books, id, today).balance,
     is_in_shop: db.requests.count_by(it => it.open, id) > 0,
     is_retired: machine.retired_at is not none,
   })
@@ -46,8 +46,8 @@ export query file(user: User, db: State, now: Now, id: Text) -> MachineFile {
 pub fn MachineFile.new(db: State, rank: Int, id: Str, today: Date) -> MachineFile {
   books = access.books(rank)
   machine = access.machine(db, id)
-  ledger = db.ledger(books, id)
-  Ledger { purchase, bills, .. } = ledger
+  tally = db.tally(books, id, today)
+  Ledger { purchase, bills, .. } = tally.ledger
   listed =
     bills.keys().map(bill_id => ListedBill { id: bill_id, details: BillDetails(bills[bill_id]) })
   MachineFile {
@@ -55,7 +55,7 @@ pub fn MachineFile.new(db: State, rank: Int, id: Str, today: Date) -> MachineFil
     details: Details(machine, purchase),
     today,
     retired_at: machine.retired_at,
-    balance: ledger.balance(today),
+    balance: tally.balance,
     jobs: jobs.open_for(db, rank, id, today),
     bills: listed.sorted_by(bill => bill.details.paid_on).reversed(),
     history: history.of_machine(db, books, id),

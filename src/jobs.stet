@@ -9,6 +9,7 @@ import ./access
 import ./account
 import ./fleet { MachineFile }
 import ./history { Entry }
+import ./ledger { Tally }
 import ./machines { MachineTag }
 import ./records { Estimate, Request, Stage }
 import ./state { State }
@@ -38,11 +39,12 @@ pub data Job {
   actions: List<Action>,  // what the caller may do to it now
 }
 
-pub fn Job.new(db: State, rank: Int, id: Str, today: Date) -> Job {
+// `tally` is that of the request's machine.
+fn Job.new(db: State, rank: Int, id: Str, tally: Tally) -> Job {
   books = access.books(rank)
   request = access.request(db, books, id)
-  case = Case(db, books, id, today)
-  bill = db.ledger(books, request.machine_id).bills.get(id)
+  case = Case.against(tally, id, request, db.estimate(books, id))
+  bill = tally.ledger.bills.get(id)
   Job {
     id,
     machine: MachineTag(request.machine_id, access.machine(db, request.machine_id)),
@@ -60,8 +62,11 @@ pub fn Job.new(db: State, rank: Int, id: Str, today: Date) -> Job {
 
 pub fn Case.new(db: State, books: Reader, id: Str, today: Date) -> Case {
   request = access.request(db, books, id)
-  estimate = db.estimate(books, id)
-  balance = db.ledger(books, request.machine_id).balance_apart_from(id, today)
+  Case.against(db.tally(books, request.machine_id, today), id, request, db.estimate(books, id))
+}
+
+fn Case.against(tally: Tally, id: Str, request: Request, estimate: Estimate?) -> Case {
+  balance = tally.balance_apart_from(id)
   Case {
     version: Version(id, request, estimate),
     status: status_of(request.stage, estimate, balance),
@@ -90,7 +95,8 @@ fn status_of(stage: Stage, estimate: Estimate?, balance: Balance) -> Status {
 
 fn weigh(estimate: Estimate, balance: Balance) -> Status {
   // An estimate goes to the owner when repairs come out higher than the value, and only then.
-  spec is_higher = balance.billed + balance.under_way + estimate.amount > balance.value
+  spec is_higher =
+    balance.billed + balance.under_way + balance.approved + estimate.amount > balance.value
   claim (result is :with_owner) == (estimate.verdict is :not_given and is_higher)
   claim (result is :within_value) == (estimate.verdict is :not_given and not is_higher)
 
@@ -104,12 +110,14 @@ fn weigh(estimate: Estimate, balance: Balance) -> Status {
 pub data JobFile { job: Job, history: List<Entry>, machine: MachineFile }
 
 export query file(user: User, db: State, now: Now, id: Text) -> JobFile {
-  today = db.date_at(now)
-  job = Job(db, user.role, id, today)
-  machine = MachineFile(db, user.role, job.machine.id, today)
+  (books, today) = (access.books(user.role), db.date_at(now))
+  machine_id = access.request(db, books, id).machine_id
+  job = Job(db, user.role, id, db.tally(books, machine_id, today))
+  machine = MachineFile(db, user.role, machine_id, today)
   JobFile { job, history: machine.history.filter(entry => entry.request_id == id), machine }
 }
 
 pub fn open_for(db: State, rank: Int, machine_id: Str, today: Date) -> List<Job> {
-  db.open_requests(machine_id).map(((id, _)) => Job(db, rank, id, today))
+  tally = db.tally(access.books(rank), machine_id, today)
+  db.open_requests(machine_id).map(((id, _)) => Job(db, rank, id, tally))
 }

@@ -96,6 +96,34 @@ test "a stopped repair is drawn once, on its own screen and on the others'" {
   })
 }
 
+test "approved money is drawn on every screen, apart from what's under way" {
+  play(() => {
+    firm = Firm()
+    (stopped, other) = (firm.estimated(100), firm.estimated(250))
+    firm.start(stopped)
+    firm.start(firm.estimated(150))
+    firm.estimate(stopped, 600)
+    firm.approve(stopped)
+    tab = firm.mechanic.open_tab("/requests/{other}")
+    expect figures(tab)[1..]
+      == ["$500", "$1,000", "Billed $0", "Under way $150", "Approved $600", "This estimate $250"]
+    expect widths(tab) == ["50%", "0%", "15%", "25%"] and width(tab, ".segment.approved") == "60%"
+    expect tab.attribute(css(".unbilled"), "y2") == "33.33%"  // $1,000 of $1,500
+
+    tab.visit("/requests/{stopped}")
+    expect figures(tab)[1..]
+      == ["$500", "$750", "Billed $0", "Under way $150", "This estimate $600"]
+
+    tab.visit("/machines/{firm.mower}")
+    expect tab.texts(css(".stats div:nth-child(3) dd"))
+      == ["$750", "$150 of that is under way", "$600 of that is approved to start"]
+    expect tab.attribute(css(".unbilled"), "y2") == "50%"
+
+    tab.visit("/machines")
+    expect tab.texts(css("tbody td"))[3..] == ["$500", "$750", "150%"]
+  })
+}
+
 test "a machine that's already over its value says so before there's an estimate" {
   play(() => {
     firm = Firm()

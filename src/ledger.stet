@@ -1,5 +1,5 @@
-// All the money that an estimate is weighed against, for one machine. It's kept in a single row, so
-// that the approval rule can be proved about one plain value.
+// All the money that an estimate is weighed against, for one machine. That's its ledger, which is a
+// single row, and its approvals, so the approval rule can be proved about two plain values.
 import time { Date }
 import ../share/money { Amount, Usd }
 import ../share/worth { Balance, Cost, Purchase }
@@ -20,27 +20,43 @@ pub type Approvals = Map<Text, Amount>
 
 pub fn Bill.cost(self) -> Cost { Cost { amount: @amount, paid_on: @paid_on } }
 
-pub fn Ledger.balance(self, today: Date) -> Balance {
+pub fn Ledger.balance(self, approvals: Approvals, today: Date) -> Balance {
   claim result.value == @purchase.value_on(today)
   claim result.billed.units == recount.billed_cents(@bills, today)
-  claim result.under_way.units == recount.under_way_cents(@under_way)
+  claim result.unbilled().units
+    == recount.under_way_cents(@under_way) + recount.approved_cents(approvals, @under_way)
 
+  raised = approvals.keys().filter(id => approvals[id] > @started_at(id))
   Balance {
     value: @purchase.value_on(today),
     billed: billed(@bills, today),
-    under_way: total(@under_way),
+    under_way: total(@under_way) - raised.sum(id => @started_at(id)),
+    approved: raised.sum(id => Usd(approvals[id])),
   }
 }
 
-// What a request's estimate is weighed against, so that a repair is never counted twice.
-pub fn Ledger.balance_apart_from(self, id: Str, today: Date) -> Balance {
-  spec own = @under_way.get(id)?.units else 0
-  claim result.value == @purchase.value_on(today)
-  claim result.billed.units == recount.billed_cents(@bills, today)
-  claim result.under_way.units + own == recount.under_way_cents(@under_way)
+fn Ledger.started_at(self, id: Str) -> Usd { @under_way.get(id) else 0 }
 
-  whole = @balance(today)
-  Balance { ..whole, under_way: whole.under_way - (@under_way.get(id) else 0) }
+// A machine's costs on one day, which are added up once for all its requests.
+pub data Tally { ledger: Ledger, approvals: Approvals, balance: Balance }
+
+pub fn Tally.new(take ledger: Ledger, take approvals: Approvals, today: Date) -> Tally {
+  balance = ledger.balance(approvals, today)
+  Tally { ledger, approvals, balance }
+}
+
+// What a request's estimate is weighed against, so that a repair is never counted twice.
+pub fn Tally.balance_apart_from(self, id: Str) -> Balance {
+  spec own = max(@ledger.under_way.get(id)?.units else 0, @approvals.get(id)?.units else 0)
+  claim result.value == @balance.value and result.billed == @balance.billed
+  claim result.unbilled().units + own == @balance.unbilled().units
+
+  started = @ledger.started_at(id)
+  if @approvals.get(id) is some(approved) and approved > started {
+    return Balance { ..@balance, approved: @balance.approved - approved }
+  }
+
+  Balance { ..@balance, under_way: @balance.under_way - started }
 }
 
 fn billed(bills: Map<Text, Bill>, today: Date) -> Usd {
@@ -81,15 +97,16 @@ pub spec fn others_are_kept<T>(id: Str, before: Map<Text, T>, after: Map<Text, T
 // keep.
 pub fn splitting_gains_nothing(
   edit ledger: Ledger,
+  approvals: Approvals,
   id: Str,
   part: Amount,
   rest: Amount,
   today: Date,
 ) -> Bool {
-  require not ledger.under_way.has(id)
+  require not ledger.under_way.has(id) and not approvals.has(id)
   claim result
 
-  whole_needs_owner = ledger.balance(today).is_tipped_by(Usd(part) + rest)
+  whole_needs_owner = ledger.balance(approvals, today).is_tipped_by(Usd(part) + rest)
   ledger.start_repair(id, part)
-  ledger.balance(today).is_tipped_by(rest) == whole_needs_owner
+  ledger.balance(approvals, today).is_tipped_by(rest) == whole_needs_owner
 }

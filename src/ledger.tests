@@ -58,13 +58,16 @@ fn Model.billed(self) -> Int {
   @bills.filter(bill => bill.day > @today - 365).sum(bill => bill.dollars)
 }
 
-fn Model.under_way(self) -> Int { @jobs.sum(job => job.begun_at else 0) }
-
 fn ModelJob.counts_as(self) -> Int {
   if @progress is :approved { max(@estimate, @begun_at else 0) } else { @begun_at else 0 }
 }
 
 fn Model.unbilled(self) -> Int { @jobs.sum(job => job.counts_as()) }
+
+// The part of that which no repair has started with.
+fn Model.approved(self) -> Int {
+  @jobs.filter(job => job.counts_as() != job.begun_at).sum(job => job.counts_as())
+}
 
 fn Model.status(self, slot: Slot) -> Status {
   others = @unbilled() - @jobs[slot].counts_as()
@@ -185,10 +188,10 @@ fn Model.compare(self, firm: Firm) {
   expect file.balance == Balance {
     value: amount(@value()),
     billed: amount(@billed()),
-    under_way: amount(@under_way()),
+    under_way: amount(@unbilled() - @approved()),
+    approved: amount(@approved()),
   }
 
-  expect file.balance.costs() == amount(@billed() + @unbilled())
   expect file.bills.size == @bills.size and file.jobs.size == 3
   for slot in 0..3 {
     case = file.jobs.first_where(job => job.id == @jobs[slot].id)?.case else panic("it has gone")

@@ -12,7 +12,7 @@ import server/saved_state { Tx }
 import server/store { Index, InMemory, Table }
 import ../share/money { Amount }
 import ../share/roles { Role }
-import ./ledger { Approvals, Bill, Ledger, others_are_kept }
+import ./ledger { Approvals, Bill, Ledger, others_are_kept, Tally }
 import ./records { Estimate, Event, Machine, Request, Stage, UserName }
 import ./recount
 

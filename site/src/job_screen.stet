@@ -36,7 +36,7 @@ view JobScreen(id: Text) at "/requests/{id}" in Shell {
           <Bars balance={@balance} estimate={@estimate}/>
         </div>
       }
-      <LifeChart file={@file.machine} unbilled={@balance.under_way + @unbilled}/>
+      <LifeChart file={@file.machine} unbilled={@balance.unbilled() + @unbilled}/>
     </div>
     <div class="stack">
       <NextStep key={id} job={@job} machine={@file.machine} typed={edit @typed}/>

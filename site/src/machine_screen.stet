@@ -31,7 +31,7 @@ view MachineScreen(id: Text) at "/machines/{id}" in Shell {
   <Figures file={@file}/>
   <div class="two-columns">
     <div class="stack">
-      <LifeChart file={@file} unbilled={@file.balance.under_way}/>
+      <LifeChart file={@file} unbilled={@file.balance.unbilled()}/>
       <BillsCard file={@file} may_edit={@me.is_owner}/>
     </div>
     <div class="stack">
@@ -58,6 +58,9 @@ view Figures(file: MachineFile) {
       <dd>{dollars(file.balance.costs())}</dd>
       if file.balance.under_way > 0 {
         <dd>"{dollars(file.balance.under_way)} of that is under way"</dd>
+      }
+      if file.balance.approved > 0 {
+        <dd>"{dollars(file.balance.approved)} of that is approved to start"</dd>
       }
     </div>
     <div>

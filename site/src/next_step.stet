@@ -42,7 +42,7 @@ pub view NextStep(job: Job, machine: MachineFile, edit typed: Amount?) {
     <p class="muted">{guidance(job.case.status)}</p>
     if job.case.version.stage is :stopped {
       <p class="alert">
-        "This repair was stopped partway. Its earlier estimate still counts against other repairs. To give it up, revise it to what was spent, and then start and finish it."
+        "This repair was stopped partway. Its earlier estimate still counts against other repairs, unless a higher one is approved. To give it up, revise it to what was spent, and then start and finish it."
       </p>
     }
     if @is_estimating {

@@ -24,6 +24,7 @@ pub view Bars(balance: Balance, estimate: Usd?, is_small: Bool = false) {
     <div class="bar">
       <Segment series="billed" amount={balance.billed} scale={scale}/>
       <Segment series="under-way" amount={balance.under_way} scale={scale}/>
+      <Segment series="approved" amount={balance.approved} scale={scale}/>
       <Segment series="estimate" amount={amount} scale={scale}/>
       if total > balance.value {
         <span
@@ -36,6 +37,9 @@ pub view Bars(balance: Balance, estimate: Usd?, is_small: Bool = false) {
       <span class="key billed">"Billed {dollars(balance.billed)}"</span>
       if balance.under_way > 0 {
         <span class="key under-way">"Under way {dollars(balance.under_way)}"</span>
+      }
+      if balance.approved > 0 {
+        <span class="key approved">"Approved {dollars(balance.approved)}"</span>
       }
       if estimate is not none {
         <span class="key estimate">"This estimate {dollars(amount)}"</span>
