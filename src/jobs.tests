@@ -3,6 +3,8 @@ import test_tabs { BrowserTab, css }
 import server/scenarios { becomes_true, wait }
 import ./firm { Firm }
 import ./main { play, play_in }
+import ./reports
+import ./repairs
 
 with scenarios, test_tabs
 
@@ -187,6 +189,44 @@ test "the mechanic closes a request, with a reason" {
 }
 
 // ## The owner's decisions
+
+const back_in_service =
+  "This is the last open request for Mower 1, so workers will be told that it's back in service."
+
+test "only the owner closes a request that's with them or sent back, and is warned first" {
+  play(() => {
+    firm = Firm()
+    id = firm.worker.send(Server.reports.add(firm.mower, "It won't start", true))
+    firm.estimate(id, 900)
+    if each(false, true) { firm.send_back(id) }
+    expect firm.mechanic.send(Server.repairs.dismiss(firm.seen(id), "It's fine")) fails e
+      and e.kind is :forbidden
+    shop = firm.mechanic.open_tab("/requests/{id}")
+    expect shop.texts(css(".next-step button")) == ["Revise the estimate"]
+    phone = firm.worker.open_tab("/")
+    expect phone.is_visible("Not known yet")
+
+    office = firm.owner.open_tab("/requests/{id}")
+    office.click("Close with no repair")
+    expect office.texts(css("dialog .alert")) == [back_in_service]
+    office.type("Why?", "It was out of fuel")
+    office.click("Close the request")
+    expect becomes_true(15s, () => phone.is_visible("Back in service"))
+  })
+}
+
+test "closing warns the mechanic too, once no other request for that machine is open" {
+  play(() => {
+    firm = Firm()
+    _ = firm.report(machine: firm.add_mower("Mower 2"))
+    (id, other) = (firm.report(), firm.report("It smokes"))
+    tab = firm.mechanic.open_tab("/requests/{id}")
+    tab.click("Close with no repair")
+    expect tab.count(css("dialog")) == 1 and tab.count(css("dialog .alert")) == 0
+    firm.worker.send(Server.reports.withdraw(other))
+    expect becomes_true(15s, () => tab.texts(css("dialog .alert")) == [back_in_service])
+  })
+}
 
 test "Approve is stopped once if the estimate changes while the owner has it open" {
   play(() => {
