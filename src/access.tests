@@ -155,7 +155,7 @@ test "each person is offered just what the server lets them do, at each status" 
 
 table allowed(role: Role, status: Status) -> List<Action> {
   _         | :needs_estimate            => [:estimate, :dismiss]
-  :mechanic | :with_owner or :sent_back  => [:estimate, :dismiss]
+  :mechanic | :with_owner or :sent_back  => [:estimate]
   :mechanic | :within_value or :approved => [:estimate, :dismiss, :start]
   :owner    | :with_owner                => [:estimate, :dismiss, :approve, :send_back]
   :owner    | :sent_back                 => [:estimate, :dismiss, :approve]

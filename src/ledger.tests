@@ -32,7 +32,7 @@ type Move =
   | start(Slot)
   | finish(Slot, Fifties)
   | start_and_finish(Slot, Fifties)
-  | dismiss(Slot)
+  | dismiss(Slot, by_owner: Bool)
   | add_bill(Fifties, age: Span)
   | correct_bill(Slot, Fifties, age: Span)
   | reprice(DollarsADay)
@@ -116,10 +116,12 @@ fn Model.play(edit self, edit firm: Firm, move: Move) {
       @start(firm, slot)
       @finish(firm, slot, 50 * fifties)
     }
-    :dismiss(slot) => {
+    :dismiss(slot, by_owner) => {
       dismissal = Server.repairs.dismiss(firm.seen(@jobs[slot].id), "It's fine")
-      is_allowed = @jobs[slot].begun_at is none
-      expect (firm.mechanic.send(dismissal) fails _) != is_allowed
+      is_allowed =
+        @jobs[slot].begun_at is none and (by_owner or @status(slot) is not :with_owner | :sent_back)
+      closer = if by_owner { copy firm.owner } else { copy firm.mechanic }
+      expect (closer.send(dismissal) fails _) != is_allowed
       if is_allowed { @jobs[slot] = new_job(firm) }
     }
     :add_bill(fifties, age) => @add_bill(firm, 50 * fifties, @today - age.days)
@@ -237,8 +239,8 @@ test "the server agrees with the model as approvals are given, used, revised and
   set_time_limit(2m)
   play_beside_model([
     :start(0), :estimate(1, 8), :approve(1), :estimate(2, 1), :start(2), :estimate(1, 8),
-    :approve(1), :dismiss(1), :estimate(0, 2), :send_back(0), :approve(0), :estimate(0, 8),
+    :approve(1), :dismiss(1, false), :estimate(0, 2), :send_back(0), :approve(0), :estimate(0, 8),
     :send_back(0), :approve(0), :estimate(2, 3), :start(2), :approve(2), :start(0), :finish(0, 1),
-    :pass(:one_year),
+    :pass(:one_year), :dismiss(0, false), :dismiss(0, true),
   ])
 }

@@ -21,6 +21,12 @@ pub State is saved_state.Stored {
     )
     proved require kept_limit
 
+    kept_waiting = tx.keeps_rule(
+      "only the owner closes a request that needs their approval",
+      is_owner or dismissals_were_cleared(before, after, books, tx.now),
+    )
+    proved require kept_waiting
+
     kept_verdicts = tx.keeps_rule(
       "only the owner approves, and only the estimate as it stands",
       verdicts_fit_estimates(before, after, books, is_owner),
@@ -123,19 +129,30 @@ pub State is saved_state.Stored {
 // ## Approvals
 
 // This restates the brief, and on purpose doesn't use the mutations' statuses or sums.
+fn State.may_go_ahead(self, books: Reader, machine_id: Str, id: Str, today: Date) -> Bool {
+  estimate = @estimate(books, id) else return false
+  (ledger, approvals) = (@ledger(books, machine_id), @approvals(books, machine_id))
+  match estimate.verdict {
+    :approved => true
+    :sent_back(_) => false
+    :not_given => recount.has_room_for(ledger, approvals, id, estimate.amount, today)
+  }
+}
+
+fn dismissals_were_cleared(before: State, after: State, books: Reader, now: Moment) -> Bool {
+  after.requests.all_changes(before.requests, (id, was, changed) => {
+    request = changed else return true
+    request.stage is not :dismissed
+      or was?.stage == :reported
+      or before.may_go_ahead(books, request.machine_id, id, before.date_at(now))
+  })
+}
+
 fn starts_were_cleared(before: State, after: State, books: Reader, now: Moment) -> Bool {
   after.requests.all_changes(before.requests, (id, _, changed) => {
     request = changed else return true
-    if request.stage is not :under_way { return true }
-    estimate = before.estimate(books, id) else return false
-    ledger = before.ledger(books, request.machine_id)
-    approvals = before.approvals(books, request.machine_id)
-    match estimate.verdict {
-      :approved => true
-      :sent_back(_) => false
-      :not_given =>
-        recount.has_room_for(ledger, approvals, id, estimate.amount, before.date_at(now))
-    }
+    request.stage is not :under_way
+      or before.may_go_ahead(books, request.machine_id, id, before.date_at(now))
   })
 }
 

@@ -148,6 +148,23 @@ test "a repair that outweighs the value starts only with approval" {
   expect billed.rule_against_start() == rule
 }
 
+test "only the owner closes a request that needs their approval" {
+  role = each(Role.mechanic, Role.owner)
+  rule = if role is :owner {
+    ""
+  } else {
+    "only the owner closes a request that needs their approval"
+  }
+
+  for waiting in [shop_with_estimate(500.01), shop_with_estimate(1, :sent_back("No"))] {
+    expect waiting.broken_rule(role, db => db.set_stage("job", :dismissed)) == rule
+  }
+
+  for cleared in [shop_with(), shop_with_estimate(500), shop_with_estimate(900, :approved)] {
+    expect cleared.broken_rule(role, db => db.set_stage("job", :dismissed)) == ""
+  }
+}
+
 test "a stopped repair is weighed at its new estimate when it restarts" {
   var stopped = shop_with_estimate(300)
   stopped.start("job")
