@@ -5,7 +5,7 @@ The brief doesn't settle these. Each says what the app does today.
 
 - **Should a real cost above the estimate need the owner, or be mailed to them?** Today it's recorded, since the money is already spent, and the desk lists it as an overrun. So on a $500 machine, an estimate of $50, or an approved one of $600, can be billed at $6,000. A mechanic who sees it coming revises the estimate, which stops the repair until it's cleared again.
 - **Should a request that was sent back always return to the owner?** Today any new estimate clears the owner's answer, even one with the same amount and words. If it's within the value, it can then start.
-- **May the mechanic close a request that's waiting for the owner?** Today they may, if its repair never started. The worker is then told "Back in service", though nothing was fixed. It could be left to the owner instead.
+- **Should a mechanic be able to revise an estimate out of the owner's hands?** One that's with the owner only for its amount is weighed afresh when it's revised. So if the owner hasn't sent it back, the mechanic can revise $900 to $0 and then close the request. Its history shows both steps.
 - **Should people choose their own names?** Today anyone can take any name, even a colleague's or "Owner", and their earlier reports and history then show it. Names could be left to the staff instead.
 - **Should there be a limit on a worker's reports?** Today there's none. Ten thousand long ones make the desk a 24 MB download, and a machine with 30,000 open can't be retired until some are closed.
 - **Should a mechanic be able to enable a worker whom the owner disabled?** Today they can.
@@ -19,7 +19,7 @@ The brief doesn't settle these. Each says what the app does today.
 ### Who may see and do what
 - **A worker** reports trouble with any machine in service, and may withdraw their own report until the mechanic estimates or closes it. They see their own reports, and whether each of those machines is coming back. They never see a price, a value, an estimate, a bill, the owner's decision on an estimate, or anyone else's report.
 - **A mechanic** also sees every machine, request and figure. They enter estimates, start repairs, enter real costs, close requests that need no repair, and invite or disable workers.
-- **The owner** can do all of that. Only the owner approves an estimate or sends it back, adds, edits or retires a machine, records or corrects a bill by hand, and gives out roles.
+- **The owner** can do all of that. Only the owner approves an estimate or sends it back, closes a request that's with the owner or sent back, adds, edits or retires a machine, records or corrects a bill by hand, and gives out roles.
 - **Anyone else** sees only the sign-in form. People join by invitation.
 
 ### Repairs
@@ -45,6 +45,7 @@ The brief doesn't settle these. Each says what the app does today.
 - Each owner gets an email of their own when an estimate that needs them is entered, and at 7 each morning while any is waiting.
 - The owner can send back any estimate that hasn't started, even one that they had approved, and can approve one that they sent back.
 - A worker sees "Not known yet" until every open request for the machine has started, then "Coming back", and "Back in service" once none is open. A retired machine is "Not coming back". Under each are their latest report of it and any others of theirs that are still open.
+- The form that closes a machine's last open request with no repair warns that workers will be told it's back in service. It goes by the requests on the screen, which follows other people's changes.
 - A change to a machine's name, kind or model adds no line to its history.
 - Machines in service have different names, ignoring case. A retired machine's name can be used again.
 - A purchase or a bill can't be dated in the future, and a bill that's entered by hand can't be dated before the purchase. A bill is never removed, but can be corrected to $0, even if the purchase's date has since been moved past it.

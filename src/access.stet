@@ -69,6 +69,10 @@ pub fn refusal(rank: Int, action: Action, status: Status, stage: Stage) -> Str? 
     return "This repair has started, so finish it with what it cost."
   }
 
+  if action is :dismiss and status is :with_owner | :sent_back and not is_owner(rank) {
+    return "Only the owner can close a request that's with them, or that they sent back."
+  }
+
   status_refusal(action, status)
 }
 

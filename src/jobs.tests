@@ -154,7 +154,7 @@ test "the mechanic gets a Start button once the owner approves" {
     firm = Firm()
     id = firm.estimated(600)
     tab = firm.mechanic.open_tab("/requests/{id}")
-    expect tab.texts(css(".next-step button")) == ["Revise the estimate", "Close with no repair"]
+    expect tab.texts(css(".next-step button")) == ["Revise the estimate"]
     firm.approve(id)
     expect becomes_true(15s, () => tab.is_visible("Start the repair"))
     tab.set_network(:lost_reply(1))

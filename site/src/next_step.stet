@@ -80,10 +80,16 @@ pub view NextStep(job: Job, machine: MachineFile, edit typed: Amount?) {
       title="Close with no repair"
       example="A duplicate, or it was out of fuel"
       accept="Close the request"
+      warning={closing_warning(job, machine)}
       on.give={await Server.repairs.dismiss(@decision.seen, value)}
       on.close={@is_dismissing = false}
     />
   }
+}
+
+fn closing_warning(job: Job, machine: MachineFile) -> Text? {
+  if machine.jobs.any(other => other.id != job.id) { return none }
+  "This is the last open request for {machine.tag.name}, so workers will be told that it's back in service."
 }
 
 view QuoteSummary(quote: Quote, real_cost: Usd?) {

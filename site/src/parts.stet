@@ -78,7 +78,7 @@ pub view JobList(title: Str, listed: [Job]) {
 }
 
 // Asks why, and closes once `on.give` has saved the answer.
-pub view ReasonDialog(title: Str, example: Str, accept: Str, on.give: Reason, on.close) {
+pub view ReasonDialog(title: Str, example: Str, accept: Str, warning: Text? = none, on.give: Reason, on.close) {
   fn give(reason: Reason) { await on.give(reason) }
 
   <dialog.Dialog aria-label={title} on.close={on.close()}>
@@ -89,6 +89,7 @@ pub view ReasonDialog(title: Str, example: Str, accept: Str, on.give: Reason, on
       }
     >
       <h2>{title}</h2>
+      if warning is some(words) { <p class="alert warning typed" role="alert">{words}</p> }
       <Field label="Why?" name="reason" placeholder={example} required autocomplete="off"/>
       <footer>
         <button type="button" on.click={on.close()}>"Cancel"</button>
