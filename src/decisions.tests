@@ -1,8 +1,8 @@
 // Mower 1 is worth $500 when a scene begins, and loses $1 a day.
 import calls { Edit }
 import tasks
-import server/scenarios
-import ./firm { Firm, mower_details }
+import server/scenarios { checkpoint }
+import ./firm { Firm, mails_to, mower_details }
 import ./machines
 import ./main { play }
 import ./reports
@@ -59,6 +59,41 @@ test "the owner can change their mind, but not from a screen that's behind" {
     firm.approve(id)
     firm.send_back(id)
     expect firm.case(id).status is :sent_back
+  })
+}
+
+test "once an estimate is sent back, each later one is with the owner, until they approve one" {
+  play(() => {
+    firm = Firm()
+    id = firm.estimated(300)
+    firm.send_back(id)
+    since = checkpoint()
+    firm.estimate(id, 300)
+    expect firm.case(id).status is :with_owner
+    expect mails_to("owner", since) == [
+      [
+        "Mower 1 is worth $500.",
+        "An estimate of $300 takes its past year's repairs to $300.",
+        "An earlier estimate was sent back, so this one needs your approval, whatever its amount.",
+        "https://app.example/requests/{id}",
+      ],
+    ]
+
+    expect firm.start(id) fails e
+      and e.message == "An earlier estimate was sent back, so this one needs the owner's approval."
+
+    firm.estimate(id, 0)
+    scenarios.kill()
+    scenarios.start([])
+    expect firm.start(id) fails e and e.kind is :forbidden
+    expect firm.mechanic.send(Server.repairs.dismiss(firm.seen(id), "It's fine")) fails e
+      and e.kind is :forbidden
+
+    firm.estimate(id, 50)
+    firm.approve(id)
+    firm.estimate(id, 60)
+    expect firm.case(id).status is :within_value
+    firm.start(id)
   })
 }
 
