@@ -103,6 +103,7 @@ fn weigh(estimate: Estimate, balance: Balance) -> Status {
   match estimate.verdict {
     :approved => :approved
     :sent_back(_) => :sent_back
+    :resubmitted => :with_owner
     :not_given => if balance.is_tipped_by(estimate.amount) { :with_owner } else { :within_value }
   }
 }

@@ -45,8 +45,14 @@ type Moves = List<Move> where it.size <= 30
 
 type Progress = unanswered | approved | sent_back | started
 
-// `begun_at` is the estimate that it last started with.
-data ModelJob { id: Text, estimate: Int, progress: Progress = :unanswered, begun_at: Int? = none }
+data ModelJob {
+  id: Text,
+  estimate: Int,
+  progress: Progress = :unanswered,
+  begun_at: Int? = none,          // the estimate that it last started with
+  last_answer: Progress? = none,  // the owner's, to any of its estimates
+}
+
 data ModelBill { id: Text, dollars: Int, day: Int }
 
 // The mower always has three open requests, since one that ends is replaced.
@@ -57,6 +63,8 @@ fn Model.value(self) -> Int { @daily_loss * max(500 - @today, 0) }
 fn Model.billed(self) -> Int {
   @bills.filter(bill => bill.day > @today - 365).sum(bill => bill.dollars)
 }
+
+fn ModelJob.answer(edit self, given: Progress) { (@progress, @last_answer) = (given, given) }
 
 fn ModelJob.counts_as(self) -> Int {
   if @progress is :approved { max(@estimate, @begun_at else 0) } else { @begun_at else 0 }
@@ -73,6 +81,7 @@ fn Model.status(self, slot: Slot) -> Status {
   others = @unbilled() - @jobs[slot].counts_as()
   is_over = @billed() + others + @jobs[slot].estimate > @value()
   match @jobs[slot].progress {
+    :unanswered if @jobs[slot].last_answer == :sent_back => :with_owner
     :unanswered => if is_over { :with_owner } else { :within_value }
     :approved => :approved
     :sent_back => :sent_back
@@ -103,12 +112,12 @@ fn Model.play(edit self, edit firm: Firm, move: Move) {
     :approve(slot) => {
       is_allowed = @status(slot) is :with_owner | :sent_back
       expect (firm.approve(@jobs[slot].id) fails _) != is_allowed
-      if is_allowed { @jobs[slot].progress = :approved }
+      if is_allowed { @jobs[slot].answer(:approved) }
     }
     :send_back(slot) => {
       is_allowed = @jobs[slot].progress is :unanswered | :approved
       expect (firm.send_back(@jobs[slot].id) fails _) != is_allowed
-      if is_allowed { @jobs[slot].progress = :sent_back }
+      if is_allowed { @jobs[slot].answer(:sent_back) }
     }
     :start(slot) => @start(firm, slot)
     :finish(slot, fifties) => @finish(firm, slot, 50 * fifties)
@@ -242,5 +251,15 @@ test "the server agrees with the model as approvals are given, used, revised and
     :approve(1), :dismiss(1, false), :estimate(0, 2), :send_back(0), :approve(0), :estimate(0, 8),
     :send_back(0), :approve(0), :estimate(2, 3), :start(2), :approve(2), :start(0), :finish(0, 1),
     :pass(:one_year), :dismiss(0, false), :dismiss(0, true),
+  ])
+}
+
+test "the server agrees with the model on what follows a send-back" with scenarios {
+  set_time_limit(2m)
+  play_beside_model([
+    :send_back(0), :estimate(0, 5), :start(0), :estimate(0, 0), :dismiss(0, false), :send_back(0),
+    :estimate(0, 1), :approve(0), :estimate(0, 2), :start(0),
+    :estimate(0, 1), :send_back(0), :estimate(0, 1), :pass(:one_day), :start(0), :dismiss(0, true),
+    :send_back(1), :approve(1), :estimate(1, 1), :send_back(1), :estimate(1, 1), :dismiss(1, true),
   ])
 }

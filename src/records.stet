@@ -50,8 +50,9 @@ pub type Work = Text
 pub type Reason = Text
   where not it.is_blank() and it.char_count() <= 200, "Give a reason of up to 200 characters."
 
-// What the owner has said of an estimate.
-pub type Verdict = not_given | approved | sent_back(reason: Reason)
+// What the owner has said of an estimate. One that's `resubmitted` has no answer yet, but follows
+// one that was sent back, with no approval in between.
+pub type Verdict = not_given | approved | sent_back(reason: Reason) | resubmitted
 
 // A request's latest estimate. `revision` counts them, so that one is never taken for another.
 pub data Estimate { revision: Int, amount: Amount, work: Work, verdict: Verdict = :not_given }

@@ -33,6 +33,12 @@ pub State is saved_state.Stored {
     )
     proved require kept_verdicts
 
+    kept_send_backs = tx.keeps_rule(
+      "a send-back holds from when it's given until an approval",
+      send_backs_hold(before, after, books),
+    )
+    proved require kept_send_backs
+
     kept_estimates = tx.keeps_rule(
       "only staff change an estimate, and never under a started repair",
       estimates_come_first(before, after, is_staff),
@@ -134,7 +140,7 @@ fn State.may_go_ahead(self, books: Reader, machine_id: Str, id: Str, today: Date
   (ledger, approvals) = (@ledger(books, machine_id), @approvals(books, machine_id))
   match estimate.verdict {
     :approved => true
-    :sent_back(_) => false
+    :sent_back(_) | :resubmitted => false
     :not_given => recount.has_room_for(ledger, approvals, id, estimate.amount, today)
   }
 }
@@ -178,9 +184,21 @@ fn starts_fit_together(before: State, after: State, books: Reader, now: Moment) 
 fn verdicts_fit_estimates(before: State, after: State, books: Reader, is_owner: Bool) -> Bool {
   after.estimates.all_changes(before.estimates, (id, _, _) => {
     estimate = after.estimate(books, id) else return true
-    if estimate.verdict is :not_given { return true }
+    if estimate.verdict is :not_given | :resubmitted { return true }
     shown = before.estimate(books, id) else return false
     is_owner and estimate == Estimate { ..shown, verdict: estimate.verdict }
+  })
+}
+
+// With the rules above, such a request can't start, or be closed by a mechanic, in the meantime.
+fn send_backs_hold(before: State, after: State, books: Reader) -> Bool {
+  after.estimates.all_changes(before.estimates, (id, _, _) => {
+    was_held = before.estimate(books, id)?.verdict is some(:sent_back(_) | :resubmitted)
+    match after.estimate(books, id)?.verdict else :not_given {
+      :not_given => not was_held
+      :resubmitted => was_held
+      :approved | :sent_back(_) => true
+    }
   })
 }
 

@@ -111,6 +111,21 @@ test "only the owner approves, and only the estimate as it stands" {
   expect approved.broken_rule(:mechanic, db => db.set_estimate(700)) == ""
 }
 
+test "a send-back holds from when it's given until an approval" {
+  rule = "a send-back holds from when it's given until an approval"
+  held = shop_with_estimate(300, each(Verdict.sent_back("No"), Verdict.resubmitted))
+  expect held.broken_rule(each(Role.mechanic, Role.owner), db => db.set_estimate(20)) == rule
+  expect held.broken_rule(:owner, db => db.estimates.remove("job")) == rule
+  expect held.broken_rule(:mechanic, db => db.set_estimate(20, :resubmitted)) == ""
+  expect held.broken_rule(:owner, db => db.set_estimate(300, :approved)) == ""
+  expect held.broken_rule(:mechanic, db => db.set_estimate(300, :approved)).contains("approves")
+  expect held.broken_rule(:mechanic, db => db.set_stage("job", :dismissed)).contains("closes")
+  expect held.rule_against_start().contains("starts only with approval")
+
+  free = shop_with_estimate(300, each(Verdict.not_given, Verdict.approved))
+  expect free.broken_rule(:mechanic, db => db.set_estimate(20, :resubmitted)) == rule
+}
+
 fn books() -> Reader { private_rows.read_as(shop) }
 
 fn State.edit_ledger(edit self, machine_id: Str = "mower", make_edit: fn(edit Ledger)) {
