@@ -4,7 +4,6 @@
 The brief doesn't settle these. Each says what the app does today.
 
 - **Should a real cost above the estimate need the owner, or be mailed to them?** Today it's recorded, since the money is already spent, and the desk lists it as an overrun. So on a $500 machine, an estimate of $50, or an approved one of $600, can be billed at $6,000. A mechanic who sees it coming revises the estimate, which stops the repair until it's cleared again.
-- **Should a request that was sent back always return to the owner?** Today any new estimate clears the owner's answer, even one with the same amount and words. If it's within the value, it can then start.
 - **Should a mechanic be able to revise an estimate out of the owner's hands?** One that's with the owner only for its amount is weighed afresh when it's revised. So if the owner hasn't sent it back, the mechanic can revise $900 to $0 and then close the request. Its history shows both steps.
 - **Should people choose their own names?** Today anyone can take any name, even a colleague's or "Owner", and their earlier reports and history then show it. Names could be left to the staff instead.
 - **Should there be a limit on a worker's reports?** Today there's none. Ten thousand long ones make the desk a 24 MB download, and a machine with 30,000 open can't be retired until some are closed.
@@ -26,7 +25,7 @@ The brief doesn't settle these. Each says what the app does today.
 1. A repair that takes the past year's costs above the machine's remaining value can't start without the owner's approval. That's judged on the day it starts.
 2. A repair starts without approval only if it fits within the value together with the past year's bills and every other started, stopped or approved repair. An approved estimate counts until it's revised, sent back or closed. A repair that has started counts at what it last started with, until it's billed. A stopped one counts once, at the greater of that and its approved estimate. A real cost above its estimate isn't counted until it's billed.
 3. An approval covers only the estimate that the owner was shown. Any new estimate, even a lower one, begins with no approval. An approval doesn't lapse when other costs rise.
-4. An estimate that the owner sent back can't start, until it's approved or entered again.
+4. After a send-back, that request can't start, or be closed by a mechanic, until an owner approves an estimate for it. Until then every later estimate on it is with the owner, whatever its amount. After that approval, a revision is weighed as usual.
 5. An estimate can't change while its repair is under way, or afterward.
 6. A repair is finished only after it has started, and always with a bill for the amount entered, dated that day. Once it has started, only a retirement ends it without one. A request that has ended never reopens, and none is ever deleted or reworded.
 7. Retiring a machine closes all its open requests together, and no other machine's. Nothing else closes a request as retired. A retired machine never has an open request, and stays retired.

@@ -3,8 +3,9 @@ import calls
 import server/private_rows { Reader }
 import ../share/roles { Role }
 import ../share/status { Action, Status }
+import ./jobs { Case }
 import ./ledger { Bill }
-import ./records { Machine, Request, Stage }
+import ./records { Machine, Request }
 import ./state { State }
 
 pub fn is_staff(rank: Int) -> Bool { rank >= Role.mechanic.rank() }
@@ -60,24 +61,28 @@ pub fn bill(db: State, books: Reader, machine_id: Str, id: Str) -> Bill {
 
 // Returns why one of the staff may not do this to a request, or none if they may. A page is sent
 // these answers too, so it offers just what the server would allow.
-pub fn refusal(rank: Int, action: Action, status: Status, stage: Stage) -> Str? {
+pub fn refusal(rank: Int, action: Action, case: Case) -> Str? {
   if action is :approve | :send_back and not is_owner(rank) {
     return "Only the owner can decide on an estimate."
   }
 
-  if action is :dismiss and stage.is_begun {
+  if action is :dismiss and case.version.stage.is_begun {
     return "This repair has started, so finish it with what it cost."
   }
 
-  if action is :dismiss and status is :with_owner | :sent_back and not is_owner(rank) {
+  if action is :dismiss and case.status is :with_owner | :sent_back and not is_owner(rank) {
     return "Only the owner can close a request that's with them, or that they sent back."
   }
 
-  status_refusal(action, status)
+  if action is :start and case.status is :with_owner and case.quote?.is_resubmitted == true {
+    return "An earlier estimate was sent back, so this one needs the owner's approval."
+  }
+
+  status_refusal(action, case.status)
 }
 
-pub fn permit(rank: Int, action: Action, status: Status, stage: Stage) {
-  if refusal(rank, action, status, stage) is some(reason) { fail calls.forbidden(reason) }
+pub fn permit(rank: Int, action: Action, case: Case) {
+  if refusal(rank, action, case) is some(reason) { fail calls.forbidden(reason) }
 }
 
 const needs_approval = "This would take the past year's repairs above the machine's value, so it needs the owner's approval."

@@ -66,6 +66,7 @@ type Secret =
   | corrected_bill
   | approval
   | sending_back
+  | resubmission
   | words_of_another
 
 test "a worker can't tell a price, a bill, the owner's decision or another's words" with scenarios {
@@ -117,6 +118,12 @@ fn keep_from_worker(edit worlds: two_worlds.Worlds, firm: Firm, secret: Secret) 
     :approval | :sending_back => {
       decision = call_for(if secret is :approval { :approve } else { :send_back }, firm.case(id))
       worlds.secretly(owner, outsiders, () => owner.post_call(decision))
+    }
+    :resubmission => {
+      decision = call_for(:send_back, firm.case(id))
+      reply = worlds.secretly(owner, outsiders, () => owner.post_call(decision))
+      firm.estimate(id, 20)
+      reply
     }
     :words_of_another => {
       bo = joined("bo")

@@ -42,7 +42,7 @@ export mutation send_back(edit db: State, edit tx: Tx, seen: Seen<Case>, reason:
 fn decide(edit db: State, tx: Tx, seen: Seen<Case>, action: Action, verdict: Verdict) {
   (books, id) = (access.books(tx.role), seen.value.version.id)
   case = Case(db, books, id, db.date_at(tx.now))
-  access.permit(tx.role, action, case.status, case.version.stage)
+  access.permit(tx.role, action, case)
   seen.check_unchanged(
     case,
     message: "The figures have changed since you saw them. Please look again.",

@@ -21,7 +21,7 @@ pub fn Version.new(id: Str, request: Request, estimate: Estimate?) -> Version {
   Version { id, stage: request.stage, revision: estimate?.revision else 0 }
 }
 
-pub data Quote { amount: Usd, work: Text, sent_back_for: Text? }
+pub data Quote { amount: Usd, work: Text, sent_back_for: Text?, is_resubmitted: Bool }
 
 // All that the owner's decision rests on. It's refused if any of this differs from what they saw.
 // `balance` leaves out this request's own estimate.
@@ -54,9 +54,7 @@ fn Job.new(db: State, rank: Int, id: Str, tally: Tally) -> Job {
     reported_at: request.reported_at,
     case,
     real_cost: bill.map(saved => Usd(saved.amount)),
-    actions: Action.all.filter(
-      action => access.refusal(rank, action, case.status, request.stage) is none
-    ),
+    actions: Action.all.filter(action => access.refusal(rank, action, case) is none),
   }
 }
 
@@ -77,7 +75,12 @@ fn Case.against(tally: Tally, id: Str, request: Request, estimate: Estimate?) ->
 
 fn Quote.new(estimate: Estimate) -> Quote {
   sent_back_for: Text? = if estimate.verdict is :sent_back(reason) { reason } else { none }
-  Quote { amount: estimate.amount, work: estimate.work, sent_back_for }
+  Quote {
+    amount: estimate.amount,
+    work: estimate.work,
+    sent_back_for,
+    is_resubmitted: estimate.verdict is :resubmitted,
+  }
 }
 
 fn status_of(stage: Stage, estimate: Estimate?, balance: Balance) -> Status {
@@ -94,10 +97,12 @@ fn status_of(stage: Stage, estimate: Estimate?, balance: Balance) -> Status {
 }
 
 fn weigh(estimate: Estimate, balance: Balance) -> Status {
-  // An estimate goes to the owner when repairs come out higher than the value, and only then.
+  // An estimate goes to the owner when repairs come out higher than the value, or it follows one
+  // that they sent back, and only then.
   spec is_higher =
     balance.billed + balance.under_way + balance.approved + estimate.amount > balance.value
-  claim (result is :with_owner) == (estimate.verdict is :not_given and is_higher)
+  claim (result is :with_owner)
+    == (estimate.verdict is :resubmitted or (estimate.verdict is :not_given and is_higher))
   claim (result is :within_value) == (estimate.verdict is :not_given and not is_higher)
 
   match estimate.verdict {

@@ -268,6 +268,28 @@ test "the owner sends an estimate back, and the mechanic reads why" {
   })
 }
 
+test "an estimate that follows a send-back is on the owner's desk, and its page says why" {
+  play(() => {
+    firm = Firm()
+    (id, other) = (firm.estimated(300), firm.estimated(600, "It smokes"))
+    firm.send_back(id)
+    firm.estimate(id, 300)
+    tab = firm.owner.open_tab("/desk")
+    expect tab.texts(css(".waiting .typed, .waiting .job-card > small"))
+      == ["It stalls", "An earlier estimate was sent back.", "It smokes"]
+    tab.visit("/requests/{other}")
+    expect tab.count(css(".next-step .alert")) == 0
+
+    tab.visit("/requests/{id}")
+    expect tab.texts(css(".trouble .badge, .next-step .alert")) == [
+      "With the owner",
+      "An earlier estimate was sent back, so this one needs the owner, whatever its amount.",
+    ]
+    tab.click("Fix it: approve $300")
+    expect tab.texts(css(".trouble .badge, .next-step .alert")) == ["Approved"]
+  })
+}
+
 test "the owner is told what retiring will close, and the worker sees the result" {
   play(() => {
     firm = Firm()

@@ -65,12 +65,16 @@ fn waiting_jobs(rank: Int) -> List<Job> {
 }
 
 fn describe(job: Job) -> Text {
-  estimate = job.case.quote?.amount else panic("only an estimate waits for the owner")
+  quote = job.case.quote else panic("only an estimate waits for the owner")
   balance = job.case.balance
   link: Href = "{mail_settings.site_url()}/requests/{job.id}"
-  """
+  var text: Text = """
     {job.machine.name} is worth {dollars(balance.value)}.
-    An estimate of {dollars(estimate)} takes its past year's repairs to {dollars(balance.costs() + estimate)}.
-    {link}
+    An estimate of {dollars(quote.amount)} takes its past year's repairs to {dollars(balance.costs() + quote.amount)}.
     """
+  if quote.is_resubmitted {
+    text += "\nAn earlier estimate was sent back, so this one needs your approval, whatever its amount."
+  }
+
+  "{text}\n{link}"
 }

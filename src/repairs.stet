@@ -7,7 +7,7 @@ import ./access
 import ./history
 import ./jobs { Case, Version }
 import ./owner_mail
-import ./records { Estimate, Reason, Request, Stage, Work }
+import ./records { Estimate, Reason, Request, Stage, Verdict, Work }
 import ./state { in_books, State }
 
 // Returns the request's id if the caller may do this to it, and it's still as they saw it.
@@ -22,14 +22,13 @@ fn permitted(db: State, tx: Tx, seen: Seen<Version>, action: Action) -> Text {
   claim if succeeds and action is :start { db.repairs().is_cleared(result, db.date_at(tx.now)) }
 
   case = Case(db, access.books(tx.role), seen.value.id, db.date_at(tx.now))
-  access.permit(tx.role, action, case.status, case.version.stage)
+  access.permit(tx.role, action, case)
   seen.check_unchanged(case.version)
   seen.value.id
 }
 
-// Replaces any earlier estimate, along with what the owner said of it. If the repair had started,
-// it stops until the new estimate has been cleared in its turn, and is counted at the old one
-// meanwhile.
+// Replaces any earlier estimate, along with its approval. If the repair had started, it stops until
+// the new estimate has been cleared in its turn, and is counted at the old one meanwhile.
 export mutation estimate(
   edit db: State,
   edit tx: Tx,
@@ -49,12 +48,25 @@ export mutation estimate(
   (books, id) = (access.books(tx.role), permitted(db, tx, seen, :estimate))
   request = access.request(db, books, id)
   stage: Stage = if request.stage.is_begun { :stopped } else { :estimated }
+  verdict = verdict_after(db.estimate(books, id)?.verdict else :not_given)
   db.requests.put(id, Request { ..request, stage })
-  db.estimates.put(id, in_books(Estimate { revision: seen.value.revision + 1, amount, work }))
+  db.estimates.put(id, in_books(Estimate {
+    revision: seen.value.revision + 1,
+    amount,
+    work,
+    verdict,
+  }))
+
   history.record_for_request(edit db, tx, id, "estimated {dollars(amount)} for “{work}”")
   if Case(db, books, id, db.date_at(tx.now)).status is :with_owner {
     owner_mail.remind_owners(edit tx)
   }
+}
+
+// What a new estimate begins with, given what was said of the one before.
+table verdict_after(earlier: Verdict) -> Verdict {
+  :not_given or :approved       => :not_given
+  :sent_back(_) or :resubmitted => :resubmitted
 }
 
 // The estimate is weighed again now, since the value and the costs may have moved since it was

@@ -13,7 +13,7 @@ import ./parts { MoneyField, ReasonDialog }
 table guidance(status: Status) -> Str {
   :needs_estimate => "The chart follows the amount as you type it."
   :with_owner     => "This can't start until the owner approves it."
-  :sent_back      => "The owner wants a new estimate."
+  :sent_back      => "The owner wants a new estimate, which will go to them whatever its amount."
   :within_value   => "This can start without the owner."
   :approved       => "The owner approved this estimate. A new one is weighed afresh."
   :under_way      => "The repair is under way."
@@ -39,6 +39,11 @@ pub view NextStep(job: Job, machine: MachineFile, edit typed: Amount?) {
   <div class="card stack next-step" tabindex="-1">
     <h2>"Estimate"</h2>
     if job.case.quote is some(quote) { <QuoteSummary quote={quote} real_cost={job.real_cost}/> }
+    if job.case.status is :with_owner and job.case.quote?.is_resubmitted == true {
+      <p class="alert warning">
+        "An earlier estimate was sent back, so this one needs the owner, whatever its amount."
+      </p>
+    }
     <p class="muted">{guidance(job.case.status)}</p>
     if job.case.version.stage is :stopped {
       <p class="alert">
