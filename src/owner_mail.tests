@@ -1,6 +1,9 @@
 // A scene begins at about 3 a.m., when Mower 1 is worth $500. It loses $1 a day.
-import server/scenarios { Checkpoint, checkpoint, last_as_reply, set_peer, wait }
-import ./firm { Firm }
+import calls { Edit }
+import server/scenarios { Checkpoint, checkpoint, kill, last_as_reply, set_peer, start, wait }
+import ../share/money { Amount }
+import ./firm { Firm, mails_to, mower_details }
+import ./machines
 import ./main { play }
 import ./people { invited }
 
@@ -58,5 +61,91 @@ test "each owner who can sign in gets a mail of their own, though the relay defe
     wait(5m)
     expect since.outgoing_calls("MAIL").map(sent => sent.header("to")).sorted()
       == ["ann@example.com", "owner@example.com"]
+  })
+}
+
+// ## Overruns
+
+fn overrun_mail(
+  id: Str,
+  estimate: Str,
+  cost: Str,
+  costs: Str,
+  machine: Str = "Mower 1",
+) -> List<Text> {
+  [
+    "A repair of {machine} was estimated at {estimate}, and cost {cost}.",
+    "That took its past year's repairs, with any that had started or were approved, to {costs}.",
+    "It was worth $500.",
+    "https://app.example/requests/{id}",
+  ]
+}
+
+test "each owner is mailed a bill that's above its estimate and takes the costs above the value" {
+  play(() => {
+    firm = Firm()
+    _ = invited("ann", :owner)
+    repairs: List<(Amount, Amount, Bool)> = [
+      (50, 500, false), (50, 500.01, true), (600, 600, false), (600, 6000, true),
+    ]
+    for number, (estimate, cost, is_mailed) in repairs {
+      name: Text = "Mower {number + 2}"
+      id = Firm { ..firm, mower: firm.add_mower(name) }.estimated(estimate)
+      if estimate > 500 { firm.approve(id) }
+      firm.start(id)
+      wait(1m)
+      since = checkpoint()
+      firm.finish(id, cost)
+      mail = overrun_mail(id, dollars(estimate), dollars(cost), dollars(cost), machine: name)
+      expect mails_to("owner", since) == (if is_mailed { [mail] } else { [] })
+      expect mails_to("ann", since) == mails_to("owner", since)
+      expect since.outgoing_calls("MAIL").size == (if is_mailed { 2 } else { 0 })
+    }
+  })
+}
+
+test "an overrun's mail gives the last estimate, and costs that include another started repair" {
+  play(() => {
+    firm = Firm()
+    (since, id) = (checkpoint(), firm.estimated(450))
+    firm.start(id)
+    firm.estimate(id, 50)
+    firm.start(id)
+    firm.start(firm.estimated(450))
+    firm.finish(id, 450)
+    expect mails_to("owner", since) == [overrun_mail(id, "$50", "$450", "$900")]
+  })
+}
+
+test "an overrun's mail outlasts a restart and a week with no relay, with the figures as they were" {
+  play(() => {
+    firm = Firm()
+    (_, bo) = invited("bo", :owner)
+    set_peer("smtp", :status(451))
+    id = firm.repaired(50, 6000)
+    expect firm.balance().billed == 6000
+    _ = firm.owner.send(firm.correction(60))
+    renaming = Edit.of(mower_details(), mower_details("Old mower"))
+    _ = firm.owner.send(Server.machines.update(firm.mower, renaming))
+    firm.owner.send(each(Server.people.set_role(bo, :worker), Server.people.set_disabled(bo, true)))
+    kill()
+    start([])
+    wait(24h * 7)
+
+    since = checkpoint()
+    set_peer("smtp", :ok)
+    wait(1h)
+    expect mails_to("owner", since) == [overrun_mail(id, "$50", "$6,000", "$6,000")]
+    expect mails_to("bo", since).is_empty()
+  })
+}
+
+test "a bill that's recorded or corrected by hand sends no mail" {
+  play(() => {
+    firm = Firm()
+    (since, _) = (checkpoint(), firm.repaired(50, 50))
+    _ = firm.owner.send(firm.correction(6000))
+    firm.add_bill(900, "2027-03-01")
+    expect mails_to("owner", since).is_empty()
   })
 }
