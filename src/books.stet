@@ -42,6 +42,10 @@ fn find_approvals(
   approvals
 }
 
+pub fn State.notice(self, books: Reader, request_id: Str) -> Notice? {
+  opened(books, try @notices.get(request_id))
+}
+
 pub fn State.events(self, books: Reader, machine_id: Str) -> List<Event> {
   @history.all().under(machine_id).map(row => opened(books, row.value()))
 }

@@ -1,11 +1,11 @@
 // Plays generated years at the shop against the real server, beside a plain model of the brief that
 // shares none of its code. Amounts are in fifties, so that costs often equal the value exactly.
 import calls { Edit }
-import server/scenarios { wait }
+import server/scenarios { checkpoint, wait }
 import ../share/status { Status }
 import ./account { signed_in }
 import ./bills { BillDetails }
-import ./firm { Firm, mower_details }
+import ./firm { Firm, mails_to, mower_details }
 import ./fleet
 import ./machines { Details }
 import ./main { play }
@@ -170,11 +170,22 @@ fn Model.start(edit self, firm: Firm, slot: Slot) {
 }
 
 fn Model.finish(edit self, firm: Firm, slot: Slot, dollars: Int) {
-  job = copy @jobs[slot]
+  (job, since) = (copy @jobs[slot], checkpoint())
   expect (firm.finish(job.id, amount(dollars)) fails _) != (job.progress is :started)
   if job.progress is not :started { return }
   @bills.push(ModelBill { id: job.id, dollars, day: @today })
   @jobs[slot] = new_job(firm)
+
+  costs = @billed() + @unbilled()
+  due = [job.estimate, dollars, costs, @value()].map(figure => money.dollars(amount(figure)))
+  about_bills = mails_to("owner", since).filter(lines => lines[0].starts_with("A repair of"))
+  expect about_bills.map(lines => figures_in(lines))
+    == (if dollars > job.estimate and costs > @value() { [due] } else { [] })
+}
+
+fn figures_in(lines: [Text]) -> List<Text> {
+  words = lines.join(" ").replace(", ", " ").replace(". ", " ")
+  words.words().list().filter(word => word.starts_with("$")).map(word => Text(word))
 }
 
 fn Model.add_bill(edit self, firm: Firm, dollars: Int, day: Int) {
@@ -261,5 +272,13 @@ test "the server agrees with the model on what follows a send-back" with scenari
     :estimate(0, 1), :approve(0), :estimate(0, 2), :start(0),
     :estimate(0, 1), :send_back(0), :estimate(0, 1), :pass(:one_day), :start(0), :dismiss(0, true),
     :send_back(1), :approve(1), :estimate(1, 1), :send_back(1), :estimate(1, 1), :dismiss(1, true),
+  ])
+}
+
+test "the server mails just the overruns that the model does" with scenarios {
+  set_time_limit(2m)
+  play_beside_model([
+    :estimate(0, 1), :start_and_finish(0, 2), :estimate(0, 1), :start(0), :estimate(1, 8),
+    :approve(1), :finish(0, 2), :start_and_finish(1, 8), :approve(2), :start_and_finish(2, 6),
   ])
 }

@@ -1,6 +1,6 @@
 // The rows that the server saves. A form shows the message that follows each `where`.
 import ../share/kinds { Kind }
-import ../share/money { Amount }
+import ../share/money { Amount, Usd }
 
 pub type UserName = Text
   where not it.is_blank() and it.char_count() <= 100, "Enter a name of up to 100 characters."
@@ -56,6 +56,10 @@ pub type Verdict = not_given | approved | sent_back(reason: Reason) | resubmitte
 
 // A request's latest estimate. `revision` counts them, so that one is never taken for another.
 pub data Estimate { revision: Int, amount: Amount, work: Work, verdict: Verdict = :not_given }
+
+// What the owners are told of a repair that cost more than its estimate, and left the machine's
+// costs above its value. It's all as it was at the finish.
+pub data Notice { machine_name: Text, estimate: Amount, cost: Amount, costs: Usd, value: Usd }
 
 // ## History
 

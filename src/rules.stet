@@ -10,7 +10,17 @@ pub State is saved_state.Stored {
 
   fn rules(before: State, after: State, edit tx: Tx) {
     // A new table won't compile until it's listed here.
-    State { utc_offset, names, machines: _, requests: _, ledgers: _, estimates: _, history } = after
+    State {
+      utc_offset,
+      names,
+      machines: _,
+      requests: _,
+      ledgers: _,
+      estimates: _,
+      notices,
+      history,
+    } = after
+
     books = private_rows.read_as(shop)
     is_staff = tx.role >= Role.mechanic.rank()
     is_owner = tx.role >= Role.owner.rank()
@@ -62,6 +72,16 @@ pub State is saved_state.Stored {
       finishes_are_billed(before, after, books, tx.now),
     )
     proved require kept_billing
+
+    kept_notices = tx.keeps_rule(
+      "a finish above both the estimate and the value leaves a notice of its figures",
+      overruns_have_notices(before, after, books, tx.now),
+    )
+    proved require kept_notices
+
+    kept_old_notices =
+      tx.keeps_rule("a notice never changes", notices.all_old_rows(before.notices, _ => false))
+    proved require kept_old_notices
 
     kept_bills = tx.keeps_rule(
       "only the owner changes a bill, or adds one by hand",
@@ -308,6 +328,26 @@ fn finishes_are_billed(before: State, after: State, books: Reader, now: Moment) 
     if request.stage is not :finished { return true }
     bill = after.ledger(books, request.machine_id).bills.get(id) else return false
     bill.paid_on == before.date_at(now) and before.estimate(books, id)?.work == bill.work
+  })
+}
+
+// No other finish leaves one. A rule can't see the queue, so the mail itself is left to the tests.
+fn overruns_have_notices(before: State, after: State, books: Reader, now: Moment) -> Bool {
+  after.requests.all_changes(before.requests, (id, _, changed) => {
+    request = changed else return true
+    if request.stage is not :finished { return true }
+    ledger = after.ledger(books, request.machine_id)
+    (some(estimate), some(bill)) =
+      (after.estimate(books, id), ledger.bills.get(id)) else return false
+    today = before.date_at(now)
+    spare = recount.spare_cents(ledger, after.approvals(books, request.machine_id), today)
+    is_due = bill.amount > estimate.amount and spare < 0
+    notice = after.notice(books, id) else return not is_due
+    is_due
+      and notice.estimate == estimate.amount
+      and notice.cost == bill.amount
+      and notice.value == ledger.purchase.value_on(today)
+      and notice.costs.units == notice.value.units - spare
   })
 }
 

@@ -301,6 +301,52 @@ test "a repair is finished with that day's bill for its work" {
   }
 }
 
+const fair_notice = Notice {
+  machine_name: "Mower 1",
+  estimate: 80,
+  cost: 95,
+  costs: 595,
+  value: 500,
+}
+
+fn State.rule_against_finish(self, cost: Amount, notice: Notice?) -> Text {
+  @broken_rule(:mechanic, db => {
+    db.finish(Bill { ..fair_bill, amount: cost })
+    if notice is some(given) { db.notices.put("job", in_books(given)) }
+  })
+}
+
+test "a finish above both the estimate and the value leaves a notice of its figures" {
+  rule = "a finish above both the estimate and the value leaves a notice of its figures"
+  var started = shop_with_repair_started()
+  expect started.rule_against_finish(300, none) == ""
+  expect started.rule_against_finish(300.01, none) == rule
+  expect started.rule_against_finish(95, Notice { ..fair_notice, costs: 295 }) == rule
+
+  started.requests.insert("other", request_by("ann", :estimated))
+  started.set_estimate(300, :approved, id: "other")
+  expect started.rule_against_finish(80, none) == ""
+  expect started.rule_against_finish(95, fair_notice) == ""
+  wrong_notices: List<Notice?> = [
+    none,
+    Notice { ..fair_notice, estimate: 81 },
+    Notice { ..fair_notice, cost: 94 },
+    Notice { ..fair_notice, costs: 295 },
+    Notice { ..fair_notice, costs: 596, value: 501 },
+  ]
+
+  for notice in wrong_notices { expect started.rule_against_finish(95, notice) == rule }
+}
+
+test "a notice never changes" {
+  var noticed = shop_with(:finished)
+  noticed.notices.insert("job", in_books(fair_notice))
+  milder = in_books(Notice { ..fair_notice, cost: 81 })
+  expect noticed.broken_rule(:owner, db => db.notices.put("job", milder))
+    == "a notice never changes"
+  expect noticed.broken_rule(:owner, db => db.notices.remove("job")) == "a notice never changes"
+}
+
 test "only the owner changes a bill, or adds one by hand" {
   (rule, started) =
     ("only the owner changes a bill, or adds one by hand", shop_with_repair_started())
