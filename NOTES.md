@@ -3,7 +3,6 @@
 ## Open questions
 The brief doesn't settle these. Each says what the app does today.
 
-- **Should a real cost above the estimate need the owner, or be mailed to them?** Today it's recorded, since the money is already spent, and the desk lists it as an overrun. So on a $500 machine, an estimate of $50, or an approved one of $600, can be billed at $6,000. A mechanic who sees it coming revises the estimate, which stops the repair until it's cleared again.
 - **Should a mechanic be able to revise an estimate out of the owner's hands?** One that's with the owner only for its amount is weighed afresh when it's revised. So if the owner hasn't sent it back, the mechanic can revise $900 to $0 and then close the request. Its history shows both steps.
 - **Should people choose their own names?** Today anyone can take any name, even a colleague's or "Owner", and their earlier reports and history then show it. Names could be left to the staff instead.
 - **Should there be a limit on a worker's reports?** Today there's none. Ten thousand long ones make the desk a 24 MB download, and a machine with 30,000 open can't be retired until some are closed.
@@ -33,6 +32,7 @@ The brief doesn't settle these. Each says what the app does today.
 9. A report is saved under the account of whoever made it.
 10. A machine's history is only ever added to.
 11. Nobody who signs in can change which day it is. Only the server sets the offset from UTC, from TIME_ZONE, to between -12 and +14 hours.
+12. A real cost is saved at once. If it's above its estimate, and the machine's costs with that bill are above its value, each active owner gets one email of their own, with the figures as they were at the finish. A restart or a relay that's down doesn't lose it. Bills that are recorded or corrected by hand send none.
 
 ## Other rules that you'd notice
 - Value falls by the same amount each day, from the price on the day of purchase to nothing at the end of the expected life. It's rounded down to the cent.
@@ -42,6 +42,7 @@ The brief doesn't settle these. Each says what the app does today.
 - An estimate is weighed afresh each time that it's shown, so it can move to the owner, or away from them, as days pass and other costs change.
 - The screens show approved money apart from what's under way. A stopped repair is shown as approved if its approved estimate is the greater, and otherwise as under way.
 - Each owner gets an email of their own when an estimate that needs them is entered, and at 7 each morning while any is waiting.
+- An overrun's email is for those who are active owners at the finish, and is dropped for one who is demoted or disabled before it goes out. It's tried until the relay takes it. If the server stops just as the relay does, it's sent again under the same Message-ID.
 - The owner can send back any estimate that hasn't started, even one that they had approved, and can approve one that they sent back.
 - A worker sees "Not known yet" until every open request for the machine has started, then "Coming back", and "Back in service" once none is open. A retired machine is "Not coming back". Under each are their latest report of it and any others of theirs that are still open.
 - The form that closes a machine's last open request with no repair warns that workers will be told it's back in service. It goes by the requests on the screen, which follows other people's changes.

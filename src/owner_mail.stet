@@ -1,6 +1,6 @@
-// Emails the owners the list of estimates that are waiting for them. That happens when one is
-// entered, and again each morning, since an estimate can also come to need them as the value falls.
+// The owners' email. Each job is for one owner, so that each owner's mail is retried by itself.
 import error
+import json { Json }
 import smtp
 import zone { Zone }
 import server/backend { Tx }
@@ -12,10 +12,43 @@ import ./access
 import ./desk
 import ./jobs { Job }
 import ./mail_settings
+import ./records { Notice }
 import ./state { database }
 
-// A reminder holds one owner's id, so that each owner's mail is retried by itself. The list is made
-// when the mail is sent, so it's never stale.
+fn is_active_owner(member: Member) -> Bool {
+  access.is_owner(member.role) and not member.disabled and not member.invited
+}
+
+fn active_owners(tx: Tx) -> List<Member> { tx.members.list().items.filter(is_active_owner) }
+
+// Someone who was demoted or disabled while their mail was waiting isn't sent the figures.
+fn recipient(owner_id: Str) -> Member? {
+  owner = try database.members().get(owner_id)
+  if is_active_owner(owner) { owner } else { none }
+}
+
+// `key` lets a mailbox drop a repeat, so it's only for a mail that's the same at every try.
+fn send(owner: Member, subject: Str, text: Str, key: Str = "") {
+  mailer = mail_settings.mailer()
+  address = smtp.Address.parse_international(owner.name)
+    else fail queues.give_up(error.other("an owner's address isn't valid"))
+  message = smtp.Mail {
+    sender: smtp.Mailbox { name: "Fix It or Retire It", address: mailer.sender },
+    to: [smtp.Mailbox { name: "", address }],
+    subject,
+    text,
+  }
+
+  with mail.Transport = mailer.relay { queues.require_sent(mail.try_send(key, message)) }
+}
+
+fn link_to(request_id: Str) -> Href { "{mail_settings.site_url()}/requests/{request_id}" }
+
+// ## The estimates that are waiting
+
+// The list is sent when one is entered, and again each morning, since an estimate can also come to
+// need the owner as the value falls. A reminder holds an owner's id. The list is made when the mail
+// is sent, so it's never stale.
 data Reminders {}
 
 Reminders is queues.Queue { name = "reminders" }
@@ -23,40 +56,24 @@ Reminders is queues.Queue { name = "reminders" }
 const morning_hour = 7
 
 pub fn remind_owners(edit tx: Tx) {
-  owners = tx.members.list().items.filter(is_active_owner)
-  for owner in owners { Reminders {}.add(edit tx, owner.id, owner.id) }
-}
-
-fn is_active_owner(member: Member) -> Bool {
-  access.is_owner(member.role) and not member.disabled and not member.invited
+  for owner in active_owners(tx) { Reminders {}.add(edit tx, owner.id, owner.id) }
 }
 
 // These two run until the server stops.
 pub fn send_reminders() {
-  Reminders {}.run_calls(database, :one_peer, job => send(job.value))
+  Reminders {}.run_calls(database, :one_peer, job => send_reminder(job.value))
 }
 
 pub fn remind_each_morning(local: Zone) {
   queues.daily(database, "morning", local, (_, tx) => remind_owners(edit tx), hour: morning_hour)
 }
 
-fn send(owner_id: Str) {
-  owner = database.members().get(owner_id) else return
-  if not is_active_owner(owner) { return }
+fn send_reminder(owner_id: Str) {
+  owner = recipient(owner_id) else return
   waiting = waiting_jobs(owner.role) catch refusal { fail error.other("{refusal.kind.name}") }
   if waiting.is_empty() { return }
-
-  mailer = mail_settings.mailer()
-  address = smtp.Address.parse_international(owner.name)
-    else fail queues.give_up(error.other("an owner's address isn't valid"))
-  message = smtp.Mail {
-    sender: smtp.Mailbox { name: "Fix It or Retire It", address: mailer.sender },
-    to: [smtp.Mailbox { name: "", address }],
-    subject: "{waiting.size.with_noun("repair needs", "repairs need")} your decision",
-    text: waiting.map(job => describe(job)).join("\n\n"),
-  }
-
-  with mail.Transport = mailer.relay { queues.require_sent(mail.try_send("", message)) }
+  subject: Text = "{waiting.size.with_noun("repair needs", "repairs need")} your decision"
+  send(owner, subject, waiting.map(job => describe(job)).join("\n\n"))
 }
 
 fn waiting_jobs(rank: Int) -> List<Job> {
@@ -67,7 +84,6 @@ fn waiting_jobs(rank: Int) -> List<Job> {
 fn describe(job: Job) -> Text {
   quote = job.case.quote else panic("only an estimate waits for the owner")
   balance = job.case.balance
-  link: Href = "{mail_settings.site_url()}/requests/{job.id}"
   var text: Text = """
     {job.machine.name} is worth {dollars(balance.value)}.
     An estimate of {dollars(quote.amount)} takes its past year's repairs to {dollars(balance.costs() + quote.amount)}.
@@ -76,5 +92,50 @@ fn describe(job: Job) -> Text {
     text += "\nAn earlier estimate was sent back, so this one needs your approval, whatever its amount."
   }
 
-  "{text}\n{link}"
+  "{text}\n{link_to(job.id)}"
+}
+
+// ## Overruns
+
+// The figures stay in the request's notice, which is private.
+data Delivery { owner_id: Text, request_id: Text }
+
+Delivery is Json { is_saved = true }
+
+data Overruns {}
+
+Overruns is queues.Queue {
+  name = "overruns"
+  Value = Delivery
+}
+
+pub fn tell_of_overrun(edit tx: Tx, request_id: Str) {
+  for owner in active_owners(tx) {
+    Overruns {}.add(edit tx, owner.id, Delivery { owner_id: owner.id, request_id })
+  }
+}
+
+// Runs until the server stops. No later mail would make up for one of these, so none is given up.
+pub fn send_overruns() {
+  Overruns {}.run_calls(
+    database,
+    :one_peer,
+    job => send_overrun(job.value, job.idempotency_key),
+    options: queues.Options { give_up: :not_ever },
+  )
+}
+
+fn send_overrun(delivery: Delivery, key: Str) {
+  owner = recipient(delivery.owner_id) else return
+  books = access.books(owner.role) catch refusal { fail error.other("{refusal.kind.name}") }
+  Notice { machine_name, estimate, cost, costs, value } = database.state()
+      .notice(books, delivery.request_id)
+    else panic("a notice is saved with its mail")
+  text: Text = """
+    A repair of {machine_name} was estimated at {dollars(estimate)}, and cost {dollars(cost)}.
+    That took its past year's repairs, with any that had started or were approved, to {dollars(costs)}.
+    It was worth {dollars(value)}.
+    {link_to(delivery.request_id)}
+    """
+  send(owner, "A repair cost more than its estimate", text, key: key)
 }

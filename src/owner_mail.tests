@@ -1,11 +1,14 @@
 // A scene begins at about 3 a.m., when Mower 1 is worth $500. It loses $1 a day.
 import calls { Edit }
-import server/scenarios { Checkpoint, checkpoint, kill, last_as_reply, set_peer, start, wait }
+import server/scenarios {
+  Checkpoint, PeerResponse, checkpoint, kill, last_as_reply, set_peer, start, wait,
+}
 import ../share/money { Amount }
 import ./firm { Firm, mails_to, mower_details }
 import ./machines
 import ./main { play }
 import ./people { invited }
+import ./repairs
 
 with scenarios
 
@@ -121,7 +124,7 @@ test "an overrun's mail outlasts a restart and a week with no relay, with the fi
   play(() => {
     firm = Firm()
     (_, bo) = invited("bo", :owner)
-    set_peer("smtp", :status(451))
+    set_peer("smtp", each(PeerResponse.down, PeerResponse.status(451), PeerResponse.status(550)))
     id = firm.repaired(50, 6000)
     expect firm.balance().billed == 6000
     _ = firm.owner.send(firm.correction(60))
@@ -137,6 +140,22 @@ test "an overrun's mail outlasts a restart and a week with no relay, with the fi
     wait(1h)
     expect mails_to("owner", since) == [overrun_mail(id, "$50", "$6,000", "$6,000")]
     expect mails_to("bo", since).is_empty()
+  })
+}
+
+test "an overrun is never saved without its mail, even if the server crashes or its disk fails" {
+  set_time_limit(5m)
+  play(() => {
+    firm = Firm()
+    (since, id) = (checkpoint(), firm.estimated(50))
+    firm.start(id)
+    finishing = Server.repairs.finish(firm.seen(id), 6000)
+    _ = simulate(() => firm.mechanic.post_call(finishing))
+    wait(1h)
+
+    // A crash just as the relay takes a mail sends it again, under the same id.
+    sent = Set.of(since.outgoing_calls("MAIL owner@example.com").map(it => it.header("message-id")))
+    expect sent.size == (if firm.case(id).status is :finished { 1 } else { 0 }) and not sent.has("")
   })
 }
 

@@ -1,13 +1,15 @@
 // The mechanic's work on a request.
 import calls { Seen }
+import time { Date }
 import server/backend { Tx }
+import server/private_rows { Reader }
 import ../share/money { Amount, dollars }
 import ../share/status { Action }
 import ./access
 import ./history
 import ./jobs { Case, Version }
 import ./owner_mail
-import ./records { Estimate, Reason, Request, Stage, Verdict, Work }
+import ./records { Estimate, Notice, Reason, Request, Stage, Verdict, Work }
 import ./state { in_books, State }
 
 // Returns the request's id if the caller may do this to it, and it's still as they saw it.
@@ -83,8 +85,23 @@ export mutation finish(edit db: State, edit tx: Tx, seen: Seen<Version>, cost: A
   claim if succeeds { db.repairs().bill(seen.value.id)?.amount == cost }
 
   (books, id) = (access.books(tx.role), permitted(db, tx, seen, :finish))
-  db.finish_repair(books, id, cost, db.date_at(tx.now))
+  today = db.date_at(tx.now)
+  db.finish_repair(books, id, cost, today)
   history.record_for_request(edit db, tx, id, "finished the repair for {dollars(cost)}")
+  if overrun_notice(db, books, id, cost, today) is some(notice) {
+    db.notices.insert(id, in_books(notice))
+    owner_mail.tell_of_overrun(edit tx, id)
+  }
+}
+
+// For a repair that has just been billed, gives what the owners have to be told, if anything.
+fn overrun_notice(db: State, books: Reader, id: Str, cost: Amount, today: Date) -> Notice? {
+  machine_id = access.request(db, books, id).machine_id
+  estimate = db.estimate(books, id)?.amount else panic("a finished repair has an estimate")
+  balance = db.tally(books, machine_id, today).balance
+  if cost <= estimate or balance.costs() <= balance.value { return none }
+  machine_name = access.machine(db, machine_id).name
+  Notice { machine_name, estimate, cost, costs: balance.costs(), value: balance.value }
 }
 
 // This is for a duplicate, or a machine that turns out to be fine.

@@ -44,6 +44,7 @@ pub fn add(edit router: backend.Router, time_zone: Zone) {
   router.background(() => account_mail.send_codes(database))
   router.background(() => account_mail.send_links(database))
   router.background(() => owner_mail.send_reminders())
+  router.background(() => owner_mail.send_overruns())
   router.background(() => owner_mail.remind_each_morning(time_zone))
   router.background(() => calendar.follow_clock_changes(time_zone))
 }
