@@ -1,4 +1,4 @@
-import test_tabs { open_tab }
+import test_tabs { css, open_tab }
 import server/scenarios { TestClient, anonymous, checkpoint }
 import ../share/roles { Role }
 import ./account { mailed_code, signed_in }
@@ -58,5 +58,41 @@ test "an owner can disable another, even the first, but not themselves" with sce
     ann.send(Server.people.set_disabled(id_of(ann, "owner"), true))
     expect first.send(Server.people.list()) fails e and e.kind is :signed_out
     expect ann.send(Server.people.set_disabled(ann_id, true)) fails e and e.kind is :forbidden
+  })
+}
+
+test "only the owner enables someone, whoever disabled them" with scenarios, test_tabs {
+  play(() => {
+    (owner, (mechanic, _)) = (signed_in("owner"), invited("mo", :mechanic))
+    ((_, ana), (_, wes)) = (invited("ana"), invited("wes"))
+    owner.send(Server.people.set_disabled(ana, true))
+    shop = mechanic.open_tab("/people")
+    shop.click("Change wes@example.com")
+    shop.click("Disable")
+    expect shop.texts(css(".badge.danger")) == ["Disabled", "Disabled"]
+
+    office = owner.open_tab("/people")
+    for (name, id) in [("ana", copy ana), ("wes", copy wes)] {
+      expect mechanic.send(Server.people.set_disabled(id, false)) fails e and e.kind is :forbidden
+      expect shop.is_disabled("Change {name}@example.com")
+      office.click("Change {name}@example.com")
+      office.click("Enable")
+      expect signed_in(name).send(Server.account.me()).name == name
+    }
+  })
+}
+
+test "a mechanic can't get round that by withdrawing a disabled invitation, and inviting again"
+    with scenarios {
+  play(() => {
+    (owner, (mechanic, _)) = (signed_in("owner"), invited("mo", :mechanic))
+    inviting = Server.people.invite("ana", "ana@example.com", :worker)
+    mechanic.send(inviting)
+    ana = id_of(owner, "ana")
+    owner.send(Server.people.set_disabled(ana, true))
+    expect mechanic.send(inviting) fails _
+    expect mechanic.send(Server.people.withdraw(ana)) fails e and e.kind is :forbidden
+    owner.send(Server.people.withdraw(ana))
+    mechanic.send(inviting)
   })
 }
