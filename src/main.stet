@@ -11,6 +11,7 @@ import server/config
 import server/earlier_pages
 import server/http
 import server/mail
+import server/members
 import server/private_rows
 import server/saved_state
 import ./access
@@ -25,6 +26,9 @@ claim never uses private_rows.read_as except [access.books, state.State.rules]
 
 // The offset decides which day it is, so only the start and the hourly job may set it.
 claim never uses state.State.set_offset except [calendar.save_offset, calendar.follow_clock_changes]
+
+// Only one call enables an account, and it claims who may.
+claim never uses members.enable except [people.set_disabled]
 
 // A mail that the relay takes for only some of its recipients is never tried again.
 claim before mail.try_send(_, message) { message.to.size == 1 }

@@ -96,3 +96,29 @@ test "a mechanic can't get round that by withdrawing a disabled invitation, and 
     mechanic.send(inviting)
   })
 }
+
+type Attempt = enable | disable | withdraw | invite | give_role | send_link
+
+test "no calls of a mechanic's free the address of someone who is disabled" with scenarios {
+  set_time_limit(2m)
+  play(() => {
+    (owner, (mechanic, _)) = (signed_in("owner"), invited("mo", :mechanic))
+    inviting = Server.people.invite("ana", "ana@example.com", :worker)
+    if each(true, false) { _ = invited("ana") } else { owner.send(inviting) }
+    ana = id_of(owner, "ana")
+    owner.send(Server.people.set_disabled(ana, true))
+    for attempt in [each(Attempt.all), each(Attempt.all)] {
+      _ = mechanic.post_call(match attempt {
+        :enable | :disable => Server.people.set_disabled(ana, attempt is :disable)
+        :withdraw => Server.people.withdraw(ana)
+        :invite => Server.people.invite("Ana B", "ANA@example.com", :worker)
+        :give_role => Server.people.set_role(ana, :worker)
+        :send_link => Server.reset.send_link("ana@example.com")
+      })
+
+      hers =
+        owner.send(Server.people.list()).filter(it => it.email.lower_ascii() == "ana@example.com")
+      expect hers.map(it => it.is_disabled) == [true]
+    }
+  })
+}
