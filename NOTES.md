@@ -6,7 +6,6 @@ The brief doesn't settle these. Each says what the app does today.
 - **Should a mechanic be able to revise an estimate out of the owner's hands?** One that's with the owner only for its amount is weighed afresh when it's revised. So if the owner hasn't sent it back, the mechanic can revise $900 to $0 and then close the request. Its history shows both steps.
 - **Should people choose their own names?** Today anyone can take any name, even a colleague's or "Owner", and their earlier reports and history then show it. Names could be left to the staff instead.
 - **Should there be a limit on a worker's reports?** Today there's none. Ten thousand long ones make the desk a 24 MB download, and a machine with 30,000 open can't be retired until some are closed.
-- **Should a mechanic be able to enable a worker whom the owner disabled?** Today they can.
 - **Do repairs that have started count as costs?** Yes, at the estimates that they started with. Otherwise one large job could be split into small ones that each start without the owner.
 - **Does that include one that's stopped for a new estimate?** Yes, and it can't be closed as needing no repair. That may count work that was never done. To give one up, the mechanic revises it to what was spent, and starts and finishes it.
 - **What about money spent on a repair that's closed by a retirement?** It has no bill, unless the owner records one by hand.
@@ -17,7 +16,7 @@ The brief doesn't settle these. Each says what the app does today.
 ### Who may see and do what
 - **A worker** reports trouble with any machine in service, and may withdraw their own report until the mechanic estimates or closes it. They see their own reports, and whether each of those machines is coming back. They never see a price, a value, an estimate, a bill, the owner's decision on an estimate, or anyone else's report.
 - **A mechanic** also sees every machine, request and figure. They enter estimates, start repairs, enter real costs, close requests that need no repair, and invite or disable workers.
-- **The owner** can do all of that. Only the owner approves an estimate or sends it back, closes a request that's with the owner or sent back, adds, edits or retires a machine, records or corrects a bill by hand, and gives out roles.
+- **The owner** can do all of that. Only the owner approves an estimate or sends it back, closes a request that's with the owner or sent back, adds, edits or retires a machine, records or corrects a bill by hand, gives out roles, and enables anyone.
 - **Anyone else** sees only the sign-in form. People join by invitation.
 
 ### Repairs
@@ -46,6 +45,7 @@ The brief doesn't settle these. Each says what the app does today.
 - The owner can send back any estimate that hasn't started, even one that they had approved, and can approve one that they sent back.
 - A worker sees "Not known yet" until every open request for the machine has started, then "Coming back", and "Back in service" once none is open. A retired machine is "Not coming back". Under each are their latest report of it and any others of theirs that are still open.
 - The form that closes a machine's last open request with no repair warns that workers will be told it's back in service. It goes by the requests on the screen, which follows other people's changes.
+- Only the owner withdraws an invitation that has been disabled, since its address could then be invited again. A mechanic can still invite the same person at another address.
 - A change to a machine's name, kind or model adds no line to its history.
 - Machines in service have different names, ignoring case. A retired machine's name can be used again.
 - A purchase or a bill can't be dated in the future, and a bill that's entered by hand can't be dated before the purchase. A bill is never removed, but can be corrected to $0, even if the purchase's date has since been moved past it.

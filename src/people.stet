@@ -1,6 +1,6 @@
 // What mechanics and owners do to other people's accounts. Each can change those of a lower rank,
 // and owners can also demote or disable each other. Nobody can change their own, so an owner is
-// always left.
+// always left. Only an owner lets a disabled person back in.
 //
 // Nothing here sets a password or an address, since whoever can do that can sign in as anyone, and
 // read what's private to them. People choose their own passwords, by a link that's mailed to them.
@@ -45,8 +45,11 @@ export query list(staff: Staff) -> List<Person> {
     role: roles.with_rank(member.role),
     is_invited: member.invited,
     is_disabled: member.disabled,
-    may_change: member.role < staff.role
-      or (member.role == staff.role and access.is_owner(staff.role) and member.id != staff.id),
+    may_change: if access.is_owner(staff.role) {
+      member.id != staff.id
+    } else {
+      member.role < staff.role and not member.disabled
+    },
   })
 }
 
@@ -71,6 +74,11 @@ Invitation is backend.Change {
 
 // Removes someone who hasn't accepted, which ends their link and frees their address.
 export mutation withdraw(staff: Staff, edit db: State, edit tx: Tx, id: Text) {
+  // Inviting the address again would then be a way to enable it.
+  if tx.members.get(id)?.disabled == true {
+    access.check_owner(staff.role, "withdraw an invitation that's disabled")
+  }
+
   members.withdraw_invitation(edit tx, id, members.as_staff(staff), database)
   db.names.remove(id)
 }
@@ -93,6 +101,7 @@ export mutation set_disabled(
   if is_disabled {
     members.disable(edit tx, id, members.as_staff(staff), database)
   } else {
+    access.check_owner(staff.role, "enable someone")
     members.enable(edit tx, id, members.as_staff(staff), database)
   }
 }
