@@ -1,7 +1,8 @@
 // Scenes get their users from `joined`, `signed_in` and `join_by_form`, and from people.tests.
+import calls { Edit }
 import test_tabs { BrowserTab, css, open_tab }
 import server/scenarios {
-  Checkpoint, Reply, TestClient, anonymous, as_user, becomes_true, checkpoint, last_as_reply,
+  Checkpoint, Reply, TestClient, anonymous, as_user, becomes_true, checkpoint, last_as_reply, wait,
 }
 import ./main { play }
 import ./people { invited }
@@ -88,5 +89,36 @@ test "the first owner gives their own name" with scenarios, test_tabs {
     tab.type("Your name", "Dana")
     tab.click("Change name")
     expect tab.has_text(css(".account"), "Dana")
+  })
+}
+
+const name_is_taken = "Someone else already has that name."
+
+test "nobody takes another account's name, by renaming or by inviting" with scenarios, test_tabs {
+  play(() => {
+    (_, (wes, _)) = (invited("mo", :mechanic), invited("wes"))
+    phone = wes.open_tab("/account")
+    phone.type("Your name", " owner ")
+    phone.click("Change name")
+    expect phone.is_visible(name_is_taken) and wes.send(Server.account.me()).name == "wes"
+    phone.type("Your name", "WES")
+    phone.click("Change name")
+    expect wes.send(Server.account.me()).name == "WES"
+
+    (office, since) = (signed_in("owner").open_tab("/people"), checkpoint())
+    office.type("Their name", "Mo")
+    office.type("Their email", "ana@example.com")
+    office.click("Invite")
+    wait(1m)
+    expect office.is_visible(name_is_taken) and since.outgoing_calls("MAIL").is_empty()
+    expect office.count(css(".list li")) == 3
+
+    for sent in 1..=2 {
+      office.type("Their name", "Ana")
+      office.type("Their email", "ana@example.com")
+      office.click("Invite")
+      wait(5m)
+      expect since.outgoing_calls("MAIL ana@example.com").size == sent
+    }
   })
 }
