@@ -1,8 +1,10 @@
 // Scenes get their users from `joined`, `signed_in` and `join_by_form`, and from people.tests.
 import calls { Edit }
+import tasks
 import test_tabs { BrowserTab, css, open_tab }
 import server/scenarios {
-  Checkpoint, Reply, TestClient, anonymous, as_user, becomes_true, checkpoint, last_as_reply, wait,
+  Checkpoint, Reply, TestClient, anonymous, as_user, becomes_true, checkpoint, kill, last_as_reply,
+  start, wait,
 }
 import ./main { play }
 import ./people { invited }
@@ -120,5 +122,63 @@ test "nobody takes another account's name, by renaming or by inviting" with scen
       wait(5m)
       expect since.outgoing_calls("MAIL ana@example.com").size == sent
     }
+  })
+}
+
+fn take_name(person: TestClient, name: UserName) {
+  _ = person.send(Server.account.rename(Edit.of(person.send(Server.account.me()).name, name)))
+}
+
+test "a name is taken however it's spelled, and even by someone invited or disabled"
+    with scenarios {
+  set_time_limit(2m)
+  play(() => {
+    (owner, (wes, _), (left, left_id)) = (signed_in("owner"), invited("wes"), invited("left"))
+    take_name(left, "Zoë Ray")
+    owner.send(Server.people.set_disabled(left_id, true))
+    owner.send(Server.people.invite("Élan", "elan@example.com", :worker))
+    owner.send(Server.people.invite("Cy", "cy@example.com", :worker))
+
+    (name, is_taken) = each(
+      ("Owner", true),
+      ("ZOË RAY", true),
+      ("Zoe\u{308} Ray", true),
+      ("\u{a0}élan\t", true),
+      ("Zoe Ray", false),
+      ("left", false),
+      ("Owners", false),
+    )
+    reply = match each(0..3) {
+      0 => wes.post_call(Server.account.rename(Edit.of("wes", name)))
+      1 => owner.post_call(Server.people.invite(name, "new@example.com", :worker))
+      else => owner.post_call(Server.people.invite(name, "cy@example.com", :worker))
+    }
+
+    expect reply.contains(name_is_taken) == is_taken and (reply.status() == 200) != is_taken
+  })
+}
+
+test "of two people who take one name at once, just one gets it" with scenarios {
+  play(() => {
+    pair = [invited("ann").0, invited("bo").0]
+    changes = [Edit<UserName>.of("ann", "Sam"), Edit<UserName>.of("bo", "sam")]
+    simulate(only: [], () => {
+      replies = tasks.map_index(2, i => pair[i].post_call(Server.account.rename(changes[i])))
+      expect replies.count(reply => reply.status() == 200) == 1
+      expect replies.count(reply => reply.contains(name_is_taken)) == 1
+    })
+  })
+}
+
+test "the server adds an owner whose name is taken, and both can keep that name" with scenarios {
+  play(() => {
+    _ = signed_in("owner")
+    kill()
+    start(["ADMIN_EMAIL=second@example.com"])
+    second = signed_in("second")
+    expect second.send(Server.people.list()).map(person => copy person.name) == ["Owner", "Owner"]
+    take_name(second, "Owner")
+    take_name(second, "Dana")
+    expect take_name(second, "Owner") fails e and e.message == name_is_taken
   })
 }

@@ -140,6 +140,10 @@ pub State is saved_state.Stored {
       "only staff can set someone else's name",
       is_staff or names.all_changes(before.names, (id, _, _) => id == tx.user_id),
     )
+    tx.guard_rule(
+      "a new or changed name is no other account's",
+      new_names_are_free(before, after, tx.user_id, is_owner),
+    )
   }
 
   // A new release also tests this on the rows that it starts with.
@@ -150,6 +154,18 @@ pub State is saved_state.Stored {
     )
     proved require kept_closed
   }
+}
+
+// ## Names
+
+// Only the owner whom the server adds at its start is both an owner and nameless until now.
+fn new_names_are_free(before: State, after: State, user_id: Str, is_owner: Bool) -> Bool {
+  after.names.all_changes(before.names, (id, was, changed) => {
+    name = changed else return true
+    was == name
+      or (was is none and id == user_id and is_owner)
+      or after.names.count_by(it => it.name, unicode.name_key(name)) == 1
+  })
 }
 
 // ## Approvals

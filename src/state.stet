@@ -17,8 +17,8 @@ import ./records { Estimate, Event, Machine, Notice, Request, Stage, UserName }
 import ./recount
 
 pub type State {
-  pub readonly utc_offset: Duration = 0s,      // the firm's, which calendar.stet keeps up to date
-  pub names: Table<Text, UserName> = Table(),  // by user id
+  pub readonly utc_offset: Duration = 0s,  // the firm's, which calendar.stet keeps up to date
+  pub names: Table<Text, UserName, InMemory, NameIndexes> = Table(),  // by user id
   pub machines: Table<Text, Machine, InMemory, MachineIndexes> = Table(),
   pub requests: Requests = Table(),
 
@@ -47,6 +47,14 @@ pub fn State.set_offset(edit self, offset: Duration) {
 // Gives a machine's open requests with their ids, starting with the oldest.
 pub fn State.open_requests(self, machine_id: Str) -> List<(Text, Request)> {
   @requests.all_with_key(it => it.open, machine_id).to_list()
+}
+
+// This isn't unique, since names that were saved alike stay, and the server may add a second
+// "Owner".
+pub data NameIndexes { name: Index<Text> }
+
+pub NameIndexes is store.Indexes<Text, UserName> {
+  fn add_keys(edit self, _id: Text, name: UserName) { @name.add(unicode.name_key(name)) }
 }
 
 // A retired machine's name can go to its replacement.

@@ -52,6 +52,21 @@ test "only staff can set someone else's name" {
   expect shop_with().broken_rule(:worker, db => db.names.put("bo", "Bo")).contains("name")
 }
 
+test "a new or changed name is no other account's" {
+  rule = "a new or changed name is no other account's"
+  var named = shop_with()
+  for (id, name) in [("ann", "Ann"), ("twin", "Ann"), ("boss", "Owner")] {
+    named.names.put(id, name)
+  }
+
+  expect named.broken_rule(:worker, db => db.names.put("ann", "Ann")) == ""
+  expect named.broken_rule(:worker, db => db.names.put("ann", "Annie")) == ""
+  expect named.broken_rule(:owner, db => db.names.put("ann", " OWNER ")) == rule
+  expect named.broken_rule(:owner, db => db.names.put("new", "owner")) == rule
+  expect named.broken_rule(:worker, "new", db => db.names.put("new", "Owner")) == rule
+  expect named.broken_rule(:owner, "new", db => db.names.put("new", "Owner")) == ""
+}
+
 test "only the owner changes a machine or its price" {
   renamed = Machine { name: "Mower 2", kind: :mower, model: "" }
   dearer = in_books(Ledger { purchase: Purchase { price: 9000, bought_on: today, life_years: 4 } })
