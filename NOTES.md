@@ -4,7 +4,6 @@
 The brief doesn't settle these. Each says what the app does today.
 
 - **Should a mechanic be able to revise an estimate out of the owner's hands?** One that's with the owner only for its amount is weighed afresh when it's revised. So if the owner hasn't sent it back, the mechanic can revise $900 to $0 and then close the request. Its history shows both steps.
-- **Should people choose their own names?** Today anyone can take any name, even a colleague's or "Owner", and their earlier reports and history then show it. Names could be left to the staff instead.
 - **Should there be a limit on a worker's reports?** Today there's none. Ten thousand long ones make the desk a 24 MB download, and a machine with 30,000 open can't be retired until some are closed.
 - **Do repairs that have started count as costs?** Yes, at the estimates that they started with. Otherwise one large job could be split into small ones that each start without the owner.
 - **Does that include one that's stopped for a new estimate?** Yes, and it can't be closed as needing no repair. That may count work that was never done. To give one up, the mechanic revises it to what was spent, and starts and finishes it.
@@ -18,6 +17,7 @@ The brief doesn't settle these. Each says what the app does today.
 - **A mechanic** also sees every machine, request and figure. They enter estimates, start repairs, enter real costs, close requests that need no repair, and invite or disable workers.
 - **The owner** can do all of that. Only the owner approves an estimate or sends it back, closes a request that's with the owner or sent back, adds, edits or retires a machine, records or corrects a bill by hand, gives out roles, and enables anyone.
 - **Anyone else** sees only the sign-in form. People join by invitation.
+- **Nobody** gets a new or changed name that another account has, ignoring case and spaces at the ends. Invited and disabled accounts count. Names that are already saved stay, and the server can always add an owner at its start, who is called "Owner".
 
 ### Repairs
 1. A repair that takes the past year's costs above the machine's remaining value can't start without the owner's approval. That's judged on the day it starts.
@@ -47,6 +47,7 @@ The brief doesn't settle these. Each says what the app does today.
 - The form that closes a machine's last open request with no repair warns that workers will be told it's back in service. It goes by the requests on the screen, which follows other people's changes.
 - Only the owner withdraws an invitation that has been disabled, since its address could then be invited again. A mechanic can still invite the same person at another address.
 - A change to a machine's name, kind or model adds no line to its history.
+- A name is free again once its account takes another, or its invitation is withdrawn. That includes "Owner". Names that only look alike, such as "0wner", count as different.
 - Machines in service have different names, ignoring case. A retired machine's name can be used again.
 - A purchase or a bill can't be dated in the future, and a bill that's entered by hand can't be dated before the purchase. A bill is never removed, but can be corrected to $0, even if the purchase's date has since been moved past it.
 - In each lane of the desk, machines that can't be used come first, and then the oldest requests. An overrun is listed for 30 days.

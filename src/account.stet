@@ -1,5 +1,7 @@
 // Joining, signing in, and a user's own account.
 import calls { Edit }
+import error
+import unicode
 import server/backend { Password, Session, Tx, User }
 import ../share/joining { anyone_may_join }
 import ./access
@@ -26,8 +28,19 @@ export query has_owner(_user: User?, db: State) -> Bool by anyone { db.names.siz
 
 export mutation rename(edit db: State, edit tx: Tx, change: Edit<UserName>) -> UserName {
   name = change.over(own_name(db, tx.user_id))
-  db.names.put(tx.user_id, name)
+  set_name(edit db, tx.user_id, name)
   name
+}
+
+// An account keeps the name that it has, even if another has it too.
+pub fn set_name(edit db: State, user_id: Str, name: UserName) {
+  if db.names.get(user_id) == name { return }
+  namesakes = db.names.all_with_key(it => it.name, unicode.name_key(name)).keys()
+  if namesakes.any(id => id != user_id) {
+    fail calls.invalid("Someone else already has that name.")
+  }
+
+  db.names.put(user_id, name)
 }
 
 fn own_name(db: State, user_id: Str) -> UserName {
@@ -50,7 +63,7 @@ export mutation join(
   if not anyone_may_join { fail calls.forbidden("You need an invitation to join.") }
   account_mail.check_can_send()
   backend.sign_up_with_code(edit session, email, password, code, database, (draft, user) => {
-    draft.state.names.insert(user.id, name)
+    set_name(edit draft.state, user.id, name) catch _ { fail error.conflict(code: "name_is_taken") }
   })
 }
 
