@@ -32,14 +32,43 @@ fn find_approvals(
   books: Reader,
   machine_id: Str,
 ) -> Approvals {
+  // The rules and the mutations both go by this, so it's claimed to find each one and no other.
+  claim every id: Text {
+    result.get(id) == waiting_approval(requests.row(id), estimates.row(id), books, machine_id)
+  }
+
   var approvals = Approvals()
-  for (id, request) in requests.all_with_key(it => it.open, machine_id).to_list() {
+  open = requests.all_with_key(it => it.open, machine_id).to_list()
+  for done, (id, request) in open {
+    invariant every found, amount in approvals {
+      waiting_approval(requests.row(found), estimates.row(found), books, machine_id) == amount
+    }
+
+    invariant every i in 0..done {
+      approvals.get(open[i].0)
+        == waiting_approval(requests.row(open[i].0), estimates.row(open[i].0), books, machine_id)
+    }
+
     if request.stage is not :estimated | :stopped { continue }
     estimate = opened(books, estimates.get(id) else continue)
     if estimate.verdict is :approved { approvals[id] = estimate.amount }
   }
 
   approvals
+}
+
+spec fn waiting_approval(
+  request: Request?,
+  row: Private<Estimate>?,
+  books: Reader,
+  machine_id: Str,
+) -> Amount? {
+  if request?.machine_id != machine_id or request?.stage is not some(:estimated | :stopped) {
+    return none
+  }
+
+  estimate = try (try row).read(books)
+  if estimate.verdict is :approved { estimate.amount } else { none }
 }
 
 pub fn State.notice(self, books: Reader, request_id: Str) -> Notice? {

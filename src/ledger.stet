@@ -73,6 +73,12 @@ pub fn Ledger.start_repair(edit self, id: Str, estimate: Amount) {
       + estimate.units
       - ((old @under_way).get(id)?.units else 0)
 
+  claim every approvals: Approvals {
+    approvals.has(id)
+      or recount.approved_cents(approvals, @under_way)
+        == recount.approved_cents(approvals, old @under_way)
+  }
+
   @under_way[id] = estimate
 }
 

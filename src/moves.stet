@@ -33,6 +33,26 @@ pub fn State.finish_repair(edit self, books: Reader, id: Text, cost: Amount, tod
   @move_request(books, id, :finished, ledger => ledger.finish_repair(id, bill))
 }
 
+// For a repair that has just been billed, saves a notice if the owners have to be told, and says
+// so.
+pub fn State.note_overrun(edit self, books: Reader, id: Text, today: Date) -> Bool {
+  proved require books.owner == shop
+  claim identical(self, State { ..old self, notices: @notices })
+  claim @repairs().is_noted(old @notices, @notices, id, today)
+  claim result == (@notices.row(id) is not none and (old @notices).row(id) is none)
+  claim @notices.differs_only_at(old @notices, id) and (result or identical(@notices, old @notices))
+
+  machine_id = @requests.get(id)?.machine_id else panic("the caller has found this request")
+  Tally { ledger, balance, .. } = @tally(books, machine_id, today)
+  estimate = @estimate(books, id)?.amount else panic("a finished repair has an estimate")
+  cost = ledger.bills[id].amount
+  if cost <= estimate or balance.costs() <= balance.value { return false }
+  machine_name = @machines.get(machine_id)?.name else panic("a request's machine exists")
+  notice = Notice { machine_name, estimate, cost, costs: balance.costs(), value: balance.value }
+  @notices.insert(id, in_books(notice))
+  true
+}
+
 // Moves a request to a stage, and makes the edit to its machine's ledger that goes with that.
 fn State.move_request(edit self, books: Reader, id: Str, stage: Stage, record: fn(edit Ledger)) {
   request = @requests.get(id) else panic("the caller has found this request")
@@ -43,6 +63,8 @@ fn State.move_request(edit self, books: Reader, id: Str, stage: Stage, record: f
 }
 
 // ## What the claims say
+
+type Notices = Table<Text, Private<Notice>>
 
 // The tables that a move changes.
 pub spec data Repairs {
@@ -105,14 +127,33 @@ spec fn is_billed(before: Repairs, after: Repairs, id: Text, today: Date) -> Boo
   bill.paid_on == today and before.estimate(id)?.work == bill.work
 }
 
+// The repair has a notice of its figures if it's due one, and otherwise hasn't been given one.
+spec fn Repairs.is_noted(self, before: Notices, after: Notices, id: Text, today: Date) -> Bool {
+  opaque
+  request = @requests.row(id) else return false
+  ledger = @ledger(request.machine_id) else return false
+  (some(estimate), some(bill)) = (@estimate(id), ledger.bills.get(id)) else return false
+  spare = recount.spare_cents(ledger, @approvals(request.machine_id), today)
+  if bill.amount <= estimate.amount or spare >= 0 { return identical(after, before) }
+  row = after.row(id) else return false
+  notice = row.read(private_rows.read_as(shop)) else return false
+  notice.estimate == estimate.amount
+    and notice.cost == bill.amount
+    and notice.value == ledger.purchase.value_on(today)
+    and notice.costs.units == notice.value.units - spare
+}
+
 // The repair is approved, or its machine has room for it.
 pub spec fn Repairs.is_cleared(self, id: Text, today: Date) -> Bool {
   opaque
   request = @requests.row(id) else return false
   estimate = @estimate(id) else return false
   ledger = @ledger(request.machine_id) else return false
+  approvals = @approvals(request.machine_id)
   estimate.verdict is :approved
-    or recount.has_room_for(ledger, @approvals(request.machine_id), id, estimate.amount, today)
+    or (estimate.verdict is :not_given
+      and not approvals.has(id)
+      and recount.has_room_for(ledger, approvals, id, estimate.amount, today))
 }
 
 // The repair is approved, or its machine is worth all its costs.

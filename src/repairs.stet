@@ -1,20 +1,19 @@
 // The mechanic's work on a request.
 import calls { Seen }
-import time { Date }
 import server/backend { Tx }
-import server/private_rows { Reader }
 import ../share/money { Amount, dollars }
+import ../share/roles { Role }
 import ../share/status { Action }
 import ./access
 import ./history
 import ./jobs { Case, Version }
 import ./owner_mail
-import ./records { Estimate, Notice, Reason, Request, Stage, Verdict, Work }
+import ./records { Estimate, Reason, Request, Stage, Verdict, Work }
 import ./state { in_books, State }
 
 // Returns the request's id if the caller may do this to it, and it's still as they saw it.
 fn permitted(db: State, tx: Tx, seen: Seen<Version>, action: Action) -> Text {
-  // These are what the moves in moves.stet rely on.
+  // These are what the moves in moves.stet and the rules' proofs rely on.
   claim if succeeds { identical(result, seen.value.id) }
   claim if succeeds and action is :finish { db.requests.row(result)?.stage == :under_way }
   claim if succeeds and action is :start {
@@ -22,6 +21,10 @@ fn permitted(db: State, tx: Tx, seen: Seen<Version>, action: Action) -> Text {
   }
 
   claim if succeeds and action is :start { db.repairs().is_cleared(result, db.date_at(tx.now)) }
+
+  claim if succeeds and action is :dismiss and tx.role < Role.owner.rank() {
+    db.requests.row(result)?.stage == :reported or db.repairs().is_cleared(result, db.date_at(tx.now))
+  }
 
   case = Case(db, access.books(tx.role), seen.value.id, db.date_at(tx.now))
   access.permit(tx.role, action, case)
@@ -85,23 +88,10 @@ export mutation finish(edit db: State, edit tx: Tx, seen: Seen<Version>, cost: A
   claim if succeeds { db.repairs().bill(seen.value.id)?.amount == cost }
 
   (books, id) = (access.books(tx.role), permitted(db, tx, seen, :finish))
-  today = db.date_at(tx.now)
-  db.finish_repair(books, id, cost, today)
+  db.finish_repair(books, id, cost, db.date_at(tx.now))
+  is_overrun = db.note_overrun(books, id, db.date_at(tx.now))
   history.record_for_request(edit db, tx, id, "finished the repair for {dollars(cost)}")
-  if overrun_notice(db, books, id, cost, today) is some(notice) {
-    db.notices.insert(id, in_books(notice))
-    owner_mail.tell_of_overrun(edit tx, id)
-  }
-}
-
-// For a repair that has just been billed, gives what the owners have to be told, if anything.
-fn overrun_notice(db: State, books: Reader, id: Str, cost: Amount, today: Date) -> Notice? {
-  machine_id = access.request(db, books, id).machine_id
-  estimate = db.estimate(books, id)?.amount else panic("a finished repair has an estimate")
-  balance = db.tally(books, machine_id, today).balance
-  if cost <= estimate or balance.costs() <= balance.value { return none }
-  machine_name = access.machine(db, machine_id).name
-  Notice { machine_name, estimate, cost, costs: balance.costs(), value: balance.value }
+  if is_overrun { owner_mail.tell_of_overrun(edit tx, id) }
 }
 
 // This is for a duplicate, or a machine that turns out to be fine.

@@ -349,6 +349,13 @@ fn finishes_are_billed(before: State, after: State, books: Reader, now: Moment) 
 
 // No other finish leaves one. A rule can't see the queue, so the mail itself is left to the tests.
 fn overruns_have_notices(before: State, after: State, books: Reader, now: Moment) -> Bool {
+  claim every id: Text {
+    if is_move(before.repairs(), after.repairs(), id)
+        and after.repairs().is_noted(before.notices, after.notices, id, before.date_at(now)) {
+      result
+    }
+  }
+
   after.requests.all_changes(before.requests, (id, _, changed) => {
     request = changed else return true
     if request.stage is not :finished { return true }
@@ -357,10 +364,12 @@ fn overruns_have_notices(before: State, after: State, books: Reader, now: Moment
       (after.estimate(books, id), ledger.bills.get(id)) else return false
     today = before.date_at(now)
     spare = recount.spare_cents(ledger, after.approvals(books, request.machine_id), today)
-    is_due = bill.amount > estimate.amount and spare < 0
-    notice = after.notice(books, id) else return not is_due
-    is_due
-      and notice.estimate == estimate.amount
+    if bill.amount <= estimate.amount or spare >= 0 {
+      return after.notices.has(id) == before.notices.has(id)
+    }
+
+    notice = after.notice(books, id) else return false
+    notice.estimate == estimate.amount
       and notice.cost == bill.amount
       and notice.value == ledger.purchase.value_on(today)
       and notice.costs.units == notice.value.units - spare
