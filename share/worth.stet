@@ -62,9 +62,10 @@ pub fn past_year_total(costs: [Cost], today: Date) -> Usd {
   costs.filter(cost => cost.is_recent(today)).sum(cost => Usd(cost.amount))
 }
 
-// Where a machine stands on one day. `billed` is the past year's bills, `under_way` is the estimates
-// of the repairs that have started and have no bill yet, and `approved` is those that are approved
-// and waiting to start. A stopped repair is in just one of the last two, whichever is higher.
+// Where a machine stands on one day. `billed` is the past year's bills, `under_way` is the
+// estimates of the repairs that have started and have no bill yet, and `approved` is those that are
+// approved and waiting to start. A stopped repair is in just one of the last two, whichever is
+// higher.
 pub data Balance { value: Usd, billed: Usd, under_way: Usd, approved: Usd = 0 }
 
 pub fn Balance.unbilled(self) -> Usd { @under_way + @approved }

@@ -63,6 +63,7 @@ spec fn waiting_approval(
   books: Reader,
   machine_id: Str,
 ) -> Amount? {
+  opaque
   if request?.machine_id != machine_id or request?.stage is not some(:estimated | :stopped) {
     return none
   }

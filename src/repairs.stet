@@ -23,7 +23,8 @@ fn permitted(db: State, tx: Tx, seen: Seen<Version>, action: Action) -> Text {
   claim if succeeds and action is :start { db.repairs().is_cleared(result, db.date_at(tx.now)) }
 
   claim if succeeds and action is :dismiss and tx.role < Role.owner.rank() {
-    db.requests.row(result)?.stage == :reported or db.repairs().is_cleared(result, db.date_at(tx.now))
+    db.requests.row(result)?.stage == :reported
+      or db.repairs().is_cleared(result, db.date_at(tx.now))
   }
 
   case = Case(db, access.books(tx.role), seen.value.id, db.date_at(tx.now))
@@ -49,6 +50,15 @@ export mutation estimate(
       and saved.work == work
       and saved.revision > (earlier?.revision else 0)
   }
+
+  // It has no approval, and no other request's estimate changes with it.
+  spec was_sent_back = earlier?.verdict is some(:sent_back(_) | :resubmitted)
+  claim if succeeds {
+    db.repairs().estimate(seen.value.id)?.verdict
+      == (if was_sent_back { Verdict.resubmitted } else { Verdict.not_given })
+  }
+
+  claim db.estimates.differs_only_at(old db.estimates, seen.value.id)
 
   (books, id) = (access.books(tx.role), permitted(db, tx, seen, :estimate))
   request = access.request(db, books, id)

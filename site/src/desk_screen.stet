@@ -94,7 +94,9 @@ view JobCard(job: Job) {
     <p class="typed">{job.trouble}</p>
     if status is :with_owner {
       <Bars balance={job.case.balance} estimate={job.case.quote?.amount} is_small={true}/>
-      if job.case.quote?.is_resubmitted == true { <small>"An earlier estimate was sent back."</small> }
+      if job.case.quote?.is_resubmitted == true {
+        <small>"An earlier estimate was sent back."</small>
+      }
     }
     <div class="row">
       <small class="muted">

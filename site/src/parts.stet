@@ -78,7 +78,14 @@ pub view JobList(title: Str, listed: [Job]) {
 }
 
 // Asks why, and closes once `on.give` has saved the answer.
-pub view ReasonDialog(title: Str, example: Str, accept: Str, warning: Text? = none, on.give: Reason, on.close) {
+pub view ReasonDialog(
+  title: Str,
+  example: Str,
+  accept: Str,
+  warning: Text? = none,
+  on.give: Reason,
+  on.close,
+) {
   fn give(reason: Reason) { await on.give(reason) }
 
   <dialog.Dialog aria-label={title} on.close={on.close()}>
