@@ -38,18 +38,17 @@ fn find_approvals(
   }
 
   var approvals = Approvals()
-  open = requests.all_with_key(it => it.open, machine_id).to_list()
-  for done, (id, request) in open {
+  ids = requests.all_with_key(it => it.waiting, machine_id).keys()
+  for done, id in ids {
     invariant every found, amount in approvals {
       waiting_approval(requests.row(found), estimates.row(found), books, machine_id) == amount
     }
 
-    invariant every i in 0..done {
-      approvals.get(open[i].0)
-        == waiting_approval(requests.row(open[i].0), estimates.row(open[i].0), books, machine_id)
+    invariant every seen in ids[..done] {
+      approvals.get(seen)
+        == waiting_approval(requests.row(seen), estimates.row(seen), books, machine_id)
     }
 
-    if request.stage is not :estimated | :stopped { continue }
     estimate = opened(books, estimates.get(id) else continue)
     if estimate.verdict is :approved { approvals[id] = estimate.amount }
   }
