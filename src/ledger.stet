@@ -38,9 +38,12 @@ pub fn Ledger.balance(self, approvals: Approvals, today: Date) -> Balance {
 fn Ledger.started_at(self, id: Str) -> Usd { @under_way.get(id) else 0 }
 
 // A machine's costs on one day, which are added up once for all its requests.
-pub data Tally { ledger: Ledger, approvals: Approvals, balance: Balance }
+pub type Tally { pub readonly ledger: Ledger, approvals: Approvals, pub readonly balance: Balance }
 
 pub fn Tally.new(take ledger: Ledger, take approvals: Approvals, today: Date) -> Tally {
+  claim identical(result.ledger, old ledger) and identical(result.approvals, old approvals)
+  claim result.balance == result.ledger.balance(result.approvals, today)
+
   balance = ledger.balance(approvals, today)
   Tally { ledger, approvals, balance }
 }

@@ -33,8 +33,8 @@ pub fn State.finish_repair(edit self, books: Reader, id: Text, cost: Amount, tod
   @move_request(books, id, :finished, ledger => ledger.finish_repair(id, bill))
 }
 
-// For a repair that has just been billed, saves a notice if the owners have to be told, and says
-// so.
+// Call this once a repair is billed. If the owners have to be told of it, this saves its notice and
+// returns true.
 pub fn State.note_overrun(edit self, books: Reader, id: Text, today: Date) -> Bool {
   proved require books.owner == shop
   claim identical(self, State { ..old self, notices: @notices })
@@ -43,9 +43,10 @@ pub fn State.note_overrun(edit self, books: Reader, id: Text, today: Date) -> Bo
   claim @notices.differs_only_at(old @notices, id) and (result or identical(@notices, old @notices))
 
   machine_id = @requests.get(id)?.machine_id else panic("the caller has found this request")
-  Tally { ledger, balance, .. } = @tally(books, machine_id, today)
+  tally = @tally(books, machine_id, today)
+  balance = tally.balance
   estimate = @estimate(books, id)?.amount else panic("a finished repair has an estimate")
-  cost = ledger.bills[id].amount
+  cost = tally.ledger.bills[id].amount
   if cost <= estimate or balance.costs() <= balance.value { return false }
   machine_name = @machines.get(machine_id)?.name else panic("a request's machine exists")
   notice = Notice { machine_name, estimate, cost, costs: balance.costs(), value: balance.value }
@@ -143,7 +144,7 @@ spec fn Repairs.is_noted(self, before: Notices, after: Notices, id: Text, today:
     and notice.costs.units == notice.value.units - spare
 }
 
-// The repair is approved, or its machine has room for it.
+// The repair is approved, or it doesn't follow a send-back and its machine has room for it.
 pub spec fn Repairs.is_cleared(self, id: Text, today: Date) -> Bool {
   opaque
   request = @requests.row(id) else return false

@@ -92,7 +92,8 @@ export mutation start(edit db: State, edit tx: Tx, seen: Seen<Version>) {
   history.record_for_request(edit db, tx, id, "started the repair")
 }
 
-// The real cost is saved even if it's above the estimate, since it has already been spent.
+// The real cost is saved even if it's above the estimate, since it has already been spent. If it
+// also leaves the machine's costs above its value, the owners are mailed.
 export mutation finish(edit db: State, edit tx: Tx, seen: Seen<Version>, cost: Amount) {
   // The bill is for just the amount that was entered.
   claim if succeeds { db.repairs().bill(seen.value.id)?.amount == cost }

@@ -198,7 +198,8 @@ fn starts_were_cleared(before: State, after: State, books: Reader, now: Moment) 
   })
 }
 
-// The rule above weighs each repair by itself. This one looks at where they leave the machine.
+// The rule above weighs each repair by itself. This one looks at where they leave the machine. It
+// counts the approvals from before, since a later one doesn't undo a start.
 fn starts_fit_together(before: State, after: State, books: Reader, now: Moment) -> Bool {
   claim every id: Text {
     if is_move(before.repairs(), after.repairs(), id)
