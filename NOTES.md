@@ -1,15 +1,9 @@
 # Notes
 
 ## Open questions
-The brief doesn't settle these. Each says what the app does today.
+The brief doesn't settle this. It says what the app does today.
 
 - **Should a mechanic be able to revise an estimate out of the owner's hands?** One that's with the owner only for its amount is weighed afresh when it's revised. So if the owner hasn't sent it back, the mechanic can revise $900 to $0 and then close the request. Its history shows both steps.
-- **Should there be a limit on a worker's reports?** Today there's none. Ten thousand long ones make the desk a 24 MB download, and a machine with 30,000 open can't be retired until some are closed.
-- **Do repairs that have started count as costs?** Yes, at the estimates that they started with. Otherwise one large job could be split into small ones that each start without the owner.
-- **Does that include one that's stopped for a new estimate?** Yes, and it can't be closed as needing no repair. That may count work that was never done. To give one up, the mechanic revises it to what was spent, and starts and finishes it.
-- **What about money spent on a repair that's closed by a retirement?** It has no bill, unless the owner records one by hand.
-- **Which machine is a worker's own?** Any that they have reported. Machines aren't assigned to people.
-- **Can a retired machine return?** No. The owner can add it again as a new machine.
 
 ## Rules that always hold
 ### Who may see and do what
@@ -34,13 +28,16 @@ The brief doesn't settle these. Each says what the app does today.
 12. A real cost is saved at once. If it's above its estimate, and the machine's costs with that bill are above its value, each active owner gets one email of their own, with the figures as they were at the finish. A restart or a relay that's down doesn't lose it. Bills that are recorded or corrected by hand send none.
 
 ## Other rules that you'd notice
+- A worker's machines are those that they have reported. Machines aren't assigned to people.
+- A stopped repair can't be closed as needing no repair, even by the owner. To give one up, the mechanic revises it to what was spent, and starts and finishes it.
+- Work that's closed by a retirement has no bill, unless the owner records one by hand.
 - Value falls by the same amount each day, from the price on the day of purchase to nothing at the end of the expected life. It's rounded down to the cent.
 - The past year is the 365 days that end today.
 - Costs that exactly equal the value don't need the owner.
 - Amounts are US dollars, up to $1,000,000. An expected life is 1 to 30 whole years.
 - An estimate is weighed afresh each time that it's shown, so it can move to the owner, or away from them, as days pass and other costs change.
 - The screens show approved money apart from what's under way. A stopped repair is shown as approved if its approved estimate is the greater, and otherwise as under way.
-- Each owner gets an email of their own when an estimate that needs them is entered, and at 7 each morning while any is waiting.
+- Each owner gets an email of their own when an estimate that needs them is entered, and at 7 each morning while any is waiting. One that comes to need them later, as when another is approved, is on the desk at once, and in the next of those emails.
 - An overrun's email is for those who are active owners at the finish, and is dropped for one who is demoted or disabled before it goes out. It's tried until the relay takes it. If the server stops just as the relay does, it's sent again under the same Message-ID.
 - The owner can send back any estimate that hasn't started, even one that they had approved, and can approve one that they sent back.
 - A worker sees "Not known yet" until every open request for the machine has started, then "Coming back", and "Back in service" once none is open. A retired machine is "Not coming back". Under each are their latest report of it and any others of theirs that are still open.

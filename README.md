@@ -1,6 +1,6 @@
 # Fix It or Retire It
 
-A repair desk for a landscaping firm. Workers report trouble with a machine, and see only whether it's coming back. The mechanic enters an estimate, and later the real cost. The desk charts each estimate, on top of the past year's repairs, against what the machine is still worth. When the repairs come out higher, the owner is emailed, and chooses to fix it, ask for a new estimate, or retire it.
+A repair desk for a landscaping firm. Workers report trouble with a machine, and see only whether it's coming back. The mechanic enters an estimate, and later the real cost. The desk charts each estimate, on top of the past year's repairs, against what the machine is still worth. When the repairs come out higher, the owner is emailed, and chooses to fix it, ask for a new estimate, or retire it. They're also emailed when a real cost above its estimate leaves the repairs higher than the value.
 
 ## Starting it
 
@@ -13,7 +13,10 @@ Open http://127.0.0.1:8080 and sign in with those, as the owner. Add your machin
 ## What's proved, and what's only tested
 
 NOTES.md has the rules. These are **proved for every change that the server can make**, and checked again as each is saved:
-- A repair can't start without the owner's approval if its estimate, the past year's bills and the other repairs that are under way or stopped come to more than the machine's value. One that the owner sent back can't start while that answer stands, though the mechanic can clear it by entering the estimate again. The rule adds up the costs by a sum of its own.
+- A repair can't start without the owner's approval if its estimate, the past year's bills and the other repairs that are under way, stopped or approved come to more than the machine's value. The rule adds up the costs by a sum of its own. It shares the search for a machine's approved estimates, which is proved to find each one and no other.
+- After a send-back, that request can't start until an owner approves an estimate for it, however often it's revised.
+- A mechanic can close a request with no repair only if it has no estimate, or could start. So they can't close one that's with the owner or sent back.
+- A repair that's finished above its estimate, and leaves the machine's costs above its value, is saved with a notice of the estimate, the real cost, the costs and the value. No other finish adds one, and a notice never changes. Mailing it to each owner is only tested.
 - A repair is counted at the estimate that it last started with, until it's billed or its machine is retired, and it can't end in any other way. Repairs that start together are weighed together.
 - Only the owner can approve, and an approval never stays on an estimate that has changed.
 - An estimate can't change while its repair is under way, or afterward. Revising one stops the repair.
@@ -25,37 +28,51 @@ NOTES.md has the rules. These are **proved for every change that the server can 
 
 These are **proved of one call**, so a call that's added later would need a claim of its own:
 - Finishing a repair bills just the amount that was sent. The rules above can't see what was sent, and don't limit the amount.
-- An estimate is saved with the amount and the work that were sent, under a higher revision than the last.
+- An estimate is saved with the amount and the work that were sent, under a higher revision than the last, and with no approval.
+- Enabling an account takes an owner, and the compiler checks that no other call enables one. That a mechanic can't free a disabled address in some other way is only tested.
 - Approving covers the revision, the amount and the work that the owner's page sent, and no other request. Sending one back approves nothing. That the page sends what it shows is only tested.
 - A worker's list says "Not coming back" exactly when the machine is retired. Otherwise it says "Not known yet" if any request is waiting, "Coming back" if all that are open have started, and "Back in service" if none is open. Each report in it is their own. That it leaves none out, and the page's words for each answer, are only tested.
-- No price, bill, estimate, approval, sending back or line of history makes a difference to the reply or the refusal when a worker lists the machines or their own, reports trouble or withdraws a report. That leaves out timing, the other calls, and a call that copies a figure out of the books.
+- No price, bill, estimate, approval, sending back, notice or line of history makes a difference to the reply or the refusal when a worker lists the machines or their own, reports trouble or withdraws a report. That leaves out timing, the other calls, and a call that copies a figure out of the books.
 
 These are **proved of the functions that work them out**. That the screens are given their answers is only tested.
 - Value falls evenly from the price to nothing, and never rises from one day to the next.
-- A bill is recent until it's 365 days old, and the desk's totals of a machine's costs equal the rule's.
+- A bill is recent until it's 365 days old, and the desk's totals of a machine's costs equal the rule's. How the money that isn't billed is split between approved and under way is only tested.
 - The day turns at midnight by the saved offset.
-- An estimate that the owner hasn't answered is with them exactly when the repairs come out higher than the value.
+- An estimate that the owner hasn't answered is with them exactly when the repairs come out higher than the value, or it follows a send-back with no approval since.
 
 It's also proved that each email has just one recipient, so that the relay can't accept it for one owner and lose it for another.
 
-These are **checked at run time, but not proved**: no repair is still counted at its estimate once it has ended, a repair has no bill before it's finished, a new offset is between -12 and +14 hours, and only staff set someone else's name.
+These are **checked at run time, but not proved**: no repair is still counted at its estimate once it has ended, a repair has no bill before it's finished, a new offset is between -12 and +14 hours, only staff set someone else's name, and a new or changed name is no other account's.
 
 It's **only tested** that no other call gives a worker a price, a bill, an estimate, the owner's decision or the words of someone else's report. Those tests play a scene twice with one secret changed, and compare the replies from every route. A worker can tell that their report has been taken up, and that a machine of theirs has some other open request.
 
-Also only tested are that valid calls are accepted, the lines that are added to a history, the pages, the charts, the email, and what happens in races, crashes and lost replies. src/ledger.tests compares the server with a plain model, over generated years of repairs, bills, prices and retirements. The proofs trust Stet's store, its sign-in and the server's clock.
+Also only tested are that valid calls are accepted, the lines that are added to a history, the pages and their warnings, the charts, the email, and what happens in races, crashes and lost replies. src/ledger.tests compares the server with a plain model, over generated years of repairs, decisions, bills, prices and retirements. The proofs trust Stet's store, its sign-in and the server's clock.
 
-### Where the rule against splitting a job stops
-After any sequence of calls, a repair starts without approval only if it fits under the value together with all the past year's bills and all the other repairs that are under way or stopped. That follows from the first two rules above. It doesn't cover:
-- **An estimate that's too low.** On a $500 machine, a repair that starts or restarts at $50 can be billed at $450, or at any other amount. The owner only sees that afterward, as an overrun.
-- **Parts that are a year apart,** or a part that starts after the owner has approved another. That approval still stands.
+### Where the owner's say stops
+After any sequence of calls, a repair starts without approval only if it fits under the value together with all the past year's bills and all the other repairs that are under way, stopped or approved. That follows from the rules above. It doesn't cover:
+- **An estimate that's too low.** On a $500 machine, a repair that starts or restarts at $50 can be billed at $450, or at any other amount. The owner only sees that afterward, as an overrun on the desk, and by email if the costs are then above the value.
+- **Parts that are a year apart,** or costs that rise after an approval. That approval still stands.
+- **A new request for the same work.** A send-back holds only its own request, and isn't counted as a cost. If the owner sends back $300, the work can be reported again, and that request is weighed as usual.
+- **A lower estimate on a request that was never sent back.** It's weighed afresh, so the mechanic can take $900 off the owner's desk by revising it to $0, and then close it.
 
 src/moves.tests tries every order of the mechanic's calls on three requests, at $50 and $450. It finds that the bills and the repairs that have started never pass the value by more than the overruns.
+
+## How many reports it can take
+Reports have no limit. It's the open ones that become a problem, from a few thousand. These are for one worker's reports of one machine, each of 500 characters:
+
+| Open reports | The desk | The machine's page, or a request's | That worker's own list |
+|-|-|-|-|
+| 1,000 | 1 MB | 1.6 MB | half a second |
+| 3,000 | 3 MB | 5 MB | 6 seconds |
+| 10,000 | 10 MB | 17 MB | times out |
+
+The downloads are before compression, and are larger for text that isn't ASCII. A machine with about 27,000 open can't be retired until some are closed, since the call that lists them is over 2 MB. A closed report stays in its machine's history, which that machine's pages load whole.
 
 ## Reading the code
 - share/worth.stet has the sums, which the server and the page both use.
 - src/records.stet, ledger.stet and state.stet are the saved data. src/rules.stet limits every change to it, and src/access.stet says who may see and do what.
-- src/recount.stet has the rules' own sums, moves.stet starts and finishes a repair, with the claims that the rules' proofs rest on, and privacy.stet proves what's hidden from workers.
-- src/reports.stet has the worker's calls, repairs.stet the mechanic's, and decisions.stet the owner's.
+- src/recount.stet has the rules' own sums, moves.stet starts and finishes a repair and saves an overrun's notice, with the claims that the rules' proofs rest on, and privacy.stet proves what's hidden from workers.
+- src/reports.stet has the worker's calls, repairs.stet the mechanic's, and decisions.stet the owner's. owner_mail.stet sends the owners their email.
 - site/src/ has the screens. Their tests are beside the server's, in src/.
 
 The page uses Stet's look, data table, dialogs, toasts, tabs, menus and combobox. It leaves out extra/sortable, since a request changes lanes by an estimate or a decision, and can't be dragged. The People screen keeps the starter's plain list, which has no columns to sort. The charts are drawn by hand, since Stet has no part for them, and they print their figures in place of tooltips, which a phone can't show.
