@@ -1,15 +1,13 @@
 # Notes
 
 ## Open questions
-The brief doesn't settle this. It says what the app does today.
-
-- **Should a mechanic be able to revise an estimate out of the owner's hands?** One that's with the owner only for its amount is weighed afresh when it's revised. So if the owner hasn't sent it back, the mechanic can revise $900 to $0 and then close the request. Its history shows both steps.
+There are none.
 
 ## Rules that always hold
 ### Who may see and do what
-- **A worker** reports trouble with any machine in service, and may withdraw their own report until the mechanic estimates or closes it. They see their own reports, and whether each of those machines is coming back. They never see a price, a value, an estimate, a bill, the owner's decision on an estimate, or anyone else's report.
-- **A mechanic** also sees every machine, request and figure. They enter estimates, start repairs, enter real costs, close requests that need no repair, and invite or disable workers.
-- **The owner** can do all of that. Only the owner approves an estimate or sends it back, closes a request that's with the owner or sent back, adds, edits or retires a machine, records or corrects a bill by hand, gives out roles, and enables anyone.
+- **A worker** reports trouble with any machine in service, and may withdraw their own report until the mechanic estimates or closes it. They see their own reports, whether each of those machines is coming back, and whether its replacement is on order or has arrived. They never see a price, a value, an estimate, a bill, a quote, the owner's decision on an estimate, or anyone else's report. Until a quote is ordered, they can't tell that there is one.
+- **A mechanic** also sees every machine, request and figure. They enter estimates, start repairs, enter real costs, close requests that need no repair, enter, revise and remove replacement quotes, and invite or disable workers.
+- **The owner** can do all of that. Only the owner approves an estimate or sends it back, closes a request that's with the owner or sent back, adds, edits or retires a machine, orders a replacement, cancels one or records its arrival, records or corrects a bill by hand, gives out roles, and enables anyone.
 - **Anyone else** sees only the sign-in form. People join by invitation.
 - **Nobody** gets a new or changed name that another account has, ignoring case and spaces at the ends. Invited and disabled accounts count. Names that are already saved stay, and the server can always add an owner at its start, who is called "Owner".
 
@@ -19,7 +17,7 @@ The brief doesn't settle this. It says what the app does today.
 3. An approval covers only the estimate that the owner was shown. Any new estimate, even a lower one, begins with no approval. An approval doesn't lapse when other costs rise.
 4. After a send-back, that request can't start, or be closed by a mechanic, until an owner approves an estimate for it. Until then every later estimate on it is with the owner, whatever its amount. After that approval, a revision is weighed as usual.
 5. An estimate can't change while its repair is under way, or afterward.
-6. A repair is finished only after it has started, and always with a bill for the amount entered, dated that day. Once it has started, only a retirement ends it without one. A request that has ended never reopens, and none is ever deleted or reworded.
+6. A repair is finished only after it has started, and always with a bill for the amount entered, dated that day. Once it has started, its only other end is a retirement, which saves what was spent on it as a bill, dated that day, for its latest estimate's work. That bill is no overrun, and sends no email. A request that has ended never reopens, and none is ever deleted or reworded.
 7. Retiring a machine closes all its open requests together, and no other machine's. Nothing else closes a request as retired. A retired machine never has an open request, and stays retired.
 8. Nobody but the owner can change a price, an expected life or a saved bill, since those decide what needs approval.
 9. A report is saved under the account of whoever made it.
@@ -27,20 +25,27 @@ The brief doesn't settle this. It says what the app does today.
 11. Nobody who signs in can change which day it is. Only the server sets the offset from UTC, from TIME_ZONE, to between -12 and +14 hours.
 12. A real cost is saved at once. If it's above its estimate, and the machine's costs with that bill are above its value, each active owner gets one email of their own, with the figures as they were at the finish. A restart or a relay that's down doesn't lose it. Bills that are recorded or corrected by hand send none.
 
+### Replacements
+13. A machine has at most one quote, with a trade-in from $0 up to its price. A quote sends no email, and never changes a value, a cost, an approval or whether an estimate needs the owner.
+14. Only an owner orders a replacement, and only at the quote that they were shown. A machine that's in service is retired with the order, together or not at all.
+15. A machine has at most one replacement, on order or arrived, and only once it's retired. Its quote can't change while it's on order, or after arrival.
+16. An order ends once, by a cancellation or an arrival, and ordering again makes a new one. An arrival adds a machine with no bills or requests, and can't be undone.
+
 ## Other rules that you'd notice
 - A worker's machines are those that they have reported. Machines aren't assigned to people.
 - A stopped repair can't be closed as needing no repair, even by the owner. To give one up, the mechanic revises it to what was spent, and starts and finishes it.
-- Work that's closed by a retirement has no bill, unless the owner records one by hand.
+- Work that was closed by a retirement before the desk asked what was spent has no bill, unless the owner records one by hand.
 - Value falls by the same amount each day, from the price on the day of purchase to nothing at the end of the expected life. It's rounded down to the cent.
 - The past year is the 365 days that end today.
 - Costs that exactly equal the value don't need the owner.
 - Amounts are US dollars, up to $1,000,000. An expected life is 1 to 30 whole years.
-- An estimate is weighed afresh each time that it's shown, so it can move to the owner, or away from them, as days pass and other costs change.
+- An estimate is weighed afresh each time that it's shown, so it can move to the owner, or away from them, as days pass and other costs change. A revised one that was never sent back is weighed afresh too, so a mechanic can revise $900 to $0 and then close the request.
 - The screens show approved money apart from what's under way. A stopped repair is shown as approved if its approved estimate is the greater, and otherwise as under way.
 - Each owner gets an email of their own when an estimate that needs them is entered, and at 7 each morning while any is waiting. One that comes to need them later, as when another is approved, is on the desk at once, and in the next of those emails.
 - An overrun's email is for those who are active owners at the finish, and is dropped for one who is demoted or disabled before it goes out. It's tried until the relay takes it. If the server stops just as the relay does, it's sent again under the same Message-ID.
 - The owner can send back any estimate that hasn't started, even one that they had approved, and can approve one that they sent back.
 - A worker sees "Not known yet" until every open request for the machine has started, then "Coming back", and "Back in service" once none is open. A retired machine is "Not coming back". Under each are their latest report of it and any others of theirs that are still open.
+- Under "Not coming back", a worker reads "A replacement is on order", and after arrival "Replaced by" with the new machine's current name, even once that one is retired too. A worker whose only report of it was withdrawn isn't shown the machine.
 - The form that closes a machine's last open request with no repair warns that workers will be told it's back in service. It goes by the requests on the screen, which follows other people's changes.
 - Only the owner withdraws an invitation that has been disabled, since its address could then be invited again. A mechanic can still invite the same person at another address.
 - A change to a machine's name, kind or model adds no line to its history.
@@ -48,3 +53,9 @@ The brief doesn't settle this. It says what the app does today.
 - Machines in service have different names, ignoring case. A retired machine's name can be used again.
 - A purchase or a bill can't be dated in the future, and a bill that's entered by hand can't be dated before the purchase. A bill is never removed, but can be corrected to $0, even if the purchase's date has since been moved past it.
 - In each lane of the desk, machines that can't be used come first, and then the oldest requests. An overrun is listed for 30 days.
+- A quote's net price is its price less the trade-in. Its yearly cost is that over its life, to the nearest cent, with halves going up. Its model may be blank, as a machine's may.
+- An estimate that's waiting to start or restart is compared with the quote, even one that's approved or sent back. The repairs in that comparison are those that are weighed against the value, so they include the other started, stopped and approved ones.
+- A quote that's revised and then put back has still changed, so an owner who saw it before has to look again. Saving it as it is changes nothing.
+- The desk lists the orders in the order that they were placed, each dated by the firm's time zone.
+- A replacement's value falls from the full price that's entered at its arrival, whatever the quote and the trade-in were.
+- A report that's under a minute old was made "just now".
