@@ -67,6 +67,7 @@ test "a machine's chart and figures show its value against its bills" with scena
     // The plot is 1,461 days wide and $1,500 high. The bills are on days 365 and 834, the first is
     // a year old on day 730, and today is day 961.
     expect tab.texts(css("text.amount")) == ["$0", "$500", "$1,000", "$1,500"]
+    expect tab.texts(css(".life-chart .key")) == ["Value", "Past year's bills", "Not billed yet"]
     expect tab.texts(css("text.year")) == ["2025", "2026", "2027", "2028"]
     expect tab.attribute(css(".value-line"), "points") == "0,2.6 100,100 100,100"
     expect tab.attribute(css(".bills-area"), "points")

@@ -94,3 +94,22 @@ test "a worker's open page follows their machine, and is never sent a figure"
     expect tab.received_text().contains("It smokes") and not tab.received_text().contains("777.25")
   })
 }
+
+test "a report was made just now for its first minute, on each screen" with scenarios, test_tabs {
+  play(() => {
+    firm = Firm()
+    id = firm.report()
+    tab = match each(0..3) {
+      0 => firm.worker.open_tab("/")
+      1 => firm.mechanic.open_tab("/desk")
+      else => firm.mechanic.open_tab("/requests/{id}")
+    }
+
+    wait(50s)
+    expect tab.texts(css("time")) == ["just now"]
+    expect becomes_true(15s, () => tab.texts(css("time")) != ["just now"])
+    expect tab.texts(css("time")) == ["1 minute ago"]
+    wait(2m)
+    expect tab.texts(css("time")) == ["3 minutes ago"]
+  })
+}

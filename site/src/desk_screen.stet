@@ -1,14 +1,13 @@
 // The staff's first screen: what's waiting for the owner, and what the shop has to do.
 import icons { Icon }
 import locale
-import widgets/relative_time { RelativeTime }
 import ../../share/money { dollars }
 import ../../share/status { Status }
 import ../../src/account
 import ../../src/desk { Overrun }
 import ../../src/jobs { Job }
 import ./layout { Shell }
-import ./parts { KindIcon, ReportButton, StatusBadge }
+import ./parts { KindIcon, ReportButton, ReportTime, StatusBadge }
 import ./weighing { Bars }
 
 view DeskScreen() at "/desk" in Shell {
@@ -100,7 +99,7 @@ view JobCard(job: Job) {
     }
     <div class="row">
       <small class="muted">
-        "{job.reporter}, " <RelativeTime at={job.reported_at} is_past={true}/>
+        "{job.reporter}, " <ReportTime at={job.reported_at}/>
       </small>
       if job.is_down { <span class="badge danger">"Can't be used"</span> }
       if status is :sent_back | :approved { <StatusBadge status={status}/> }

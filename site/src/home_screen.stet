@@ -1,11 +1,10 @@
 // A worker's screen, which says whether each machine that they've reported is coming back.
 import router
 import widgets/dialog
-import widgets/relative_time { RelativeTime }
 import ../../src/account
 import ../../src/reports { Outlook, OwnMachine, OwnReport }
 import ./layout { Shell }
-import ./parts { KindIcon, ReportButton }
+import ./parts { KindIcon, ReportButton, ReportTime }
 
 view Home() at "/" in Shell {
   live me = await Server.account.me()
@@ -70,7 +69,7 @@ view ReportRow(report: OwnReport) {
   <li>
     <div>
       <p class="typed">{report.trouble}</p>
-      <small>"You reported this " <RelativeTime at={report.reported_at} is_past={true}/></small>
+      <small>"You reported this " <ReportTime at={report.reported_at}/></small>
     </div>
     if report.may_withdraw {
       <button

@@ -1,13 +1,12 @@
 // One request, as the staff see it: the trouble, the estimate weighed against the machine, and the
 // next step.
-import widgets/relative_time { RelativeTime }
 import ../../share/money { Amount, Usd }
 import ../../src/jobs { Job }
 import ./history_card { History }
 import ./layout { Shell }
 import ./life_chart { LifeChart }
 import ./next_step { NextStep }
-import ./parts { JobList, MachineTitle, StatusBadge }
+import ./parts { JobList, MachineTitle, ReportTime, StatusBadge }
 import ./weighing { Bars, Finding }
 
 view JobScreen(id: Text) at "/requests/{id}" in Shell {
@@ -56,7 +55,7 @@ view Trouble(job: Job) {
     </div>
     <p class="typed">{job.trouble}</p>
     <small class="muted">
-      "Reported by {job.reporter}, " <RelativeTime at={job.reported_at} is_past={true}/>
+      "Reported by {job.reporter}, " <ReportTime at={job.reported_at}/>
     </small>
   </div>
 }

@@ -48,7 +48,7 @@ pub view LifeChart(file: MachineFile, unbilled: Usd) {
       </svg>
       <figcaption class="legend">
         <span class="key value">"Value"</span>
-        <span class="key billed">"Bills in the year before"</span>
+        <span class="key billed">"Past year's bills"</span>
         if unbilled > 0 { <span class="key estimate">"Not billed yet"</span> }
       </figcaption>
     </figure>

@@ -1,6 +1,8 @@
 // Small views that several screens draw.
 import icons { Icon }
+import locale
 import widgets/dialog
+import widgets/relative_time { RelativeTime }
 import ../../share/kinds { Kind }
 import ../../share/money { dollars }
 import ../../share/status { Status }
@@ -32,6 +34,27 @@ pub view MachineTitle(tag: MachineTag) {
 
 pub view ReportButton() {
   <a class="button primary" href="/report"><Icon name={icons.megaphone}/>"Report trouble"</a>
+}
+
+// RelativeTime says "now" for the first minute, which reads badly after "You reported this".
+pub view ReportTime(at: Moment) {
+  var now = Clock.now()
+  live is_fresh = @now - at < 1m
+
+  task follow_clock {
+    run while @is_fresh
+
+    loop {
+      await sleep(1s)
+      @now = Clock.now()
+    }
+  }
+
+  if @is_fresh {
+    <time datetime="{at}" title={locale.date_time(at)}>"just now"</time>
+  } else {
+    <RelativeTime at={at} is_past={true}/>
+  }
 }
 
 pub view MoneyField(label: Str, ...input) {
