@@ -1,13 +1,14 @@
 // What only the owner decides.
 import calls { Seen }
+import time { Date }
 import server/backend { Tx }
 import server/private_rows { Reader }
-import ../share/money { dollars }
+import ../share/money { Amount, dollars }
 import ../share/status { Action }
 import ./access
 import ./history
 import ./jobs { Case, Version }
-import ./ledger { Ledger }
+import ./ledger { Bill, Ledger }
 import ./records { Estimate, Machine, Reason, Request, Verdict }
 import ./state { in_books, Requests, State }
 
@@ -67,20 +68,61 @@ pub fn Retirement.new(db: State, books: Reader, machine_id: Str) -> Retirement {
   Retirement { machine_id, closes }
 }
 
+// What went on a started or stopped repair before a retirement cut it short.
+pub data Spent { request_id: Text, amount: Amount }
+
 // A mutation is one transaction, so the machine and all its requests are closed together.
-export mutation retire(edit db: State, edit tx: Tx, seen: Seen<Retirement>) {
+export mutation retire(edit db: State, edit tx: Tx, seen: Seen<Retirement>, spent: List<Spent>) {
   access.check_owner(tx.role, "retire a machine")
   (books, id) = (access.books(tx.role), seen.value.machine_id)
-  machine = access.machine_in_service(db, id)
+  _ = access.machine_in_service(db, id)
   seen.check_unchanged(
     Retirement(db, books, id),
     message: "This machine's requests have changed since you saw them. Please look again.",
   )
 
+  retire_machine(edit db, tx, id, spent)
+}
+
+fn retire_machine(edit db: State, tx: Tx, id: Str, spent: [Spent]) {
+  (books, machine) = (access.books(tx.role), access.machine_in_service(db, id))
+  var ledger = db.ledger(books, id)
+  for request_id, bill in last_bills(db, books, id, spent, db.date_at(tx.now)) {
+    ledger.finish_repair(request_id, bill)
+    deed: Text = "recorded {dollars(bill.amount)} as spent on “{bill.work}”, which was cut short"
+    history.record_for_request(edit db, tx, request_id, deed)
+  }
+
   close_requests(edit db.requests, id)
-  db.ledgers.put(id, in_books(Ledger { ..db.ledger(books, id), under_way: Map() }))
+  db.ledgers.put(id, in_books(Ledger { ..ledger, under_way: Map() }))
   db.machines.put(id, Machine { ..machine, retired_at: tx.now })
   history.record(edit db, tx, id, "retired the machine")
+}
+
+// Gives a bill for each of a machine's started or stopped repairs, by request id. It fails unless
+// `spent` has one amount for each of them, and no other.
+fn last_bills(
+  db: State,
+  books: Reader,
+  machine_id: Str,
+  spent: [Spent],
+  today: Date,
+) -> Map<Text, Bill> {
+  amounts = Map.of(spent, entry => (copy entry.request_id, entry.amount))
+  var bills = Map<Text, Bill>()
+  for (id, request) in db.open_requests(machine_id) {
+    if not request.stage.is_begun { continue }
+    work = db.estimate(books, id)?.work else panic("a started repair has an estimate")
+    amount =
+      amounts.get(id) else fail calls.invalid("Enter what was spent on “{work}”, even if it's $0.")
+    bills[id] = Bill { amount, paid_on: today, work }
+  }
+
+  if spent.size != bills.size {
+    fail calls.invalid("Enter just one amount for each repair that has started, and no others.")
+  }
+
+  bills
 }
 
 fn close_requests(edit requests: Requests, machine_id: Str) {

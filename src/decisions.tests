@@ -1,8 +1,12 @@
 // Mower 1 is worth $500 when a scene begins, and loses $1 a day.
 import calls { Edit }
 import tasks
+import test_tabs { css }
 import server/scenarios { checkpoint }
+import ../share/worth { day }
 import ./firm { Firm, mails_to, mower_details }
+import ./desk
+import ./fleet
 import ./machines
 import ./main { play }
 import ./reports
@@ -185,7 +189,7 @@ test "only the owner retires a machine, and only with the requests that they saw
   play(() => {
     firm = Firm()
     id = firm.estimated(100)
-    retiring = Server.decisions.retire(firm.retirement())
+    retiring = Server.decisions.retire(firm.retirement(), [])
     for person in [copy firm.mechanic, copy firm.worker] {
       expect person.send(retiring) fails e and e.message == "Only the owner can retire a machine."
     }
@@ -200,17 +204,19 @@ test "a crash never leaves a machine half retired" {
   play(() => {
     firm = Firm()
     ids = [firm.report(), firm.estimated(100), firm.estimated(900)]
-    retiring = Server.decisions.retire(firm.retirement())
+    firm.start(ids[1])
+    retiring = Server.decisions.retire(firm.retirement(), firm.spending(70))
     _ = simulate(() => firm.owner.post_call(retiring))
     closed = ids.count(id => firm.case(id).status is :retired)
     expect closed == (if firm.outlook() is :not_coming_back { 3 } else { 0 })
+    expect firm.balance().billed.units == (if closed == 3 { 7000 } else { 0 })
   })
 }
 
 test "of a report and a retirement that race, just one is saved" {
   play(() => {
     firm = Firm()
-    retiring = Server.decisions.retire(firm.retirement())
+    retiring = Server.decisions.retire(firm.retirement(), [])
     simulate(only: [], () => {
       replies = tasks.map_index(2, i => match i {
         0 => firm.owner.post_call(retiring)
@@ -219,5 +225,71 @@ test "of a report and a retirement that race, just one is saved" {
 
       expect replies.count(reply => reply.status() == 200) == 1
     })
+  })
+}
+
+// ## Work cut short
+
+// A, B and C have started, A has been stopped by a new estimate, and D hasn't started.
+fn four_requests(firm: Firm) -> List<Text> {
+  ids = [firm.estimated(200, "A"), firm.estimated(100, "B"), firm.estimated(50, "C")]
+  for id in ids { firm.start(id) }
+  firm.mechanic.send(Server.repairs.estimate(firm.seen(ids[0]), 900, "New engine"))
+  ids + [firm.estimated(10, "D")]
+}
+
+test "retiring asks what was spent on each begun repair, and bills it as no overrun"
+    with test_tabs {
+  play(() => {
+    firm = Firm()
+    ids = four_requests(firm)
+    _ = mails_to("owner", checkpoint())
+    (since, tab) = (checkpoint(), firm.owner.open_tab("/machines/{firm.mower}"))
+    tab.click("Retire it")
+    asked = [
+      "Spent on “New engine”, estimated at $900, for “A”",
+      "Spent on “New carburetor”, estimated at $100, for “B”",
+      "Spent on “New carburetor”, estimated at $50, for “C”",
+    ]
+    expect tab.count(css("dialog label")) == 3
+    tab.type(asked[0], "180")
+    tab.type(asked[2], "0")
+    tab.click("Retire Mower 1")
+    expect tab.count(css("dialog .field-error")) == 1
+    expect firm.outlook() is :undecided and firm.balance().billed == 0
+
+    tab.type(asked[1], "450")
+    tab.click("Retire Mower 1")
+    expect tab.count(css("dialog")) == 0 and tab.texts(css(".stats dd:first-of-type"))[2] == "$630"
+    bills = firm.owner.send(Server.fleet.file(firm.mower)).bills.sorted_by(bill => bill.id[..])
+    expect bills.map(bill => bill.id) == ids[..3]
+    expect bills.map(bill => bill.details.amount) == [180, 450, 0]
+    expect bills.map(bill => bill.details.work)
+      == ["New engine", "New carburetor", "New carburetor"]
+    expect bills.all(bill => bill.details.paid_on == day("2027-03-01"))
+    for id in ids { expect firm.case(id).status is :retired }
+    expect firm.owner.send(Server.desk.overview()).overruns.is_empty()
+    expect mails_to("owner", since).is_empty()
+
+    tab.visit("/requests/{ids[1]}")
+    expect tab.texts(css(".next-step .alert")) == ["$450 was spent before it was cut short."]
+    expect tab.texts(css(".history p"))[0]
+      == "Owner recorded $450 as spent on “New carburetor”, which was cut short"
+  })
+}
+
+test "a retirement is refused if an amount is left out, repeated or for another request" {
+  play(() => {
+    firm = Firm()
+    ids = four_requests(firm)
+    before = firm.owner.send(Server.fleet.file(firm.mower))
+    wrong_rows: List<List<Int>> = [[], [0, 2], [0, 2, 2], [0, 2, 3], [0, 1, 2, 2], [0, 1, 2, 3]]
+    for rows in wrong_rows {
+      spent = rows.map(row => Spent { request_id: ids[row], amount: 5 })
+      expect firm.owner.send(Server.decisions.retire(firm.retirement(), spent)) fails e
+        and e.kind is :invalid
+    }
+
+    expect firm.owner.send(Server.fleet.file(firm.mower)) == before
   })
 }

@@ -45,6 +45,7 @@ fn recent_overruns(db: State, books: Reader, machine_id: Str, today: Date) -> Li
     if time.days_between(bill.paid_on, today) >= overrun_days { continue }
     estimate = db.estimate(books, request_id)?.amount else continue
     if bill.amount <= estimate { continue }
+    if access.request(db, books, request_id).stage is :retired { continue }  // It was cut short.
     overruns.push(Overrun {
       request_id,
       machine_name,

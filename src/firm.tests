@@ -6,7 +6,7 @@ import ../share/money { Amount }
 import ../share/worth { Balance, day }
 import ./account { signed_in }
 import ./bills { BillDetails }
-import ./decisions { Retirement }
+import ./decisions { Retirement, Spent }
 import ./fleet
 import ./jobs { Case, Version }
 import ./machines { Details }
@@ -93,7 +93,15 @@ pub fn Firm.retirement(self) -> Seen<Retirement> {
   Seen.of(@owner.send(Server.fleet.file(@mower)).retirement)
 }
 
-pub fn Firm.retire(self) { @owner.send(Server.decisions.retire(@retirement())) }
+// Says that this much was spent on each of Mower 1's repairs that has begun.
+pub fn Firm.spending(self, amount: Amount) -> List<Spent> {
+  begun = @retirement().value.closes.filter(version => version.stage.is_begun)
+  begun.map(version => Spent { request_id: version.id, amount })
+}
+
+pub fn Firm.retire(self, spent_on_each: Amount = 0) {
+  @owner.send(Server.decisions.retire(@retirement(), @spending(spent_on_each)))
+}
 
 pub fn Firm.add_bill(self, amount: Amount, paid_on: Str, work: Str = "New blades") {
   @owner.send(Server.bills.add(@mower, BillDetails { amount, paid_on: day(paid_on), work }))

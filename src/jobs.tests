@@ -93,6 +93,7 @@ test "a stopped repair is drawn once, on its own screen and on the others'" {
       == ["$500", "$550", "Billed $0", "Under way $300", "This estimate $250"]
     office.click("Retire it")
     expect office.has_text(css("dialog"), "This closes its 2 open requests, including 1 under way.")
+    office.type("Spent on “New carburetor”, estimated at $400, for “It stalls”", "0")
     office.click("Retire Mower 1")
     expect firm.case(stopped).status is :retired and firm.balance().under_way == 0
   })
@@ -302,6 +303,7 @@ test "the owner is told what retiring will close, and the worker sees the result
     expect firm.outlook() is :undecided
 
     office.click("Retire it")
+    office.type("Spent on “New carburetor”, estimated at $50, for “It stalls”", "20")
     office.click("Retire Mower 1")
     expect office.texts(css(".badge")) == ["Machine retired"]
     expect becomes_true(15s, () => phone.is_visible("Not coming back"))

@@ -36,7 +36,7 @@ type Move =
   | add_bill(Fifties, age: Span)
   | correct_bill(Slot, Fifties, age: Span)
   | reprice(DollarsADay)
-  | retire
+  | retire(spent_on_each: Fifties)
   | pass(Span)
 
 type Moves = List<Move> where it.size <= 30
@@ -143,8 +143,10 @@ fn Model.play(edit self, edit firm: Firm, move: Move) {
       _ = firm.owner.send(Server.machines.update(firm.mower, change))
       @daily_loss = daily_loss
     }
-    :retire => {
-      firm.retire()
+    :retire(fifties) => {
+      firm.retire(spent_on_each: amount(50 * fifties))
+      cut_short = @jobs.count(job => job.begun_at is not none)
+      expect firm.balance().costs() == amount(@billed() + cut_short * 50 * fifties)
       for job in @jobs { expect firm.case(job.id).status is :retired }
       expect firm.outlook() is :not_coming_back
       firm.mower = firm.add_mower("Mower 1")
@@ -250,7 +252,7 @@ test "the server agrees with the model as bills age, are corrected, and a price 
     :start(0),
     :estimate(1, 2), :start(1), :reprice(2), :add_bill(2, :nearly_a_year), :start(1),
     :correct_bill(1, 1, :no_time), :send_back(1), :start(1), :estimate(1, 2), :start(1),
-    :start(2), :approve(2), :pass(:one_year), :start(2), :retire,
+    :start(2), :approve(2), :pass(:one_year), :start(2), :retire(3),
   ])
 }
 

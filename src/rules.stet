@@ -73,6 +73,12 @@ pub State is saved_state.Stored {
     )
     proved require kept_billing
 
+    kept_spending = tx.keeps_rule(
+      "a repair that's cut short is retired with that day's bill for its work",
+      work_cut_short_is_billed(before, after, books, tx.now),
+    )
+    proved require kept_spending
+
     kept_notices = tx.keeps_rule(
       "a finish above both the estimate and the value leaves a notice of its figures",
       overruns_have_notices(before, after, books, tx.now),
@@ -258,7 +264,7 @@ fn stages_are_in_order(before: State, after: State) -> Bool {
   })
 }
 
-// Once a repair has started, no path leads to an end without a bill, except retirement.
+// Once a repair has started, it ends only by a finish or a retirement, and both have a bill.
 table may_follow(from: Stage, to: Stage) -> Bool {
   :reported  | :estimated or :withdrawn or :dismissed or :retired => true
   :estimated | :under_way or :dismissed or :retired => true
@@ -345,6 +351,18 @@ fn finishes_are_billed(before: State, after: State, books: Reader, now: Moment) 
     if request.stage is not :finished { return true }
     bill = after.ledger(books, request.machine_id).bills.get(id) else return false
     bill.paid_on == before.date_at(now) and before.estimate(books, id)?.work == bill.work
+  })
+}
+
+// Such a bill is no overrun, so it has no notice.
+fn work_cut_short_is_billed(before: State, after: State, books: Reader, now: Moment) -> Bool {
+  after.requests.all_changes(before.requests, (id, was, changed) => {
+    (some(earlier), some(request)) = (was, changed) else return true
+    if request.stage is not :retired or not earlier.stage.is_begun { return true }
+    bill = after.ledger(books, request.machine_id).bills.get(id) else return false
+    bill.paid_on == before.date_at(now)
+      and before.estimate(books, id)?.work == bill.work
+      and after.notices.has(id) == before.notices.has(id)
   })
 }
 

@@ -410,6 +410,30 @@ test "a retired machine has no open requests, and stays retired" {
     == "a machine is never removed, or changed once it's retired"
 }
 
+test "a repair that's cut short is retired with that day's bill for its work" {
+  rule = "a repair that's cut short is retired with that day's bill for its work"
+  var begun = shop_with_repair_started()
+  begun.set_stage("job", each(Stage.under_way, Stage.stopped))
+  expect begun.rule_against_cutting_short(fair_bill) == ""
+  expect begun.rule_against_cutting_short(fair_bill, notice: fair_notice) == rule
+  wrong_bills: List<Bill?> = [
+    none,
+    Bill { ..fair_bill, paid_on: day("2027-02-28") },
+    Bill { ..fair_bill, work: "New deck" },
+  ]
+
+  for bill in wrong_bills { expect begun.rule_against_cutting_short(bill) == rule }
+}
+
+fn State.rule_against_cutting_short(self, bill: Bill?, notice: Notice? = none) -> Text {
+  @broken_rule(:owner, db => {
+    db.finish(bill)
+    db.set_stage("job", :retired)
+    db.set_retired(Moment.epoch())
+    if notice is some(given) { db.notices.put("job", in_books(given)) }
+  })
+}
+
 test "a request is retired only along with its own machine" {
   rule = "a request is retired only along with its own machine"
   for role in [Role.mechanic, :owner] {

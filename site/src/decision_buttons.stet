@@ -3,10 +3,10 @@ import calls
 import widgets/dialog
 import widgets/toasts
 import ../../share/money { dollars }
-import ../../src/decisions
+import ../../src/decisions { Spent }
 import ../../src/fleet { MachineFile }
 import ../../src/jobs { Job }
-import ./parts { ReasonDialog }
+import ./parts { MoneyField, ReasonDialog }
 
 pub view VerdictButtons(job: Job) {
   live decision = calls.deciding_on(job.case)
@@ -33,23 +33,57 @@ pub view VerdictButtons(job: Job) {
 
 pub view RetireButton(file: MachineFile) {
   live decision = calls.deciding_on(file.retirement)
+  var is_asking = false
 
-  fn retire() {
-    name = copy file.tag.name
-    if await dialog.confirm(
-      "Retire {name}?",
-      detail: consequences(file.jobs),
-      accept: "Retire {name}",
-      is_destructive: true,
-    ) {
-      await Server.decisions.retire(@decision.seen)
-      toasts.show("{name} is retired.")
-    }
+  if not file.may_change { return }
+  <button class="danger" on.click={@is_asking = true}>"Retire it"</button>
+  if @is_asking {
+    <RetirementDialog
+      file={file}
+      action="Retire {file.tag.name}"
+      on.confirm={
+        await Server.decisions.retire(@decision.seen, value)
+        toasts.show("{file.tag.name} is retired.")
+      }
+      on.close={@is_asking = false}
+    />
   }
+}
 
-  if file.may_change {
-    <button class="danger" on.click={await retire()}>"Retire it"</button>
-  }
+// Asks what was spent on each repair that has begun, and closes once `on.confirm` has saved that.
+view RetirementDialog(file: MachineFile, action: Str, on.confirm: List<Spent>, on.close) {
+  live begun = file.jobs.filter(job => job.case.version.stage.is_begun)
+
+  fn confirm(spent: List<Spent>) { await on.confirm(spent) }
+
+  <dialog.AlertDialog aria-label="{action}?" on.close={on.close()}>
+    // The rows go by position, so typing that was put back later could land on another repair.
+    <form
+      data-never-store=""
+      on.submit={
+        await confirm(form)
+        await on.close()
+      }
+    >
+      <h2 class="typed">"{action}?"</h2>
+      <p>{consequences(file.jobs)}</p>
+      if not @begun.is_empty() {
+        <p>"Enter what was spent on each repair that's cut short, even if it's $0. Each is saved as a bill."</p>
+      }
+      for row, job in @begun {
+        quote = job.case.quote else continue
+        <input type="hidden" name="spent[{row}].request_id" value={job.id}/>
+        <MoneyField
+          label="Spent on “{quote.work}”, estimated at {dollars(quote.amount)}, for “{job.trouble}”"
+          name="spent[{row}].amount"
+        />
+      }
+      <footer>
+        <button type="button" on.click={on.close()}>"Cancel"</button>
+        <button class="danger">{action}</button>
+      </footer>
+    </form>
+  </dialog.AlertDialog>
 }
 
 fn consequences(open: [Job]) -> Text {

@@ -38,7 +38,7 @@ pub view NextStep(job: Job, machine: MachineFile, edit typed: Amount?) {
 
   <div class="card stack next-step" tabindex="-1">
     <h2>"Estimate"</h2>
-    if job.case.quote is some(quote) { <QuoteSummary quote={quote} real_cost={job.real_cost}/> }
+    if job.case.quote is some(quote) { <QuoteSummary quote={quote} real_cost={job.real_cost} is_retired={job.case.status is :retired}/> }
     if job.case.status is :with_owner and job.case.quote?.is_resubmitted == true {
       <p class="alert warning">
         "An earlier estimate was sent back, so this one needs the owner, whatever its amount."
@@ -97,13 +97,15 @@ fn closing_warning(job: Job, machine: MachineFile) -> Text? {
   "This is the last open request for {machine.tag.name}, so workers will be told that it's back in service."
 }
 
-view QuoteSummary(quote: Quote, real_cost: Usd?) {
+view QuoteSummary(quote: Quote, real_cost: Usd?, is_retired: Bool) {
   <div class="quote">
     <strong>{dollars(quote.amount)}</strong>
     <p class="typed">{quote.work}</p>
   </div>
   if quote.sent_back_for is some(reason) { <p class="alert warning typed">"“{reason}”"</p> }
-  if real_cost is some(cost) {
+  if real_cost is some(cost) and is_retired {
+    <p class="alert">"{dollars(cost)} was spent before it was cut short."</p>
+  } else if real_cost is some(cost) {
     <p class="alert" class.warning={cost > quote.amount}>
       "The real cost was {dollars(cost)}"
       if cost > quote.amount { ", which is {dollars(cost - quote.amount)} more." } else { "." }
