@@ -1,4 +1,4 @@
-// The kinds of machine that the firm has.
+// The kinds and models of machine that the firm has.
 
 pub table Kind | label: Str {
   mower        | "Mower"
@@ -6,3 +6,5 @@ pub table Kind | label: Str {
   blower       | "Blower"
   other        | "Other"
 }
+
+pub type Model = Text where it.char_count() <= 60, "Keep the make and model to 60 characters."

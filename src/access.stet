@@ -16,7 +16,8 @@ pub fn check_owner(rank: Int, action: Str) {
   if not is_owner(rank) { fail calls.forbidden("Only the owner can {action}.") }
 }
 
-// Every price, estimate and bill is private, and this is the only way for a call to read one.
+// Every price, estimate, bill and quote is private, and this is the only way for a call to read
+// one.
 pub fn books(rank: Int) -> Reader {
   claim succeeds == (rank >= Role.mechanic.rank())
   claim if succeeds { result.owner == state.shop }

@@ -2,6 +2,7 @@ import calls { Edit, ExportCall, Seen }
 import server/access_test { Customer }
 import server/scenarios { TestClient, anonymous }
 import server/two_worlds
+import ../share/replacing { toro }
 import ../share/worth { day }
 import ./account { joined, signed_in }
 import ./bills { BillDetails }
@@ -11,6 +12,7 @@ import ./jobs { Case }
 import ./machines { Details }
 import ./main { play }
 import ./people { invited }
+import ./quotes { ShownQuote }
 import ./repairs
 import ./reports
 
@@ -137,10 +139,25 @@ fn keep_from_worker(edit worlds: two_worlds.Worlds, firm: Firm, secret: Secret) 
   }
 }
 
-// two_worlds can't make up this call's arguments.
+test "a worker can't tell whether a machine has a quote" with scenarios {
+  set_time_limit(5m)
+  two_worlds.run(play, worlds => {
+    firm = Firm()
+    (_, quoting) = (firm.estimated(320), firm.quoting())
+    outsiders = [copy firm.worker, anonymous()]
+    _ = worlds.secretly(firm.mechanic, outsiders, () => firm.mechanic.post_call(quoting))
+    _ = firm.report("It smokes")
+    try_to_edit(firm.worker, firm.mower)
+  })
+}
+
+// two_worlds can't make up these calls' arguments.
 fn try_to_edit(outsider: TestClient, machine_id: Str) {
   change = Edit.of(mower_details(), mower_details())
   _ = outsider.post_call(Server.machines.update(machine_id, change))
+  quote = ShownQuote { machine_id, revision: "any", terms: toro }
+  _ = outsider.post_call(Server.quotes.save(machine_id, Edit.of(none, some(toro))))
+  _ = outsider.post_call(Server.quotes.remove(Seen.of(quote)))
 }
 
 test "each person is offered just what the server lets them do, at each status" with scenarios {
@@ -235,10 +252,23 @@ fn set_up_users(name: Str) -> Customer {
 fn make_each_call(firm: Firm, name: Str) {
   details = mower_details("Mower of {name}")
   _ = firm.owner.send(Server.machines.update(firm.mower, Edit.of(details, details)))
+  firm.add_bill(50, "2027-01-01", work: "Bill of {name}")
+  _ = firm.owner.send(firm.correction(60))
+  firm.quote()
+  firm.remove_quote()
+  firm.quote()
+  wreck(firm, "Wreck of {name}").retire()
   id = firm.estimated(600, trouble: "Trouble of {name}")
   firm.send_back(id)
   firm.approve(id)
-  firm.add_bill(50, "2027-01-01", work: "Bill of {name}")
-  _ = firm.owner.send(firm.correction(60))
-  Firm { ..firm, mower: firm.add_mower("Wreck of {name}") }.retire()
+}
+
+// Adds a mower with two repairs under way.
+fn wreck(firm: Firm, name: Str) -> Firm {
+  added = Firm { ..firm, mower: firm.add_mower(name) }
+  for _ in 0..2 {
+    added.start(added.estimated(50, trouble: "Trouble of {name}"))
+  }
+
+  added
 }

@@ -75,6 +75,10 @@ pub fn State.notice(self, books: Reader, request_id: Str) -> Notice? {
   opened(books, try @notices.get(request_id))
 }
 
+pub fn State.quote(self, books: Reader, machine_id: Str) -> SavedQuote? {
+  opened(books, try @quotes.get(machine_id))
+}
+
 pub fn State.events(self, books: Reader, machine_id: Str) -> List<Event> {
   @history.all().under(machine_id).map(row => opened(books, row.value()))
 }

@@ -3,14 +3,16 @@ import calls { Edit, ExportCall, Seen }
 import test_tabs { css }
 import server/scenarios { Checkpoint, TestClient, wait }
 import ../share/money { Amount }
+import ../share/replacing { ReplacementQuote, toro }
 import ../share/worth { Balance, day }
 import ./account { signed_in }
 import ./bills { BillDetails }
 import ./decisions { Retirement, Spent }
-import ./fleet
+import ./fleet { MachineFile }
 import ./jobs { Case, Version }
 import ./machines { Details }
 import ./people { invited }
+import ./quotes { ShownQuote }
 import ./repairs
 import ./reports { Outlook }
 
@@ -115,3 +117,18 @@ pub fn Firm.correction(self, amount: Amount) -> ExportCall<BillDetails> {
     amount,
   }))
 }
+
+pub fn Firm.file(self) -> MachineFile { @owner.send(Server.fleet.file(@mower)) }
+
+// Gives the call that would enter or revise Mower 1's quote.
+pub fn Firm.quoting(self, terms: ReplacementQuote = toro) -> ExportCall<ReplacementQuote?> {
+  Server.quotes.save(@mower, Edit.of(@file().quote?.terms, some(terms)))
+}
+
+pub fn Firm.quote(self, terms: ReplacementQuote = toro) { _ = @mechanic.send(@quoting(terms)) }
+
+pub fn Firm.shown_quote(self) -> Seen<ShownQuote> {
+  Seen.of(@file().quote else panic("there's no quote"))
+}
+
+pub fn Firm.remove_quote(self) { @mechanic.send(Server.quotes.remove(@shown_quote())) }

@@ -9,6 +9,7 @@ import ./history { Entry }
 import ./jobs { Job }
 import ./ledger { Ledger }
 import ./machines { Details, MachineTag }
+import ./quotes { ShownQuote }
 import ./state { State }
 
 pub data Listing { tag: MachineTag, balance: Balance, is_in_shop: Bool, is_retired: Bool }
@@ -37,6 +38,7 @@ pub data MachineFile {
   history: List<Entry>,
   retirement: Retirement,
   may_change: Bool,
+  quote: ShownQuote?,
 }
 
 export query file(user: User, db: State, now: Now, id: Text) -> MachineFile {
@@ -61,5 +63,6 @@ pub fn MachineFile.new(db: State, rank: Int, id: Str, today: Date) -> MachineFil
     history: history.of_machine(db, books, id),
     may_change: access.is_owner(rank) and machine.retired_at is none,
     retirement: Retirement(db, books, id),
+    quote: quotes.shown(db, books, id),
   }
 }

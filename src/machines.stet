@@ -4,13 +4,13 @@ import time { Date }
 import unicode
 import extra/text_order
 import server/backend { Tx, User }
-import ../share/kinds { Kind }
+import ../share/kinds { Kind, Model }
 import ../share/money { Amount, dollars }
 import ../share/worth { Day, LifeYears, Purchase }
 import ./access
 import ./history
 import ./ledger { Ledger }
-import ./records { Machine, MachineName, Model }
+import ./records { Machine, MachineName }
 import ./state { in_books, State }
 
 // Says which machine is meant, and nothing of what it's worth.

@@ -33,7 +33,7 @@ fn outcome<E>(make_call: fn() -> Reply fails E) -> Outcome<E> {
   :replied(make_call() catch refusal { return :refused(refusal) })
 }
 
-// Replacing every price, bill, estimate, verdict, notice and line of history changes no reply or
+// Replacing every price, bill, estimate, verdict, notice, quote and line of history changes no reply or
 // refusal.
 pub fn books_change_no_reply(
   db: State,
@@ -48,6 +48,7 @@ pub fn books_change_no_reply(
   changed.ledgers = copy other.ledgers
   changed.estimates = copy other.estimates
   changed.notices = copy other.notices
+  changed.quotes = copy other.quotes
   changed.history = copy other.history
   before = outcome(() => reply_to(copy db, copy tx, user, call))
   after = outcome(() => reply_to(copy changed, copy tx, user, call))

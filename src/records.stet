@@ -1,6 +1,7 @@
 // The rows that the server saves. A form shows the message that follows each `where`.
-import ../share/kinds { Kind }
+import ../share/kinds { Kind, Model }
 import ../share/money { Amount, Usd }
+import ../share/replacing { ReplacementQuote }
 
 pub type UserName = Text
   where not it.is_blank() and it.char_count() <= 100, "Enter a name of up to 100 characters."
@@ -9,8 +10,6 @@ pub type UserName = Text
 
 pub type MachineName = Text
   where not it.is_blank() and it.char_count() <= 40, "Enter a name of up to 40 characters."
-
-pub type Model = Text where it.char_count() <= 60, "Keep the make and model to 60 characters."
 
 // What everyone at the firm may know about a machine.
 pub data Machine { name: MachineName, kind: Kind, model: Model, retired_at: Moment? = none }
@@ -60,6 +59,11 @@ pub data Estimate { revision: Int, amount: Amount, work: Work, verdict: Verdict 
 // What the owners are told of a repair that cost more than its estimate, and left the machine's
 // costs above its value. It's all as it was at the finish.
 pub data Notice { machine_name: Text, estimate: Amount, cost: Amount, costs: Usd, value: Usd }
+
+// ## Replacements
+
+// Each change has a new `revision`, even one that puts back an earlier price.
+pub data SavedQuote { revision: Text, terms: ReplacementQuote }
 
 // ## History
 

@@ -13,6 +13,7 @@ import ./jobs
 import ./machines
 import ./owner_mail
 import ./people
+import ./quotes
 import ./repairs
 import ./reports
 import ./reset
@@ -37,6 +38,7 @@ pub fn add(edit router: backend.Router, time_zone: Zone) {
   jobs.add_routes(edit router)
   machines.add_routes(edit router)
   people.add_routes(edit router)
+  quotes.add_routes(edit router)
   repairs.add_routes(edit router)
   reports.add_routes(edit router)
   reset.add_routes(edit router)

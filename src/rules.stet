@@ -18,6 +18,7 @@ pub State is saved_state.Stored {
       ledgers: _,
       estimates: _,
       notices,
+      quotes,
       history,
     } = after
 
@@ -115,6 +116,12 @@ pub State is saved_state.Stored {
       closures_match_retirements(before, after),
     )
     proved require kept_closures
+
+    kept_quotes = tx.keeps_rule(
+      "only staff change a quote",
+      is_staff or quotes.all_changes(before.quotes, (_, _, _) => false),
+    )
+    proved require kept_quotes
 
     kept_history =
       tx.keeps_rule("history is only added to", history.all_old_rows(before.history, _ => false))

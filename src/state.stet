@@ -13,7 +13,7 @@ import server/store { Index, InMemory, Table }
 import ../share/money { Amount }
 import ../share/roles { Role }
 import ./ledger { Approvals, Bill, Ledger, others_are_kept, Tally }
-import ./records { Estimate, Event, Machine, Notice, Request, Stage, UserName }
+import ./records { Estimate, Event, Machine, Notice, Request, SavedQuote, Stage, UserName }
 import ./recount
 
 pub type State {
@@ -26,6 +26,7 @@ pub type State {
   pub ledgers: Table<Text, Private<Ledger>> = Table(),        // by machine id
   pub estimates: Table<Text, Private<Estimate>> = Table(),    // by request id
   pub notices: Table<Text, Private<Notice>> = Table(),        // by request id
+  pub quotes: Table<Text, Private<SavedQuote>> = Table(),     // by machine id
   pub history: Table<(Text, Int), Private<Event>> = Table(),  // by machine id and position
 }
 

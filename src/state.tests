@@ -1,6 +1,7 @@
 // These tests break each rule in rules.stet on purpose. The mutations never do, so nothing else
 // would notice if a rule were weakened or removed.
 import ../share/money { Usd }
+import ../share/replacing { ReplacementQuote, toro }
 import ../share/worth { day, Purchase }
 import ./records { Verdict }
 
@@ -451,6 +452,16 @@ test "a request is retired only along with its own machine" {
   })
 
   expect broken == (if others_stage is :reported { "" } else { rule })
+}
+
+fn State.set_quote(edit self, price: Amount = 2400) {
+  terms = ReplacementQuote { ..toro, price }
+  @quotes.put("mower", in_books(SavedQuote { revision: "at {price}", terms }))
+}
+
+test "only staff change a quote" {
+  expect shop_with().broken_rule(:mechanic, db => db.set_quote()) == ""
+  expect shop_with().broken_rule(:worker, db => db.set_quote()) == "only staff change a quote"
 }
 
 test "history is only added to" {

@@ -9,6 +9,7 @@ import ./history_card { History }
 import ./layout { Shell }
 import ./life_chart { LifeChart }
 import ./parts { JobList, MachineTitle }
+import ./quote_card { QuoteCard }
 
 view MachineScreen(id: Text) at "/machines/{id}" in Shell {
   live me = await Server.account.me()
@@ -36,6 +37,7 @@ view MachineScreen(id: Text) at "/machines/{id}" in Shell {
     </div>
     <div class="stack">
       <JobList title="Open requests" listed={@file.jobs}/>
+      <QuoteCard file={@file}></QuoteCard>
       <History entries={@file.history} links_requests={true}/>
     </div>
   </div>

@@ -1,0 +1,31 @@
+// What it would cost to replace a machine. The page and the owner's email both go by these sums.
+import ./kinds { Model }
+import ./money { Amount, Usd }
+import ./worth { LifeYears }
+
+pub data ReplacementQuote {
+  model: Model,
+  price: Amount,
+  trade_in: Amount = 0,
+  life_years: LifeYears,
+} where trade_in <= price, "The trade-in can't be more than the price."
+
+// The model may be blank, as a machine's may.
+pub fn ReplacementQuote.title(self) -> Text {
+  if @model.is_blank() { "Unnamed model" } else { @model }
+}
+
+pub fn ReplacementQuote.net_price(self) -> Usd {
+  claim result + @trade_in == @price and 0 <= result <= @price
+
+  Usd(@price) - @trade_in
+}
+
+// This is to the nearest cent, with halves going up.
+pub fn ReplacementQuote.yearly_cost(self) -> Usd {
+  spec excess = result.units * @life_years - (@price.units - @trade_in.units)
+  claim -@life_years < 2 * excess <= @life_years
+  claim 0 <= result <= @price
+
+  Usd.units((2 * @net_price().units + @life_years) / (2 * @life_years))
+}
