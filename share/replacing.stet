@@ -1,6 +1,6 @@
 // What it would cost to replace a machine. The page and the owner's email both go by these sums.
 import ./kinds { Model }
-import ./money { Amount, Usd }
+import ./money { Amount, dollars, Usd }
 import ./worth { LifeYears }
 
 pub data ReplacementQuote {
@@ -28,4 +28,27 @@ pub fn ReplacementQuote.yearly_cost(self) -> Usd {
   claim 0 <= result <= @price
 
   Usd.units((2 * @net_price().units + @life_years) / (2 * @life_years))
+}
+
+pub type Comparison = replacing_is_lower(by: Usd) | repairs_are_lower(by: Usd) | equal
+
+// `repairs` is the past year's, with the estimate that's being weighed.
+pub fn ReplacementQuote.compare(self, repairs: Usd) -> Comparison {
+  claim match result {
+    :replacing_is_lower(gap) => gap > 0 and @yearly_cost() + gap == repairs
+    :repairs_are_lower(gap) => gap > 0 and repairs + gap == @yearly_cost()
+    :equal => repairs == @yearly_cost()
+  }
+
+  yearly = @yearly_cost()
+  if yearly < repairs { return :replacing_is_lower(repairs - yearly) }
+  if repairs < yearly { :repairs_are_lower(yearly - repairs) } else { :equal }
+}
+
+pub fn Comparison.words(self) -> Text {
+  match self {
+    :replacing_is_lower(gap) => "Replacing is lower by {dollars(gap)}"
+    :repairs_are_lower(gap) => "Repairs are lower by {dollars(gap)}"
+    :equal => "Replacing and repairs are equal"
+  }
 }

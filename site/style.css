@@ -45,19 +45,21 @@ fieldset[name=code] { display: contents }
 .outlook { display: grid; padding: .75rem 1rem; border-radius: var(--radius); background: color-mix(in srgb, var(--tone-color) 11%, transparent) }
 .outlook strong { color: var(--tone-color); font-size: 1.25rem }
 
-/* Both charts use these colors for the same things. */
+/* The charts use these colors for the same things. */
 :root {
   --value-color: light-dark(#3c8a45, #6cbd75);
   --billed-color: light-dark(#6b655c, #a39c90);
   --under-way-color: light-dark(#3f83c4, #6fabe3);
   --approved-color: light-dark(#8560b5, #b79ae0);
   --estimate-color: light-dark(#e07f16, #f0a040);
+  --replacing-color: light-dark(#1c8a8f, #5cc4c9);
 }
 .value { --series-color: var(--value-color) }
 .billed { --series-color: var(--billed-color) }
 .under-way { --series-color: var(--under-way-color) }
 .approved { --series-color: var(--approved-color) }
 .estimate { --series-color: var(--estimate-color) }
+.replacing { --series-color: var(--replacing-color) }
 .legend { display: flex; flex-wrap: wrap; gap: .25rem 1.25rem; font-size: .875rem; color: var(--muted-foreground) }
 .key::before { content: ""; display: inline-block; width: .7rem; height: .7rem; margin-inline-end: .4rem; border-radius: 3px; background: var(--series-color) }
 

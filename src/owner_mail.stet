@@ -8,6 +8,7 @@ import server/jobs as queues
 import server/mail
 import server/members { Member }
 import ../share/money { dollars }
+import ../share/replacing { ReplacementQuote }
 import ./access
 import ./desk
 import ./jobs { Job }
@@ -73,23 +74,32 @@ fn send_reminder(owner_id: Str) {
   waiting = waiting_jobs(owner.role) catch refusal { fail error.other("{refusal.kind.name}") }
   if waiting.is_empty() { return }
   subject: Text = "{waiting.size.with_noun("repair needs", "repairs need")} your decision"
-  send(owner, subject, waiting.map(job => describe(job)).join("\n\n"))
+  send(owner, subject, waiting.map(((job, replacement)) => describe(job, replacement)).join("\n\n"))
 }
 
-fn waiting_jobs(rank: Int) -> List<Job> {
-  db = database.state()
-  desk.open_jobs(db, rank, db.date_at(Clock.now())).filter(job => job.case.status is :with_owner)
+// Gives each with its machine's quote.
+fn waiting_jobs(rank: Int) -> List<(Job, ReplacementQuote?)> {
+  (db, books) = (database.state(), access.books(rank))
+  desk.open_jobs(db, rank, db.date_at(Clock.now()))
+    .filter(job => job.case.status is :with_owner)
+    .map(job => (copy job, db.quote(books, job.machine.id)?.terms))
 }
 
-fn describe(job: Job) -> Text {
+fn describe(job: Job, replacement: ReplacementQuote?) -> Text {
   quote = job.case.quote else panic("only an estimate waits for the owner")
   balance = job.case.balance
+  repairs = balance.costs() + quote.amount
   var text: Text = """
     {job.machine.name} is worth {dollars(balance.value)}.
-    An estimate of {dollars(quote.amount)} takes its past year's repairs to {dollars(balance.costs() + quote.amount)}.
+    An estimate of {dollars(quote.amount)} takes its past year's repairs to {dollars(repairs)}.
     """
   if quote.is_resubmitted {
     text += "\nAn earlier estimate was sent back, so this one needs your approval, whatever its amount."
+  }
+
+  if replacement is some(terms) {
+    text += "\nThe replacement quote is {terms.title()}, at a net price of {dollars(terms.net_price())} and a yearly cost of {dollars(terms.yearly_cost())}."
+    text += "\n{terms.compare(repairs).words()}."
   }
 
   "{text}\n{link_to(job.id)}"

@@ -1,12 +1,15 @@
 // Mower 1 is worth $500 when a scene begins. `toro` is $2,400, less $150, over 5 years.
 import tasks
 import test_tabs { BrowserTab, css }
-import server/scenarios
+import server/scenarios { becomes_true, checkpoint, wait }
+import ../share/money { Amount }
 import ../share/replacing { toro }
+import ./decisions
 import ./desk
-import ./firm { Firm }
+import ./firm { Firm, mails_to, mower_details }
 import ./fleet
 import ./jobs
+import ./machines { Details }
 import ./main { play }
 
 with scenarios, test_tabs
@@ -114,5 +117,113 @@ test "a worker is refused each call that reads or changes a quote" {
     expect firm.worker.send(Server.fleet.file(firm.mower)) fails e and e.kind is :forbidden
     expect firm.worker.send(Server.jobs.file(id)) fails e and e.kind is :forbidden
     expect firm.worker.send(Server.desk.overview()) fails e and e.kind is :forbidden
+  })
+}
+
+// ## The comparison
+
+fn comparison(tab: BrowserTab) -> List<Text> {
+  tab.texts(css(".comparison, .replacement .bar-label strong"))
+}
+
+// The yearly cost, and then the bills, the repairs under way or approved, and the estimate.
+fn widths(tab: BrowserTab) -> List<Text> {
+  ["replacing", "billed", "under-way", "approved", "estimate"].map(series => {
+    style = tab.attribute(css(".replacement .{series}"), "style") else ""
+    Text(style.replace("width:", "").replace(";", "").trim())
+  })
+}
+
+test "a waiting estimate's page and the morning's mail compare it with the quote" {
+  play(() => {
+    firm = Firm()
+    firm.add_bill(415, "2027-01-01")
+    id = firm.estimated(320)
+    wait(1m)
+    (since, case) = (checkpoint(), firm.case(id))
+    tab = firm.mechanic.open_tab("/requests/{id}")
+    expect comparison(tab).is_empty() and tab.is_visible("Add a quote")
+
+    (price, net, yearly, finding): (Amount, Str, Str, Str) = match each(0..3) {
+      0 => (2400, "$2,250", "$450", "Replacing is lower by $285")
+      1 => (4150, "$4,000", "$800", "Repairs are lower by $65")
+      else => (3825, "$3,675", "$735", "Replacing and repairs are equal")
+    }
+
+    firm.quote()
+    firm.quote(ReplacementQuote { ..toro, price })
+    expect becomes_true(15s, () => comparison(tab) == [finding, yearly, "$735"])
+    expect figures(tab) == ["Toro 48", dollars(price), "$150", net, "5 years", yearly]
+    expect firm.case(id) == case and case.status is :with_owner
+    expect mails_to("owner", since).is_empty()
+
+    tab.close()
+    wait(5h)
+    expect mails_to("owner", since) == [
+      [
+        "Mower 1 is worth $500.",
+        "An estimate of $320 takes its past year's repairs to $735.",
+        "The replacement quote is Toro 48, at a net price of {net} and a yearly cost of {yearly}.",
+        "{finding}.",
+        "https://app.example/requests/{id}",
+      ],
+    ]
+
+    // He approves what he saw before there was a quote.
+    firm.owner.send(Server.decisions.approve(Seen.of(case)))
+    firm.remove_quote()
+    expect firm.case(id).status is :approved
+  })
+}
+
+test "repairs that are lower than replacing still need the owner if they're above the value" {
+  play(() => {
+    var firm = Firm()
+    details = Details { ..mower_details("Trimmer"), kind: :trimmer, life_years: 1 }
+    firm.mower = firm.owner.send(Server.machines.add(details))
+    firm.quote(ReplacementQuote { model: "Echo", price: 300, life_years: 3 })
+    id = firm.estimated(4)
+    expect comparison(firm.mechanic.open_tab("/requests/{id}"))
+      == ["Repairs are lower by $96", "$100", "$4"]
+    expect firm.case(id).status is :with_owner
+    expect firm.start(id) fails e and e.message.contains("needs the owner's approval")
+  })
+}
+
+test "the bars count each repair once, follow typing, and are only for an estimate that's waiting" {
+  play(() => {
+    firm = Firm()
+    firm.quote()
+    firm.add_bill(100, "2027-01-01")
+    (stopped, started, approved) = (firm.estimated(30), firm.estimated(50), firm.estimated(150))
+    for id in [stopped, started] { firm.start(id) }
+    firm.send_back(approved)
+    firm.approve(approved)
+    firm.estimate(stopped, 700)
+    tab = firm.mechanic.open_tab("/requests/{stopped}")
+    expect comparison(tab) == ["Replacing is lower by $550", "$450", "$1,000"]
+    expect widths(tab) == ["45%", "10%", "5%", "15%", "70%"]
+
+    tab.click("Revise the estimate")
+    tab.type("Parts and labor", "60")
+    expect comparison(tab) == ["Repairs are lower by $90", "$450", "$360"]
+      and widths(tab)[0] == "100%"
+
+    tab.visit("/requests/{approved}")
+    expect comparison(tab) == ["Repairs are lower by $120", "$450", "$330"]
+    for id in [started, firm.report()] {
+      tab.visit("/requests/{id}")
+      expect tab.count(css(".replacement")) == 0
+    }
+  })
+}
+
+test "a free replacement and a free repair are equal" {
+  play(() => {
+    firm = Firm()
+    firm.quote(ReplacementQuote { ..toro, price: 150 })
+    tab = firm.mechanic.open_tab("/requests/{firm.estimated(0)}")
+    expect comparison(tab) == ["Replacing and repairs are equal", "$0", "$0"]
+    expect widths(tab).all(width => width == "0%")
   })
 }

@@ -7,7 +7,8 @@ import ./layout { Shell }
 import ./life_chart { LifeChart }
 import ./next_step { NextStep }
 import ./parts { JobList, MachineTitle, ReportTime, StatusBadge }
-import ./weighing { Bars, Finding }
+import ./quote_card { QuoteCard }
+import ./weighing { Bars, Finding, ReplacingBars }
 
 view JobScreen(id: Text) at "/requests/{id}" in Shell {
   live file = await Server.jobs.file(id)
@@ -34,6 +35,13 @@ view JobScreen(id: Text) at "/requests/{id}" in Shell {
           <Finding balance={@balance} estimate={@estimate}/>
           <Bars balance={@balance} estimate={@estimate}/>
         </div>
+      }
+      if @stage is :estimated | :stopped {
+        <QuoteCard file={@file.machine}>
+          if @file.machine.quote is some(quote) {
+            <ReplacingBars terms={quote.terms} balance={@balance} estimate={@unbilled}/>
+          }
+        </QuoteCard>
       }
       <LifeChart file={@file.machine} unbilled={@balance.unbilled() + @unbilled}/>
     </div>

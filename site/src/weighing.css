@@ -3,6 +3,7 @@
 .bar-label strong { font-size: 1.375rem; font-variant-numeric: tabular-nums }
 .bar { position: relative; display: flex; height: 2.25rem; margin-bottom: .625rem; overflow: hidden; border-radius: 6px; background: var(--muted); print-color-adjust: exact }
 .segment { flex: none; background: var(--series-color) }
+.comparison { font-size: 1.25rem; font-weight: 700 }
 .compact { gap: .125rem; font-size: .875rem }
 .compact .bar { height: 1rem; margin-bottom: .25rem; border-radius: 4px }
 .compact .bar-label strong { font-size: 1rem }

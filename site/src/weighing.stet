@@ -1,6 +1,7 @@
 // Sets a machine's remaining value beside the past year's repairs and an estimate, as two bars on
-// one scale, and says which is higher.
+// one scale, and says which is higher. It does the same with a replacement's yearly cost.
 import ../../share/money { dollars, Usd }
+import ../../share/replacing { ReplacementQuote }
 import ../../share/worth { Balance }
 import ./life_plot { percent }
 
@@ -22,10 +23,7 @@ pub view Bars(balance: Balance, estimate: Usd?, is_small: Bool = false) {
       <strong>{dollars(total)}</strong>
     </p>
     <div class="bar">
-      <Segment series="billed" amount={balance.billed} scale={scale}/>
-      <Segment series="under-way" amount={balance.under_way} scale={scale}/>
-      <Segment series="approved" amount={balance.approved} scale={scale}/>
-      <Segment series="estimate" amount={amount} scale={scale}/>
+      <RepairSegments balance={balance} estimate={amount} scale={scale}/>
       if total > balance.value {
         <span
           class="excess"
@@ -46,6 +44,28 @@ pub view Bars(balance: Balance, estimate: Usd?, is_small: Bool = false) {
       }
     </figcaption>
   </figure>
+}
+
+pub view ReplacingBars(terms: ReplacementQuote, balance: Balance, estimate: Usd) {
+  (yearly, repairs) = (terms.yearly_cost(), balance.costs() + estimate)
+  scale = max(yearly, repairs)
+
+  <p class="comparison" role="status">{terms.compare(repairs).words()}</p>
+  <figure class="weighing compact">
+    <p class="bar-label"><span>"Replacing, each year"</span><strong>{dollars(yearly)}</strong></p>
+    <div class="bar"><Segment series="replacing" amount={yearly} scale={scale}/></div>
+    <p class="bar-label">
+      <span>"Past year's repairs, with this one"</span><strong>{dollars(repairs)}</strong>
+    </p>
+    <div class="bar"><RepairSegments balance={balance} estimate={estimate} scale={scale}/></div>
+  </figure>
+}
+
+view RepairSegments(balance: Balance, estimate: Usd, scale: Usd) {
+  <Segment series="billed" amount={balance.billed} scale={scale}/>
+  <Segment series="under-way" amount={balance.under_way} scale={scale}/>
+  <Segment series="approved" amount={balance.approved} scale={scale}/>
+  <Segment series="estimate" amount={estimate} scale={scale}/>
 }
 
 view Segment(series: Literal, amount: Usd, scale: Usd) {
