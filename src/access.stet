@@ -39,6 +39,16 @@ pub fn machine_in_service(db: State, id: Str) -> Machine {
   found
 }
 
+// A machine's quote can be changed, or ordered, only while it has no replacement.
+pub fn unreplaced_machine(db: State, id: Str) -> Machine {
+  found = machine(db, id)
+  if db.replacements.has(id) {
+    fail calls.invalid("A replacement for {found.name} has already been ordered at this quote.")
+  }
+
+  found
+}
+
 // Gives the requests that this person made, with their ids, starting with the oldest.
 pub fn own_requests(db: State, user_id: Str) -> List<(Text, Request)> {
   db.requests.all_with_key(it => it.reporter, user_id).to_list()

@@ -6,11 +6,12 @@ import ../share/replacing { toro }
 import ../share/worth { day }
 import ./account { joined, signed_in }
 import ./bills { BillDetails }
-import ./decisions
+import ./decisions { Retirement }
 import ./firm { Firm, mower_details }
 import ./jobs { Case }
 import ./machines { Details }
 import ./main { play }
+import ./orders { Proposal }
 import ./people { invited }
 import ./quotes { ShownQuote }
 import ./repairs
@@ -158,6 +159,8 @@ fn try_to_edit(outsider: TestClient, machine_id: Str) {
   quote = ShownQuote { machine_id, revision: "any", terms: toro }
   _ = outsider.post_call(Server.quotes.save(machine_id, Edit.of(none, some(toro))))
   _ = outsider.post_call(Server.quotes.remove(Seen.of(quote)))
+  retirement = Retirement { machine_id, closes: [] }
+  _ = outsider.post_call(Server.orders.place(Seen.of(Proposal { retirement, quote }), []))
 }
 
 test "each person is offered just what the server lets them do, at each status" with scenarios {
@@ -225,7 +228,8 @@ const only_for_staff = """
   """
 
 const only_for_owners = """
-  /_calls/people/* /_calls/machines/* /_calls/decisions/* /_calls/bills/* except /_calls/machines/in_service
+  /_calls/people/* /_calls/machines/* /_calls/decisions/* /_calls/bills/* /_calls/orders/*
+  except /_calls/machines/in_service
   /_calls/people/list /_calls/people/invite /_calls/people/withdraw
   /_calls/people/set_disabled
   """
@@ -249,18 +253,24 @@ fn set_up_users(name: Str) -> Customer {
 }
 
 // The test learns from these how to make the calls whose arguments have to agree with saved rows.
+// The owner's come last, so that the mechanic is ready to try those that only work once.
 fn make_each_call(firm: Firm, name: Str) {
-  details = mower_details("Mower of {name}")
-  _ = firm.owner.send(Server.machines.update(firm.mower, Edit.of(details, details)))
-  firm.add_bill(50, "2027-01-01", work: "Bill of {name}")
-  _ = firm.owner.send(firm.correction(60))
+  id = firm.estimated(600, trouble: "Trouble of {name}")
+  (retired, replaced) = (wreck(firm, "Wreck of {name}"), wreck(firm, "Hulk of {name}"))
   firm.quote()
   firm.remove_quote()
   firm.quote()
-  wreck(firm, "Wreck of {name}").retire()
-  id = firm.estimated(600, trouble: "Trouble of {name}")
+  replaced.quote()
+
+  details = mower_details("Mower of {name}")
+  _ = firm.owner.send(Server.machines.update(firm.mower, Edit.of(details, details)))
   firm.send_back(id)
   firm.approve(id)
+  firm.add_bill(50, "2027-01-01", work: "Bill of {name}")
+  _ = firm.owner.send(firm.correction(60))
+  retired.retire()
+  replaced.replace()
+  firm.owner.send(replaced.canceling())
 }
 
 // Adds a mower with two repairs under way.

@@ -84,7 +84,7 @@ export mutation retire(edit db: State, edit tx: Tx, seen: Seen<Retirement>, spen
   retire_machine(edit db, tx, id, spent)
 }
 
-fn retire_machine(edit db: State, tx: Tx, id: Str, spent: [Spent]) {
+pub fn retire_machine(edit db: State, tx: Tx, id: Str, spent: [Spent]) {
   (books, machine) = (access.books(tx.role), access.machine_in_service(db, id))
   var ledger = db.ledger(books, id)
   for request_id, bill in last_bills(db, books, id, spent, db.date_at(tx.now)) {

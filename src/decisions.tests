@@ -9,6 +9,7 @@ import ./desk
 import ./fleet
 import ./machines
 import ./main { play }
+import ./orders { Proposal }
 import ./reports
 import ./repairs
 
@@ -238,14 +239,16 @@ fn four_requests(firm: Firm) -> List<Text> {
   ids + [firm.estimated(10, "D")]
 }
 
-test "retiring asks what was spent on each begun repair, and bills it as no overrun"
+test "retiring and replacing ask what was spent on each begun repair, and bill it as no overrun"
     with test_tabs {
   play(() => {
     firm = Firm()
     ids = four_requests(firm)
+    firm.quote()
+    verb = each("Retire", "Replace")
     _ = mails_to("owner", checkpoint())
     (since, tab) = (checkpoint(), firm.owner.open_tab("/machines/{firm.mower}"))
-    tab.click("Retire it")
+    tab.click("{verb} it")
     asked = [
       "Spent on “New engine”, estimated at $900, for “A”",
       "Spent on “New carburetor”, estimated at $100, for “B”",
@@ -254,12 +257,12 @@ test "retiring asks what was spent on each begun repair, and bills it as no over
     expect tab.count(css("dialog label")) == 3
     tab.type(asked[0], "180")
     tab.type(asked[2], "0")
-    tab.click("Retire Mower 1")
+    tab.click("{verb} Mower 1")
     expect tab.count(css("dialog .field-error")) == 1
     expect firm.outlook() is :undecided and firm.balance().billed == 0
 
     tab.type(asked[1], "450")
-    tab.click("Retire Mower 1")
+    tab.click("{verb} Mower 1")
     expect tab.count(css("dialog")) == 0 and tab.texts(css(".stats dd:first-of-type"))[2] == "$630"
     bills = firm.owner.send(Server.fleet.file(firm.mower)).bills.sorted_by(bill => bill.id[..])
     expect bills.map(bill => bill.id) == ids[..3]
@@ -270,6 +273,7 @@ test "retiring asks what was spent on each begun repair, and bills it as no over
     for id in ids { expect firm.case(id).status is :retired }
     expect firm.owner.send(Server.desk.overview()).overruns.is_empty()
     expect mails_to("owner", since).is_empty()
+    expect firm.orders().size == (if verb == "Replace" { 1 } else { 0 })
 
     tab.visit("/requests/{ids[1]}")
     expect tab.texts(css(".next-step .alert")) == ["$450 was spent before it was cut short."]
@@ -278,18 +282,21 @@ test "retiring asks what was spent on each begun repair, and bills it as no over
   })
 }
 
-test "a retirement is refused if an amount is left out, repeated or for another request" {
+test "retiring and replacing are refused if an amount is left out, repeated or for another request" {
   play(() => {
     firm = Firm()
     ids = four_requests(firm)
-    before = firm.owner.send(Server.fleet.file(firm.mower))
+    firm.quote()
+    before = firm.file()
+    proposal = Seen.of(Proposal { retirement: before.retirement, quote: firm.shown_quote().value })
     wrong_rows: List<List<Int>> = [[], [0, 2], [0, 2, 2], [0, 2, 3], [0, 1, 2, 2], [0, 1, 2, 3]]
     for rows in wrong_rows {
       spent = rows.map(row => Spent { request_id: ids[row], amount: 5 })
       expect firm.owner.send(Server.decisions.retire(firm.retirement(), spent)) fails e
         and e.kind is :invalid
+      expect firm.owner.send(Server.orders.place(proposal, spent)) fails e and e.kind is :invalid
     }
 
-    expect firm.owner.send(Server.fleet.file(firm.mower)) == before
+    expect firm.file() == before
   })
 }

@@ -5,6 +5,7 @@ import server/private_rows { Reader }
 import ../share/money { Usd }
 import ./access
 import ./jobs { Job }
+import ./orders { Order }
 import ./state { State }
 
 // A repair that cost more than its estimate. The approval rule can't stop a low estimate, so the
@@ -18,8 +19,8 @@ pub data Overrun {
   cost: Usd,
 }
 
-// `jobs` is every open one, starting with the oldest, and `overruns` starts with the latest.
-pub data Desk { jobs: List<Job>, overruns: List<Overrun>, has_machines: Bool }
+// `jobs` is every open one. It and `orders` start with the oldest, and `overruns` starts with the latest.
+pub data Desk { jobs: List<Job>, orders: List<Order>, overruns: List<Overrun>, has_machines: Bool }
 
 const overrun_days = 30
 
@@ -28,6 +29,7 @@ export query overview(user: User, db: State, now: Now) -> Desk {
   overruns = db.machines.all().keys().flat_map(id => recent_overruns(db, books, id, today))
   Desk {
     jobs: open_jobs(db, user.role, today),
+    orders: orders.on_order(db, books),
     overruns: overruns.sorted_by(overrun => overrun.paid_on).reversed(),
     has_machines: db.machines.size() > 0,
   }

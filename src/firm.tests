@@ -8,9 +8,11 @@ import ../share/worth { Balance, day }
 import ./account { signed_in }
 import ./bills { BillDetails }
 import ./decisions { Retirement, Spent }
+import ./desk
 import ./fleet { MachineFile }
 import ./jobs { Case, Version }
 import ./machines { Details }
+import ./orders { Order, Proposal }
 import ./people { invited }
 import ./quotes { ShownQuote }
 import ./repairs
@@ -132,3 +134,14 @@ pub fn Firm.shown_quote(self) -> Seen<ShownQuote> {
 }
 
 pub fn Firm.remove_quote(self) { @mechanic.send(Server.quotes.remove(@shown_quote())) }
+
+// Gives the call that would replace Mower 1 as it now stands.
+pub fn Firm.replacing(self, spent_on_each: Amount = 0) -> ExportCall<()> {
+  proposal = Proposal { retirement: @retirement().value, quote: @shown_quote().value }
+  Server.orders.place(Seen.of(proposal), @spending(spent_on_each))
+}
+
+pub fn Firm.replace(self, spent_on_each: Amount = 0) { @owner.send(@replacing(spent_on_each)) }
+pub fn Firm.orders(self) -> List<Order> { @mechanic.send(Server.desk.overview()).orders }
+fn Firm.order_id(self) -> Text { @file().order?.id else panic("it isn't on order") }
+pub fn Firm.canceling(self) -> ExportCall<()> { Server.orders.cancel(@mower, @order_id()) }

@@ -9,6 +9,7 @@ import ./history { Entry }
 import ./jobs { Job }
 import ./ledger { Ledger }
 import ./machines { Details, MachineTag }
+import ./orders { Order }
 import ./quotes { ShownQuote }
 import ./state { State }
 
@@ -39,6 +40,9 @@ pub data MachineFile {
   retirement: Retirement,
   may_change: Bool,
   quote: ShownQuote?,
+  may_change_quote: Bool,
+  may_order: Bool,  // if there's a quote
+  order: Order?,
 }
 
 export query file(user: User, db: State, now: Now, id: Text) -> MachineFile {
@@ -64,5 +68,8 @@ pub fn MachineFile.new(db: State, rank: Int, id: Str, today: Date) -> MachineFil
     may_change: access.is_owner(rank) and machine.retired_at is none,
     retirement: Retirement(db, books, id),
     quote: quotes.shown(db, books, id),
+    may_change_quote: not db.replacements.has(id),
+    may_order: access.is_owner(rank) and not db.replacements.has(id),
+    order: orders.for_machine(db, books, id),
   }
 }

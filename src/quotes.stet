@@ -25,7 +25,7 @@ export mutation save(
   change: Edit<ReplacementQuote?>,
 ) -> ReplacementQuote? {
   books = access.books(tx.role)
-  _ = access.machine(db, machine_id)
+  _ = access.unreplaced_machine(db, machine_id)
   saved = db.quote(books, machine_id)?.terms
   terms = change.over(saved) else fail calls.invalid("Enter the quote's price and expected life.")
   if saved == terms { return terms }
@@ -37,6 +37,7 @@ export mutation save(
 
 export mutation remove(edit db: State, edit tx: Tx, seen: Seen<ShownQuote>) {
   (books, id) = (access.books(tx.role), seen.value.machine_id)
+  _ = access.unreplaced_machine(db, id)
   current = shown(db, books, id) else fail calls.not_found("This machine has no replacement quote.")
   seen.check_unchanged(
     current,

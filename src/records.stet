@@ -1,4 +1,5 @@
 // The rows that the server saves. A form shows the message that follows each `where`.
+import time { Date }
 import ../share/kinds { Kind, Model }
 import ../share/money { Amount, Usd }
 import ../share/replacing { ReplacementQuote }
@@ -64,6 +65,10 @@ pub data Notice { machine_name: Text, estimate: Amount, cost: Amount, costs: Usd
 
 // Each change has a new `revision`, even one that puts back an earlier price.
 pub data SavedQuote { revision: Text, terms: ReplacementQuote }
+
+// A worker's screen is made from these rows too, so the figures stay in the quote, which can't
+// change while its machine has one of these. Each order has a new id, which sorts after the last.
+pub data Replacement { order_id: Text, ordered_on: Date }
 
 // ## History
 

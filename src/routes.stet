@@ -11,6 +11,7 @@ import ./desk
 import ./fleet
 import ./jobs
 import ./machines
+import ./orders
 import ./owner_mail
 import ./people
 import ./quotes
@@ -37,6 +38,7 @@ pub fn add(edit router: backend.Router, time_zone: Zone) {
   fleet.add_routes(edit router)
   jobs.add_routes(edit router)
   machines.add_routes(edit router)
+  orders.add_routes(edit router)
   people.add_routes(edit router)
   quotes.add_routes(edit router)
   repairs.add_routes(edit router)

@@ -15,6 +15,7 @@ pub State is saved_state.Stored {
       names,
       machines: _,
       requests: _,
+      replacements,
       ledgers: _,
       estimates: _,
       notices,
@@ -122,6 +123,26 @@ pub State is saved_state.Stored {
       is_staff or quotes.all_changes(before.quotes, (_, _, _) => false),
     )
     proved require kept_quotes
+
+    kept_ordered_quotes = tx.keeps_rule(
+      "a quote doesn't change as it's ordered, or afterward",
+      quotes.all_changes(before.quotes, (id, _, _) => {
+        not before.replacements.has(id) and not replacements.has(id)
+      }),
+    )
+    proved require kept_ordered_quotes
+
+    kept_orders = tx.keeps_rule(
+      "only the owner places an order or ends one",
+      is_owner or replacements.all_changes(before.replacements, (_, _, _) => false),
+    )
+    proved require kept_orders
+
+    kept_replacements = tx.keeps_rule(
+      "a machine has one replacement at most, once it's retired and has a quote",
+      replacements_follow_retirements(before, after, tx.now),
+    )
+    proved require kept_replacements
 
     kept_history =
       tx.keeps_rule("history is only added to", history.all_old_rows(before.history, _ => false))
@@ -325,6 +346,19 @@ fn closures_match_retirements(before: State, after: State) -> Bool {
 
 fn State.is_retired(self, machine_id: Str) -> Bool {
   @machines.get(machine_id)?.retired_at is not none
+}
+
+// ## Replacing
+
+// A machine has one row, so a second replacement could only come by changing the first.
+fn replacements_follow_retirements(before: State, after: State, now: Moment) -> Bool {
+  after.replacements.all_changes(before.replacements, (id, was, changed) => {
+    replacement = changed else return true
+    was is none
+      and after.is_retired(id)
+      and after.quotes.has(id)
+      and replacement.ordered_on == before.date_at(now)
+  })
 }
 
 // ## Ledgers

@@ -13,7 +13,9 @@ import server/store { Index, InMemory, Table }
 import ../share/money { Amount }
 import ../share/roles { Role }
 import ./ledger { Approvals, Bill, Ledger, others_are_kept, Tally }
-import ./records { Estimate, Event, Machine, Notice, Request, SavedQuote, Stage, UserName }
+import ./records {
+  Estimate, Event, Machine, Notice, Replacement, Request, SavedQuote, Stage, UserName,
+}
 import ./recount
 
 pub type State {
@@ -21,6 +23,7 @@ pub type State {
   pub names: Table<Text, UserName, InMemory, NameIndexes> = Table(),  // by user id
   pub machines: Table<Text, Machine, InMemory, MachineIndexes> = Table(),
   pub requests: Requests = Table(),
+  pub replacements: Table<Text, Replacement> = Table(),  // by the old machine's id
 
   // These are the shop's books, which workers may not read.
   pub ledgers: Table<Text, Private<Ledger>> = Table(),        // by machine id

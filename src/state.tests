@@ -464,6 +464,57 @@ test "only staff change a quote" {
   expect shop_with().broken_rule(:worker, db => db.set_quote()) == "only staff change a quote"
 }
 
+fn shop_with_retired_mower() -> State {
+  var db = shop_with(:retired)
+  db.set_retired(Moment.epoch())
+  db.set_quote()
+  db
+}
+
+fn State.order(edit self, order_id: Str = "first", ordered_on: Date = today) {
+  @replacements.put("mower", Replacement { order_id, ordered_on })
+}
+
+fn shop_with_order() -> State {
+  var db = shop_with_retired_mower()
+  db.order()
+  db
+}
+
+test "a quote doesn't change as it's ordered, or afterward" {
+  rule = "a quote doesn't change as it's ordered, or afterward"
+  expect shop_with_retired_mower().broken_rule(:owner, db => db.set_quote(2900)) == ""
+  expect shop_with_order().broken_rule(:owner, db => db.set_quote(2900)) == rule
+  expect shop_with_order().broken_rule(:owner, db => db.quotes.remove("mower")) == rule
+  dearer_order = shop_with_retired_mower().broken_rule(:owner, db => {
+    db.set_quote(2900)
+    db.order()
+  })
+
+  expect dearer_order == rule
+}
+
+test "only the owner places an order or ends one" {
+  role = each(Role.mechanic, Role.owner)
+  rule = if role is :owner { "" } else { "only the owner places an order or ends one" }
+  expect shop_with_retired_mower().broken_rule(role, db => db.order()) == rule
+  expect shop_with_order().broken_rule(role, db => db.replacements.remove("mower")) == rule
+}
+
+test "a machine has one replacement at most, once it's retired and has a quote" {
+  rule = "a machine has one replacement at most, once it's retired and has a quote"
+  var in_service = shop_with(), unquoted = shop_with_retired_mower()
+  in_service.set_quote()
+  unquoted.quotes.remove("mower")
+  for wrong in [in_service, unquoted, shop_with_order()] {
+    expect wrong.broken_rule(:owner, db => db.order("second")) == rule
+  }
+
+  expect shop_with_retired_mower()
+      .broken_rule(:owner, db => db.order(ordered_on: day("2027-02-28")))
+    == rule
+}
+
 test "history is only added to" {
   event = Event { at: Moment.epoch(), user_id: "ann", request_id: none, deed: "added the machine" }
   var with_event = shop_with()

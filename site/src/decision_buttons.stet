@@ -3,9 +3,12 @@ import calls
 import widgets/dialog
 import widgets/toasts
 import ../../share/money { dollars }
+import ../../share/replacing { ReplacementQuote }
 import ../../src/decisions { Spent }
 import ../../src/fleet { MachineFile }
 import ../../src/jobs { Job }
+import ../../src/orders { Proposal }
+import ../../src/quotes { ShownQuote }
 import ./parts { MoneyField, ReasonDialog }
 
 pub view VerdictButtons(job: Job) {
@@ -31,7 +34,12 @@ pub view VerdictButtons(job: Job) {
   }
 }
 
-pub view RetireButton(file: MachineFile) {
+pub view RetireOrReplace(file: MachineFile) {
+  <RetireButton file={file}/>
+  if file.may_order and file.quote is some(quote) { <ReplaceButton file={file} quote={quote}/> }
+}
+
+view RetireButton(file: MachineFile) {
   live decision = calls.deciding_on(file.retirement)
   var is_asking = false
 
@@ -50,8 +58,27 @@ pub view RetireButton(file: MachineFile) {
   }
 }
 
+view ReplaceButton(file: MachineFile, quote: ShownQuote) {
+  live decision = calls.deciding_on(Proposal { retirement: file.retirement, quote })
+  var is_asking = false
+
+  <button on.click={@is_asking = true}>"Replace it"</button>
+  if @is_asking {
+    <RetirementDialog
+      file={file}
+      action="Replace {file.tag.name}"
+      order={quote.terms}
+      on.confirm={
+        await Server.orders.place(@decision.seen, value)
+        toasts.show("A replacement for {file.tag.name} is on order.", kind: :success)
+      }
+      on.close={@is_asking = false}
+    />
+  }
+}
+
 // Asks what was spent on each repair that has begun, and closes once `on.confirm` has saved that.
-view RetirementDialog(file: MachineFile, action: Str, on.confirm: List<Spent>, on.close) {
+view RetirementDialog(file: MachineFile, action: Str, order: ReplacementQuote? = none, on.confirm: List<Spent>, on.close) {
   live begun = file.jobs.filter(job => job.case.version.stage.is_begun)
 
   fn confirm(spent: List<Spent>) { await on.confirm(spent) }
@@ -66,7 +93,14 @@ view RetirementDialog(file: MachineFile, action: Str, on.confirm: List<Spent>, o
       }
     >
       <h2 class="typed">"{action}?"</h2>
-      <p>{consequences(file.jobs)}</p>
+      if order is some(terms) {
+        <p class="alert typed">
+          "This puts {terms.title()} on order, at a net price of {dollars(terms.net_price())}"
+          if file.retired_at is none { ", and retires {file.tag.name}." } else { "." }
+          " Nothing is sent to a dealer."
+        </p>
+      }
+      if file.retired_at is none { <p>{consequences(file.jobs)}</p> }
       if not @begun.is_empty() {
         <p>"Enter what was spent on each repair that's cut short, even if it's $0. Each is saved as a bill."</p>
       }

@@ -7,6 +7,7 @@ import ../../src/account
 import ../../src/desk { Overrun }
 import ../../src/jobs { Job }
 import ./layout { Shell }
+import ./orders_card { OrdersCard }
 import ./parts { KindIcon, ReportButton, ReportTime, StatusBadge }
 import ./weighing { Bars }
 
@@ -33,6 +34,7 @@ view DeskScreen() at "/desk" in Shell {
     <Lane title="Under way" listed={having(@overview.jobs, [:under_way])}/>
   </div>
   if not @me.is_owner { <Waiting title="Waiting for the owner" listed={@waiting}/> }
+  if not @overview.orders.is_empty() { <OrdersCard listed={@overview.orders} may_end={@me.is_owner}/> }
   if not @overview.overruns.is_empty() { <Overruns overruns={@overview.overruns}/> }
 }
 

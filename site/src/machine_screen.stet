@@ -4,10 +4,11 @@ import ../../share/money { dollars, Usd }
 import ../../src/account
 import ../../src/fleet { MachineFile }
 import ./bills_card { BillsCard }
-import ./decision_buttons { RetireButton }
+import ./decision_buttons { RetireOrReplace }
 import ./history_card { History }
 import ./layout { Shell }
 import ./life_chart { LifeChart }
+import ./orders_card { OrderButtons }
 import ./parts { JobList, MachineTitle }
 import ./quote_card { QuoteCard }
 
@@ -23,7 +24,7 @@ view MachineScreen(id: Text) at "/machines/{id}" in Shell {
         <a class="button" href="/report?machine={id}">"Report trouble"</a>
       }
       if @file.may_change { <a class="button" href="/machines/{id}/edit">"Edit"</a> }
-      <RetireButton file={@file}/>
+      <RetireOrReplace file={@file}/>
     </div>
   </header>
   if @file.retired_at is some(moment) {
@@ -37,7 +38,12 @@ view MachineScreen(id: Text) at "/machines/{id}" in Shell {
     </div>
     <div class="stack">
       <JobList title="Open requests" listed={@file.jobs}/>
-      <QuoteCard file={@file}></QuoteCard>
+      <QuoteCard file={@file}>
+        if @file.order is some(order) {
+          <p class="alert">"This has been on order since {locale.date(order.ordered_on)}."</p>
+          if @me.is_owner { <OrderButtons key={order.id} order={order}/> }
+        }
+      </QuoteCard>
       <History entries={@file.history} links_requests={true}/>
     </div>
   </div>

@@ -6,7 +6,7 @@ import ../../share/status { Status }
 import ../../src/fleet { MachineFile }
 import ../../src/jobs { Job, Quote, Version }
 import ../../src/repairs
-import ./decision_buttons { RetireButton, VerdictButtons }
+import ./decision_buttons { RetireOrReplace, VerdictButtons }
 import ./layout { Field }
 import ./parts { MoneyField, ReasonDialog }
 
@@ -66,7 +66,7 @@ pub view NextStep(job: Job, machine: MachineFile, edit typed: Amount?) {
       if job.actions.has(:finish) { <FinishForm seen={@decision.seen}/> }
       <div class="verdicts">
         <VerdictButtons job={job}/>
-        if job.actions.has(:approve) { <RetireButton file={machine}/> }
+        if job.actions.has(:approve) { <RetireOrReplace file={machine}/> }
       </div>
     }
     if job.actions.has(:estimate) {

@@ -21,12 +21,14 @@ pub view QuoteCard(file: MachineFile, children: view()) {
       <p class="muted">"Add a quote to see what a new one would cost each year."</p>
     }
     children()
-    <div class="row lesser">
-      <button class="link" on.click={@is_editing = true}>
-        if file.quote is none { "Add a quote" } else { "Revise the quote" }
-      </button>
-      if file.quote is some(quote) { <RemoveButton quote={quote}/> }
-    </div>
+    if file.may_change_quote {
+      <div class="row lesser">
+        <button class="link" on.click={@is_editing = true}>
+          if file.quote is none { "Add a quote" } else { "Revise the quote" }
+        </button>
+        if file.quote is some(quote) { <RemoveButton quote={quote}/> }
+      </div>
+    }
   </div>
   if @is_editing {
     <QuoteDialog machine_id={file.tag.id} saved={file.quote?.terms} on.close={@is_editing = false}/>

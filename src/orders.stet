@@ -1,0 +1,73 @@
+// The owner's orders for replacements. Nothing is sent to a dealer.
+import calls { Seen }
+import time { Date }
+import server/backend { Tx }
+import server/private_rows { Reader }
+import ../share/money { dollars, Usd }
+import ./access
+import ./decisions { Retirement, Spent }
+import ./history
+import ./machines { MachineTag }
+import ./quotes { ShownQuote }
+import ./records { Replacement }
+import ./state { State }
+
+// All that "Replace it" rests on. It's refused if any of this differs from what the owner saw.
+pub data Proposal { retirement: Retirement, quote: ShownQuote }
+
+// A machine that's in service is retired in the same transaction.
+export mutation place(edit db: State, edit tx: Tx, seen: Seen<Proposal>, spent: List<Spent>) {
+  access.check_owner(tx.role, "order a replacement")
+  (books, id) = (access.books(tx.role), seen.value.quote.machine_id)
+  machine = access.unreplaced_machine(db, id)
+  quote =
+    quotes.shown(db, books, id) else fail calls.invalid("{machine.name} has no replacement quote.")
+  seen.check_unchanged(
+    Proposal { retirement: Retirement(db, books, id), quote },
+    message: "The quote or the open requests have changed since you saw them. Please look again.",
+  )
+
+  if machine.retired_at is none { decisions.retire_machine(edit db, tx, id, spent) }
+  db.replacements.insert(id, Replacement { order_id: tx.new_id(), ordered_on: db.date_at(tx.now) })
+  deed: Text = "ordered its replacement: {quote.terms.title()} at a net price of {dollars(quote.terms.net_price())}"
+  history.record(edit db, tx, id, deed)
+}
+
+// The machine stays retired, and keeps its quote.
+export mutation cancel(edit db: State, edit tx: Tx, machine_id: Text, order_id: Text) {
+  access.check_owner(tx.role, "cancel an order")
+  _ = open_order(db, machine_id, order_id)
+  db.replacements.remove(machine_id)
+  history.record(edit db, tx, machine_id, "canceled the order for its replacement")
+}
+
+// An order is known by its own id, so a screen that's behind can't end a later one.
+fn open_order(db: State, machine_id: Str, order_id: Str) -> Replacement {
+  if db.replacements.get(machine_id) is some(replacement) and replacement.order_id == order_id {
+    return replacement
+  }
+
+  fail calls.invalid("This order has already arrived or been canceled.")
+}
+
+pub data Order { key id: Text, machine: MachineTag, model: Text, ordered_on: Date, net_price: Usd }
+
+pub fn for_machine(db: State, books: Reader, machine_id: Str) -> Order? {
+  replacement = try db.replacements.get(machine_id)
+  terms = db.quote(books, machine_id)?.terms else panic("an order keeps its quote")
+  Order {
+    id: replacement.order_id,
+    machine: MachineTag(machine_id, access.machine(db, machine_id)),
+    model: terms.title(),
+    ordered_on: replacement.ordered_on,
+    net_price: terms.net_price(),
+  }
+}
+
+// Gives the oldest first.
+pub fn on_order(db: State, books: Reader) -> List<Order> {
+  db.replacements.all()
+    .keys()
+    .filter_map(id => for_machine(db, books, id))
+    .sorted_by(order => order.id[..])
+}
