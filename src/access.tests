@@ -271,6 +271,8 @@ fn make_each_call(firm: Firm, name: Str) {
   retired.retire()
   replaced.replace()
   firm.owner.send(replaced.canceling())
+  replaced.replace()
+  _ = firm.owner.send(replaced.arriving("Successor of {name}"))
 }
 
 // Adds a mower with two repairs under way.

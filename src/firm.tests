@@ -145,3 +145,7 @@ pub fn Firm.replace(self, spent_on_each: Amount = 0) { @owner.send(@replacing(sp
 pub fn Firm.orders(self) -> List<Order> { @mechanic.send(Server.desk.overview()).orders }
 fn Firm.order_id(self) -> Text { @file().order?.id else panic("it isn't on order") }
 pub fn Firm.canceling(self) -> ExportCall<()> { Server.orders.cancel(@mower, @order_id()) }
+
+pub fn Firm.arriving(self, name: Str = "Mower 1") -> ExportCall<Text> {
+  Server.orders.arrive(@mower, @order_id(), mower_details(name))
+}

@@ -43,6 +43,8 @@ pub data MachineFile {
   may_change_quote: Bool,
   may_order: Bool,  // if there's a quote
   order: Order?,
+  replaced_by: MachineTag?,
+  replaces: MachineTag?,
 }
 
 export query file(user: User, db: State, now: Now, id: Text) -> MachineFile {
@@ -71,5 +73,7 @@ pub fn MachineFile.new(db: State, rank: Int, id: Str, today: Date) -> MachineFil
     may_change_quote: not db.replacements.has(id),
     may_order: access.is_owner(rank) and not db.replacements.has(id),
     order: orders.for_machine(db, books, id),
+    replaced_by: orders.replaced_by(db, id),
+    replaces: orders.replaces(db, id),
   }
 }

@@ -58,6 +58,10 @@ fn Details.terms(self) -> Text {
 
 export mutation add(edit db: State, edit tx: Tx, details: Details) -> Text {
   access.check_owner(tx.role, "add a machine")
+  add_machine(edit db, edit tx, details)
+}
+
+pub fn add_machine(edit db: State, edit tx: Tx, details: Details) -> Text {
   id = tx.new_id()
   check_details(db, id, details, db.date_at(tx.now))
   db.machines.insert(id, details.machine())

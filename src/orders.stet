@@ -7,7 +7,7 @@ import ../share/money { dollars, Usd }
 import ./access
 import ./decisions { Retirement, Spent }
 import ./history
-import ./machines { MachineTag }
+import ./machines { Details, MachineTag }
 import ./quotes { ShownQuote }
 import ./records { Replacement }
 import ./state { State }
@@ -41,9 +41,27 @@ export mutation cancel(edit db: State, edit tx: Tx, machine_id: Text, order_id: 
   history.record(edit db, tx, machine_id, "canceled the order for its replacement")
 }
 
+// Adds the new machine and ends the order together, and returns the new machine's id.
+export mutation arrive(
+  edit db: State,
+  edit tx: Tx,
+  machine_id: Text,
+  order_id: Text,
+  details: Details,
+) -> Text {
+  access.check_owner(tx.role, "record an arrival")
+  order = open_order(db, machine_id, order_id)
+  id = machines.add_machine(edit db, edit tx, details)
+  db.replacements.put(machine_id, Replacement { ..order, new_machine_id: id })
+  history.record(edit db, tx, machine_id, "recorded the arrival of its replacement, {details.name}")
+  id
+}
+
 // An order is known by its own id, so a screen that's behind can't end a later one.
 fn open_order(db: State, machine_id: Str, order_id: Str) -> Replacement {
-  if db.replacements.get(machine_id) is some(replacement) and replacement.order_id == order_id {
+  if db.replacements.get(machine_id) is some(replacement)
+      and replacement.order_id == order_id
+      and replacement.new_machine_id is none {
     return replacement
   }
 
@@ -54,6 +72,7 @@ pub data Order { key id: Text, machine: MachineTag, model: Text, ordered_on: Dat
 
 pub fn for_machine(db: State, books: Reader, machine_id: Str) -> Order? {
   replacement = try db.replacements.get(machine_id)
+  if replacement.new_machine_id is not none { return none }
   terms = db.quote(books, machine_id)?.terms else panic("an order keeps its quote")
   Order {
     id: replacement.order_id,
@@ -70,4 +89,14 @@ pub fn on_order(db: State, books: Reader) -> List<Order> {
     .keys()
     .filter_map(id => for_machine(db, books, id))
     .sorted_by(order => order.id[..])
+}
+
+pub fn replaced_by(db: State, machine_id: Str) -> MachineTag? {
+  id = try db.replacements.get(machine_id)?.new_machine_id
+  MachineTag(id, access.machine(db, id))
+}
+
+pub fn replaces(db: State, machine_id: Str) -> MachineTag? {
+  (id, _) = try db.replacements.find(it => it.new_machine, machine_id)
+  MachineTag(id, access.machine(db, id))
 }

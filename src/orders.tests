@@ -1,10 +1,13 @@
 // Mower 1 is worth $500 when a scene begins. `toro` is $2,400, less $150, over 5 years.
 import tasks
 import test_tabs { BrowserTab, css }
-import server/scenarios { becomes_true, wait }
+import server/scenarios { TestClient, becomes_true, kill, start, wait }
 import ../share/replacing { ReplacementQuote, toro }
 import ./firm { Firm }
+import ./fleet
+import ./machines
 import ./main { play }
+import ./people { invited }
 
 with scenarios, test_tabs
 
@@ -156,5 +159,133 @@ test "of two orders and a revision that race, just one is saved" {
       expect firm.orders().map(order => order.net_price.units)
         == (if replies[2].status() == 200 { List<Int>() } else { [225_000] })
     })
+  })
+}
+
+// ## Arrival
+
+fn firm_with_order() -> Firm {
+  firm = Firm()
+  firm.add_bill(415, "2027-01-01")
+  _ = firm.estimated(320)
+  firm.quote()
+  firm.replace()
+  firm
+}
+
+fn arrival_form(owner: TestClient) -> BrowserTab {
+  tab = owner.open_tab("/desk")
+  tab.click("Record the arrival for Mower 1")
+  tab
+}
+
+test "an arrival is recorded once, on the usual form, and the two machines link to each other" {
+  play(() => {
+    firm = firm_with_order()
+    kill()
+    start([])
+    expect firm.mechanic.send(firm.arriving()) fails e and e.kind is :forbidden
+    _ = firm.add_mower("Mower 2")
+    wait(24h)
+    (first, second) = (arrival_form(firm.owner), arrival_form(invited("ann", :owner).0))
+    labels = [
+      "Name",
+      "Kind",
+      "Make and model",
+      "Purchase price",
+      "Bought on",
+      "Expected life in years",
+    ]
+    expect labels.map(label => first.value(label))
+      == ["Mower 1", "mower", "Toro 48", "2400.00", "2027-03-02", "5"]
+
+    first.type("Name", "mower 2")
+    first.click("Add machine")
+    expect first.is_visible("Another machine already has that name.") and firm.orders().size == 1
+    first.type("Name", "Mower 1")
+    first.type("Purchase price", "2450")
+    first.click("Add machine")
+    expect first.texts(css(".stats dd:first-of-type"))[..3] == ["$2,450", "$2,450", "$0"]
+    expect first.is_visible("It has had no repairs.") and first.count(css(".jobs")) == 0
+    expect first.is_visible("Add a quote")
+
+    second.type("Name", "Mower 9")
+    second.click("Add machine")
+    expect second.is_visible("This order has already arrived or been canceled.")
+    expect firm.owner.send(Server.fleet.list()).size == 3 and firm.orders().is_empty()
+
+    first.click("Edit")
+    first.type("Name", "Mower 7")
+    first.click("Save")
+    expect first.texts(css(".succession")) == ["It replaced Mower 1."]
+    first.click("Mower 1")
+    expect first.address() == "/machines/{firm.mower}"
+    expect first.texts(css(".succession")) == ["It was replaced by Mower 7."]
+    expect first.texts(css(".history p"))[..4] == [
+      "Owner recorded the arrival of its replacement, Mower 1",
+      "Owner ordered its replacement: Toro 48 at a net price of $2,250",
+      "Owner retired the machine",
+      "mo entered a replacement quote: Toro 48 at $2,400 less a trade-in of $150, to last 5 years",
+    ]
+    first.click("Mower 7")
+    expect first.texts(css("h1")) == ["Mower 7"]
+  })
+}
+
+test "a machine that has been replaced is never ordered for again, though its replacement can be" {
+  play(() => {
+    firm = firm_with_order()
+    canceling = firm.canceling()
+    successor = Firm { ..firm, mower: firm.owner.send(firm.arriving("Mower 7")) }
+    successor.quote()
+    if each(false, true) { successor.replace() } else { successor.retire() }
+    before = firm.file()
+    expect firm.owner.send(canceling) fails e and e.kind is :invalid
+    expect firm.replace() fails e and e.kind is :invalid
+    expect firm.quote(ReplacementQuote { ..toro, price: 2000 }) fails e and e.kind is :invalid
+    expect firm.remove_quote() fails e and e.kind is :invalid
+    expect firm.file() == before and not before.may_order and not before.may_change_quote
+  })
+}
+
+test "an arrival form that was left open is refused once its order is canceled, though there's another" {
+  play(() => {
+    firm = firm_with_order()
+    tab = arrival_form(invited("ann", :owner).0)
+    firm.owner.send(firm.canceling())
+    expect firm.file().history[0].deed == "canceled the order for its replacement"
+    firm.quote(ReplacementQuote { ..toro, price: each(2000, 2400) })
+    firm.replace()
+    expect becomes_true(15s, () => tab.is_visible("This order has ended."))
+    tab.click("Add machine")
+    expect tab.is_visible("This order has already arrived or been canceled.")
+    expect firm.orders().size == 1 and firm.owner.send(Server.machines.in_service()).is_empty()
+  })
+}
+
+test "of two arrivals and a cancellation that race, just one is saved" {
+  play(() => {
+    firm = firm_with_order()
+    (arrivals, canceling) = ([firm.arriving("Mower 1"), firm.arriving("Mower 9")], firm.canceling())
+    simulate(only: [], () => {
+      replies = tasks.map_index(3, i => match i {
+        0 | 1 => firm.owner.post_call(arrivals[i])
+        else => firm.owner.post_call(canceling)
+      })
+
+      expect replies.count(reply => reply.status() == 200) == 1 and firm.orders().is_empty()
+      expect firm.owner.send(Server.machines.in_service()).size
+        == (if replies[2].status() == 200 { 0 } else { 1 })
+    })
+  })
+}
+
+test "a crash never leaves both the order and the new machine, or neither" {
+  set_time_limit(5m)
+  play(() => {
+    firm = firm_with_order()
+    arriving = firm.arriving()
+    _ = simulate(() => firm.owner.post_call(arriving))
+    expect firm.orders().size + firm.owner.send(Server.machines.in_service()).size == 1
   })
 }

@@ -68,7 +68,7 @@ pub data SavedQuote { revision: Text, terms: ReplacementQuote }
 
 // A worker's screen is made from these rows too, so the figures stay in the quote, which can't
 // change while its machine has one of these. Each order has a new id, which sorts after the last.
-pub data Replacement { order_id: Text, ordered_on: Date }
+pub data Replacement { order_id: Text, ordered_on: Date, new_machine_id: Text? = none }
 
 // ## History
 

@@ -23,7 +23,8 @@ pub type State {
   pub names: Table<Text, UserName, InMemory, NameIndexes> = Table(),  // by user id
   pub machines: Table<Text, Machine, InMemory, MachineIndexes> = Table(),
   pub requests: Requests = Table(),
-  pub replacements: Table<Text, Replacement> = Table(),  // by the old machine's id
+  // by the old machine's id
+  pub replacements: Table<Text, Replacement, InMemory, ReplacementIndexes> = Table(),
 
   // These are the shop's books, which workers may not read.
   pub ledgers: Table<Text, Private<Ledger>> = Table(),        // by machine id
@@ -81,6 +82,15 @@ pub RequestIndexes is store.Indexes<Text, Request> {
     @reporter.add(request.reporter_id)
     if request.stage.is_open { @open.add(request.machine_id) }
     if request.stage is :estimated | :stopped { @waiting.add(request.machine_id) }
+  }
+}
+
+// A new machine replaces just one.
+pub data ReplacementIndexes { new_machine: Index<Text> }
+
+pub ReplacementIndexes is store.Indexes<Text, Replacement> {
+  fn add_keys(edit self, _id: Text, replacement: Replacement) {
+    if replacement.new_machine_id is some(id) { @new_machine.add_unique(id) }
   }
 }
 

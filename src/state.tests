@@ -515,6 +515,49 @@ test "a machine has one replacement at most, once it's retired and has a quote" 
     == rule
 }
 
+fn State.arrive(edit self, new_machine_id: Str = "blower") {
+  _ = @replacements.update("mower", order => { order.new_machine_id = Text(new_machine_id) })
+}
+
+test "an arrival ends an order, and is final" {
+  rule = "a machine has one replacement at most, once it's retired and has a quote"
+  var arrived = shop_with_order()
+  arrived.add_blower()
+  arrived.arrive()
+  expect arrived.broken_rule(:owner, db => db.replacements.remove("mower")) == rule
+  expect arrived.broken_rule(:owner, db => db.order()) == rule
+  expect arrived.broken_rule(:owner, db => db.arrive("another")) == rule
+  never_on_order = shop_with_retired_mower().broken_rule(:owner, db => {
+    db.order()
+    db.add_blower()
+    db.arrive()
+  })
+
+  expect never_on_order == rule
+}
+
+test "a replacement arrives as a new machine, with no bills or requests" {
+  rule = "a replacement arrives as a new machine, with no bills or requests"
+  var ordered = shop_with_order()
+  comes_with = each("nothing", "a bill", "a request")
+  broken = ordered.broken_rule(:owner, db => {
+    db.add_blower()
+    db.arrive()
+    if comes_with == "a bill" {
+      db.edit_ledger("blower", ledger => { ledger.bills["old"] = fair_bill })
+    }
+
+    if comes_with == "a request" {
+      db.requests.insert("new", Request { ..request_by("ann"), machine_id: "blower" })
+    }
+  })
+
+  expect broken == (if comes_with == "nothing" { "" } else { rule })
+  expect ordered.broken_rule(:owner, db => db.arrive("missing")) == rule
+  ordered.add_blower()
+  expect ordered.broken_rule(:owner, db => db.arrive()) == rule
+}
+
 test "history is only added to" {
   event = Event { at: Moment.epoch(), user_id: "ann", request_id: none, deed: "added the machine" }
   var with_event = shop_with()

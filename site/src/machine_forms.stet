@@ -1,10 +1,11 @@
-// The owner's forms for adding a machine and editing one.
+// The owner's forms for adding a machine, recording a replacement's arrival and editing one.
 import editing { Draft }
 import router
 import ../../share/kinds { Kind }
 import ../../src/account
 import ../../src/fleet
 import ../../src/machines { Details }
+import ../../src/orders
 import ./layout { Field, Shell }
 import ./parts { MoneyField }
 
@@ -32,6 +33,39 @@ view AddMachine() at "/add-machine" in OwnerOnly {
     <MachineFields machine={edit @draft}/>
     <footer>
       <button type="button" on.click={router.push("/machines")}>"Cancel"</button>
+      <button class="primary">"Add machine"</button>
+    </footer>
+  </form>
+}
+
+// The address names the order, so a form that's left open can't end a later one.
+view RecordArrival(id: Text, order_id: Text) at "/machines/{id}/arrival/{order_id}" in OwnerOnly {
+  live file = await Server.fleet.file(id)
+  var draft = Draft<Details>.blank().preset((edit new) => if @file.quote is some(quote) {
+    new.set(Details {
+      ..@file.details,
+      model: quote.terms.model,
+      price: quote.terms.price,
+      bought_on: @file.today,
+      life_years: quote.terms.life_years,
+    })
+  })
+
+  <title>"Add the replacement for {@file.tag.name}"</title>
+  <form
+    class="card form-card"
+    edits={edit @draft}
+    key={order_id}
+    on.submit={
+      new_id = await Server.orders.arrive(id, order_id, form)
+      router.push("/machines/{new_id}")
+    }
+  >
+    <h1 class="typed">"Add the replacement for {@file.tag.name}"</h1>
+    if @file.order?.id != order_id { <p class="alert warning">"This order has ended."</p> }
+    <MachineFields machine={edit @draft}/>
+    <footer>
+      <button type="button" on.click={router.push("/machines/{id}")}>"Cancel"</button>
       <button class="primary">"Add machine"</button>
     </footer>
   </form>

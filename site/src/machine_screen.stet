@@ -3,6 +3,7 @@ import locale
 import ../../share/money { dollars, Usd }
 import ../../src/account
 import ../../src/fleet { MachineFile }
+import ../../src/machines { MachineTag }
 import ./bills_card { BillsCard }
 import ./decision_buttons { RetireOrReplace }
 import ./history_card { History }
@@ -30,6 +31,8 @@ view MachineScreen(id: Text) at "/machines/{id}" in Shell {
   if @file.retired_at is some(moment) {
     <p class="alert warning">"This machine was retired on {locale.moment_date(moment)}."</p>
   }
+  if @file.replaces is some(tag) { <Link words="It replaced" tag={tag}/> }
+  if @file.replaced_by is some(tag) { <Link words="It was replaced by" tag={tag}/> }
   <Figures file={@file}/>
   <div class="two-columns">
     <div class="stack">
@@ -47,6 +50,12 @@ view MachineScreen(id: Text) at "/machines/{id}" in Shell {
       <History entries={@file.history} links_requests={true}/>
     </div>
   </div>
+}
+
+view Link(words: Str, tag: MachineTag) {
+  <p class="alert succession typed">
+    <span>"{words} " <a href="/machines/{tag.id}">{tag.name}</a> "."</span>
+  </p>
 }
 
 view Figures(file: MachineFile) {

@@ -63,6 +63,13 @@ pub view OrderButtons(order: Order) {
   }
 
   <div class="row">
+    <a
+      class="button small"
+      href="/machines/{order.machine.id}/arrival/{order.id}"
+      aria-label="Record the arrival for {order.machine.name}"
+    >
+      "Record the arrival"
+    </a>
     <button class="small" aria-label="Cancel the order for {order.machine.name}" on.click={await cancel()}>
       "Cancel the order"
     </button>
