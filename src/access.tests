@@ -1,8 +1,9 @@
 import calls { Edit, ExportCall, Seen }
 import server/access_test { Customer }
-import server/scenarios { TestClient, anonymous }
+import server/scenarios { Reply, TestClient, anonymous }
 import server/two_worlds
-import ../share/replacing { toro }
+import ../share/money { Amount }
+import ../share/replacing { ReplacementQuote, toro }
 import ../share/worth { day }
 import ./account { joined, signed_in }
 import ./bills { BillDetails }
@@ -152,6 +153,41 @@ test "a worker can't tell whether a machine has a quote" with scenarios {
   })
 }
 
+test "a worker can't tell an order's model, price or trade-in, or what was spent" with scenarios {
+  set_time_limit(5m)
+  two_worlds.run(play, worlds => {
+    firm = Firm()
+    firm.start(firm.estimated(320))
+    other = ReplacementQuote { model: "Scag", price: 9000, trade_in: 0, life_years: 9 }
+    _ = worlds.secretly_either(
+      owner: firm.owner,
+      outsiders: [copy firm.worker, anonymous()],
+      () => order_at(firm, toro, spent: 0),
+      () => order_at(firm, other, spent: 900),
+    )
+
+    _ = firm.report(machine: firm.add_mower("Mower 2"))
+    try_to_edit(firm.worker, firm.mower)
+  })
+}
+
+test "a worker who never reported a machine can't tell that its replacement is on order"
+    with scenarios {
+  set_time_limit(5m)
+  two_worlds.run(play, worlds => {
+    (firm, ana) = (Firm(), joined("ana"))
+    _ = firm.report()
+    firm.retire()
+    _ = worlds.secretly(firm.owner, [copy ana, anonymous()], () => order_at(firm, toro, spent: 0))
+    try_to_edit(ana, firm.mower)
+  })
+}
+
+fn order_at(firm: Firm, terms: ReplacementQuote, spent: Amount) -> Reply {
+  firm.quote(terms)
+  firm.owner.post_call(firm.replacing(spent_on_each: spent))
+}
+
 // two_worlds can't make up these calls' arguments.
 fn try_to_edit(outsider: TestClient, machine_id: Str) {
   change = Edit.of(mower_details(), mower_details())
@@ -161,6 +197,9 @@ fn try_to_edit(outsider: TestClient, machine_id: Str) {
   _ = outsider.post_call(Server.quotes.remove(Seen.of(quote)))
   retirement = Retirement { machine_id, closes: [] }
   _ = outsider.post_call(Server.orders.place(Seen.of(Proposal { retirement, quote }), []))
+  _ = outsider.post_call(Server.decisions.retire(Seen.of(retirement), []))
+  _ = outsider.post_call(Server.orders.cancel(machine_id, "any"))
+  _ = outsider.post_call(Server.orders.arrive(machine_id, "any", mower_details("Mower 9")))
 }
 
 test "each person is offered just what the server lets them do, at each status" with scenarios {

@@ -29,8 +29,23 @@ fn outlook(is_retired: Bool, open_stages: [Stage]) -> Outlook {
   if open_stages.all(stage => stage is :under_way) { :coming_back } else { :undecided }
 }
 
+// What a worker is told of a retired machine's replacement.
+pub type News = not_ordered | on_order | arrived(name: Text)
+
+fn news(db: State, machine_id: Str) -> News {
+  replacement = db.replacements.get(machine_id) else return :not_ordered
+  new_id = replacement.new_machine_id else return :on_order
+  :arrived(access.machine(db, new_id).name)
+}
+
 pub data OwnReport { key id: Text, trouble: Text, reported_at: Moment, may_withdraw: Bool }
-pub data OwnMachine { tag: MachineTag, outlook: Outlook, reports: List<OwnReport> = [] }
+
+pub data OwnMachine {
+  tag: MachineTag,
+  outlook: Outlook,
+  replacement: News,
+  reports: List<OwnReport> = [],
+}
 
 // Gives the machines that the caller has reported, starting with the latest. Each has their last
 // report of it, and any earlier one that's still open.
@@ -75,6 +90,7 @@ fn own_machine(db: State, id: Str) -> OwnMachine {
   OwnMachine {
     tag: MachineTag(id, machine),
     outlook: outlook(machine.retired_at is not none, open_stages),
+    replacement: news(db, id),
   }
 }
 

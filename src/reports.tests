@@ -1,7 +1,9 @@
-import test_tabs { css, open_tab }
+import calls { Edit }
+import test_tabs { BrowserTab, css, open_tab }
 import server/scenarios { anonymous, becomes_true, kill, start, wait }
 import ./account { join_by_form, joined }
-import ./firm { Firm }
+import ./firm { Firm, mower_details }
+import ./machines
 import ./main { play }
 
 test "a new worker has no machines, and a sign-out clears every tab" with scenarios, test_tabs {
@@ -113,3 +115,33 @@ test "a report was made just now for its first minute, on each screen" with scen
     expect tab.texts(css("time")) == ["3 minutes ago"]
   })
 }
+
+test "a worker who reported a machine follows its replacement, and nobody else is told of it"
+    with scenarios, test_tabs {
+  play(() => {
+    firm = Firm()
+    _ = firm.estimated(320)
+    firm.quote()
+    firm.replace()
+    kill()
+    start([])
+    (tab, ana) = (firm.worker.open_tab("/"), joined("ana"))
+    expect told(tab) == ["Not coming back", "A replacement is on order"]
+    expect ana.send(Server.reports.mine()).is_empty()
+
+    firm.owner.send(firm.canceling())
+    expect becomes_true(15s, () => told(tab) == ["Not coming back", "It has been retired."])
+    firm.replace()
+    id = firm.owner.send(firm.arriving("Mower 1"))
+    expect becomes_true(15s, () => told(tab) == ["Not coming back", "Replaced by Mower 1"])
+    renaming = Edit.of(mower_details("Mower 1"), mower_details("Mower 7"))
+    _ = firm.owner.send(Server.machines.update(id, renaming))
+    expect becomes_true(15s, () => told(tab) == ["Not coming back", "Replaced by Mower 7"])
+    expect ana.send(Server.reports.mine()).is_empty()
+
+    _ = firm.report(machine: id)
+    expect becomes_true(15s, () => tab.texts(css("article h2")) == ["Mower 7", "Mower 1"])
+  })
+}
+
+fn told(tab: BrowserTab) -> List<Text> { tab.texts(css(".outlook > *")) }

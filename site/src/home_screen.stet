@@ -57,7 +57,11 @@ view OwnMachineCard(machine: OwnMachine) {
     </div>
     <p class="outlook tone-{words.tone}">
       <strong>{words.headline}</strong>
-      <span>{words.detail}</span>
+      match machine.replacement {
+        :not_ordered => <span>{words.detail}</span>
+        :on_order => <span>"A replacement is on order"</span>
+        :arrived(name) => <span class="typed">"Replaced by {name}"</span>
+      }
     </p>
     <ul class="list">
       for report in machine.reports { <ReportRow report={report}/> }
