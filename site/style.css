@@ -22,6 +22,7 @@ fieldset[name=code] { display: contents }
 .form-card { width: 100%; max-width: 36rem; margin-inline: auto }
 .form-card h1, .sign-in h1 { margin: 0 }
 .form-card [role=combobox] { width: 100% }
+.retiring label { overflow-wrap: anywhere }
 .pair { display: grid; grid-template-columns: repeat(auto-fit, minmax(11rem, 1fr)); gap: 1rem; align-items: start }
 
 /* A name with a smaller line under it */

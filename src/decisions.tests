@@ -2,7 +2,7 @@
 import calls { Edit }
 import tasks
 import test_tabs { css }
-import server/scenarios { checkpoint }
+import server/scenarios { becomes_true, checkpoint }
 import ../share/worth { day }
 import ./firm { Firm, mails_to, mower_details }
 import ./desk
@@ -298,5 +298,23 @@ test "retiring and replacing are refused if an amount is left out, repeated or f
     }
 
     expect firm.file() == before
+  })
+}
+
+test "typed amounts stay with their repairs when another is finished meanwhile" with test_tabs {
+  play(() => {
+    firm = Firm()
+    (first, second) = (firm.estimated(100, "A"), firm.estimated(50, "B"))
+    for id in [first, second] { firm.start(id) }
+    tab = firm.owner.open_tab("/machines/{firm.mower}")
+    tab.click("Retire it")
+    tab.type("Spent on “New carburetor”, estimated at $100, for “A”", "11")
+    tab.type("Spent on “New carburetor”, estimated at $50, for “B”", "22")
+    firm.finish(first, 100)
+    expect becomes_true(15s, () => tab.count(css("dialog label")) == 1)
+    tab.click("Retire Mower 1")
+    expect tab.has_text(css("dialog .form-error"), "changed") and firm.file().retired_at is none
+    tab.click("Retire Mower 1")
+    expect tab.is_visible("Mower 1 is retired.") and firm.balance().billed == 122
   })
 }

@@ -19,7 +19,8 @@ pub data Overrun {
   cost: Usd,
 }
 
-// `jobs` is every open one. It and `orders` start with the oldest, and `overruns` starts with the latest.
+// `jobs` is every open one. It and `orders` start with the oldest, and `overruns` starts with the
+// latest.
 pub data Desk { jobs: List<Job>, orders: List<Order>, overruns: List<Overrun>, has_machines: Bool }
 
 const overrun_days = 30

@@ -33,8 +33,8 @@ fn outcome<E>(make_call: fn() -> Reply fails E) -> Outcome<E> {
   :replied(make_call() catch refusal { return :refused(refusal) })
 }
 
-// Replacing every price, bill, estimate, verdict, notice, quote and line of history changes no reply or
-// refusal.
+// Replacing every price, bill, estimate, verdict, notice, quote and line of history changes no
+// reply or refusal.
 pub fn books_change_no_reply(
   db: State,
   other: State,

@@ -10,6 +10,7 @@ import ../../src/jobs { Job }
 import ../../src/orders { Proposal }
 import ../../src/quotes { ShownQuote }
 import ./parts { MoneyField, ReasonDialog }
+import ./quote_card { Terms }
 
 pub view VerdictButtons(job: Job) {
   live decision = calls.deciding_on(job.case)
@@ -78,14 +79,22 @@ view ReplaceButton(file: MachineFile, quote: ShownQuote) {
 }
 
 // Asks what was spent on each repair that has begun, and closes once `on.confirm` has saved that.
-view RetirementDialog(file: MachineFile, action: Str, order: ReplacementQuote? = none, on.confirm: List<Spent>, on.close) {
+view RetirementDialog(
+  file: MachineFile,
+  action: Str,
+  order: ReplacementQuote? = none,
+  on.confirm: List<Spent>,
+  on.close,
+) {
   live begun = file.jobs.filter(job => job.case.version.stage.is_begun)
 
   fn confirm(spent: List<Spent>) { await on.confirm(spent) }
 
   <dialog.AlertDialog aria-label="{action}?" on.close={on.close()}>
     // The rows go by position, so typing that was put back later could land on another repair.
+    // allow(unchecked-edit): This adds bills, and its call is refused if the requests have changed.
     <form
+      class="retiring"
       data-never-store=""
       on.submit={
         await confirm(form)
@@ -94,6 +103,7 @@ view RetirementDialog(file: MachineFile, action: Str, order: ReplacementQuote? =
     >
       <h2 class="typed">"{action}?"</h2>
       if order is some(terms) {
+        <Terms terms={terms}/>
         <p class="alert typed">
           "This puts {terms.title()} on order, at a net price of {dollars(terms.net_price())}"
           if file.retired_at is none { ", and retires {file.tag.name}." } else { "." }
@@ -102,7 +112,9 @@ view RetirementDialog(file: MachineFile, action: Str, order: ReplacementQuote? =
       }
       if file.retired_at is none { <p>{consequences(file.jobs)}</p> }
       if not @begun.is_empty() {
-        <p>"Enter what was spent on each repair that's cut short, even if it's $0. Each is saved as a bill."</p>
+        <p>
+          "Enter what was spent on each repair that's cut short, even if it's $0. Each is saved as a bill."
+        </p>
       }
       for row, job in @begun {
         quote = job.case.quote else continue

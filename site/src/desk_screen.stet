@@ -34,7 +34,9 @@ view DeskScreen() at "/desk" in Shell {
     <Lane title="Under way" listed={having(@overview.jobs, [:under_way])}/>
   </div>
   if not @me.is_owner { <Waiting title="Waiting for the owner" listed={@waiting}/> }
-  if not @overview.orders.is_empty() { <OrdersCard listed={@overview.orders} may_end={@me.is_owner}/> }
+  if not @overview.orders.is_empty() {
+    <OrdersCard listed={@overview.orders} may_end={@me.is_owner}/>
+  }
   if not @overview.overruns.is_empty() { <Overruns overruns={@overview.overruns}/> }
 }
 

@@ -38,7 +38,13 @@ pub view NextStep(job: Job, machine: MachineFile, edit typed: Amount?) {
 
   <div class="card stack next-step" tabindex="-1">
     <h2>"Estimate"</h2>
-    if job.case.quote is some(quote) { <QuoteSummary quote={quote} real_cost={job.real_cost} is_retired={job.case.status is :retired}/> }
+    if job.case.quote is some(quote) {
+      <QuoteSummary
+        quote={quote}
+        real_cost={job.real_cost}
+        is_retired={job.case.status is :retired}
+      />
+    }
     if job.case.status is :with_owner and job.case.quote?.is_resubmitted == true {
       <p class="alert warning">
         "An earlier estimate was sent back, so this one needs the owner, whatever its amount."

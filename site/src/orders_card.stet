@@ -7,7 +7,14 @@ import widgets/dialog
 import ../../share/money { dollars, Usd }
 import ../../src/orders { Order }
 
-data OrderRow { id: Text, machine_id: Text, name: Text, model: Text, ordered_on: Date, net_price: Usd }
+data OrderRow {
+  id: Text,
+  machine_id: Text,
+  name: Text,
+  model: Text,
+  ordered_on: Date,
+  net_price: Usd,
+}
 
 OrderRow is fields.Fields
 
@@ -22,7 +29,7 @@ pub view OrdersCard(listed: [Order], may_end: Bool) {
     data_table.column("model", "Model", sortable: false, cell_class: "wrap"),
     data_table.column("ordered_on", "Ordered", sortable: false),
     data_table.column("net_price", "Net price", sortable: false),
-    data_table.actions_column("Next step"),
+    data_table.actions_column("Next step", width: 300),
   ].filter(column => may_end or not column.is_actions)
   live rows = listed.map(order => OrderRow(order))
   live table = data_table.table(@rows, row => row.id, @columns)
@@ -70,7 +77,11 @@ pub view OrderButtons(order: Order) {
     >
       "Record the arrival"
     </a>
-    <button class="small" aria-label="Cancel the order for {order.machine.name}" on.click={await cancel()}>
+    <button
+      class="small"
+      aria-label="Cancel the order for {order.machine.name}"
+      on.click={await cancel()}
+    >
       "Cancel the order"
     </button>
   </div>

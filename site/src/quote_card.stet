@@ -35,8 +35,8 @@ pub view QuoteCard(file: MachineFile, children: view()) {
   }
 }
 
-view Terms(terms: ReplacementQuote) {
-  <h3 class="typed">{terms.title()}</h3>
+pub view Terms(terms: ReplacementQuote) {
+  <h3 class="typed quoted-model">{terms.title()}</h3>
   <dl class="terms">
     <div><dt>"Price"</dt><dd>{dollars(terms.price)}</dd></div>
     <div><dt>"Trade-in"</dt><dd>{dollars(terms.trade_in)}</dd></div>
@@ -76,7 +76,12 @@ view QuoteDialog(machine_id: Text, saved: ReplacementQuote?, on.close) {
         <MoneyField label="Price" value={edit @draft.price}/>
         <MoneyField label="Trade-in" value={edit @draft.trade_in}/>
       </div>
-      <Field label="Expected life in years" inputmode="numeric" value={edit @draft.life_years} required/>
+      <Field
+        label="Expected life in years"
+        inputmode="numeric"
+        value={edit @draft.life_years}
+        required
+      />
       <footer>
         <button type="button" on.click={on.close()}>"Cancel"</button>
         <button class="primary">"Save the quote"</button>

@@ -1,0 +1,1 @@
+.orders td .row { justify-content: end; padding-block: .375rem }
