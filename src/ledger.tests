@@ -2,6 +2,7 @@
 // shares none of its code. Amounts are in fifties, so that costs often equal the value exactly.
 import calls { Edit }
 import server/scenarios { checkpoint, wait }
+import ../share/replacing { ReplacementQuote }
 import ../share/status { Status }
 import ./account { signed_in }
 import ./bills { BillDetails }
@@ -37,6 +38,8 @@ type Move =
   | correct_bill(Slot, Fifties, age: Span)
   | reprice(DollarsADay)
   | retire(spent_on_each: Fifties)
+  | quote(Fifties?)
+  | replace(spent_on_each: Fifties)
   | pass(Span)
 
 type Moves = List<Move> where it.size <= 30
@@ -56,7 +59,13 @@ data ModelJob {
 data ModelBill { id: Text, dollars: Int, day: Int }
 
 // The mower always has three open requests, since one that ends is replaced.
-data Model { jobs: List<ModelJob>, bills: List<ModelBill> = [], daily_loss: Int = 1, today: Int }
+data Model {
+  jobs: List<ModelJob>,
+  bills: List<ModelBill> = [],
+  daily_loss: Int = 1,
+  today: Int,
+  quoted_price: Int? = none,
+}
 
 fn Model.value(self) -> Int { @daily_loss * max(500 - @today, 0) }
 
@@ -145,11 +154,20 @@ fn Model.play(edit self, edit firm: Firm, move: Move) {
     }
     :retire(fifties) => {
       firm.retire(spent_on_each: amount(50 * fifties))
-      cut_short = @jobs.count(job => job.begun_at is not none)
-      expect firm.balance().costs() == amount(@billed() + cut_short * 50 * fifties)
-      for job in @jobs { expect firm.case(job.id).status is :retired }
-      expect firm.outlook() is :not_coming_back
+      @compare_retired(firm, 50 * fifties)
       firm.mower = firm.add_mower("Mower 1")
+      self = Model(firm, @today)
+    }
+    :quote(some(fifties)) => {
+      firm.quote(ReplacementQuote { model: "Toro 48", price: amount(50 * fifties), life_years: 1 })
+      @quoted_price = 50 * fifties
+    }
+    :quote(none) => if @quoted_price.take() is not none { firm.remove_quote() }
+    :replace(fifties) => if @quoted_price is some(price) {
+      firm.replace(spent_on_each: amount(50 * fifties))
+      @compare_retired(firm, 50 * fifties)
+      expect firm.orders().map(order => order.net_price) == [Usd(amount(price))]
+      firm.mower = firm.owner.send(firm.arriving())
       self = Model(firm, @today)
     }
     :pass(span) => {
@@ -206,6 +224,14 @@ fn Model.correct_bill(edit self, firm: Firm, at: Int, dollars: Int, day: Int) {
   @bills[at] = ModelBill { id: saved.id, dollars, day }
 }
 
+fn Model.compare_retired(self, firm: Firm, spent_on_each: Int) {
+  cut_short = @jobs.count(job => job.begun_at is not none)
+  expect firm.balance().costs() == amount(@billed() + cut_short * spent_on_each)
+  expect firm.file().bills.size == @bills.size + cut_short
+  for job in @jobs { expect firm.case(job.id).status is :retired }
+  expect firm.outlook() is :not_coming_back
+}
+
 fn Model.compare(self, firm: Firm) {
   file = firm.mechanic.send(Server.fleet.file(firm.mower))
   expect file.today == date(@today)
@@ -216,6 +242,7 @@ fn Model.compare(self, firm: Firm) {
     approved: amount(@approved()),
   }
 
+  expect file.quote?.terms.price == @quoted_price.map(price => amount(price))
   expect file.bills.size == @bills.size and file.jobs.size == 3
   for slot in 0..3 {
     case = file.jobs.first_where(job => job.id == @jobs[slot].id)?.case else panic("it has gone")
@@ -282,5 +309,15 @@ test "the server mails just the overruns that the model does" with scenarios {
   play_beside_model([
     :estimate(0, 1), :start_and_finish(0, 2), :estimate(0, 1), :start(0), :estimate(1, 8),
     :approve(1), :finish(0, 2), :start_and_finish(1, 8), :approve(2), :start_and_finish(2, 6),
+  ])
+}
+
+test "the server agrees with the model as quotes come and go, and a machine is replaced"
+    with scenarios {
+  set_time_limit(2m)
+  play_beside_model([
+    :quote(0), :start(0), :start(1), :start(2), :quote(8), :approve(2), :quote(none),
+    :estimate(1, 8), :quote(1), :replace(8), :start_and_finish(0, 1), :quote(2), :start(1),
+    :retire(1),
   ])
 }

@@ -2,12 +2,14 @@
 import tasks
 import test_tabs { BrowserTab, css }
 import server/scenarios { TestClient, becomes_true, kill, start, wait }
+import ../share/money { Amount }
 import ../share/replacing { ReplacementQuote, toro }
-import ./firm { Firm }
-import ./fleet
+import ./firm { Firm, mower_details }
+import ./fleet { MachineFile }
 import ./machines
 import ./main { play }
 import ./people { invited }
+import ./reports { News }
 
 with scenarios, test_tabs
 
@@ -288,4 +290,120 @@ test "a crash never leaves both the order and the new machine, or neither" {
     _ = simulate(() => firm.owner.post_call(arriving))
     expect firm.orders().size + firm.owner.send(Server.machines.in_service()).size == 1
   })
+}
+
+// ## A plain model of one machine's replacement
+
+// Each of the last three is sent from the screen as it is now, or as it was at the last `look`.
+type Step =
+  | quote(is_dear: Bool)
+  | remove_quote
+  | retire
+  | look
+  | order(is_behind: Bool)
+  | cancel(is_behind: Bool)
+  | arrive(is_behind: Bool)
+
+type Steps = List<Step> where it.size <= 20
+
+// `quotes` and `orders` count how many there have been.
+data Model {
+  price: Amount? = none,
+  quotes: Int = 0,
+  orders: Int = 0,
+  is_retired: Bool = false,
+  is_on_order: Bool = false,
+  has_arrived: Bool = false,
+}
+
+// Returns whether the step is allowed. `shown` is how things were on the screen that it came from.
+fn Model.take_step(edit self, step: Step, shown: Model) -> Bool {
+  is_free = not @is_on_order and not @has_arrived
+  match step {
+    :quote(is_dear) if is_free => {
+      if @price != price_for(is_dear) { @quotes += 1 }
+      @price = price_for(is_dear)
+    }
+    :remove_quote if is_free and @price is not none => @price = none
+    :retire if not @is_retired => @is_retired = true
+    // Wes's request is open until the machine is retired.
+    :order(_)
+        if is_free
+          and @price is not none
+          and shown.price is not none
+          and shown.quotes == @quotes
+          and shown.is_retired == @is_retired => {
+      (@is_retired, @is_on_order, @orders) = (true, true, @orders + 1)
+    }
+    :cancel(_) | :arrive(_) if @is_on_order and shown.is_on_order and shown.orders == @orders => {
+      (@is_on_order, @has_arrived) = (false, step is :arrive(_))
+    }
+    else => return step is :look
+  }
+
+  true
+}
+
+fn price_for(is_dear: Bool) -> Amount {
+  if is_dear { 2900 } else { 2400 }
+}
+
+fn send_step(firm: Firm, step: Step, screen: MachineFile) {
+  quote = screen.quote else ShownQuote { machine_id: firm.mower, revision: "", terms: toro }
+  order_id = screen.order?.id else ""
+  match step {
+    :quote(is_dear) => firm.quote(ReplacementQuote { ..toro, price: price_for(is_dear) })
+    :remove_quote => firm.mechanic.send(Server.quotes.remove(Seen.of(quote)))
+    :retire => firm.retire()
+    :look => {}
+    :order(_) => firm.owner.send(
+      Server.orders.place(Seen.of(Proposal { retirement: screen.retirement, quote }), [])
+    )
+    :cancel(_) => firm.owner.send(Server.orders.cancel(firm.mower, order_id))
+    :arrive(_) =>
+      _ = firm.owner.send(Server.orders.arrive(firm.mower, order_id, mower_details("Mower 7")))
+  }
+}
+
+fn play_beside_model(steps: [Step]) {
+  play(() => {
+    firm = Firm()
+    _ = firm.report()
+    var model = Model {}, looked = (Model {}, firm.file())
+    for step in steps {
+      if step is :look { looked = (model, firm.file()) }
+      is_behind = step is :order(true) | :cancel(true) | :arrive(true)
+      (shown, screen) = if is_behind { copy looked } else { (copy model, firm.file()) }
+      expect (send_step(firm, step, screen) fails _) != model.take_step(step, shown)
+
+      file = firm.file()
+      expect file.quote?.terms.price == model.price
+        and (file.retired_at is not none) == model.is_retired
+      expect firm.orders().map(order => Amount.of(order.net_price + 150))
+        == (if model.is_on_order { [model.price] } else { [] })
+      expect firm.owner.send(Server.fleet.list()).size == (if model.has_arrived { 2 } else { 1 })
+      news: News = if model.has_arrived {
+        :arrived("Mower 7")
+      } else if model.is_on_order {
+        :on_order
+      } else {
+        :not_ordered
+      }
+
+      expect firm.worker.send(Server.reports.mine())[0].replacement == news
+    }
+  })
+}
+
+test "the server takes just the steps toward a replacement that the model does" (steps: Steps) {
+  set_time_limit(5m)
+  play_beside_model([:quote(false), :look] + steps)
+}
+
+test "the server agrees with the model on steps from a screen that's behind" {
+  play_beside_model([
+    :order(false), :quote(false), :look, :remove_quote, :quote(false), :order(true), :look, :retire,
+    :order(true), :look, :order(true), :look, :cancel(false), :order(true), :cancel(true),
+    :arrive(true), :quote(true), :arrive(false), :cancel(false), :order(false), :remove_quote,
+  ])
 }
