@@ -417,15 +417,18 @@ fn finishes_are_billed(before: State, after: State, books: Reader, now: Moment) 
   })
 }
 
-// Such a bill is no overrun, so it has no notice.
+// Such a bill is no overrun, so it has no notice. This goes by machine, to read each ledger once.
 fn work_cut_short_is_billed(before: State, after: State, books: Reader, now: Moment) -> Bool {
-  after.requests.all_changes(before.requests, (id, was, changed) => {
-    (some(earlier), some(request)) = (was, changed) else return true
-    if request.stage is not :retired or not earlier.stage.is_begun { return true }
-    bill = after.ledger(books, request.machine_id).bills.get(id) else return false
-    bill.paid_on == before.date_at(now)
-      and before.estimate(books, id)?.work == bill.work
-      and after.notices.has(id) == before.notices.has(id)
+  after.machines.all_changes(before.machines, (machine_id, _, changed) => {
+    if changed?.retired_at is none { return true }
+    bills = after.ledger(books, machine_id).bills
+    before.open_requests(machine_id).all(((id, request)) => {
+      if not request.stage.is_begun { return true }
+      bill = bills.get(id) else return false
+      bill.paid_on == before.date_at(now)
+        and before.estimate(books, id)?.work == bill.work
+        and after.notices.has(id) == before.notices.has(id)
+    })
   })
 }
 
@@ -524,10 +527,14 @@ fn started_repairs_stay_counted(before: State, after: State, books: Reader) -> B
 }
 
 fn ledgers_match_requests(before: State, after: State, books: Reader) -> Bool {
+  var counted = Set<Text>()  // A retirement changes many of one machine's requests.
   after.ledgers.all_changes(before.ledgers, (id, _, _) => after.counts_under_way(books, id))
     and after.requests.all_changes(before.requests, (_, _, changed) => {
       request = changed else return true
-      after.counts_under_way(books, request.machine_id)
+      if counted.has(request.machine_id) { return true }
+      if not after.counts_under_way(books, request.machine_id) { return false }
+      counted.add(request.machine_id)
+      true
     })
 }
 
