@@ -79,6 +79,15 @@ pub fn State.quote(self, books: Reader, machine_id: Str) -> SavedQuote? {
   opened(books, try @quotes.get(machine_id))
 }
 
+pub spec fn State.saved_quote(self, machine_id: Text) -> SavedQuote? {
+  (try @quotes.row(machine_id)).read(private_rows.read_as(shop))
+}
+
+// Each change to a quote also adds a line of history.
+pub spec fn State.differs_only_in_quotes(self, earlier: State) -> Bool {
+  identical(self, State { ..earlier, quotes: @quotes, history: @history })
+}
+
 pub fn State.events(self, books: Reader, machine_id: Str) -> List<Event> {
   @history.all().under(machine_id).map(row => opened(books, row.value()))
 }

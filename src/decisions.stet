@@ -2,15 +2,16 @@
 import calls { Seen }
 import time { Date }
 import server/backend { Tx }
+import server/jobs as queues
 import server/private_rows { Reader }
 import ../share/money { Amount, dollars }
 import ../share/status { Action }
 import ./access
 import ./history
 import ./jobs { Case, Version }
-import ./ledger { Bill, Ledger }
+import ./ledger { Bill }
 import ./records { Estimate, Machine, Reason, Request, Verdict }
-import ./state { in_books, Requests, State }
+import ./state { in_books, is_cut_short, Requests, State }
 
 export mutation approve(edit db: State, edit tx: Tx, seen: Seen<Case>) {
   // What's approved is the estimate that the owner's page sent back.
@@ -73,6 +74,8 @@ pub data Spent { request_id: Text, amount: Amount }
 
 // A mutation is one transaction, so the machine and all its requests are closed together.
 export mutation retire(edit db: State, edit tx: Tx, seen: Seen<Retirement>, spent: List<Spent>) {
+  claim never uses queues.Queue.add  // Its bills send no mail.
+
   access.check_owner(tx.role, "retire a machine")
   (books, id) = (access.books(tx.role), seen.value.machine_id)
   _ = access.machine_in_service(db, id)
@@ -85,17 +88,32 @@ export mutation retire(edit db: State, edit tx: Tx, seen: Seen<Retirement>, spen
 }
 
 pub fn retire_machine(edit db: State, tx: Tx, id: Str, spent: [Spent]) {
-  (books, machine) = (access.books(tx.role), access.machine_in_service(db, id))
-  var ledger = db.ledger(books, id)
-  for request_id, bill in last_bills(db, books, id, spent, db.date_at(tx.now)) {
-    ledger.finish_repair(request_id, bill)
-    deed: Text = "recorded {dollars(bill.amount)} as spent on “{bill.work}”, which was cut short"
-    history.record_for_request(edit db, tx, request_id, deed)
+  // Each bill is for just the amount that was entered.
+  claim if succeeds {
+    every entry in spent {
+      db.repairs().ledger(id)?.bills.get(entry.request_id)?.amount == entry.amount
+    }
   }
 
+  // These are what the rules' proofs rely on.
+  claim if succeeds {
+    is_cut_short((old db).repairs(), db.repairs(), id, db.date_at(tx.now))
+  }
+
+  (books, machine) = (access.books(tx.role), access.machine_in_service(db, id))
+  bills = last_bills(db, books, id, spent, db.date_at(tx.now))
+  var ledger = db.ledger(books, id)
+  ledger.cut_short(bills)
   close_requests(edit db.requests, id)
-  db.ledgers.put(id, in_books(Ledger { ..ledger, under_way: Map() }))
+  db.ledgers.put(id, in_books(ledger))
   db.machines.put(id, Machine { ..machine, retired_at: tx.now })
+  for request_id, bill in bills {
+    invariant history.only_grows(old db, db)
+
+    deed: Text = "recorded {dollars(bill.amount)} as spent on “{bill.work}”, which was cut short"
+    history.record(edit db, tx, id, deed, request_id: request_id)
+  }
+
   history.record(edit db, tx, id, "retired the machine")
 }
 
@@ -108,18 +126,51 @@ fn last_bills(
   spent: [Spent],
   today: Date,
 ) -> Map<Text, Bill> {
-  amounts = Map.of(spent, entry => (copy entry.request_id, entry.amount))
-  var bills = Map<Text, Bill>()
-  for (id, request) in db.open_requests(machine_id) {
-    if not request.stage.is_begun { continue }
-    work = db.estimate(books, id)?.work else panic("a started repair has an estimate")
-    amount =
-      amounts.get(id) else fail calls.invalid("Enter what was spent on “{work}”, even if it's $0.")
-    bills[id] = Bill { amount, paid_on: today, work }
+  proved require books.owner == state.shop
+  claim if succeeds {
+    every entry in spent { result.get(entry.request_id)?.amount == entry.amount }
   }
 
-  if spent.size != bills.size {
-    fail calls.invalid("Enter just one amount for each repair that has started, and no others.")
+  claim if succeeds {
+    every id, bill in result {
+      bill.paid_on == today and db.repairs().estimate(id)?.work == bill.work
+    }
+  }
+
+  claim if succeeds {
+    every id: Text {
+      if db.requests.row(id) is some(request)
+          and request.machine_id == machine_id
+          and request.stage.is_begun {
+        result.has(id)
+      }
+    }
+  }
+
+  var bills = Map<Text, Bill>()
+  for done, entry in spent {
+    invariant every earlier in spent[..done] {
+      bills.get(earlier.request_id)?.amount == earlier.amount
+    }
+
+    invariant every id, bill in bills {
+      bill.paid_on == today and db.repairs().estimate(id)?.work == bill.work
+    }
+
+    request = db.requests.get(entry.request_id)
+    if request?.machine_id != machine_id
+        or request?.stage.is_begun != true
+        or bills.has(entry.request_id) {
+      fail calls.invalid("Enter just one amount for each repair that has started, and no others.")
+    }
+
+    work = db.estimate(books, entry.request_id)?.work else panic("a started repair has an estimate")
+    bills[entry.request_id] = Bill { amount: entry.amount, paid_on: today, work }
+  }
+
+  if db.open_requests(machine_id)
+      .any(((id, request)) => request.stage.is_begun and not bills.has(id)) {
+    fail calls.invalid("Enter what was spent on each repair that has started, even if it's $0.")
   }
 
   bills

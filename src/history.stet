@@ -17,6 +17,12 @@ pub fn record_for_request(edit db: State, tx: Tx, id: Str, deed: Str) {
   record(edit db, tx, request.machine_id, deed, request_id: id)
 }
 
+pub spec fn only_grows(before: State, after: State) -> Bool {
+  every key: (Text, Int) {
+    before.history.row(key) is none or identical(after.history.row(key), before.history.row(key))
+  }
+}
+
 // Writes a date for a deed, as in "Jul 13, 2024".
 pub fn spell(day: Date) -> Text {
   "{time.month_names[day.month - 1].first_bytes(3)} {day.day}, {day.year}"

@@ -95,6 +95,28 @@ pub fn Ledger.finish_repair(edit self, id: Str, take bill: Bill) {
   _ = @under_way.swap_remove(id)
 }
 
+// Ends every repair that has begun, as a retirement does. `last` has their bills.
+pub fn Ledger.cut_short(edit self, last: Map<Text, Bill>) {
+  claim identical(@purchase, old @purchase) and @under_way.is_empty()
+  claim every id: Text {
+    identical(@bills.get(id), if last.has(id) { last.get(id) } else { (old @bills).get(id) })
+  }
+
+  for id, bill in last {
+    invariant every key: Text {
+      identical(
+        @bills.get(key),
+        if last.has(key) and not _rest.has(key) { last.get(key) } else { (old @bills).get(key) },
+      )
+    }
+
+    if @bills.has(id) { panic("a repair has no bill until it ends") }
+    @bills[id] = bill
+  }
+
+  @under_way.clear()
+}
+
 pub spec fn others_are_kept<T>(id: Str, before: Map<Text, T>, after: Map<Text, T>) -> Bool {
   every other: Text {
     other == id or identical(after.get(other), before.get(other))

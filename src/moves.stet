@@ -78,7 +78,7 @@ pub spec fn State.repairs(self) -> Repairs {
   Repairs { requests: @requests, ledgers: @ledgers, estimates: @estimates }
 }
 
-spec fn Repairs.ledger(self, machine_id: Text) -> Ledger? {
+pub spec fn Repairs.ledger(self, machine_id: Text) -> Ledger? {
   (try @ledgers.row(machine_id)).read(private_rows.read_as(shop))
 }
 
@@ -126,6 +126,25 @@ spec fn is_billed(before: Repairs, after: Repairs, id: Text, today: Date) -> Boo
   opaque
   bill = after.bill(id) else return false
   bill.paid_on == today and before.estimate(id)?.work == bill.work
+}
+
+// One machine's ledger changes. It keeps its bills, and gains one for each repair that had begun.
+pub spec fn is_cut_short(before: Repairs, after: Repairs, machine_id: Text, today: Date) -> Bool {
+  opaque
+  was = before.ledger(machine_id) else return false
+  ledger = after.ledger(machine_id) else return false
+  keeps_bills = every id, _ in was.bills { ledger.bills.has(id) }
+  bills_begun = every id: Text {
+    if before.requests.row(id) is some(request)
+        and request.machine_id == machine_id
+        and request.stage.is_begun {
+      ledger.bills.get(id) is some(bill)
+        and bill.paid_on == today
+        and before.estimate(id)?.work == bill.work
+    }
+  }
+
+  after.ledgers.differs_only_at(before.ledgers, machine_id) and keeps_bills and bills_begun
 }
 
 // The repair has a notice of its figures if it's due one, and otherwise hasn't been given one.

@@ -2,6 +2,7 @@
 import calls { Seen }
 import time { Date }
 import server/backend { Tx }
+import server/jobs as queues
 import server/private_rows { Reader }
 import ../share/money { dollars, Usd }
 import ./access
@@ -17,6 +18,18 @@ pub data Proposal { retirement: Retirement, quote: ShownQuote }
 
 // A machine that's in service is retired in the same transaction.
 export mutation place(edit db: State, edit tx: Tx, seen: Seen<Proposal>, spent: List<Spent>) {
+  // What's on order is the quote that the owner's page sent back, and nothing else is ordered.
+  spec shown = seen.value.quote
+  claim if succeeds {
+    db.replacements.row(shown.machine_id) is not none
+      and db.saved_quote(shown.machine_id) is some(saved)
+      and saved.revision == shown.revision
+      and saved.terms == shown.terms
+  }
+
+  claim db.replacements.differs_only_at(old db.replacements, shown.machine_id)
+  claim never uses queues.Queue.add
+
   access.check_owner(tx.role, "order a replacement")
   (books, id) = (access.books(tx.role), seen.value.quote.machine_id)
   machine = access.unreplaced_machine(db, id)
@@ -35,6 +48,8 @@ export mutation place(edit db: State, edit tx: Tx, seen: Seen<Proposal>, spent: 
 
 // The machine stays retired, and keeps its quote.
 export mutation cancel(edit db: State, edit tx: Tx, machine_id: Text, order_id: Text) {
+  claim if succeeds { (old db).replacements.row(machine_id)?.order_id == order_id }
+
   access.check_owner(tx.role, "cancel an order")
   _ = open_order(db, machine_id, order_id)
   db.replacements.remove(machine_id)
@@ -49,6 +64,9 @@ export mutation arrive(
   order_id: Text,
   details: Details,
 ) -> Text {
+  claim if succeeds { (old db).replacements.row(machine_id)?.order_id == order_id }
+  claim if succeeds { db.replacements.row(machine_id)?.new_machine_id == result }
+
   access.check_owner(tx.role, "record an arrival")
   order = open_order(db, machine_id, order_id)
   id = machines.add_machine(edit db, edit tx, details)

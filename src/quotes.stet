@@ -1,11 +1,14 @@
 // A machine's replacement quote, which any of the staff may enter, revise or remove.
 import calls { Edit, Seen }
+import time { Date }
 import server/backend { Tx }
+import server/jobs as queues
 import server/private_rows { Reader }
 import ../share/money { dollars }
 import ../share/replacing { ReplacementQuote }
 import ./access
 import ./history
+import ./jobs { Case }
 import ./records { SavedQuote }
 import ./state { in_books, State }
 
@@ -24,6 +27,10 @@ export mutation save(
   machine_id: Text,
   change: Edit<ReplacementQuote?>,
 ) -> ReplacementQuote? {
+  // A quote changes no price, bill, estimate or approval, and queues no mail.
+  claim db.differs_only_in_quotes(old db)
+  claim never uses queues.Queue.add
+
   books = access.books(tx.role)
   _ = access.unreplaced_machine(db, machine_id)
   saved = db.quote(books, machine_id)?.terms
@@ -36,6 +43,9 @@ export mutation save(
 }
 
 export mutation remove(edit db: State, edit tx: Tx, seen: Seen<ShownQuote>) {
+  claim db.differs_only_in_quotes(old db)
+  claim never uses queues.Queue.add
+
   (books, id) = (access.books(tx.role), seen.value.machine_id)
   _ = access.unreplaced_machine(db, id)
   current = shown(db, books, id) else fail calls.not_found("This machine has no replacement quote.")
@@ -56,4 +66,24 @@ fn spell(terms: ReplacementQuote) -> Text {
 
   life = terms.life_years.with_noun("year", "years")
   "{terms.title()} at {dollars(terms.price)}{trade_in}, to last {life}"
+}
+
+// Whether an estimate needs the owner, and all that they approve it on, is the same with any
+// quotes. Nothing calls this.
+pub fn quotes_change_no_case(
+  db: State,
+  other: State,
+  books: Reader,
+  id: Str,
+  today: Date,
+) -> ProofOnly<Bool> fails nothing {
+  claim result
+
+  var changed = copy db
+
+  // allow(lost-edit): only the case is wanted.
+  changed.quotes = copy other.quotes
+  before: Case? = Case(db, books, id, today) catch _ { none }
+  after: Case? = Case(changed, books, id, today) catch _ { none }
+  proof_only(identical(before, after))
 }

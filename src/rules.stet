@@ -1,6 +1,6 @@
 // The rules that every change has to follow, whichever mutation made it. A change that breaks one
 // saves nothing. Each `proved require` also has `stet prove` show that no mutation ever does. The
-// claims about `is_move` are steps in those proofs, and don't narrow the rules.
+// claims about `is_move` and `is_cut_short` are steps in those proofs, and don't narrow the rules.
 part of state
 
 pub State is saved_state.Stored {
@@ -419,6 +419,14 @@ fn finishes_are_billed(before: State, after: State, books: Reader, now: Moment) 
 
 // Such a bill is no overrun, so it has no notice. This goes by machine, to read each ledger once.
 fn work_cut_short_is_billed(before: State, after: State, books: Reader, now: Moment) -> Bool {
+  claim every id: Text {
+    if is_cut_short(before.repairs(), after.repairs(), id, before.date_at(now))
+        and after.machines.differs_only_at(before.machines, id)
+        and identical(after.notices, before.notices) {
+      result
+    }
+  }
+
   after.machines.all_changes(before.machines, (machine_id, _, changed) => {
     if changed?.retired_at is none { return true }
     bills = after.ledger(books, machine_id).bills
@@ -475,6 +483,10 @@ fn bills_come_from_repairs(before: State, after: State, books: Reader) -> Bool {
 }
 
 fn bills_stay(before: State, after: State, books: Reader) -> Bool {
+  claim every id: Text, day: Date {
+    if is_cut_short(before.repairs(), after.repairs(), id, day) { result }
+  }
+
   claim every id: Text {
     if is_move(before.repairs(), after.repairs(), id) { result }
   }
