@@ -56,6 +56,7 @@ There are none.
 - A quote's net price is its price less the trade-in. Its yearly cost is that over its life, to the nearest cent, with halves going up. Its model may be blank, as a machine's may.
 - An estimate that's waiting to start or restart is compared with the quote, even one that's approved or sent back. The repairs in that comparison are those that are weighed against the value, so they include the other started, stopped and approved ones.
 - A quote that's revised and then put back has still changed, so an owner who saw it before has to look again. Saving it as it is changes nothing.
+- On a request's page, "Retire it" and "Replace it" are offered only while its estimate waits for the owner or is sent back. They're on the machine's page too.
 - The desk lists the orders in the order that they were placed, each dated by the firm's time zone.
 - A replacement's value falls from the full price that's entered at its arrival, whatever the quote and the trade-in were.
 - A report that's under a minute old was made "just now".

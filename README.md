@@ -2,6 +2,8 @@
 
 A repair desk for a landscaping firm. Workers report trouble with a machine, and see only whether it's coming back. The mechanic enters an estimate, and later the real cost. The desk charts each estimate, on top of the past year's repairs, against what the machine is still worth. When the repairs come out higher, the owner is emailed, and chooses to fix it, ask for a new estimate, or retire it. They're also emailed when a real cost above its estimate leaves the repairs higher than the value.
 
+The staff can give a machine a replacement quote, whose yearly cost is set beside each waiting estimate. The owner can then replace it, which retires it and puts the new one on order, and the desk tracks that order until it arrives.
+
 ## Starting it
 
     ADMIN_EMAIL=you@example.com ADMIN_PASSWORD='a long password' TIME_ZONE=America/Chicago stet run
@@ -17,36 +19,44 @@ NOTES.md has the rules. These are **proved for every change that the server can 
 - After a send-back, that request can't start until an owner approves an estimate for it, however often it's revised.
 - A mechanic can close a request with no repair only if it has no estimate, or could start. So they can't close one that's with the owner or sent back.
 - A repair that's finished above its estimate, and leaves the machine's costs above its value, is saved with a notice of the estimate, the real cost, the costs and the value. No other finish adds one, and a notice never changes. Mailing it to each owner is only tested.
-- A repair is counted at the estimate that it last started with, until it's billed or its machine is retired, and it can't end in any other way. Repairs that start together are weighed together.
+- A repair is counted at the estimate that it last started with, until it's finished or its machine is retired, and it can't end in any other way. Repairs that start together are weighed together.
+- A retirement saves a bill for each started or stopped repair, dated that day, for its latest estimate's work, and with no overrun's notice. That the desk doesn't list it as an overrun is only tested.
 - Only the owner can approve, and an approval never stays on an estimate that has changed.
 - An estimate can't change while its repair is under way, or afterward. Revising one stops the repair.
 - A retired machine has no open requests, and stays retired. A request is retired only along with its own machine, and a retirement changes no other machine's requests.
 - A request is saved under its reporter's own account, and goes through its stages in order. It's finished only with a bill that's dated that day, for the estimate's work.
 - Only the owner changes a machine, its price, its expected life or a saved bill, or adds a bill other than by finishing a repair. Nobody removes a bill.
+- Only staff change a quote, and never as it's ordered, while it's on order or after arrival.
+- Only the owner places an order, cancels one or records an arrival. A machine is ordered for only if it's retired, has a quote and has no replacement already. An arrival ends an order, is final, and adds a new machine with no bills or requests. That it has the details that were entered is only tested.
 - No line of history is changed or removed.
 - No change that's made for a user alters the saved offset from UTC. The compiler checks that only the server's start and its hourly job set it. That it's the offset of TIME_ZONE is only tested.
 
 These are **proved of one call**, so a call that's added later would need a claim of its own:
 - Finishing a repair bills just the amount that was sent. The rules above can't see what was sent, and don't limit the amount.
+- The step that retiring and replacing share bills just the amounts that were sent. That the page sends each for the right repair is only tested.
+- Entering, revising or removing a quote changes nothing but the quotes and the history. The compiler checks that those calls, retiring and replacing queue no email.
+- An order is for the revision and the terms of the quote that the owner's page sent, and for no other machine. A cancellation or an arrival succeeds only for the order that it names. That each revision and order gets a new id, and that a change to the open requests refuses an order, are only tested.
 - An estimate is saved with the amount and the work that were sent, under a higher revision than the last, and with no approval.
 - Enabling an account takes an owner, and the compiler checks that no other call enables one. That a mechanic can't free a disabled address in some other way is only tested.
 - Approving covers the revision, the amount and the work that the owner's page sent, and no other request. Sending one back approves nothing. That the page sends what it shows is only tested.
-- A worker's list says "Not coming back" exactly when the machine is retired. Otherwise it says "Not known yet" if any request is waiting, "Coming back" if all that are open have started, and "Back in service" if none is open. Each report in it is their own. That it leaves none out, and the page's words for each answer, are only tested.
-- No price, bill, estimate, approval, sending back, notice or line of history makes a difference to the reply or the refusal when a worker lists the machines or their own, reports trouble or withdraws a report. That leaves out timing, the other calls, and a call that copies a figure out of the books.
+- A worker's list says "Not coming back" exactly when the machine is retired. Otherwise it says "Not known yet" if any request is waiting, "Coming back" if all that are open have started, and "Back in service" if none is open. Each report in it is their own. That it leaves none out, what it says of a replacement, and the page's words for each answer, are only tested.
+- No price, bill, estimate, approval, sending back, notice, quote or line of history makes a difference to the reply or the refusal when a worker lists the machines or their own, reports trouble or withdraws a report. That leaves out timing, the other calls, and a call that copies a figure out of the books.
 
 These are **proved of the functions that work them out**. That the screens are given their answers is only tested.
 - Value falls evenly from the price to nothing, and never rises from one day to the next.
 - A bill is recent until it's 365 days old, and the desk's totals of a machine's costs equal the rule's. How the money that isn't billed is split between approved and under way is only tested.
+- A quote's net price is its price less the trade-in, and its yearly cost is that over its life, to the nearest cent with halves going up. The comparison names the lower of that and the repairs that it's given, and the gap.
+- No quote makes a difference to a request's status, or to the value and costs that it's weighed against.
 - The day turns at midnight by the saved offset.
 - An estimate that the owner hasn't answered is with them exactly when the repairs come out higher than the value, or it follows a send-back with no approval since.
 
 It's also proved that each email has just one recipient, so that the relay can't accept it for one owner and lose it for another.
 
-These are **checked at run time, but not proved**: no repair is still counted at its estimate once it has ended, a repair has no bill before it's finished, a new offset is between -12 and +14 hours, only staff set someone else's name, and a new or changed name is no other account's.
+These are **checked at run time, but not proved**: no repair is still counted at its estimate once it has ended, a repair has no bill before it's finished, a new offset is between -12 and +14 hours, a new machine replaces only one, only staff set someone else's name, and a new or changed name is no other account's.
 
-It's **only tested** that no other call gives a worker a price, a bill, an estimate, the owner's decision or the words of someone else's report. Those tests play a scene twice with one secret changed, and compare the replies from every route. A worker can tell that their report has been taken up, and that a machine of theirs has some other open request.
+It's **only tested** that no other call gives a worker a price, a bill, an estimate, a quote, the owner's decision or the words of someone else's report. Those tests play a scene twice with one secret changed, and compare the replies from every route. A worker can tell that their report has been taken up, and that a machine of theirs has some other open request. It's also only tested that a worker who never reported a machine is told nothing of its order.
 
-Also only tested are that valid calls are accepted, the lines that are added to a history, the pages and their warnings, the charts, the email, and what happens in races, crashes and lost replies. src/ledger.tests compares the server with a plain model, over generated years of repairs, decisions, bills, prices and retirements. The proofs trust Stet's store, its sign-in and the server's clock.
+Also only tested are that valid calls are accepted, the lines that are added to a history, the pages and their warnings, the charts, the email, and what happens in races, crashes and lost replies. src/ledger.tests compares the server with a plain model, over generated years of repairs, decisions, bills, prices, quotes and retirements. src/orders.tests does the same for orders and arrivals, including those from a screen that's behind. The proofs trust Stet's store, its sign-in and the server's clock.
 
 ### Where the owner's say stops
 After any sequence of calls, a repair starts without approval only if it fits under the value together with all the past year's bills and all the other repairs that are under way, stopped or approved. That follows from the rules above. It doesn't cover:
@@ -66,16 +76,16 @@ Reports have no limit. It's the open ones that become a problem, from a few thou
 | 3,000 | 3 MB | 5 MB | 6 seconds |
 | 10,000 | 10 MB | 17 MB | times out |
 
-The downloads are before compression, and are larger for text that isn't ASCII. A machine with about 27,000 open can't be retired until some are closed, since the call that lists them is over 2 MB. A closed report stays in its machine's history, which that machine's pages load whole.
+The downloads are before compression, and are larger for text that isn't ASCII. A machine with about 27,000 open can't be retired or replaced until some are closed, since the call that lists them is over 2 MB. If they have all started, that's about 14,000. A closed report stays in its machine's history, which that machine's pages load whole.
 
 ## Reading the code
-- share/worth.stet has the sums, which the server and the page both use.
+- share/worth.stet and replacing.stet have the sums, which the server and the page both use.
 - src/records.stet, ledger.stet and state.stet are the saved data. src/rules.stet limits every change to it, and src/access.stet says who may see and do what.
 - src/recount.stet has the rules' own sums, moves.stet starts and finishes a repair and saves an overrun's notice, with the claims that the rules' proofs rest on, and privacy.stet proves what's hidden from workers.
-- src/reports.stet has the worker's calls, repairs.stet the mechanic's, and decisions.stet the owner's. owner_mail.stet sends the owners their email.
+- src/reports.stet has the worker's calls, repairs.stet the mechanic's, and decisions.stet the owner's. quotes.stet has a machine's replacement quote, and orders.stet its order and arrival. owner_mail.stet sends the owners their email.
 - site/src/ has the screens. Their tests are beside the server's, in src/.
 
-The page uses Stet's look, data table, dialogs, toasts, tabs, menus and combobox. It leaves out extra/sortable, since a request changes lanes by an estimate or a decision, and can't be dragged. The People screen keeps the starter's plain list, which has no columns to sort. The charts are drawn by hand, since Stet has no part for them, and they print their figures in place of tooltips, which a phone can't show.
+The page uses Stet's look, data table, dialogs, toasts, tabs, menus and combobox. It leaves out extra/sortable, since a request changes lanes by an estimate or a decision, and can't be dragged. Stet's relative time can't say "just now", so a report's first minute is drawn by hand. The People screen keeps the starter's plain list, which has no columns to sort. The charts are drawn by hand, since Stet has no part for them, and they print their figures in place of tooltips, which a phone can't show.
 
 ## Putting it online
 Stet's pages are experimental, and `stet doc KNOWN.pages` lists their known bugs.
