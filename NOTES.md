@@ -7,7 +7,7 @@ There are none.
 ### Who may see and do what
 - **A worker** reports trouble with any machine in service, and may withdraw their own report until the mechanic estimates or closes it. They see their own reports, whether each of those machines is coming back, and whether its replacement is on order or has arrived. They never see a price, a value, an estimate, a bill, a quote, the owner's decision on an estimate, or anyone else's report. Until a quote is ordered, they can't tell that there is one.
 - **A mechanic** also sees every machine, request and figure. They enter estimates, start repairs, enter real costs, close requests that need no repair, enter, revise and remove replacement quotes, and invite or disable workers.
-- **The owner** can do all of that. Only the owner approves an estimate or sends it back, closes a request that's with the owner or sent back, adds, edits or retires a machine, orders a replacement, cancels one or records its arrival, records or corrects a bill by hand, gives out roles, and enables anyone.
+- **The owner** can do all of that. Only the owner approves an estimate, alone or with others, or sends it back, closes a request that's with the owner or sent back, adds, edits or retires a machine, orders a replacement, cancels one or records its arrival, records or corrects a bill by hand, gives out roles, and enables anyone.
 - **Anyone else** sees only the sign-in form. People join by invitation.
 - **Nobody** gets a new or changed name that another account has, ignoring case and spaces at the ends. Invited and disabled accounts count. Names that are already saved stay, and the server can always add an owner at its start, who is called "Owner".
 
@@ -31,6 +31,11 @@ There are none.
 15. A machine has at most one replacement, on order or arrived, and only once it's retired. Its quote can't change while it's on order, or after arrival.
 16. An order ends once, by a cancellation or an arrival, and ordering again makes a new one. An arrival adds a machine with no bills or requests, and can't be undone.
 
+### Approving the small ones
+17. The desk's button approves each estimate that's with the owner and is at or under the amount in "Up to", and no other. Each goes by its own amount, however many its machine has.
+18. Its approvals are saved together or not at all. Each is an ordinary one, with its own line of history under that owner's name. It starts nothing, and sends no email.
+19. It approves nothing if those estimates aren't just the ones that the button counted, as when one has been entered, revised or decided since. The owner then has to look again (rule 3).
+
 ## Other rules that you'd notice
 - A worker's machines are those that they have reported. Machines aren't assigned to people.
 - A stopped repair can't be closed as needing no repair, even by the owner. To give one up, the mechanic revises it to what was spent, and starts and finishes it.
@@ -44,6 +49,9 @@ There are none.
 - Each owner gets an email of their own when an estimate that needs them is entered, and at 7 each morning while any is waiting. One that comes to need them later, as when another is approved, is on the desk at once, and in the next of those emails.
 - An overrun's email is for those who are active owners at the finish, and is dropped for one who is demoted or disabled before it goes out. It's tried until the relay takes it. If the server stops just as the relay does, it's sent again under the same Message-ID.
 - The owner can send back any estimate that hasn't started, even one that they had approved, and can approve one that they sent back.
+- "Up to" begins at $50 each time the desk is opened, even by a reload or Back. It and its button are there only for an owner, while an estimate is with them. The button gives the count and the total, and can't be pressed if no estimate qualifies or the amount isn't valid.
+- That button goes by what's with the owner just before it's pressed. An estimate that its approvals push over the value comes to the owner afterward, and isn't approved with them.
+- A change in a machine's value or other costs refuses an approval from a request's page. It refuses the desk's button only if it changes which estimates qualify.
 - A worker sees "Not known yet" until every open request for the machine has started, then "Coming back", and "Back in service" once none is open. A retired machine is "Not coming back". Under each are their latest report of it and any others of theirs that are still open.
 - Under "Not coming back", a worker reads "A replacement is on order", and after arrival "Replaced by" with the new machine's current name, even once that one is retired too. A worker whose only report of it was withdrawn isn't shown the machine.
 - The form that closes a machine's last open request with no repair warns that workers will be told it's back in service. It goes by the requests on the screen, which follows other people's changes.
@@ -55,6 +63,7 @@ There are none.
 - In each lane of the desk, machines that can't be used come first, and then the oldest requests. An overrun is listed for 30 days.
 - A quote's net price is its price less the trade-in. Its yearly cost is that over its life, to the nearest cent, with halves going up. Its model may be blank, as a machine's may.
 - An estimate that's waiting to start or restart is compared with the quote, even one that's approved or sent back. The repairs in that comparison are those that are weighed against the value, so they include the other started, stopped and approved ones.
+- When repairs with an estimate are above the value, a request's page says "Repairs have passed its value" if they're lower than the quote's yearly cost, and otherwise "Fixing it has stopped making sense". That follows an amount as it's typed, and holds while the repair is under way, though the quote isn't shown then.
 - A quote that's revised and then put back has still changed, so an owner who saw it before has to look again. Saving it as it is changes nothing.
 - On a request's page, "Retire it" and "Replace it" are offered only while its estimate waits for the owner or is sent back. They're on the machine's page too.
 - The desk lists the orders in the order that they were placed, each dated by the firm's time zone.
