@@ -69,6 +69,7 @@ type Secret =
   | bill_by_hand
   | corrected_bill
   | approval
+  | approval_with_others
   | sending_back
   | resubmission
   | words_of_another
@@ -122,6 +123,10 @@ fn keep_from_worker(edit worlds: two_worlds.Worlds, firm: Firm, secret: Secret) 
     :approval | :sending_back => {
       decision = call_for(if secret is :approval { :approve } else { :send_back }, firm.case(id))
       worlds.secretly(owner, outsiders, () => owner.post_call(decision))
+    }
+    :approval_with_others => {
+      approving = firm.approving([id], up_to: 600)
+      worlds.secretly(owner, outsiders, () => owner.post_call(approving))
     }
     :resubmission => {
       decision = call_for(:send_back, firm.case(id))
@@ -198,6 +203,7 @@ fn try_to_edit(outsider: TestClient, machine_id: Str) {
   retirement = Retirement { machine_id, closes: [] }
   _ = outsider.post_call(Server.orders.place(Seen.of(Proposal { retirement, quote }), []))
   _ = outsider.post_call(Server.decisions.retire(Seen.of(retirement), []))
+  _ = outsider.post_call(Server.decisions.approve_up_to(1_000_000, Seen.of([])))
   _ = outsider.post_call(Server.orders.cancel(machine_id, "any"))
   _ = outsider.post_call(Server.orders.arrive(machine_id, "any", mower_details("Mower 9")))
 }
@@ -295,6 +301,7 @@ fn set_up_users(name: Str) -> Customer {
 // The owner's come last, so that the mechanic is ready to try those that only work once.
 fn make_each_call(firm: Firm, name: Str) {
   id = firm.estimated(600, trouble: "Trouble of {name}")
+  small = firm.estimated(4, trouble: "Plug of {name}")
   (retired, replaced) = (wreck(firm, "Wreck of {name}"), wreck(firm, "Hulk of {name}"))
   firm.quote()
   firm.remove_quote()
@@ -305,6 +312,7 @@ fn make_each_call(firm: Firm, name: Str) {
   _ = firm.owner.send(Server.machines.update(firm.mower, Edit.of(details, details)))
   firm.send_back(id)
   firm.approve(id)
+  firm.owner.send(firm.approving([small]))
   firm.add_bill(50, "2027-01-01", work: "Bill of {name}")
   _ = firm.owner.send(firm.correction(60))
   retired.retire()

@@ -4,9 +4,10 @@ import time { Date }
 import server/backend { Tx }
 import server/jobs as queues
 import server/private_rows { Reader }
-import ../share/money { Amount, dollars }
+import ../share/money { Amount, dollars, Usd }
 import ../share/status { Action }
 import ./access
+import ./desk
 import ./history
 import ./jobs { Case, Version }
 import ./ledger { Bill }
@@ -49,6 +50,10 @@ fn decide(edit db: State, tx: Tx, seen: Seen<Case>, action: Action, verdict: Ver
     case,
     message: "The figures have changed since you saw them. Please look again.",
   )
+  give_verdict(edit db, tx, books, id, verdict)
+}
+
+fn give_verdict(edit db: State, tx: Tx, books: Reader, id: Str, verdict: Verdict) {
   estimate = db.estimate(books, id) else panic("only an estimate is decided on")
   db.estimates.put(id, in_books(Estimate { ..estimate, verdict }))
   deed: Text = match verdict {
@@ -57,6 +62,40 @@ fn decide(edit db: State, tx: Tx, seen: Seen<Case>, action: Action, verdict: Ver
   }
 
   history.record_for_request(edit db, tx, id, deed)
+}
+
+// An estimate that the desk's button counts. It goes by its own amount, so this has no balance.
+pub data SmallEstimate { id: Text, revision: Int, amount: Usd }
+
+// Approves all that are with the owner and are at or under `limit`, in one transaction. `seen` has
+// those that the button counted, starting with the oldest request.
+export mutation approve_up_to(
+  edit db: State,
+  edit tx: Tx,
+  limit: Amount,
+  seen: Seen<List<SmallEstimate>>,
+) {
+  claim never uses queues.Queue.add  // It sends no mail.
+
+  access.check_owner(tx.role, "decide on an estimate")
+
+  // They're all found first, since each approval can push another estimate over the value.
+  small = small_estimates(db, tx.role, limit, db.date_at(tx.now))
+  seen.check_unchanged(
+    small,
+    message: "The estimates have changed since you saw them. Please look again.",
+  )
+
+  books = access.books(tx.role)
+  for estimate in small { give_verdict(edit db, tx, books, estimate.id, :approved) }
+}
+
+fn small_estimates(db: State, rank: Int, limit: Amount, today: Date) -> List<SmallEstimate> {
+  desk.open_jobs(db, rank, today).filter_map(job => {
+    amount = try job.case.quote?.amount
+    if job.case.status is not :with_owner or amount > limit { return none }
+    SmallEstimate { id: job.id, revision: job.case.version.revision, amount }
+  })
 }
 
 // What retiring a machine would close. If that changes, as when one of the repairs starts, the

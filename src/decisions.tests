@@ -2,7 +2,8 @@
 import calls { Edit }
 import tasks
 import test_tabs { css }
-import server/scenarios { becomes_true, checkpoint }
+import server/scenarios { becomes_true, checkpoint, wait }
+import ../share/status { Status }
 import ../share/worth { day }
 import ./firm { Firm, mails_to, mower_details }
 import ./desk
@@ -10,6 +11,7 @@ import ./fleet
 import ./machines
 import ./main { play }
 import ./orders { Proposal }
+import ./people { invited }
 import ./reports
 import ./repairs
 
@@ -148,6 +150,136 @@ test "of an approval and another repair's start that race, just one is saved" {
       })
 
       expect replies.count(reply => reply.status() == 200) == 1
+    })
+  })
+}
+
+// ## Approving the small ones
+
+fn statuses(firm: Firm, ids: [Text]) -> List<Status> { ids.map(id => firm.case(id).status) }
+
+test "only an owner approves the small ones, and a worker is told nothing of it" {
+  play(() => {
+    firm = Firm().with_trimmer()
+    id = firm.estimated(4)
+    for person in [copy firm.mechanic, copy firm.worker] {
+      for call in [firm.approving([id]), firm.approving([])] {
+        expect person.send(call) fails e and e.kind is :forbidden
+      }
+    }
+
+    told = firm.worker.send(Server.reports.mine())
+    expect firm.case(id).status is :with_owner and firm.outlook() is :undecided
+    invited("ann", :owner).0.send(firm.approving([id]))
+    expect firm.case(id).status is :approved and firm.worker.send(Server.reports.mine()) == told
+    line = copy firm.file().history[0]
+    expect line.who == "ann"
+      and line.deed == "approved the estimate of $4"
+      and line.request_id == id
+  })
+}
+
+test "a call that lists an estimate that doesn't qualify, or leaves one out, approves nothing" {
+  play(() => {
+    mower = Firm()
+    firm = mower.with_trimmer()
+    (a, b, dearer) = (firm.estimated(4), firm.estimated(50), firm.estimated(50.01))
+    (within_value, sent_back, approved) = (mower.estimated(5), firm.estimated(6), firm.estimated(7))
+    firm.send_back(sent_back)
+    firm.approve(approved)
+    before = firm.owner.send(Server.desk.overview())
+    for extra in [copy dearer, within_value, sent_back, approved, copy a] {
+      expect firm.owner.send(firm.approving([a, b, extra])) fails e
+        and e.code == "changed_elsewhere"
+    }
+
+    expect firm.owner.send(firm.approving([a])) fails e and e.code == "changed_elsewhere"
+    expect firm.owner.send(Server.desk.overview()) == before
+    firm.owner.send(firm.approving([a, b]))
+    expect statuses(firm, [a, b, dearer]) == [:approved, :approved, :with_owner]
+  })
+}
+
+test "none is approved if one has been revised, decided or added since the button counted them" {
+  play(() => {
+    firm = Firm().with_trimmer()
+    blower = firm.with_trimmer("Blower")
+    (a, b) = (firm.estimated(4), blower.estimated(20))
+    approving = firm.approving([a, b])
+    match each(0..7) {
+      0 => firm.estimate(b, 900)
+      1 => firm.estimate(b, 20)
+      2 => firm.estimate(b, 10)
+      3 => firm.send_back(b)
+      4 => firm.approve(b)
+      5 => blower.retire()
+      else => _ = blower.estimated(5)
+    }
+
+    before = firm.owner.send(Server.desk.overview())
+    expect firm.owner.send(approving) fails e and e.message.contains("The estimates have changed")
+    expect firm.owner.send(Server.desk.overview()) == before
+  })
+}
+
+test "a new bill, or an estimate above the amount, doesn't stop the small ones" {
+  play(() => {
+    firm = Firm().with_trimmer()
+    small = firm.estimated(4)
+    approving = firm.approving([small])
+    firm.add_bill(900, "2027-01-01")
+    large = firm.estimated(60)
+    firm.owner.send(approving)
+    expect statuses(firm, [small, large]) == [:approved, :with_owner]
+  })
+}
+
+test "an estimate that the approvals push over the value isn't approved with them" {
+  play(() => {
+    firm = Firm()
+    firm.add_bill(470, "2027-01-01")
+    (over, within) = (firm.estimated(40), firm.estimated(20))
+    firm.owner.send(firm.approving([over]))
+    expect statuses(firm, [over, within]) == [:approved, :with_owner]
+  })
+}
+
+test "a crash never leaves the small ones half approved" {
+  set_time_limit(5m)
+  play(() => {
+    firm = Firm().with_trimmer()
+    blower = firm.with_trimmer("Blower")
+    ids = [firm.estimated(4), blower.estimated(5), firm.estimated(6)]
+    approving = firm.approving(ids)
+    wait(1m)  // for the estimates' mail
+    reply = simulate(() => firm.owner.post_call(approving))
+    approved = statuses(firm, ids).count(status => status is :approved)
+    expect approved == 3 or (approved == 0 and reply.end is not :status(200))
+    lines = firm.file().history + blower.file().history
+    expect lines.count(line => line.deed.starts_with("approved")) == approved
+  })
+}
+
+test "of two owners who press the button at once, just one approves, and never a raised estimate" {
+  set_time_limit(2m)
+  play(() => {
+    (firm, ann) = (Firm().with_trimmer(), invited("ann", :owner).0)
+    (a, b) = (firm.estimated(4), firm.estimated(20))
+    (approving, seen) = (firm.approving([a, b]), firm.seen(b))
+    simulate(only: [], () => {
+      saved = tasks
+        .map_index(3, i => match i {
+          0 => firm.owner.post_call(approving)
+          1 => ann.post_call(approving)
+          else => firm.mechanic.post_call(Server.repairs.estimate(seen, 900, "New engine"))
+        })
+        .map(reply => reply.status() == 200)
+
+      expect saved[2] and not (saved[0] and saved[1]) and firm.case(b).status is :with_owner
+      is_approved = saved[0] or saved[1]
+      expect (firm.case(a).status is :approved) == is_approved
+      expect firm.file().history.count(line => line.deed.starts_with("approved"))
+        == (if is_approved { 2 } else { 0 })
     })
   })
 }

@@ -7,7 +7,7 @@ import ../share/replacing { ReplacementQuote, toro }
 import ../share/worth { Balance, day }
 import ./account { signed_in }
 import ./bills { BillDetails }
-import ./decisions { Retirement, Spent }
+import ./decisions { Retirement, SmallEstimate, Spent }
 import ./desk
 import ./fleet { MachineFile }
 import ./jobs { Case, Version }
@@ -37,6 +37,12 @@ pub fn Firm.add_mower(self, name: Str) -> Text {
   @owner.send(Server.machines.add(mower_details(name)))
 }
 
+// Gives the same firm, with a new machine that's past its expected life in place of Mower 1.
+pub fn Firm.with_trimmer(self, name: Str = "Trimmer") -> Firm {
+  details = Details { ..mower_details(name), kind: :trimmer, model: "Echo", life_years: 1 }
+  Firm { ..self, mower: @owner.send(Server.machines.add(details)) }
+}
+
 // Has Wes report trouble, with Mower 1 unless another is named, and returns the request's id.
 pub fn Firm.report(self, trouble: Str = "It stalls", machine: Text? = none) -> Text {
   @worker.send(Server.reports.add(machine else @mower, trouble, false))
@@ -59,6 +65,17 @@ pub fn Firm.estimated(self, amount: Amount, trouble: Str = "It stalls") -> Text 
 
 pub fn Firm.shown(self, id: Str) -> Seen<Case> { Seen.of(@case(id)) }
 pub fn Firm.approve(self, id: Str) { @owner.send(Server.decisions.approve(@shown(id))) }
+
+// Gives the call of a desk's button that has counted these requests' estimates as they now stand.
+pub fn Firm.approving(self, ids: [Text], up_to: Amount = 50) -> ExportCall<()> {
+  counted = ids.sorted().map(id => {
+    case = @case(id)
+    amount = case.quote?.amount else panic("it has no estimate")
+    SmallEstimate { id, revision: case.version.revision, amount }
+  })
+
+  Server.decisions.approve_up_to(up_to, Seen.of(counted))
+}
 
 pub fn Firm.send_back(self, id: Str) {
   @owner.send(Server.decisions.send_back(@shown(id), "Try a used part"))
