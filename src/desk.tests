@@ -1,8 +1,8 @@
 // Mower 1 is worth $500 when a scene begins, and loses $1 a day.
 import test_tabs { BrowserTab, css }
-import server/scenarios { becomes_true, wait }
+import server/scenarios { becomes_true, checkpoint, kill, start, wait }
 import ./account { signed_in }
-import ./firm { Firm }
+import ./firm { Firm, mails_to }
 import ./main { play }
 import ./reports
 
@@ -73,5 +73,187 @@ test "a repair that cost more than its estimate is listed for 30 days" {
     wait(24h)
     owner = signed_in("owner")  // A session lasts 30 days too.
     expect owner.send(Server.desk.overview()).overruns.map(it => it.cost) == [15]
+  })
+}
+
+// ## Approving the small ones
+
+fn button(tab: BrowserTab) -> List<Text> { tab.texts(css(".small-ones button")) }
+fn with_owner(tab: BrowserTab) -> List<Text> { tab.texts(css(".waiting .typed")) }
+
+// Gives the trimmer, which has A, B and C, and C's id. Mower 1 has D.
+fn four_estimates() -> (Firm, Text) {
+  firm = Firm()
+  firm.add_bill(415, "2027-01-01")
+  trimmer = firm.with_trimmer()
+  _ = (trimmer.estimated(4, "A"), trimmer.estimated(50, "B"))
+  c = trimmer.estimated(50.01, "C")
+  _ = firm.estimated(320, "D")
+  (trimmer, c)
+}
+
+test "the button approves the estimates at or under $50, each as usual, and mails nobody" {
+  play(() => {
+    (trimmer, c) = four_estimates()
+    wait(1m)
+    (since, earlier) = (checkpoint(), trimmer.file().history)
+    tab = trimmer.owner.open_tab("/desk")
+    tab.click("Approve 2 estimates, $54")
+    expect lane(tab, "Ready to start") == ["2", "A", "B"] and with_owner(tab) == ["C", "D"]
+    expect lane(tab, "Under way") == ["0"] and tab.is_disabled("Approve 0 estimates, $0")
+    expect trimmer.file().history[2..] == earlier
+
+    tab.visit("/machines/{trimmer.mower}")
+    expect tab.texts(css(".history p"))[..2]
+      == ["Owner approved the estimate of $50", "Owner approved the estimate of $4"]
+    tab.visit("/requests/{c}")
+    expect tab.is_visible("Approved $54") and trimmer.total_on_page(c) == "$104.01"
+    wait(1m)
+    expect since.outgoing_calls("MAIL").is_empty()
+
+    kill()
+    start([])
+    expect trimmer.file().jobs.map(job => job.case.status) == [:approved, :approved, :with_owner]
+  })
+}
+
+test "the button follows the amount, and can't be pressed if that's too low or isn't valid" {
+  play(() => {
+    tab = four_estimates().0.owner.open_tab("/desk")
+    for refused in ["3.99", "0", "-1", "1000000.01", "", "4.001", "four"] {
+      for enough in ["320", "1000000"] {
+        tab.type("Up to", enough)
+        expect tab.is_enabled("Approve 4 estimates, $424.01")
+      }
+
+      tab.type("Up to", refused)
+      expect tab.is_disabled("Approve 0 estimates, $0")
+      expect tab.is_visible("Enter an amount from $0 to $1,000,000.") != (refused is "3.99" | "0")
+    }
+
+    tab.type("Up to", "4")
+    tab.click("Approve 1 estimate, $4")
+    expect with_owner(tab) == ["B", "C", "D"] and tab.value("Up to") == "4"
+    tab.type("Up to", "60")
+    tab.click("Approve 2 estimates, $100.01")
+    expect with_owner(tab) == ["D"]
+  })
+}
+
+test "the amount is $50 each time that the desk is opened" {
+  play(() => {
+    tab = four_estimates().0.owner.open_tab("/desk")
+    expect tab.value("Up to") == "50.00"
+    tab.type("Up to", "320")
+    wait(5s)
+    match each(0..3) {
+      0 => tab.reload()
+      1 => {
+        tab.click("Machines")
+        tab.back()
+      }
+      else => {
+        tab.click("Machines")
+        tab.click("Desk")
+      }
+    }
+
+    wait(5s)
+    expect tab.value("Up to") == "50.00" and button(tab) == ["Approve 2 estimates, $54"]
+    expect tab.texts(css("#notices")).is_empty()
+  })
+}
+
+test "the button leaves alone an estimate that's within the value" {
+  play(() => {
+    firm = Firm()
+    firm.add_bill(415, "2027-01-01")
+    (_, e) = (firm.with_trimmer().estimated(4, "A"), firm.estimated(30, "E"))
+    firm.owner.open_tab("/desk").click("Approve 1 estimate, $4")
+    expect firm.case(e).status is :within_value and firm.balance().approved == 0
+  })
+}
+
+test "the button takes a new estimate after a send-back or a stop, and not one that's sent back" {
+  play(() => {
+    firm = Firm().with_trimmer()
+    (a, b, c) = (firm.estimated(20, "A"), firm.estimated(80, "B"), firm.estimated(10, "C"))
+    for id in [a, b] { firm.send_back(id) }
+    firm.estimate(b, 25)
+    firm.approve(c)
+    firm.start(c)
+    firm.estimate(c, 30)
+    firm.owner.open_tab("/desk").click("Approve 2 estimates, $55")
+    expect firm.balance().approved == 55 and firm.balance().under_way == 0
+    for id in [b, c] { firm.start(id) }
+    expect firm.case(a).status is :sent_back
+  })
+}
+
+test "only an owner has the field and the button, and only while an estimate is with them" {
+  play(() => {
+    firm = Firm()
+    _ = firm.estimated(4, "Within value")
+    tab = firm.owner.open_tab("/desk")
+    expect not tab.is_visible("Up to") and button(tab).is_empty()
+
+    trimmer = firm.with_trimmer()
+    _ = trimmer.estimated(4, "A")
+    (shop, crew) = (firm.mechanic.open_tab("/desk"), firm.worker.open_tab("/"))
+    expect with_owner(shop) == ["A"] and not shop.is_visible("Up to") and button(shop).is_empty()
+    expect crew.texts(css(".outlook strong")) == ["Not known yet", "Not known yet"]
+
+    expect becomes_true(15s, () => button(tab) == ["Approve 1 estimate, $4"])
+    tab.click("Approve 1 estimate, $4")
+    crew.reload()
+    expect crew.texts(css(".outlook strong")) == ["Not known yet", "Not known yet"]
+    expect not tab.is_visible("Up to") and button(tab).is_empty()
+  })
+}
+
+test "the button takes a free repair, and one that the desk has moved to the front" {
+  play(() => {
+    firm = Firm()
+    firm.add_bill(600, "2027-01-01")
+    _ = firm.estimated(0, "Rattles")
+    firm.estimate(firm.worker.send(Server.reports.add(firm.mower, "Dead", true)), 0)
+    tab = firm.owner.open_tab("/desk")
+    tab.type("Up to", "0")
+    tab.click("Approve 2 estimates, $0")
+    expect lane(tab, "Ready to start") == ["2", "Dead", "Rattles"]
+  })
+}
+
+test "a press is stopped once if the estimates have just changed under the button" {
+  play(() => {
+    firm = Firm().with_trimmer()
+    (_, b) = (firm.estimated(4, "A"), firm.estimated(20, "B"))
+    tab = firm.owner.open_tab("/desk")
+    firm.estimate(b, 45)
+    expect becomes_true(15s, () => button(tab) == ["Approve 2 estimates, $49"])
+    tab.click("Approve 2 estimates, $49")
+    expect tab.has_text(css("#notices"), "changed") and firm.balance().approved == 0
+    tab.click("Approve 2 estimates, $49")
+    expect firm.balance().approved == 49
+  })
+}
+
+test "one press approves 200 estimates on 40 machines, and leaves no mail for the morning" {
+  set_time_limit(5m)
+  play(() => {
+    firm = Firm()
+    for number in 0..40 {
+      trimmer = firm.with_trimmer("Trimmer {number}")
+      for _ in 0..5 { _ = trimmer.estimated(4) }
+    }
+
+    wait(10m)
+    (since, tab) = (checkpoint(), firm.owner.open_tab("/desk"))
+    tab.click("Approve 200 estimates, $800")
+    expect lane(tab, "Ready to start")[0] == "200"
+    expect not tab.is_visible("Up to") and button(tab).is_empty()
+    tab.close()
+    wait(30h)
+    expect mails_to("owner", since).is_empty()
   })
 }

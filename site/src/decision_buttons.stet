@@ -1,10 +1,11 @@
 // The owner's buttons. Each sends what was on the screen, and is refused if that has changed.
 import calls
+import page
 import widgets/dialog
 import widgets/toasts
-import ../../share/money { dollars }
+import ../../share/money { Amount, dollars }
 import ../../share/replacing { ReplacementQuote }
-import ../../src/decisions { Spent }
+import ../../src/decisions { SmallEstimate, Spent }
 import ../../src/fleet { MachineFile }
 import ../../src/jobs { Job }
 import ../../src/orders { Proposal }
@@ -33,6 +34,35 @@ pub view VerdictButtons(job: Job) {
       on.close={@is_sending_back = false}
     />
   }
+}
+
+// `waiting` is the jobs that are with the owner, and `limit` is none while it isn't a valid amount.
+pub view ApproveSmallOnes(waiting: [Job], edit limit: Amount?) {
+  // The page would put back what was typed after a reload or Back, but not under a new key.
+  var visit = page.uuid()
+  live small = if @limit is some(amount) { small_estimates(waiting, amount) } else { [] }
+  live decision = calls.deciding_on(@small)
+
+  fn approve() {
+    amount = @limit else return
+    await Server.decisions.approve_up_to(amount, @decision.seen)
+  }
+
+  <div class="row small-ones">
+    <MoneyField key={@visit} label="Up to" value={edit @limit}/>
+    <button class="primary" disabled={@small.is_empty()} on.click={await approve()}>
+      "Approve {@small.size.with_noun("estimate", "estimates")}, {dollars(@small.sum(it => it.amount))}"
+    </button>
+  </div>
+  if @limit is none { <small role="status">"Enter an amount from $0 to $1,000,000."</small> }
+}
+
+fn small_estimates(waiting: [Job], limit: Amount) -> List<SmallEstimate> {
+  waiting.filter_map(job => {
+    amount = try job.case.quote?.amount
+    if amount > limit { return none }
+    SmallEstimate { id: job.id, revision: job.case.version.revision, amount }
+  }).sorted_by(estimate => estimate.id[..])
 }
 
 pub view RetireOrReplace(file: MachineFile) {

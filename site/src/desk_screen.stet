@@ -1,11 +1,12 @@
 // The staff's first screen: what's waiting for the owner, and what the shop has to do.
 import icons { Icon }
 import locale
-import ../../share/money { dollars }
+import ../../share/money { Amount, dollars }
 import ../../share/status { Status }
 import ../../src/account
 import ../../src/desk { Overrun }
 import ../../src/jobs { Job }
+import ./decision_buttons { ApproveSmallOnes }
 import ./layout { Shell }
 import ./orders_card { OrdersCard }
 import ./parts { KindIcon, ReportButton, ReportTime, StatusBadge }
@@ -15,6 +16,7 @@ view DeskScreen() at "/desk" in Shell {
   live me = await Server.account.me()
   live overview = await Server.desk.overview()
   live waiting = having(@overview.jobs, [:with_owner])
+  var limit: Amount? = 50
 
   <title>"Repair desk"</title>
   <header>
@@ -26,7 +28,9 @@ view DeskScreen() at "/desk" in Shell {
   </header>
   if not @overview.has_machines and @me.is_owner { <FirstSteps/> }
   if @me.is_owner {
-    <Waiting title="Fix it or retire it? These need your decision" listed={@waiting}/>
+    <Waiting title="Fix it or retire it? These need your decision" listed={@waiting}>
+      <ApproveSmallOnes waiting={@waiting} limit={edit @limit}/>
+    </Waiting>
   }
   <div class="lanes">
     <Lane title="To estimate" listed={having(@overview.jobs, [:needs_estimate, :sent_back])}/>
@@ -62,10 +66,11 @@ view FirstSteps() {
   </div>
 }
 
-view Waiting(title: Str, listed: [Job]) {
+view Waiting(title: Str, listed: [Job], children: view()) {
   if listed.is_empty() { return }
   <div class="stack waiting">
     <h2>{title}</h2>
+    children()
     <div class="tiles">
       for job in listed { <JobCard job={job}/> }
     </div>
