@@ -29,6 +29,7 @@ table Span      | days: Int {
 type Move =
   | estimate(Slot, Fifties)
   | approve(Slot)
+  | approve_up_to(Fifties)
   | send_back(Slot)
   | start(Slot)
   | finish(Slot, Fifties)
@@ -122,6 +123,16 @@ fn Model.play(edit self, edit firm: Firm, move: Move) {
       is_allowed = @status(slot) is :with_owner | :sent_back
       expect (firm.approve(@jobs[slot].id) fails _) != is_allowed
       if is_allowed { @jobs[slot].answer(:approved) }
+    }
+    :approve_up_to(fifties) => {
+      small = [0, 1, 2].filter(slot => {
+        @status(slot) is :with_owner and @jobs[slot].estimate <= 50 * fifties
+      })
+
+      firm.owner.send(
+        firm.approving(small.map(slot => copy @jobs[slot].id), up_to: amount(50 * fifties))
+      )
+      for slot in small { @jobs[slot].answer(:approved) }
     }
     :send_back(slot) => {
       is_allowed = @jobs[slot].progress is :unanswered | :approved
@@ -301,6 +312,15 @@ test "the server agrees with the model on what follows a send-back" with scenari
     :estimate(0, 1), :approve(0), :estimate(0, 2), :start(0),
     :estimate(0, 1), :send_back(0), :estimate(0, 1), :pass(:one_day), :start(0), :dismiss(0, true),
     :send_back(1), :approve(1), :estimate(1, 1), :send_back(1), :estimate(1, 1), :dismiss(1, true),
+  ])
+}
+
+test "the server agrees with the model on which estimates are approved together" with scenarios {
+  set_time_limit(2m)
+  play_beside_model([
+    :approve_up_to(8), :start(0), :estimate(1, 6), :estimate(2, 1), :approve_up_to(5),
+    :approve_up_to(6), :approve_up_to(6), :estimate(0, 4), :send_back(1), :approve_up_to(8),
+    :estimate(1, 0), :estimate(2, 3), :pass(:one_year), :approve_up_to(0), :approve_up_to(3),
   ])
 }
 
