@@ -190,6 +190,54 @@ test "repairs that are lower than replacing still need the owner if they're abov
   })
 }
 
+fn finding(tab: BrowserTab) -> List<Text> { tab.texts(css(".outlook > *")) }
+
+test "repairs above the value have only passed it while they're lower than replacing" {
+  play(() => {
+    firm = Firm()
+    firm.add_bill(415, "2027-01-01")
+    id = firm.estimated(89)
+    (price, heading, compared): (Amount?, Str, List<Text>) = match each(0..4) {
+      0 => (4000, "Repairs have passed its value", ["Repairs are lower by $296"])
+      1 => (2520, "Fixing it has stopped making sense", ["Replacing and repairs are equal"])
+      2 => (2400, "Fixing it has stopped making sense", ["Replacing is lower by $24"])
+      else => (none, "Fixing it has stopped making sense", [])
+    }
+
+    if price is some(quoted) {
+      firm.quote(ReplacementQuote { ..toro, price: quoted, trade_in: 0 })
+    }
+
+    tab = firm.owner.open_tab("/requests/{id}")
+    expect finding(tab) == [heading, "Repairs come out $4 higher than the machine is worth."]
+    expect tab.texts(css(".comparison")) == compared and firm.case(id).status is :with_owner
+  })
+}
+
+test "that heading counts the other repairs, follows typing, and stays once the repair starts" {
+  play(() => {
+    firm = Firm()
+    firm.quote(ReplacementQuote { ..toro, price: 4000, trade_in: 0 })
+    firm.start(firm.estimated(415))
+    id = firm.estimated(89)
+    tab = firm.mechanic.open_tab("/requests/{id}")
+    tab.click("Revise the estimate")
+    tab.type("Parts and labor", "85")
+    expect finding(tab)[0] == "Still worth fixing"
+    tab.type("Parts and labor", "384.99")
+    expect finding(tab)[0] == "Repairs have passed its value"
+    tab.type("Parts and labor", "385")
+    expect finding(tab)[0] == "Fixing it has stopped making sense"
+
+    firm.approve(id)
+    firm.start(id)
+    office = firm.owner.open_tab("/requests/{id}")
+    expect finding(office)[0] == "Repairs have passed its value"
+    office.visit("/requests/{firm.report()}")
+    expect finding(office)[0] == "Already $4 over its value"
+  })
+}
+
 test "the bars count each repair once, follow typing, and are only for an estimate that's waiting" {
   play(() => {
     firm = Firm()

@@ -32,7 +32,7 @@ view JobScreen(id: Text) at "/requests/{id}" in Shell {
       <Trouble job={@job}/>
       if @stage.is_open {
         <div class="card stack">
-          <Finding balance={@balance} estimate={@estimate}/>
+          <Finding balance={@balance} estimate={@estimate} terms={@file.machine.quote?.terms}/>
           <Bars balance={@balance} estimate={@estimate}/>
         </div>
       }

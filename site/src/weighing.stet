@@ -72,15 +72,20 @@ view Segment(series: Literal, amount: Usd, scale: Usd) {
   <span class="segment {series}" style.width="{percent(amount.units, scale.units)}%"></span>
 }
 
-pub view Finding(balance: Balance, estimate: Usd?) {
+pub view Finding(balance: Balance, estimate: Usd?, terms: ReplacementQuote?) {
   spare = balance.headroom() - (estimate else 0)
+  comparison = terms.map(quoted => quoted.compare(balance.costs() + (estimate else 0)))
 
   <p class="outlook" class.tone-good={spare >= 0} class.tone-bad={spare < 0} role="status">
     if spare < 0 and estimate is none {
       <strong>"Already {dollars(-spare)} over its value"</strong>
       <span>"Any repair needs the owner's approval."</span>
     } else if spare < 0 {
-      <strong>"Fixing it has stopped making sense"</strong>
+      if comparison is some(:repairs_are_lower(_)) {
+        <strong>"Repairs have passed its value"</strong>
+      } else {
+        <strong>"Fixing it has stopped making sense"</strong>
+      }
       <span>"Repairs come out {dollars(-spare)} higher than the machine is worth."</span>
     } else if estimate is none {
       <strong>"Worth fixing for up to {dollars(spare)}"</strong>
