@@ -175,6 +175,20 @@ fn firm_with_order() -> Firm {
   firm
 }
 
+test "on a phone, an order's buttons come after its figures, with some room" {
+  set_time_limit(2m)
+  play(() => {
+    tab = firm_with_order().owner.open_tab("/desk")
+    for width in [320, 390, 700] {
+      tab.resize(width, 1100)
+      above = tab.bounding_boxes(css(".orders td:nth-child(-n+4)"))
+      buttons = tab.bounding_boxes(css(".orders td .small"))
+      expect above.size == 4 and buttons.size == 2
+      expect buttons.all(button => above.all(cell => button.y >= cell.y + cell.height + 8.0))
+    }
+  })
+}
+
 fn arrival_form(owner: TestClient) -> BrowserTab {
   tab = owner.open_tab("/desk")
   tab.click("Record the arrival for Mower 1")
