@@ -88,6 +88,11 @@ pub spec fn State.differs_only_in_quotes(self, earlier: State) -> Bool {
   identical(self, State { ..earlier, quotes: @quotes, history: @history })
 }
 
+// So does each verdict.
+pub spec fn State.differs_only_in_estimates(self, earlier: State) -> Bool {
+  identical(self, State { ..earlier, estimates: @estimates, history: @history })
+}
+
 pub fn State.events(self, books: Reader, machine_id: Str) -> List<Event> {
   @history.all().under(machine_id).map(row => opened(books, row.value()))
 }

@@ -5,6 +5,7 @@ import server/backend { Tx }
 import server/jobs as queues
 import server/private_rows { Reader }
 import ../share/money { Amount, dollars, Usd }
+import ../share/roles { Role }
 import ../share/status { Action }
 import ./access
 import ./desk
@@ -12,7 +13,7 @@ import ./history
 import ./jobs { Case, Version }
 import ./ledger { Bill }
 import ./records { Estimate, Machine, Reason, Request, Verdict }
-import ./state { in_books, is_cut_short, Requests, State }
+import ./state { in_books, is_cut_short, Repairs, Requests, State }
 
 export mutation approve(edit db: State, edit tx: Tx, seen: Seen<Case>) {
   // What's approved is the estimate that the owner's page sent back.
@@ -75,7 +76,36 @@ export mutation approve_up_to(
   limit: Amount,
   seen: Seen<List<SmallEstimate>>,
 ) {
-  claim never uses queues.Queue.add  // It sends no mail.
+  claim if succeeds { tx.role >= Role.owner.rank() }
+
+  // No estimate above the amount is touched.
+  spec before = (old db).repairs()
+  claim every id: Text {
+    identical(db.estimates.row(id), before.estimates.row(id))
+      or (before.estimate(id) is some(estimate) and estimate.amount <= limit)
+  }
+
+  // Each one that the button counted is approved just as it was shown, and no other changes.
+  claim if succeeds {
+    every shown in seen.value {
+      db.repairs().estimate(shown.id) is some(estimate)
+        and estimate.verdict is :approved
+        and estimate.revision == shown.revision
+        and estimate.amount == shown.amount
+    }
+  }
+
+  claim only_approves(seen.value, before, db.repairs())
+
+  // Each was with the owner, so none was within the value, approved or sent back.
+  claim if succeeds {
+    every shown in seen.value { before.is_with_owner(shown.id, (old db).date_at(tx.now)) }
+  }
+
+  // It's never refused partway, starts nothing and sends no mail.
+  claim if fails { identical(db, old db) }
+  claim db.differs_only_in_estimates(old db) and history.only_grows(old db, db)
+  claim never uses queues.Queue.add
 
   access.check_owner(tx.role, "decide on an estimate")
 
@@ -87,10 +117,41 @@ export mutation approve_up_to(
   )
 
   books = access.books(tx.role)
-  for estimate in small { give_verdict(edit db, tx, books, estimate.id, :approved) }
+  for done, estimate in small {
+    invariant db.differs_only_in_estimates(old db) and history.only_grows(old db, db)
+    invariant only_approves(small, before, db.repairs())
+    invariant every earlier in small[..done] {
+      db.repairs().estimate(earlier.id)?.verdict == :approved
+    }
+
+    give_verdict(edit db, tx, books, estimate.id, :approved)
+  }
+}
+
+// Each estimate is either as it was, or is listed and approved with nothing else changed.
+spec fn only_approves(listed: [SmallEstimate], before: Repairs, after: Repairs) -> Bool {
+  every id: Text {
+    identical(after.estimates.row(id), before.estimates.row(id))
+      or (before.estimate(id) is some(was)
+        and identical(
+          after.estimates.row(id),
+          some(in_books(Estimate { ..was, verdict: :approved })),
+        )
+        and any small in listed { small.id == id })
+  }
 }
 
 fn small_estimates(db: State, rank: Int, limit: Amount, today: Date) -> List<SmallEstimate> {
+  claim if succeeds {
+    every small in result {
+      db.repairs().is_with_owner(small.id, today)
+        and db.repairs().estimate(small.id) is some(saved)
+        and saved.revision == small.revision
+        and saved.amount == small.amount
+        and saved.amount <= limit
+    }
+  }
+
   desk.open_jobs(db, rank, today).filter_map(job => {
     amount = try job.case.quote?.amount
     if job.case.status is not :with_owner or amount > limit { return none }

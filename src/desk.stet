@@ -37,6 +37,10 @@ export query overview(user: User, db: State, now: Now) -> Desk {
 }
 
 pub fn open_jobs(db: State, rank: Int, today: Date) -> List<Job> {
+  claim if succeeds {
+    every job in result { job.is_true_to(db, today) }
+  }
+
   in_shop = db.machines.all().keys().filter(id => db.requests.count_by(it => it.open, id) > 0)
   in_shop.flat_map(id => jobs.open_for(db, rank, id, today)).sorted_by(job => job.id[..])
 }

@@ -41,6 +41,15 @@ pub data Job {
 
 // `tally` is that of the request's machine.
 fn Job.new(db: State, rank: Int, id: Str, tally: Tally) -> Job {
+  // This is a step toward what `decisions.approve_up_to` claims.
+  claim every day: Date {
+    if succeeds
+        and db.requests.row(id) is some(saved)
+        and db.repairs().is_tallied(saved.machine_id, day, tally) {
+      result.is_true_to(db, day)
+    }
+  }
+
   books = access.books(rank)
   request = access.request(db, books, id)
   case = Case.against(tally, id, request, db.estimate(books, id))
@@ -123,7 +132,21 @@ export query file(user: User, db: State, now: Now, id: Text) -> JobFile {
   JobFile { job, history: machine.history.filter(entry => entry.request_id == id), machine }
 }
 
+// A job that's shown as with the owner really is, and shows its saved estimate.
+pub spec fn Job.is_true_to(self, db: State, today: Date) -> Bool {
+  if @case.status is :with_owner {
+    db.repairs().is_with_owner(@id, today)
+      and db.repairs().estimate(@id) is some(saved)
+      and saved.revision == @case.version.revision
+      and @case.quote?.amount == Usd(saved.amount)
+  }
+}
+
 pub fn open_for(db: State, rank: Int, machine_id: Str, today: Date) -> List<Job> {
+  claim if succeeds {
+    every job in result { job.is_true_to(db, today) }
+  }
+
   tally = db.tally(access.books(rank), machine_id, today)
   db.open_requests(machine_id).map(((id, _)) => Job(db, rank, id, tally))
 }

@@ -90,6 +90,11 @@ spec fn Repairs.approvals(self, machine_id: Text) -> Approvals {
   find_approvals(@requests, @estimates, private_rows.read_as(shop), machine_id)
 }
 
+pub spec fn Repairs.is_tallied(self, machine_id: Text, today: Date, tally: Tally) -> Bool {
+  @ledger(machine_id) is some(ledger)
+    and identical(tally, Tally(ledger, @approvals(machine_id), today))
+}
+
 pub spec fn Repairs.bill(self, id: Text) -> Bill? {
   request = try @requests.row(id)
   (try @ledger(request.machine_id)).bills.get(id)
@@ -174,6 +179,13 @@ pub spec fn Repairs.is_cleared(self, id: Text, today: Date) -> Bool {
     or (estimate.verdict is :not_given
       and not approvals.has(id)
       and recount.has_room_for(ledger, approvals, id, estimate.amount, today))
+}
+
+// The estimate is waiting to start or restart, can't without the owner, and hasn't been sent back.
+pub spec fn Repairs.is_with_owner(self, id: Text, today: Date) -> Bool {
+  @requests.row(id)?.stage is some(:estimated | :stopped)
+    and @estimate(id)?.verdict is some(:not_given | :resubmitted)
+    and not @is_cleared(id, today)
 }
 
 // The repair is approved, or its machine is worth all its costs.

@@ -54,15 +54,19 @@ pub view ApproveSmallOnes(waiting: [Job], edit limit: Amount?) {
       "Approve {@small.size.with_noun("estimate", "estimates")}, {dollars(@small.sum(it => it.amount))}"
     </button>
   </div>
-  if @limit is none { <small role="status">"Enter an amount from $0 to $1,000,000."</small> }
+  if @limit is none {
+    <small role="status">"Enter an amount from $0 to $1,000,000."</small>
+  }
 }
 
 fn small_estimates(waiting: [Job], limit: Amount) -> List<SmallEstimate> {
-  waiting.filter_map(job => {
-    amount = try job.case.quote?.amount
-    if amount > limit { return none }
-    SmallEstimate { id: job.id, revision: job.case.version.revision, amount }
-  }).sorted_by(estimate => estimate.id[..])
+  waiting
+    .filter_map(job => {
+      amount = try job.case.quote?.amount
+      if amount > limit { return none }
+      SmallEstimate { id: job.id, revision: job.case.version.revision, amount }
+    })
+    .sorted_by(estimate => estimate.id[..])
 }
 
 pub view RetireOrReplace(file: MachineFile) {
