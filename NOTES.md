@@ -51,7 +51,7 @@ There are none.
 - The owner can send back any estimate that hasn't started, even one that they had approved, and can approve one that they sent back.
 - "Up to" begins at $50 each time the desk is opened, even by a reload or Back. It and its button are there only for an owner, while an estimate is with them. The button gives the count and the total, and can't be pressed if no estimate qualifies or the amount isn't valid.
 - That button goes by what's with the owner just before it's pressed. An estimate that its approvals push over the value comes to the owner afterward, and isn't approved with them.
-- A change in a machine's value or other costs refuses an approval from a request's page. It refuses the desk's button only if it changes which estimates qualify.
+- A change in a machine's value or other costs refuses an approval from a request's page. It refuses the desk's button only if it changes which estimates qualify. If someone else changes those while the desk is open, the next press is stopped once, even though the button has caught up.
 - A worker sees "Not known yet" until every open request for the machine has started, then "Coming back", and "Back in service" once none is open. A retired machine is "Not coming back". Under each are their latest report of it and any others of theirs that are still open.
 - Under "Not coming back", a worker reads "A replacement is on order", and after arrival "Replaced by" with the new machine's current name, even once that one is retired too. A worker whose only report of it was withdrawn isn't shown the machine.
 - The form that closes a machine's last open request with no repair warns that workers will be told it's back in service. It goes by the requests on the screen, which follows other people's changes.

@@ -1,6 +1,6 @@
 # Fix It or Retire It
 
-A repair desk for a landscaping firm. Workers report trouble with a machine, and see only whether it's coming back. The mechanic enters an estimate, and later the real cost. The desk charts each estimate, on top of the past year's repairs, against what the machine is still worth. When the repairs come out higher, the owner is emailed, and chooses to fix it, ask for a new estimate, or retire it. They're also emailed when a real cost above its estimate leaves the repairs higher than the value.
+A repair desk for a landscaping firm. Workers report trouble with a machine, and see only whether it's coming back. The mechanic enters an estimate, and later the real cost. The desk charts each estimate, on top of the past year's repairs, against what the machine is still worth. When the repairs come out higher, the owner is emailed, and chooses to fix it, ask for a new estimate, or retire it. They're also emailed when a real cost above its estimate leaves the repairs higher than the value. One button on their desk approves all the waiting estimates up to an amount.
 
 The staff can give a machine a replacement quote, whose yearly cost is set beside each waiting estimate. The owner can then replace it, which retires it and puts the new one on order, and the desk tracks that order until it arrives.
 
@@ -39,6 +39,7 @@ These are **proved of one call**, so a call that's added later would need a clai
 - An estimate is saved with the amount and the work that were sent, under a higher revision than the last, and with no approval.
 - Enabling an account takes an owner, and the compiler checks that no other call enables one. That a mechanic can't free a disabled address in some other way is only tested.
 - Approving covers the revision, the amount and the work that the owner's page sent, and no other request. Sending one back approves nothing. That the page sends what it shows is only tested.
+- Only an owner can approve the small ones together, and that call never touches an estimate above the amount that was sent. If it succeeds, it has approved each estimate that the page listed, at that revision and amount, and no other. Each of those was with the owner, and not within the value, approved or sent back. If it's refused, nothing changes. It changes only estimates and the history, so it starts nothing, and the compiler checks that it queues no email. That it leaves out none that qualifies, that a crash saves all or none, and that the page lists what its button counts, are only tested.
 - A worker's list says "Not coming back" exactly when the machine is retired. Otherwise it says "Not known yet" if any request is waiting, "Coming back" if all that are open have started, and "Back in service" if none is open. Each report in it is their own. That it leaves none out, what it says of a replacement, and the page's words for each answer, are only tested.
 - No price, bill, estimate, approval, sending back, notice, quote or line of history makes a difference to the reply or the refusal when a worker lists the machines or their own, reports trouble or withdraws a report. That leaves out timing, the other calls, and a call that copies a figure out of the books.
 
@@ -76,7 +77,7 @@ Reports have no limit. It's the open ones that become a problem, from a few thou
 | 3,000 | 3 MB | 5 MB | 6 seconds |
 | 10,000 | 10 MB | 17 MB | times out |
 
-The downloads are before compression, and are larger for text that isn't ASCII. A machine with about 27,000 open can't be retired or replaced until some are closed, since the call that lists them is over 2 MB. If they have all started, that's about 14,000. A closed report stays in its machine's history, which that machine's pages load whole.
+The downloads are before compression, and are larger for text that isn't ASCII. A machine with about 27,000 open can't be retired or replaced until some are closed, since the call that lists them is over 2 MB. If they have all started, that's about 14,000. The same limit stops the desk's button at about 27,000 estimates in one press, and it approves 20,000 in half a second. A closed report stays in its machine's history, which that machine's pages load whole.
 
 ## Reading the code
 - share/worth.stet and replacing.stet have the sums, which the server and the page both use.
