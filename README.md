@@ -14,50 +14,53 @@ Open http://127.0.0.1:8080 and sign in with those, as the owner. Add your machin
 
 ## What's proved, and what's only tested
 
-NOTES.md has the rules. These are **proved for every change that the server can make**, and checked again as each is saved:
-- A repair can't start without the owner's approval if its estimate, the past year's bills and the other repairs that are under way, stopped or approved come to more than the machine's value. The rule adds up the costs by a sum of its own. It shares the search for a machine's approved estimates, which is proved to find each one and no other.
+NOTES.md has the rules. Here, a machine's *costs* are its past year's bills, plus its repairs that are under way, stopped or approved. The proofs are about the server and its sums, so **the pages are only tested**, including that they show the server's answers and send what was shown or typed.
+
+These are **proved for every change that the server can make**, and checked again as each is saved:
+- A repair can't start without the owner's approval if its estimate and the machine's other costs come to more than its value. Repairs that start together are weighed together.
+- Only the owner can approve, and an approval never stays on an estimate that has changed.
 - After a send-back, that request can't start until an owner approves an estimate for it, however often it's revised.
 - A mechanic can close a request with no repair only if it has no estimate, or could start. So they can't close one that's with the owner or sent back.
-- A repair that's finished above its estimate, and leaves the machine's costs above its value, is saved with a notice of the estimate, the real cost, the costs and the value. No other finish adds one, and a notice never changes. Mailing it to each owner is only tested.
-- A repair is counted at the estimate that it last started with, until it's finished or its machine is retired, and it can't end in any other way. Repairs that start together are weighed together.
-- A retirement saves a bill for each started or stopped repair, dated that day, for its latest estimate's work, and with no overrun's notice. That the desk doesn't list it as an overrun is only tested.
-- Only the owner can approve, and an approval never stays on an estimate that has changed.
-- An estimate can't change while its repair is under way, or afterward. Revising one stops the repair.
+- Revising an estimate stops its repair, if that's under way. Once a request has ended, its estimate can't change.
+- A repair stays in the costs, at the estimate that it last started with, until it's finished or its machine is retired. It can't end in any other way, and both ways give it a bill, dated that day, for its latest estimate's work.
+- If a repair is finished above its estimate, and leaves the costs above the value, the figures for the owners' email are saved with it, and never change. No other finish saves them, and nor does a retirement. Sending that email is only tested.
 - A retired machine has no open requests, and stays retired. A request is retired only along with its own machine, and a retirement changes no other machine's requests.
-- A request is saved under its reporter's own account, and goes through its stages in order. It's finished only with a bill that's dated that day, for the estimate's work.
+- A request is saved under its reporter's own account, and goes through its stages in order.
 - Only the owner changes a machine, its price, its expected life or a saved bill, or adds a bill other than by finishing a repair. Nobody removes a bill.
-- Only staff change a quote, and never as it's ordered, while it's on order or after arrival.
-- Only the owner places an order, cancels one or records an arrival. A machine is ordered for only if it's retired, has a quote and has no replacement already. An arrival ends an order, is final, and adds a new machine with no bills or requests. That it has the details that were entered is only tested.
+- Only staff change a quote, and never once it's ordered, unless that order is canceled.
+- Only the owner places an order, cancels one or records an arrival. An order needs a retired machine that has a quote and no replacement already. An arrival ends an order, is final, and adds a new machine with no bills or requests.
 - No line of history is changed or removed.
-- No change that's made for a user alters the saved offset from UTC. The compiler checks that only the server's start and its hourly job set it. That it's the offset of TIME_ZONE is only tested.
+- Nobody who signs in can change the clock's offset from UTC, which decides what day it is. That it follows TIME_ZONE is only tested.
 
-These are **proved of one call**, so a call that's added later would need a claim of its own:
-- Finishing a repair bills just the amount that was sent. The rules above can't see what was sent, and don't limit the amount.
-- The step that retiring and replacing share bills just the amounts that were sent. That the page sends each for the right repair is only tested.
-- Entering, revising or removing a quote changes nothing but the quotes and the history. The compiler checks that those calls, retiring and replacing queue no email.
-- An order is for the revision and the terms of the quote that the owner's page sent, and for no other machine. A cancellation or an arrival succeeds only for the order that it names. That each revision and order gets a new id, and that a change to the open requests refuses an order, are only tested.
-- An estimate is saved with the amount and the work that were sent, under a higher revision than the last, and with no approval.
-- Enabling an account takes an owner, and the compiler checks that no other call enables one. That a mechanic can't free a disabled address in some other way is only tested.
-- Approving covers the revision, the amount and the work that the owner's page sent, and no other request. Sending one back approves nothing. That the page sends what it shows is only tested.
-- Only an owner can approve the small ones together, and that call never touches an estimate above the amount that was sent. If it succeeds, it has approved each estimate that the page listed, at that revision and amount, and no other. Each of those was with the owner, and not within the value, approved or sent back. If it's refused, nothing changes. It changes only estimates and the history, so it starts nothing, and the compiler checks that it queues no email. That it leaves out none that qualifies, that a crash saves all or none, and that the page lists what its button counts, are only tested.
-- A worker's list says "Not coming back" exactly when the machine is retired. Otherwise it says "Not known yet" if any request is waiting, "Coming back" if all that are open have started, and "Back in service" if none is open. Each report in it is their own. That it leaves none out, what it says of a replacement, and the page's words for each answer, are only tested.
-- No price, bill, estimate, approval, sending back, notice, quote or line of history makes a difference to the reply or the refusal when a worker lists the machines or their own, reports trouble or withdraws a report. That leaves out timing, the other calls, and a call that copies a figure out of the books.
+These are **proved of today's calls**, so a call that's added later would need its own proof:
+- An estimate is saved with the amount and the work that were sent. It has no approval, and can't be mistaken for an earlier one.
+- An approval covers just the estimate that the owner's page sent, with its amount and its work. Sending one back approves nothing.
+- Only an owner can use the desk's "Up to" button, and it never touches an estimate above the amount. It approves all that the page listed and no other, or else changes nothing. Each one that it approves was with the owner. It starts nothing, and sends no email. That it leaves out none that qualifies is only tested.
+- Finishing a repair bills the amount that was sent, however high that is.
+- Retiring and replacing send no email. They share a step that bills each amount that it's given as spent. That it's given the amounts that were sent, and leaves the machine's other bills as they were, is only tested.
+- Entering, revising or removing a quote changes nothing but the quotes and the history, and sends no email.
+- An order is for the quote that the owner's page sent, and for no other machine. A cancellation or an arrival succeeds only for the order that it names. It's only tested that a change to the open requests refuses an order, and that a screen that's behind is refused even if the quote has been put back or ordered again.
+- Only an owner enables an account. That a mechanic can't reuse a disabled person's address in some other way is only tested.
+- A worker's list says "Not coming back" exactly when the machine is retired. Otherwise it says "Not known yet" if any request is waiting, "Coming back" if all that are open have started, and "Back in service" if none is open. Each report in it is their own. That it leaves none out, and what it says of a replacement, are only tested.
+- When a worker lists the machines or their own, reports trouble or withdraws a report, the answer doesn't depend on any price, bill, quote or line of history, on what an estimate says, or on the owner's decision on it. It does depend on each request's stage. So a worker can tell that their report has been taken up, that work has started or stopped, and that a machine of theirs has some other open request.
+- Each email about a repair has just one recipient, so that the relay can't accept it for one owner and lose it for another.
 
-These are **proved of the functions that work them out**. That the screens are given their answers is only tested.
+These are **proved of the functions that work them out**:
 - Value falls evenly from the price to nothing, and never rises from one day to the next.
-- A bill is recent until it's 365 days old, and the desk's totals of a machine's costs equal the rule's. How the money that isn't billed is split between approved and under way is only tested.
+- A bill counts until it's 365 days old, and the day turns at midnight by the saved offset.
+- The costs that the desk adds up equal those that a start is judged by, which are added up separately. How they're split between approved and under way is only tested.
+- An estimate that the owner hasn't answered is with them exactly when it and the other costs come to more than the value, or it follows a send-back with no approval since. No quote changes that, the value or the costs.
 - A quote's net price is its price less the trade-in, and its yearly cost is that over its life, to the nearest cent with halves going up. The comparison names the lower of that and the repairs that it's given, and the gap.
-- No quote makes a difference to a request's status, or to the value and costs that it's weighed against.
-- The day turns at midnight by the saved offset.
-- An estimate that the owner hasn't answered is with them exactly when the repairs come out higher than the value, or it follows a send-back with no approval since.
 
-It's also proved that each email has just one recipient, so that the relay can't accept it for one owner and lose it for another.
+These are **checked at run time, but not proved**: a repair has no bill until it ends, and isn't counted at its estimate afterward. A new offset is between -12 and +14 hours. A new machine replaces only one. Only staff set someone else's name, and a new or changed name is no other account's.
 
-These are **checked at run time, but not proved**: no repair is still counted at its estimate once it has ended, a repair has no bill before it's finished, a new offset is between -12 and +14 hours, a new machine replaces only one, only staff set someone else's name, and a new or changed name is no other account's.
+These are **only tested** too:
+- Only an owner gives out roles. Every rule above goes by the role that an account has.
+- A machine, a quote or a bill that's entered by hand is saved as it was entered.
+- No other call gives a worker a figure, a quote, the owner's decision or the words of someone else's report, and no call copies one to where they could read it. A worker who never reported a machine is told nothing of its order. Those tests play a scene twice with one secret changed, and compare the replies from every route. Neither they nor the proofs cover how long a reply takes.
+- Valid calls are accepted. The history, the desk's list of overruns and the email say the right things. A race, a crash or a lost reply leaves nothing half done, such as only some of the button's approvals.
 
-It's **only tested** that no other call gives a worker a price, a bill, an estimate, a quote, the owner's decision or the words of someone else's report. Those tests play a scene twice with one secret changed, and compare the replies from every route. A worker can tell that their report has been taken up, and that a machine of theirs has some other open request. It's also only tested that a worker who never reported a machine is told nothing of its order.
-
-Also only tested are that valid calls are accepted, the lines that are added to a history, the pages and their warnings, the charts, the email, and what happens in races, crashes and lost replies. src/ledger.tests compares the server with a plain model, over generated years of repairs, decisions, bills, prices, quotes and retirements. src/orders.tests does the same for orders and arrivals, including those from a screen that's behind. The proofs trust Stet's store, its sign-in and the server's clock.
+src/ledger.tests compares the server with a plain model, over generated years of repairs, decisions, bills, prices, quotes and retirements. src/orders.tests does the same for orders and arrivals, including those from a screen that's behind. The proofs trust Stet's store, its sign-in and the server's clock.
 
 ### Where the owner's say stops
 After any sequence of calls, a repair starts without approval only if it fits under the value together with all the past year's bills and all the other repairs that are under way, stopped or approved. That follows from the rules above. It doesn't cover:
