@@ -25,3 +25,25 @@ Earlier tickets accepted 3 (with its email), 4, 6 and 8 as they are.
 ### Also noticed
 - Each estimate that needs you sends an email that lists all those waiting. So 1,000 entered in a row sent 1,000 emails, of 72 MB in all.
 - A machine whose name or model is one very long word, such as 40 Ws, runs out of its card on the desk, and makes a phone scroll sideways.
+
+## 2027-01-08, a second look, at d4ffc79
+**I found no bug.** The code is the same as above, so I looked where that review didn't. I used the built server with Chromium and a mail relay of my own, and scenes where days had to pass. I tried:
+- **A shared computer:** Back, Forward, a second tab and the browser's storage after the owner signs out, and a worker signing in over the owner's ended session. He saw no figure. His open page was sent nothing when a quote or an approval was saved.
+- **Accounts:** 17 odd addresses, invitations that were replaced, disabled or expired, a reset link after a change of password, and an ADMIN_EMAIL that's taken, disabled or new.
+- **Saved data:** a file cut short, damaged or missing, a folder that's linked or is replaced while in use, two servers on one folder, and a limit on file size. It lost saves only when a file was cut short, and the log said so.
+- **Forms and tables:** the report's picker with 130 machines, odd prices and dates, moving between requests while typing, a double click on Approve, dialogs left open while someone else acts, and sorted and paged bills and orders.
+- **Running it:** plain http on a local name, a server that's down at 7, summer time, a change of TIME_ZONE, and a restart while the relay hangs.
+- **Load:** 12,000 random calls from five accounts on six threads, a quarter of them malformed, gave no panic, and the same books after a restart. With 10,000 finished repairs, the desk's query took 9 ms. A request's page opened in under 2 seconds with 2,000 bills.
+
+I couldn't try README.md's backup, since `stet deploy docker` needs a tool that this machine lacks.
+
+### For the owner to decide
+NOTES.md allows both of these, and I saw each happen. They're in addition to the eight above. Mower 1 is worth $500, and has no bills.
+1. **A change of name rewrites who did what.** The history shows each person's current name, and no line records a change of name. Mo, the mechanic, closes a request. You change your name from "Owner" to "Dana", and Mo changes his to "Owner". His old line then reads "Owner closed the request with no repair", and his name is nowhere in the history. He gains no rights. Should a line keep the name that it was made under, or "Owner" be kept for owners?
+2. **Giving up a repair tells the worker that the machine is fixed.** Wes reports that Mower 1 can't be used. Its repair starts at $300, and is revised to $900, which is with you. Mo gives it up as the page tells him to: he revises it to the $40 that was spent, starts it and finishes it. Wes reads "Back in service. It's ready to use." The request leaves your desk, and Mo gets no warning like the one for closing with no repair. Should there be a way to give up a repair that leaves the machine out of service?
+
+### Also noticed
+- A report keeps its line breaks in the history, so a worker can write "Owner approved the estimate of $900" on what looks like a line of its own. It lacks the bold name, and approves nothing.
+- If you correct a repair's bill from $100 to $400, its request's page says "The real cost was $400" above "finished the repair for $100". The correction is only in the machine's history.
+- A retirement is dated by the browser's time zone, and an order by the firm's. From Auckland, one press of "Replace it" read "retired on Jan 9" and "on order since Jan 8".
+- README.md says that with no mail settings, each email is printed in the log. Started without `stet run`, the built server doesn't print them. It refuses invitations, and logs that the owner's mail failed.
