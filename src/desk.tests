@@ -4,6 +4,7 @@ import server/scenarios { becomes_true, checkpoint, kill, start, wait }
 import ./account { signed_in }
 import ./firm { Firm, mails_to }
 import ./main { play }
+import ./repairs
 import ./reports
 
 with scenarios, test_tabs
@@ -255,5 +256,24 @@ test "one press approves 200 estimates on 40 machines, and leaves no mail for th
     tab.close()
     wait(30h)
     expect mails_to("owner", since).is_empty()
+  })
+}
+
+// ## The work that waits for an owner
+
+test "a card shows its estimate's work, and follows a revision at the same amount" {
+  play(() => {
+    firm = Firm().with_trimmer()
+    id = firm.estimated(4, "Will not start")
+    tab = firm.owner.open_tab("/desk")
+    expect tab.is_visible("Will not start") and tab.is_visible("New carburetor")
+
+    firm.mechanic.send(Server.repairs.estimate(firm.seen(id), 4, "Remove the guard"))
+    expect becomes_true(15s, () => tab.is_visible("Remove the guard"))
+    expect not tab.screen().contains("New carburetor")
+    tab.click("Approve 1 estimate, $4")
+    expect tab.has_text(css("#notices"), "changed") and firm.case(id).status is :with_owner
+    tab.click("Approve 1 estimate, $4")
+    expect firm.case(id).status is :approved
   })
 }
