@@ -1,9 +1,11 @@
 // Mower 1 is worth $500 when a scene begins, and loses $1 a day.
 import test_tabs { BrowserTab, css }
 import server/scenarios { becomes_true, checkpoint, kill, start, wait }
+import ../share/money { Amount }
 import ./account { signed_in }
 import ./firm { Firm, mails_to }
 import ./main { play }
+import ./records { Work }
 import ./repairs
 import ./reports
 
@@ -275,5 +277,67 @@ test "a card shows its estimate's work, and follows a revision at the same amoun
     expect tab.has_text(css("#notices"), "changed") and firm.case(id).status is :with_owner
     tab.click("Approve 1 estimate, $4")
     expect firm.case(id).status is :approved
+  })
+}
+
+type WayToOwner = over_value | pushed_over | after_send_back | after_stop | after_approval
+
+// Gives a request for a new mower, whose estimate has come to the owner in this way.
+fn waiting_by(way: WayToOwner, firm: Firm, work: Work) -> Text {
+  mower = Firm { ..firm, mower: firm.add_mower(way.name) }
+  id = mower.estimated(if way is :after_approval { 600 } else { 300 }, "Trouble {way.name}")
+  match way {
+    :over_value => mower.add_bill(300, "2027-01-01")
+    :after_send_back => mower.send_back(id)
+    :after_stop => mower.start(id)
+    :after_approval => mower.approve(id)
+    :pushed_over => {}
+  }
+
+  amount: Amount = if way is :after_stop | :after_approval { 600 } else { 300 }
+  firm.mechanic.send(Server.repairs.estimate(firm.seen(id), amount, work))
+  if way is :pushed_over { mower.start(mower.estimated(300)) }
+  id
+}
+
+type WorkLength = Int where 20 <= it <= 200
+
+test "all the work that the button approves was on the desk, however it came to the owner" (
+  length: WorkLength,
+) {
+  set_time_limit(2m)
+  play(() => {
+    firm = Firm()
+    ids = WayToOwner.all.map(way => waiting_by(way, firm, way.name.pad_end(length, '.')))
+    (office, shop) = (firm.owner.open_tab("/desk"), firm.mechanic.open_tab("/desk"))
+    shown = office.texts(css(".waiting .work span"))
+    expect shop.texts(css(".waiting .work span")) == shown
+    expect with_owner(office) == WayToOwner.all.map(way => Text("Trouble {way.name}"))
+
+    office.type("Up to", "600")
+    office.click("Approve 5 estimates, $2,100")
+    approved = ids.map(id => firm.case(id)).filter(case => case.status is :approved)
+    expect approved.size == 5 and approved.filter_map(case => case.quote?.work) == shown
+  })
+}
+
+test "the longest work can be read in full on a phone, below the trouble" {
+  set_time_limit(2m)
+  play(() => {
+    firm = Firm().with_trimmer()
+    id = firm.report("It stalls. ".repeat(45))
+    work: Work = each("W".repeat(200), "Weld the deck, then ".repeat(10))
+    firm.mechanic.send(Server.repairs.estimate(firm.seen(id), 4, work))
+    tab = firm.owner.open_tab("/desk")
+    tab.resize(320, 1100)
+    expect tab.texts(css(".work span")) == [work.trim()]
+    expect not tab.overflows_horizontally(css("html"))
+
+    [trouble, words, panel] = [".job-card .typed", ".work span", ".work"].map(
+      part => tab.bounding_box(css(part))
+    ) else panic("there are three")
+    expect trouble.y + trouble.height < panel.y
+    expect words.x + words.width <= panel.x + panel.width
+    expect words.y + words.height <= panel.y + panel.height
   })
 }
