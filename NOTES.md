@@ -35,6 +35,7 @@ There are none.
 17. The desk's button approves each estimate that's with the owner and is at or under the amount in "Up to", and no other. Each goes by its own amount, however many its machine has.
 18. Its approvals are saved together or not at all. Each is an ordinary one, with its own line of history under that owner's name. It starts nothing, and sends no email.
 19. It approves nothing if those estimates aren't just the ones that the button counted, as when one has been entered, revised or decided since. The owner then has to look again (rule 3).
+20. Each card that's waiting for an owner shows its current estimate's work in full, apart from the trouble.
 
 ## Other rules that you'd notice
 - A worker's machines are those that they have reported. Machines aren't assigned to people.

@@ -10,3 +10,7 @@
 .job-card .row { --gap: .25rem .625rem }
 .job-card .typed { display: -webkit-box; -webkit-box-orient: vertical; -webkit-line-clamp: 3; overflow: hidden }
 .amount { font-size: 1.125rem }
+
+/* The owner can approve this without leaving the desk, so unlike the trouble it's never cut short. */
+.work { padding: .5rem .75rem; border-radius: var(--radius); background: var(--muted); white-space: pre-line; overflow-wrap: anywhere }
+.work small { display: block; color: var(--muted-foreground) }

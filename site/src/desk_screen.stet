@@ -100,9 +100,10 @@ view JobCard(job: Job) {
       }
     </div>
     <p class="typed">{job.trouble}</p>
-    if status is :with_owner {
-      <Bars balance={job.case.balance} estimate={job.case.quote?.amount} is_small={true}/>
-      if job.case.quote?.is_resubmitted == true {
+    if status is :with_owner and job.case.quote is some(quote) {
+      <p class="work"><small>"Work to be done"</small><span>{quote.work}</span></p>
+      <Bars balance={job.case.balance} estimate={quote.amount} is_small={true}/>
+      if quote.is_resubmitted {
         <small>"An earlier estimate was sent back."</small>
       }
     }
