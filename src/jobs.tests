@@ -1,12 +1,15 @@
 // A request's screen. Mower 1 is worth $500 when a scene begins, and loses $1 a day.
 import test_tabs { BrowserTab, css }
-import server/scenarios { becomes_true, wait }
-import ./firm { Firm }
+import server/scenarios { becomes_true, checkpoint, wait }
+import ./firm { Firm, mails_to }
 import ./main { play, play_in }
 import ./reports
 import ./repairs
 
 with scenarios, test_tabs
+
+const back_in_service =
+  "This is the last open request for Mower 1, so workers will be told that it's back in service."
 
 // What the bars are labeled with, from the finding at the top to the legend.
 fn figures(tab: BrowserTab) -> List<Text> {
@@ -189,10 +192,44 @@ test "the mechanic closes a request, with a reason" {
   })
 }
 
-// ## The owner's decisions
+// ## Finishing with something still wrong
 
-const back_in_service =
-  "This is the last open request for Mower 1, so workers will be told that it's back in service."
+test "a repair that's given up leaves the machine on the desk, and the worker waiting" {
+  play(() => {
+    firm = Firm()
+    (since, id) = (checkpoint(), firm.worker.send(Server.reports.add(firm.mower, "Dead", true)))
+    firm.estimate(id, 300)
+    firm.start(id)
+    firm.estimate(id, 900)
+    expect mails_to("owner", since).size == 1
+    tab = firm.mechanic.open_tab("/requests/{id}")
+    expect tab.has_text(css(".next-step"), "Say what's left to fix under “Still wrong”")
+
+    firm.estimate(id, 40)
+    firm.start(id)
+    tab.reload()
+    tab.type("Real cost", "40")
+    tab.type("Still wrong", "Crankshaft is bent")
+    tab.click("Finish the repair")
+    expect firm.case(id).status is :finished
+    expect firm.file().bills.map(bill => bill.details.amount) == [40]
+    expect mails_to("owner", since).size == 1
+
+    tab.click("Desk")
+    expect tab.texts(css("[aria-label='To estimate'] .job-card :is(.typed, .muted, .badge)"))
+      == ["Crankshaft is bent", "mo, 1 minute ago", "Can't be used"]
+    phone = firm.worker.open_tab("/")
+    expect phone.is_visible("Not known yet") and not phone.received_text().contains("Crankshaft")
+
+    rest = copy firm.file().jobs[0].id
+    firm.estimate(rest, 460)
+    expect firm.case(rest).status is :within_value
+    firm.estimate(rest, 460.01)
+    expect firm.case(rest).status is :with_owner
+  })
+}
+
+// ## The owner's decisions
 
 test "only the owner closes a request that's with them or sent back, and is warned first" {
   play(() => {
