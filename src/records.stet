@@ -20,6 +20,10 @@ pub data Machine { name: MachineName, kind: Kind, model: Model, retired_at: Mome
 pub type Trouble = Text
   where not it.is_blank() and it.char_count() <= 500, "Say what's wrong, in up to 500 characters."
 
+// What a finish says is left to fix. It's blank if nothing is.
+pub type StillWrong = Text
+  where it.is_blank() or it.char_count() <= 500, "Say what's wrong, in up to 500 characters."
+
 // `is_begun` means that work has started, and has no bill yet.
 pub table Stage | is_open: Bool | is_begun: Bool {
   reported      | true          | false

@@ -8,7 +8,8 @@ import ./access
 import ./history
 import ./jobs { Case, Version }
 import ./owner_mail
-import ./records { Estimate, Reason, Request, Stage, Verdict, Work }
+import ./records { Estimate, Reason, Request, Stage, StillWrong, Verdict, Work }
+import ./reports
 import ./state { in_books, State }
 
 // Returns the request's id if the caller may do this to it, and it's still as they saw it.
@@ -94,9 +95,37 @@ export mutation start(edit db: State, edit tx: Tx, seen: Seen<Version>) {
 
 // The real cost is saved even if it's above the estimate, since it has already been spent. If it
 // also leaves the machine's costs above its value, the owners are mailed.
-export mutation finish(edit db: State, edit tx: Tx, seen: Seen<Version>, cost: Amount) {
+export mutation finish(
+  edit db: State,
+  edit tx: Tx,
+  seen: Seen<Version>,
+  cost: Amount,
+  still_wrong: StillWrong = "",
+) {
   // The bill is for just the amount that was entered.
   claim if succeeds { db.repairs().bill(seen.value.id)?.amount == cost }
+
+  // Nobody is told that the machine is back, or coming back, if something is still wrong with it.
+  spec repaired = (old db).requests.row(seen.value.id)
+  claim if succeeds and not still_wrong.is_blank() {
+    repaired is some(request)
+      and reports.true_outlook(db, request.machine_id) is :undecided | :not_coming_back
+  }
+
+  // Those words become a request of the caller's. Without them, no other request changes.
+  claim if succeeds and not still_wrong.is_blank() {
+    any id: Text {
+      (old db).requests.row(id) is none
+        and db.requests.row(id) is some(opened)
+        and opened.machine_id == repaired?.machine_id
+        and opened.is_down == repaired?.is_down
+        and opened.trouble == still_wrong
+        and opened.reporter_id == tx.user_id
+        and opened.stage is :reported
+    }
+  }
+
+  claim if still_wrong.is_blank() { db.requests.differs_only_at(old db.requests, seen.value.id) }
 
   (books, id) = (access.books(tx.role), permitted(db, tx, seen, :finish))
   db.finish_repair(books, id, cost, db.date_at(tx.now))

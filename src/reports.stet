@@ -95,7 +95,7 @@ fn own_machine(db: State, id: Str) -> OwnMachine {
 }
 
 // What the saved rows say of a machine, whoever made its requests.
-spec fn true_outlook(db: State, id: Str) -> Outlook {
+pub spec fn true_outlook(db: State, id: Str) -> Outlook {
   opaque
   if db.machines.row(id)?.retired_at is not none { return :not_coming_back }
   if has_request(db, id, :reported) or has_request(db, id, :estimated) { return :undecided }
