@@ -37,9 +37,13 @@ There are none.
 19. It approves nothing if those estimates aren't just the ones that the button counted, as when one has been entered, revised or decided since. The owner then has to look again (rule 3).
 20. Each card that's waiting for an owner shows its current estimate's work in full, apart from the trouble.
 
+### Finishing with something still wrong
+21. Unless "Still wrong" is blank, a finish opens a new request for that machine with those words, reported by whoever finished it. It's marked "Can't be used" if the old one was, and is otherwise an ordinary request, with a report's limits.
+22. A finish, its bill and its new request are saved together or not at all. No worker reads "Back in service" until that request has ended.
+
 ## Other rules that you'd notice
 - A worker's machines are those that they have reported. Machines aren't assigned to people.
-- A stopped repair can't be closed as needing no repair, even by the owner. To give one up, the mechanic revises it to what was spent, and starts and finishes it.
+- A stopped repair can't be closed as needing no repair, even by the owner. To give one up, the mechanic revises it to what was spent, starts it, and finishes it with what's left to fix in "Still wrong".
 - Work that was closed by a retirement before the desk asked what was spent has no bill, unless the owner records one by hand.
 - Value falls by the same amount each day, from the price on the day of purchase to nothing at the end of the expected life. It's rounded down to the cent.
 - The past year is the 365 days that end today.
@@ -55,7 +59,7 @@ There are none.
 - A change in a machine's value or other costs refuses an approval from a request's page. It refuses the desk's button only if it changes which estimates qualify. If someone else changes those while the desk is open, the next press is stopped once, even though the button has caught up.
 - A worker sees "Not known yet" until every open request for the machine has started, then "Coming back", and "Back in service" once none is open. A retired machine is "Not coming back". Under each are their latest report of it and any others of theirs that are still open.
 - Under "Not coming back", a worker reads "A replacement is on order", and after arrival "Replaced by" with the new machine's current name, even once that one is retired too. A worker whose only report of it was withdrawn isn't shown the machine.
-- The form that closes a machine's last open request with no repair warns that workers will be told it's back in service. It goes by the requests on the screen, which follows other people's changes.
+- The form that closes a machine's last open request with no repair warns that workers will be told it's back in service. So does the form that finishes it, while "Still wrong" is blank. Each goes by the requests on the screen, which follows other people's changes.
 - Only the owner withdraws an invitation that has been disabled, since its address could then be invited again. A mechanic can still invite the same person at another address.
 - A change to a machine's name, kind or model adds no line to its history.
 - A name is free again once its account takes another, or its invitation is withdrawn. That includes "Owner". Names that only look alike, such as "0wner", count as different.

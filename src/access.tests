@@ -66,6 +66,7 @@ test "a worker can't tell a small estimate from one that has gone to the owner" 
 type Secret =
   | price
   | real_cost
+  | still_wrong
   | bill_by_hand
   | corrected_bill
   | approval
@@ -109,6 +110,17 @@ fn keep_from_worker(edit worlds: two_worlds.Worlds, firm: Firm, secret: Secret) 
         outsiders,
         () => mechanic.post_call(Server.repairs.finish(seen, 20)),
         () => mechanic.post_call(Server.repairs.finish(seen, 900)),
+      )
+    }
+    :still_wrong => {
+      firm.approve(id)
+      firm.start(id)
+      seen = firm.seen(id)
+      worlds.secretly_either(
+        owner,
+        outsiders,
+        () => mechanic.post_call(Server.repairs.finish(seen, 20, still_wrong: "It rattles")),
+        () => mechanic.post_call(Server.repairs.finish(seen, 900, still_wrong: "Wes bent it")),
       )
     }
     :bill_by_hand => {

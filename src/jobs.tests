@@ -229,6 +229,52 @@ test "a repair that's given up leaves the machine on the desk, and the worker wa
   })
 }
 
+fn warnings(tab: BrowserTab) -> List<Text> { tab.texts(css(".next-step form .alert")) }
+
+test "finishing a machine's last open request warns of what workers will read, while it's true" {
+  play(() => {
+    firm = Firm()
+    _ = firm.mechanic.send(Server.reports.add(firm.add_mower("Mower 2"), "It leaks", false))
+    (id, other) = (firm.estimated(100), firm.report("It smokes"))
+    firm.start(id)
+    tab = firm.mechanic.open_tab("/requests/{id}")
+    expect tab.is_visible("Still wrong") and warnings(tab).is_empty()
+    firm.worker.send(Server.reports.withdraw(other))
+    expect becomes_true(15s, () => warnings(tab) == [back_in_service])
+
+    tab.type("Still wrong", "It rattles")
+    expect warnings(tab).is_empty()
+    wait(5s)
+    tab.reload()
+    expect tab.value("Still wrong") == "It rattles" and warnings(tab).is_empty()
+
+    tab.type("Still wrong", each("", "   ", " \n\u{a0}\u{200b}", " ".repeat(501)))
+    expect warnings(tab) == [back_in_service]
+    tab.type("Real cost", "100")
+    tab.click("Finish the repair")
+    expect firm.file().jobs.is_empty() and firm.worker.open_tab("/").is_visible("Back in service")
+  })
+}
+
+test "what's still wrong has a report's limit" {
+  play(() => {
+    firm = Firm()
+    id = firm.estimated(100)
+    firm.start(id)
+    tab = firm.owner.open_tab("/requests/{id}")
+    tab.type("Real cost", "100")
+    tab.type("Still wrong", "é".repeat(501))
+    tab.click("Finish the repair")
+    expect tab.is_visible("Say what's wrong, in up to 500 characters.")
+    expect firm.case(id).status is :under_way
+
+    tab.type("Still wrong", "é".repeat(500))
+    tab.click("Finish the repair")
+    expect firm.file().jobs.map(job => (copy job.trouble, copy job.reporter, job.is_down))
+      == [("é".repeat(500), Text("Owner"), false)]
+  })
+}
+
 // ## The owner's decisions
 
 test "only the owner closes a request that's with them or sent back, and is warned first" {

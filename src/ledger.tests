@@ -10,6 +10,7 @@ import ./firm { Firm, mails_to, mower_details }
 import ./fleet
 import ./machines { Details }
 import ./main { play }
+import ./records { StillWrong }
 import ./repairs
 import ./reports { Outlook }
 
@@ -33,6 +34,7 @@ type Move =
   | send_back(Slot)
   | start(Slot)
   | finish(Slot, Fifties)
+  | finish_still_wrong(Slot, Fifties)
   | start_and_finish(Slot, Fifties)
   | dismiss(Slot, by_owner: Bool)
   | add_bill(Fifties, age: Span)
@@ -109,6 +111,14 @@ fn date(day: Int) -> Date {
 
 fn new_job(firm: Firm) -> ModelJob { ModelJob { id: firm.estimated(250), estimate: 250 } }
 
+// The request that a finish has opened takes the place of the finished one.
+fn follow_up(firm: Firm, trouble: Str) -> ModelJob {
+  opened = firm.file().jobs.filter(job => job.case.status is :needs_estimate)
+  expect opened.size == 1 and opened[0].trouble == trouble and opened[0].reporter == "mo"
+  firm.estimate(opened[0].id, 250)
+  ModelJob { id: opened[0].id, estimate: 250 }
+}
+
 fn Model.new(firm: Firm, today: Int) -> Model {
   Model { jobs: List.filled_by(3, _ => new_job(firm)), today }
 }
@@ -141,6 +151,7 @@ fn Model.play(edit self, edit firm: Firm, move: Move) {
     }
     :start(slot) => @start(firm, slot)
     :finish(slot, fifties) => @finish(firm, slot, 50 * fifties)
+    :finish_still_wrong(slot, fifties) => @finish(firm, slot, 50 * fifties, still_wrong: "Bent")
     :start_and_finish(slot, fifties) => {
       @start(firm, slot)
       @finish(firm, slot, 50 * fifties)
@@ -200,12 +211,13 @@ fn Model.start(edit self, firm: Firm, slot: Slot) {
   @jobs[slot].begun_at = @jobs[slot].estimate
 }
 
-fn Model.finish(edit self, firm: Firm, slot: Slot, dollars: Int) {
+fn Model.finish(edit self, firm: Firm, slot: Slot, dollars: Int, still_wrong: StillWrong = "") {
   (job, since) = (copy @jobs[slot], checkpoint())
-  expect (firm.finish(job.id, amount(dollars)) fails _) != (job.progress is :started)
+  finishing = Server.repairs.finish(firm.seen(job.id), amount(dollars), still_wrong: still_wrong)
+  expect (firm.mechanic.send(finishing) fails _) != (job.progress is :started)
   if job.progress is not :started { return }
   @bills.push(ModelBill { id: job.id, dollars, day: @today })
-  @jobs[slot] = new_job(firm)
+  @jobs[slot] = if still_wrong == "" { new_job(firm) } else { follow_up(firm, still_wrong) }
 
   costs = @billed() + @unbilled()
   due = [job.estimate, dollars, costs, @value()].map(figure => money.dollars(amount(figure)))
@@ -329,6 +341,14 @@ test "the server mails just the overruns that the model does" with scenarios {
   play_beside_model([
     :estimate(0, 1), :start_and_finish(0, 2), :estimate(0, 1), :start(0), :estimate(1, 8),
     :approve(1), :finish(0, 2), :start_and_finish(1, 8), :approve(2), :start_and_finish(2, 6),
+  ])
+}
+
+test "the server agrees with the model on the requests that finishes open" with scenarios {
+  set_time_limit(2m)
+  play_beside_model([
+    :finish_still_wrong(0, 1), :start(0), :finish_still_wrong(0, 5), :start(0), :estimate(0, 6),
+    :finish_still_wrong(0, 1), :approve(0), :start(0), :finish_still_wrong(0, 8), :retire(0),
   ])
 }
 

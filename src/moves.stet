@@ -100,7 +100,8 @@ pub spec fn Repairs.bill(self, id: Text) -> Bill? {
   (try @ledger(request.machine_id)).bills.get(id)
 }
 
-// One request changes, and its machine's ledger changes only in that request's entries.
+// One request changes, and its machine's ledger changes only in that request's entries. New trouble
+// may be reported with it.
 spec fn is_move(before: Repairs, after: Repairs, id: Text) -> Bool {
   opaque
   request = before.requests.row(id) else return false
@@ -119,7 +120,13 @@ spec fn is_move(before: Repairs, after: Repairs, id: Text) -> Bool {
     and after.estimate(id) is some(estimate)
     and ledger.under_way.get(id) == estimate.amount
 
-  after.requests.differs_only_at(before.requests, id)
+  keeps_others = every other: Text {
+    other == id
+      or identical(after.requests.row(other), before.requests.row(other))
+      or (before.requests.row(other) is none and after.requests.row(other)?.stage == :reported)
+  }
+
+  keeps_others
     and after.ledgers.differs_only_at(before.ledgers, request.machine_id)
     and moved.machine_id == request.machine_id
     and identical(ledger.purchase, was.purchase)

@@ -8,7 +8,7 @@ import ./access
 import ./history
 import ./jobs { Case, Version }
 import ./owner_mail
-import ./records { Estimate, Reason, Request, Stage, StillWrong, Verdict, Work }
+import ./records { Estimate, Reason, Request, Stage, StillWrong, Trouble, Verdict, Work }
 import ./reports
 import ./state { in_books, State }
 
@@ -94,7 +94,8 @@ export mutation start(edit db: State, edit tx: Tx, seen: Seen<Version>) {
 }
 
 // The real cost is saved even if it's above the estimate, since it has already been spent. If it
-// also leaves the machine's costs above its value, the owners are mailed.
+// also leaves the machine's costs above its value, the owners are mailed. Whatever is still wrong
+// is reported in the same transaction, so the machine is never back in service in between.
 export mutation finish(
   edit db: State,
   edit tx: Tx,
@@ -129,9 +130,13 @@ export mutation finish(
 
   (books, id) = (access.books(tx.role), permitted(db, tx, seen, :finish))
   db.finish_repair(books, id, cost, db.date_at(tx.now))
-  is_overrun = db.note_overrun(books, id, db.date_at(tx.now))
   history.record_for_request(edit db, tx, id, "finished the repair for {dollars(cost)}")
-  if is_overrun { owner_mail.tell_of_overrun(edit tx, id) }
+  if Trouble.of(still_wrong) is some(trouble) {
+    request = access.request(db, books, id)
+    _ = reports.add(edit db, edit tx, request.machine_id, trouble, request.is_down)
+  }
+
+  if db.note_overrun(books, id, db.date_at(tx.now)) { owner_mail.tell_of_overrun(edit tx, id) }
 }
 
 // This is for a duplicate, or a machine that turns out to be fine.

@@ -227,3 +227,54 @@ test "a repair is billed once, even if the server crashes or its disk fails" {
     expect firm.balance().billed == 120 and firm.balance().under_way == 0
   })
 }
+
+// ## Finishing with something still wrong
+
+test "a finish from before a revision leaves no bill and no new request" {
+  play(() => {
+    firm = Firm()
+    id = firm.estimated(100)
+    firm.start(id)
+    finishing = Server.repairs.finish(firm.seen(id), 100, still_wrong: "It rattles")
+    firm.estimate(id, 120)
+    firm.start(id)
+    expect firm.mechanic.send(finishing) fails e and e.code == "changed_elsewhere"
+    expect firm.file().bills.is_empty() and firm.file().jobs.map(job => copy job.id) == [id]
+  })
+}
+
+test "a crash never saves a finish, its bill or its new request without the others" {
+  set_time_limit(5m)
+  play(() => {
+    firm = Firm()
+    id = firm.estimated(100)
+    firm.start(id)
+    finishing = Server.repairs.finish(firm.seen(id), 40, still_wrong: "It rattles")
+    _ = simulate(() => firm.mechanic.post_call(finishing))
+    (file, is_finished) = (firm.file(), firm.case(id).status is :finished)
+    expect file.bills.size == (if is_finished { 1 } else { 0 })
+    expect file.jobs.map(job => copy job.trouble)
+      == [if is_finished { "It rattles" } else { "It stalls" }]
+  })
+}
+
+test "of two finishes at once, one opens a request, and no worker sees the machine come back" {
+  play(() => {
+    firm = Firm()
+    id = firm.estimated(100)
+    firm.start(id)
+    finishing = Server.repairs.finish(firm.seen(id), 40, still_wrong: "It rattles")
+    simulate(only: [], () => {
+      _ = tasks.map_index(3, i => match i {
+        0 => { _ = firm.mechanic.post_call(finishing) }
+        1 => { _ = firm.owner.post_call(finishing) }
+        else => for _ in 0..3 { expect firm.outlook() is :coming_back | :undecided }
+      })
+    })
+
+    file = firm.file()
+    expect file.bills.size == 1 and file.jobs.map(job => copy job.trouble) == ["It rattles"]
+    firm.mechanic.send(Server.repairs.dismiss(firm.seen(file.jobs[0].id), "A loose bolt"))
+    expect firm.outlook() is :back
+  })
+}

@@ -53,7 +53,7 @@ pub view NextStep(job: Job, machine: MachineFile, edit typed: Amount?) {
     <p class="muted">{guidance(job.case.status)}</p>
     if job.case.version.stage is :stopped {
       <p class="alert">
-        "This repair was stopped partway. Its earlier estimate still counts against other repairs, unless a higher one is approved. To give it up, revise it to what was spent, and then start and finish it."
+        "This repair was stopped partway. Its earlier estimate still counts against other repairs, unless a higher one is approved. To give it up, revise it to what was spent, and then start and finish it. Say what's left to fix under “Still wrong”, so that the machine stays out of service."
       </p>
     }
     if @is_estimating {
@@ -69,7 +69,9 @@ pub view NextStep(job: Job, machine: MachineFile, edit typed: Amount?) {
           "Start the repair"
         </button>
       }
-      if job.actions.has(:finish) { <FinishForm seen={@decision.seen}/> }
+      if job.actions.has(:finish) {
+        <FinishForm seen={@decision.seen} warning={closing_warning(job, machine)}/>
+      }
       <div class="verdicts">
         <VerdictButtons job={job}/>
         if job.actions.has(:approve) { <RetireOrReplace file={machine}/> }
@@ -148,7 +150,10 @@ view EstimateForm(job: Job, seen: Seen<Version>, edit typed: Amount?, on.close) 
   </form>
 }
 
-view FinishForm(seen: Seen<Version>) {
+// `warning` is what a finish with nothing still wrong would lead to.
+view FinishForm(seen: Seen<Version>, warning: Text?) {
+  var still_wrong = ""
+
   <form
     on.submit={
       await Server.repairs.finish(seen, form)
@@ -156,6 +161,19 @@ view FinishForm(seen: Seen<Version>) {
     }
   >
     <MoneyField label="Real cost" name="cost"/>
+    <div>
+      <label>
+        "Still wrong"
+        <textarea
+          name="still_wrong"
+          value={edit @still_wrong}
+          placeholder="Optional. What you write here opens a new request."
+        ></textarea>
+      </label>
+    </div>
+    if @still_wrong.is_blank() and warning is some(words) {
+      <p class="alert warning typed" role="status">{words}</p>
+    }
     <button class="primary">"Finish the repair"</button>
   </form>
 }
