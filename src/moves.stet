@@ -102,7 +102,7 @@ pub spec fn Repairs.bill(self, id: Text) -> Bill? {
 
 // One request changes, and its machine's ledger changes only in that request's entries. New trouble
 // may be reported with it.
-spec fn is_move(before: Repairs, after: Repairs, id: Text) -> Bool {
+pub spec fn is_move(before: Repairs, after: Repairs, id: Text) -> Bool {
   opaque
   request = before.requests.row(id) else return false
   moved = after.requests.row(id) else return false
