@@ -1,11 +1,17 @@
-import calls { Edit }
+import calls { Edit, Seen }
 import test_tabs { css }
-import server/scenarios
+import server/scenarios { TestClient, anonymous, checkpoint, kill, start }
+import ./account { mailed_code, signed_in }
+import ./desk
 import ./firm { Firm, mower_details }
 import ./fleet
 import ./jobs
 import ./machines { Details }
-import ./main { play }
+import ./main { play, play_in }
+import ./people { id_of }
+import ./repairs
+import ./reports
+import ./reset
 
 with scenarios
 
@@ -59,5 +65,80 @@ test "a long history shows its latest lines until the rest are asked for" with t
     expect tab.count(css(".history p")) == 8
     tab.click("Show all 9")
     expect tab.texts(css(".history p"))[8].starts_with("Owner added the machine")
+  })
+}
+
+// ## Who did what
+
+fn rename(person: TestClient, name: account.UserName) {
+  _ = person.send(Server.account.rename(Edit.of(person.send(Server.account.me()).name, name)))
+}
+
+// What a machine's page shows, starting with the oldest.
+fn lines_on_page(staff: TestClient, machine_id: Str) -> List<Text> {
+  staff.open_tab("/machines/{machine_id}").texts(css(".history p")).reversed()
+}
+
+test "a line keeps the name and the role that its author had" with test_tabs {
+  play(() => {
+    firm = Firm()
+    rename(firm.mechanic, "Mo")
+    rename(firm.worker, "\u{41e}wner")  // This begins with a Cyrillic letter.
+    firm.mechanic.send(Server.repairs.dismiss(firm.seen(firm.report()), "No fuel"))
+    rename(firm.owner, "Dana")
+    rename(firm.mechanic, "Owner")
+    _ = firm.mechanic.send(Server.reports.add(firm.mower, "It smokes", false))
+    written: List<Text> = [
+      "Owner (owner) added the machine: $1,461 on Jul 13, 2024, to last 4 years",
+      "\u{41e}wner (worker) reported “It stalls”",
+      "Mo (mechanic) closed the request with no repair: “No fuel”",
+      "Owner (mechanic) reported “It smokes”",
+    ]
+    expect lines_on_page(firm.owner, firm.mower) == written
+
+    firm.owner.send(Server.people.set_role(id_of(firm.owner, "mo"), :owner))
+    kill()
+    start([])
+    expect lines_on_page(firm.owner, firm.mower) == written
+  })
+}
+
+// The built server saved this before lines had their authors' names. Mo has started a repair in it.
+const old_state_0: [u8] = embed "../samples/unsigned_history/state.0"
+const old_state_1: [u8] = embed "../samples/unsigned_history/state.1"
+
+// A scene can't check a password that a real server has hashed.
+fn with_new_password(name: Str) -> TestClient {
+  since = checkpoint()
+  anonymous().send(Server.reset.send_link("{name}@example.com"))
+  anonymous().send(Server.reset.set_password(mailed_code(name, since), "a-password"))
+  signed_in(name)
+}
+
+test "a line that an earlier release saved keeps the name that it had, and has no role"
+    with test_tabs {
+  old_data: [(Str, [u8])] = [("data/state.0", old_state_0), ("data/state.1", old_state_1)]
+  play_in("America/Chicago", files: old_data, () => {
+    mo = with_new_password("mo")
+    job = copy mo.send(Server.desk.overview()).jobs[0]
+    written: List<Text> = [
+      "Owner added the machine: $1,461 on Jul 13, 2024, to last 4 years",
+      "Owner reported “It stalls”",
+      "Mo estimated $100 for “New carburetor”",
+      "Mo started the repair",
+    ]
+    expect lines_on_page(mo, job.machine.id) == written
+
+    for name in ["Max", "Mack"] {
+      rename(mo, name)
+      expect lines_on_page(mo, job.machine.id) == written
+      kill()
+      start([])
+      expect lines_on_page(mo, job.machine.id) == written
+    }
+
+    mo.send(Server.repairs.finish(Seen.of(job.case.version), 90))
+    expect lines_on_page(mo, job.machine.id)
+      == written + ["Mack (mechanic) finished the repair for $90"]
   })
 }

@@ -6,7 +6,8 @@ import ./account { joined }  // so that stet eval has it
 // Starts the server and runs a scene. It begins on 2027-03-01, at about 3 a.m. in Chicago.
 pub fn play(scene: fn()) { play_in("America/Chicago", scene) }
 
-pub fn play_in(time_zone: Str, scene: fn()) {
+// `files` is what the disk starts with.
+pub fn play_in(time_zone: Str, files: [(Str, [u8])] = [], scene: fn()) {
   settings: [Str] = [
     "ADMIN_EMAIL=owner@example.com",
     "ADMIN_PASSWORD=a-password",
@@ -16,7 +17,7 @@ pub fn play_in(time_zone: Str, scene: fn()) {
     "SITE_URL=https://app.example",
   ]
 
-  scenarios.run(main, settings: settings, scene)
+  scenarios.run(main, settings: settings, files: files, scene)
 }
 
 test "a server with no settings starts, and says how to add its owner" with scenarios, test_tabs {
