@@ -39,3 +39,15 @@ pub fn of_machine(db: State, books: Reader, machine_id: Str) -> List<Entry> {
     request_id: event.request_id,
   })
 }
+
+// A saved line never changes, and this shows that it reads the same whatever anyone is called now.
+pub fn names_change_no_line(db: State, other: State, books: Reader, id: Str) -> ProofOnly<Bool> {
+  claim result
+
+  var renamed = copy db
+
+  // allow(lost-edit): only its lines are wanted.
+  renamed.names = copy other.names
+  (before, after) = (of_machine(db, books, id), of_machine(renamed, books, id))
+  proof_only(identical(before, after))
+}

@@ -1,6 +1,7 @@
 import calls { Edit, Seen }
 import test_tabs { css }
 import server/scenarios { TestClient, anonymous, checkpoint, kill, start }
+import ../share/roles { Role }
 import ./account { mailed_code, signed_in }
 import ./desk
 import ./firm { Firm, mower_details }
@@ -8,7 +9,7 @@ import ./fleet
 import ./jobs
 import ./machines { Details }
 import ./main { play, play_in }
-import ./people { id_of }
+import ./people { id_of, invited }
 import ./repairs
 import ./reports
 import ./reset
@@ -76,7 +77,9 @@ fn rename(person: TestClient, name: account.UserName) {
 
 // What a machine's page shows, starting with the oldest.
 fn lines_on_page(staff: TestClient, machine_id: Str) -> List<Text> {
-  staff.open_tab("/machines/{machine_id}").texts(css(".history p")).reversed()
+  tab = staff.open_tab("/machines/{machine_id}")
+  if tab.count(css(".history + button")) > 0 { tab.click(css(".history + button")) }
+  tab.texts(css(".history p")).reversed()
 }
 
 test "a line keeps the name and the role that its author had" with test_tabs {
@@ -99,6 +102,44 @@ test "a line keeps the name and the role that its author had" with test_tabs {
     firm.owner.send(Server.people.set_role(id_of(firm.owner, "mo"), :owner))
     kill()
     start([])
+    expect lines_on_page(firm.owner, firm.mower) == written
+  })
+}
+
+type Staffer = ann | bo
+type Alias = max | sam | dana
+type Step = add_line(Staffer) | rename(Staffer, Alias) | set_role(Staffer, Role) | restart
+type Steps = List<Step> where it.size <= 12
+
+test "through any changes of name and role, each line says who its author then was" (steps: Steps)
+    with test_tabs {
+  set_time_limit(2m)
+  play(() => {
+    firm = Firm()
+    accounts = Staffer.all.map(who => invited(who.name, :mechanic))
+    var names = Staffer.all.map(who => Text(who.name)), ranks = List.filled(2, Role.mechanic)
+    var written = lines_on_page(firm.owner, firm.mower)
+    for step in steps + [:add_line(:ann)] {
+      match step {
+        :add_line(who) => {
+          _ = signed_in(who.name).send(Server.reports.add(firm.mower, "It stalls", false))
+          written.push("{names[Int(who)]} ({ranks[Int(who)].name}) reported “It stalls”")
+        }
+        :rename(who, alias) => if not names.has(alias.name) {
+          rename(signed_in(who.name), alias.name)
+          names[Int(who)] = alias.name
+        }
+        :set_role(who, role) => {
+          firm.owner.send(Server.people.set_role(accounts[Int(who)].1, role))
+          ranks[Int(who)] = role
+        }
+        :restart => {
+          kill()
+          start([])
+        }
+      }
+    }
+
     expect lines_on_page(firm.owner, firm.mower) == written
   })
 }
