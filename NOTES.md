@@ -21,7 +21,7 @@ There are none.
 7. Retiring a machine closes all its open requests together, and no other machine's. Nothing else closes a request as retired. A retired machine never has an open request, and stays retired.
 8. Nobody but the owner can change a price, an expected life or a saved bill, since those decide what needs approval.
 9. A report is saved under the account of whoever made it.
-10. A machine's history is only ever added to.
+10. A machine's history is only ever added to, and a line reads the same ever after, whoever changes their name or role. It shows the name and the role that its author had at the time. One from before lines kept those shows no role, and the name that its author had when that release first started.
 11. Nobody who signs in can change which day it is. Only the server sets the offset from UTC, from TIME_ZONE, to between -12 and +14 hours.
 12. A real cost is saved at once. If it's above its estimate, and the machine's costs with that bill are above its value, each active owner gets one email of their own, with the figures as they were at the finish. A restart or a relay that's down doesn't lose it. Bills that are recorded or corrected by hand send none.
 
@@ -61,6 +61,7 @@ There are none.
 - Under "Not coming back", a worker reads "A replacement is on order", and after arrival "Replaced by" with the new machine's current name, even once that one is retired too. A worker whose only report of it was withdrawn isn't shown the machine.
 - The form that closes a machine's last open request with no repair warns that workers will be told it's back in service. So does the form that finishes it, while "Still wrong" is blank. Each goes by the requests on the screen, which follows other people's changes.
 - Only the owner withdraws an invitation that has been disabled, since its address could then be invited again. A mechanic can still invite the same person at another address.
+- Outside the history, people go by their current names, as in a request's "Reported by".
 - A change to a machine's name, kind or model adds no line to its history.
 - A name is free again once its account takes another, or its invitation is withdrawn. That includes "Owner". Names that only look alike, such as "0wner", count as different.
 - Machines in service have different names, ignoring case. A retired machine's name can be used again.

@@ -410,7 +410,7 @@ test "retiring and replacing ask what was spent on each begun repair, and bill i
     tab.visit("/requests/{ids[1]}")
     expect tab.texts(css(".next-step .alert")) == ["$450 was spent before it was cut short."]
     expect tab.texts(css(".history p"))[0]
-      == "Owner recorded $450 as spent on “New carburetor”, which was cut short"
+      == "Owner (owner) recorded $450 as spent on “New carburetor”, which was cut short"
   })
 }
 

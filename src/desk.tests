@@ -108,7 +108,7 @@ test "the button approves the estimates at or under $50, each as usual, and mail
 
     tab.visit("/machines/{trimmer.mower}")
     expect tab.texts(css(".history p"))[..2]
-      == ["Owner approved the estimate of $50", "Owner approved the estimate of $4"]
+      == ["Owner (owner) approved the estimate of $50", "Owner (owner) approved the estimate of $4"]
     tab.visit("/requests/{c}")
     expect tab.is_visible("Approved $54") and trimmer.total_on_page(c) == "$104.01"
     wait(1m)

@@ -16,7 +16,9 @@ import ./reset
 
 with scenarios
 
-fn lines(entries: [Entry]) -> List<Text> { entries.reversed().map(it => "{it.who} {it.deed}") }
+fn lines(entries: [Entry]) -> List<Text> {
+  entries.reversed().map(it => "{it.who} ({it.role?.name else "no role"}) {it.deed}")
+}
 
 test "a request's history has each estimate, and what the owner said of it" {
   play(() => {
@@ -28,13 +30,13 @@ test "a request's history has each estimate, and what the owner said of it" {
     firm.start(id)
     firm.finish(id, 612.5)
     expect lines(firm.mechanic.send(Server.jobs.file(id)).history) == [
-      "wes reported “It stalls”",
-      "mo estimated $900 for “New carburetor”",
-      "Owner sent back the estimate of $900: “Try a used part”",
-      "mo estimated $600 for “New carburetor”",
-      "Owner approved the estimate of $600",
-      "mo started the repair",
-      "mo finished the repair for $612.50",
+      "wes (worker) reported “It stalls”",
+      "mo (mechanic) estimated $900 for “New carburetor”",
+      "Owner (owner) sent back the estimate of $900: “Try a used part”",
+      "mo (mechanic) estimated $600 for “New carburetor”",
+      "Owner (owner) approved the estimate of $600",
+      "mo (mechanic) started the repair",
+      "mo (mechanic) finished the repair for $612.50",
     ]
   })
 }
@@ -48,11 +50,11 @@ test "a machine's history has each change to the figures that it's weighed by" {
     _ = firm.owner.send(firm.correction(60))
     firm.retire()
     expect lines(firm.mechanic.send(Server.fleet.file(firm.mower)).history) == [
-      "Owner added the machine: $1,461 on Jul 13, 2024, to last 4 years",
-      "Owner changed its purchase to $2,000 on Jul 13, 2024, to last 4 years",
-      "Owner recorded a bill of $50 on Jan 1, 2027 for “New blades”",
-      "Owner corrected a bill of $50 on Jan 1, 2027 to $60 on Jan 1, 2027 for “New blades”",
-      "Owner retired the machine",
+      "Owner (owner) added the machine: $1,461 on Jul 13, 2024, to last 4 years",
+      "Owner (owner) changed its purchase to $2,000 on Jul 13, 2024, to last 4 years",
+      "Owner (owner) recorded a bill of $50 on Jan 1, 2027 for “New blades”",
+      "Owner (owner) corrected a bill of $50 on Jan 1, 2027 to $60 on Jan 1, 2027 for “New blades”",
+      "Owner (owner) retired the machine",
     ]
   })
 }
@@ -62,10 +64,10 @@ test "a long history shows its latest lines until the rest are asked for" with t
     firm = Firm()
     _ = (firm.repaired(10, 11), firm.repaired(20, 22))
     tab = firm.mechanic.open_tab("/machines/{firm.mower}")
-    expect tab.texts(css(".history p"))[0] == "mo finished the repair for $22"
+    expect tab.texts(css(".history p"))[0] == "mo (mechanic) finished the repair for $22"
     expect tab.count(css(".history p")) == 8
     tab.click("Show all 9")
-    expect tab.texts(css(".history p"))[8].starts_with("Owner added the machine")
+    expect tab.texts(css(".history p"))[8].starts_with("Owner (owner) added the machine")
   })
 }
 

@@ -53,7 +53,7 @@ test "the mechanic estimates a repair, starts it and enters the real cost" {
     expect tab.is_visible("The real cost was $140.50, which is $15.50 more.")
     expect tab.count(css(".next-step button")) == 0
     expect tab.attribute(css(".unbilled"), "y2") == "73.97%"  // $390.50, with the flat tire
-    expect tab.texts(css(".history p"))[0] == "mo finished the repair for $140.50"
+    expect tab.texts(css(".history p"))[0] == "mo (mechanic) finished the repair for $140.50"
   })
 }
 
@@ -187,7 +187,8 @@ test "the mechanic closes a request, with a reason" {
     tab.click("Close with no repair")
     tab.type("Why?", "No fuel")
     tab.click("Close the request")
-    expect tab.texts(css(".history p"))[0] == "mo closed the request with no repair: “No fuel”"
+    expect tab.texts(css(".history p"))[0]
+      == "mo (mechanic) closed the request with no repair: “No fuel”"
     expect tab.count(css("dialog")) == 0
   })
 }

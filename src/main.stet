@@ -16,6 +16,7 @@ import server/private_rows
 import server/saved_state
 import ./access
 import ./calendar
+import ./history
 import ./people
 import ./privacy
 import ./routes
@@ -44,6 +45,7 @@ fn main() {
     // After a deploy, a returning visitor then downloads only what has changed in the scripts.
     earlier_pages.remember(edit page, database.upload_folder().path)
     people.add_first_owner()
+    history.keep_old_names()
     calendar.save_offset(time_zone)
 
     // Up to four cores serve requests. They share what's provided above, and each has its own

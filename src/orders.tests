@@ -238,10 +238,10 @@ test "an arrival is recorded once, on the usual form, and the two machines link 
     expect first.address() == "/machines/{firm.mower}"
     expect first.texts(css(".succession")) == ["It was replaced by Mower 7."]
     expect first.texts(css(".history p"))[..4] == [
-      "Owner recorded the arrival of its replacement, Mower 1",
-      "Owner ordered its replacement: Toro 48 at a net price of $2,250",
-      "Owner retired the machine",
-      "mo entered a replacement quote: Toro 48 at $2,400 less a trade-in of $150, to last 5 years",
+      "Owner (owner) recorded the arrival of its replacement, Mower 1",
+      "Owner (owner) ordered its replacement: Toro 48 at a net price of $2,250",
+      "Owner (owner) retired the machine",
+      "mo (mechanic) entered a replacement quote: Toro 48 at $2,400 less a trade-in of $150, to last 5 years",
     ]
     first.click("Mower 7")
     expect first.texts(css("h1")) == ["Mower 7"]

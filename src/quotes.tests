@@ -40,9 +40,9 @@ test "the staff enter, revise and remove a quote, for a machine in service or re
     office.click("Remove it")
     expect figures(office).is_empty() and office.is_visible("Add a quote")
     expect office.texts(css(".history p"))[..3] == [
-      "Owner removed the replacement quote",
-      "Owner revised the replacement quote: Toro 48 at $2,400 less a trade-in of $150, to last 5 years",
-      "mo entered a replacement quote: Toro 48 at $1,000, to last 3 years",
+      "Owner (owner) removed the replacement quote",
+      "Owner (owner) revised the replacement quote: Toro 48 at $2,400 less a trade-in of $150, to last 5 years",
+      "mo (mechanic) entered a replacement quote: Toro 48 at $1,000, to last 3 years",
     ]
   })
 }

@@ -76,5 +76,9 @@ pub data Replacement { order_id: Text, ordered_on: Date, new_machine_id: Text? =
 
 // ## History
 
-// One line of a machine's history. `deed` follows the person's name, as in "started the repair".
-pub data Event { at: Moment, user_id: Text, request_id: Text?, deed: Text }
+// What someone was called when they made a line, and the rank of the role that they had.
+pub data Author { name: Text, rank: Int }
+
+// One line of a machine's history. `deed` follows its author, as in "started the repair". A line
+// that an earlier release saved has no `author`, and goes by the State's `old_names`.
+pub data Event { at: Moment, user_id: Text, request_id: Text?, deed: Text, author: Author? = none }

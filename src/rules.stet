@@ -13,6 +13,7 @@ pub State is saved_state.Stored {
     State {
       utc_offset,
       names,
+      old_names,
       machines: _,
       requests: _,
       replacements,
@@ -154,6 +155,18 @@ pub State is saved_state.Stored {
       tx.keeps_rule("history is only added to", history.all_old_rows(before.history, _ => false))
     proved require kept_history
 
+    kept_authors = tx.keeps_rule(
+      "a new line has its author's name and role",
+      lines_are_signed(before, after, books, tx.user_id, tx.role),
+    )
+    proved require kept_authors
+
+    kept_old_names = tx.keeps_rule(
+      "the names on older lines are set aside just once",
+      before.old_names.size() == 0 or old_names.all_changes(before.old_names, (_, _, _) => false),
+    )
+    proved require kept_old_names
+
     kept_calendar = tx.keeps_rule(
       "only the server sets the offset from UTC, within the range of time zones",
       utc_offset == before.utc_offset or (tx.user_id == "" and -12h <= utc_offset <= 14h),
@@ -205,6 +218,15 @@ fn new_names_are_free(before: State, after: State, user_id: Str, is_owner: Bool)
     was == name
       or (was is none and id == user_id and is_owner)
       or after.names.count_by(it => it.name, unicode.name_key(name)) == 1
+  })
+}
+
+// ## History
+
+fn lines_are_signed(before: State, after: State, books: Reader, user_id: Str, rank: Int) -> Bool {
+  author = Author { name: before.names.get(user_id) else "", rank }
+  after.history.all_changes(before.history, (_, _, changed) => {
+    opened(books, changed else return true).author == author
   })
 }
 

@@ -14,13 +14,14 @@ import ../share/money { Amount }
 import ../share/roles { Role }
 import ./ledger { Approvals, Bill, Ledger, others_are_kept, Tally }
 import ./records {
-  Estimate, Event, Machine, Notice, Replacement, Request, SavedQuote, Stage, UserName,
+  Author, Estimate, Event, Machine, Notice, Replacement, Request, SavedQuote, Stage, UserName,
 }
 import ./recount
 
 pub type State {
   pub readonly utc_offset: Duration = 0s,  // the firm's, which calendar.stet keeps up to date
   pub names: Table<Text, UserName, InMemory, NameIndexes> = Table(),  // by user id
+  pub old_names: Table<Text, UserName> = Table(),  // `names` as it was when lines got their authors
   pub machines: Table<Text, Machine, InMemory, MachineIndexes> = Table(),
   pub requests: Requests = Table(),
   // by the old machine's id

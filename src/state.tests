@@ -558,13 +558,44 @@ test "a replacement arrives as a new machine, with no bills or requests" {
   expect ordered.broken_rule(:owner, db => db.arrive()) == rule
 }
 
+const ann_as_owner = Author { name: "Ann", rank: Role.owner.rank() }
+
+fn State.put_line(edit self, position: Int, author: Author?) {
+  event = Event { at: Moment.epoch(), user_id: "ann", request_id: none, deed: "did it", author }
+  @history.put(("mower", position), in_books(event))
+}
+
+// Its line is from before they had authors.
+fn shop_with_line() -> State {
+  var db = shop_with()
+  db.names.put("ann", "Ann")
+  db.put_line(0, none)
+  db
+}
+
 test "history is only added to" {
-  event = Event { at: Moment.epoch(), user_id: "ann", request_id: none, deed: "added the machine" }
-  var with_event = shop_with()
-  with_event.history.insert(("mower", 0), in_books(event))
-  expect with_event.broken_rule(:owner, db => db.history.put(("mower", 1), in_books(event))) == ""
-  expect with_event.broken_rule(:owner, db => db.history.remove(("mower", 0)))
-    == "history is only added to"
+  (rule, with_line) = ("history is only added to", shop_with_line())
+  expect with_line.broken_rule(:owner, db => db.put_line(1, ann_as_owner)) == ""
+  expect with_line.broken_rule(:owner, db => db.put_line(0, ann_as_owner)) == rule
+  expect with_line.broken_rule(:owner, db => db.history.remove(("mower", 0))) == rule
+}
+
+test "a new line has its author's name and role" {
+  rule = "a new line has its author's name and role"
+  expect shop_with_line().broken_rule(:mechanic, db => db.put_line(1, ann_as_owner)) == rule
+  wrong_authors: List<Author?> = [none, Author { ..ann_as_owner, name: "Bo" }]
+  for author in wrong_authors {
+    expect shop_with_line().broken_rule(:owner, db => db.put_line(1, author)) == rule
+  }
+}
+
+test "the names on older lines are set aside just once" {
+  rule = "the names on older lines are set aside just once"
+  var shop_now = shop_with_line()
+  expect shop_now.broken_rule(:worker, "", db => db.old_names.put("ann", "Ann")) == ""
+  shop_now.old_names.put("ann", "Ann")
+  expect shop_now.broken_rule(:worker, "", db => db.old_names.put(each("ann", "bo"), "Bo")) == rule
+  expect shop_now.broken_rule(:owner, db => db.old_names.remove("ann")) == rule
 }
 
 test "only the server sets the offset from UTC, within the range of time zones" {

@@ -13,7 +13,12 @@ pub view History(entries: [Entry], links_requests: Bool = false) {
     <ol class="history">
       for i, entry in entries[..@count] key i {
         <li>
-          <p class="typed"><strong>{entry.who}</strong>" {entry.deed}"</p>
+          // Only the name is bold, so one that ends in "(owner)" doesn't look like a role.
+          <p class="typed">
+            <strong><bdi>{entry.who}</bdi></strong>
+            if entry.role is some(role) { " ({role.name})" }
+            " {entry.deed}"
+          </p>
           <small class="muted">
             {locale.date_time(entry.at)}
             if links_requests and entry.request_id is some(id) {
