@@ -67,6 +67,47 @@ test "each owner who can sign in gets a mail of their own, though the relay defe
   })
 }
 
+// Gives the ids of the requests that each of this person's mails links to.
+fn linked(name: Str, since: Checkpoint) -> List<List<Text>> {
+  mails_to(name, since).map(lines => lines.filter_map(line => {
+    Text(try line.strip_prefix("https://app.example/requests/"))
+  }))
+}
+
+test "a start that brings estimates to the owners mails each of them once" {
+  play(() => {
+    firm = Firm()
+    _ = invited("ann", :owner)
+    (a, b, c) = (firm.estimated(300), firm.estimated(300), firm.estimated(300))
+    since = checkpoint()
+    firm.start(a)
+    expect linked("owner", since) == [[b, c]] and linked("ann", since) == [[b, c]]
+    firm.finish(a, 300)
+    wait(1m)
+    expect since.outgoing_calls("MAIL").size == 2
+  })
+}
+
+test "a finish that brings an estimate to the owner mails them, apart from any overrun" {
+  play(() => {
+    firm = Firm()
+    (a, b) = (firm.estimated(100), firm.estimated(300))
+    firm.start(a)
+    (since, cost) = (checkpoint(), each<Amount>(200, 250, 600))
+    firm.finish(a, cost)
+    expected: List<List<Text>> = if cost == 200 {
+      []
+    } else if cost == 250 {
+      [[b]]
+    } else {
+      [[a], [b]]
+    }
+
+    expect linked("owner", since).sorted() == expected
+    expect mails_to("owner", since).has(overrun_mail(a, "$100", "$600", "$600")) == (cost == 600)
+  })
+}
+
 // ## Overruns
 
 fn overrun_mail(
