@@ -107,6 +107,11 @@ pub fn mails_to(name: Str, since: Checkpoint) -> List<List<Text>> {
     .map(sent => sent.body.lines().map(line => Text(line)))
 }
 
+// Gives the ids of the requests that a mail links to.
+pub fn requests_in(mail: [Text]) -> List<Text> {
+  mail.filter_map(line => Text(try line.strip_prefix("https://app.example/requests/")))
+}
+
 // What Wes is told of the machine that he reported last.
 pub fn Firm.outlook(self) -> Outlook { @worker.send(Server.reports.mine())[0].outlook }
 

@@ -1,12 +1,12 @@
 // Plays generated years at the shop against the real server, beside a plain model of the brief that
 // shares none of its code. Amounts are in fifties, so that costs often equal the value exactly.
 import calls { Edit }
-import server/scenarios { checkpoint, wait }
+import server/scenarios { Checkpoint, checkpoint, wait }
 import ../share/replacing { ReplacementQuote }
 import ../share/status { Status }
 import ./account { signed_in }
 import ./bills { BillDetails }
-import ./firm { Firm, mails_to, mower_details }
+import ./firm { Firm, mails_to, mower_details, requests_in }
 import ./fleet
 import ./machines { Details }
 import ./main { play }
@@ -101,6 +101,10 @@ fn Model.status(self, slot: Slot) -> Status {
   }
 }
 
+fn Model.with_owner(self) -> List<Text> {
+  [0, 1, 2].filter(slot => @status(slot) is :with_owner).map(slot => copy @jobs[slot].id).sorted()
+}
+
 // ## Making each move on both
 
 fn amount(dollars: Int) -> Amount { Usd.units(100 * dollars) }
@@ -126,8 +130,10 @@ fn Model.new(firm: Firm, today: Int) -> Model {
 fn Model.play(edit self, edit firm: Firm, move: Move) {
   match move {
     :estimate(slot, fifties) => {
+      since = checkpoint()
       firm.estimate(@jobs[slot].id, amount(50 * fifties))
       @jobs[slot] = ModelJob { ..@jobs[slot], estimate: 50 * fifties, progress: :unanswered }
+      @compare_mail(since, known: @with_owner().filter(id => id != @jobs[slot].id))
     }
     :approve(slot) => {
       is_allowed = @status(slot) is :with_owner | :sent_back
@@ -204,19 +210,23 @@ fn Model.play(edit self, edit firm: Firm, move: Move) {
 }
 
 fn Model.start(edit self, firm: Firm, slot: Slot) {
+  (since, known) = (checkpoint(), @with_owner())
   is_allowed = @status(slot) is :within_value | :approved
   expect (firm.start(@jobs[slot].id) fails _) != is_allowed
   if not is_allowed { return }
   @jobs[slot].progress = :started
   @jobs[slot].begun_at = @jobs[slot].estimate
+  @compare_mail(since, known: known)
 }
 
 fn Model.finish(edit self, firm: Firm, slot: Slot, dollars: Int, still_wrong: StillWrong = "") {
-  (job, since) = (copy @jobs[slot], checkpoint())
+  (job, since, known) = (copy @jobs[slot], checkpoint(), @with_owner())
   finishing = Server.repairs.finish(firm.seen(job.id), amount(dollars), still_wrong: still_wrong)
   expect (firm.mechanic.send(finishing) fails _) != (job.progress is :started)
   if job.progress is not :started { return }
   @bills.push(ModelBill { id: job.id, dollars, day: @today })
+  @jobs[slot].begun_at = none
+  @compare_mail(since, known: known)
   @jobs[slot] = if still_wrong == "" { new_job(firm) } else { follow_up(firm, still_wrong) }
 
   costs = @billed() + @unbilled()
@@ -224,6 +234,14 @@ fn Model.finish(edit self, firm: Firm, slot: Slot, dollars: Int, still_wrong: St
   about_bills = mails_to("owner", since).filter(lines => lines[0].starts_with("A repair of"))
   expect about_bills.map(lines => figures_in(lines))
     == (if dollars > job.estimate and costs > @value() { [due] } else { [] })
+}
+
+// The owner gets one list of all that's with them, unless they knew of each already.
+fn Model.compare_mail(self, since: Checkpoint, known: [Text] = []) {
+  waiting = @with_owner()
+  lists = mails_to("owner", since).filter(lines => not lines[0].starts_with("A repair of"))
+  expect lists.map(lines => requests_in(lines))
+    == (if waiting.all(id => known.has(id)) { [] } else { [waiting] })
 }
 
 fn figures_in(lines: [Text]) -> List<Text> {
@@ -277,12 +295,22 @@ fn Model.compare(self, firm: Firm) {
   expect firm.outlook() == (if have_all_started { Outlook.coming_back } else { Outlook.undecided })
 }
 
+// A request that ends is replaced by one with an estimate, and each morning has its own mail.
+table may_send_mail(move: Move) -> Bool {
+  :estimate(_, _) or :start(_) or :start_and_finish(_, _) => true
+  :finish(_, _) or :finish_still_wrong(_, _) => true
+  :dismiss(_, _) or :retire(_) or :replace(_) or :pass(_) => true
+  _ => false
+}
+
 fn play_beside_model(moves: [Move]) {
   play(() => {
     var firm = Firm()
     var model = Model(firm, 0)
     for move in moves + [:start(0), :start(1), :start(2)] {
+      since = checkpoint()
       model.play(edit firm, move)
+      expect mails_to("owner", since).is_empty() or may_send_mail(move)
       model.compare(firm)
     }
   })
@@ -341,6 +369,15 @@ test "the server mails just the overruns that the model does" with scenarios {
   play_beside_model([
     :estimate(0, 1), :start_and_finish(0, 2), :estimate(0, 1), :start(0), :estimate(1, 8),
     :approve(1), :finish(0, 2), :start_and_finish(1, 8), :approve(2), :start_and_finish(2, 6),
+  ])
+}
+
+test "the server mails just the waiting estimates that the model does" with scenarios {
+  set_time_limit(2m)
+  play_beside_model([
+    :estimate(0, 2), :estimate(1, 6), :estimate(2, 8), :start(0), :estimate(0, 3), :start(0),
+    :estimate(0, 2), :start(0), :finish(0, 5), :estimate(0, 1), :add_bill(5, :no_time),
+    :correct_bill(1, 0, :no_time), :approve(1), :start(1), :finish(1, 0), :reprice(0),
   ])
 }
 

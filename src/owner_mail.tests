@@ -4,7 +4,7 @@ import server/scenarios {
   Checkpoint, PeerResponse, checkpoint, kill, last_as_reply, set_peer, start, wait,
 }
 import ../share/money { Amount }
-import ./firm { Firm, mails_to, mower_details }
+import ./firm { Firm, mails_to, mower_details, requests_in }
 import ./machines
 import ./main { play }
 import ./people { invited }
@@ -67,11 +67,8 @@ test "each owner who can sign in gets a mail of their own, though the relay defe
   })
 }
 
-// Gives the ids of the requests that each of this person's mails links to.
 fn linked(name: Str, since: Checkpoint) -> List<List<Text>> {
-  mails_to(name, since).map(lines => lines.filter_map(line => {
-    Text(try line.strip_prefix("https://app.example/requests/"))
-  }))
+  mails_to(name, since).map(lines => requests_in(lines))
 }
 
 test "a start that brings estimates to the owners mails each of them once" {
