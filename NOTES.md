@@ -51,7 +51,7 @@ There are none.
 - Amounts are US dollars, up to $1,000,000. An expected life is 1 to 30 whole years.
 - An estimate is weighed afresh each time that it's shown, so it can move to the owner, or away from them, as days pass and other costs change. A revised one that was never sent back is weighed afresh too, so a mechanic can revise $900 to $0 and then close the request.
 - The screens show approved money apart from what's under way. A stopped repair is shown as approved if its approved estimate is the greater, and otherwise as under way.
-- Each owner gets an email of their own when an estimate that needs them is entered, and at 7 each morning while any is waiting. One that comes to need them later, as when another is approved, is on the desk at once, and in the next of those emails.
+- Each owner gets an email of their own when an estimate that needs them is entered, and at 7 each morning while any is waiting. They also get it, once, when starting or finishing a repair brings them any estimate that wasn't with them just before, whether or not there's an overrun's email too. One that comes to them by an approval, a bill by hand, a change to a machine or a passing day is on the desk at once, and in the next of those emails.
 - An overrun's email is for those who are active owners at the finish, and is dropped for one who is demoted or disabled before it goes out. It's tried until the relay takes it. If the server stops just as the relay does, it's sent again under the same Message-ID.
 - The owner can send back any estimate that hasn't started, even one that they had approved, and can approve one that they sent back.
 - "Up to" begins at $50 each time the desk is opened, even by a reload or Back. It and its button are there only for an owner, while an estimate is with them. The button gives the count and the total, and can't be pressed if no estimate qualifies or the amount isn't valid.

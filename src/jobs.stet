@@ -150,3 +150,12 @@ pub fn open_for(db: State, rank: Int, machine_id: Str, today: Date) -> List<Job>
   tally = db.tally(access.books(rank), machine_id, today)
   db.open_requests(machine_id).map(((id, _)) => Job(db, rank, id, tally))
 }
+
+// Gives the ids of a machine's requests whose estimates are with the owner.
+pub fn with_owner(db: State, books: Reader, machine_id: Str, today: Date) -> Set<Text> {
+  tally = db.tally(books, machine_id, today)
+  Set.of(db.requests.all_with_key(it => it.waiting, machine_id).keys().filter(id => {
+    request = db.requests.get(id) else panic("the index has found this request")
+    Case.against(tally, id, request, db.estimate(books, id)).status is :with_owner
+  }))
+}

@@ -47,9 +47,9 @@ fn link_to(request_id: Str) -> Href { "{mail_settings.site_url()}/requests/{requ
 
 // ## The estimates that are waiting
 
-// The list is sent when one is entered, and again each morning, since an estimate can also come to
-// need the owner as the value falls. A reminder holds an owner's id. The list is made when the mail
-// is sent, so it's never stale.
+// The list is sent when one is entered, or is brought to the owner by a start or a finish. It's
+// sent again each morning, since an estimate can also come to need them as the value falls. A
+// reminder holds an owner's id. The list is made when the mail is sent, so it's never stale.
 data Reminders {}
 
 Reminders is queues.Queue { name = "reminders" }
@@ -58,6 +58,11 @@ const morning_hour = 7
 
 pub fn remind_owners(edit tx: Tx) {
   for owner in active_owners(tx) { Reminders {}.add(edit tx, owner.id, owner.id) }
+}
+
+// The sets are the requests that were with the owner just before a change, and just after it.
+pub fn remind_of_any_new(edit tx: Tx, before: Set<Text>, after: Set<Text>) {
+  if after.any(id => not before.has(id)) { remind_owners(edit tx) }
 }
 
 // These two run until the server stops.

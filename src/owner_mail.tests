@@ -105,6 +105,21 @@ test "a finish that brings an estimate to the owner mails them, apart from any o
   })
 }
 
+test "a start is never saved without the mail that it's due, even if the server crashes" {
+  set_time_limit(5m)
+  play(() => {
+    firm = Firm()
+    (a, b) = (firm.estimated(300), firm.estimated(300))
+    (since, starting) = (checkpoint(), Server.repairs.start(firm.seen(a)))
+    _ = simulate(() => firm.mechanic.post_call(starting))
+    wait(1h)
+
+    // A crash just as the relay takes a mail sends it again.
+    sent = linked("owner", since)
+    expect sent.all(ids => ids == [b]) and sent.is_empty() == (firm.case(a).status is :within_value)
+  })
+}
+
 // ## Overruns
 
 fn overrun_mail(

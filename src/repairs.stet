@@ -89,8 +89,11 @@ table verdict_after(earlier: Verdict) -> Verdict {
 // made.
 export mutation start(edit db: State, edit tx: Tx, seen: Seen<Version>) {
   (books, id) = (access.books(tx.role), permitted(db, tx, seen, :start))
+  (machine_id, today) = (access.request(db, books, id).machine_id, db.date_at(tx.now))
+  waiting = jobs.with_owner(db, books, machine_id, today)
   db.start_repair(books, id)
   history.record_for_request(edit db, tx, id, "started the repair")
+  owner_mail.remind_of_any_new(edit tx, waiting, jobs.with_owner(db, books, machine_id, today))
 }
 
 // The real cost is saved even if it's above the estimate, since it has already been spent. If it
@@ -132,14 +135,17 @@ export mutation finish(
   claim if succeeds { is_move((old db).repairs(), db.repairs(), seen.value.id) }
 
   (books, id) = (access.books(tx.role), permitted(db, tx, seen, :finish))
-  db.finish_repair(books, id, cost, db.date_at(tx.now))
+  Request { machine_id, is_down, .. } = access.request(db, books, id)
+  today = db.date_at(tx.now)
+  waiting = jobs.with_owner(db, books, machine_id, today)
+  db.finish_repair(books, id, cost, today)
   history.record_for_request(edit db, tx, id, "finished the repair for {dollars(cost)}")
   if Trouble.of(still_wrong) is some(trouble) {
-    request = access.request(db, books, id)
-    _ = reports.add(edit db, edit tx, request.machine_id, trouble, request.is_down)
+    _ = reports.add(edit db, edit tx, machine_id, trouble, is_down)
   }
 
-  if db.note_overrun(books, id, db.date_at(tx.now)) { owner_mail.tell_of_overrun(edit tx, id) }
+  if db.note_overrun(books, id, today) { owner_mail.tell_of_overrun(edit tx, id) }
+  owner_mail.remind_of_any_new(edit tx, waiting, jobs.with_owner(db, books, machine_id, today))
 }
 
 // This is for a duplicate, or a machine that turns out to be fine.
