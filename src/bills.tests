@@ -6,6 +6,7 @@ import ./firm { Firm, mower_details }
 import ./fleet
 import ./machines { Details }
 import ./main { play }
+import ./jobs
 
 with scenarios
 
@@ -107,5 +108,41 @@ test "the owner records a bill and corrects it, and the figures follow" with tes
     for button in ["Record a bill", "Correct New deck", "Retire it"] {
       expect tab.is_visible(button) and not shop.is_visible(button)
     }
+  })
+}
+
+test "a correction of a request's bill is at the top of that request's history" with test_tabs {
+  play(() => {
+    firm = Firm()
+    id = firm.estimated(100)
+    firm.start(id)
+    is_cut_short = each(false, true)
+    if is_cut_short { firm.retire(spent_on_each: 100) } else { firm.finish(id, 100) }
+    _ = firm.owner.send(firm.correction(400))
+    corrected = "Owner (owner) corrected a bill of $100 on Mar 1, 2027 to $400 on Mar 1, 2027 for “New carburetor”"
+    billed = if is_cut_short {
+      "Owner (owner) recorded $100 as spent on “New carburetor”, which was cut short"
+    } else {
+      "mo (mechanic) finished the repair for $100"
+    }
+
+    tab = firm.owner.open_tab("/requests/{id}")
+    expect tab.texts(css(".history p"))[..2] == [corrected, billed]
+    tab.click("See the machine")
+    lines = tab.texts(css(".history p"))
+    expect lines[0] == corrected and lines.count(line => line == corrected) == 1
+    expect tab.attribute(css(".history li:first-child a"), "href") == "/requests/{id}"
+  })
+}
+
+test "a correction of a bill that was recorded by hand is in no request's history" {
+  play(() => {
+    firm = Firm()
+    firm.add_bill(100, "2027-03-01")
+    (correction, id) = (firm.correction(400), firm.repaired(100, 100))
+    _ = firm.owner.send(correction)
+    line = copy firm.file().history[0]
+    expect line.deed.starts_with("corrected") and line.request_id is none
+    expect firm.owner.send(Server.jobs.file(id)).history[0].deed == "finished the repair for $100"
   })
 }
