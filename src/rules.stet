@@ -155,6 +155,12 @@ pub State is saved_state.Stored {
       tx.keeps_rule("history is only added to", history.all_old_rows(before.history, _ => false))
     proved require kept_history
 
+    kept_corrections = tx.keeps_rule(
+      "a change to a request's bill adds a line to that request's history",
+      corrections_have_lines(before, after, books),
+    )
+    proved require kept_corrections
+
     kept_authors = tx.keeps_rule(
       "a new line has its author's name and role",
       lines_are_signed(before, after, books, tx.user_id, tx.role),
@@ -227,6 +233,29 @@ fn lines_are_signed(before: State, after: State, books: Reader, user_id: Str, ra
   author = Author { name: before.names.get(user_id) else "", rank }
   after.history.all_changes(before.history, (_, _, changed) => {
     opened(books, changed else return true).author == author
+  })
+}
+
+// A request's page shows its bill as it is now, so its history has to say how that came about.
+fn corrections_have_lines(before: State, after: State, books: Reader) -> Bool {
+  claim every id: Text {
+    if is_move(before.repairs(), after.repairs(), id) { result }
+  }
+
+  after.ledgers.all_changes(before.ledgers, (machine_id, was, changed) => {
+    (some(earlier), some(ledger)) = (was, changed) else return true
+    bills = opened(books, ledger).bills
+    opened(books, earlier).bills.all((id, bill) => {
+      bills.get(id) == bill
+        or not after.requests.has(id)
+        or adds_line(before, after, books, machine_id, id)
+    })
+  })
+}
+
+fn adds_line(before: State, after: State, books: Reader, machine_id: Str, id: Str) -> Bool {
+  not after.history.all_changes(before.history, (key, _, changed) => {
+    key.0 != machine_id or opened(books, changed else return true).request_id != id
   })
 }
 

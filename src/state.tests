@@ -560,8 +560,8 @@ test "a replacement arrives as a new machine, with no bills or requests" {
 
 const ann_as_owner = Author { name: "Ann", rank: Role.owner.rank() }
 
-fn State.put_line(edit self, position: Int, author: Author?) {
-  event = Event { at: Moment.epoch(), user_id: "ann", request_id: none, deed: "did it", author }
+fn State.put_line(edit self, position: Int, author: Author?, request_id: Text? = none) {
+  event = Event { at: Moment.epoch(), user_id: "ann", request_id, deed: "did it", author }
   @history.put(("mower", position), in_books(event))
 }
 
@@ -578,6 +578,26 @@ test "history is only added to" {
   expect with_line.broken_rule(:owner, db => db.put_line(1, ann_as_owner)) == ""
   expect with_line.broken_rule(:owner, db => db.put_line(0, ann_as_owner)) == rule
   expect with_line.broken_rule(:owner, db => db.history.remove(("mower", 0))) == rule
+}
+
+test "a change to a request's bill adds a line to that request's history" {
+  rule = "a change to a request's bill adds a line to that request's history"
+  var billed = shop_with_line()
+  billed.set_stage("job", each(Stage.finished, Stage.retired))
+  for id in ["job", "by hand"] { billed.add_bill(id, 100) }
+  expect billed.broken_rule(:owner, db => db.add_bill("by hand", 400)) == ""
+  expect billed.broken_rule(:owner, db => db.add_bill("job", 400)) == rule
+  expect billed.broken_rule(:owner, db => db.add_bill("job", 100, day("2027-01-01"))) == rule
+
+  lines_for: List<Text?> = [none, "other", "job"]
+  for request_id in lines_for {
+    broken = billed.broken_rule(:owner, db => {
+      db.add_bill("job", 400)
+      db.put_line(1, ann_as_owner, request_id: request_id)
+    })
+
+    expect broken == (if request_id == "job" { "" } else { rule })
+  }
 }
 
 test "a new line has its author's name and role" {
