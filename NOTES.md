@@ -61,6 +61,7 @@ There are none.
 - Under "Not coming back", a worker reads "A replacement is on order", and after arrival "Replaced by" with the new machine's current name, even once that one is retired too. A worker whose only report of it was withdrawn isn't shown the machine.
 - The form that closes a machine's last open request with no repair warns that workers will be told it's back in service. So does the form that finishes it, while "Still wrong" is blank. Each goes by the requests on the screen, which follows other people's changes.
 - Only the owner withdraws an invitation that has been disabled, since its address could then be invited again. A mechanic can still invite the same person at another address.
+- A correction of a request's bill, even for work cut short, is a line in that request's history as well as the machine's. Corrections from before that rule, and those of bills recorded by hand, are only in the machine's.
 - Outside the history, people go by their current names, as in a request's "Reported by".
 - A change to a machine's name, kind or model adds no line to its history.
 - A name is free again once its account takes another, or its invitation is withdrawn. That includes "Owner". Names that only look alike, such as "0wner", count as different.

@@ -23,13 +23,8 @@ export mutation add(edit db: State, edit tx: Tx, machine_id: Text, details: Bill
   access.check_owner(tx.role, "record a bill")
   _ = access.machine(db, machine_id)
   id = tx.new_id()
-  save(edit db, tx, machine_id, id, details)
-  history.record(
-    edit db,
-    tx,
-    machine_id,
-    "recorded a bill of {details.terms()} for “{details.work}”",
-  )
+  deed: Text = "recorded a bill of {details.terms()} for “{details.work}”"
+  save(edit db, tx, machine_id, id, details, deed)
 }
 
 // A bill is never removed. One that shouldn't be there is corrected to nothing.
@@ -44,13 +39,12 @@ export mutation correct(
   saved = BillDetails(access.bill(db, access.books(tx.role), machine_id, id))
   details = change.over(saved)
   if details == saved { return saved }
-  save(edit db, tx, machine_id, id, details)
   deed: Text = "corrected a bill of {saved.terms()} to {details.terms()} for “{details.work}”"
-  history.record(edit db, tx, machine_id, deed)
+  save(edit db, tx, machine_id, id, details, deed)
   details
 }
 
-fn save(edit db: State, tx: Tx, machine_id: Str, id: Str, details: BillDetails) {
+fn save(edit db: State, tx: Tx, machine_id: Str, id: Str, details: BillDetails, deed: Str) {
   BillDetails { amount, paid_on, work } = details
   var ledger = db.ledger(access.books(tx.role), machine_id)
 
@@ -61,6 +55,10 @@ fn save(edit db: State, tx: Tx, machine_id: Str, id: Str, details: BillDetails) 
 
   ledger.bills[id] = Bill { amount, paid_on, work }
   db.ledgers.put(machine_id, in_books(ledger))
+
+  // A repair's bill has the id of its request.
+  request_id: Text? = if db.requests.has(id) { id } else { none }
+  history.record(edit db, tx, machine_id, deed, request_id: request_id)
 }
 
 fn check_date(paid_on: Date, bought_on: Date, today: Date) {
