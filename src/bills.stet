@@ -9,7 +9,7 @@ import ./access
 import ./history
 import ./ledger { Bill }
 import ./records { Work }
-import ./state { in_books, State }
+import ./state { in_books, is_billed_by_hand, State }
 
 pub data BillDetails { amount: Amount, paid_on: Date, work: Work }
 
@@ -45,6 +45,9 @@ export mutation correct(
 }
 
 fn save(edit db: State, tx: Tx, machine_id: Str, id: Str, details: BillDetails, deed: Str) {
+  // This is what the rules' proofs rely on.
+  claim if succeeds { is_billed_by_hand(old db, db, machine_id, id) }
+
   BillDetails { amount, paid_on, work } = details
   var ledger = db.ledger(access.books(tx.role), machine_id)
 

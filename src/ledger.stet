@@ -98,11 +98,13 @@ pub fn Ledger.finish_repair(edit self, id: Str, take bill: Bill) {
 // Ends every repair that has begun, as a retirement does. `last` has their bills.
 pub fn Ledger.cut_short(edit self, last: Map<Text, Bill>) {
   claim identical(@purchase, old @purchase) and @under_way.is_empty()
+  claim every id, _ in last { not (old @bills).has(id) }
   claim every id: Text {
     identical(@bills.get(id), if last.has(id) { last.get(id) } else { (old @bills).get(id) })
   }
 
   for id, bill in last {
+    invariant every key, _ in last { _rest.has(key) or not (old @bills).has(key) }
     invariant every key: Text {
       identical(
         @bills.get(key),

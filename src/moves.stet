@@ -134,7 +134,7 @@ pub spec fn is_move(before: Repairs, after: Repairs, id: Text) -> Bool {
     and (is_start or is_finish)
 }
 
-spec fn is_billed(before: Repairs, after: Repairs, id: Text, today: Date) -> Bool {
+pub spec fn is_billed(before: Repairs, after: Repairs, id: Text, today: Date) -> Bool {
   opaque
   bill = after.bill(id) else return false
   bill.paid_on == today and before.estimate(id)?.work == bill.work
@@ -145,7 +145,7 @@ pub spec fn is_cut_short(before: Repairs, after: Repairs, machine_id: Text, toda
   opaque
   was = before.ledger(machine_id) else return false
   ledger = after.ledger(machine_id) else return false
-  keeps_bills = every id, _ in was.bills { ledger.bills.has(id) }
+  keeps_bills = every id, bill in was.bills { ledger.bills.get(id) == bill }
   bills_begun = every id: Text {
     if before.requests.row(id) is some(request)
         and request.machine_id == machine_id
@@ -157,6 +157,18 @@ pub spec fn is_cut_short(before: Repairs, after: Repairs, machine_id: Text, toda
   }
 
   after.ledgers.differs_only_at(before.ledgers, machine_id) and keeps_bills and bills_begun
+}
+
+// One bill is set. If it's a request's, the machine's next line of history is about that request.
+pub spec fn is_billed_by_hand(before: State, after: State, machine_id: Text, id: Text) -> Bool {
+  opaque
+  was = before.repairs().ledger(machine_id) else return false
+  ledger = after.repairs().ledger(machine_id) else return false
+  line = after.history.row((machine_id, before.history.count_under(machine_id))) else return false
+  after.ledgers.differs_only_at(before.ledgers, machine_id)
+    and identical(ledger.under_way, was.under_way)
+    and others_are_kept(id, was.bills, ledger.bills)
+    and (after.requests.row(id) is none or line.read(private_rows.read_as(shop))?.request_id == id)
 }
 
 // The repair has a notice of its figures if it's due one, and otherwise hasn't been given one.

@@ -10,7 +10,7 @@ import ./jobs { Case, Version }
 import ./owner_mail
 import ./records { Estimate, Reason, Request, Stage, StillWrong, Trouble, Verdict, Work }
 import ./reports
-import ./state { in_books, is_move, State }
+import ./state { in_books, is_billed, is_move, State }
 
 // Returns the request's id if the caller may do this to it, and it's still as they saw it.
 fn permitted(db: State, tx: Tx, seen: Seen<Version>, action: Action) -> Text {
@@ -131,8 +131,13 @@ export mutation finish(
 
   claim if still_wrong.is_blank() { db.requests.differs_only_at(old db.requests, seen.value.id) }
 
-  // This is what the rules' proofs rely on.
+  // These are what the rules' proofs rely on.
   claim if succeeds { is_move((old db).repairs(), db.repairs(), seen.value.id) }
+  claim if succeeds {
+    is_billed((old db).repairs(), db.repairs(), seen.value.id, db.date_at(tx.now))
+  }
+
+  claim if succeeds { db.requests.row(seen.value.id)?.stage == :finished }
 
   (books, id) = (access.books(tx.role), permitted(db, tx, seen, :finish))
   Request { machine_id, is_down, .. } = access.request(db, books, id)

@@ -1,6 +1,7 @@
 // The rules that every change has to follow, whichever mutation made it. A change that breaks one
 // saves nothing. Each `proved require` also has `stet prove` show that no mutation ever does. The
-// claims about `is_move` and `is_cut_short` are steps in those proofs, and don't narrow the rules.
+// claims about `is_move`, `is_cut_short` and `is_billed_by_hand` are steps in those proofs, and
+// don't narrow the rules.
 part of state
 
 pub State is saved_state.Stored {
@@ -161,12 +162,6 @@ pub State is saved_state.Stored {
     )
     proved require kept_corrections
 
-    kept_authors = tx.keeps_rule(
-      "a new line has its author's name and role",
-      lines_are_signed(before, after, books, tx.user_id, tx.role),
-    )
-    proved require kept_authors
-
     kept_old_names = tx.keeps_rule(
       "the names on older lines are set aside just once",
       before.old_names.size() == 0 or old_names.all_changes(before.old_names, (_, _, _) => false),
@@ -194,6 +189,10 @@ pub State is saved_state.Stored {
     tx.guard_rule(
       "a ledger counts just the repairs that have begun",
       ledgers_match_requests(before, after, books),
+    )
+    tx.guard_rule(
+      "a new line has its author's name and role",
+      lines_are_signed(before, after, books, tx.user_id, tx.role),
     )
     tx.guard_rule(
       "only staff can set someone else's name",
@@ -238,6 +237,14 @@ fn lines_are_signed(before: State, after: State, books: Reader, user_id: Str, ra
 
 // A request's page shows its bill as it is now, so its history has to say how that came about.
 fn corrections_have_lines(before: State, after: State, books: Reader) -> Bool {
+  claim every machine_id: Text, id: Text {
+    if is_billed_by_hand(before, after, machine_id, id) { result }
+  }
+
+  claim every id: Text, day: Date {
+    if is_cut_short(before.repairs(), after.repairs(), id, day) { result }
+  }
+
   claim every id: Text {
     if is_move(before.repairs(), after.repairs(), id) { result }
   }
@@ -245,17 +252,12 @@ fn corrections_have_lines(before: State, after: State, books: Reader) -> Bool {
   after.ledgers.all_changes(before.ledgers, (machine_id, was, changed) => {
     (some(earlier), some(ledger)) = (was, changed) else return true
     bills = opened(books, ledger).bills
+    next_line = after.history.get((machine_id, before.history.count_under(machine_id)))
     opened(books, earlier).bills.all((id, bill) => {
       bills.get(id) == bill
         or not after.requests.has(id)
-        or adds_line(before, after, books, machine_id, id)
+        or (next_line is some(line) and opened(books, line).request_id == id)
     })
-  })
-}
-
-fn adds_line(before: State, after: State, books: Reader, machine_id: Str, id: Str) -> Bool {
-  not after.history.all_changes(before.history, (key, _, changed) => {
-    key.0 != machine_id or opened(books, changed else return true).request_id != id
   })
 }
 
@@ -294,7 +296,8 @@ fn starts_were_cleared(before: State, after: State, books: Reader, now: Moment) 
 fn starts_fit_together(before: State, after: State, books: Reader, now: Moment) -> Bool {
   claim every id: Text {
     if is_move(before.repairs(), after.repairs(), id)
-        and is_affordable(before.repairs(), after.repairs(), id, before.date_at(now)) {
+        and (after.requests.row(id)?.stage == :finished
+          or is_affordable(before.repairs(), after.repairs(), id, before.date_at(now))) {
       result
     }
   }
@@ -564,6 +567,13 @@ fn State.is_under_way(self, machine_id: Str, id: Str) -> Bool {
 
 // A repair that has started is then weighed with each later one, whatever happens to it afterward.
 fn started_repairs_stay_counted(before: State, after: State, books: Reader) -> Bool {
+  claim every machine_id: Text, id: Text {
+    if is_billed_by_hand(before, after, machine_id, id)
+        and identical(after.requests, before.requests) {
+      result
+    }
+  }
+
   claim every id: Text {
     if is_move(before.repairs(), after.repairs(), id) { result }
   }
