@@ -5,6 +5,7 @@ part of state
 
 pub fn State.start_repair(edit self, books: Reader, id: Text) {
   proved require books.owner == shop
+  claim @requests.differs_only_at(old @requests, id)
   claim if (old @requests).row(id)?.stage is some(:estimated | :stopped) {
     is_move((old self).repairs(), @repairs(), id)
   }
@@ -21,6 +22,7 @@ pub fn State.start_repair(edit self, books: Reader, id: Text) {
 
 pub fn State.finish_repair(edit self, books: Reader, id: Text, cost: Amount, today: Date) {
   proved require books.owner == shop
+  claim @requests.differs_only_at(old @requests, id)
   claim if (old @requests).row(id)?.stage == :under_way {
     is_move((old self).repairs(), @repairs(), id)
   }
