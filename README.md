@@ -1,6 +1,6 @@
 # Fix It or Retire It
 
-A repair desk for a landscaping firm. Workers report trouble with a machine, and see only whether it's coming back. The mechanic enters an estimate, and later the real cost. The desk charts each estimate, on top of the past year's repairs, against what the machine is still worth. When the repairs come out higher, the owner is emailed, and chooses to fix it, ask for a new estimate, or retire it. They're also emailed when a real cost above its estimate leaves the repairs higher than the value. One button on their desk approves all the waiting estimates up to an amount.
+A repair desk for a landscaping firm. Workers report trouble with a machine, and see only whether it's coming back. The mechanic enters an estimate, and later the real cost, along with anything that's still wrong, which becomes a new request. The desk charts each estimate, on top of the past year's repairs, against what the machine is still worth. When the repairs come out higher, the owner is emailed, and chooses to fix it, ask for a new estimate, or retire it. They're also emailed when a real cost above its estimate leaves the repairs higher than the value. One button on their desk approves all the waiting estimates up to an amount.
 
 The staff can give a machine a replacement quote, whose yearly cost is set beside each waiting estimate. The owner can then replace it, which retires it and puts the new one on order, and the desk tracks that order until it arrives.
 
@@ -29,7 +29,8 @@ These are **proved for every change that the server can make**, and checked agai
 - Only the owner changes a machine, its price, its expected life or a saved bill, or adds a bill other than by finishing a repair. Nobody removes a bill.
 - Only staff change a quote, and never once it's ordered, unless that order is canceled.
 - Only the owner places an order, cancels one or records an arrival. An order needs a retired machine that has a quote and no replacement already. An arrival ends an order, is final, and adds a new machine with no bills or requests.
-- No line of history is changed or removed.
+- No line of history is changed or removed. Once the names that older lines show have been set aside, they never change either. That the server sets them aside at its start is only tested.
+- A change to a request's bill adds a line to that request's history. What that line says is only tested.
 - Nobody who signs in can change the clock's offset from UTC, which decides what day it is. That it follows TIME_ZONE is only tested.
 
 These are **proved of today's calls**, so a call that's added later would need its own proof:
@@ -37,7 +38,8 @@ These are **proved of today's calls**, so a call that's added later would need i
 - An approval covers just the estimate that the owner's page sent, with its amount and its work. Sending one back approves nothing.
 - Only an owner can use the desk's "Up to" button, and it never touches an estimate above the amount. It approves all that the page listed and no other, or else changes nothing. Each one that it approves was with the owner. It starts nothing, and sends no email. That it leaves out none that qualifies is only tested.
 - Finishing a repair bills the amount that was sent, however high that is.
-- Retiring and replacing send no email. They share a step that bills each amount that it's given as spent. That it's given the amounts that were sent, and leaves the machine's other bills as they were, is only tested.
+- A finish that says something is still wrong opens a request with those words, for the same machine, under the caller's account, and marked "Can't be used" just if the old one was. It leaves the machine neither "Back in service" nor "Coming back". One that says nothing changes no other request.
+- Retiring and replacing send no email. They share a step that bills each amount that it's given as spent, and leaves the machine's other bills as they were. That it's given the amounts that were sent is only tested.
 - Entering, revising or removing a quote changes nothing but the quotes and the history, and sends no email.
 - An order is for the quote that the owner's page sent, and for no other machine. A cancellation or an arrival succeeds only for the order that it names. It's only tested that a change to the open requests refuses an order, and that a screen that's behind is refused even if the quote has been put back or ordered again.
 - Only an owner enables an account. That a mechanic can't reuse a disabled person's address in some other way is only tested.
@@ -50,17 +52,19 @@ These are **proved of the functions that work them out**:
 - A bill counts until it's 365 days old, and the day turns at midnight by the saved offset.
 - The costs that the desk adds up equal those that a start is judged by, which are added up separately. How they're split between approved and under way is only tested.
 - An estimate that the owner hasn't answered is with them exactly when it and the other costs come to more than the value, or it follows a send-back with no approval since. No quote changes that, the value or the costs.
+- A machine's history reads the same whatever anyone is called now. That it shows each line's saved name and role, whatever their role is now, is only tested.
 - A quote's net price is its price less the trade-in, and its yearly cost is that over its life, to the nearest cent with halves going up. The comparison names the lower of that and the repairs that it's given, and the gap.
 
-These are **checked at run time, but not proved**: a repair has no bill until it ends, and isn't counted at its estimate afterward. A new offset is between -12 and +14 hours. A new machine replaces only one. Only staff set someone else's name, and a new or changed name is no other account's.
+These are **checked at run time, but not proved**: a repair has no bill until it ends, and isn't counted at its estimate afterward. A new offset is between -12 and +14 hours. A new machine replaces only one. A new line of history has its author's name and role. Only staff set someone else's name, and a new or changed name is no other account's.
 
 These are **only tested** too:
 - Only an owner gives out roles. Every rule above goes by the role that an account has.
 - A machine, a quote or a bill that's entered by hand is saved as it was entered.
 - No other call gives a worker a figure, a quote, the owner's decision or the words of someone else's report, and no call copies one to where they could read it. A worker who never reported a machine is told nothing of its order. Those tests play a scene twice with one secret changed, and compare the replies from every route. Neither they nor the proofs cover how long a reply takes.
-- Valid calls are accepted. The history, the desk's list of overruns and the email say the right things. A race, a crash or a lost reply leaves nothing half done, such as only some of the button's approvals.
+- A start or a finish mails the owners just when it brings them an estimate.
+- Valid calls are accepted. The history, the desk's list of overruns and the email say the right things. A race, a crash or a lost reply leaves nothing half done, such as only some of the button's approvals, or a finish without its new request.
 
-src/ledger.tests compares the server with a plain model, over generated years of repairs, decisions, bills, prices, quotes and retirements. src/orders.tests does the same for orders and arrivals, including those from a screen that's behind. The proofs trust Stet's store, its sign-in and the server's clock.
+src/ledger.tests compares the server with a plain model, over generated years of repairs, decisions, bills, prices, quotes and retirements, and the mail that they send. src/orders.tests does the same for orders and arrivals, including those from a screen that's behind. The proofs trust Stet's store, its sign-in and the server's clock.
 
 ### Where the owner's say stops
 After any sequence of calls, a repair starts without approval only if it fits under the value together with all the past year's bills and all the other repairs that are under way, stopped or approved. That follows from the rules above. It doesn't cover:
@@ -87,6 +91,7 @@ The downloads are before compression, and are larger for text that isn't ASCII. 
 - src/records.stet, ledger.stet and state.stet are the saved data. src/rules.stet limits every change to it, and src/access.stet says who may see and do what.
 - src/recount.stet has the rules' own sums, moves.stet starts and finishes a repair and saves an overrun's notice, with the claims that the rules' proofs rest on, and privacy.stet proves what's hidden from workers.
 - src/reports.stet has the worker's calls, repairs.stet the mechanic's, and decisions.stet the owner's. quotes.stet has a machine's replacement quote, and orders.stet its order and arrival. owner_mail.stet sends the owners their email.
+- src/history.stet writes and reads the history. samples/ has data that an earlier release saved, which its tests start the server on.
 - site/src/ has the screens. Their tests are beside the server's, in src/.
 
 The page uses Stet's look, data table, dialogs, toasts, tabs, menus and combobox. It leaves out extra/sortable, since a request changes lanes by an estimate or a decision, and can't be dragged. Stet's relative time can't say "just now", so a report's first minute is drawn by hand. The People screen keeps the starter's plain list, which has no columns to sort. The charts are drawn by hand, since Stet has no part for them, and they print their figures in place of tooltips, which a phone can't show.
