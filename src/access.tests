@@ -59,7 +59,7 @@ test "a worker can't tell a small estimate from one that has gone to the owner" 
       () => firm.mechanic.post_call(Server.repairs.estimate(seen, 900, "New engine")),
     )
 
-    try_to_edit(firm.worker, firm.mower)
+    try_to_edit(firm.worker, firm.machine_id)
   })
 }
 
@@ -84,21 +84,21 @@ test "a worker can't tell a price, a bill, the owner's decision or another's wor
 
     // His next report's id could count what was saved in between.
     _ = firm.report("It smokes")
-    try_to_edit(firm.worker, firm.mower)
+    try_to_edit(firm.worker, firm.machine_id)
   })
 }
 
 // Each secret is about Mower 1, for which Wes has a request that's with the owner.
 fn keep_from_worker(edit worlds: two_worlds.Worlds, firm: Firm, secret: Secret) {
   (id, outsiders) = (firm.estimated(600), [copy firm.worker, anonymous()])
-  Firm { owner, mechanic, mower, .. } = firm
+  Firm { owner, mechanic, machine_id, .. } = firm
   _ = match secret {
     :price => {
       change = Edit.of(mower_details(), Details { ..mower_details(), price: 9000, life_years: 9 })
       worlds.secretly(
         owner,
         outsiders,
-        () => owner.post_call(Server.machines.update(mower, change)),
+        () => owner.post_call(Server.machines.update(machine_id, change)),
       )
     }
     :real_cost => {
@@ -125,7 +125,7 @@ fn keep_from_worker(edit worlds: two_worlds.Worlds, firm: Firm, secret: Secret) 
     }
     :bill_by_hand => {
       bill = BillDetails { amount: 900, paid_on: day("2027-01-01"), work: "New deck" }
-      worlds.secretly(owner, outsiders, () => owner.post_call(Server.bills.add(mower, bill)))
+      worlds.secretly(owner, outsiders, () => owner.post_call(Server.bills.add(machine_id, bill)))
     }
     :corrected_bill => {
       firm.add_bill(20, "2027-01-01")
@@ -151,8 +151,8 @@ fn keep_from_worker(edit worlds: two_worlds.Worlds, firm: Firm, secret: Secret) 
       worlds.secretly_either(
         bo,
         outsiders,
-        () => bo.post_call(Server.reports.add(mower, "It rattles", false)),
-        () => bo.post_call(Server.reports.add(mower, "Wes hit a rock", true)),
+        () => bo.post_call(Server.reports.add(machine_id, "It rattles", false)),
+        () => bo.post_call(Server.reports.add(machine_id, "Wes hit a rock", true)),
       )
     }
   }
@@ -166,7 +166,7 @@ test "a worker can't tell whether a machine has a quote" with scenarios {
     outsiders = [copy firm.worker, anonymous()]
     _ = worlds.secretly(firm.mechanic, outsiders, () => firm.mechanic.post_call(quoting))
     _ = firm.report("It smokes")
-    try_to_edit(firm.worker, firm.mower)
+    try_to_edit(firm.worker, firm.machine_id)
   })
 }
 
@@ -183,8 +183,8 @@ test "a worker can't tell an order's model, price or trade-in, or what was spent
       () => order_at(firm, other, spent: 900),
     )
 
-    _ = firm.report(machine: firm.add_mower("Mower 2"))
-    try_to_edit(firm.worker, firm.mower)
+    _ = firm.with_mower("Mower 2").report()
+    try_to_edit(firm.worker, firm.machine_id)
   })
 }
 
@@ -196,7 +196,7 @@ test "a worker who never reported a machine can't tell that its replacement is o
     _ = firm.report()
     firm.retire()
     _ = worlds.secretly(firm.owner, [copy ana, anonymous()], () => order_at(firm, toro, spent: 0))
-    try_to_edit(ana, firm.mower)
+    try_to_edit(ana, firm.machine_id)
   })
 }
 
@@ -298,8 +298,8 @@ fn set_up_users(name: Str) -> Customer {
   expect signed_out.post("/_calls/sign_out", "").status() == 204
   ((mechanic, _), (leaver, leaver_id)) =
     (invited("mechanic-{name}", :mechanic), invited("left-{name}", :mechanic))
-  mower = owner.send(Server.machines.add(mower_details("Mower of {name}")))
-  make_each_call(Firm { owner, mechanic, worker: user, mower }, name)
+  machine_id = owner.send(Server.machines.add(mower_details("Mower of {name}")))
+  make_each_call(Firm { owner, mechanic, worker: user, machine_id }, name)
   Customer {
     people: [user],
     staff: [copy owner, copy mechanic],  // They may see every user's data.
@@ -320,8 +320,7 @@ fn make_each_call(firm: Firm, name: Str) {
   firm.quote()
   replaced.quote()
 
-  details = mower_details("Mower of {name}")
-  _ = firm.owner.send(Server.machines.update(firm.mower, Edit.of(details, details)))
+  firm.update(mower_details("Mower of {name}"))
   firm.send_back(id)
   firm.approve(id)
   firm.owner.send(firm.approving([small]))
@@ -336,7 +335,7 @@ fn make_each_call(firm: Firm, name: Str) {
 
 // Adds a mower with two repairs under way.
 fn wreck(firm: Firm, name: Str) -> Firm {
-  added = Firm { ..firm, mower: firm.add_mower(name) }
+  added = firm.with_mower(name)
   for _ in 0..2 {
     added.start(added.estimated(50, trouble: "Trouble of {name}"))
   }

@@ -3,7 +3,6 @@ import test_tabs { css }
 import server/scenarios { wait }
 import ../share/worth { day }
 import ./firm { Firm, mower_details }
-import ./fleet
 import ./machines { Details }
 import ./main { play }
 import ./jobs
@@ -46,16 +45,11 @@ test "the owner corrects a mistyped cost, which the mechanic can't" {
   })
 }
 
-fn redate_purchase(firm: Firm, bought_on: Day) {
-  change = Edit.of(mower_details(), Details { ..mower_details(), bought_on })
-  _ = firm.owner.send(Server.machines.update(firm.mower, change))
-}
-
 test "a bill that turns out to be from before the purchase can be corrected to nothing" {
   play(() => {
     firm = Firm()
     firm.add_bill(900, "2026-06-01")
-    redate_purchase(firm, day("2026-07-13"))
+    firm.update(Details { ..mower_details(), bought_on: day("2026-07-13") })
     _ = firm.owner.send(firm.correction(0))
     expect firm.balance().billed == 0
   })
@@ -70,17 +64,16 @@ test "a correction is refused only if it moves a bill out of the machine's time 
   play(() => {
     firm = Firm()
     firm.add_bill(900, "{ago(paid)}")
-    redate_purchase(firm, ago(bought))
+    firm.update(Details { ..mower_details(), bought_on: ago(bought) })
     for age in [paid, 3, 2, 1, 0, -1] {
-      bill = copy firm.owner.send(Server.fleet.file(firm.mower)).bills[0]
+      bill = copy firm.file().bills[0]
       wanted = BillDetails { amount: 90, paid_on: ago(age), work: "New deck" }
       reply = firm.owner.post_call(
-        Server.bills.correct(firm.mower, bill.id, Edit.of(bill.details, wanted))
+        Server.bills.correct(firm.machine_id, bill.id, Edit.of(bill.details, wanted))
       )
       is_allowed = wanted.paid_on == bill.details.paid_on or 0 <= age <= bought
       expect reply.status() == (if is_allowed { 200 } else { 400 })
-      expect firm.owner.send(Server.fleet.file(firm.mower)).bills[0].details
-        == (if is_allowed { wanted } else { bill.details })
+      expect firm.file().bills[0].details == (if is_allowed { wanted } else { bill.details })
     }
   })
 }
@@ -89,7 +82,7 @@ test "the owner records a bill and corrects it, and the figures follow" with tes
   play(() => {
     firm = Firm()
     firm.add_bill(90, "2026-03-01", work: "Old belt")
-    tab = firm.owner.open_tab("/machines/{firm.mower}")
+    tab = firm.owner.open_tab("/machines/{firm.machine_id}")
     tab.click("Record a bill")
     tab.type("Work that was done", "New deck")
     tab.type("What it cost", "620")
@@ -104,7 +97,7 @@ test "the owner records a bill and corrects it, and the figures follow" with tes
     tab.click("Save the bill")
     expect tab.texts(css(".stats div:last-child > *"))[..2] == ["Room for repairs", "$438"]
 
-    shop = firm.mechanic.open_tab("/machines/{firm.mower}")
+    shop = firm.mechanic.open_tab("/machines/{firm.machine_id}")
     for button in ["Record a bill", "Correct New deck", "Retire it"] {
       expect tab.is_visible(button) and not shop.is_visible(button)
     }

@@ -10,17 +10,17 @@ test "the day still turns at the firm's midnight once summer time has begun" wit
   play(() => {
     firm = Firm()
     wait(24h * 14 + 19h + 30m)  // It's 04:30 UTC on March 16, and 11:30 p.m. in Chicago.
-    expect firm.owner.send(Server.fleet.file(firm.mower)).today == day("2027-03-15")
+    expect firm.file().today == day("2027-03-15")
     wait(1h)
-    expect firm.owner.send(Server.fleet.file(firm.mower)).today == day("2027-03-16")
+    expect firm.file().today == day("2027-03-16")
   })
 }
 
 test "the day doesn't turn early when the clocks go back at midnight" with scenarios {
   play_in("America/Santiago", () => {
-    mower = Firm().mower
+    machine_id = Firm().machine_id
     wait(24h * 33 + 18h + 30m)  // It's 11:30 p.m. on April 3 for the second time.
-    expect signed_in("owner").send(Server.fleet.file(mower)).today == day("2027-04-03")
+    expect signed_in("owner").send(Server.fleet.file(machine_id)).today == day("2027-04-03")
   })
 }
 
@@ -43,13 +43,13 @@ test "the date is the firm's own in the hours around each change of its clocks" 
     .filter(at => local.offset_at(at - 3h).seconds != local.offset_at(at + 1h).seconds)
   expect moments.size == 16
   play_in(name, () => {
-    mower = Firm().mower
+    machine_id = Firm().machine_id
     var now = first, owner = signed_in("owner")
     for at in moments {
       wait(at - now, jumps: 4)
       if at - now > 24h { owner = signed_in("owner") }
       now = at
-      expect owner.send(Server.fleet.file(mower)).today == local.to_local(at).date
+      expect owner.send(Server.fleet.file(machine_id)).today == local.to_local(at).date
     }
   })
 }

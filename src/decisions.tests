@@ -6,8 +6,6 @@ import server/scenarios { becomes_true, checkpoint, wait }
 import ../share/status { Status }
 import ../share/worth { day }
 import ./firm { Firm, mails_to, mower_details }
-import ./desk
-import ./fleet
 import ./machines
 import ./main { play }
 import ./orders { Proposal }
@@ -187,14 +185,14 @@ test "a call that lists an estimate that doesn't qualify, or leaves one out, app
     (within_value, sent_back, approved) = (mower.estimated(5), firm.estimated(6), firm.estimated(7))
     firm.send_back(sent_back)
     firm.approve(approved)
-    before = firm.owner.send(Server.desk.overview())
+    before = firm.desk()
     for extra in [copy dearer, within_value, sent_back, approved, copy a] {
       expect firm.owner.send(firm.approving([a, b, extra])) fails e
         and e.code == "changed_elsewhere"
     }
 
     expect firm.owner.send(firm.approving([a])) fails e and e.code == "changed_elsewhere"
-    expect firm.owner.send(Server.desk.overview()) == before
+    expect firm.desk() == before
     firm.owner.send(firm.approving([a, b]))
     expect statuses(firm, [a, b, dearer]) == [:approved, :approved, :with_owner]
   })
@@ -216,9 +214,9 @@ test "none is approved if one has been revised, decided or added since the butto
       else => _ = blower.estimated(5)
     }
 
-    before = firm.owner.send(Server.desk.overview())
+    before = firm.desk()
     expect firm.owner.send(approving) fails e and e.message.contains("The estimates have changed")
-    expect firm.owner.send(Server.desk.overview()) == before
+    expect firm.desk() == before
   })
 }
 
@@ -290,7 +288,7 @@ test "retiring a machine closes each of its open requests, and no others" {
   play(() => {
     firm = Firm()
     done = firm.repaired(50, 60)
-    elsewhere = firm.report(machine: firm.add_mower("Mower 2"))
+    elsewhere = firm.with_mower("Mower 2").report()
     ids = [firm.report(), firm.estimated(900), firm.estimated(800), firm.estimated(100)]
     firm.start(ids[3])
     firm.approve(ids[2])
@@ -311,8 +309,7 @@ test "a retired machine can't be reported or changed, and its name is free again
     expect firm.worker.send(Server.machines.in_service()).is_empty()
     expect firm.report() fails e and e.message == "Mower 1 has been retired."
     expect firm.retire() fails e and e.message == "Mower 1 has been retired."
-    change = Edit.of(mower_details(), mower_details("Mower 2"))
-    expect firm.owner.send(Server.machines.update(firm.mower, change)) fails e
+    expect firm.update(mower_details("Mower 2")) fails e
       and e.message == "Mower 1 has been retired."
     _ = firm.add_mower("Mower 1")
   })
@@ -353,7 +350,7 @@ test "of a report and a retirement that race, just one is saved" {
     simulate(only: [], () => {
       replies = tasks.map_index(2, i => match i {
         0 => firm.owner.post_call(retiring)
-        else => firm.worker.post_call(Server.reports.add(firm.mower, "It stalls", false))
+        else => firm.worker.post_call(Server.reports.add(firm.machine_id, "It stalls", false))
       })
 
       expect replies.count(reply => reply.status() == 200) == 1
@@ -367,7 +364,7 @@ test "of a report and a retirement that race, just one is saved" {
 fn four_requests(firm: Firm) -> List<Text> {
   ids = [firm.estimated(200, "A"), firm.estimated(100, "B"), firm.estimated(50, "C")]
   for id in ids { firm.start(id) }
-  firm.mechanic.send(Server.repairs.estimate(firm.seen(ids[0]), 900, "New engine"))
+  firm.estimate(ids[0], 900, work: "New engine")
   ids + [firm.estimated(10, "D")]
 }
 
@@ -379,7 +376,7 @@ test "retiring and replacing ask what was spent on each begun repair, and bill i
     firm.quote()
     verb = each("Retire", "Replace")
     _ = mails_to("owner", checkpoint())
-    (since, tab) = (checkpoint(), firm.owner.open_tab("/machines/{firm.mower}"))
+    (since, tab) = (checkpoint(), firm.owner.open_tab("/machines/{firm.machine_id}"))
     tab.click("{verb} it")
     asked = [
       "Spent on “New engine”, estimated at $900, for “A”",
@@ -396,14 +393,14 @@ test "retiring and replacing ask what was spent on each begun repair, and bill i
     tab.type(asked[1], "450")
     tab.click("{verb} Mower 1")
     expect tab.count(css("dialog")) == 0 and tab.texts(css(".stats dd:first-of-type"))[2] == "$630"
-    bills = firm.owner.send(Server.fleet.file(firm.mower)).bills.sorted_by(bill => bill.id[..])
+    bills = firm.file().bills.sorted_by(bill => bill.id[..])
     expect bills.map(bill => bill.id) == ids[..3]
     expect bills.map(bill => bill.details.amount) == [180, 450, 0]
     expect bills.map(bill => bill.details.work)
       == ["New engine", "New carburetor", "New carburetor"]
     expect bills.all(bill => bill.details.paid_on == day("2027-03-01"))
     for id in ids { expect firm.case(id).status is :retired }
-    expect firm.owner.send(Server.desk.overview()).overruns.is_empty()
+    expect firm.desk().overruns.is_empty()
     expect mails_to("owner", since).is_empty()
     expect firm.orders().size == (if verb == "Replace" { 1 } else { 0 })
 
@@ -438,7 +435,7 @@ test "typed amounts stay with their repairs when another is finished meanwhile" 
     firm = Firm()
     (first, second) = (firm.estimated(100, "A"), firm.estimated(50, "B"))
     for id in [first, second] { firm.start(id) }
-    tab = firm.owner.open_tab("/machines/{firm.mower}")
+    tab = firm.owner.open_tab("/machines/{firm.machine_id}")
     tab.click("Retire it")
     tab.type("Spent on “New carburetor”, estimated at $100, for “A”", "11")
     tab.type("Spent on “New carburetor”, estimated at $50, for “B”", "22")

@@ -6,8 +6,6 @@ import ./account { signed_in }
 import ./firm { Firm, mails_to }
 import ./main { play }
 import ./records { Work }
-import ./repairs
-import ./reports
 
 with scenarios, test_tabs
 
@@ -27,12 +25,10 @@ test "each open request is in the lane for its next step, with stopped machines 
   play(() => {
     firm = Firm()
     _ = (firm.repaired(40, 40), firm.report("Rattles"))
-    for trouble in ["Dead", "Seized"] {
-      _ = firm.worker.send(Server.reports.add(firm.mower, trouble, true))
-    }
+    for trouble in ["Dead", "Seized"] { _ = firm.report(trouble, is_down: true) }
 
     firm.send_back(firm.estimated(700, "Leaks"))
-    other = Firm { ..firm, mower: firm.add_mower("Mower 2") }
+    other = firm.with_mower("Mower 2")
     _ = (other.estimated(20, "Dull"), firm.estimated(900, "Smokes"))
     firm.start(firm.estimated(60, "Flat"))
     firm.approve(firm.estimated(800, "Knocks"))
@@ -70,9 +66,9 @@ test "a repair that cost more than its estimate is listed for 30 days" {
 
     tab.close()
     wait(24h * 29)
-    other = Firm { ..firm, mower: firm.add_mower("Mower 2") }
+    other = firm.with_mower("Mower 2")
     _ = other.repaired(10, 15)
-    expect firm.owner.send(Server.desk.overview()).overruns.map(it => it.cost) == [15, 650]
+    expect firm.desk().overruns.map(it => it.cost) == [15, 650]
     wait(24h)
     owner = signed_in("owner")  // A session lasts 30 days too.
     expect owner.send(Server.desk.overview()).overruns.map(it => it.cost) == [15]
@@ -106,7 +102,7 @@ test "the button approves the estimates at or under $50, each as usual, and mail
     expect lane(tab, "Under way") == ["0"] and tab.is_disabled("Approve 0 estimates, $0")
     expect trimmer.file().history[2..] == earlier
 
-    tab.visit("/machines/{trimmer.mower}")
+    tab.visit("/machines/{trimmer.machine_id}")
     expect tab.texts(css(".history p"))[..2]
       == ["Owner (owner) approved the estimate of $50", "Owner (owner) approved the estimate of $4"]
     tab.visit("/requests/{c}")
@@ -219,7 +215,7 @@ test "the button takes a free repair, and one that the desk has moved to the fro
     firm = Firm()
     firm.add_bill(600, "2027-01-01")
     _ = firm.estimated(0, "Rattles")
-    firm.estimate(firm.worker.send(Server.reports.add(firm.mower, "Dead", true)), 0)
+    firm.estimate(firm.report("Dead", is_down: true), 0)
     tab = firm.owner.open_tab("/desk")
     tab.type("Up to", "0")
     tab.click("Approve 2 estimates, $0")
@@ -270,7 +266,7 @@ test "a card shows its estimate's work, and follows a revision at the same amoun
     tab = firm.owner.open_tab("/desk")
     expect tab.is_visible("Will not start") and tab.is_visible("New carburetor")
 
-    firm.mechanic.send(Server.repairs.estimate(firm.seen(id), 4, "Remove the guard"))
+    firm.estimate(id, 4, work: "Remove the guard")
     expect becomes_true(15s, () => tab.is_visible("Remove the guard"))
     expect not tab.screen().contains("New carburetor")
     tab.click("Approve 1 estimate, $4")
@@ -284,7 +280,7 @@ type WayToOwner = over_value | pushed_over | after_send_back | after_stop | afte
 
 // Gives a request for a new mower, whose estimate has come to the owner in this way.
 fn waiting_by(way: WayToOwner, firm: Firm, work: Work) -> Text {
-  mower = Firm { ..firm, mower: firm.add_mower(way.name) }
+  mower = firm.with_mower(way.name)
   id = mower.estimated(if way is :after_approval { 600 } else { 300 }, "Trouble {way.name}")
   match way {
     :over_value => mower.add_bill(300, "2027-01-01")
@@ -295,7 +291,7 @@ fn waiting_by(way: WayToOwner, firm: Firm, work: Work) -> Text {
   }
 
   amount: Amount = if way is :after_stop | :after_approval { 600 } else { 300 }
-  firm.mechanic.send(Server.repairs.estimate(firm.seen(id), amount, work))
+  firm.estimate(id, amount, work: work)
   if way is :pushed_over { mower.start(mower.estimated(300)) }
   id
 }
@@ -327,7 +323,7 @@ test "the longest work can be read in full on a phone, below the trouble" {
     firm = Firm().with_trimmer()
     id = firm.report("It stalls. ".repeat(45))
     work: Work = each("W".repeat(200), "Weld the deck, then ".repeat(10))
-    firm.mechanic.send(Server.repairs.estimate(firm.seen(id), 4, work))
+    firm.estimate(id, 4, work: work)
     tab = firm.owner.open_tab("/desk")
     tab.resize(320, 1100)
     expect tab.texts(css(".work span")) == [work.trim()]

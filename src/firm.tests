@@ -8,7 +8,7 @@ import ../share/worth { Balance, day }
 import ./account { signed_in }
 import ./bills { BillDetails }
 import ./decisions { Retirement, SmallEstimate, Spent }
-import ./desk
+import ./desk { Desk }
 import ./fleet { MachineFile }
 import ./jobs { Case, Version }
 import ./machines { Details }
@@ -18,13 +18,14 @@ import ./quotes { ShownQuote }
 import ./repairs
 import ./reports { Outlook }
 
-// Mo is the mechanic, and Wes is a worker. `mower` is the id of Mower 1.
-pub data Firm { owner: TestClient, mechanic: TestClient, worker: TestClient, mower: Text }
+// Mo is the mechanic, and Wes is a worker. The methods act on one machine, which at first is
+// Mower 1. To act on another, call `with_mower`, `with_trimmer` or `with_machine`.
+pub data Firm { owner: TestClient, mechanic: TestClient, worker: TestClient, machine_id: Text }
 
 pub fn Firm.new() -> Firm {
   owner = signed_in("owner")
-  mower = owner.send(Server.machines.add(mower_details()))
-  Firm { owner, mechanic: invited("mo", :mechanic).0, worker: invited("wes").0, mower }
+  machine_id = owner.send(Server.machines.add(mower_details()))
+  Firm { owner, mechanic: invited("mo", :mechanic).0, worker: invited("wes").0, machine_id }
 }
 
 // This mower loses exactly $1 a day, and is worth $500 on the day that a scene begins.
@@ -37,26 +38,36 @@ pub fn Firm.add_mower(self, name: Str) -> Text {
   @owner.send(Server.machines.add(mower_details(name)))
 }
 
-// Gives the same firm, with a new machine that's past its expected life in place of Mower 1.
+pub fn Firm.with_machine(self, machine_id: Str) -> Firm { Firm { ..self, machine_id } }
+pub fn Firm.with_mower(self, name: Str) -> Firm { @with_machine(@add_mower(name)) }
+
+// The new trimmer is past its expected life, so it's worth nothing.
 pub fn Firm.with_trimmer(self, name: Str = "Trimmer") -> Firm {
   details = Details { ..mower_details(name), kind: :trimmer, model: "Echo", life_years: 1 }
-  Firm { ..self, mower: @owner.send(Server.machines.add(details)) }
+  @with_machine(@owner.send(Server.machines.add(details)))
 }
 
-// Has Wes report trouble, with Mower 1 unless another is named, and returns the request's id.
-pub fn Firm.report(self, trouble: Str = "It stalls", machine: Text? = none) -> Text {
-  @worker.send(Server.reports.add(machine else @mower, trouble, false))
+// Changes the details that were entered for the machine.
+pub fn Firm.update(self, details: Details) {
+  _ = @owner.send(Server.machines.update(@machine_id, Edit.of(@file().details, details)))
 }
 
-pub fn Firm.balance(self) -> Balance { @owner.send(Server.fleet.file(@mower)).balance }
+// Has Wes report trouble, and returns the request's id.
+pub fn Firm.report(self, trouble: Str = "It stalls", is_down: Bool = false) -> Text {
+  @worker.send(Server.reports.add(@machine_id, trouble, is_down))
+}
+
+pub fn Firm.file(self) -> MachineFile { @owner.send(Server.fleet.file(@machine_id)) }
+pub fn Firm.desk(self) -> Desk { @owner.send(Server.desk.overview()) }
+pub fn Firm.balance(self) -> Balance { @file().balance }
 pub fn Firm.case(self, id: Str) -> Case { @owner.send(Server.jobs.file(id)).job.case }
 pub fn Firm.seen(self, id: Str) -> Seen<Version> { Seen.of(@case(id).version) }
 
-pub fn Firm.estimate(self, id: Str, amount: Amount) {
-  @mechanic.send(Server.repairs.estimate(@seen(id), amount, "New carburetor"))
+pub fn Firm.estimate(self, id: Str, amount: Amount, work: Str = "New carburetor") {
+  @mechanic.send(Server.repairs.estimate(@seen(id), amount, work))
 }
 
-// Returns the id of a new request for Mower 1 that has this estimate.
+// Returns the id of a new request that has this estimate.
 pub fn Firm.estimated(self, amount: Amount, trouble: Str = "It stalls") -> Text {
   id = @report(trouble)
   @estimate(id, amount)
@@ -87,7 +98,7 @@ pub fn Firm.finish(self, id: Str, cost: Amount) {
   @mechanic.send(Server.repairs.finish(@seen(id), cost))
 }
 
-// Takes a repair of Mower 1 from its report to its bill, and returns its id.
+// Takes a repair from its report to its bill, and returns its id.
 pub fn Firm.repaired(self, estimate: Amount, cost: Amount) -> Text {
   id = @estimated(estimate)
   @start(id)
@@ -115,11 +126,9 @@ pub fn requests_in(mail: [Text]) -> List<Text> {
 // What Wes is told of the machine that he reported last.
 pub fn Firm.outlook(self) -> Outlook { @worker.send(Server.reports.mine())[0].outlook }
 
-pub fn Firm.retirement(self) -> Seen<Retirement> {
-  Seen.of(@owner.send(Server.fleet.file(@mower)).retirement)
-}
+pub fn Firm.retirement(self) -> Seen<Retirement> { Seen.of(@file().retirement) }
 
-// Says that this much was spent on each of Mower 1's repairs that has begun.
+// Says that this much was spent on each of the machine's repairs that has begun.
 pub fn Firm.spending(self, amount: Amount) -> List<Spent> {
   begun = @retirement().value.closes.filter(version => version.stage.is_begun)
   begun.map(version => Spent { request_id: version.id, amount })
@@ -130,23 +139,21 @@ pub fn Firm.retire(self, spent_on_each: Amount = 0) {
 }
 
 pub fn Firm.add_bill(self, amount: Amount, paid_on: Str, work: Str = "New blades") {
-  @owner.send(Server.bills.add(@mower, BillDetails { amount, paid_on: day(paid_on), work }))
+  @owner.send(Server.bills.add(@machine_id, BillDetails { amount, paid_on: day(paid_on), work }))
 }
 
-// Gives the call that would change the amount of Mower 1's latest bill.
+// Gives the call that would change the amount of the machine's latest bill.
 pub fn Firm.correction(self, amount: Amount) -> ExportCall<BillDetails> {
-  bill = copy @owner.send(Server.fleet.file(@mower)).bills[0]
-  Server.bills.correct(@mower, bill.id, Edit.of(bill.details, BillDetails {
+  bill = copy @file().bills[0]
+  Server.bills.correct(@machine_id, bill.id, Edit.of(bill.details, BillDetails {
     ..bill.details,
     amount,
   }))
 }
 
-pub fn Firm.file(self) -> MachineFile { @owner.send(Server.fleet.file(@mower)) }
-
-// Gives the call that would enter or revise Mower 1's quote.
+// Gives the call that would enter or revise the machine's quote.
 pub fn Firm.quoting(self, terms: ReplacementQuote = toro) -> ExportCall<ReplacementQuote?> {
-  Server.quotes.save(@mower, Edit.of(@file().quote?.terms, some(terms)))
+  Server.quotes.save(@machine_id, Edit.of(@file().quote?.terms, some(terms)))
 }
 
 pub fn Firm.quote(self, terms: ReplacementQuote = toro) { _ = @mechanic.send(@quoting(terms)) }
@@ -157,7 +164,7 @@ pub fn Firm.shown_quote(self) -> Seen<ShownQuote> {
 
 pub fn Firm.remove_quote(self) { @mechanic.send(Server.quotes.remove(@shown_quote())) }
 
-// Gives the call that would replace Mower 1 as it now stands.
+// Gives the call that would replace the machine as it now stands.
 pub fn Firm.replacing(self, spent_on_each: Amount = 0) -> ExportCall<()> {
   proposal = Proposal { retirement: @retirement().value, quote: @shown_quote().value }
   Server.orders.place(Seen.of(proposal), @spending(spent_on_each))
@@ -166,8 +173,8 @@ pub fn Firm.replacing(self, spent_on_each: Amount = 0) -> ExportCall<()> {
 pub fn Firm.replace(self, spent_on_each: Amount = 0) { @owner.send(@replacing(spent_on_each)) }
 pub fn Firm.orders(self) -> List<Order> { @mechanic.send(Server.desk.overview()).orders }
 fn Firm.order_id(self) -> Text { @file().order?.id else panic("it isn't on order") }
-pub fn Firm.canceling(self) -> ExportCall<()> { Server.orders.cancel(@mower, @order_id()) }
+pub fn Firm.canceling(self) -> ExportCall<()> { Server.orders.cancel(@machine_id, @order_id()) }
 
 pub fn Firm.arriving(self, name: Str = "Mower 1") -> ExportCall<Text> {
-  Server.orders.arrive(@mower, @order_id(), mower_details(name))
+  Server.orders.arrive(@machine_id, @order_id(), mower_details(name))
 }

@@ -49,7 +49,7 @@ test "a worker who opens the machines is told that they're for the staff"
     with scenarios, test_tabs {
   play(() => {
     firm = Firm()
-    tab = firm.worker.open_tab(each("/machines", "/machines/{firm.mower}"))
+    tab = firm.worker.open_tab(each("/machines", "/machines/{firm.machine_id}"))
     expect tab.is_visible("That's only for the mechanic and the owner.")
   })
 }
@@ -60,7 +60,7 @@ test "a machine's chart and figures show its value against its bills" with scena
     firm.add_bill(150, "2025-07-13")
     firm.add_bill(300, "2026-10-25")
     firm.start(firm.estimated(75))
-    tab = firm.mechanic.open_tab("/machines/{firm.mower}")
+    tab = firm.mechanic.open_tab("/machines/{firm.machine_id}")
     expect tab.texts(css(".stats dd:first-of-type")) == ["$1,461", "$500", "$375", "$125"]
     expect tab.is_visible("$75 of that is under way")
 
@@ -88,10 +88,7 @@ test "the table ranks machines by repairs against value, with the retired apart"
     with scenarios, test_tabs {
   play(() => {
     firm = Firm()
-    (second, third) = (
-      Firm { ..firm, mower: firm.add_mower("Mower 2") },
-      Firm { ..firm, mower: firm.add_mower("Mower 3") },
-    )
+    (second, third) = (firm.with_mower("Mower 2"), firm.with_mower("Mower 3"))
     firm.add_bill(50, "2027-01-01")
     second.start(second.estimated(200))
     second.add_bill(400, "2027-01-01")

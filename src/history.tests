@@ -44,12 +44,11 @@ test "a request's history has each estimate, and what the owner said of it" {
 test "a machine's history has each change to the figures that it's weighed by" {
   play(() => {
     firm = Firm()
-    dearer = Details { ..mower_details(), price: 2000 }
-    _ = firm.owner.send(Server.machines.update(firm.mower, Edit.of(mower_details(), dearer)))
+    firm.update(Details { ..mower_details(), price: 2000 })
     firm.add_bill(50, "2027-01-01")
     _ = firm.owner.send(firm.correction(60))
     firm.retire()
-    expect lines(firm.mechanic.send(Server.fleet.file(firm.mower)).history) == [
+    expect lines(firm.mechanic.send(Server.fleet.file(firm.machine_id)).history) == [
       "Owner (owner) added the machine: $1,461 on Jul 13, 2024, to last 4 years",
       "Owner (owner) changed its purchase to $2,000 on Jul 13, 2024, to last 4 years",
       "Owner (owner) recorded a bill of $50 on Jan 1, 2027 for “New blades”",
@@ -63,7 +62,7 @@ test "a long history shows its latest lines until the rest are asked for" with t
   play(() => {
     firm = Firm()
     _ = (firm.repaired(10, 11), firm.repaired(20, 22))
-    tab = firm.mechanic.open_tab("/machines/{firm.mower}")
+    tab = firm.mechanic.open_tab("/machines/{firm.machine_id}")
     expect tab.texts(css(".history p"))[0] == "mo (mechanic) finished the repair for $22"
     expect tab.count(css(".history p")) == 8
     tab.click("Show all 9")
@@ -92,19 +91,19 @@ test "a line keeps the name and the role that its author had" with test_tabs {
     firm.mechanic.send(Server.repairs.dismiss(firm.seen(firm.report()), "No fuel"))
     rename(firm.owner, "Dana")
     rename(firm.mechanic, "Owner")
-    _ = firm.mechanic.send(Server.reports.add(firm.mower, "It smokes", false))
+    _ = firm.mechanic.send(Server.reports.add(firm.machine_id, "It smokes", false))
     written: List<Text> = [
       "Owner (owner) added the machine: $1,461 on Jul 13, 2024, to last 4 years",
       "\u{41e}wner (worker) reported “It stalls”",
       "Mo (mechanic) closed the request with no repair: “No fuel”",
       "Owner (mechanic) reported “It smokes”",
     ]
-    expect lines_on_page(firm.owner, firm.mower) == written
+    expect lines_on_page(firm.owner, firm.machine_id) == written
 
     firm.owner.send(Server.people.set_role(id_of(firm.owner, "mo"), :owner))
     kill()
     start([])
-    expect lines_on_page(firm.owner, firm.mower) == written
+    expect lines_on_page(firm.owner, firm.machine_id) == written
   })
 }
 
@@ -120,11 +119,11 @@ test "through any changes of name and role, each line says who its author then w
     firm = Firm()
     accounts = Staffer.all.map(who => invited(who.name, :mechanic))
     var names = Staffer.all.map(who => Text(who.name)), ranks = List.filled(2, Role.mechanic)
-    var written = lines_on_page(firm.owner, firm.mower)
+    var written = lines_on_page(firm.owner, firm.machine_id)
     for step in steps + [:add_line(:ann)] {
       match step {
         :add_line(who) => {
-          _ = signed_in(who.name).send(Server.reports.add(firm.mower, "It stalls", false))
+          _ = signed_in(who.name).send(Server.reports.add(firm.machine_id, "It stalls", false))
           written.push("{names[Int(who)]} ({ranks[Int(who)].name}) reported “It stalls”")
         }
         :rename(who, alias) => if not names.has(alias.name) {
@@ -142,7 +141,7 @@ test "through any changes of name and role, each line says who its author then w
       }
     }
 
-    expect lines_on_page(firm.owner, firm.mower) == written
+    expect lines_on_page(firm.owner, firm.machine_id) == written
   })
 }
 

@@ -120,7 +120,7 @@ test "approved money is drawn on every screen, apart from what's under way" {
     expect figures(tab)[1..]
       == ["$500", "$750", "Billed $0", "Under way $150", "This estimate $600"]
 
-    tab.visit("/machines/{firm.mower}")
+    tab.visit("/machines/{firm.machine_id}")
     expect tab.texts(css(".stats div:nth-child(3) dd"))
       == ["$750", "$150 of that is under way", "$600 of that is approved to start"]
     expect tab.attribute(css(".unbilled"), "y2") == "50%"
@@ -198,7 +198,7 @@ test "the mechanic closes a request, with a reason" {
 test "a repair that's given up leaves the machine on the desk, and the worker waiting" {
   play(() => {
     firm = Firm()
-    (since, id) = (checkpoint(), firm.worker.send(Server.reports.add(firm.mower, "Dead", true)))
+    (since, id) = (checkpoint(), firm.report("Dead", is_down: true))
     firm.estimate(id, 300)
     firm.start(id)
     firm.estimate(id, 900)
@@ -281,7 +281,7 @@ test "what's still wrong has a report's limit" {
 test "only the owner closes a request that's with them or sent back, and is warned first" {
   play(() => {
     firm = Firm()
-    id = firm.worker.send(Server.reports.add(firm.mower, "It won't start", true))
+    id = firm.report("It won't start", is_down: true)
     firm.estimate(id, 900)
     if each(false, true) { firm.send_back(id) }
     expect firm.mechanic.send(Server.repairs.dismiss(firm.seen(id), "It's fine")) fails e
@@ -303,7 +303,7 @@ test "only the owner closes a request that's with them or sent back, and is warn
 test "closing warns the mechanic too, once no other request for that machine is open" {
   play(() => {
     firm = Firm()
-    _ = firm.report(machine: firm.add_mower("Mower 2"))
+    _ = firm.with_mower("Mower 2").report()
     (id, other) = (firm.report(), firm.report("It smokes"))
     tab = firm.mechanic.open_tab("/requests/{id}")
     tab.click("Close with no repair")

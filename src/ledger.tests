@@ -175,15 +175,13 @@ fn Model.play(edit self, edit firm: Firm, move: Move) {
       @correct_bill(firm, slot % @bills.size, 50 * fifties, @today - age.days)
     }
     :reprice(daily_loss) => {
-      saved = firm.owner.send(Server.fleet.file(firm.mower)).details
-      change = Edit.of(saved, Details { ..saved, price: amount(1461 * daily_loss) })
-      _ = firm.owner.send(Server.machines.update(firm.mower, change))
+      firm.update(Details { ..firm.file().details, price: amount(1461 * daily_loss) })
       @daily_loss = daily_loss
     }
     :retire(fifties) => {
       firm.retire(spent_on_each: amount(50 * fifties))
       @compare_retired(firm, 50 * fifties)
-      firm.mower = firm.add_mower("Mower 1")
+      firm = firm.with_mower("Mower 1")
       self = Model(firm, @today)
     }
     :quote(some(fifties)) => {
@@ -195,7 +193,7 @@ fn Model.play(edit self, edit firm: Firm, move: Move) {
       firm.replace(spent_on_each: amount(50 * fifties))
       @compare_retired(firm, 50 * fifties)
       expect firm.orders().map(order => order.net_price) == [Usd(amount(price))]
-      firm.mower = firm.owner.send(firm.arriving())
+      firm = firm.with_machine(firm.owner.send(firm.arriving()))
       self = Model(firm, @today)
     }
     :pass(span) => {
@@ -251,17 +249,19 @@ fn figures_in(lines: [Text]) -> List<Text> {
 
 fn Model.add_bill(edit self, firm: Firm, dollars: Int, day: Int) {
   firm.add_bill(amount(dollars), "{date(day)}")
-  listed = firm.owner.send(Server.fleet.file(firm.mower)).bills
+  listed = firm.file().bills
   added = listed.first_where(bill => @bills.all(known => known.id != bill.id))
     else panic("the new bill isn't listed")
   @bills.push(ModelBill { id: added.id, dollars, day })
 }
 
 fn Model.correct_bill(edit self, firm: Firm, at: Int, dollars: Int, day: Int) {
-  listed = firm.owner.send(Server.fleet.file(firm.mower)).bills
+  listed = firm.file().bills
   saved = listed.first_where(bill => bill.id == @bills[at].id) else panic("a bill has gone")
   details = BillDetails { ..saved.details, amount: amount(dollars), paid_on: date(day) }
-  _ = firm.owner.send(Server.bills.correct(firm.mower, saved.id, Edit.of(saved.details, details)))
+  _ = firm.owner.send(
+    Server.bills.correct(firm.machine_id, saved.id, Edit.of(saved.details, details))
+  )
   @bills[at] = ModelBill { id: saved.id, dollars, day }
 }
 
@@ -274,7 +274,7 @@ fn Model.compare_retired(self, firm: Firm, spent_on_each: Int) {
 }
 
 fn Model.compare(self, firm: Firm) {
-  file = firm.mechanic.send(Server.fleet.file(firm.mower))
+  file = firm.mechanic.send(Server.fleet.file(firm.machine_id))
   expect file.today == date(@today)
   expect file.balance == Balance {
     value: amount(@value()),

@@ -10,11 +10,11 @@ test "only the owner adds or edits a machine" with scenarios {
     for person in [copy firm.mechanic, copy firm.worker] {
       expect person.send(Server.machines.add(mower_details("Mower 2"))) fails e
         and e.message == "Only the owner can add a machine."
-      expect person.send(Server.machines.update(firm.mower, change)) fails e
+      expect person.send(Server.machines.update(firm.machine_id, change)) fails e
         and e.message == "Only the owner can edit a machine."
     }
 
-    expect firm.owner.send(Server.machines.update(firm.mower, change)).name == "Mower 2"
+    expect firm.owner.send(Server.machines.update(firm.machine_id, change)).name == "Mower 2"
   })
 }
 

@@ -21,7 +21,7 @@ fn listed(tab: BrowserTab) -> List<Text> {
 test "only the owner replaces a machine, and only where there's a quote" {
   play(() => {
     firm = Firm()
-    page: Text = each("/machines/{firm.mower}", "/requests/{firm.estimated(735)}")
+    page: Text = each("/machines/{firm.machine_id}", "/requests/{firm.estimated(735)}")
     firm.quote()
     replacing = firm.replacing()
     expect firm.owner.open_tab(page).is_visible("Replace it")
@@ -65,7 +65,7 @@ test "the owner has to look again at a quote that changes while they're deciding
     expect firm.quote() fails e and e.message == refusal
     expect firm.remove_quote() fails e and e.message == refusal
     expect firm.replace() fails e and e.message == refusal
-    tab.visit("/machines/{firm.mower}")
+    tab.visit("/machines/{firm.machine_id}")
     expect tab.is_visible("This has been on order since Mar 1, 2027.")
     expect not ["Revise the quote", "Remove the quote", "Replace it"].any(
       label => tab.is_visible(label)
@@ -100,10 +100,10 @@ test "an order is canceled, revised and placed again, and then comes last on the
     firm = Firm()
     firm.retire()
     firm.quote()
-    tab = firm.owner.open_tab("/machines/{firm.mower}")
+    tab = firm.owner.open_tab("/machines/{firm.machine_id}")
     tab.click("Replace it")
     tab.click("Replace Mower 1")
-    blower = Firm { ..firm, mower: firm.add_mower("Blower 1") }
+    blower = firm.with_mower("Blower 1")
     blower.quote(ReplacementQuote { model: "Stihl", price: 450, trade_in: 50, life_years: 4 })
     blower.replace()
     tab.visit("/desk")
@@ -235,7 +235,7 @@ test "an arrival is recorded once, on the usual form, and the two machines link 
     first.click("Save")
     expect first.texts(css(".succession")) == ["It replaced Mower 1."]
     first.click("Mower 1")
-    expect first.address() == "/machines/{firm.mower}"
+    expect first.address() == "/machines/{firm.machine_id}"
     expect first.texts(css(".succession")) == ["It was replaced by Mower 7."]
     expect first.texts(css(".history p"))[..4] == [
       "Owner (owner) recorded the arrival of its replacement, Mower 1",
@@ -252,7 +252,7 @@ test "a machine that has been replaced is never ordered for again, though its re
   play(() => {
     firm = firm_with_order()
     canceling = firm.canceling()
-    successor = Firm { ..firm, mower: firm.owner.send(firm.arriving("Mower 7")) }
+    successor = firm.with_machine(firm.owner.send(firm.arriving("Mower 7")))
     successor.quote()
     if each(false, true) { successor.replace() } else { successor.retire() }
     before = firm.file()
@@ -363,7 +363,7 @@ fn price_for(is_dear: Bool) -> Amount {
 }
 
 fn send_step(firm: Firm, step: Step, screen: MachineFile) {
-  quote = screen.quote else ShownQuote { machine_id: firm.mower, revision: "", terms: toro }
+  quote = screen.quote else ShownQuote { machine_id: firm.machine_id, revision: "", terms: toro }
   order_id = screen.order?.id else ""
   match step {
     :quote(is_dear) => firm.quote(ReplacementQuote { ..toro, price: price_for(is_dear) })
@@ -373,9 +373,9 @@ fn send_step(firm: Firm, step: Step, screen: MachineFile) {
     :order(_) => firm.owner.send(
       Server.orders.place(Seen.of(Proposal { retirement: screen.retirement, quote }), [])
     )
-    :cancel(_) => firm.owner.send(Server.orders.cancel(firm.mower, order_id))
+    :cancel(_) => firm.owner.send(Server.orders.cancel(firm.machine_id, order_id))
     :arrive(_) =>
-      _ = firm.owner.send(Server.orders.arrive(firm.mower, order_id, mower_details("Mower 7")))
+      _ = firm.owner.send(Server.orders.arrive(firm.machine_id, order_id, mower_details("Mower 7")))
   }
 }
 

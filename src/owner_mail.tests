@@ -5,7 +5,6 @@ import server/scenarios {
 }
 import ../share/money { Amount }
 import ./firm { Firm, mails_to, mower_details, requests_in }
-import ./machines
 import ./main { play }
 import ./people { invited }
 import ./repairs
@@ -146,7 +145,7 @@ test "each owner is mailed a bill that's above its estimate and takes the costs 
     ]
     for number, (estimate, cost, is_mailed) in repairs {
       name: Text = "Mower {number + 2}"
-      id = Firm { ..firm, mower: firm.add_mower(name) }.estimated(estimate)
+      id = firm.with_mower(name).estimated(estimate)
       if estimate > 500 { firm.approve(id) }
       firm.start(id)
       wait(1m)
@@ -181,8 +180,7 @@ test "an overrun's mail outlasts a restart and a week with no relay, with the fi
     id = firm.repaired(50, 6000)
     expect firm.balance().billed == 6000
     _ = firm.owner.send(firm.correction(60))
-    renaming = Edit.of(mower_details(), mower_details("Old mower"))
-    _ = firm.owner.send(Server.machines.update(firm.mower, renaming))
+    firm.update(mower_details("Old mower"))
     firm.owner.send(each(Server.people.set_role(bo, :worker), Server.people.set_disabled(bo, true)))
     kill()
     start([])

@@ -6,10 +6,9 @@ import ../share/money { Amount }
 import ../share/replacing { toro }
 import ./decisions
 import ./desk
-import ./firm { Firm, mails_to, mower_details }
+import ./firm { Firm, mails_to }
 import ./fleet
 import ./jobs
-import ./machines { Details }
 import ./main { play }
 
 with scenarios, test_tabs
@@ -20,7 +19,7 @@ test "the staff enter, revise and remove a quote, for a machine in service or re
   play(() => {
     firm = Firm()
     if each(false, true) { firm.retire() }
-    tab = firm.mechanic.open_tab("/machines/{firm.mower}")
+    tab = firm.mechanic.open_tab("/machines/{firm.machine_id}")
     tab.click("Add a quote")
     tab.type("Make and model", "Toro 48")
     tab.type("Price", "1000")
@@ -28,7 +27,7 @@ test "the staff enter, revise and remove a quote, for a machine in service or re
     tab.click("Save the quote")
     expect figures(tab) == ["Toro 48", "$1,000", "$0", "$1,000", "3 years", "$333.33"]
 
-    office = firm.owner.open_tab("/machines/{firm.mower}")
+    office = firm.owner.open_tab("/machines/{firm.machine_id}")
     office.click("Revise the quote")
     office.type("Price", "2400")
     office.type("Trade-in", "150")
@@ -50,7 +49,7 @@ test "the staff enter, revise and remove a quote, for a machine in service or re
 test "a trade-in above the price is refused, and so is a life of 0 or 31 years" {
   play(() => {
     firm = Firm()
-    tab = firm.mechanic.open_tab("/machines/{firm.mower}")
+    tab = firm.mechanic.open_tab("/machines/{firm.machine_id}")
     tab.click("Add a quote")
     tab.type("Price", "150")
     tab.type("Trade-in", "150.01")
@@ -114,7 +113,7 @@ test "a worker is refused each call that reads or changes a quote" {
     expect firm.worker.send(firm.quoting()) fails e and e.kind is :forbidden
     expect firm.worker.send(Server.quotes.remove(firm.shown_quote())) fails e
       and e.kind is :forbidden
-    expect firm.worker.send(Server.fleet.file(firm.mower)) fails e and e.kind is :forbidden
+    expect firm.worker.send(Server.fleet.file(firm.machine_id)) fails e and e.kind is :forbidden
     expect firm.worker.send(Server.jobs.file(id)) fails e and e.kind is :forbidden
     expect firm.worker.send(Server.desk.overview()) fails e and e.kind is :forbidden
   })
@@ -178,9 +177,7 @@ test "a waiting estimate's page and the morning's mail compare it with the quote
 
 test "repairs that are lower than replacing still need the owner if they're above the value" {
   play(() => {
-    var firm = Firm()
-    details = Details { ..mower_details("Trimmer"), kind: :trimmer, life_years: 1 }
-    firm.mower = firm.owner.send(Server.machines.add(details))
+    firm = Firm().with_trimmer()
     firm.quote(ReplacementQuote { model: "Echo", price: 300, life_years: 3 })
     id = firm.estimated(4)
     expect comparison(firm.mechanic.open_tab("/requests/{id}"))

@@ -51,7 +51,7 @@ test "a report can't be withdrawn once it has an estimate, or estimated once it'
 test "closing a duplicate doesn't tell its reporter that the machine is back" {
   play(() => {
     firm = Firm()
-    first = firm.owner.send(Server.reports.add(firm.mower, "It stalls", true))
+    first = firm.owner.send(Server.reports.add(firm.machine_id, "It stalls", true))
     firm.mechanic.send(Server.repairs.dismiss(firm.seen(firm.report()), "Duplicate"))
     expect firm.outlook() is :undecided
     firm.mechanic.send(Server.repairs.dismiss(firm.seen(first), "It was out of fuel"))
@@ -118,7 +118,7 @@ test "one machine's costs don't count against another" {
     firm = Firm()
     _ = firm.repaired(100, 300)
     firm.start(firm.estimated(50))
-    id = firm.report(machine: firm.add_mower("Mower 2"))
+    id = firm.with_mower("Mower 2").report()
     expect firm.case(id).balance == Balance { value: 500, billed: 0, under_way: 0 }
   })
 }

@@ -3,7 +3,6 @@ import test_tabs { BrowserTab, css, open_tab }
 import server/scenarios { anonymous, becomes_true, kill, start, wait }
 import ./account { join_by_form, joined }
 import ./firm { Firm, mower_details }
-import ./machines
 import ./main { play }
 
 test "a new worker has no machines, and a sign-out clears every tab" with scenarios, test_tabs {
@@ -42,7 +41,7 @@ test "a worker reports trouble, after two mistakes, and withdraws it" with scena
 test "a report is saved once, whatever the network does" with scenarios, test_tabs {
   play(() => {
     firm = Firm()
-    tab = firm.worker.open_tab("/report?machine={firm.mower}")
+    tab = firm.worker.open_tab("/report?machine={firm.machine_id}")
     tab.type("What's wrong?", "It stalls")
     tab.set_network(each(:lost_request(1), :lost_reply(1), :repeat(5s)))
     tab.click("Send report")
@@ -56,8 +55,8 @@ test "a report is saved once, whatever the network does" with scenarios, test_ta
 test "reports are grouped by machine, with the latest first" with scenarios {
   play(() => {
     firm = Firm()
-    other = firm.add_mower("Mower 2")
-    _ = (firm.report("Stalls"), firm.report("Smokes", machine: other), firm.report("Leaks"))
+    other = firm.with_mower("Mower 2")
+    _ = (firm.report("Stalls"), other.report("Smokes"), firm.report("Leaks"))
     own = firm.worker.send(Server.reports.mine())
     expect own.map(machine => machine.tag.name) == ["Mower 1", "Mower 2"]
     expect own[0].reports.map(report => report.trouble) == ["Leaks", "Stalls"]
@@ -73,7 +72,7 @@ test "nobody else sees a worker's report as theirs, or withdraws it" with scenar
       expect other.send(Server.reports.withdraw(id)) fails e and e.kind is :not_found
     }
 
-    expect anonymous().send(Server.reports.add(firm.mower, "Stalls", false)) fails e
+    expect anonymous().send(Server.reports.add(firm.machine_id, "Stalls", false)) fails e
       and e.kind is :signed_out
   })
 }
@@ -132,14 +131,13 @@ test "a worker who reported a machine follows its replacement, and nobody else i
     firm.owner.send(firm.canceling())
     expect becomes_true(15s, () => told(tab) == ["Not coming back", "It has been retired."])
     firm.replace()
-    id = firm.owner.send(firm.arriving("Mower 1"))
+    successor = firm.with_machine(firm.owner.send(firm.arriving("Mower 1")))
     expect becomes_true(15s, () => told(tab) == ["Not coming back", "Replaced by Mower 1"])
-    renaming = Edit.of(mower_details("Mower 1"), mower_details("Mower 7"))
-    _ = firm.owner.send(Server.machines.update(id, renaming))
+    successor.update(mower_details("Mower 7"))
     expect becomes_true(15s, () => told(tab) == ["Not coming back", "Replaced by Mower 7"])
     expect ana.send(Server.reports.mine()).is_empty()
 
-    _ = firm.report(machine: id)
+    _ = successor.report()
     expect becomes_true(15s, () => tab.texts(css("article h2")) == ["Mower 7", "Mower 1"])
   })
 }
