@@ -8,6 +8,7 @@ import server/scenarios {
 }
 import ./main { play }
 import ./people { invited }
+import ./races { is_saved, race }
 
 // `Server.FILE.NAME(…)` makes the call that the page would. A client's `send` sends it and returns
 // the result, or fails as it would on the page. `post_call` returns the whole reply.
@@ -125,7 +126,7 @@ test "nobody takes another account's name, by renaming or by inviting" with scen
   })
 }
 
-fn take_name(person: TestClient, name: UserName) {
+pub fn take_name(person: TestClient, name: UserName) {
   _ = person.send(Server.account.rename(Edit.of(person.send(Server.account.me()).name, name)))
 }
 
@@ -160,13 +161,14 @@ test "a name is taken however it's spelled, and even by someone invited or disab
 
 test "of two people who take one name at once, just one gets it" with scenarios {
   play(() => {
-    pair = [invited("ann").0, invited("bo").0]
-    changes = [Edit<UserName>.of("ann", "Sam"), Edit<UserName>.of("bo", "sam")]
-    simulate(only: [], () => {
-      replies = tasks.map_index(2, i => pair[i].post_call(Server.account.rename(changes[i])))
-      expect replies.count(reply => reply.status() == 200) == 1
-      expect replies.count(reply => reply.contains(name_is_taken)) == 1
-    })
+    (ann, bo) = (joined("ann"), joined("bo"))
+    replies = race([
+      ann.new_call(Server.account.rename(Edit.of("ann", "Sam"))),
+      bo.new_call(Server.account.rename(Edit.of("bo", "sam"))),
+    ])
+
+    expect replies.count(is_saved) == 1
+    expect replies.count(reply => reply.contains(name_is_taken)) == 1
   })
 }
 

@@ -2,7 +2,7 @@
 import test_tabs { css }
 import server/scenarios { wait }
 import ../share/worth { day }
-import ./firm { Firm, mower_details }
+import ./firm { Firm, mower_details, scene_day }
 import ./machines { Details }
 import ./main { play }
 import ./jobs
@@ -55,19 +55,15 @@ test "a bill that turns out to be from before the purchase can be corrected to n
   })
 }
 
-fn ago(days: Int) -> Date {
-  day("2027-03-01").plus_days(-days) else panic("it's in range")
-}
-
 test "a correction is refused only if it moves a bill out of the machine's time at the firm" {
   (paid, bought) = (each(0..3), each(0..3))
   play(() => {
     firm = Firm()
-    firm.add_bill(900, "{ago(paid)}")
-    firm.update(Details { ..mower_details(), bought_on: ago(bought) })
+    firm.add_bill(900, "{scene_day(-paid)}")
+    firm.update(Details { ..mower_details(), bought_on: scene_day(-bought) })
     for age in [paid, 3, 2, 1, 0, -1] {
       bill = copy firm.file().bills[0]
-      wanted = BillDetails { amount: 90, paid_on: ago(age), work: "New deck" }
+      wanted = BillDetails { amount: 90, paid_on: scene_day(-age), work: "New deck" }
       reply = firm.owner.post_call(
         Server.bills.correct(firm.machine_id, bill.id, Edit.of(bill.details, wanted))
       )

@@ -10,6 +10,7 @@ import ./machines
 import ./main { play }
 import ./orders { Proposal }
 import ./people { invited }
+import ./races { is_saved, race }
 import ./reports
 import ./repairs
 
@@ -141,14 +142,12 @@ test "of an approval and another repair's start that race, just one is saved" {
     firm = Firm()
     (first, second) = (firm.estimated(600), firm.estimated(500))
     (shown, seen) = (firm.shown(first), firm.seen(second))
-    simulate(only: [], () => {
-      replies = tasks.map_index(2, i => match i {
-        0 => firm.owner.post_call(Server.decisions.approve(shown))
-        else => firm.mechanic.post_call(Server.repairs.start(seen))
-      })
+    replies = race([
+      firm.owner.new_call(Server.decisions.approve(shown)),
+      firm.mechanic.new_call(Server.repairs.start(seen)),
+    ])
 
-      expect replies.count(reply => reply.status() == 200) == 1
-    })
+    expect replies.count(is_saved) == 1
   })
 }
 
@@ -264,21 +263,17 @@ test "of two owners who press the button at once, just one approves, and never a
     (firm, ann) = (Firm().with_trimmer(), invited("ann", :owner).0)
     (a, b) = (firm.estimated(4), firm.estimated(20))
     (approving, seen) = (firm.approving([a, b]), firm.seen(b))
-    simulate(only: [], () => {
-      saved = tasks
-        .map_index(3, i => match i {
-          0 => firm.owner.post_call(approving)
-          1 => ann.post_call(approving)
-          else => firm.mechanic.post_call(Server.repairs.estimate(seen, 900, "New engine"))
-        })
-        .map(reply => reply.status() == 200)
+    saved = race([
+      firm.owner.new_call(approving),
+      ann.new_call(approving),
+      firm.mechanic.new_call(Server.repairs.estimate(seen, 900, "New engine")),
+    ]).map(is_saved)
 
-      expect saved[2] and not (saved[0] and saved[1]) and firm.case(b).status is :with_owner
-      is_approved = saved[0] or saved[1]
-      expect (firm.case(a).status is :approved) == is_approved
-      expect firm.file().history.count(line => line.deed.starts_with("approved"))
-        == (if is_approved { 2 } else { 0 })
-    })
+    expect saved[2] and not (saved[0] and saved[1]) and firm.case(b).status is :with_owner
+    is_approved = saved[0] or saved[1]
+    expect (firm.case(a).status is :approved) == is_approved
+    expect firm.file().history.count(line => line.deed.starts_with("approved"))
+      == (if is_approved { 2 } else { 0 })
   })
 }
 
@@ -347,14 +342,9 @@ test "of a report and a retirement that race, just one is saved" {
   play(() => {
     firm = Firm()
     retiring = Server.decisions.retire(firm.retirement(), [])
-    simulate(only: [], () => {
-      replies = tasks.map_index(2, i => match i {
-        0 => firm.owner.post_call(retiring)
-        else => firm.worker.post_call(Server.reports.add(firm.machine_id, "It stalls", false))
-      })
-
-      expect replies.count(reply => reply.status() == 200) == 1
-    })
+    reporting = Server.reports.add(firm.machine_id, "It stalls", false)
+    replies = race([firm.owner.new_call(retiring), firm.worker.new_call(reporting)])
+    expect replies.count(is_saved) == 1
   })
 }
 

@@ -1,6 +1,7 @@
 // The small firm that most scenes begin with, and short ways to make its calls.
 import calls { Edit, ExportCall, Seen }
 import test_tabs { css }
+import time { Date }
 import server/scenarios { Checkpoint, TestClient, wait }
 import ../share/money { Amount }
 import ../share/replacing { ReplacementQuote, toro }
@@ -26,6 +27,11 @@ pub fn Firm.new() -> Firm {
   owner = signed_in("owner")
   machine_id = owner.send(Server.machines.add(mower_details()))
   Firm { owner, mechanic: invited("mo", :mechanic).0, worker: invited("wes").0, machine_id }
+}
+
+// Day 0 is the day that a scene begins.
+pub fn scene_day(number: Int) -> Date {
+  day("2027-03-01").plus_days(number) else panic("it's in range")
 }
 
 // This mower loses exactly $1 a day, and is worth $500 on the day that a scene begins.

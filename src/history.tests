@@ -2,7 +2,7 @@ import calls { Edit, Seen }
 import test_tabs { css }
 import server/scenarios { TestClient, anonymous, checkpoint, kill, start }
 import ../share/roles { Role }
-import ./account { mailed_code, signed_in }
+import ./account { mailed_code, signed_in, take_name }
 import ./desk
 import ./firm { Firm, mower_details }
 import ./fleet
@@ -72,10 +72,6 @@ test "a long history shows its latest lines until the rest are asked for" with t
 
 // ## Who did what
 
-fn rename(person: TestClient, name: account.UserName) {
-  _ = person.send(Server.account.rename(Edit.of(person.send(Server.account.me()).name, name)))
-}
-
 // What a machine's page shows, starting with the oldest.
 fn lines_on_page(staff: TestClient, machine_id: Str) -> List<Text> {
   tab = staff.open_tab("/machines/{machine_id}")
@@ -86,11 +82,11 @@ fn lines_on_page(staff: TestClient, machine_id: Str) -> List<Text> {
 test "a line keeps the name and the role that its author had" with test_tabs {
   play(() => {
     firm = Firm()
-    rename(firm.mechanic, "Mo")
-    rename(firm.worker, "\u{41e}wner")  // This begins with a Cyrillic letter.
+    take_name(firm.mechanic, "Mo")
+    take_name(firm.worker, "\u{41e}wner")  // This begins with a Cyrillic letter.
     firm.mechanic.send(Server.repairs.dismiss(firm.seen(firm.report()), "No fuel"))
-    rename(firm.owner, "Dana")
-    rename(firm.mechanic, "Owner")
+    take_name(firm.owner, "Dana")
+    take_name(firm.mechanic, "Owner")
     _ = firm.mechanic.send(Server.reports.add(firm.machine_id, "It smokes", false))
     written: List<Text> = [
       "Owner (owner) added the machine: $1,461 on Jul 13, 2024, to last 4 years",
@@ -127,7 +123,7 @@ test "through any changes of name and role, each line says who its author then w
           written.push("{names[Int(who)]} ({ranks[Int(who)].name}) reported “It stalls”")
         }
         :rename(who, alias) => if not names.has(alias.name) {
-          rename(signed_in(who.name), alias.name)
+          take_name(signed_in(who.name), alias.name)
           names[Int(who)] = alias.name
         }
         :set_role(who, role) => {
@@ -172,7 +168,7 @@ test "a line that an earlier release saved keeps the name that it had, and has n
     expect lines_on_page(mo, job.machine.id) == written
 
     for name in ["Max", "Mack"] {
-      rename(mo, name)
+      take_name(mo, name)
       expect lines_on_page(mo, job.machine.id) == written
       kill()
       start([])

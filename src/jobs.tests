@@ -5,6 +5,7 @@ import ./firm { Firm, mails_to }
 import ./main { play, play_in }
 import ./reports
 import ./repairs
+import ./screens { width }
 
 with scenarios, test_tabs
 
@@ -19,10 +20,6 @@ fn figures(tab: BrowserTab) -> List<Text> {
 // The widths of the value, the bills, the repairs under way and the estimate.
 fn widths(tab: BrowserTab) -> List<Text> {
   ["value", "billed", "under-way", "estimate"].map(series => width(tab, ".segment.{series}"))
-}
-
-fn width(tab: BrowserTab, selector: Str) -> Text {
-  (tab.attribute(css(selector), "style") else "").replace("width:", "").replace(";", "").trim()
 }
 
 test "the mechanic estimates a repair, starts it and enters the real cost" {

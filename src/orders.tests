@@ -9,6 +9,7 @@ import ./fleet { MachineFile }
 import ./machines
 import ./main { play }
 import ./people { invited }
+import ./races { is_saved, race }
 import ./reports { News }
 
 with scenarios, test_tabs
@@ -151,16 +152,15 @@ test "of two orders and a revision that race, just one is saved" {
     firm.quote()
     (replacing, revising) =
       (firm.replacing(), firm.quoting(ReplacementQuote { ..toro, price: 2900 }))
-    simulate(only: [], () => {
-      replies = tasks.map_index(3, i => match i {
-        0 | 1 => firm.owner.post_call(replacing)
-        else => firm.mechanic.post_call(revising)
-      })
+    replies = race([
+      firm.owner.new_call(replacing),
+      firm.owner.new_call(replacing),
+      firm.mechanic.new_call(revising),
+    ])
 
-      expect replies.count(reply => reply.status() == 200) == 1
-      expect firm.orders().map(order => order.net_price.units)
-        == (if replies[2].status() == 200 { List<Int>() } else { [225_000] })
-    })
+    expect replies.count(is_saved) == 1
+    expect firm.orders().map(order => order.net_price.units)
+      == (if is_saved(replies[2]) { List<Int>() } else { [225_000] })
   })
 }
 
@@ -282,17 +282,15 @@ test "an arrival form that was left open is refused once its order is canceled, 
 test "of two arrivals and a cancellation that race, just one is saved" {
   play(() => {
     firm = firm_with_order()
-    (arrivals, canceling) = ([firm.arriving("Mower 1"), firm.arriving("Mower 9")], firm.canceling())
-    simulate(only: [], () => {
-      replies = tasks.map_index(3, i => match i {
-        0 | 1 => firm.owner.post_call(arrivals[i])
-        else => firm.owner.post_call(canceling)
-      })
+    replies = race([
+      firm.owner.new_call(firm.arriving("Mower 1")),
+      firm.owner.new_call(firm.arriving("Mower 9")),
+      firm.owner.new_call(firm.canceling()),
+    ])
 
-      expect replies.count(reply => reply.status() == 200) == 1 and firm.orders().is_empty()
-      expect firm.owner.send(Server.machines.in_service()).size
-        == (if replies[2].status() == 200 { 0 } else { 1 })
-    })
+    expect replies.count(is_saved) == 1 and firm.orders().is_empty()
+    expect firm.owner.send(Server.machines.in_service()).size
+      == (if is_saved(replies[2]) { 0 } else { 1 })
   })
 }
 

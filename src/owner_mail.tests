@@ -11,23 +11,17 @@ import ./repairs
 
 with scenarios
 
-fn mail_count(since: Checkpoint, name: Str) -> Int {
-  since.outgoing_calls("MAIL {name}@example.com").size
-}
-
 test "the owner alone is mailed the figures, and only for an estimate that needs them" {
   play(() => {
     firm = Firm()
     since = checkpoint()
     firm.add_bill(200, "2027-01-01")
     _ = firm.estimated(300)
-    wait(1m)
-    expect mail_count(since, "owner") == 0
+    expect mails_to("owner", since).size == 0
 
     id = firm.estimated(450)
-    wait(1m)
-    expect ["owner", "mo", "wes"].map(name => mail_count(since, name)) == [1, 0, 0]
-    expect last_as_reply(since.outgoing_calls("MAIL owner@example.com")).body.lines() == [
+    expect ["owner", "mo", "wes"].map(name => mails_to(name, since).size) == [1, 0, 0]
+    expect mails_to("owner", since)[0] == [
       "Mower 1 is worth $500.",
       "An estimate of $450 takes its past year's repairs to $650.",
       "https://app.example/requests/{id}",
@@ -40,12 +34,12 @@ test "the morning's mail tells of an estimate that has come to need the owner, u
     firm = Firm()
     (since, id) = (checkpoint(), firm.estimated(500))
     wait(27h)
-    expect mail_count(since, "owner") == 0
+    expect mails_to("owner", since).size == 0
     wait(2h)
-    expect mail_count(since, "owner") == 1
+    expect mails_to("owner", since).size == 1
     firm.approve(id)
     wait(24h)
-    expect mail_count(since, "owner") == 1
+    expect mails_to("owner", since).size == 1
   })
 }
 

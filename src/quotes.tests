@@ -10,10 +10,12 @@ import ./firm { Firm, mails_to }
 import ./fleet
 import ./jobs
 import ./main { play }
+import ./races { is_saved, race }
+import ./screens { outlook_lines, width }
 
 with scenarios, test_tabs
 
-fn figures(tab: BrowserTab) -> List<Text> { tab.texts(css(".replacement :is(h3, dd)")) }
+fn quote_figures(tab: BrowserTab) -> List<Text> { tab.texts(css(".replacement :is(h3, dd)")) }
 
 test "the staff enter, revise and remove a quote, for a machine in service or retired" {
   play(() => {
@@ -25,7 +27,7 @@ test "the staff enter, revise and remove a quote, for a machine in service or re
     tab.type("Price", "1000")
     tab.type("Expected life in years", "3")
     tab.click("Save the quote")
-    expect figures(tab) == ["Toro 48", "$1,000", "$0", "$1,000", "3 years", "$333.33"]
+    expect quote_figures(tab) == ["Toro 48", "$1,000", "$0", "$1,000", "3 years", "$333.33"]
 
     office = firm.owner.open_tab("/machines/{firm.machine_id}")
     office.click("Revise the quote")
@@ -33,11 +35,11 @@ test "the staff enter, revise and remove a quote, for a machine in service or re
     office.type("Trade-in", "150")
     office.type("Expected life in years", "5")
     office.click("Save the quote")
-    expect figures(office) == ["Toro 48", "$2,400", "$150", "$2,250", "5 years", "$450"]
+    expect quote_figures(office) == ["Toro 48", "$2,400", "$150", "$2,250", "5 years", "$450"]
 
     office.click("Remove the quote")
     office.click("Remove it")
-    expect figures(office).is_empty() and office.is_visible("Add a quote")
+    expect quote_figures(office).is_empty() and office.is_visible("Add a quote")
     expect office.texts(css(".history p"))[..3] == [
       "Owner (owner) removed the replacement quote",
       "Owner (owner) revised the replacement quote: Toro 48 at $2,400 less a trade-in of $150, to last 5 years",
@@ -67,7 +69,7 @@ test "a trade-in above the price is refused, and so is a life of 0 or 31 years" 
     expect firm.file().quote is none
     tab.type("Expected life in years", "30")
     tab.click("Save the quote")
-    expect figures(tab) == ["Unnamed model", "$150", "$150", "$0", "30 years", "$0"]
+    expect quote_figures(tab) == ["Unnamed model", "$150", "$150", "$0", "30 years", "$0"]
   })
 }
 
@@ -93,14 +95,8 @@ test "of two first quotes that race, just one is saved" {
   play(() => {
     firm = Firm()
     (first, second) = (firm.quoting(), firm.quoting(ReplacementQuote { ..toro, price: 2900 }))
-    simulate(only: [], () => {
-      replies = tasks.map_index(2, i => match i {
-        0 => firm.owner.post_call(first)
-        else => firm.mechanic.post_call(second)
-      })
-
-      expect replies.count(reply => reply.status() == 200) == 1
-    })
+    replies = race([firm.owner.new_call(first), firm.mechanic.new_call(second)])
+    expect replies.count(is_saved) == 1
   })
 }
 
@@ -126,11 +122,10 @@ fn comparison(tab: BrowserTab) -> List<Text> {
 }
 
 // The yearly cost, and then the bills, the repairs under way or approved, and the estimate.
-fn widths(tab: BrowserTab) -> List<Text> {
-  ["replacing", "billed", "under-way", "approved", "estimate"].map(series => {
-    style = tab.attribute(css(".replacement .{series}"), "style") else ""
-    Text(style.replace("width:", "").replace(";", "").trim())
-  })
+fn comparison_widths(tab: BrowserTab) -> List<Text> {
+  ["replacing", "billed", "under-way", "approved", "estimate"].map(
+    series => width(tab, ".replacement .{series}")
+  )
 }
 
 test "a waiting estimate's page and the morning's mail compare it with the quote" {
@@ -152,7 +147,7 @@ test "a waiting estimate's page and the morning's mail compare it with the quote
     firm.quote()
     firm.quote(ReplacementQuote { ..toro, price })
     expect becomes_true(15s, () => comparison(tab) == [finding, yearly, "$735"])
-    expect figures(tab) == ["Toro 48", dollars(price), "$150", net, "5 years", yearly]
+    expect quote_figures(tab) == ["Toro 48", dollars(price), "$150", net, "5 years", yearly]
     expect firm.case(id) == case and case.status is :with_owner
     expect mails_to("owner", since).is_empty()
 
@@ -187,8 +182,6 @@ test "repairs that are lower than replacing still need the owner if they're abov
   })
 }
 
-fn finding(tab: BrowserTab) -> List<Text> { tab.texts(css(".outlook > *")) }
-
 test "repairs above the value have only passed it while they're lower than replacing" {
   play(() => {
     firm = Firm()
@@ -206,7 +199,7 @@ test "repairs above the value have only passed it while they're lower than repla
     }
 
     tab = firm.owner.open_tab("/requests/{id}")
-    expect finding(tab) == [heading, "Repairs come out $4 higher than the machine is worth."]
+    expect outlook_lines(tab) == [heading, "Repairs come out $4 higher than the machine is worth."]
     expect tab.texts(css(".comparison")) == compared and firm.case(id).status is :with_owner
   })
 }
@@ -220,18 +213,18 @@ test "that heading counts the other repairs, follows typing, and stays once the 
     tab = firm.mechanic.open_tab("/requests/{id}")
     tab.click("Revise the estimate")
     tab.type("Parts and labor", "85")
-    expect finding(tab)[0] == "Still worth fixing"
+    expect outlook_lines(tab)[0] == "Still worth fixing"
     tab.type("Parts and labor", "384.99")
-    expect finding(tab)[0] == "Repairs have passed its value"
+    expect outlook_lines(tab)[0] == "Repairs have passed its value"
     tab.type("Parts and labor", "385")
-    expect finding(tab)[0] == "Fixing it has stopped making sense"
+    expect outlook_lines(tab)[0] == "Fixing it has stopped making sense"
 
     firm.approve(id)
     firm.start(id)
     office = firm.owner.open_tab("/requests/{id}")
-    expect finding(office)[0] == "Repairs have passed its value"
+    expect outlook_lines(office)[0] == "Repairs have passed its value"
     office.visit("/requests/{firm.report()}")
-    expect finding(office)[0] == "Already $4 over its value"
+    expect outlook_lines(office)[0] == "Already $4 over its value"
   })
 }
 
@@ -247,12 +240,12 @@ test "the bars count each repair once, follow typing, and are only for an estima
     firm.estimate(stopped, 700)
     tab = firm.mechanic.open_tab("/requests/{stopped}")
     expect comparison(tab) == ["Replacing is lower by $550", "$450", "$1,000"]
-    expect widths(tab) == ["45%", "10%", "5%", "15%", "70%"]
+    expect comparison_widths(tab) == ["45%", "10%", "5%", "15%", "70%"]
 
     tab.click("Revise the estimate")
     tab.type("Parts and labor", "60")
     expect comparison(tab) == ["Repairs are lower by $90", "$450", "$360"]
-      and widths(tab)[0] == "100%"
+      and comparison_widths(tab)[0] == "100%"
 
     tab.visit("/requests/{approved}")
     expect comparison(tab) == ["Repairs are lower by $120", "$450", "$330"]
@@ -269,6 +262,6 @@ test "a free replacement and a free repair are equal" {
     firm.quote(ReplacementQuote { ..toro, price: 150 })
     tab = firm.mechanic.open_tab("/requests/{firm.estimated(0)}")
     expect comparison(tab) == ["Replacing and repairs are equal", "$0", "$0"]
-    expect widths(tab).all(width => width == "0%")
+    expect comparison_widths(tab).all(it => it == "0%")
   })
 }

@@ -6,6 +6,7 @@ import ../share/worth { Balance }
 import ./decisions
 import ./firm { Firm, mails_to }
 import ./main { play }
+import ./races { is_saved, race }
 import ./reports
 
 with scenarios
@@ -136,10 +137,8 @@ test "of four $200 repairs that are started at once, only two fit under $500" {
   play(() => {
     firm = Firm()
     seen = List.filled_by(4, _ => firm.seen(firm.estimated(200)))
-    simulate(only: [], () => {
-      replies = tasks.map_index(4, i => firm.mechanic.post_call(Server.repairs.start(seen[i])))
-      expect replies.count(reply => reply.status() == 200) == 2
-    })
+    replies = race(seen.map(version => firm.mechanic.new_call(Server.repairs.start(version))))
+    expect replies.count(is_saved) == 2
   })
 }
 
@@ -148,12 +147,10 @@ test "if an approval races a higher estimate, the higher one is never approved" 
     firm = Firm()
     id = firm.estimated(600)
     (shown, seen) = (firm.shown(id), firm.seen(id))
-    simulate(only: [], () => {
-      _ = tasks.map_index(2, i => match i {
-        0 => firm.owner.post_call(Server.decisions.approve(shown))
-        else => firm.mechanic.post_call(Server.repairs.estimate(seen, 6000, "New engine"))
-      })
-    })
+    _ = race([
+      firm.owner.new_call(Server.decisions.approve(shown)),
+      firm.mechanic.new_call(Server.repairs.estimate(seen, 6000, "New engine")),
+    ])
 
     expect firm.case(id).quote?.amount == 6000 and firm.case(id).status is :with_owner
   })
@@ -264,6 +261,8 @@ test "of two finishes at once, one opens a request, and no worker sees the machi
     id = firm.estimated(100)
     firm.start(id)
     finishing = Server.repairs.finish(firm.seen(id), 40, still_wrong: "It rattles")
+
+    // This isn't a plain `race`, since the worker keeps looking meanwhile.
     simulate(only: [], () => {
       _ = tasks.map_index(3, i => match i {
         0 => { _ = firm.mechanic.post_call(finishing) }

@@ -4,6 +4,7 @@ import server/scenarios { anonymous, becomes_true, kill, start, wait }
 import ./account { join_by_form, joined }
 import ./firm { Firm, mower_details }
 import ./main { play }
+import ./screens { outlook_lines }
 
 test "a new worker has no machines, and a sign-out clears every tab" with scenarios, test_tabs {
   play(() => {
@@ -125,21 +126,22 @@ test "a worker who reported a machine follows its replacement, and nobody else i
     kill()
     start([])
     (tab, ana) = (firm.worker.open_tab("/"), joined("ana"))
-    expect told(tab) == ["Not coming back", "A replacement is on order"]
+    expect outlook_lines(tab) == ["Not coming back", "A replacement is on order"]
     expect ana.send(Server.reports.mine()).is_empty()
 
     firm.owner.send(firm.canceling())
-    expect becomes_true(15s, () => told(tab) == ["Not coming back", "It has been retired."])
+    expect becomes_true(
+      15s,
+      () => outlook_lines(tab) == ["Not coming back", "It has been retired."],
+    )
     firm.replace()
     successor = firm.with_machine(firm.owner.send(firm.arriving("Mower 1")))
-    expect becomes_true(15s, () => told(tab) == ["Not coming back", "Replaced by Mower 1"])
+    expect becomes_true(15s, () => outlook_lines(tab) == ["Not coming back", "Replaced by Mower 1"])
     successor.update(mower_details("Mower 7"))
-    expect becomes_true(15s, () => told(tab) == ["Not coming back", "Replaced by Mower 7"])
+    expect becomes_true(15s, () => outlook_lines(tab) == ["Not coming back", "Replaced by Mower 7"])
     expect ana.send(Server.reports.mine()).is_empty()
 
     _ = successor.report()
     expect becomes_true(15s, () => tab.texts(css("article h2")) == ["Mower 7", "Mower 1"])
   })
 }
-
-fn told(tab: BrowserTab) -> List<Text> { tab.texts(css(".outlook > *")) }

@@ -2,11 +2,13 @@
 // shares none of its code. Amounts are in fifties, so that costs often equal the value exactly.
 import calls { Edit }
 import server/scenarios { Checkpoint, checkpoint, wait }
+import ../share/money { Amount, Usd }
 import ../share/replacing { ReplacementQuote }
 import ../share/status { Status }
+import ../share/worth { Balance }
 import ./account { signed_in }
 import ./bills { BillDetails }
-import ./firm { Firm, mails_to, mower_details, requests_in }
+import ./firm { Firm, mails_to, mower_details, requests_in, scene_day }
 import ./fleet
 import ./machines { Details }
 import ./main { play }
@@ -108,10 +110,6 @@ fn Model.with_owner(self) -> List<Text> {
 // ## Making each move on both
 
 fn amount(dollars: Int) -> Amount { Usd.units(100 * dollars) }
-
-fn date(day: Int) -> Date {
-  worth.day("2027-03-01").plus_days(day) else panic("it's in range")
-}
 
 fn new_job(firm: Firm) -> ModelJob { ModelJob { id: firm.estimated(250), estimate: 250 } }
 
@@ -248,7 +246,7 @@ fn figures_in(lines: [Text]) -> List<Text> {
 }
 
 fn Model.add_bill(edit self, firm: Firm, dollars: Int, day: Int) {
-  firm.add_bill(amount(dollars), "{date(day)}")
+  firm.add_bill(amount(dollars), "{scene_day(day)}")
   listed = firm.file().bills
   added = listed.first_where(bill => @bills.all(known => known.id != bill.id))
     else panic("the new bill isn't listed")
@@ -258,7 +256,7 @@ fn Model.add_bill(edit self, firm: Firm, dollars: Int, day: Int) {
 fn Model.correct_bill(edit self, firm: Firm, at: Int, dollars: Int, day: Int) {
   listed = firm.file().bills
   saved = listed.first_where(bill => bill.id == @bills[at].id) else panic("a bill has gone")
-  details = BillDetails { ..saved.details, amount: amount(dollars), paid_on: date(day) }
+  details = BillDetails { ..saved.details, amount: amount(dollars), paid_on: scene_day(day) }
   _ = firm.owner.send(
     Server.bills.correct(firm.machine_id, saved.id, Edit.of(saved.details, details))
   )
@@ -275,7 +273,7 @@ fn Model.compare_retired(self, firm: Firm, spent_on_each: Int) {
 
 fn Model.compare(self, firm: Firm) {
   file = firm.mechanic.send(Server.fleet.file(firm.machine_id))
-  expect file.today == date(@today)
+  expect file.today == scene_day(@today)
   expect file.balance == Balance {
     value: amount(@value()),
     billed: amount(@billed()),
