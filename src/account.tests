@@ -6,8 +6,9 @@ import server/scenarios {
   Checkpoint, Reply, TestClient, anonymous, as_user, becomes_true, checkpoint, kill, last_as_reply,
   start, wait,
 }
+import ./firm { Firm }
 import ./main { play }
-import ./people { invited }
+import ./people { id_of, invited }
 import ./races { is_saved, race }
 
 // `Server.FILE.NAME(…)` makes the call that the page would. A client's `send` sends it and returns
@@ -156,6 +157,22 @@ test "a name is taken however it's spelled, and even by someone invited or disab
     }
 
     expect reply.contains(name_is_taken) == is_taken and (reply.status() == 200) != is_taken
+  })
+}
+
+test "a withdrawn invitation frees its name, which an old request then shows outside its history"
+    with scenarios, test_tabs {
+  play(() => {
+    firm = Firm()
+    firm.mechanic.send(Server.people.invite("Kim", "kim@example.com", :worker))
+    id = firm.report()
+    expect take_name(firm.worker, "Kim") fails e and e.message == name_is_taken
+
+    firm.mechanic.send(Server.people.withdraw(id_of(firm.mechanic, "kim")))
+    take_name(firm.worker, "Kim")
+    tab = firm.mechanic.open_tab("/requests/{id}")
+    expect tab.has_text(css(".trouble"), "Reported by Kim")
+    expect tab.texts(css(".history p")) == ["wes (worker) reported “It stalls”"]
   })
 }
 

@@ -1,6 +1,6 @@
 // Mower 1 is worth $500 when a scene begins, on 2027-03-01, and loses $1 a day.
 import test_tabs { css }
-import server/scenarios { wait }
+import server/scenarios { checkpoint, wait }
 import ../share/worth { day }
 import ./firm { Firm, mower_details, scene_day }
 import ./machines { Details }
@@ -133,5 +133,44 @@ test "a correction of a bill that was recorded by hand is in no request's histor
     line = copy firm.file().history[0]
     expect line.deed.starts_with("corrected") and line.request_id is none
     expect firm.owner.send(Server.jobs.file(id)).history[0].deed == "finished the repair for $100"
+  })
+}
+
+test "a corrected bill is an overrun on the desk while it's dated in the last 30 days"
+    with test_tabs {
+  play(() => {
+    firm = Firm()
+    (since, _) = (checkpoint(), firm.repaired(100, 100))
+    earlier = firm.file().history
+    _ = firm.owner.send(firm.correction(100))
+    expect firm.file().history == earlier and firm.desk().overruns.is_empty()
+
+    _ = firm.owner.send(firm.correction(130))
+    badges = css(".overruns .badge")
+    expect firm.owner.open_tab("/desk").texts(badges) == ["$30 over"]
+    _ = firm.owner.send(firm.correction(130, paid_on: day("2027-01-31")))
+    expect firm.owner.open_tab("/desk").texts(badges) == ["$30 over"]
+    _ = firm.owner.send(firm.correction(130, paid_on: day("2027-01-30")))
+    expect firm.owner.open_tab("/desk").texts(badges).is_empty() and firm.balance().costs() == 130
+    wait(1m)
+    expect since.outgoing_calls("MAIL").is_empty()
+  })
+}
+
+test "a retired machine's bills are still recorded and corrected" with test_tabs {
+  play(() => {
+    (firm, since) = (Firm(), checkpoint())
+    firm.retire()
+    firm.add_bill(80, "2027-03-01")
+    _ = firm.owner.send(firm.correction(60))
+    tab = firm.owner.open_tab("/machines/{firm.machine_id}")
+    expect tab.texts(css(".history p"))[..2] == [
+      "Owner (owner) corrected a bill of $80 on Mar 1, 2027 to $60 on Mar 1, 2027 for “New blades”",
+      "Owner (owner) recorded a bill of $80 on Mar 1, 2027 for “New blades”",
+    ]
+    expect tab.is_visible("This machine was retired on Mar 1, 2027.")
+    expect tab.texts(css(".stats div:last-child > *")) == ["Repairs over its life", "$60"]
+    wait(1m)
+    expect since.outgoing_calls("MAIL").is_empty()
   })
 }

@@ -148,12 +148,13 @@ pub fn Firm.add_bill(self, amount: Amount, paid_on: Str, work: Str = "New blades
   @owner.send(Server.bills.add(@machine_id, BillDetails { amount, paid_on: day(paid_on), work }))
 }
 
-// Gives the call that would change the amount of the machine's latest bill.
-pub fn Firm.correction(self, amount: Amount) -> ExportCall<BillDetails> {
+// Gives the call that would change the machine's latest bill, which otherwise keeps its date.
+pub fn Firm.correction(self, amount: Amount, paid_on: Date? = none) -> ExportCall<BillDetails> {
   bill = copy @file().bills[0]
   Server.bills.correct(@machine_id, bill.id, Edit.of(bill.details, BillDetails {
     ..bill.details,
     amount,
+    paid_on: paid_on else bill.details.paid_on,
   }))
 }
 

@@ -1,4 +1,4 @@
-import server/scenarios { wait }
+import server/scenarios { checkpoint, wait }
 import ../share/worth { day }
 import ./firm { Firm, mower_details }
 import ./main { play }
@@ -37,5 +37,26 @@ test "a machine can't be bought tomorrow, by the firm's own calendar" with scena
     expect firm.owner.send(Server.machines.add(details)) fails e and e.message.contains("future")
     wait(4h)
     _ = firm.owner.send(Server.machines.add(details))
+  })
+}
+
+test "only a change to a machine's purchase is in its history, and no change sends mail"
+    with scenarios {
+  play(() => {
+    firm = Firm()
+    id = firm.estimated(400)
+    (since, earlier) = (checkpoint(), firm.file().history)
+    renamed = Details { ..mower_details("Blower 1"), kind: :blower, model: "Stihl" }
+    firm.update(renamed)
+    expect firm.file().details == renamed and firm.file().history == earlier
+    expect firm.case(id).status is :within_value
+
+    firm.update(Details { ..renamed, life_years: 3 })
+    file = firm.file()
+    expect file.history[0].deed == "changed its purchase to $1,461 on Jul 13, 2024, to last 3 years"
+    expect file.history[1..] == earlier
+    expect file.balance.value == 178.78 and firm.case(id).status is :with_owner
+    wait(1m)
+    expect since.outgoing_calls("MAIL").is_empty()
   })
 }

@@ -78,6 +78,28 @@ test "a start that brings estimates to the owners mails each of them once" {
   })
 }
 
+test "a mail lists every estimate that's with the owner, and isn't sent to one who is only invited" {
+  play(() => {
+    firm = Firm()
+    firm.owner.send(Server.people.invite("Ann", "ann@example.com", :owner))
+    wait(1m)  // for her invitation
+    (since, small) = (checkpoint(), firm.with_trimmer().estimated(4))
+    expect linked("owner", since) == [[small]]
+
+    (a, b) = (firm.estimated(300), firm.estimated(300))
+    firm.start(a)
+    expect linked("owner", since) == [[small], [small, b]]
+
+    firm.finish(a, 200)
+    expect firm.case(b).status is :within_value
+    wait(1m)
+    sent = since.outgoing_calls("MAIL")
+    expect sent.map(it => it.header("to")) == ["owner@example.com", "owner@example.com"]
+    expect sent.map(it => it.header("subject"))
+      == ["1 repair needs your decision", "2 repairs need your decision"]
+  })
+}
+
 test "a finish that brings an estimate to the owner mails them, apart from any overrun" {
   play(() => {
     firm = Firm()

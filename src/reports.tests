@@ -145,3 +145,22 @@ test "a worker who reported a machine follows its replacement, and nobody else i
     expect becomes_true(15s, () => tab.texts(css("article h2")) == ["Mower 7", "Mower 1"])
   })
 }
+
+test "a withdrawn report brings no news of a replacement, and the news outlasts its retirement"
+    with scenarios, test_tabs {
+  play(() => {
+    (firm, ana) = (Firm(), joined("ana"))
+    _ = firm.report()
+    hers = ana.send(Server.reports.add(firm.machine_id, "It smokes", false))
+    ana.send(Server.reports.withdraw(hers))
+    firm.quote()
+    firm.replace()
+    expect ana.send(Server.reports.mine()).is_empty()
+
+    firm.with_machine(firm.owner.send(firm.arriving("Mower 7"))).retire()
+    tab = firm.worker.open_tab("/")
+    expect tab.texts(css("article h2")) == ["Mower 1"]
+    expect outlook_lines(tab) == ["Not coming back", "Replaced by Mower 7"]
+    expect ana.send(Server.reports.mine()).is_empty()
+  })
+}
