@@ -3,6 +3,7 @@ import ./kinds { Model }
 import ./money { Amount, dollars, Usd }
 import ./worth { LifeYears }
 
+// The `terms` of a quote. "Quote" is always a replacement's, and a repair has an "estimate".
 pub data ReplacementQuote {
   model: Model,
   price: Amount,

@@ -75,7 +75,7 @@ fieldset[name=code] { display: contents }
 .stats { margin-bottom: .75rem }
 .trouble { --gap: .5rem }
 .trouble .typed { font-size: 1.125rem }
-.quote strong { font-size: 2rem; line-height: 1.2 }
+.estimate-summary strong { font-size: 2rem; line-height: 1.2 }
 .lesser { --gap: .5rem 1.25rem; padding-top: .75rem; border-top: 1px solid var(--border) }
 .history { display: grid; gap: .75rem; margin: 0; padding: 0; list-style: none }
 .history li { padding-inline-start: .75rem; border-inline-start: 2px solid var(--border) }

@@ -85,7 +85,7 @@ pub fn refusal(rank: Int, action: Action, case: Case) -> Str? {
     return "Only the owner can close a request that's with them, or that they sent back."
   }
 
-  if action is :start and case.status is :with_owner and case.quote?.is_resubmitted == true {
+  if action is :start and case.status is :with_owner and case.estimate?.is_resubmitted == true {
     return "An earlier estimate was sent back, so this one needs the owner's approval."
   }
 

@@ -17,13 +17,14 @@ pub fn BillDetails.new(bill: Bill) -> BillDetails {
   BillDetails { amount: bill.amount, paid_on: bill.paid_on, work: bill.work }
 }
 
-fn BillDetails.terms(self) -> Text { "{dollars(@amount)} on {history.spell(@paid_on)}" }
+// Writes the bill for a line of history.
+fn BillDetails.spell(self) -> Text { "{dollars(@amount)} on {history.spell(@paid_on)}" }
 
 export mutation add(edit db: State, edit tx: Tx, machine_id: Text, details: BillDetails) {
   access.check_owner(tx.role, "record a bill")
   _ = access.machine(db, machine_id)
   id = tx.new_id()
-  deed: Text = "recorded a bill of {details.terms()} for “{details.work}”"
+  deed: Text = "recorded a bill of {details.spell()} for “{details.work}”"
   save(edit db, tx, machine_id, id, details, deed)
 }
 
@@ -39,7 +40,7 @@ export mutation correct(
   saved = BillDetails(access.bill(db, access.books(tx.role), machine_id, id))
   details = change.over(saved)
   if details == saved { return saved }
-  deed: Text = "corrected a bill of {saved.terms()} to {details.terms()} for “{details.work}”"
+  deed: Text = "corrected a bill of {saved.spell()} to {details.spell()} for “{details.work}”"
   save(edit db, tx, machine_id, id, details, deed)
   details
 }

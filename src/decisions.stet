@@ -22,9 +22,9 @@ export mutation approve(edit db: State, edit tx: Tx, seen: Seen<Case>) {
     db.repairs().estimate(shown.version.id) is some(estimate)
       and estimate.verdict is :approved
       and estimate.revision == shown.version.revision
-      and shown.quote is some(quote)
-      and quote.amount == estimate.amount
-      and quote.work == estimate.work
+      and shown.estimate is some(on_page)
+      and on_page.amount == estimate.amount
+      and on_page.work == estimate.work
   }
 
   // No other request's estimate is approved with it.
@@ -153,7 +153,7 @@ fn small_estimates(db: State, rank: Int, limit: Amount, today: Date) -> List<Sma
   }
 
   desk.open_jobs(db, rank, today).filter_map(job => {
-    amount = try job.case.quote?.amount
+    amount = try job.case.estimate?.amount
     if job.case.status is not :with_owner or amount > limit { return none }
     SmallEstimate { id: job.id, revision: job.case.version.revision, amount }
   })

@@ -59,7 +59,7 @@ test "the owner can change their mind, but not from a screen that's behind" {
     id = firm.estimated(600)
     shown = firm.shown(id)
     firm.send_back(id)
-    expect firm.case(id).quote?.sent_back_for == "Try a used part"
+    expect firm.case(id).estimate?.sent_back_for == "Try a used part"
     expect firm.owner.send(Server.decisions.approve(shown)) fails e
       and e.code == "changed_elsewhere"
     firm.approve(id)

@@ -313,7 +313,7 @@ test "all the work that the button approves was on the desk, however it came to 
     office.type("Up to", "600")
     office.click("Approve 5 estimates, $2,100")
     approved = ids.map(id => firm.case(id)).filter(case => case.status is :approved)
-    expect approved.size == 5 and approved.filter_map(case => case.quote?.work) == shown
+    expect approved.size == 5 and approved.filter_map(case => case.estimate?.work) == shown
   })
 }
 

@@ -87,7 +87,7 @@ pub fn Firm.approve(self, id: Str) { @owner.send(Server.decisions.approve(@shown
 pub fn Firm.approving(self, ids: [Text], up_to: Amount = 50) -> ExportCall<()> {
   counted = ids.sorted().map(id => {
     case = @case(id)
-    amount = case.quote?.amount else panic("it has no estimate")
+    amount = case.estimate?.amount else panic("it has no estimate")
     SmallEstimate { id, revision: case.version.revision, amount }
   })
 

@@ -26,7 +26,7 @@ pub spec fn only_grows(before: State, after: State) -> Bool {
   }
 }
 
-// Writes a date for a deed, as in "Jul 13, 2024".
+// Writes a date for a line of history, as in "Jul 13, 2024".
 pub fn spell(day: Date) -> Text {
   "{time.month_names[day.month - 1].first_bytes(3)} {day.day}, {day.year}"
 }

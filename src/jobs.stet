@@ -21,11 +21,11 @@ pub fn Version.new(id: Str, request: Request, estimate: Estimate?) -> Version {
   Version { id, stage: request.stage, revision: estimate?.revision else 0 }
 }
 
-pub data Quote { amount: Usd, work: Text, sent_back_for: Text?, is_resubmitted: Bool }
+pub data ShownEstimate { amount: Usd, work: Text, sent_back_for: Text?, is_resubmitted: Bool }
 
 // All that the owner's decision rests on. It's refused if any of this differs from what they saw.
 // `balance` leaves out this request's own estimate.
-pub data Case { version: Version, status: Status, quote: Quote?, balance: Balance }
+pub data Case { version: Version, status: Status, estimate: ShownEstimate?, balance: Balance }
 
 pub data Job {
   key id: Text,
@@ -77,14 +77,14 @@ fn Case.against(tally: Tally, id: Str, request: Request, estimate: Estimate?) ->
   Case {
     version: Version(id, request, estimate),
     status: status_of(request.stage, estimate, balance),
-    quote: estimate.map(saved => Quote(saved)),
+    estimate: estimate.map(saved => ShownEstimate(saved)),
     balance,
   }
 }
 
-fn Quote.new(estimate: Estimate) -> Quote {
+fn ShownEstimate.new(estimate: Estimate) -> ShownEstimate {
   sent_back_for: Text? = if estimate.verdict is :sent_back(reason) { reason } else { none }
-  Quote {
+  ShownEstimate {
     amount: estimate.amount,
     work: estimate.work,
     sent_back_for,
@@ -138,7 +138,7 @@ pub spec fn Job.is_true_to(self, db: State, today: Date) -> Bool {
     db.repairs().is_with_owner(@id, today)
       and db.repairs().estimate(@id) is some(saved)
       and saved.revision == @case.version.revision
-      and @case.quote?.amount == Usd(saved.amount)
+      and @case.estimate?.amount == Usd(saved.amount)
   }
 }
 

@@ -146,7 +146,7 @@ test "an amount with a comma is drawn just as it's saved" {
     expect tab.is_visible("Repairs come out $950 higher than the machine is worth.")
     tab.type("Work to be done", "New pump")
     tab.click("Save the estimate")
-    expect firm.case(id).quote?.amount == 1450
+    expect firm.case(id).estimate?.amount == 1450
   })
 }
 

@@ -51,7 +51,8 @@ fn Details.purchase(self) -> Purchase {
   Purchase { price: @price, bought_on: @bought_on, life_years: @life_years }
 }
 
-fn Details.terms(self) -> Text {
+// Writes the purchase for a line of history.
+fn Details.spell(self) -> Text {
   life = @life_years.with_noun("year", "years")
   "{dollars(@price)} on {history.spell(@bought_on)}, to last {life}"
 }
@@ -66,7 +67,7 @@ pub fn add_machine(edit db: State, edit tx: Tx, details: Details) -> Text {
   check_details(db, id, details, db.date_at(tx.now))
   db.machines.insert(id, details.machine())
   db.ledgers.insert(id, in_books(Ledger { purchase: details.purchase() }))
-  history.record(edit db, tx, id, "added the machine: {details.terms()}")
+  history.record(edit db, tx, id, "added the machine: {details.spell()}")
   id
 }
 
@@ -79,7 +80,7 @@ export mutation update(edit db: State, edit tx: Tx, id: Text, change: Edit<Detai
   db.machines.put(id, details.machine())
   db.ledgers.put(id, in_books(Ledger { ..ledger, purchase: details.purchase() }))
   if details.purchase() != ledger.purchase {
-    history.record(edit db, tx, id, "changed its purchase to {details.terms()}")
+    history.record(edit db, tx, id, "changed its purchase to {details.spell()}")
   }
 
   details

@@ -79,10 +79,10 @@ fn send_reminder(owner_id: Str) {
   waiting = waiting_jobs(owner.role) catch refusal { fail error.other("{refusal.kind.name}") }
   if waiting.is_empty() { return }
   subject: Text = "{waiting.size.with_noun("repair needs", "repairs need")} your decision"
-  send(owner, subject, waiting.map(((job, replacement)) => describe(job, replacement)).join("\n\n"))
+  send(owner, subject, waiting.map(((job, terms)) => describe(job, terms)).join("\n\n"))
 }
 
-// Gives each with its machine's quote.
+// Gives each with the terms of its machine's quote.
 fn waiting_jobs(rank: Int) -> List<(Job, ReplacementQuote?)> {
   (db, books) = (database.state(), access.books(rank))
   desk.open_jobs(db, rank, db.date_at(Clock.now()))
@@ -90,21 +90,21 @@ fn waiting_jobs(rank: Int) -> List<(Job, ReplacementQuote?)> {
     .map(job => (copy job, db.quote(books, job.machine.id)?.terms))
 }
 
-fn describe(job: Job, replacement: ReplacementQuote?) -> Text {
-  quote = job.case.quote else panic("only an estimate waits for the owner")
+fn describe(job: Job, terms: ReplacementQuote?) -> Text {
+  estimate = job.case.estimate else panic("only an estimate waits for the owner")
   balance = job.case.balance
-  repairs = balance.costs() + quote.amount
+  repairs = balance.costs() + estimate.amount
   var text: Text = """
     {job.machine.name} is worth {dollars(balance.value)}.
-    An estimate of {dollars(quote.amount)} takes its past year's repairs to {dollars(repairs)}.
+    An estimate of {dollars(estimate.amount)} takes its past year's repairs to {dollars(repairs)}.
     """
-  if quote.is_resubmitted {
+  if estimate.is_resubmitted {
     text += "\nAn earlier estimate was sent back, so this one needs your approval, whatever its amount."
   }
 
-  if replacement is some(terms) {
-    text += "\nThe replacement quote is {terms.title()}, at a net price of {dollars(terms.net_price())} and a yearly cost of {dollars(terms.yearly_cost())}."
-    text += "\n{terms.compare(repairs).words()}."
+  if terms is some(quoted) {
+    text += "\nThe replacement quote is {quoted.title()}, at a net price of {dollars(quoted.net_price())} and a yearly cost of {dollars(quoted.yearly_cost())}."
+    text += "\n{quoted.compare(repairs).words()}."
   }
 
   "{text}\n{link_to(job.id)}"

@@ -57,6 +57,7 @@ export mutation remove(edit db: State, edit tx: Tx, seen: Seen<ShownQuote>) {
   history.record(edit db, tx, id, "removed the replacement quote")
 }
 
+// Writes the quote for a line of history.
 fn spell(terms: ReplacementQuote) -> Text {
   trade_in: Text = if terms.trade_in == 0 {
     ""

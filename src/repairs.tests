@@ -33,7 +33,7 @@ test "an estimate from a screen that's behind doesn't replace a newer one" {
       and e.code == "changed_elsewhere"
     expect firm.owner.send(Server.repairs.dismiss(seen, "Fine")) fails e
       and e.code == "changed_elsewhere"
-    expect firm.case(id).quote?.amount == 80
+    expect firm.case(id).estimate?.amount == 80
   })
 }
 
@@ -152,7 +152,7 @@ test "if an approval races a higher estimate, the higher one is never approved" 
       firm.mechanic.new_call(Server.repairs.estimate(seen, 6000, "New engine")),
     ])
 
-    expect firm.case(id).quote?.amount == 6000 and firm.case(id).status is :with_owner
+    expect firm.case(id).estimate?.amount == 6000 and firm.case(id).status is :with_owner
   })
 }
 

@@ -17,9 +17,9 @@ pub view VerdictButtons(job: Job) {
   live decision = calls.deciding_on(job.case)
   var is_sending_back = false
 
-  if job.actions.has(:approve) and job.case.quote is some(quote) {
+  if job.actions.has(:approve) and job.case.estimate is some(estimate) {
     <button class="primary" on.click={await Server.decisions.approve(@decision.seen)}>
-      "Fix it: approve {dollars(quote.amount)}"
+      "Fix it: approve {dollars(estimate.amount)}"
     </button>
   }
   if job.actions.has(:send_back) {
@@ -62,7 +62,7 @@ pub view ApproveSmallOnes(waiting: [Job], edit limit: Amount?) {
 fn small_estimates(waiting: [Job], limit: Amount) -> List<SmallEstimate> {
   waiting
     .filter_map(job => {
-      amount = try job.case.quote?.amount
+      amount = try job.case.estimate?.amount
       if amount > limit { return none }
       SmallEstimate { id: job.id, revision: job.case.version.revision, amount }
     })
@@ -102,7 +102,7 @@ view ReplaceButton(file: MachineFile, quote: ShownQuote) {
     <RetirementDialog
       file={file}
       action="Replace {file.tag.name}"
-      order={quote.terms}
+      terms={quote.terms}
       on.confirm={
         await Server.orders.place(@decision.seen, value)
         toasts.show("A replacement for {file.tag.name} is on order.", kind: :success)
@@ -113,10 +113,11 @@ view ReplaceButton(file: MachineFile, quote: ShownQuote) {
 }
 
 // Asks what was spent on each repair that has begun, and closes once `on.confirm` has saved that.
+// `terms` is those of the quote, if the machine is being replaced.
 view RetirementDialog(
   file: MachineFile,
   action: Str,
-  order: ReplacementQuote? = none,
+  terms: ReplacementQuote? = none,
   on.confirm: List<Spent>,
   on.close,
 ) {
@@ -136,10 +137,10 @@ view RetirementDialog(
       }
     >
       <h2 class="typed">"{action}?"</h2>
-      if order is some(terms) {
-        <Terms terms={terms}/>
+      if terms is some(quoted) {
+        <Terms terms={quoted}/>
         <p class="alert typed">
-          "This puts {terms.title()} on order, at a net price of {dollars(terms.net_price())}"
+          "This puts {quoted.title()} on order, at a net price of {dollars(quoted.net_price())}"
           if file.retired_at is none { ", and retires {file.tag.name}." } else { "." }
           " Nothing is sent to a dealer."
         </p>
@@ -151,10 +152,10 @@ view RetirementDialog(
         </p>
       }
       for row, job in @begun {
-        quote = job.case.quote else continue
+        estimate = job.case.estimate else continue
         <input type="hidden" name="spent[{row}].request_id" value={job.id}/>
         <MoneyField
-          label="Spent on “{quote.work}”, estimated at {dollars(quote.amount)}, for “{job.trouble}”"
+          label="Spent on “{estimate.work}”, estimated at {dollars(estimate.amount)}, for “{job.trouble}”"
           name="spent[{row}].amount"
         />
       }

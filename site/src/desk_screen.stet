@@ -95,15 +95,15 @@ view JobCard(job: Job) {
         <h3>{job.machine.name}</h3>
         <small>{job.machine.model}</small>
       </div>
-      if job.case.quote is some(quote) {
-        <strong class="end amount">{dollars(quote.amount)}</strong>
+      if job.case.estimate is some(estimate) {
+        <strong class="end amount">{dollars(estimate.amount)}</strong>
       }
     </div>
     <p class="typed">{job.trouble}</p>
-    if status is :with_owner and job.case.quote is some(quote) {
-      <p class="work"><small>"Work to be done"</small><span>{quote.work}</span></p>
-      <Bars balance={job.case.balance} estimate={quote.amount} is_small={true}/>
-      if quote.is_resubmitted {
+    if status is :with_owner and job.case.estimate is some(estimate) {
+      <p class="work"><small>"Work to be done"</small><span>{estimate.work}</span></p>
+      <Bars balance={job.case.balance} estimate={estimate.amount} is_small={true}/>
+      if estimate.is_resubmitted {
         <small>"An earlier estimate was sent back."</small>
       }
     }

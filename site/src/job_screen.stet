@@ -18,7 +18,12 @@ view JobScreen(id: Text) at "/requests/{id}" in Shell {
 
   // The charts follow an estimate as it's typed.
   var typed: Amount? = none
-  live estimate: Usd? = if @typed is some(amount) { Usd(amount) } else { @job.case.quote?.amount }
+  live estimate: Usd? = if @typed is some(amount) {
+    Usd(amount)
+  } else {
+    @job.case.estimate?.amount
+  }
+
   live unbilled: Usd = if @stage.is_open { @estimate else 0 } else { 0 }
   live balance = @job.case.balance
 

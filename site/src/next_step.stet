@@ -4,7 +4,7 @@ import widgets/toasts
 import ../../share/money { Amount, dollars, Usd }
 import ../../share/status { Status }
 import ../../src/fleet { MachineFile }
-import ../../src/jobs { Job, Quote, Version }
+import ../../src/jobs { Job, ShownEstimate, Version }
 import ../../src/repairs
 import ./decision_buttons { RetireOrReplace, VerdictButtons }
 import ./layout { Field }
@@ -28,7 +28,7 @@ pub view NextStep(job: Job, machine: MachineFile, edit typed: Amount?) {
   live decision = calls.deciding_on(job.case.version)
   var is_revising = false
   var is_dismissing = false
-  live is_estimating = job.actions.has(:estimate) and (job.case.quote is none or @is_revising)
+  live is_estimating = job.actions.has(:estimate) and (job.case.estimate is none or @is_revising)
 
   task forget_typing {
     run while not @is_estimating
@@ -38,14 +38,14 @@ pub view NextStep(job: Job, machine: MachineFile, edit typed: Amount?) {
 
   <div class="card stack next-step" tabindex="-1">
     <h2>"Estimate"</h2>
-    if job.case.quote is some(quote) {
-      <QuoteSummary
-        quote={quote}
+    if job.case.estimate is some(estimate) {
+      <EstimateSummary
+        estimate={estimate}
         real_cost={job.real_cost}
         is_retired={job.case.status is :retired}
       />
     }
-    if job.case.status is :with_owner and job.case.quote?.is_resubmitted == true {
+    if job.case.status is :with_owner and job.case.estimate?.is_resubmitted == true {
       <p class="alert warning">
         "An earlier estimate was sent back, so this one needs the owner, whatever its amount."
       </p>
@@ -105,18 +105,22 @@ fn closing_warning(job: Job, machine: MachineFile) -> Text? {
   "This is the last open request for {machine.tag.name}, so workers will be told that it's back in service."
 }
 
-view QuoteSummary(quote: Quote, real_cost: Usd?, is_retired: Bool) {
-  <div class="quote">
-    <strong>{dollars(quote.amount)}</strong>
-    <p class="typed">{quote.work}</p>
+view EstimateSummary(estimate: ShownEstimate, real_cost: Usd?, is_retired: Bool) {
+  <div class="estimate-summary">
+    <strong>{dollars(estimate.amount)}</strong>
+    <p class="typed">{estimate.work}</p>
   </div>
-  if quote.sent_back_for is some(reason) { <p class="alert warning typed">"“{reason}”"</p> }
+  if estimate.sent_back_for is some(reason) { <p class="alert warning typed">"“{reason}”"</p> }
   if real_cost is some(cost) and is_retired {
     <p class="alert">"{dollars(cost)} was spent before it was cut short."</p>
   } else if real_cost is some(cost) {
-    <p class="alert" class.warning={cost > quote.amount}>
+    <p class="alert" class.warning={cost > estimate.amount}>
       "The real cost was {dollars(cost)}"
-      if cost > quote.amount { ", which is {dollars(cost - quote.amount)} more." } else { "." }
+      if cost > estimate.amount {
+        ", which is {dollars(cost - estimate.amount)} more."
+      } else {
+        "."
+      }
     </p>
   }
 }
@@ -137,12 +141,12 @@ view EstimateForm(job: Job, seen: Seen<Version>, edit typed: Amount?, on.close) 
     <Field
       label="Work to be done"
       name="work"
-      value={job.case.quote?.work else ""}
+      value={job.case.estimate?.work else ""}
       required
       autocomplete="off"
     />
     <footer>
-      if job.case.quote is not none {
+      if job.case.estimate is not none {
         <button type="button" on.click={on.close()}>"Cancel"</button>
       }
       <button class="primary">"Save the estimate"</button>

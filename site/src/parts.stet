@@ -89,8 +89,8 @@ pub view JobList(title: Str, listed: [Job]) {
         <li>
           <div>
             <a class="typed" href="/requests/{job.id}">{job.trouble}</a>
-            if job.case.quote is some(quote) {
-              <small>"Estimated at {dollars(quote.amount)}"</small>
+            if job.case.estimate is some(estimate) {
+              <small>"Estimated at {dollars(estimate.amount)}"</small>
             }
           </div>
           <StatusBadge status={job.case.status}/>
