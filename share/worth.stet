@@ -62,20 +62,20 @@ pub fn past_year_total(costs: [Cost], today: Date) -> Usd {
   costs.filter(cost => cost.is_recent(today)).sum(cost => Usd(cost.amount))
 }
 
-// Where a machine stands on one day. `billed` is the past year's bills, `under_way` is the
-// estimates of the repairs that have started and have no bill yet, and `approved` is those that are
-// approved and waiting to start. A stopped repair is in just one of the last two, whichever is
-// higher.
-pub data Balance { value: Usd, billed: Usd, under_way: Usd, approved: Usd = 0 }
+// Where a machine stands on one day. `billed` is the past year's bills. `begun` is the estimates of
+// the repairs that are under way or stopped, all of which the screens label "Under way", and
+// `approved` is those that are approved to start. A stopped repair is in just one of the last two,
+// whichever is higher.
+pub data Balance { value: Usd, billed: Usd, begun: Usd, approved: Usd = 0 }
 
-pub fn Balance.unbilled(self) -> Usd { @under_way + @approved }
+pub fn Balance.unbilled(self) -> Usd { @begun + @approved }
 pub fn Balance.costs(self) -> Usd { @billed + @unbilled() }
 
 // The most that a new repair can cost without the owner. It's negative once the costs are over.
 pub fn Balance.headroom(self) -> Usd { @value - @costs() }
 
 pub fn Balance.is_tipped_by(self, estimate: Usd) -> Bool {
-  claim result == (@billed + @under_way + @approved + estimate > @value)
+  claim result == (@billed + @begun + @approved + estimate > @value)
 
   estimate > @headroom()
 }

@@ -40,9 +40,9 @@ test "the past year is the 365 days that end today, in whatever order the bills 
 }
 
 test "costs that equal the value don't tip the balance, and one cent more does" {
-  balance = Balance { value: 500, billed: 300, under_way: 50 }
+  balance = Balance { value: 500, billed: 300, begun: 50 }
   expect not balance.is_tipped_by(150) and balance.is_tipped_by(150.01)
-  expect Balance { value: 0, billed: 10, under_way: 0 }.is_tipped_by(0)
+  expect Balance { value: 0, billed: 10, begun: 0 }.is_tipped_by(0)
 }
 
 test "the first day below an amount is the first" (purchase: Purchase, amount: Amount) {

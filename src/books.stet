@@ -34,19 +34,19 @@ fn find_approvals(
 ) -> Approvals {
   // The rules and the mutations both go by this, so it's claimed to find each one and no other.
   claim every id: Text {
-    result.get(id) == waiting_approval(requests.row(id), estimates.row(id), books, machine_id)
+    result.get(id) == unused_approval(requests.row(id), estimates.row(id), books, machine_id)
   }
 
   var approvals = Approvals()
-  ids = requests.all_with_key(it => it.waiting, machine_id).keys()
+  ids = requests.all_with_key(it => it.awaiting_start, machine_id).keys()
   for done, id in ids {
     invariant every found, amount in approvals {
-      waiting_approval(requests.row(found), estimates.row(found), books, machine_id) == amount
+      unused_approval(requests.row(found), estimates.row(found), books, machine_id) == amount
     }
 
     invariant every seen in ids[..done] {
       approvals.get(seen)
-        == waiting_approval(requests.row(seen), estimates.row(seen), books, machine_id)
+        == unused_approval(requests.row(seen), estimates.row(seen), books, machine_id)
     }
 
     estimate = opened(books, estimates.get(id) else continue)
@@ -56,7 +56,7 @@ fn find_approvals(
   approvals
 }
 
-spec fn waiting_approval(
+spec fn unused_approval(
   request: Request?,
   row: Private<Estimate>?,
   books: Reader,

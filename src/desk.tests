@@ -39,7 +39,7 @@ test "each open request is in the lane for its next step, with stopped machines 
     expect lane(tab, "Ready to start") == ["2", "Dull", "Knocks"]
     expect lane(tab, "Under way") == ["1", "Flat"]
     expect tab.texts(css(".lane .amount")) == ["$700", "$20", "$800", "$60"]
-    expect tab.texts(css(".waiting .typed, .waiting strong"))
+    expect tab.texts(css(".with-owner .typed, .with-owner strong"))
       == ["$900", "Smokes", "$500", "$1,800"]
   })
 }
@@ -49,9 +49,9 @@ test "a request reaches the owner's open desk when another repair uses up its ro
     firm = Firm()
     (first, _) = (firm.estimated(300, "Leaks"), firm.estimated(300, "Smokes"))
     tab = firm.owner.open_tab("/desk")
-    expect tab.count(css(".waiting")) == 0
+    expect tab.count(css(".with-owner")) == 0
     firm.start(first)
-    expect becomes_true(15s, () => tab.texts(css(".waiting .typed")) == ["Smokes"])
+    expect becomes_true(15s, () => tab.texts(css(".with-owner .typed")) == ["Smokes"])
   })
 }
 
@@ -78,7 +78,7 @@ test "a repair that cost more than its estimate is listed for 30 days" {
 // ## Approving the small ones
 
 fn button(tab: BrowserTab) -> List<Text> { tab.texts(css(".small-ones button")) }
-fn with_owner(tab: BrowserTab) -> List<Text> { tab.texts(css(".waiting .typed")) }
+fn with_owner(tab: BrowserTab) -> List<Text> { tab.texts(css(".with-owner .typed")) }
 
 // Gives the trimmer, which has A, B and C, and C's id. Mower 1 has D.
 fn four_estimates() -> (Firm, Text) {
@@ -183,7 +183,7 @@ test "the button takes a new estimate after a send-back or a stop, and not one t
     firm.start(c)
     firm.estimate(c, 30)
     firm.owner.open_tab("/desk").click("Approve 2 estimates, $55")
-    expect firm.balance().approved == 55 and firm.balance().under_way == 0
+    expect firm.balance().approved == 55 and firm.balance().begun == 0
     for id in [b, c] { firm.start(id) }
     expect firm.case(a).status is :sent_back
   })
@@ -279,7 +279,7 @@ test "a card shows its estimate's work, and follows a revision at the same amoun
 type WayToOwner = over_value | pushed_over | after_send_back | after_stop | after_approval
 
 // Gives a request for a new mower, whose estimate has come to the owner in this way.
-fn waiting_by(way: WayToOwner, firm: Firm, work: Work) -> Text {
+fn brought_by(way: WayToOwner, firm: Firm, work: Work) -> Text {
   mower = firm.with_mower(way.name)
   id = mower.estimated(if way is :after_approval { 600 } else { 300 }, "Trouble {way.name}")
   match way {
@@ -304,10 +304,10 @@ test "all the work that the button approves was on the desk, however it came to 
   set_time_limit(2m)
   play(() => {
     firm = Firm()
-    ids = WayToOwner.all.map(way => waiting_by(way, firm, way.name.pad_end(length, '.')))
+    ids = WayToOwner.all.map(way => brought_by(way, firm, way.name.pad_end(length, '.')))
     (office, shop) = (firm.owner.open_tab("/desk"), firm.mechanic.open_tab("/desk"))
-    shown = office.texts(css(".waiting .work span"))
-    expect shop.texts(css(".waiting .work span")) == shown
+    shown = office.texts(css(".with-owner .work span"))
+    expect shop.texts(css(".with-owner .work span")) == shown
     expect with_owner(office) == WayToOwner.all.map(way => Text("Trouble {way.name}"))
 
     office.type("Up to", "600")

@@ -109,7 +109,7 @@ fn weigh(estimate: Estimate, balance: Balance) -> Status {
   // An estimate goes to the owner when repairs come out higher than the value, or it follows one
   // that they sent back, and only then.
   spec is_higher =
-    balance.billed + balance.under_way + balance.approved + estimate.amount > balance.value
+    balance.billed + balance.begun + balance.approved + estimate.amount > balance.value
   claim (result is :with_owner)
     == (estimate.verdict is :resubmitted or (estimate.verdict is :not_given and is_higher))
   claim (result is :within_value) == (estimate.verdict is :not_given and not is_higher)
@@ -154,7 +154,7 @@ pub fn open_for(db: State, rank: Int, machine_id: Str, today: Date) -> List<Job>
 // Gives the ids of a machine's requests whose estimates are with the owner.
 pub fn with_owner(db: State, books: Reader, machine_id: Str, today: Date) -> Set<Text> {
   tally = db.tally(books, machine_id, today)
-  Set.of(db.requests.all_with_key(it => it.waiting, machine_id).keys().filter(id => {
+  Set.of(db.requests.all_with_key(it => it.awaiting_start, machine_id).keys().filter(id => {
     request = db.requests.get(id) else panic("the index has found this request")
     Case.against(tally, id, request, db.estimate(books, id)).status is :with_owner
   }))

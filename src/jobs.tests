@@ -95,7 +95,7 @@ test "a stopped repair is drawn once, on its own screen and on the others'" {
     expect office.has_text(css("dialog"), "This closes its 2 open requests, including 1 under way.")
     office.type("Spent on “New carburetor”, estimated at $400, for “It stalls”", "0")
     office.click("Retire Mower 1")
-    expect firm.case(stopped).status is :retired and firm.balance().under_way == 0
+    expect firm.case(stopped).status is :retired and firm.balance().begun == 0
   })
 }
 
@@ -357,7 +357,7 @@ test "an estimate that follows a send-back is on the owner's desk, and its page 
     firm.send_back(id)
     firm.estimate(id, 300)
     tab = firm.owner.open_tab("/desk")
-    expect tab.texts(css(".waiting .typed, .waiting .job-card > small"))
+    expect tab.texts(css(".with-owner .typed, .with-owner .job-card > small"))
       == ["It stalls", "An earlier estimate was sent back.", "It smokes"]
     tab.visit("/requests/{other}")
     expect tab.count(css(".next-step .alert")) == 0

@@ -1,6 +1,7 @@
 // All the money that an estimate is weighed against, for one machine. That's its ledger, which is a
 // single row, and its approvals, so the approval rule can be proved about two plain values.
 import time { Date }
+import server/store
 import ../share/money { Amount, Usd }
 import ../share/worth { Balance, Cost, Purchase }
 import ./records { Work }
@@ -10,11 +11,15 @@ pub data Bill { amount: Amount, paid_on: Date, work: Work }
 
 pub data Ledger {
   purchase: Purchase,
-  bills: Map<Text, Bill> = Map(),        // A repair's bill has the id of its request.
-  under_way: Map<Text, Amount> = Map(),  // what each begun repair last started at, by request id
+  bills: Map<Text, Bill> = Map(),  // A repair's bill has the id of its request.
+
+  // What each repair that's under way or stopped last started at, by request id.
+  begun: Map<Text, Amount> = Map(),
 }
 
-// A machine's approved estimates that are waiting to start or restart, by request id. They aren't
+pub Ledger is store.Row { begun as "under_way" }
+
+// A machine's approved estimates that have yet to start or restart, by request id. They aren't
 // saved apart from the estimates, so one that's revised, sent back or closed can't be left behind.
 pub type Approvals = Map<Text, Amount>
 
@@ -24,18 +29,18 @@ pub fn Ledger.balance(self, approvals: Approvals, today: Date) -> Balance {
   claim result.value == @purchase.value_on(today)
   claim result.billed.units == recount.billed_cents(@bills, today)
   claim result.unbilled().units
-    == recount.under_way_cents(@under_way) + recount.approved_cents(approvals, @under_way)
+    == recount.begun_cents(@begun) + recount.approved_cents(approvals, @begun)
 
   raised = approvals.keys().filter(id => approvals[id] > @started_at(id))
   Balance {
     value: @purchase.value_on(today),
     billed: billed(@bills, today),
-    under_way: total(@under_way) - raised.sum(id => @started_at(id)),
+    begun: total(@begun) - raised.sum(id => @started_at(id)),
     approved: raised.sum(id => Usd(approvals[id])),
   }
 }
 
-fn Ledger.started_at(self, id: Str) -> Usd { @under_way.get(id) else 0 }
+fn Ledger.started_at(self, id: Str) -> Usd { @begun.get(id) else 0 }
 
 // A machine's costs on one day, which are added up once for all its requests.
 pub type Tally { pub readonly ledger: Ledger, approvals: Approvals, pub readonly balance: Balance }
@@ -50,7 +55,7 @@ pub fn Tally.new(take ledger: Ledger, take approvals: Approvals, today: Date) ->
 
 // What a request's estimate is weighed against, so that a repair is never counted twice.
 pub fn Tally.balance_apart_from(self, id: Str) -> Balance {
-  spec own = max(@ledger.under_way.get(id)?.units else 0, @approvals.get(id)?.units else 0)
+  spec own = max(@ledger.begun.get(id)?.units else 0, @approvals.get(id)?.units else 0)
   claim result.value == @balance.value and result.billed == @balance.billed
   claim result.unbilled().units + own == @balance.unbilled().units
 
@@ -59,7 +64,7 @@ pub fn Tally.balance_apart_from(self, id: Str) -> Balance {
     return Balance { ..@balance, approved: @balance.approved - approved }
   }
 
-  Balance { ..@balance, under_way: @balance.under_way - started }
+  Balance { ..@balance, begun: @balance.begun - started }
 }
 
 fn billed(bills: Map<Text, Bill>, today: Date) -> Usd {
@@ -69,35 +74,32 @@ fn billed(bills: Map<Text, Bill>, today: Date) -> Usd {
 fn total(amounts: Map<Text, Amount>) -> Usd { amounts.values().sum(amount => Usd(amount)) }
 
 pub fn Ledger.start_repair(edit self, id: Str, estimate: Amount) {
-  claim identical(self, Ledger { ..old self, under_way: @under_way })
-  claim @under_way.get(id) == estimate and others_are_kept(id, old @under_way, @under_way)
-  claim recount.under_way_cents(@under_way)
-    == recount.under_way_cents(old @under_way)
-      + estimate.units
-      - ((old @under_way).get(id)?.units else 0)
+  claim identical(self, Ledger { ..old self, begun: @begun })
+  claim @begun.get(id) == estimate and others_are_kept(id, old @begun, @begun)
+  claim recount.begun_cents(@begun)
+    == recount.begun_cents(old @begun) + estimate.units - ((old @begun).get(id)?.units else 0)
 
   claim every approvals: Approvals {
     approvals.has(id)
-      or recount.approved_cents(approvals, @under_way)
-        == recount.approved_cents(approvals, old @under_way)
+      or recount.approved_cents(approvals, @begun) == recount.approved_cents(approvals, old @begun)
   }
 
-  @under_way[id] = estimate
+  @begun[id] = estimate
 }
 
 pub fn Ledger.finish_repair(edit self, id: Str, take bill: Bill) {
   require not @bills.has(id)
   claim identical(@purchase, old @purchase)
   claim identical(@bills.get(id), some(bill)) and others_are_kept(id, old @bills, @bills)
-  claim not @under_way.has(id) and others_are_kept(id, old @under_way, @under_way)
+  claim not @begun.has(id) and others_are_kept(id, old @begun, @begun)
 
   @bills[id] = bill
-  _ = @under_way.swap_remove(id)
+  _ = @begun.swap_remove(id)
 }
 
 // Ends every repair that has begun, as a retirement does. `last` has their bills.
 pub fn Ledger.cut_short(edit self, last: Map<Text, Bill>) {
-  claim identical(@purchase, old @purchase) and @under_way.is_empty()
+  claim identical(@purchase, old @purchase) and @begun.is_empty()
   claim every id, _ in last { not (old @bills).has(id) }
   claim every id: Text {
     identical(@bills.get(id), if last.has(id) { last.get(id) } else { (old @bills).get(id) })
@@ -116,7 +118,7 @@ pub fn Ledger.cut_short(edit self, last: Map<Text, Bill>) {
     @bills[id] = bill
   }
 
-  @under_way.clear()
+  @begun.clear()
 }
 
 pub spec fn others_are_kept<T>(id: Str, before: Map<Text, T>, after: Map<Text, T>) -> Bool {
@@ -136,7 +138,7 @@ pub fn splitting_gains_nothing(
   rest: Amount,
   today: Date,
 ) -> Bool {
-  require not ledger.under_way.has(id) and not approvals.has(id)
+  require not ledger.begun.has(id) and not approvals.has(id)
   claim result
 
   whole_needs_owner = ledger.balance(approvals, today).is_tipped_by(Usd(part) + rest)

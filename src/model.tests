@@ -234,10 +234,10 @@ fn Model.finish(edit self, firm: Firm, slot: Slot, dollars: Int, still_wrong: St
 
 // The owner gets one list of all that's with them, unless they knew of each already.
 fn Model.compare_mail(self, since: Checkpoint, known: [Text] = []) {
-  waiting = @with_owner()
+  listed = @with_owner()
   lists = mails_to("owner", since).filter(lines => not lines[0].starts_with("A repair of"))
   expect lists.map(lines => requests_in(lines))
-    == (if waiting.all(id => known.has(id)) { [] } else { [waiting] })
+    == (if listed.all(id => known.has(id)) { [] } else { [listed] })
 }
 
 fn figures_in(lines: [Text]) -> List<Text> {
@@ -277,7 +277,7 @@ fn Model.compare(self, firm: Firm) {
   expect file.balance == Balance {
     value: amount(@value()),
     billed: amount(@billed()),
-    under_way: amount(@unbilled() - @approved()),
+    begun: amount(@unbilled() - @approved()),
     approved: amount(@approved()),
   }
 

@@ -120,7 +120,7 @@ pub spec fn is_move(before: Repairs, after: Repairs, id: Text) -> Bool {
     and moved.stage is :under_way
     and identical(ledger.bills, was.bills)
     and after.estimate(id) is some(estimate)
-    and ledger.under_way.get(id) == estimate.amount
+    and ledger.begun.get(id) == estimate.amount
 
   keeps_others = every other: Text {
     other == id
@@ -132,7 +132,7 @@ pub spec fn is_move(before: Repairs, after: Repairs, id: Text) -> Bool {
     and after.ledgers.differs_only_at(before.ledgers, request.machine_id)
     and moved.machine_id == request.machine_id
     and identical(ledger.purchase, was.purchase)
-    and others_are_kept(id, was.under_way, ledger.under_way)
+    and others_are_kept(id, was.begun, ledger.begun)
     and (is_start or is_finish)
 }
 
@@ -168,7 +168,7 @@ pub spec fn is_billed_by_hand(before: State, after: State, machine_id: Text, id:
   ledger = after.repairs().ledger(machine_id) else return false
   line = after.history.row((machine_id, before.history.count_under(machine_id))) else return false
   after.ledgers.differs_only_at(before.ledgers, machine_id)
-    and identical(ledger.under_way, was.under_way)
+    and identical(ledger.begun, was.begun)
     and others_are_kept(id, was.bills, ledger.bills)
     and (after.requests.row(id) is none or line.read(private_rows.read_as(shop))?.request_id == id)
 }

@@ -69,9 +69,9 @@ test "in no order of calls do a job's parts pass the value, except by their over
   for id in ids { first.requests.put(id, request_by("ann")) }
 
   // Each mix of parts is explored once, so the search ends however long the sequences get.
-  var reached = Set<List<Part>>(), waiting = List<(State, List<Part>)>()
-  waiting.push((first, List.filled(3, Part.reported)))
-  while waiting.pop() is some((db, parts)) {
+  var reached = Set<List<Part>>(), unexplored = List<(State, List<Part>)>()
+  unexplored.push((first, List.filled(3, Part.reported)))
+  while unexplored.pop() is some((db, parts)) {
     costs = parts.sum(one => one.cost())
     expect costs - parts.sum(one => one.overrun()) <= 500
     for at, id in ids {
@@ -84,7 +84,7 @@ test "in no order of calls do a job's parts pass the value, except by their over
         changed = outcome else continue
         var next = copy parts
         next[at] = parts[at].after(call)
-        if reached.add(next) { waiting.push((copy changed, next)) }
+        if reached.add(next) { unexplored.push((copy changed, next)) }
       }
     }
   }

@@ -45,7 +45,7 @@ fn send(owner: Member, subject: Str, text: Str, key: Str = "") {
 
 fn link_to(request_id: Str) -> Href { "{mail_settings.site_url()}/requests/{request_id}" }
 
-// ## The estimates that are waiting
+// ## The estimates that are with the owner
 
 // The list is sent when one is entered, or is brought to the owner by a start or a finish. It's
 // sent again each morning, since an estimate can also come to need them as the value falls. A
@@ -76,14 +76,14 @@ pub fn remind_each_morning(local: Zone) {
 
 fn send_reminder(owner_id: Str) {
   owner = recipient(owner_id) else return
-  waiting = waiting_jobs(owner.role) catch refusal { fail error.other("{refusal.kind.name}") }
-  if waiting.is_empty() { return }
-  subject: Text = "{waiting.size.with_noun("repair needs", "repairs need")} your decision"
-  send(owner, subject, waiting.map(((job, terms)) => describe(job, terms)).join("\n\n"))
+  listed = jobs_with_owner(owner.role) catch refusal { fail error.other("{refusal.kind.name}") }
+  if listed.is_empty() { return }
+  subject: Text = "{listed.size.with_noun("repair needs", "repairs need")} your decision"
+  send(owner, subject, listed.map(((job, terms)) => describe(job, terms)).join("\n\n"))
 }
 
 // Gives each with the terms of its machine's quote.
-fn waiting_jobs(rank: Int) -> List<(Job, ReplacementQuote?)> {
+fn jobs_with_owner(rank: Int) -> List<(Job, ReplacementQuote?)> {
   (db, books) = (database.state(), access.books(rank))
   desk.open_jobs(db, rank, db.date_at(Clock.now()))
     .filter(job => job.case.status is :with_owner)

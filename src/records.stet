@@ -24,7 +24,7 @@ pub type Trouble = Text
 pub type StillWrong = Text
   where it.is_blank() or it.char_count() <= 500, "Say what's wrong, in up to 500 characters."
 
-// `is_begun` means that work has started, and has no bill yet.
+// `is_begun` means that work has started and has no bill yet, so it's under way or stopped.
 pub table Stage | is_open: Bool | is_begun: Bool {
   reported      | true          | false
   estimated     | true          | false

@@ -10,7 +10,7 @@ pub fn billed_cents(bills: Map<Text, Bill>, today: Date) -> Int {
   })
 }
 
-pub fn under_way_cents(estimates: Map<Text, Amount>) -> Int {
+pub fn begun_cents(estimates: Map<Text, Amount>) -> Int {
   estimates.values().sum(estimate => estimate.units)
 }
 
@@ -21,7 +21,7 @@ pub fn approved_cents(approvals: Approvals, begun: Map<Text, Amount>) -> Int {
 
 // How much more the machine is worth than its costs.
 pub fn spare_cents(ledger: Ledger, approvals: Approvals, today: Date) -> Int {
-  unbilled = under_way_cents(ledger.under_way) + approved_cents(approvals, ledger.under_way)
+  unbilled = begun_cents(ledger.begun) + approved_cents(approvals, ledger.begun)
   ledger.purchase.value_on(today).units - billed_cents(ledger.bills, today) - unbilled
 }
 
@@ -34,5 +34,5 @@ pub fn has_room_for(
   estimate: Amount,
   today: Date,
 ) -> Bool {
-  estimate.units - (ledger.under_way.get(id)?.units else 0) <= spare_cents(ledger, approvals, today)
+  estimate.units - (ledger.begun.get(id)?.units else 0) <= spare_cents(ledger, approvals, today)
 }

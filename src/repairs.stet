@@ -90,10 +90,14 @@ table verdict_after(earlier: Verdict) -> Verdict {
 export mutation start(edit db: State, edit tx: Tx, seen: Seen<Version>) {
   (books, id) = (access.books(tx.role), permitted(db, tx, seen, :start))
   (machine_id, today) = (access.request(db, books, id).machine_id, db.date_at(tx.now))
-  waiting = jobs.with_owner(db, books, machine_id, today)
+  was_with_owner = jobs.with_owner(db, books, machine_id, today)
   db.start_repair(books, id)
   history.record_for_request(edit db, tx, id, "started the repair")
-  owner_mail.remind_of_any_new(edit tx, waiting, jobs.with_owner(db, books, machine_id, today))
+  owner_mail.remind_of_any_new(
+    edit tx,
+    was_with_owner,
+    jobs.with_owner(db, books, machine_id, today),
+  )
 }
 
 // The real cost is saved even if it's above the estimate, since it has already been spent. If it
@@ -142,7 +146,7 @@ export mutation finish(
   (books, id) = (access.books(tx.role), permitted(db, tx, seen, :finish))
   Request { machine_id, is_down, .. } = access.request(db, books, id)
   today = db.date_at(tx.now)
-  waiting = jobs.with_owner(db, books, machine_id, today)
+  was_with_owner = jobs.with_owner(db, books, machine_id, today)
   db.finish_repair(books, id, cost, today)
   history.record_for_request(edit db, tx, id, "finished the repair for {dollars(cost)}")
   if Trouble.of(still_wrong) is some(trouble) {
@@ -150,7 +154,11 @@ export mutation finish(
   }
 
   if db.note_overrun(books, id, today) { owner_mail.tell_of_overrun(edit tx, id) }
-  owner_mail.remind_of_any_new(edit tx, waiting, jobs.with_owner(db, books, machine_id, today))
+  owner_mail.remind_of_any_new(
+    edit tx,
+    was_with_owner,
+    jobs.with_owner(db, books, machine_id, today),
+  )
 }
 
 // This is for a duplicate, or a machine that turns out to be fine.

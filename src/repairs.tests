@@ -77,7 +77,7 @@ test "a repair that takes the past year's bills above the value waits for the ow
     expect firm.outlook() is :coming_back
     firm.finish(id, 190)
     expect firm.outlook() is :back
-    expect firm.balance() == Balance { value: 500, billed: 490, under_way: 0 }
+    expect firm.balance() == Balance { value: 500, billed: 490, begun: 0 }
   })
 }
 
@@ -120,7 +120,7 @@ test "one machine's costs don't count against another" {
     _ = firm.repaired(100, 300)
     firm.start(firm.estimated(50))
     id = firm.with_mower("Mower 2").report()
-    expect firm.case(id).balance == Balance { value: 500, billed: 0, under_way: 0 }
+    expect firm.case(id).balance == Balance { value: 500, billed: 0, begun: 0 }
   })
 }
 
@@ -163,7 +163,7 @@ test "revising the estimate stops a repair until it's cleared again" {
     firm.approve(id)
     firm.start(id)
     firm.estimate(id, 800)
-    expect firm.outlook() is :undecided and firm.balance().under_way == 600
+    expect firm.outlook() is :undecided and firm.balance().begun == 600
     expect firm.finish(id, 800) fails e and e.message == "This repair hasn't started."
     expect firm.start(id) fails e and e.message == needs_owner
   })
@@ -197,7 +197,7 @@ test "a repair that has started can't be closed with no bill, even once it's sto
     firm.estimate(id, 120)
     firm.start(id)
     firm.finish(id, 120)
-    expect firm.balance() == Balance { value: 500, billed: 120, under_way: 0 }
+    expect firm.balance() == Balance { value: 500, billed: 120, begun: 0 }
   })
 }
 
@@ -221,7 +221,7 @@ test "a repair is billed once, even if the server crashes or its disk fails" {
     _ = simulate(() => same_call.post_call(finishing))
     same_call.send(finishing)
     expect firm.mechanic.send(finishing) fails e and e.message == "This repair is already finished."
-    expect firm.balance().billed == 120 and firm.balance().under_way == 0
+    expect firm.balance().billed == 120 and firm.balance().begun == 0
   })
 }
 

@@ -582,14 +582,14 @@ fn started_repairs_stay_counted(before: State, after: State, books: Reader) -> B
     request = changed else return true
     if request.stage is not :under_way { return true }
     estimate = after.estimate(books, id) else return false
-    after.ledger(books, request.machine_id).under_way.get(id) == estimate.amount
+    after.ledger(books, request.machine_id).begun.get(id) == estimate.amount
   })
 
   none_dropped = after.ledgers.all_changes(before.ledgers, (machine_id, was, changed) => {
     earlier = was else return true
     ledger = opened(books, changed else return false)
-    opened(books, earlier).under_way.all((id, amount) => {
-      ledger.under_way.get(id) == amount
+    opened(books, earlier).begun.all((id, amount) => {
+      ledger.begun.get(id) == amount
         or ledger.bills.has(id)
         or after.is_retired(machine_id)
         or is_starting(before, after, machine_id, id)
@@ -601,18 +601,18 @@ fn started_repairs_stay_counted(before: State, after: State, books: Reader) -> B
 
 fn ledgers_match_requests(before: State, after: State, books: Reader) -> Bool {
   var counted = Set<Text>()  // A retirement changes many of one machine's requests.
-  after.ledgers.all_changes(before.ledgers, (id, _, _) => after.counts_under_way(books, id))
+  after.ledgers.all_changes(before.ledgers, (id, _, _) => after.counts_begun(books, id))
     and after.requests.all_changes(before.requests, (_, _, changed) => {
       request = changed else return true
       if counted.has(request.machine_id) { return true }
-      if not after.counts_under_way(books, request.machine_id) { return false }
+      if not after.counts_begun(books, request.machine_id) { return false }
       counted.add(request.machine_id)
       true
     })
 }
 
-fn State.counts_under_way(self, books: Reader, machine_id: Str) -> Bool {
-  counted = @ledger(books, machine_id).under_way
+fn State.counts_begun(self, books: Reader, machine_id: Str) -> Bool {
+  counted = @ledger(books, machine_id).begun
   begun = @open_requests(machine_id).filter(((_, request)) => request.stage.is_begun)
   counted.size == begun.size and begun.all(((id, request)) => {
     amount = counted.get(id) else return false

@@ -74,15 +74,15 @@ pub MachineIndexes is store.Indexes<Text, Machine> {
 
 pub type Requests = Table<Text, Request, InMemory, RequestIndexes>
 
-// `open` has only the open requests, by their machine's id, and `waiting` only those of them that
-// have an estimate and aren't under way.
-pub data RequestIndexes { reporter: Index<Text>, open: Index<Text>, waiting: Index<Text> }
+// `open` has only the open requests, by their machine's id, and `awaiting_start` only those of them
+// that have an estimate and aren't under way, whether or not it's with the owner.
+pub data RequestIndexes { reporter: Index<Text>, open: Index<Text>, awaiting_start: Index<Text> }
 
 pub RequestIndexes is store.Indexes<Text, Request> {
   fn add_keys(edit self, _id: Text, request: Request) {
     @reporter.add(request.reporter_id)
     if request.stage.is_open { @open.add(request.machine_id) }
-    if request.stage is :estimated | :stopped { @waiting.add(request.machine_id) }
+    if request.stage is :estimated | :stopped { @awaiting_start.add(request.machine_id) }
   }
 }
 

@@ -119,10 +119,10 @@ fn shop_with_estimate(amount: Amount, verdict: Verdict = :not_given) -> State {
 
 test "only the owner approves, and only the estimate as it stands" {
   rule = "only the owner approves, and only the estimate as it stands"
-  (waiting, approved) = (shop_with_estimate(600), shop_with_estimate(600, :approved))
-  expect waiting.broken_rule(:owner, db => db.set_estimate(600, :approved)) == ""
-  expect waiting.broken_rule(:mechanic, db => db.set_estimate(600, :approved)) == rule
-  expect waiting.broken_rule(:owner, db => db.set_estimate(700, :approved)) == rule
+  (with_owner, approved) = (shop_with_estimate(600), shop_with_estimate(600, :approved))
+  expect with_owner.broken_rule(:owner, db => db.set_estimate(600, :approved)) == ""
+  expect with_owner.broken_rule(:mechanic, db => db.set_estimate(600, :approved)) == rule
+  expect with_owner.broken_rule(:owner, db => db.set_estimate(700, :approved)) == rule
   expect approved.broken_rule(:owner, db => db.set_estimate(700, :approved)) == rule
   expect approved.broken_rule(:mechanic, db => db.set_estimate(700)) == ""
 }
@@ -187,8 +187,8 @@ test "only the owner closes a request that needs their approval" {
     "only the owner closes a request that needs their approval"
   }
 
-  for waiting in [shop_with_estimate(500.01), shop_with_estimate(1, :sent_back("No"))] {
-    expect waiting.broken_rule(role, db => db.set_stage("job", :dismissed)) == rule
+  for with_owner in [shop_with_estimate(500.01), shop_with_estimate(1, :sent_back("No"))] {
+    expect with_owner.broken_rule(role, db => db.set_stage("job", :dismissed)) == rule
   }
 
   for cleared in [shop_with(), shop_with_estimate(500), shop_with_estimate(900, :approved)] {
@@ -263,7 +263,7 @@ test "a repair is counted from its start until it's billed or retired" {
   rule = "a repair is counted from its start until it's billed or retired"
   var begun = shop_with_repair_started()
   begun.set_stage("job", each(Stage.under_way, Stage.stopped))
-  expect begun.broken_rule(:owner, db => db.edit_ledger(ledger => ledger.under_way.clear())) == rule
+  expect begun.broken_rule(:owner, db => db.edit_ledger(ledger => ledger.begun.clear())) == rule
   expect begun.broken_rule(:owner, db => db.edit_ledger(ledger => ledger.start_repair("job", 79)))
     == rule
   expect shop_with_estimate(1).broken_rule(:owner, db => db.set_stage("job", :under_way)) == rule
@@ -293,7 +293,7 @@ test "a ledger counts just the repairs that have begun" {
 
 fn State.finish(edit self, bill: Bill?) {
   @move_request(books(), "job", :finished, ledger => {
-    _ = ledger.under_way.swap_remove("job")
+    _ = ledger.begun.swap_remove("job")
     if bill is some(given) { ledger.bills["job"] = given }
   })
 }

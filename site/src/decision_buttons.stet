@@ -36,11 +36,11 @@ pub view VerdictButtons(job: Job) {
   }
 }
 
-// `waiting` is the jobs that are with the owner, and `limit` is none while it isn't a valid amount.
-pub view ApproveSmallOnes(waiting: [Job], edit limit: Amount?) {
+// `limit` is none while it isn't a valid amount.
+pub view ApproveSmallOnes(with_owner: [Job], edit limit: Amount?) {
   // The page would put back what was typed after a reload or Back, but not under a new key.
   var visit = page.uuid()
-  live small = if @limit is some(amount) { small_estimates(waiting, amount) } else { [] }
+  live small = if @limit is some(amount) { small_estimates(with_owner, amount) } else { [] }
   live decision = calls.deciding_on(@small)
 
   fn approve() {
@@ -59,8 +59,8 @@ pub view ApproveSmallOnes(waiting: [Job], edit limit: Amount?) {
   }
 }
 
-fn small_estimates(waiting: [Job], limit: Amount) -> List<SmallEstimate> {
-  waiting
+fn small_estimates(with_owner: [Job], limit: Amount) -> List<SmallEstimate> {
+  with_owner
     .filter_map(job => {
       amount = try job.case.estimate?.amount
       if amount > limit { return none }

@@ -1,6 +1,6 @@
-.waiting, .lane { padding: .875rem; border-radius: calc(var(--radius) + .5rem) }
-.waiting { --gap: .75rem; background: color-mix(in srgb, var(--estimate-color) 14%, transparent) }
-.waiting .tiles { grid-template-columns: repeat(auto-fit, minmax(min(20rem, 100%), 1fr)); align-items: stretch }
+.with-owner, .lane { padding: .875rem; border-radius: calc(var(--radius) + .5rem) }
+.with-owner { --gap: .75rem; background: color-mix(in srgb, var(--estimate-color) 14%, transparent) }
+.with-owner .tiles { grid-template-columns: repeat(auto-fit, minmax(min(20rem, 100%), 1fr)); align-items: stretch }
 .lanes { display: grid; grid-template-columns: repeat(auto-fit, minmax(min(17rem, 100%), 1fr)); gap: 1rem }
 .lane { display: grid; grid-template-columns: minmax(0, 1fr); align-content: start; gap: .75rem; background: var(--muted) }
 .lane h2 { display: flex; align-items: center; justify-content: space-between; margin: 0; font-size: 1rem }

@@ -15,7 +15,7 @@ import ./weighing { Bars }
 view DeskScreen() at "/desk" in Shell {
   live me = await Server.account.me()
   live overview = await Server.desk.overview()
-  live waiting = having(@overview.jobs, [:with_owner])
+  live with_owner = having(@overview.jobs, [:with_owner])
   var limit: Amount? = 50
 
   <title>"Repair desk"</title>
@@ -28,16 +28,18 @@ view DeskScreen() at "/desk" in Shell {
   </header>
   if not @overview.has_machines and @me.is_owner { <FirstSteps/> }
   if @me.is_owner {
-    <Waiting title="Fix it or retire it? These need your decision" listed={@waiting}>
-      <ApproveSmallOnes waiting={@waiting} limit={edit @limit}/>
-    </Waiting>
+    <WithOwner title="Fix it or retire it? These need your decision" listed={@with_owner}>
+      <ApproveSmallOnes with_owner={@with_owner} limit={edit @limit}/>
+    </WithOwner>
   }
   <div class="lanes">
     <Lane title="To estimate" listed={having(@overview.jobs, [:needs_estimate, :sent_back])}/>
     <Lane title="Ready to start" listed={having(@overview.jobs, [:within_value, :approved])}/>
     <Lane title="Under way" listed={having(@overview.jobs, [:under_way])}/>
   </div>
-  if not @me.is_owner { <Waiting title="Waiting for the owner" listed={@waiting}/> }
+  if not @me.is_owner {
+    <WithOwner title="Waiting for the owner" listed={@with_owner}/>
+  }
   if not @overview.orders.is_empty() {
     <OrdersCard listed={@overview.orders} may_end={@me.is_owner}/>
   }
@@ -66,9 +68,9 @@ view FirstSteps() {
   </div>
 }
 
-view Waiting(title: Str, listed: [Job], children: view()) {
+view WithOwner(title: Str, listed: [Job], children: view()) {
   if listed.is_empty() { return }
-  <div class="stack waiting">
+  <div class="stack with-owner">
     <h2>{title}</h2>
     children()
     <div class="tiles">

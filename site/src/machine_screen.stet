@@ -73,8 +73,8 @@ view Figures(file: MachineFile) {
     <div>
       <dt>"Past year's repairs"</dt>
       <dd>{dollars(file.balance.costs())}</dd>
-      if file.balance.under_way > 0 {
-        <dd>"{dollars(file.balance.under_way)} of that is under way"</dd>
+      if file.balance.begun > 0 {
+        <dd>"{dollars(file.balance.begun)} of that is under way"</dd>
       }
       if file.balance.approved > 0 {
         <dd>"{dollars(file.balance.approved)} of that is approved to start"</dd>

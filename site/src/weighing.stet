@@ -33,8 +33,8 @@ pub view Bars(balance: Balance, estimate: Usd?, is_small: Bool = false) {
     </div>
     <figcaption class="legend">
       <span class="key billed">"Billed {dollars(balance.billed)}"</span>
-      if balance.under_way > 0 {
-        <span class="key under-way">"Under way {dollars(balance.under_way)}"</span>
+      if balance.begun > 0 {
+        <span class="key under-way">"Under way {dollars(balance.begun)}"</span>
       }
       if balance.approved > 0 {
         <span class="key approved">"Approved {dollars(balance.approved)}"</span>
@@ -63,7 +63,7 @@ pub view ReplacingBars(terms: ReplacementQuote, balance: Balance, estimate: Usd)
 
 view RepairSegments(balance: Balance, estimate: Usd, scale: Usd) {
   <Segment series="billed" amount={balance.billed} scale={scale}/>
-  <Segment series="under-way" amount={balance.under_way} scale={scale}/>
+  <Segment series="under-way" amount={balance.begun} scale={scale}/>
   <Segment series="approved" amount={balance.approved} scale={scale}/>
   <Segment series="estimate" amount={estimate} scale={scale}/>
 }
