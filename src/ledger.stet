@@ -126,22 +126,3 @@ pub spec fn others_are_kept<T>(id: Str, before: Map<Text, T>, after: Map<Text, T
     other == id or identical(after.get(other), before.get(other))
   }
 }
-
-// While one part of a job is under way, the rest needs the owner just when the whole job would
-// have. Nothing calls this, which is only about the sums. rules.stet has what the server's calls
-// keep.
-pub fn splitting_gains_nothing(
-  edit ledger: Ledger,
-  approvals: Approvals,
-  id: Str,
-  part: Amount,
-  rest: Amount,
-  today: Date,
-) -> Bool {
-  require not ledger.begun.has(id) and not approvals.has(id)
-  claim result
-
-  whole_needs_owner = ledger.balance(approvals, today).is_tipped_by(Usd(part) + rest)
-  ledger.start_repair(id, part)
-  ledger.balance(approvals, today).is_tipped_by(rest) == whole_needs_owner
-}
