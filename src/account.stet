@@ -1,11 +1,8 @@
-// Joining, signing in, and a user's own account.
+// Signing in, and a user's own account.
 import calls { Edit }
-import error
 import unicode
 import server/backend { Password, Session, Tx, User }
-import ../share/joining { anyone_may_join }
 import ./access
-import ./account_mail
 import ./records
 import ./state { database, State }
 
@@ -47,12 +44,9 @@ fn own_name(db: State, user_id: Str) -> UserName {
   db.names.get(user_id) else panic("every account is given a name")
 }
 
-// The page calls this twice: the first call mails a code, and the second brings it. Without that, a
-// stranger could take someone's address, and be given their records by staff who go by it. The
-// function that's passed last runs in the transaction that adds the user. It can refuse them or
-// save rows.
+// People join only by invitation (people.stet), so this just says so. The page doesn't call it.
 export mutation join(
-  edit session: Session,
+  edit _session: Session,
   name: UserName,
   email: Text,
   password: Password,
@@ -60,11 +54,8 @@ export mutation join(
 ) by anyone {
   safe to repeat
 
-  if not anyone_may_join { fail calls.forbidden("You need an invitation to join.") }
-  account_mail.check_can_send()
-  backend.sign_up_with_code(edit session, email, password, code, database, (draft, user) => {
-    set_name(edit draft.state, user.id, name) catch _ { fail error.conflict(code: "name_is_taken") }
-  })
+  _ = (name, email, password, code)  // A call that sent other names would get another refusal.
+  fail calls.forbidden("You need an invitation to join.")
 }
 
 export mutation sign_in(edit session: Session, email: Text, password: Password) by anyone {

@@ -5,11 +5,11 @@ import test_tabs { css }
 import server/scenarios { becomes_true, checkpoint, wait }
 import ../share/status { Status }
 import ../share/worth { day }
+import ./account { joined }
 import ./firm { Firm, mails_to, mower_details }
 import ./machines
 import ./main { play }
 import ./orders { Proposal }
-import ./people { invited }
 import ./races { is_saved, race }
 import ./reports
 import ./repairs
@@ -167,7 +167,7 @@ test "only an owner approves the small ones, and a worker is told nothing of it"
 
     told = firm.worker.send(Server.reports.mine())
     expect firm.case(id).status is :with_owner and firm.outlook() is :undecided
-    invited("ann", :owner).0.send(firm.approving([id]))
+    joined("ann", :owner).send(firm.approving([id]))
     expect firm.case(id).status is :approved and firm.worker.send(Server.reports.mine()) == told
     line = copy firm.file().history[0]
     expect line.who == "ann"
@@ -260,7 +260,7 @@ test "a crash never leaves the small ones half approved" {
 test "of two owners who press the button at once, just one approves, and never a raised estimate" {
   set_time_limit(2m)
   play(() => {
-    (firm, ann) = (Firm().with_trimmer(), invited("ann", :owner).0)
+    (firm, ann) = (Firm().with_trimmer(), joined("ann", :owner))
     (a, b) = (firm.estimated(4), firm.estimated(20))
     (approving, seen) = (firm.approving([a, b]), firm.seen(b))
     saved = race([

@@ -6,7 +6,7 @@ import server/scenarios { Checkpoint, TestClient, wait }
 import ../share/money { Amount }
 import ../share/replacing { ReplacementQuote, toro }
 import ../share/worth { Balance, day }
-import ./account { signed_in }
+import ./account { joined, signed_in }
 import ./bills { BillDetails }
 import ./decisions { Retirement, SmallEstimate, Spent }
 import ./desk { Desk }
@@ -14,7 +14,6 @@ import ./fleet { MachineFile }
 import ./jobs { Case, Version }
 import ./machines { Details }
 import ./orders { Order, Proposal }
-import ./people { invited }
 import ./quotes { ShownQuote }
 import ./repairs
 import ./reports { Outlook }
@@ -26,7 +25,7 @@ pub data Firm { owner: TestClient, mechanic: TestClient, worker: TestClient, mac
 pub fn Firm.new() -> Firm {
   owner = signed_in("owner")
   machine_id = owner.send(Server.machines.add(mower_details()))
-  Firm { owner, mechanic: invited("mo", :mechanic).0, worker: invited("wes").0, machine_id }
+  Firm { owner, mechanic: joined("mo", :mechanic), worker: joined("wes"), machine_id }
 }
 
 // Day 0 is the day that a scene begins.

@@ -4,11 +4,11 @@ import test_tabs { BrowserTab, css }
 import server/scenarios { TestClient, becomes_true, kill, start, wait }
 import ../share/money { Amount }
 import ../share/replacing { ReplacementQuote, toro }
+import ./account { joined }
 import ./firm { Firm, mower_details }
 import ./fleet { MachineFile }
 import ./machines
 import ./main { play }
-import ./people { invited }
 import ./races { is_saved, race }
 import ./reports { News }
 
@@ -203,7 +203,7 @@ test "an arrival is recorded once, on the usual form, and the two machines link 
     expect firm.mechanic.send(firm.arriving()) fails e and e.kind is :forbidden
     _ = firm.add_mower("Mower 2")
     wait(24h)
-    (first, second) = (arrival_form(firm.owner), arrival_form(invited("ann", :owner).0))
+    (first, second) = (arrival_form(firm.owner), arrival_form(joined("ann", :owner)))
     labels = [
       "Name",
       "Kind",
@@ -267,7 +267,7 @@ test "a machine that has been replaced is never ordered for again, though its re
 test "an arrival form that was left open is refused once its order is canceled, though there's another" {
   play(() => {
     firm = firm_with_order()
-    tab = arrival_form(invited("ann", :owner).0)
+    tab = arrival_form(joined("ann", :owner))
     firm.owner.send(firm.canceling())
     expect firm.file().history[0].deed == "canceled the order for its replacement"
     firm.quote(ReplacementQuote { ..toro, price: each(2000, 2400) })

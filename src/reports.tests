@@ -1,7 +1,7 @@
 import calls { Edit }
 import test_tabs { BrowserTab, css, open_tab }
 import server/scenarios { anonymous, becomes_true, kill, start, wait }
-import ./account { join_by_form, joined }
+import ./account { joined, sign_in_by_form }
 import ./firm { Firm, mower_details }
 import ./main { play }
 import ./screens { outlook_lines }
@@ -9,7 +9,8 @@ import ./screens { outlook_lines }
 test "a new worker has no machines, and a sign-out clears every tab" with scenarios, test_tabs {
   play(() => {
     tab = open_tab("/")
-    join_by_form(tab, "ann")
+    _ = joined("ann")
+    sign_in_by_form(tab, "ann", "a-password")
     expect tab.has_text(css(".empty"), "Report trouble with a machine")
     open_tab("/").click("Sign out")
     expect tab.is_visible("Sign in") and not tab.is_visible("Your machines")

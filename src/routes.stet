@@ -45,7 +45,6 @@ pub fn add(edit router: backend.Router, time_zone: Zone) {
   reports.add_routes(edit router)
   reset.add_routes(edit router)
   backend.add_sign_out(edit router, database)
-  router.background(() => account_mail.send_codes(database))
   router.background(() => account_mail.send_links(database))
   router.background(() => owner_mail.send_reminders())
   router.background(() => owner_mail.send_overruns())
