@@ -7,7 +7,6 @@ import ../share/replacing { ReplacementQuote, toro }
 import ../share/worth { day }
 import ./account { joined, signed_in }
 import ./bills { BillDetails }
-import ./decisions { Retirement }
 import ./firm { Firm, mower_details }
 import ./jobs { Case }
 import ./machines { Details }
@@ -17,6 +16,9 @@ import ./people { invited }
 import ./quotes { ShownQuote }
 import ./repairs
 import ./reports
+import ./retirements { Retirement }
+import ./small_estimates
+import ./verdicts
 
 // This fails if a user can see or change what's another's, or use what's only for staff. It finds
 // each export by itself. What's meant for everyone is listed here.
@@ -214,8 +216,8 @@ fn try_to_edit(outsider: TestClient, machine_id: Str) {
   _ = outsider.post_call(Server.quotes.remove(Seen.of(quote)))
   retirement = Retirement { machine_id, closes: [] }
   _ = outsider.post_call(Server.orders.place(Seen.of(Proposal { retirement, quote }), []))
-  _ = outsider.post_call(Server.decisions.retire(Seen.of(retirement), []))
-  _ = outsider.post_call(Server.decisions.approve_up_to(1_000_000, Seen.of([])))
+  _ = outsider.post_call(Server.retirements.retire(Seen.of(retirement), []))
+  _ = outsider.post_call(Server.small_estimates.approve_up_to(1_000_000, Seen.of([])))
   _ = outsider.post_call(Server.orders.cancel(machine_id, "any"))
   _ = outsider.post_call(Server.orders.arrive(machine_id, "any", mower_details("Mower 9")))
 }
@@ -255,8 +257,8 @@ fn call_for(action: Action, case: Case) -> ExportCall<()> {
     :start => Server.repairs.start(seen)
     :finish => Server.repairs.finish(seen, 10)
     :dismiss => Server.repairs.dismiss(seen, "It's fine")
-    :approve => Server.decisions.approve(Seen.of(case))
-    :send_back => Server.decisions.send_back(Seen.of(case), "Too much")
+    :approve => Server.verdicts.approve(Seen.of(case))
+    :send_back => Server.verdicts.send_back(Seen.of(case), "Too much")
   }
 }
 
@@ -285,7 +287,8 @@ const only_for_staff = """
   """
 
 const only_for_owners = """
-  /_calls/people/* /_calls/machines/* /_calls/decisions/* /_calls/bills/* /_calls/orders/*
+  /_calls/people/* /_calls/machines/* /_calls/bills/* /_calls/orders/*
+  /_calls/verdicts/* /_calls/small_estimates/* /_calls/retirements/*
   except /_calls/machines/in_service
   /_calls/people/list /_calls/people/invite /_calls/people/withdraw
   /_calls/people/set_disabled

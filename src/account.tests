@@ -1,10 +1,9 @@
 // Scenes get their users from `joined` and `signed_in`, or with their ids from people.tests.
 import calls { Edit }
-import tasks
 import test_tabs { BrowserTab, css, open_tab }
 import server/scenarios {
-  Checkpoint, Reply, TestClient, anonymous, as_user, becomes_true, checkpoint, kill, last_as_reply,
-  start, wait,
+  Checkpoint, TestClient, anonymous, as_user, becomes_true, checkpoint, kill, last_as_reply, start,
+  wait,
 }
 import ../share/roles { Role }
 import ./firm { Firm }

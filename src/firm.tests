@@ -8,7 +8,6 @@ import ../share/replacing { ReplacementQuote, toro }
 import ../share/worth { Balance, day }
 import ./account { joined, signed_in }
 import ./bills { BillDetails }
-import ./decisions { Retirement, SmallEstimate, Spent }
 import ./desk { Desk }
 import ./fleet { MachineFile }
 import ./jobs { Case, Version }
@@ -17,6 +16,9 @@ import ./orders { Order, Proposal }
 import ./quotes { ShownQuote }
 import ./repairs
 import ./reports { Outlook }
+import ./retirements { Retirement, Spent }
+import ./small_estimates { SmallEstimate }
+import ./verdicts
 
 // Mo is the mechanic, and Wes is a worker. The methods act on one machine, which at first is
 // Mower 1. To act on another, call `with_mower`, `with_trimmer` or `with_machine`.
@@ -80,7 +82,7 @@ pub fn Firm.estimated(self, amount: Amount, trouble: Str = "It stalls") -> Text 
 }
 
 pub fn Firm.shown(self, id: Str) -> Seen<Case> { Seen.of(@case(id)) }
-pub fn Firm.approve(self, id: Str) { @owner.send(Server.decisions.approve(@shown(id))) }
+pub fn Firm.approve(self, id: Str) { @owner.send(Server.verdicts.approve(@shown(id))) }
 
 // Gives the call of a desk's button that has counted these requests' estimates as they now stand.
 pub fn Firm.approving(self, ids: [Text], up_to: Amount = 50) -> ExportCall<()> {
@@ -90,11 +92,11 @@ pub fn Firm.approving(self, ids: [Text], up_to: Amount = 50) -> ExportCall<()> {
     SmallEstimate { id, revision: case.version.revision, amount }
   })
 
-  Server.decisions.approve_up_to(up_to, Seen.of(counted))
+  Server.small_estimates.approve_up_to(up_to, Seen.of(counted))
 }
 
 pub fn Firm.send_back(self, id: Str) {
-  @owner.send(Server.decisions.send_back(@shown(id), "Try a used part"))
+  @owner.send(Server.verdicts.send_back(@shown(id), "Try a used part"))
 }
 
 pub fn Firm.start(self, id: Str) { @mechanic.send(Server.repairs.start(@seen(id))) }
@@ -140,7 +142,7 @@ pub fn Firm.spending(self, amount: Amount) -> List<Spent> {
 }
 
 pub fn Firm.retire(self, spent_on_each: Amount = 0) {
-  @owner.send(Server.decisions.retire(@retirement(), @spending(spent_on_each)))
+  @owner.send(Server.retirements.retire(@retirement(), @spending(spent_on_each)))
 }
 
 pub fn Firm.add_bill(self, amount: Amount, paid_on: Str, work: Str = "New blades") {

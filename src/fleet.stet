@@ -4,13 +4,13 @@ import server/backend { Now, User }
 import ../share/worth { Balance }
 import ./access
 import ./bills { BillDetails }
-import ./decisions { Retirement }
 import ./history { Entry }
 import ./jobs { Job }
 import ./ledger { Ledger }
 import ./machines { Details, MachineTag }
 import ./orders { Order }
 import ./quotes { ShownQuote }
+import ./retirements { Retirement }
 import ./state { State }
 
 pub data Listing { tag: MachineTag, balance: Balance, is_in_shop: Bool, is_retired: Bool }

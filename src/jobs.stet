@@ -41,7 +41,7 @@ pub data Job {
 
 // `tally` is that of the request's machine.
 fn Job.new(db: State, rank: Int, id: Str, tally: Tally) -> Job {
-  // This is a step toward what `decisions.approve_up_to` claims.
+  // This is a step toward what `small_estimates.approve_up_to` claims.
   claim every day: Date {
     if succeeds
         and db.requests.row(id) is some(saved)

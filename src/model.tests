@@ -8,7 +8,7 @@ import ../share/status { Status }
 import ../share/worth { Balance }
 import ./account { signed_in }
 import ./bills { BillDetails }
-import ./firm { Firm, mails_to, mower_details, requests_in, scene_day }
+import ./firm { Firm, mails_to, requests_in, scene_day }
 import ./fleet
 import ./machines { Details }
 import ./main { play }

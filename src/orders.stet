@@ -6,11 +6,11 @@ import server/jobs as queues
 import server/private_rows { Reader }
 import ../share/money { dollars, Usd }
 import ./access
-import ./decisions { Retirement, Spent }
 import ./history
 import ./machines { Details, MachineTag }
 import ./quotes { ShownQuote }
 import ./records { Replacement }
+import ./retirements { Retirement, Spent }
 import ./state { State }
 
 // All that "Replace it" rests on. It's refused if any of this differs from what the owner saw.
@@ -40,7 +40,7 @@ export mutation place(edit db: State, edit tx: Tx, seen: Seen<Proposal>, spent: 
     message: "The quote or the open requests have changed since you saw them. Please look again.",
   )
 
-  if machine.retired_at is none { decisions.retire_machine(edit db, tx, id, spent) }
+  if machine.retired_at is none { retirements.retire_machine(edit db, tx, id, spent) }
   db.replacements.insert(id, Replacement { order_id: tx.new_id(), ordered_on: db.date_at(tx.now) })
   deed: Text = "ordered its replacement: {quote.terms.title()} at a net price of {dollars(quote.terms.net_price())}"
   history.record(edit db, tx, id, deed)

@@ -1,5 +1,4 @@
 // Mower 1 is worth $500 when a scene begins. `toro` is $2,400, less $150, over 5 years.
-import tasks
 import test_tabs { BrowserTab, css }
 import server/scenarios { TestClient, becomes_true, kill, start, wait }
 import ../share/money { Amount }

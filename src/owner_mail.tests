@@ -1,8 +1,5 @@
 // A scene begins at about 3 a.m., when Mower 1 is worth $500. It loses $1 a day.
-import calls { Edit }
-import server/scenarios {
-  Checkpoint, PeerResponse, checkpoint, kill, last_as_reply, set_peer, start, wait,
-}
+import server/scenarios { Checkpoint, PeerResponse, checkpoint, kill, set_peer, start, wait }
 import ../share/money { Amount }
 import ./firm { Firm, mails_to, mower_details, requests_in }
 import ./main { play }

@@ -1,10 +1,8 @@
 // Mower 1 is worth $500 when a scene begins. `toro` is $2,400, less $150, over 5 years.
-import tasks
 import test_tabs { BrowserTab, css }
 import server/scenarios { becomes_true, checkpoint, wait }
 import ../share/money { Amount }
 import ../share/replacing { toro }
-import ./decisions
 import ./desk
 import ./firm { Firm, mails_to }
 import ./fleet
@@ -12,6 +10,7 @@ import ./jobs
 import ./main { play }
 import ./races { is_saved, race }
 import ./screens { outlook_lines, width }
+import ./verdicts
 
 with scenarios, test_tabs
 
@@ -164,7 +163,7 @@ test "a waiting estimate's page and the morning's mail compare it with the quote
     ]
 
     // He approves what he saw before there was a quote.
-    firm.owner.send(Server.decisions.approve(Seen.of(case)))
+    firm.owner.send(Server.verdicts.approve(Seen.of(case)))
     firm.remove_quote()
     expect firm.case(id).status is :approved
   })

@@ -3,11 +3,11 @@ import tasks
 import test_tabs
 import server/scenarios { checkpoint, wait }
 import ../share/worth { Balance }
-import ./decisions
 import ./firm { Firm, mails_to }
 import ./main { play }
 import ./races { is_saved, race }
 import ./reports
+import ./verdicts
 
 with scenarios
 
@@ -148,7 +148,7 @@ test "if an approval races a higher estimate, the higher one is never approved" 
     id = firm.estimated(600)
     (shown, seen) = (firm.shown(id), firm.seen(id))
     _ = race([
-      firm.owner.new_call(Server.decisions.approve(shown)),
+      firm.owner.new_call(Server.verdicts.approve(shown)),
       firm.mechanic.new_call(Server.repairs.estimate(seen, 6000, "New engine")),
     ])
 

@@ -1,5 +1,4 @@
-import calls { Edit }
-import test_tabs { BrowserTab, css, open_tab }
+import test_tabs { css, open_tab }
 import server/scenarios { anonymous, becomes_true, kill, start, wait }
 import ./account { joined, sign_in_by_form }
 import ./firm { Firm, mower_details }

@@ -6,7 +6,6 @@ import ./account
 import ./account_mail
 import ./bills
 import ./calendar
-import ./decisions
 import ./desk
 import ./fleet
 import ./jobs
@@ -18,7 +17,10 @@ import ./quotes
 import ./repairs
 import ./reports
 import ./reset
+import ./retirements
+import ./small_estimates
 import ./state { database }
+import ./verdicts
 
 // To keep one user from filling the server, add `calls_per_tenant` (`stet doc OVERLOAD`).
 pub fn config() -> http.Config {
@@ -33,7 +35,6 @@ pub fn add(edit router: backend.Router, time_zone: Zone) {
 
   account.add_routes(edit router)
   bills.add_routes(edit router)
-  decisions.add_routes(edit router)
   desk.add_routes(edit router)
   fleet.add_routes(edit router)
   jobs.add_routes(edit router)
@@ -44,6 +45,9 @@ pub fn add(edit router: backend.Router, time_zone: Zone) {
   repairs.add_routes(edit router)
   reports.add_routes(edit router)
   reset.add_routes(edit router)
+  retirements.add_routes(edit router)
+  small_estimates.add_routes(edit router)
+  verdicts.add_routes(edit router)
   backend.add_sign_out(edit router, database)
   router.background(() => account_mail.send_links(database))
   router.background(() => owner_mail.send_reminders())

@@ -6,10 +6,10 @@ import ../../share/status { Status }
 import ../../src/account
 import ../../src/desk { Overrun }
 import ../../src/jobs { Job }
-import ./decision_buttons { ApproveSmallOnes }
 import ./layout { Shell }
 import ./orders_card { OrdersCard }
 import ./parts { KindIcon, ReportButton, ReportTime, StatusBadge }
+import ./small_estimates_button { ApproveSmallOnes }
 import ./weighing { Bars }
 
 view DeskScreen() at "/desk" in Shell {

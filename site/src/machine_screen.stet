@@ -5,13 +5,13 @@ import ../../src/account
 import ../../src/fleet { MachineFile }
 import ../../src/machines { MachineTag }
 import ./bills_card { BillsCard }
-import ./decision_buttons { RetireOrReplace }
 import ./history_card { History }
 import ./layout { Shell }
 import ./life_chart { LifeChart }
 import ./orders_card { OrderButtons }
 import ./parts { JobList, MachineTitle }
 import ./quote_card { QuoteCard }
+import ./retirement_buttons { RetireOrReplace }
 
 view MachineScreen(id: Text) at "/machines/{id}" in Shell {
   live me = await Server.account.me()

@@ -6,9 +6,10 @@ import ../../share/status { Status }
 import ../../src/fleet { MachineFile }
 import ../../src/jobs { Job, ShownEstimate, Version }
 import ../../src/repairs
-import ./decision_buttons { RetireOrReplace, VerdictButtons }
 import ./layout { Field }
 import ./parts { MoneyField, ReasonDialog }
+import ./retirement_buttons { RetireOrReplace }
+import ./verdict_buttons { VerdictButtons }
 
 table guidance(status: Status) -> Str {
   :needs_estimate => "The chart follows the amount as you type it."

@@ -1,73 +1,17 @@
-// The owner's buttons. Each sends what was on the screen, and is refused if that has changed.
+// The owner's buttons for retiring or replacing a machine. Each sends what was on the screen, and
+// is refused if that has changed.
 import calls
-import page
 import widgets/dialog
 import widgets/toasts
-import ../../share/money { Amount, dollars }
+import ../../share/money { dollars }
 import ../../share/replacing { ReplacementQuote }
-import ../../src/decisions { SmallEstimate, Spent }
 import ../../src/fleet { MachineFile }
 import ../../src/jobs { Job }
 import ../../src/orders { Proposal }
 import ../../src/quotes { ShownQuote }
-import ./parts { MoneyField, ReasonDialog }
+import ../../src/retirements { Spent }
+import ./parts { MoneyField }
 import ./quote_card { Terms }
-
-pub view VerdictButtons(job: Job) {
-  live decision = calls.deciding_on(job.case)
-  var is_sending_back = false
-
-  if job.actions.has(:approve) and job.case.estimate is some(estimate) {
-    <button class="primary" on.click={await Server.decisions.approve(@decision.seen)}>
-      "Fix it: approve {dollars(estimate.amount)}"
-    </button>
-  }
-  if job.actions.has(:send_back) {
-    <button on.click={@is_sending_back = true}>"Send it back"</button>
-  }
-  if @is_sending_back {
-    <ReasonDialog
-      title="Ask for a new estimate"
-      example="Try a used part"
-      accept="Send it back to the shop"
-      on.give={await Server.decisions.send_back(@decision.seen, value)}
-      on.close={@is_sending_back = false}
-    />
-  }
-}
-
-// `limit` is none while it isn't a valid amount.
-pub view ApproveSmallOnes(with_owner: [Job], edit limit: Amount?) {
-  // The page would put back what was typed after a reload or Back, but not under a new key.
-  var visit = page.uuid()
-  live small = if @limit is some(amount) { small_estimates(with_owner, amount) } else { [] }
-  live decision = calls.deciding_on(@small)
-
-  fn approve() {
-    amount = @limit else return
-    await Server.decisions.approve_up_to(amount, @decision.seen)
-  }
-
-  <div class="row small-ones">
-    <MoneyField key={@visit} label="Up to" value={edit @limit}/>
-    <button class="primary" disabled={@small.is_empty()} on.click={await approve()}>
-      "Approve {@small.size.with_noun("estimate", "estimates")}, {dollars(@small.sum(it => it.amount))}"
-    </button>
-  </div>
-  if @limit is none {
-    <small role="status">"Enter an amount from $0 to $1,000,000."</small>
-  }
-}
-
-fn small_estimates(with_owner: [Job], limit: Amount) -> List<SmallEstimate> {
-  with_owner
-    .filter_map(job => {
-      amount = try job.case.estimate?.amount
-      if amount > limit { return none }
-      SmallEstimate { id: job.id, revision: job.case.version.revision, amount }
-    })
-    .sorted_by(estimate => estimate.id[..])
-}
 
 pub view RetireOrReplace(file: MachineFile) {
   <RetireButton file={file}/>
@@ -85,7 +29,7 @@ view RetireButton(file: MachineFile) {
       file={file}
       action="Retire {file.tag.name}"
       on.confirm={
-        await Server.decisions.retire(@decision.seen, value)
+        await Server.retirements.retire(@decision.seen, value)
         toasts.show("{file.tag.name} is retired.")
       }
       on.close={@is_asking = false}
