@@ -71,7 +71,7 @@ export mutation approve_up_to(
       db.repairs().estimate(earlier.id)?.verdict == :approved
     }
 
-    verdicts.give_verdict(edit db, tx, books, estimate.id, :approved)
+    verdicts.give_verdict(edit db, tx, books, estimate.id, :approve)
   }
 }
 

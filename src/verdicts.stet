@@ -10,6 +10,21 @@ import ./jobs { Case }
 import ./records { Estimate, Reason, Verdict }
 import ./state { in_books, State }
 
+// What an owner can do with an estimate.
+pub type Decision = approve | send_back(reason: Reason)
+
+table Decision.action(self) -> Action {
+  :approve      => :approve
+  :send_back(_) => :send_back
+}
+
+fn Decision.verdict(self) -> Verdict {
+  match self {
+    :approve => :approved
+    :send_back(reason) => :sent_back(reason)
+  }
+}
+
 export mutation approve(edit db: State, edit tx: Tx, seen: Seen<Case>) {
   // What's approved is the estimate that the owner's page sent back.
   spec shown = seen.value
@@ -25,7 +40,7 @@ export mutation approve(edit db: State, edit tx: Tx, seen: Seen<Case>) {
   // No other request's estimate is approved with it.
   claim db.estimates.differs_only_at(old db.estimates, shown.version.id)
 
-  decide(edit db, tx, seen, :approve, :approved)
+  decide(edit db, tx, seen, :approve)
 }
 
 // The repair then waits for a new estimate. This also takes back an approval that hasn't been used.
@@ -35,26 +50,26 @@ export mutation send_back(edit db: State, edit tx: Tx, seen: Seen<Case>, reason:
   claim if succeeds { db.repairs().estimate(id)?.verdict is some(:sent_back(_)) }
   claim db.estimates.differs_only_at(old db.estimates, id)
 
-  decide(edit db, tx, seen, :send_back, :sent_back(reason))
+  decide(edit db, tx, seen, :send_back(reason))
 }
 
-fn decide(edit db: State, tx: Tx, seen: Seen<Case>, action: Action, verdict: Verdict) {
+fn decide(edit db: State, tx: Tx, seen: Seen<Case>, decision: Decision) {
   (books, id) = (access.books(tx.role), seen.value.version.id)
   case = Case(db, books, id, db.date_at(tx.now))
-  access.permit(tx.role, action, case)
+  access.permit(tx.role, decision.action(), case)
   seen.check_unchanged(
     case,
     message: "The figures have changed since you saw them. Please look again.",
   )
-  give_verdict(edit db, tx, books, id, verdict)
+  give_verdict(edit db, tx, books, id, decision)
 }
 
-pub fn give_verdict(edit db: State, tx: Tx, books: Reader, id: Str, verdict: Verdict) {
+pub fn give_verdict(edit db: State, tx: Tx, books: Reader, id: Str, decision: Decision) {
   estimate = db.estimate(books, id) else panic("only an estimate is decided on")
-  db.estimates.put(id, in_books(Estimate { ..estimate, verdict }))
-  deed: Text = match verdict {
-    :sent_back(reason) => "sent back the estimate of {dollars(estimate.amount)}: “{reason}”"
-    else => "approved the estimate of {dollars(estimate.amount)}"
+  db.estimates.put(id, in_books(Estimate { ..estimate, verdict: decision.verdict() }))
+  deed: Text = match decision {
+    :approve => "approved the estimate of {dollars(estimate.amount)}"
+    :send_back(reason) => "sent back the estimate of {dollars(estimate.amount)}: “{reason}”"
   }
 
   history.record_for_request(edit db, tx, id, deed)
