@@ -65,6 +65,51 @@ fn State.move_request(edit self, books: Reader, id: Str, stage: Stage, record: f
   @requests.put(id, Request { ..request, stage })
 }
 
+// Retires a machine, and closes its open requests. `last_bills` has a bill for each of its repairs
+// that has begun, by request id.
+pub fn State.retire(
+  edit self,
+  books: Reader,
+  machine_id: Str,
+  last_bills: Map<Text, Bill>,
+  now: Moment,
+) {
+  machine = @machines.get(machine_id) else panic("the caller has found this machine")
+  var ledger = @ledger(books, machine_id)
+  ledger.cut_short(last_bills)
+  close_requests(edit @requests, machine_id)
+  @ledgers.put(machine_id, in_books(ledger))
+  @machines.put(machine_id, Machine { ..machine, retired_at: now })
+}
+
+fn close_requests(edit requests: Requests, machine_id: Str) {
+  claim requests.count_by(it => it.open, machine_id) == 0
+  claim only_retires(machine_id, old requests, requests)
+
+  ids = requests.all_with_key(it => it.open, machine_id).keys()
+  for done, id in ids {
+    invariant only_retires(machine_id, old requests, requests)
+
+    // The open requests are just those that the loop has yet to reach.
+    invariant requests.rows_with(it => it.open, machine_id).size() == ids.size - done
+    invariant every i in done..ids.size {
+      requests.rows_with(it => it.open, machine_id).has(ids[i])
+    }
+
+    _ = requests.update(id, request => { request.stage = :retired })
+  }
+}
+
+// Each request is either as it was, or is this machine's and retired with nothing else changed.
+spec fn only_retires(machine_id: Str, before: Requests, after: Requests) -> Bool {
+  every id: Text {
+    identical(after.row(id), before.row(id))
+      or (before.row(id) is some(request)
+        and request.machine_id == machine_id
+        and identical(after.row(id), some(Request { ..request, stage: :retired })))
+  }
+}
+
 // ## What the claims say
 
 type Notices = Table<Text, Private<Notice>>

@@ -9,8 +9,7 @@ import ./access
 import ./history
 import ./jobs { Version }
 import ./ledger { Bill }
-import ./records { Machine, Request }
-import ./state { in_books, is_cut_short, Requests, State }
+import ./state { is_cut_short, State }
 
 // What retiring a machine would close. If that changes, as when one of the repairs starts, the
 // owner has to look again.
@@ -53,13 +52,10 @@ pub fn retire_machine(edit db: State, tx: Tx, id: Str, spent: [Spent]) {
     is_cut_short((old db).repairs(), db.repairs(), id, db.date_at(tx.now))
   }
 
-  (books, machine) = (access.books(tx.role), access.machine_in_service(db, id))
+  books = access.books(tx.role)
+  _ = access.machine_in_service(db, id)
   bills = last_bills(db, books, id, spent, db.date_at(tx.now))
-  var ledger = db.ledger(books, id)
-  ledger.cut_short(bills)
-  close_requests(edit db.requests, id)
-  db.ledgers.put(id, in_books(ledger))
-  db.machines.put(id, Machine { ..machine, retired_at: tx.now })
+  db.retire(books, id, bills, tx.now)
   for request_id, bill in bills {
     invariant history.only_grows(old db, db)
 
@@ -127,32 +123,4 @@ fn last_bills(
   }
 
   bills
-}
-
-fn close_requests(edit requests: Requests, machine_id: Str) {
-  claim requests.count_by(it => it.open, machine_id) == 0
-  claim only_retires(machine_id, old requests, requests)
-
-  ids = requests.all_with_key(it => it.open, machine_id).keys()
-  for done, id in ids {
-    invariant only_retires(machine_id, old requests, requests)
-
-    // The open requests are just those that the loop has yet to reach.
-    invariant requests.rows_with(it => it.open, machine_id).size() == ids.size - done
-    invariant every i in done..ids.size {
-      requests.rows_with(it => it.open, machine_id).has(ids[i])
-    }
-
-    _ = requests.update(id, request => { request.stage = :retired })
-  }
-}
-
-// Each request is either as it was, or is this machine's and retired with nothing else changed.
-spec fn only_retires(machine_id: Str, before: Requests, after: Requests) -> Bool {
-  every id: Text {
-    identical(after.row(id), before.row(id))
-      or (before.row(id) is some(request)
-        and request.machine_id == machine_id
-        and identical(after.row(id), some(Request { ..request, stage: :retired })))
-  }
 }
