@@ -46,7 +46,8 @@ export mutation correct(
 }
 
 fn save(edit db: State, tx: Tx, machine_id: Str, id: Str, details: BillDetails, deed: Str) {
-  // This is what the rules' proofs rely on.
+  // `corrections_have_lines` in rules/bills.stet needs this, and so does
+  // `started_repairs_stay_counted` in rules/starting.stet.
   claim if succeeds { is_billed_by_hand(old db, db, machine_id, id) }
 
   BillDetails { amount, paid_on, work } = details

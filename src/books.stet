@@ -96,3 +96,34 @@ pub spec fn State.differs_only_in_estimates(self, earlier: State) -> Bool {
 pub fn State.events(self, books: Reader, machine_id: Str) -> List<Event> {
   @history.all().under(machine_id).map(row => opened(books, row.value()))
 }
+
+// ## Repairs, as claims read them
+
+// The tables that claims about repairs read. What's claimed of these still holds once another table
+// has changed, as when a line of history is added.
+pub spec data Repairs {
+  requests: Requests,
+  ledgers: Table<Text, Private<Ledger>>,
+  estimates: Table<Text, Private<Estimate>>,
+}
+
+pub spec fn State.repairs(self) -> Repairs {
+  Repairs { requests: @requests, ledgers: @ledgers, estimates: @estimates }
+}
+
+pub spec fn Repairs.ledger(self, machine_id: Text) -> Ledger? {
+  (try @ledgers.row(machine_id)).read(private_rows.read_as(shop))
+}
+
+pub spec fn Repairs.estimate(self, id: Text) -> Estimate? {
+  (try @estimates.row(id)).read(private_rows.read_as(shop))
+}
+
+pub spec fn Repairs.approvals(self, machine_id: Text) -> Approvals {
+  find_approvals(@requests, @estimates, private_rows.read_as(shop), machine_id)
+}
+
+pub spec fn Repairs.bill(self, id: Text) -> Bill? {
+  request = try @requests.row(id)
+  (try @ledger(request.machine_id)).bills.get(id)
+}

@@ -12,7 +12,7 @@ import ./history { Entry }
 import ./ledger { Tally }
 import ./machines { MachineTag }
 import ./records { Estimate, Request, Stage }
-import ./state { State }
+import ./state { Repairs, State }
 
 // The page sends this back with each action, so that one from a screen that's behind is refused.
 pub data Version { id: Text, stage: Stage, revision: Int }
@@ -45,7 +45,7 @@ fn Job.new(db: State, rank: Int, id: Str, tally: Tally) -> Job {
   claim every day: Date {
     if succeeds
         and db.requests.row(id) is some(saved)
-        and db.repairs().is_tallied(saved.machine_id, day, tally) {
+        and is_tallied(db.repairs(), saved.machine_id, day, tally) {
       result.is_true_to(db, day)
     }
   }
@@ -135,11 +135,23 @@ export query file(user: User, db: State, now: Now, id: Text) -> JobFile {
 // A job that's shown as with the owner really is, and shows its saved estimate.
 pub spec fn Job.is_true_to(self, db: State, today: Date) -> Bool {
   if @case.status is :with_owner {
-    db.repairs().is_with_owner(@id, today)
+    is_with_owner(db.repairs(), @id, today)
       and db.repairs().estimate(@id) is some(saved)
       and saved.revision == @case.version.revision
       and @case.estimate?.amount == Usd(saved.amount)
   }
+}
+
+// The estimate has yet to start or restart, can't without the owner, and hasn't been sent back.
+pub spec fn is_with_owner(repairs: Repairs, id: Text, today: Date) -> Bool {
+  repairs.requests.row(id)?.stage is some(:estimated | :stopped)
+    and repairs.estimate(id)?.verdict is some(:not_given | :resubmitted)
+    and not repairs.is_cleared(id, today)
+}
+
+spec fn is_tallied(repairs: Repairs, machine_id: Text, today: Date, tally: Tally) -> Bool {
+  repairs.ledger(machine_id) is some(ledger)
+    and identical(tally, Tally(ledger, repairs.approvals(machine_id), today))
 }
 
 pub fn open_for(db: State, rank: Int, machine_id: Str, today: Date) -> List<Job> {

@@ -1,15 +1,18 @@
-// Starting a repair and finishing it each change a request and its machine's ledger together.
-// Each claims what it does, and the rules on ledgers claim that such a change keeps them. Proved in
-// one piece, from the mutation to the rule, that's more than the prover will search for.
+// A move changes requests and their machine's ledger together. There are three: starting a repair,
+// finishing one, and retiring a machine. Their claims are steps toward the rules, since a proof in
+// one piece, from the mutation to the rule, is more than the prover will search for.
 part of state
+
+// ## Starting and finishing
 
 pub fn State.start_repair(edit self, books: Reader, id: Text) {
   proved require books.owner == shop
   claim @requests.differs_only_at(old @requests, id)
   claim if (old @requests).row(id)?.stage is some(:estimated | :stopped) {
-    is_move((old self).repairs(), @repairs(), id)
+    is_start_or_finish((old self).repairs(), @repairs(), id)
   }
 
+  // `starts_fit_together` in rules/starting.stet needs this.
   claim every day: Date {
     if (old self).repairs().is_cleared(id, day) {
       is_affordable((old self).repairs(), @repairs(), id, day)
@@ -24,9 +27,10 @@ pub fn State.finish_repair(edit self, books: Reader, id: Text, cost: Amount, tod
   proved require books.owner == shop
   claim @requests.differs_only_at(old @requests, id)
   claim if (old @requests).row(id)?.stage == :under_way {
-    is_move((old self).repairs(), @repairs(), id)
+    is_start_or_finish((old self).repairs(), @repairs(), id)
   }
 
+  // `repairs.finish` passes these on, the first to `finishes_are_billed` in rules/finishing.stet.
   claim is_billed((old self).repairs(), @repairs(), id, today)
   claim @repairs().bill(id)?.amount == cost
 
@@ -39,6 +43,8 @@ pub fn State.finish_repair(edit self, books: Reader, id: Text, cost: Amount, tod
 // returns true.
 pub fn State.note_overrun(edit self, books: Reader, id: Text, today: Date) -> Bool {
   proved require books.owner == shop
+
+  // `overruns_have_notices` in rules/finishing.stet needs `is_noted`.
   claim identical(self, State { ..old self, notices: @notices })
   claim @repairs().is_noted(old @notices, @notices, id, today)
   claim result == (@notices.row(id) is not none and (old @notices).row(id) is none)
@@ -65,91 +71,13 @@ fn State.move_request(edit self, books: Reader, id: Str, stage: Stage, record: f
   @requests.put(id, Request { ..request, stage })
 }
 
-// Retires a machine, and closes its open requests. `last_bills` has a bill for each of its repairs
-// that has begun, by request id.
-pub fn State.retire(
-  edit self,
-  books: Reader,
-  machine_id: Str,
-  last_bills: Map<Text, Bill>,
-  now: Moment,
-) {
-  machine = @machines.get(machine_id) else panic("the caller has found this machine")
-  var ledger = @ledger(books, machine_id)
-  ledger.cut_short(last_bills)
-  close_requests(edit @requests, machine_id)
-  @ledgers.put(machine_id, in_books(ledger))
-  @machines.put(machine_id, Machine { ..machine, retired_at: now })
-}
-
-fn close_requests(edit requests: Requests, machine_id: Str) {
-  claim requests.count_by(it => it.open, machine_id) == 0
-  claim only_retires(machine_id, old requests, requests)
-
-  ids = requests.all_with_key(it => it.open, machine_id).keys()
-  for done, id in ids {
-    invariant only_retires(machine_id, old requests, requests)
-
-    // The open requests are just those that the loop has yet to reach.
-    invariant requests.rows_with(it => it.open, machine_id).size() == ids.size - done
-    invariant every i in done..ids.size {
-      requests.rows_with(it => it.open, machine_id).has(ids[i])
-    }
-
-    _ = requests.update(id, request => { request.stage = :retired })
-  }
-}
-
-// Each request is either as it was, or is this machine's and retired with nothing else changed.
-spec fn only_retires(machine_id: Str, before: Requests, after: Requests) -> Bool {
-  every id: Text {
-    identical(after.row(id), before.row(id))
-      or (before.row(id) is some(request)
-        and request.machine_id == machine_id
-        and identical(after.row(id), some(Request { ..request, stage: :retired })))
-  }
-}
-
-// ## What the claims say
-
-type Notices = Table<Text, Private<Notice>>
-
-// The tables that a move changes.
-pub spec data Repairs {
-  requests: Requests,
-  ledgers: Table<Text, Private<Ledger>>,
-  estimates: Table<Text, Private<Estimate>>,
-}
-
-pub spec fn State.repairs(self) -> Repairs {
-  Repairs { requests: @requests, ledgers: @ledgers, estimates: @estimates }
-}
-
-pub spec fn Repairs.ledger(self, machine_id: Text) -> Ledger? {
-  (try @ledgers.row(machine_id)).read(private_rows.read_as(shop))
-}
-
-pub spec fn Repairs.estimate(self, id: Text) -> Estimate? {
-  (try @estimates.row(id)).read(private_rows.read_as(shop))
-}
-
-spec fn Repairs.approvals(self, machine_id: Text) -> Approvals {
-  find_approvals(@requests, @estimates, private_rows.read_as(shop), machine_id)
-}
-
-pub spec fn Repairs.is_tallied(self, machine_id: Text, today: Date, tally: Tally) -> Bool {
-  @ledger(machine_id) is some(ledger)
-    and identical(tally, Tally(ledger, @approvals(machine_id), today))
-}
-
-pub spec fn Repairs.bill(self, id: Text) -> Bill? {
-  request = try @requests.row(id)
-  (try @ledger(request.machine_id)).bills.get(id)
-}
-
 // One request changes, and its machine's ledger changes only in that request's entries. New trouble
-// may be reported with it.
-pub spec fn is_move(before: Repairs, after: Repairs, id: Text) -> Bool {
+// may be reported with it. These rules need that:
+// - rules/starting.stet: `starts_fit_together` and `started_repairs_stay_counted`
+// - rules/finishing.stet: `finishes_are_billed` and `overruns_have_notices`
+// - rules/bills.stet: `bills_come_from_repairs`, `bills_stay` and `corrections_have_lines`
+// - rules/machines.stet: `fleet_is_unchanged`
+pub spec fn is_start_or_finish(before: Repairs, after: Repairs, id: Text) -> Bool {
   opaque
   request = before.requests.row(id) else return false
   moved = after.requests.row(id) else return false
@@ -181,84 +109,51 @@ pub spec fn is_move(before: Repairs, after: Repairs, id: Text) -> Bool {
     and (is_start or is_finish)
 }
 
-pub spec fn is_billed(before: Repairs, after: Repairs, id: Text, today: Date) -> Bool {
-  opaque
-  bill = after.bill(id) else return false
-  bill.paid_on == today and before.estimate(id)?.work == bill.work
+// ## Retiring
+
+// Retires a machine, and closes its open requests. `last_bills` has a bill for each of its repairs
+// that has begun, by request id.
+pub fn State.retire(
+  edit self,
+  books: Reader,
+  machine_id: Str,
+  last_bills: Map<Text, Bill>,
+  now: Moment,
+) {
+  machine = @machines.get(machine_id) else panic("the caller has found this machine")
+  var ledger = @ledger(books, machine_id)
+  ledger.cut_short(last_bills)
+  close_requests(edit @requests, machine_id)
+  @ledgers.put(machine_id, in_books(ledger))
+  @machines.put(machine_id, Machine { ..machine, retired_at: now })
 }
 
-// One machine's ledger changes. It keeps its bills, and gains one for each repair that had begun.
-pub spec fn is_cut_short(before: Repairs, after: Repairs, machine_id: Text, today: Date) -> Bool {
-  opaque
-  was = before.ledger(machine_id) else return false
-  ledger = after.ledger(machine_id) else return false
-  keeps_bills = every id, bill in was.bills { ledger.bills.get(id) == bill }
-  bills_begun = every id: Text {
-    if before.requests.row(id) is some(request)
-        and request.machine_id == machine_id
-        and request.stage.is_begun {
-      ledger.bills.get(id) is some(bill)
-        and bill.paid_on == today
-        and before.estimate(id)?.work == bill.work
+fn close_requests(edit requests: Requests, machine_id: Str) {
+  // `retired_machines_are_closed` and `closures_match_retirements` in rules/machines.stet need
+  // these.
+  claim requests.count_by(it => it.open, machine_id) == 0
+  claim only_retires(machine_id, old requests, requests)
+
+  ids = requests.all_with_key(it => it.open, machine_id).keys()
+  for done, id in ids {
+    invariant only_retires(machine_id, old requests, requests)
+
+    // The open requests are just those that the loop has yet to reach.
+    invariant requests.rows_with(it => it.open, machine_id).size() == ids.size - done
+    invariant every i in done..ids.size {
+      requests.rows_with(it => it.open, machine_id).has(ids[i])
     }
+
+    _ = requests.update(id, request => { request.stage = :retired })
   }
-
-  after.ledgers.differs_only_at(before.ledgers, machine_id) and keeps_bills and bills_begun
 }
 
-// One bill is set. If it's a request's, the machine's next line of history is about that request.
-pub spec fn is_billed_by_hand(before: State, after: State, machine_id: Text, id: Text) -> Bool {
-  opaque
-  was = before.repairs().ledger(machine_id) else return false
-  ledger = after.repairs().ledger(machine_id) else return false
-  line = after.history.row((machine_id, before.history.count_under(machine_id))) else return false
-  after.ledgers.differs_only_at(before.ledgers, machine_id)
-    and identical(ledger.begun, was.begun)
-    and others_are_kept(id, was.bills, ledger.bills)
-    and (after.requests.row(id) is none or line.read(private_rows.read_as(shop))?.request_id == id)
-}
-
-// The repair has a notice of its figures if it's due one, and otherwise hasn't been given one.
-spec fn Repairs.is_noted(self, before: Notices, after: Notices, id: Text, today: Date) -> Bool {
-  opaque
-  request = @requests.row(id) else return false
-  ledger = @ledger(request.machine_id) else return false
-  (some(estimate), some(bill)) = (@estimate(id), ledger.bills.get(id)) else return false
-  spare = recount.spare_cents(ledger, @approvals(request.machine_id), today)
-  if bill.amount <= estimate.amount or spare >= 0 { return identical(after, before) }
-  row = after.row(id) else return false
-  notice = row.read(private_rows.read_as(shop)) else return false
-  notice.estimate == estimate.amount
-    and notice.cost == bill.amount
-    and notice.value == ledger.purchase.value_on(today)
-    and notice.costs.units == notice.value.units - spare
-}
-
-// The repair is approved, or it doesn't follow a send-back and its machine has room for it.
-pub spec fn Repairs.is_cleared(self, id: Text, today: Date) -> Bool {
-  opaque
-  request = @requests.row(id) else return false
-  estimate = @estimate(id) else return false
-  ledger = @ledger(request.machine_id) else return false
-  approvals = @approvals(request.machine_id)
-  estimate.verdict is :approved
-    or (estimate.verdict is :not_given
-      and not approvals.has(id)
-      and recount.has_room_for(ledger, approvals, id, estimate.amount, today))
-}
-
-// The estimate is waiting to start or restart, can't without the owner, and hasn't been sent back.
-pub spec fn Repairs.is_with_owner(self, id: Text, today: Date) -> Bool {
-  @requests.row(id)?.stage is some(:estimated | :stopped)
-    and @estimate(id)?.verdict is some(:not_given | :resubmitted)
-    and not @is_cleared(id, today)
-}
-
-// The repair is approved, or its machine is worth all its costs.
-spec fn is_affordable(before: Repairs, after: Repairs, id: Text, today: Date) -> Bool {
-  opaque
-  request = after.requests.row(id) else return false
-  ledger = after.ledger(request.machine_id) else return false
-  after.estimate(id)?.verdict == :approved
-    or recount.spare_cents(ledger, before.approvals(request.machine_id), today) >= 0
+// Each request is either as it was, or is this machine's and retired with nothing else changed.
+spec fn only_retires(machine_id: Str, before: Requests, after: Requests) -> Bool {
+  every id: Text {
+    identical(after.row(id), before.row(id))
+      or (before.row(id) is some(request)
+        and request.machine_id == machine_id
+        and identical(after.row(id), some(Request { ..request, stage: :retired })))
+  }
 }

@@ -67,6 +67,16 @@ export mutation arrive(
   claim if succeeds { (old db).replacements.row(machine_id)?.order_id == order_id }
   claim if succeeds { db.replacements.row(machine_id)?.new_machine_id == result }
 
+  // `arrivals_are_new` in rules/replacing.stet needs these.
+  claim db.replacements.differs_only_at(old db.replacements, machine_id)
+  claim identical(db.requests, old db.requests)
+  claim if succeeds {
+    (old db).machines.row(result) is none
+      and db.machines.row(result) is not none
+      and db.repairs().ledger(result) is some(ledger)
+      and ledger.bills.is_empty()
+  }
+
   access.check_owner(tx.role, "record an arrival")
   order = open_order(db, machine_id, order_id)
   id = machines.add_machine(edit db, edit tx, details)

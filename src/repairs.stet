@@ -10,19 +10,24 @@ import ./jobs { Case, Version }
 import ./owner_mail
 import ./records { Estimate, Reason, Request, Stage, StillWrong, Trouble, Verdict, Work }
 import ./reports
-import ./state { in_books, is_billed, is_move, State }
+import ./state { in_books, is_billed, is_start_or_finish, State }
 
 // Returns the request's id if the caller may do this to it, and it's still as they saw it.
 fn permitted(db: State, tx: Tx, seen: Seen<Version>, action: Action) -> Text {
-  // These are what the moves in moves.stet and the rules' proofs rely on.
+  // The callers' claims are about the request that was seen.
   claim if succeeds { identical(result, seen.value.id) }
+
+  // `finish_repair` and `start_repair` in moves.stet claim `is_start_or_finish` from these stages.
   claim if succeeds and action is :finish { db.requests.row(result)?.stage == :under_way }
   claim if succeeds and action is :start {
     db.requests.row(result)?.stage is some(:estimated | :stopped)
   }
 
+  // `starts_were_cleared` in rules/starting.stet needs this. So does `starts_fit_together`, by way
+  // of `start_repair`'s claim.
   claim if succeeds and action is :start { db.repairs().is_cleared(result, db.date_at(tx.now)) }
 
+  // `dismissals_were_cleared` in rules/estimates.stet needs this.
   claim if succeeds and action is :dismiss and tx.role < Role.owner.rank() {
     db.requests.row(result)?.stage == :reported
       or db.repairs().is_cleared(result, db.date_at(tx.now))
@@ -135,12 +140,17 @@ export mutation finish(
 
   claim if still_wrong.is_blank() { db.requests.differs_only_at(old db.requests, seen.value.id) }
 
-  // These are what the rules' proofs rely on.
-  claim if succeeds { is_move((old db).repairs(), db.repairs(), seen.value.id) }
+  // `finishes_are_billed` in rules/finishing.stet needs these two. moves.stet lists the other rules
+  // that need the first.
+  claim if succeeds {
+    is_start_or_finish((old db).repairs(), db.repairs(), seen.value.id)
+  }
+
   claim if succeeds {
     is_billed((old db).repairs(), db.repairs(), seen.value.id, db.date_at(tx.now))
   }
 
+  // `starts_fit_together` in rules/starting.stet needs this, to know that nothing has started.
   claim if succeeds { db.requests.row(seen.value.id)?.stage == :finished }
 
   (books, id) = (access.books(tx.role), permitted(db, tx, seen, :finish))

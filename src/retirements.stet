@@ -47,7 +47,8 @@ pub fn retire_machine(edit db: State, tx: Tx, id: Str, spent: [Spent]) {
     }
   }
 
-  // These are what the rules' proofs rely on.
+  // `work_cut_short_is_billed` in rules/machines.stet needs this, and so do `bills_stay` and
+  // `corrections_have_lines` in rules/bills.stet.
   claim if succeeds {
     is_cut_short((old db).repairs(), db.repairs(), id, db.date_at(tx.now))
   }

@@ -8,6 +8,7 @@ import ../share/roles { Role }
 import ./access
 import ./desk
 import ./history
+import ./jobs
 import ./records { Estimate }
 import ./state { in_books, Repairs, State }
 import ./verdicts
@@ -46,7 +47,9 @@ export mutation approve_up_to(
 
   // Each was with the owner, so none was within the value, approved or sent back.
   claim if succeeds {
-    every shown in seen.value { before.is_with_owner(shown.id, (old db).date_at(tx.now)) }
+    every shown in seen.value {
+      jobs.is_with_owner(before, shown.id, (old db).date_at(tx.now))
+    }
   }
 
   // It's never refused partway, starts nothing and sends no mail.
@@ -91,7 +94,7 @@ spec fn only_approves(listed: [SmallEstimate], before: Repairs, after: Repairs) 
 fn qualifying(db: State, rank: Int, limit: Amount, today: Date) -> List<SmallEstimate> {
   claim if succeeds {
     every small in result {
-      db.repairs().is_with_owner(small.id, today)
+      jobs.is_with_owner(db.repairs(), small.id, today)
         and db.repairs().estimate(small.id) is some(saved)
         and saved.revision == small.revision
         and saved.amount == small.amount

@@ -3,6 +3,15 @@
 part books
 part moves
 part rules
+part rules/bills
+part rules/estimates
+part rules/finishing
+part rules/history
+part rules/machines
+part rules/names
+part rules/replacing
+part rules/requests
+part rules/starting
 
 import time { Date }
 import unicode
