@@ -22,7 +22,7 @@ A machine's *costs* are its past year's bills, plus its repairs that are under w
 5. The desk's button approves each estimate that's with the owner just before the press, and whose own amount is at or under "Up to", and no other. If those aren't just the ones that it counted, it approves nothing, and the owner has to look again. Its approvals are ordinary ones, each with its own line of history, and are saved together or not at all. It starts nothing, and sends no email. Each card that's with the owner shows its estimate's work in full, apart from the trouble.
 6. A new estimate stops a repair that's under way, until it starts again. A stopped repair counts once, at the greater of what it last started with and its approved estimate. An estimate can't change once its request has ended.
 7. A repair that has started ends only by a finish or a retirement, so not even the owner can close it as needing no repair. Either way it gets a bill for the amount entered, dated that day, for its latest estimate's work. Only one that's under way can be finished.
-8. Unless "Still wrong" is blank, a finish opens a new request for that machine with those words, reported by whoever finished it. It's marked "Can't be used" if the old one was, and is otherwise an ordinary request. The finish, its bill and its new request are saved together or not at all, so no worker reads "Back in service" until that request has ended.
+8. Unless "Still wrong" is blank, a finish opens a new request for that machine with those words, reported by whoever finished it. It's marked "Can't be used" if the old one was, and is otherwise an ordinary request, with a report's limits. The finish, its bill and its new request are saved together or not at all, so no worker reads "Back in service" until that request has ended.
 9. A real cost is saved at once. If it's above its estimate, and leaves the costs above the value, everyone who is an active owner at the finish gets one email of their own, with the figures as they were then. It's tried until the relay takes it, even across a restart, and is dropped only for someone who is demoted or disabled first. If the server stops just as the relay takes it, it's sent again under the same Message-ID. A bill by hand or a correction sends none, and a retirement's bill is no overrun at all.
 10. Retiring a machine closes all its open requests together, and no other machine's. Nothing else closes a request as retired. A retired machine never has an open request, and stays retired.
 11. Nobody but the owner can change a price, an expected life or a saved bill, since those decide what needs approval. A bill is never removed.
